@@ -1,0 +1,18 @@
+# Notes
+
+## Open questions
+- **Which comes first, round or phase?** SPEC.md says that events at one instant run "by phase and
+  then by round", and also that they leave "in exactly the order of time, round, phase and arrival".
+  As sort keys, those disagree. The package follows the second, which is the exact one, and reads the
+  first as "go through the phases, and then start the next round".
+
+## Rules that always hold
+1. My events leave in exactly the order of time, round, phase and arrival, whatever resizing has
+   happened.
+2. Every event that I schedule leaves exactly once, unless I cancel it, and then it never does.
+3. Time never runs backward. Scheduling, moving or shifting into the past is refused, and a refusal
+   changes nothing.
+4. A reaction never runs before its cause.
+5. A loop that never advances time is stopped at my limit of rounds, and I'm told which events are
+   still circulating. An instant that stays within the limit is never stopped.
+6. Canceling, moving or shifting a tag affects all of its events, and no others.
