@@ -1,0 +1,17 @@
+// The order in which events leave.
+
+// Phases are finite so that every loop within an instant has to start new rounds, which are
+// counted.
+pub type Phase = u16
+pub type Round = u32
+
+// An event's place in line. The buckets hold only tickets, so that sorting and resizing never move
+// the events themselves. The slot says where the event is stored, and has no part in the order.
+pub data Ticket { time: Int, round: Round, phase: Phase, arrival: Int, slot: Size }
+
+pub fn is_before(a: Ticket, b: Ticket) -> Bool {
+  if a.time != b.time { return a.time < b.time }
+  if a.round != b.round { return a.round < b.round }
+  if a.phase != b.phase { return a.phase < b.phase }
+  a.arrival < b.arrival
+}
