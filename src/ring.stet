@@ -5,6 +5,7 @@
 import ./agenda { Agenda }
 import ./layouts { Layout }
 import ./tickets { Ticket }
+import ./tuning { Spacing }
 
 pub type Ring {
   pub readonly layout: Layout,
@@ -12,9 +13,12 @@ pub type Ring {
   today: Int,
   agenda: Agenda,  // The tickets up to the end of today. It's only empty if the whole ring is.
   buckets: List<List<Ticket>>,  // The tickets after today.
+  effort: Int = 0,  // The buckets and tickets that were visited since the layout was last reviewed.
+  pub readonly resizes: Int = 0,
+  pub readonly retunes: Int = 0,
 }
 
-pub fn Ring.new(layout: Layout) -> Ring {
+pub fn Ring.new(layout: Layout = tuning.smallest_layout) -> Ring {
   Ring { layout, size: 0, today: 0, agenda: Agenda([]), buckets: empty_buckets(layout) }
 }
 
@@ -25,6 +29,7 @@ pub fn Ring.add(edit self, ticket: Ticket) {
   if @size == 0 { @today = day }
   if day <= @today { @agenda.add(ticket) } else { @file(ticket) }
   @size += 1
+  if not tuning.has_room(@layout, @size) { @rebuild() }
 }
 
 pub fn Ring.remove_first(edit self) {
@@ -32,7 +37,9 @@ pub fn Ring.remove_first(edit self) {
 
   @agenda.remove_first()
   @size -= 1
+  @effort += 1
   if @agenda.is_empty() and @size > 0 { @open_next_busy_day() }
+  if tuning.is_sparse(@layout, @size) { @rebuild() } else if @is_review_due() { @review() }
 }
 
 fn Ring.file(edit self, ticket: Ticket) {
@@ -46,13 +53,14 @@ fn Ring.open_next_busy_day(edit self) {
   }
 
   // A whole year was empty, and there may be billions more like it.
-  @open(@layout.day_of(@earliest_time()))
+  @rebuild()
 }
 
 // Moves a day's tickets to the agenda, which must be empty. No ticket may be for an earlier day.
 fn Ring.open(edit self, day: Int) {
   @today = day
   edit bucket = @buckets[@layout.bucket_of(day)]
+  @effort += 1 + bucket.size
   if not bucket.any(ticket => @layout.day_of(ticket.time) == day) { return }
 
   // The bucket's memory goes with the tickets. If buckets kept theirs, a crowd that moved from one
@@ -61,6 +69,46 @@ fn Ring.open(edit self, day: Int) {
   bucket = due.filter(ticket => @layout.day_of(ticket.time) != day)
   due.retain(ticket => @layout.day_of(ticket.time) == day)
   @agenda = Agenda(due)
+}
+
+// A review visits every ticket, so it waits until several times that much work has been done. Days
+// that are too short waste visits, which brings it sooner.
+fn Ring.is_review_due(self) -> Bool { @size > 0 and @effort > 4 * (@size + @buckets.size) + 256 }
+
+// Rebuilds the ring if the spacing of its tickets has changed.
+fn Ring.review(edit self) {
+  @effort = 0
+  earliest = @earliest_time()
+
+  // If today jumped ahead to a distant ticket, all that were added since are in the agenda.
+  has_run_ahead = @layout.day_of(earliest) < @today and @agenda.size() > @size / 4
+  if has_run_ahead or not tuning.is_close(@layout, @best_layout(earliest)) { @rebuild() }
+}
+
+// Refiles every ticket under the layout that now suits them best.
+fn Ring.rebuild(edit self) {
+  earliest = @earliest_time()
+  layout = @best_layout(earliest)
+  if layout.count_bits != @layout.count_bits { @resizes += 1 }
+  if layout.width_bits != @layout.width_bits { @retunes += 1 }
+
+  @layout = layout
+  old_agenda = replace(edit @agenda, Agenda([]))
+  old_buckets = replace(edit @buckets, empty_buckets(layout))
+  for ticket in old_agenda.tickets() { @file(ticket) }
+  for bucket in take old_buckets {
+    for ticket in bucket { @file(ticket) }
+  }
+
+  @open(layout.day_of(earliest))
+  @effort = 0
+}
+
+fn Ring.best_layout(self, earliest: Int) -> Layout {
+  var spacing = Spacing(earliest)
+  spacing.add(@agenda.tickets())
+  for bucket in @buckets { spacing.add(bucket) }
+  spacing.best_layout()
 }
 
 fn Ring.earliest_time(self) -> Int {

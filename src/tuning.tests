@@ -1,0 +1,30 @@
+import ./tickets { ticket_at }
+
+fn layout_for(times: [Int]) -> Layout {
+  var spacing = Spacing(times.min() else 0)
+  spacing.add(times.map(time => ticket_at(time)))
+  spacing.best_layout()
+}
+
+test "evenly spaced tickets get 16 to 64 for each day" {
+  gap = each(1, 3, 1000, 1 << 40)
+  layout = layout_for(List.filled_by(each(100, 1024, 5000), i => i * gap))
+  expect 16 * gap <= layout.width() <= 64 * gap
+}
+
+test "distant tickets don't stretch the day" {
+  near = List.filled_by(1000, i => i * 10)
+  distant = List.filled_by(2000, i => (1 << 50) + (i << 30))
+  expect layout_for(near + distant).width() <= 64 * 10
+}
+
+test "the width stops at one tick, and at the largest power of two" {
+  expect layout_for(List.filled(1000, 7)).width() == 1
+  expect layout_for([Int.min_value(), Int.max_value()]).width() == 1 << 62
+}
+
+test "a new layout is neither full nor sparse" {
+  size = each(0, 1, 63, 64, 127, 128, 129, 4095, 4096)
+  layout = layout_for(List.filled(size, 0))
+  expect has_room(layout, size + size / 2) and not is_sparse(layout, size - size / 2)
+}
