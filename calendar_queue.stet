@@ -14,6 +14,7 @@ import ./src/tickets
 pub type Event<T: Owned> = store.Event<T>
 pub type Phase = tickets.Phase
 pub type Round = tickets.Round
+pub type RoundLimit = Round where it >= 1
 
 // Why a time was refused. A call that's refused changes nothing.
 pub type BadTime = in_past(time: Int, now: Int) | out_of_range
@@ -27,11 +28,33 @@ BadTime is Shown {
   }
 }
 
-pub type CalendarQueue<T: Owned> { present: Present, arrivals: Int, events: Store<T>, ring: Ring }
+// An instant has used all of its rounds, and still has events.
+pub data Stalled<T: Owned> {
+  time: Int,
+  round_limit: RoundLimit,
+  circulating: List<Event<T>>,  // Copies of the instant's pending events, in order.
+}
 
-// Returns an empty queue whose clock reads `start`.
-pub fn CalendarQueue.new(start: Int = 0) -> CalendarQueue<T> {
-  CalendarQueue { present: Present { time: start }, arrivals: 0, events: Store<T>(), ring: Ring() }
+Stalled<T: Owned> is Shown {
+  fn text(self) -> Text {
+    rounds = Int(@round_limit).with_noun("round")
+    "time {@time} didn't settle in {rounds}, with {@circulating.size.with_noun("event")} circulating"
+  }
+}
+
+pub type CalendarQueue<T: Owned> {
+  pub readonly round_limit: RoundLimit,
+  present: Present,
+  arrivals: Int,
+  events: Store<T>,
+  ring: Ring,
+}
+
+// Returns an empty queue whose clock reads `start`. Each instant may run `round_limit` rounds,
+// which are numbered from 0.
+pub fn CalendarQueue.new(start: Int = 0, round_limit: RoundLimit = 1000) -> CalendarQueue<T> {
+  present = Present { time: start }
+  CalendarQueue { round_limit, present, arrivals: 0, events: Store<T>(), ring: Ring() }
 }
 
 // The time of the last event that left, or else the time that the queue started at.
@@ -60,11 +83,34 @@ pub fn CalendarQueue.schedule_after(edit self, delay: Int, take value: T, phase:
 pub fn CalendarQueue.peek(self) -> read Event<T>? { @events.get((try @ring.first()).slot) }
 
 // Removes the next event and advances the clock to it, or returns none if the queue is empty.
-pub fn CalendarQueue.pop(edit self) -> Event<T>? {
+//
+// If that event would exceed the limit of rounds, this fails and changes nothing. It goes on
+// failing until the circulating events are canceled or moved.
+pub fn CalendarQueue.pop<T: Owned + Copy>(edit self) -> Event<T>? fails Stalled<T> {
   ticket = try @ring.first()
+  if ticket.round >= @round_limit {
+    fail Stalled { time: @now(), round_limit: @round_limit, circulating: @circulating() }
+  }
+
   @ring.remove_first()
   @present = Present.at(ticket)
   @events.remove(ticket.slot)
+}
+
+// Cancels every event that's pending at the present instant, and returns them in order. After a
+// stall, this lets the rest of the simulation go on.
+pub fn CalendarQueue.cancel_instant(edit self) -> ignorable List<Event<T>> {
+  var canceled = List<Event<T>>()
+  while @ring.first() is some(ticket) and ticket.time == @now() {
+    @ring.remove_first()
+    canceled.push(@events.remove(ticket.slot))
+  }
+
+  canceled
+}
+
+fn CalendarQueue.circulating<T: Owned + Copy>(self) -> List<Event<T>> {
+  @ring.first_instant().filter_map(ticket => @events.get(ticket.slot))
 }
 
 fn CalendarQueue.refuse_past(self, time: Int) fails BadTime {

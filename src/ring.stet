@@ -4,7 +4,7 @@
 // move to the agenda, which puts them in order. The layout affects only the speed.
 import ./agenda { Agenda }
 import ./layouts { Layout }
-import ./tickets { Ticket }
+import ./tickets { Ticket, is_before }
 import ./tuning { Spacing }
 
 pub type Ring {
@@ -23,6 +23,14 @@ pub fn Ring.new(layout: Layout = tuning.smallest_layout) -> Ring {
 }
 
 pub fn Ring.first(self) -> Ticket? { @agenda.first() }
+
+// Returns the tickets that share the earliest time, in order. One day holds them all.
+pub fn Ring.first_instant(self) -> List<Ticket> {
+  first = @first() else return []
+  var instant = @agenda.tickets().filter(ticket => ticket.time == first.time)
+  instant.sort_with(is_before)
+  instant
+}
 
 pub fn Ring.add(edit self, ticket: Ticket) {
   day = @layout.day_of(ticket.time)
