@@ -9,9 +9,10 @@ pub module
 import ./src/present { Present }
 import ./src/ring { Ring }
 import ./src/store { Store }
-import ./src/tickets
+import ./src/tickets { Ticket }
 
 pub type Event<T: Owned> = store.Event<T>
+pub type Tag = store.Tag
 pub type Phase = tickets.Phase
 pub type Round = tickets.Round
 pub type RoundLimit = Round where it >= 1
@@ -47,6 +48,8 @@ pub type CalendarQueue<T: Owned> {
   present: Present,
   arrivals: Int,
   events: Store<T>,
+  // This has a ticket for each event. It may also have stale tickets, whose events were canceled or
+  // moved, but the first is never one of those.
   ring: Ring,
 }
 
@@ -65,18 +68,30 @@ pub fn CalendarQueue.size(self) -> Int { @events.size() }
 
 pub fn CalendarQueue.is_empty(self) -> Bool { @size() == 0 }
 
-// Adds an event for the given time, which may be now but no earlier.
-pub fn CalendarQueue.schedule(edit self, time: Int, take value: T, phase: Phase = 0) fails BadTime {
+// Adds an event for the given time, which may be now but no earlier. Any number of events may share
+// a tag, and are then canceled, moved or shifted together.
+pub fn CalendarQueue.schedule(
+  edit self,
+  time: Int,
+  take value: T,
+  phase: Phase = 0,
+  tag: Tag? = none,
+) fails BadTime {
   @refuse_past(time)
   round = @present.round_for(time, phase)
-  @ring.add(@events.insert(Event { time, round, phase, arrival: @arrivals, value }))
+  @ring.add(@events.insert(Event { time, round, phase, arrival: @arrivals, tag, value }))
   @arrivals += 1
 }
 
 // Adds an event for `delay` ticks from now.
-pub fn CalendarQueue.schedule_after(edit self, delay: Int, take value: T, phase: Phase = 0)
-    fails BadTime {
-  @schedule(offset(@now(), delay), value, phase)
+pub fn CalendarQueue.schedule_after(
+  edit self,
+  delay: Int,
+  take value: T,
+  phase: Phase = 0,
+  tag: Tag? = none,
+) fails BadTime {
+  @schedule(offset(@now(), delay), value, phase, tag)
 }
 
 // Returns the event that's next in order, without removing it or advancing the clock.
@@ -92,9 +107,16 @@ pub fn CalendarQueue.pop<T: Owned + Copy>(edit self) -> Event<T>? fails Stalled<
     fail Stalled { time: @now(), round_limit: @round_limit, circulating: @circulating() }
   }
 
-  @ring.remove_first()
   @present = Present.at(ticket)
-  @events.remove(ticket.slot)
+  @remove_first(ticket)
+}
+
+// Cancels the pending events that have a tag, and returns them in order.
+pub fn CalendarQueue.cancel(edit self, tag: Tag) -> ignorable List<Event<T>> {
+  var canceled = List<Event<T>>()
+  for ticket in @events.group(tag) { canceled.push(@events.remove(ticket.slot)) }
+  @discard_stale_tickets()
+  canceled
 }
 
 // Cancels every event that's pending at the present instant, and returns them in order. After a
@@ -102,15 +124,29 @@ pub fn CalendarQueue.pop<T: Owned + Copy>(edit self) -> Event<T>? fails Stalled<
 pub fn CalendarQueue.cancel_instant(edit self) -> ignorable List<Event<T>> {
   var canceled = List<Event<T>>()
   while @ring.first() is some(ticket) and ticket.time == @now() {
-    @ring.remove_first()
-    canceled.push(@events.remove(ticket.slot))
+    canceled.push(@remove_first(ticket))
   }
 
   canceled
 }
 
 fn CalendarQueue.circulating<T: Owned + Copy>(self) -> List<Event<T>> {
-  @ring.first_instant().filter_map(ticket => @events.get(ticket.slot))
+  current = @ring.first_instant().filter(ticket => @events.honors(ticket))
+  current.filter_map(ticket => @events.get(ticket.slot))
+}
+
+fn CalendarQueue.remove_first(edit self, first: Ticket) -> Event<T> {
+  @ring.remove_first()
+  event = @events.remove(first.slot)
+  @discard_stale_tickets()
+  event
+}
+
+// Finding one ticket in a crowded bucket would be slow. So a stale ticket stays until it comes
+// first, or until there are enough of them to pay for a sweep of the ring.
+fn CalendarQueue.discard_stale_tickets(edit self) {
+  if @ring.size / 2 > @size() + 16 { @ring.retain(ticket => @events.honors(ticket)) }
+  while @ring.first() is some(ticket) and not @events.honors(ticket) { @ring.remove_first() }
 }
 
 fn CalendarQueue.refuse_past(self, time: Int) fails BadTime {

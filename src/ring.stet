@@ -50,6 +50,14 @@ pub fn Ring.remove_first(edit self) {
   if tuning.is_sparse(@layout, @size) { @rebuild() } else if @is_review_due() { @review() }
 }
 
+// Removes the tickets for which `keep` returns false.
+pub fn Ring.retain(edit self, keep: fn(Ticket) -> Bool) {
+  @agenda = Agenda(@agenda.tickets().filter(keep))
+  for edit bucket in @buckets { bucket.retain(keep) }
+  @size = @agenda.size() + @buckets.sum(bucket => bucket.size)
+  @rebuild()
+}
+
 fn Ring.file(edit self, ticket: Ticket) {
   @buckets[@layout.bucket_of(@layout.day_of(ticket.time))].push(ticket)
 }
