@@ -78,9 +78,7 @@ pub fn CalendarQueue.schedule(
   tag: Tag? = none,
 ) fails BadTime {
   @refuse_past(time)
-  round = @present.round_for(time, phase)
-  @ring.add(@events.insert(Event { time, round, phase, arrival: @arrivals, tag, value }))
-  @arrivals += 1
+  @add(time, value, phase, tag)
 }
 
 // Adds an event for `delay` ticks from now.
@@ -113,10 +111,30 @@ pub fn CalendarQueue.pop<T: Owned + Copy>(edit self) -> Event<T>? fails Stalled<
 
 // Cancels the pending events that have a tag, and returns them in order.
 pub fn CalendarQueue.cancel(edit self, tag: Tag) -> ignorable List<Event<T>> {
-  var canceled = List<Event<T>>()
-  for ticket in @events.group(tag) { canceled.push(@events.remove(ticket.slot)) }
-  @discard_stale_tickets()
-  canceled
+  @remove_all(@events.group(tag))
+}
+
+// Moves all of a tag's events to one time, and returns how many there are. It's as if they were
+// canceled, and then scheduled again in the order in which they would have left.
+pub fn CalendarQueue.move(edit self, tag: Tag, time: Int) -> ignorable Int fails BadTime {
+  @refuse_past(time)
+  group = @events.group(tag)
+  for event in take @remove_all(group) { @add(time, take event.value, event.phase, tag) }
+  group.size
+}
+
+// Like `move`, but adds `ticks` to each event's own time. If any would land in the past, none is
+// shifted. A shift of 0 changes nothing.
+pub fn CalendarQueue.shift(edit self, tag: Tag, ticks: Int) -> ignorable Int fails BadTime {
+  group = @events.group(tag)
+  if ticks == 0 { return group.size }
+
+  for ticket in group { @refuse_past(offset(ticket.time, ticks)) }
+  for event in take @remove_all(group) {
+    @add(event.time + ticks, take event.value, event.phase, tag)
+  }
+
+  group.size
 }
 
 // Cancels every event that's pending at the present instant, and returns them in order. After a
@@ -133,6 +151,19 @@ pub fn CalendarQueue.cancel_instant(edit self) -> ignorable List<Event<T>> {
 fn CalendarQueue.circulating<T: Owned + Copy>(self) -> List<Event<T>> {
   current = @ring.first_instant().filter(ticket => @events.honors(ticket))
   current.filter_map(ticket => @events.get(ticket.slot))
+}
+
+fn CalendarQueue.add(edit self, time: Int, take value: T, phase: Phase, tag: Tag?) {
+  round = @present.round_for(time, phase)
+  @ring.add(@events.insert(Event { time, round, phase, arrival: @arrivals, tag, value }))
+  @arrivals += 1
+}
+
+fn CalendarQueue.remove_all(edit self, group: [Ticket]) -> List<Event<T>> {
+  var removed = List<Event<T>>()
+  for ticket in group { removed.push(@events.remove(ticket.slot)) }
+  @discard_stale_tickets()
+  removed
 }
 
 fn CalendarQueue.remove_first(edit self, first: Ticket) -> Event<T> {

@@ -45,3 +45,52 @@ test "canceled events neither stall an instant nor appear in a stall" {
   queue.cancel(1)
   expect drain(edit queue) == "later@2.0"
 }
+
+fn queue_with_group() -> CalendarQueue<Text> {
+  var queue = CalendarQueue<Text>(start: 10)
+  queue.schedule(30, "b", tag: 1)
+  queue.schedule(20, "a", tag: 1)
+  queue.schedule(30, "other", tag: 2)
+  queue
+}
+
+test "moved events keep their order, behind those that were already there" {
+  var queue = queue_with_group()
+  expect queue.move(1, 30) == 2 and queue.move(3, 30) == 0
+  expect drain(edit queue) == "other@30.0 a@30.0 b@30.0"
+}
+
+test "shifted events keep their spacing and their tag" {
+  var queue = queue_with_group()
+  expect queue.shift(1, 100) == 2 and queue.shift(1, -110) == 2 and queue.shift(3, -99) == 0
+  expect drain(edit queue) == "a@10.0 b@20.0 other@30.0"
+}
+
+test "a shift of nothing, or a move or shift that's refused, changes nothing" {
+  var queue = queue_with_group()
+  expect queue.shift(1, 0) == 2
+  expect queue.move(1, 9) fails :in_past(9, 10)
+  expect queue.shift(1, -11) fails :in_past(9, 10)
+  expect queue.shift(1, Int.max_value() - 25) fails :out_of_range
+  expect drain(edit queue) == "a@20.0 b@30.0 other@30.0"
+}
+
+test "an event that's moved to the present follows the one that's running" {
+  var queue = queue_with_group()
+  queue.schedule(15, "cause", phase: 3)
+  _ = queue.pop()
+  queue.move(2, 15)
+  queue.shift(1, -5)
+  expect drain(edit queue) == "other@15.1 a@15.1 b@25.0"
+}
+
+test "moving a loop to a later time ends the stall" {
+  var queue = CalendarQueue<Text>(round_limit: 1)
+  queue.schedule(1, "cause")
+  _ = queue.pop()
+  queue.schedule(1, "echo", tag: 1)
+  queue.move(1, 1)
+  expect queue.pop() fails Stalled { .. }
+  queue.shift(1, 1)
+  expect drain(edit queue) == "echo@2.0"
+}
