@@ -1,0 +1,176 @@
+// Runs the queue beside a plain list, and expects the same answer to every call.
+import calendar_queue { BadTime, CalendarQueue, Event, Phase, RoundLimit, Stalled, Tag }
+import random
+
+type Model {
+  now: Int,
+  last: Event<Int>? = none,
+  arrivals: Int = 0,
+  pending: List<Event<Int>> = [],  // This is always in order.
+}
+
+fn rank(event: Event<Int>) -> (Int, Int, Int, Int) {
+  (event.time, Int(event.round), Int(event.phase), event.arrival)
+}
+
+fn Model.schedule(edit self, time: Int, value: Int, phase: Phase, tag: Tag?) {
+  var event = Event { time, round: 0, phase, arrival: @arrivals, tag, value }
+  while @last is some(cause)
+      and (time, event.round, phase) <= (cause.time, cause.round, cause.phase) {
+    event.round += 1
+  }
+
+  @pending.insert(@pending.partition_point(other => rank(other) < rank(event)), event)
+  @arrivals += 1
+}
+
+fn Model.remove_where(edit self, matches: fn(Event<Int>) -> Bool) -> List<Event<Int>> {
+  removed = @pending.filter(matches)
+  @pending.retain(event => not matches(event))
+  removed
+}
+
+// Says why an event can't go at `time + ticks`, if it can't.
+fn Model.refusal(self, time: Int, ticks: Int) -> BadTime? {
+  sum = Int.of(i128(time) + i128(ticks)) else return :out_of_range
+  if sum < @now { :in_past(sum, @now) } else { none }
+}
+
+type Step =
+  | schedule(delay: Int, phase: Phase, tag: Tag?)
+  | pop
+  | cancel(Tag)
+  | cancel_instant
+  | move(Tag, time: Int)
+  | shift(Tag, ticks: Int)
+
+type Pair { queue: CalendarQueue<Int>, model: Model }
+
+fn Pair.new(start: Int, round_limit: RoundLimit) -> Pair {
+  Pair { queue: CalendarQueue<Int>(start, round_limit), model: Model { now: start } }
+}
+
+fn Pair.run(edit self, step: Step) {
+  match step {
+    :schedule(delay, phase, tag) => @schedule(delay, phase, tag)
+    :pop => @pop()
+    :cancel(tag) => expect @queue.cancel(tag) == @model.remove_where(event => event.tag == tag)
+    :cancel_instant => {
+      now = @model.now
+      expect @queue.cancel_instant() == @model.remove_where(event => event.time == now)
+    }
+    :move(tag, time) => @move(tag, time)
+    :shift(tag, ticks) => @shift(tag, ticks)
+  }
+
+  expect @queue.now() == @model.now and @queue.size() == @model.pending.size
+  expect @queue.peek() == @model.pending.first()
+}
+
+fn Pair.schedule(edit self, delay: Int, phase: Phase, tag: Tag?) {
+  value = @model.arrivals * 7
+  expected = @model.refusal(@model.now, delay)
+  @queue.schedule_after(delay, value, phase, tag) catch refusal {
+    expect refusal == expected
+    return
+  }
+
+  expect expected is none
+  @model.schedule(@model.now + delay, value, phase, tag)
+}
+
+fn Pair.pop(edit self) {
+  is_stalled = @model.pending.first() is some(first) and first.round >= @queue.round_limit
+  popped = @queue.pop() catch stall {
+    circulating = @model.pending.filter(event => event.time == @model.now)
+    expect is_stalled
+    expect stall == Stalled { time: @model.now, round_limit: @queue.round_limit, circulating }
+    return
+  }
+
+  expect not is_stalled and popped == @model.pending.first()
+  event = popped else return
+  if @model.last is some(last) { expect rank(last) < rank(event) }
+  @model.pending.remove(0)
+  @model.now = event.time
+  @model.last = event
+}
+
+fn Pair.move(edit self, tag: Tag, time: Int) {
+  expected = @model.refusal(time, 0)
+  count = @queue.move(tag, time) catch refusal {
+    expect refusal == expected
+    return
+  }
+
+  group = @model.remove_where(event => event.tag == tag)
+  expect expected is none and count == group.size
+  for event in group { @model.schedule(time, event.value, event.phase, tag) }
+}
+
+fn Pair.shift(edit self, tag: Tag, ticks: Int) {
+  group = @model.pending.filter(event => event.tag == tag)
+  refusals = group.filter_map(event => @model.refusal(event.time, ticks))
+  count = @queue.shift(tag, ticks) catch refusal {
+    expect refusal == refusals.first()
+    return
+  }
+
+  expect refusals.is_empty() and count == group.size
+  if ticks == 0 { return }
+  _ = @model.remove_where(event => event.tag == tag)
+  for event in group {
+    @model.schedule(event.time + ticks, event.value, event.phase, tag)
+  }
+}
+
+fn Pair.drain(edit self) {
+  while not @model.pending.is_empty() {
+    size = @model.pending.size
+    @run(:pop)
+    if @model.pending.size == size { @run(:cancel_instant) }
+  }
+
+  @run(:pop)
+}
+
+test "any calls, with any numbers, agree with the model" (start: Int, steps: List<Step>) {
+  var pair = Pair(start, 2)
+  for step in steps { pair.run(step) }
+  pair.drain()
+}
+
+// Generated lists are too short to resize the ring, so this run is long. It has seasons in which
+// the queue fills and others in which it empties, each with its own spacing and number of tags.
+test "long runs agree with the model while the ring resizes" {
+  set_time_limit(120s)
+  var rng = random.new(each(0..8)), pair = Pair(-1000, 3)
+  for season in 0..8 {
+    spread = 1 << (6 * rng.below(9))
+    tags = 1 << rng.below(9)
+    schedule_percent = if season % 2 == 0 { 80 } else { 25 }
+    for _ in 0..1500 {
+      is_schedule = rng.below(100) < schedule_percent
+      pair.run(random_step(edit rng, is_schedule, pair.model.now, spread, tags))
+    }
+  }
+
+  pair.drain()
+}
+
+fn random_step(edit rng: random.Rng, is_schedule: Bool, now: Int, spread: Int, tags: Int) -> Step {
+  tag = rng.below(tags)
+  ticks = if rng.below(5) == 0 { rng.below(3) - 1 } else { rng.below(spread) }
+  if is_schedule {
+    return :schedule(ticks, Phase(rng.below(3)), if rng.below(3) == 0 { none } else { tag })
+  }
+
+  match rng.below(100) {
+    0 => :cancel_instant
+    1..=2 => :cancel(tag)
+    3..=4 => :move(tag, now + ticks)
+    5..=7 => :shift(tag, ticks)
+    8..=9 => :shift(tag, -ticks / 8)
+    else => :pop
+  }
+}
