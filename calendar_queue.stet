@@ -43,6 +43,31 @@ Stalled<T: Owned> is Shown {
   }
 }
 
+// How the pending events are spread over the buckets. None of this affects their order.
+pub data Stats {
+  size: Int,
+  bucket_width: Int,        // In ticks. A time belongs to bucket floor(time / width) mod the count.
+  bucket_sizes: List<Int>,  // The number of pending events in each bucket.
+  stale_entries: Int,       // What canceled or moved events have left behind, until the next sweep.
+  resizes: Int,             // How many times the number of buckets has changed.
+  retunes: Int,             // How many times their width has changed.
+}
+
+pub fn Stats.bucket_count(self) -> Int { @bucket_sizes.size }
+
+pub fn Stats.empty_buckets(self) -> Int { @bucket_sizes.count(size => size == 0) }
+
+pub fn Stats.fullest_bucket(self) -> Int { @bucket_sizes.max() else 0 }
+
+Stats is Shown {
+  fn text(self) -> Text {
+    "{@size.with_noun("event")} in {@bucket_count().with_noun("bucket")} of "
+      + "{@bucket_width.with_noun("tick")} ({@empty_buckets().with_commas()} empty, "
+      + "{@fullest_bucket().with_commas()} in the fullest), after "
+      + "{@resizes.with_noun("resize")} and {@retunes.with_noun("retune")}"
+  }
+}
+
 pub type CalendarQueue<T: Owned> {
   pub readonly round_limit: RoundLimit,
   present: Present,
@@ -146,6 +171,18 @@ pub fn CalendarQueue.cancel_instant(edit self) -> ignorable List<Event<T>> {
   }
 
   canceled
+}
+
+// Counts the events in each bucket, which takes time in proportion to the queue's size.
+pub fn CalendarQueue.stats(self) -> Stats {
+  Stats {
+    size: @size(),
+    bucket_width: @ring.layout.width(),
+    bucket_sizes: @ring.count_by_bucket(ticket => @events.honors(ticket)),
+    stale_entries: @ring.size - @size(),
+    resizes: @ring.resizes,
+    retunes: @ring.retunes,
+  }
 }
 
 fn CalendarQueue.circulating<T: Owned + Copy>(self) -> List<Event<T>> {

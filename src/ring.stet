@@ -32,6 +32,16 @@ pub fn Ring.first_instant(self) -> List<Ticket> {
   instant
 }
 
+// Counts each bucket's matching tickets, including those that have moved on to the agenda.
+pub fn Ring.count_by_bucket(self, matches: fn(Ticket) -> Bool) -> List<Int> {
+  var counts: List<Int> = @buckets.map(bucket => bucket.count(matches))
+  for ticket in @agenda.tickets() {
+    if matches(ticket) { counts[@layout.bucket_of(@layout.day_of(ticket.time))] += 1 }
+  }
+
+  counts
+}
+
 pub fn Ring.add(edit self, ticket: Ticket) {
   day = @layout.day_of(ticket.time)
   if @size == 0 { @today = day }

@@ -124,7 +124,18 @@ fn Pair.shift(edit self, tag: Tag, ticks: Int) {
   }
 }
 
+fn Pair.compare_stats(self) {
+  stats = @queue.stats()
+  var expected = List.filled(stats.bucket_count(), 0)
+  for event in @model.pending {
+    expected[event.time.floor_div(stats.bucket_width).floor_mod(expected.size)] += 1
+  }
+
+  expect stats.size == @model.pending.size and stats.bucket_sizes == expected
+}
+
 fn Pair.drain(edit self) {
+  @compare_stats()
   while not @model.pending.is_empty() {
     size = @model.pending.size
     @run(:pop)
@@ -153,9 +164,12 @@ test "long runs agree with the model while the ring resizes" {
       is_schedule = rng.below(100) < schedule_percent
       pair.run(random_step(edit rng, is_schedule, pair.model.now, spread, tags))
     }
+
+    pair.compare_stats()
   }
 
   pair.drain()
+  expect pair.queue.stats().resizes >= 4 and pair.queue.stats().retunes >= 4
 }
 
 fn random_step(edit rng: random.Rng, is_schedule: Bool, now: Int, spread: Int, tags: Int) -> Step {

@@ -1,0 +1,33 @@
+import calendar_queue { CalendarQueue }
+
+test "statistics count pending events, and stale entries apart from them" {
+  var queue = CalendarQueue<Int>()
+  for time in [1, 1, 3, 9] { queue.schedule(time, 0) }
+  queue.schedule(4, 0, tag: 1)
+  queue.cancel(1)
+
+  stats = queue.stats()
+  expect stats.bucket_sizes == [0, 3, 0, 1, 0, 0, 0, 0] and stats.stale_entries == 1
+  expect "{stats}"
+    == "4 events in 8 buckets of 1 tick (6 empty, 3 in the fullest), after 0 resizes and 0 retunes"
+}
+
+test "the width follows the spacing both ways, while the size stays the same" {
+  var queue = CalendarQueue<Int>()
+  for time in 0..1000 { queue.schedule(time, 0) }
+
+  for i in 0..20_000 {
+    _ = queue.pop()
+    queue.schedule(1000 + i * 1_000_000, 0)
+  }
+
+  expect 8_000_000 <= queue.stats().bucket_width <= 128_000_000
+
+  for i in 0..20_000 {
+    _ = queue.pop()
+    queue.schedule(30_000_000_000 + i * 10, 0)
+  }
+
+  expect 80 <= queue.stats().bucket_width <= 1280
+  expect queue.stats().fullest_bucket() <= 128
+}
