@@ -204,6 +204,8 @@ fn CalendarQueue.remove_all(edit self, group: [Ticket]) -> List<Event<T>> {
 }
 
 fn CalendarQueue.remove_first(edit self, first: Ticket) -> Event<T> {
+  // In a large queue, most of a pop's time would go on waiting for the event to come from memory.
+  if @ring.upcoming(4) is some(upcoming) { @events.prefetch(upcoming.slot) }
   @ring.remove_first()
   event = @events.remove(first.slot)
   @discard_stale_tickets()

@@ -26,6 +26,9 @@ pub fn Agenda.first(self) -> Ticket? {
   if @is_latecomer_first() { @latecomers.peek() } else { @batch.last() }
 }
 
+// Guesses which ticket will be first after `count` more have left.
+pub fn Agenda.upcoming(self, count: Size) -> Ticket? { @batch.get(@batch.size - 1 - count) }
+
 pub fn Agenda.remove_first(edit self) {
   if @is_latecomer_first() { @latecomers.pop(is_before) } else { @batch.pop() }
 }

@@ -24,6 +24,9 @@ pub fn Ring.new(layout: Layout = tuning.smallest_layout) -> Ring {
 
 pub fn Ring.first(self) -> Ticket? { @agenda.first() }
 
+// Guesses which ticket will be first after `count` more have left, so that it can be prefetched.
+pub fn Ring.upcoming(self, count: Size) -> Ticket? { @agenda.upcoming(count) }
+
 // Returns the tickets that share the earliest time, in order. One day holds them all.
 pub fn Ring.first_instant(self) -> List<Ticket> {
   first = @first() else return []

@@ -29,6 +29,8 @@ pub fn Store.size(self) -> Int { @slots.size - @vacant.size }
 
 pub fn Store.get(self, slot: Size) -> read Event<T>? { try (try @slots.get(slot)).event }
 
+pub fn Store.prefetch(self, slot: Size) { @slots.prefetch(slot) }
+
 // Whether a ticket's event is still here. Its slot may have been reused, but arrivals never are.
 pub fn Store.honors(self, ticket: Ticket) -> Bool {
   @get(ticket.slot) is some(event) and event.arrival == ticket.arrival
