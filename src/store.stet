@@ -14,16 +14,21 @@ pub data Event<T: Owned> {
   value: T,
 }
 
-// If the event has a tag, `place` is this slot's index in the tag's group.
-type Slot<T: Owned> { event: Event<T>?, place: Size }
+// A slot's number, or no_slot. An optional would take twice the room.
+type Link = Int where no_slot <= it <= 1 << 56
+
+const no_slot = -1
+
+// The slots of one tag's events are linked in both directions.
+type Slot<T: Owned> { event: Event<T>?, older: Link, newer: Link }
 
 pub type Store<T: Owned> {
   slots: List<Slot<T>>,
   vacant: List<Size>,
-  groups: Map<Tag, List<Size>>,  // A tag is only here while it has events.
+  newest: Map<Tag, Link>,  // Where each tag's list starts. A tag is only here while it has events.
 }
 
-pub fn Store.new() -> Store<T> { Store { slots: [], vacant: [], groups: Map() } }
+pub fn Store.new() -> Store<T> { Store { slots: [], vacant: [], newest: Map() } }
 
 pub fn Store.size(self) -> Int { @slots.size - @vacant.size }
 
@@ -38,9 +43,13 @@ pub fn Store.honors(self, ticket: Ticket) -> Bool {
 
 // Returns the tickets of a tag's events, in order.
 pub fn Store.group(self, tag: Tag) -> List<Ticket> {
-  slots = @groups.get(tag) else return []
-  var group =
-    slots.map(slot => ticket_for(@get(slot) else panic("a group has no vacant slots"), slot))
+  var group = List<Ticket>(), slot = @newest.get(tag) else no_slot
+  while slot != no_slot {
+    event = @get(slot) else panic("a group has no vacant slots")
+    group.push(ticket_for(event, slot))
+    slot = @slots[slot].older
+  }
+
   group.sort_with(is_before)
   group
 }
@@ -49,35 +58,40 @@ pub fn Store.group(self, tag: Tag) -> List<Ticket> {
 pub fn Store.insert(edit self, take event: Event<T>) -> Ticket {
   slot = @vacant.pop() else { @add_slot() }
   ticket = ticket_for(event, slot)
-  place = if event.tag is some(tag) { @join_group(tag, slot) } else { 0 }
-  @slots[slot] = Slot { event, place }
+  older = if event.tag is some(tag) { @join_group(tag, slot) } else { no_slot }
+  @slots[slot] = Slot { event, older, newer: no_slot }
   ticket
 }
 
 pub fn Store.remove(edit self, slot: Size) -> Event<T> {
   event = @slots[slot].event.take() else panic("only a slot that holds an event is removed")
-  if event.tag is some(tag) { @leave_group(tag, @slots[slot].place) }
+  if event.tag is some(tag) { @leave_group(tag, @slots[slot].older, @slots[slot].newer) }
   @vacant.push(slot)
   event
 }
 
 fn Store.add_slot(edit self) -> Size {
-  @slots.push(Slot { event: none, place: 0 })
+  @slots.push(Slot { event: none, older: no_slot, newer: no_slot })
   @slots.size - 1
 }
 
-// Adds a slot to a group, and returns its place there.
-fn Store.join_group(edit self, tag: Tag, slot: Size) -> Size {
-  edit group = @groups.get_or_insert(tag, [])
-  group.push(slot)
-  group.size - 1
+// Makes a slot the newest of its group, and returns the one that was.
+fn Store.join_group(edit self, tag: Tag, slot: Size) -> Link {
+  older = replace(edit @newest.get_or_insert(tag, no_slot), slot)
+  if older != no_slot { @slots[older].newer = slot }
+  older
 }
 
-fn Store.leave_group(edit self, tag: Tag, place: Size) {
-  edit group = @groups.get(tag) else panic("a tagged event is in its group")
-  group.swap_remove(place)
-  if place < group.size { @slots[group[place]].place = place }
-  if group.is_empty() { @groups.swap_remove(tag) }
+// Closes the gap between the neighbors of a slot that's leaving its group.
+fn Store.leave_group(edit self, tag: Tag, older: Link, newer: Link) {
+  if older != no_slot { @slots[older].newer = newer }
+  if newer != no_slot {
+    @slots[newer].older = older
+  } else if older != no_slot {
+    @newest[tag] = older
+  } else {
+    @newest.swap_remove(tag)
+  }
 }
 
 fn ticket_for<T: Owned>(event: Event<T>, slot: Size) -> Ticket {

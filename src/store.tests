@@ -7,5 +7,5 @@ test "a steady turnover of tags needs no more slots or groups" {
     expect not store.honors(ticket)
   }
 
-  expect store.slots.size == 1 and store.groups.size == 0
+  expect store.slots.size == 1 and store.newest.size == 0
 }
