@@ -77,6 +77,7 @@ pub type CalendarQueue<T: Owned> {
   // moved, but the first is never one of those.
   ring: Ring,
 }
+  claim @ring.is_valid()
 
 // Returns an empty queue whose clock reads `start`. Each instant may run `round_limit` rounds,
 // which are numbered from 0.

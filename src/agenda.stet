@@ -8,8 +8,19 @@ pub type Agenda {
   batch: List<Ticket>,  // This is sorted with the first ticket at the end, where it's cheap to pop.
   latecomers: Heap<Ticket>,
 }
+  claim every j in 0..@batch.size {
+    every i in 0..j { not is_before(@batch[i], @batch[j]) }
+  }
+  claim is_heap(@latecomers.items(), is_before)
+
+pub spec fn Agenda.holds(self, ticket: Ticket) -> Bool {
+  @batch.has(ticket) or @latecomers.items().has(ticket)
+}
 
 pub fn Agenda.new(take batch: List<Ticket>) -> Agenda {
+  claim every ticket: Ticket { result.holds(ticket) == (old batch).has(ticket) }
+  claim result.size() == old batch.size
+
   // Tickets that tie on time are filed in order, and a list that's already sorted sorts fastest.
   batch.reverse()
   batch.sort_with((a, b) => is_before(b, a))
@@ -20,9 +31,23 @@ pub fn Agenda.size(self) -> Int { @batch.size + @latecomers.size }
 
 pub fn Agenda.is_empty(self) -> Bool { @batch.is_empty() and @latecomers.is_empty() }
 
-pub fn Agenda.add(edit self, ticket: Ticket) { @latecomers.push(ticket, is_before) }
+pub fn Agenda.add(edit self, ticket: Ticket) {
+  claim every other: Ticket {
+    @holds(other) == (other == ticket or (old self).holds(other))
+  }
+
+  claim @size() == (old self).size() + 1
+
+  @latecomers.push(ticket, is_before)
+}
 
 pub fn Agenda.first(self) -> Ticket? {
+  claim (result is none) == @is_empty()
+  claim if result is some(first) { @holds(first) }
+  claim every other: Ticket {
+    if @holds(other) { result is some(first) and not is_before(other, first) }
+  }
+
   if @is_latecomer_first() { @latecomers.peek() } else { @batch.last() }
 }
 
@@ -30,11 +55,26 @@ pub fn Agenda.first(self) -> Ticket? {
 pub fn Agenda.upcoming(self, count: Size) -> Ticket? { @batch.get(@batch.size - 1 - count) }
 
 pub fn Agenda.remove_first(edit self) {
+  claim every other: Ticket {
+    if @holds(other) { (old self).holds(other) }
+  }
+
+  claim every other: Ticket {
+    if (old self).holds(other) { @holds(other) or (old self).first() == other }
+  }
+
+  claim @size() == max((old self).size() - 1, 0)
+
   if @is_latecomer_first() { @latecomers.pop(is_before) } else { @batch.pop() }
 }
 
 // Returns all the tickets, in no particular order.
-pub fn Agenda.tickets(self) -> List<Ticket> { @batch.reversed() + @latecomers.unordered() }
+pub fn Agenda.tickets(self) -> List<Ticket> {
+  claim every ticket: Ticket { result.has(ticket) == @holds(ticket) }
+  claim result.size == @size()
+
+  @batch.reversed() + @latecomers.unordered()
+}
 
 fn Agenda.is_latecomer_first(self) -> Bool {
   latecomer = @latecomers.peek() else return false

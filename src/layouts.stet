@@ -14,4 +14,10 @@ pub fn Layout.bucket_count(self) -> Int { 1 << @count_bits }
 
 pub fn Layout.day_of(self, time: Int) -> Int { time >> @width_bits }
 
-pub fn Layout.bucket_of(self, day: Int) -> Int { day & (@bucket_count() - 1) }
+pub fn Layout.bucket_of(self, day: Int) -> Int {
+  claim 0 <= result < @bucket_count()
+
+  day & (@bucket_count() - 1)
+}
+
+pub fn Layout.bucket_for(self, time: Int) -> Int { @bucket_of(@day_of(time)) }
