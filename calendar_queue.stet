@@ -77,7 +77,10 @@ pub type CalendarQueue<T: Owned> {
   // moved, but the first is never one of those.
   ring: Ring,
 }
-  claim @ring.is_valid()
+  claim @ring.is_valid() and @events.is_valid()
+  claim every slot: Size {
+    if @events.get(slot) is some(event) { event.arrival < @arrivals }
+  }
 
 // Returns an empty queue whose clock reads `start`. Each instant may run `round_limit` rounds,
 // which are numbered from 0.

@@ -28,7 +28,12 @@ pub type Store<T: Owned> {
   newest: Map<Tag, Link>,  // Where each tag's list starts. A tag is only here while it has events.
 }
 
-pub fn Store.new() -> Store<T> { Store { slots: [], vacant: [], newest: Map() } }
+pub fn Store.new() -> Store<T> {
+  claim result.is_valid() and result.size() == 0
+  claim every slot: Size { result.get(slot) is none }
+
+  Store { slots: [], vacant: [], newest: Map() }
+}
 
 pub fn Store.size(self) -> Int { @slots.size - @vacant.size }
 
@@ -43,8 +48,30 @@ pub fn Store.honors(self, ticket: Ticket) -> Bool {
 
 // Returns the tickets of a tag's events, in order.
 pub fn Store.group(self, tag: Tag) -> List<Ticket> {
+  proved require @is_valid()
+  claim every ticket in result {
+    @ticket_in(ticket.slot) == ticket and @is_in(tag, ticket.slot)
+  }
+
+  claim every slot: Size {
+    if @is_in(tag, slot) {
+      any ticket in result { ticket.slot == slot }
+    }
+  }
+
   var group = List<Ticket>(), slot = @newest.get(tag) else no_slot
   while slot != no_slot {
+    invariant slot == no_slot or @is_in(tag, slot)
+    invariant every ticket in group {
+      @ticket_in(ticket.slot) == ticket and @is_in(tag, ticket.slot)
+    }
+
+    invariant every other: Size {
+      if @is_in(tag, other) {
+        @is_as_new(slot, other) or any ticket in group { ticket.slot == other }
+      }
+    }
+
     event = @get(slot) else panic("a group has no vacant slots")
     group.push(ticket_for(event, slot))
     slot = @slots[slot].older
@@ -56,6 +83,18 @@ pub fn Store.group(self, tag: Tag) -> List<Ticket> {
 
 // Stores an event, and returns the ticket for it.
 pub fn Store.insert(edit self, take event: Event<T>) -> Ticket {
+  proved require @is_valid()
+  proved require every slot: Size {
+    if @get(slot) is some(other) { other.arrival < event.arrival }
+  }
+
+  claim @is_valid() and @size() == (old self).size() + 1
+  claim result == ticket_for(old event, result.slot)
+  claim (old self).get(result.slot) is none and identical(@get(result.slot), some(old event))
+  claim every slot: Size {
+    slot == result.slot or identical(@get(slot), (old self).get(slot))
+  }
+
   slot = @vacant.pop() else { @add_slot() }
   ticket = ticket_for(event, slot)
   older = if event.tag is some(tag) { @join_group(tag, slot) } else { no_slot }
@@ -64,6 +103,13 @@ pub fn Store.insert(edit self, take event: Event<T>) -> Ticket {
 }
 
 pub fn Store.remove(edit self, slot: Size) -> Event<T> {
+  proved require @is_valid()
+  claim @is_valid() and @size() == (old self).size() - 1
+  claim identical((old self).get(slot), some(result)) and @get(slot) is none
+  claim every other: Size {
+    other == slot or identical(@get(other), (old self).get(other))
+  }
+
   event = @slots[slot].event.take() else panic("only a slot that holds an event is removed")
   if event.tag is some(tag) { @leave_group(tag, @slots[slot].older, @slots[slot].newer) }
   @vacant.push(slot)
@@ -96,4 +142,58 @@ fn Store.leave_group(edit self, tag: Tag, older: Link, newer: Link) {
 
 fn ticket_for<T: Owned>(event: Event<T>, slot: Size) -> Ticket {
   Ticket { time: event.time, round: event.round, phase: event.phase, arrival: event.arrival, slot }
+}
+
+// The claims above are written in these terms.
+
+pub spec fn Store.ticket_in(self, slot: Size) -> Ticket? { ticket_for(try @get(slot), slot) }
+
+pub spec fn Store.is_in(self, tag: Tag, slot: Int) -> Bool {
+  0 <= slot < @slots.size and @slots[slot].event is some(event) and event.tag == tag
+}
+
+pub spec fn Store.is_valid(self) -> Bool { @has_sound_vacancies() and @has_sound_links() }
+
+// The vacant list has only slots that are empty, and has none of them twice.
+spec fn Store.has_sound_vacancies(self) -> Bool {
+  (every slot in @vacant { slot < @slots.size and @slots[slot].event is none })
+    and every j in 0..@vacant.size {
+      every i in 0..j { @vacant[i] != @vacant[j] }
+    }
+}
+
+spec fn Store.arrival_in(self, slot: Int) -> Int? { (try (try @slots.get(slot)).event).arrival }
+
+spec fn Store.is_as_new(self, slot: Int, other: Int) -> Bool {
+  @arrival_in(slot) is some(a) and @arrival_in(other) is some(b) and (a > b or slot == other)
+}
+
+// Each tag's list has all of its events and no others, from the newest to the oldest.
+spec fn Store.has_sound_links(self) -> Bool {
+  (every tag: Tag {
+    if @newest.get(tag) is some(slot) { @is_in(tag, slot) and @slots[slot].newer == no_slot }
+  })
+    and every slot in 0..@slots.size {
+      if @slots[slot].event is some(event) and event.tag is some(tag) { @is_linked(tag, slot) }
+    }
+}
+
+// A slot's neighbors link back to it, and no event of the tag falls between it and the older one.
+spec fn Store.is_linked(self, tag: Tag, slot: Int) -> Bool {
+  Slot { older, newer, .. } = @slots.get(slot) else return false
+  newest = @newest.get(tag) else return false
+  is_older_sound = older == no_slot
+    or (older != slot
+      and @is_in(tag, older)
+      and @is_as_new(slot, older)
+      and @slots[older].newer == slot)
+  is_newer_sound = if newer == no_slot {
+    newest == slot
+  } else {
+    newer != slot and @is_in(tag, newer) and @slots[newer].older == slot
+  }
+
+  is_older_sound and is_newer_sound and @is_as_new(newest, slot) and every other in 0..@slots.size {
+    if @is_in(tag, other) { @is_as_new(other, slot) or @is_as_new(older, other) }
+  }
 }
