@@ -78,19 +78,33 @@ pub type CalendarQueue<T: Owned> {
   ring: Ring,
 }
   claim @ring.is_valid() and @events.is_valid()
+  claim tickets_match(@ring, @events) and starts_fresh(@ring, @events)
+  claim every ticket: Ticket {
+    if @ring.holds(ticket) { ticket.arrival < @arrivals }
+  }
+  claim every a: Ticket {
+    every b: Ticket {
+      if @ring.holds(a) and @ring.holds(b) and a.arrival == b.arrival { a == b }
+    }
+  }
+  claim if @present.running is some(running) { running.round < @round_limit }
+  // Nothing is pending in the past, or ahead of the last event that left.
   claim every slot: Size {
-    if @events.get(slot) is some(event) { event.arrival < @arrivals }
+    if @events.get(slot) is some(event) { is_to_come(event, @present) }
   }
 
 // Returns an empty queue whose clock reads `start`. Each instant may run `round_limit` rounds,
 // which are numbered from 0.
 pub fn CalendarQueue.new(start: Int = 0, round_limit: RoundLimit = 1000) -> CalendarQueue<T> {
-  present = Present { time: start }
+  claim result.now() == start and result.round_limit == round_limit
+  claim every event: Event<T> { not result.is_pending(event) }
+
+  present = Present { start }
   CalendarQueue { round_limit, present, arrivals: 0, events: Store<T>(), ring: Ring() }
 }
 
 // The time of the last event that left, or else the time that the queue started at.
-pub fn CalendarQueue.now(self) -> Int { @present.time }
+pub fn CalendarQueue.now(self) -> Int { @present.time() }
 
 // The number of events that are pending.
 pub fn CalendarQueue.size(self) -> Int { @events.size() }
@@ -106,6 +120,16 @@ pub fn CalendarQueue.schedule(
   phase: Phase = 0,
   tag: Tag? = none,
 ) fails BadTime {
+  claim fails == (time < (old self).now())
+  claim if fails { identical(self, old self) }
+  claim @present == old @present
+  claim if succeeds {
+    every event: Event<T> {
+      @is_pending(event)
+        == ((old self).is_pending(event) or (old self).is_new(event, time, old value, phase, tag))
+    }
+  }
+
   @refuse_past(time)
   @add(time, value, phase, tag)
 }
@@ -122,24 +146,51 @@ pub fn CalendarQueue.schedule_after(
 }
 
 // Returns the event that's next in order, without removing it or advancing the clock.
-pub fn CalendarQueue.peek(self) -> read Event<T>? { @events.get((try @ring.first()).slot) }
+pub fn CalendarQueue.peek(self) -> read Event<T>? {
+  claim if result is some(next) { @is_pending(next) }
+  claim every event: Event<T> {
+    if @is_pending(event) {
+      result is some(next) and (identical(next, event) or rank(next) < rank(event))
+    }
+  }
+
+  @events.get((try @ring.first()).slot)
+}
 
 // Removes the next event and advances the clock to it, or returns none if the queue is empty.
 //
 // If that event would exceed the limit of rounds, this fails and changes nothing. It goes on
 // failing until the circulating events are canceled or moved.
 pub fn CalendarQueue.pop<T: Owned + Copy>(edit self) -> Event<T>? fails Stalled<T> {
+  claim fails == ((old self).peek() is some(next) and next.round >= @round_limit)
+  claim if fails { identical(self, old self) }
+  claim if succeeds { identical(result, (old self).peek()) }
+  claim if succeeds and result is some(event) {
+    @has_lost_only(event, old self)
+      and @now() == event.time
+      and @now() >= (old self).now()
+      and is_to_come(event, old @present)
+      and @present.running is some(running)
+      and rank(event) == (running.time, running.round, running.phase, running.arrival)
+  }
+
   ticket = try @ring.first()
   if ticket.round >= @round_limit {
     fail Stalled { time: @now(), round_limit: @round_limit, circulating: @circulating() }
   }
 
-  @present = Present.at(ticket)
-  @remove_first(ticket)
+  event = @remove_first(ticket)
+  @present.running = ticket
+  event
 }
 
 // Cancels the pending events that have a tag, and returns them in order.
 pub fn CalendarQueue.cancel(edit self, tag: Tag) -> ignorable List<Event<T>> {
+  claim @present == old @present
+  claim every event: Event<T> {
+    @is_pending(event) == ((old self).is_pending(event) and event.tag != tag)
+  }
+
   @remove_all(@events.group(tag))
 }
 
@@ -195,32 +246,86 @@ fn CalendarQueue.circulating<T: Owned + Copy>(self) -> List<Event<T>> {
 }
 
 fn CalendarQueue.add(edit self, time: Int, take value: T, phase: Phase, tag: Tag?) {
+  proved require time >= @now()
+  claim @present == old @present and @size() == (old self).size() + 1
+  claim every event: Event<T> {
+    @is_pending(event)
+      == ((old self).is_pending(event) or (old self).is_new(event, time, old value, phase, tag))
+  }
+
   round = @present.round_for(time, phase)
-  @ring.add(@events.insert(Event { time, round, phase, arrival: @arrivals, tag, value }))
+  ticket = @events.insert(Event { time, round, phase, arrival: @arrivals, tag, value })
+  @ring.add(ticket)
+  prove @ring.first() == ticket or @ring.first() == (old @ring).first()
   @arrivals += 1
 }
 
 fn CalendarQueue.remove_all(edit self, group: [Ticket]) -> List<Event<T>> {
+  claim @present == old @present
+  claim every slot: Size {
+    identical(
+      @events.get(slot),
+      if group.any(ticket => ticket.slot == slot) { none } else { (old @events).get(slot) },
+    )
+  }
+
+  claim result.size == group.size
+  claim every index, event in result {
+    identical(some(event), (old @events).get(group[index].slot))
+  }
+
   var removed = List<Event<T>>()
-  for ticket in group { removed.push(@events.remove(ticket.slot)) }
-  @discard_stale_tickets()
+  for index, ticket in group {
+    invariant @events.is_valid() and removed.size == index
+    invariant every slot: Size {
+      identical(
+        @events.get(slot),
+        if group[..index].any(done => done.slot == slot) { none } else { (old @events).get(slot) },
+      )
+    }
+
+    invariant every at, event in removed {
+      identical(some(event), (old @events).get(group[at].slot))
+    }
+
+    removed.push(@events.remove(ticket.slot))
+  }
+
+  discard_stale_tickets(edit @ring, @events)
   removed
 }
 
 fn CalendarQueue.remove_first(edit self, first: Ticket) -> Event<T> {
+  proved require @ring.first() == first
+  claim @present == old @present and identical(some(result), (old self).peek())
+  claim @has_lost_only(result, old self)
+
   // In a large queue, most of a pop's time would go on waiting for the event to come from memory.
   if @ring.upcoming(4) is some(upcoming) { @events.prefetch(upcoming.slot) }
   @ring.remove_first()
   event = @events.remove(first.slot)
-  @discard_stale_tickets()
+  discard_stale_tickets(edit @ring, @events)
   event
 }
 
 // Finding one ticket in a crowded bucket would be slow. So a stale ticket stays until it comes
 // first, or until there are enough of them to pay for a sweep of the ring.
-fn CalendarQueue.discard_stale_tickets(edit self) {
-  if @ring.size / 2 > @size() + 16 { @ring.retain(ticket => @events.honors(ticket)) }
-  while @ring.first() is some(ticket) and not @events.honors(ticket) { @ring.remove_first() }
+fn discard_stale_tickets<T: Owned>(edit ring: Ring, events: Store<T>) {
+  proved require ring.is_valid() and tickets_match(ring, events)
+  claim ring.is_valid() and tickets_match(ring, events) and starts_fresh(ring, events)
+  claim every ticket: Ticket {
+    if ring.holds(ticket) { (old ring).holds(ticket) }
+  }
+
+  if ring.size / 2 > events.size() + 16 { ring.retain(ticket => events.honors(ticket)) }
+  while ring.first() is some(first) and not events.honors(first) {
+    invariant ring.is_valid() and tickets_match(ring, events)
+    invariant every ticket: Ticket {
+      if ring.holds(ticket) { (old ring).holds(ticket) }
+    }
+
+    ring.remove_first()
+  }
 }
 
 fn CalendarQueue.refuse_past(self, time: Int) fails BadTime {
@@ -229,4 +334,57 @@ fn CalendarQueue.refuse_past(self, time: Int) fails BadTime {
 
 fn offset(time: Int, ticks: Int) -> Int fails BadTime {
   time.checked_add(ticks) else fail :out_of_range
+}
+
+// The claims above are written in these terms.
+
+pub spec fn CalendarQueue.is_pending(self, event: Event<T>) -> Bool {
+  any slot: Size { identical(@events.get(slot), some(event)) }
+}
+
+// Events leave in order of rank.
+pub spec fn rank<T: Owned>(event: Event<T>) -> (Int, Int, Int, Int) {
+  (event.time, Int(event.round), Int(event.phase), event.arrival)
+}
+
+spec fn CalendarQueue.has_lost_only(self, lost: Event<T>, before: CalendarQueue<T>) -> Bool {
+  @size() == before.size() - 1 and every event: Event<T> {
+    @is_pending(event) == (before.is_pending(event) and not identical(event, lost))
+  }
+}
+
+spec fn CalendarQueue.is_new(
+  self,
+  event: Event<T>,
+  time: Int,
+  value: T,
+  phase: Phase,
+  tag: Tag?,
+) -> Bool {
+  event.time == time
+    and event.phase == phase
+    and event.tag == tag
+    and identical(event.value, value)
+    and event.arrival == @arrivals
+    and event.round == @present.round_for(time, phase)
+}
+
+spec fn is_to_come<T: Owned>(event: Event<T>, present: Present) -> Bool {
+  last = present.running else return event.time >= present.start and event.round == 0
+  rank(event) > (last.time, Int(last.round), Int(last.phase), last.arrival)
+    and event.round <= if event.time == last.time { last.round + 1 } else { 0 }
+}
+
+// Each event has its ticket in the ring, and any other ticket there is stale.
+spec fn tickets_match<T: Owned>(ring: Ring, events: Store<T>) -> Bool {
+  (every slot: Size {
+    if events.ticket_in(slot) is some(ticket) { ring.holds(ticket) }
+  })
+    and every ticket: Ticket {
+      if ring.holds(ticket) and events.honors(ticket) { events.ticket_in(ticket.slot) == ticket }
+    }
+}
+
+spec fn starts_fresh<T: Owned>(ring: Ring, events: Store<T>) -> Bool {
+  if ring.first() is some(first) { events.honors(first) }
 }

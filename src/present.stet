@@ -2,19 +2,17 @@
 import ./tickets { Phase, Round, Ticket }
 
 pub data Present {
-  time: Int,
-  round: Round = 0,
-  phase: Phase? = none,  // This is none until the first event has left.
+  start: Int,
+  running: Ticket? = none,  // The ticket of the last event that left.
 }
 
-pub fn Present.at(ticket: Ticket) -> Present {
-  Present { time: ticket.time, round: ticket.round, phase: ticket.phase }
-}
+pub fn Present.time(self) -> Int { @running?.time else @start }
 
 // Returns the first round in which a new event would come after the one that's running. An event
 // for the running phase waits for the next round too, or a loop within one phase would go
 // uncounted.
 pub fn Present.round_for(self, time: Int, phase: Phase) -> Round {
-  if time != @time { return 0 }
-  if @phase is some(running) and phase <= running { @round + 1 } else { @round }
+  running = @running else return 0
+  if time != running.time { return 0 }
+  if phase > running.phase { running.round } else { running.round + 1 }
 }
