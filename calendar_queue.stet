@@ -142,6 +142,17 @@ pub fn CalendarQueue.schedule_after(
   phase: Phase = 0,
   tag: Tag? = none,
 ) fails BadTime {
+  claim succeeds == (0 <= delay <= Int.max_value() - (old self).now())
+  claim if fails { identical(self, old self) }
+  claim @present == old @present
+  claim if succeeds {
+    every event: Event<T> {
+      @is_pending(event)
+        == ((old self).is_pending(event)
+          or (old self).is_new(event, @now() + delay, old value, phase, tag))
+    }
+  }
+
   @schedule(offset(@now(), delay), value, phase, tag)
 }
 
@@ -164,6 +175,13 @@ pub fn CalendarQueue.peek(self) -> read Event<T>? {
 pub fn CalendarQueue.pop<T: Owned + Copy>(edit self) -> Event<T>? fails Stalled<T> {
   claim fails == ((old self).peek() is some(next) and next.round >= @round_limit)
   claim if fails { identical(self, old self) }
+  claim if fails Stalled { circulating, .. } {
+    every event: Event<T> {
+      circulating.any(each => identical(each, event))
+        == (@is_pending(event) and event.time == @now())
+    }
+  }
+
   claim if succeeds { identical(result, (old self).peek()) }
   claim if succeeds and result is some(event) {
     @has_lost_only(event, old self)
@@ -197,20 +215,67 @@ pub fn CalendarQueue.cancel(edit self, tag: Tag) -> ignorable List<Event<T>> {
 // Moves all of a tag's events to one time, and returns how many there are. It's as if they were
 // canceled, and then scheduled again in the order in which they would have left.
 pub fn CalendarQueue.move(edit self, tag: Tag, time: Int) -> ignorable Int fails BadTime {
+  claim fails == (time < (old self).now())
+  claim if fails { identical(self, old self) }
+  claim @present == old @present
+    and @size() == (old self).size()
+    and @has_kept_others(tag, old self)
+  claim every event: Event<T> {
+    if succeeds and (old self).is_pending(event) and event.tag == tag { @has_copy_at(time, event) }
+  }
+
+  claim every event: Event<T> {
+    if succeeds and @is_pending(event) and event.tag == tag { event.time == time }
+  }
+
   @refuse_past(time)
   group = @events.group(tag)
-  for event in take @remove_all(group) { @add(time, take event.value, event.phase, tag) }
+  removed = @remove_all(group)
+  spec all = removed
+  for index, event in take removed {
+    invariant @present == old @present and @size() == (old self).size() - all.size + index
+    invariant @has_kept_others(tag, old self)
+    invariant every done in all[..index] { @has_copy_at(time, done) }
+    invariant every other: Event<T> {
+      if @is_pending(other) and other.tag == tag { other.time == time }
+    }
+
+    @add(time, take event.value, event.phase, tag)
+  }
+
   group.size
 }
 
 // Like `move`, but adds `ticks` to each event's own time. If any would land in the past, none is
 // shifted. A shift of 0 changes nothing.
 pub fn CalendarQueue.shift(edit self, tag: Tag, ticks: Int) -> ignorable Int fails BadTime {
+  claim fails == any event: Event<T> {
+    (old self).is_pending(event)
+      and event.tag == tag
+      and not (@now() <= event.time + ticks <= Int.max_value())
+  }
+
+  claim if fails { identical(self, old self) }
+  claim @present == old @present
+    and @size() == (old self).size()
+    and @has_kept_others(tag, old self)
+  claim every event: Event<T> {
+    if succeeds and (old self).is_pending(event) and event.tag == tag {
+      @has_copy_at(event.time + ticks, event)
+    }
+  }
+
   group = @events.group(tag)
   if ticks == 0 { return group.size }
 
   for ticket in group { @refuse_past(offset(ticket.time, ticks)) }
-  for event in take @remove_all(group) {
+  removed = @remove_all(group)
+  spec all = removed
+  for index, event in take removed {
+    invariant @present == old @present and @size() == (old self).size() - all.size + index
+    invariant @has_kept_others(tag, old self)
+    invariant every done in all[..index] { @has_copy_at(done.time + ticks, done) }
+
     @add(event.time + ticks, take event.value, event.phase, tag)
   }
 
@@ -220,8 +285,22 @@ pub fn CalendarQueue.shift(edit self, tag: Tag, ticks: Int) -> ignorable Int fai
 // Cancels every event that's pending at the present instant, and returns them in order. After a
 // stall, this lets the rest of the simulation go on.
 pub fn CalendarQueue.cancel_instant(edit self) -> ignorable List<Event<T>> {
+  claim @present == old @present
+  claim every event: Event<T> {
+    @is_pending(event) == ((old self).is_pending(event) and event.time != @now())
+  }
+
   var canceled = List<Event<T>>()
   while @ring.first() is some(ticket) and ticket.time == @now() {
+    invariant @present == old @present
+    invariant every event: Event<T> {
+      if @is_pending(event) { (old self).is_pending(event) }
+    }
+
+    invariant every event: Event<T> {
+      if (old self).is_pending(event) and event.time != @now() { @is_pending(event) }
+    }
+
     canceled.push(@remove_first(ticket))
   }
 
@@ -241,8 +320,21 @@ pub fn CalendarQueue.stats(self) -> Stats {
 }
 
 fn CalendarQueue.circulating<T: Owned + Copy>(self) -> List<Event<T>> {
+  proved require @ring.first() is some(first) and first.time == @now()
+  claim every event in result { @is_pending(event) and event.time == @now() }
+  claim every event: Event<T> {
+    if @is_pending(event) and event.time == @now() { result.any(each => identical(each, event)) }
+  }
+
   current = @ring.first_instant().filter(ticket => @events.honors(ticket))
-  current.filter_map(ticket => @events.get(ticket.slot))
+  events: List<Event<T>> =
+    current.map(ticket => @events.get(ticket.slot) else panic("an honored ticket has an event"))
+  prove every slot: Size {
+    if @events.ticket_in(slot) is some(ticket) and ticket.time == @now() { current.has(ticket) }
+  }
+
+  prove every index, ticket in current { identical(some(events[index]), @events.get(ticket.slot)) }
+  events
 }
 
 fn CalendarQueue.add(edit self, time: Int, take value: T, phase: Phase, tag: Tag?) {
@@ -269,14 +361,16 @@ fn CalendarQueue.remove_all(edit self, group: [Ticket]) -> List<Event<T>> {
     )
   }
 
-  claim result.size == group.size
+  claim result.size == group.size and @size() == (old self).size() - group.size
   claim every index, event in result {
     identical(some(event), (old @events).get(group[index].slot))
   }
 
   var removed = List<Event<T>>()
   for index, ticket in group {
-    invariant @events.is_valid() and removed.size == index
+    invariant @events.is_valid()
+      and removed.size == index
+      and @events.size() == (old self).size() - index
     invariant every slot: Size {
       identical(
         @events.get(slot),
@@ -367,6 +461,22 @@ spec fn CalendarQueue.is_new(
     and identical(event.value, value)
     and event.arrival == @arrivals
     and event.round == @present.round_for(time, phase)
+}
+
+spec fn CalendarQueue.has_kept_others(self, tag: Tag, before: CalendarQueue<T>) -> Bool {
+  every event: Event<T> {
+    event.tag == tag or @is_pending(event) == before.is_pending(event)
+  }
+}
+
+spec fn CalendarQueue.has_copy_at(self, time: Int, original: Event<T>) -> Bool {
+  any event: Event<T> {
+    @is_pending(event)
+      and event.time == time
+      and event.phase == original.phase
+      and event.tag == original.tag
+      and identical(event.value, original.value)
+  }
 }
 
 spec fn is_to_come<T: Owned>(event: Event<T>, present: Present) -> Bool {

@@ -40,6 +40,11 @@ pub fn Ring.upcoming(self, count: Size) -> Ticket? { @agenda.upcoming(count) }
 
 // Returns the tickets that share the earliest time, in order. One day holds them all.
 pub fn Ring.first_instant(self) -> List<Ticket> {
+  proved require @is_valid()
+  claim every ticket: Ticket {
+    result.has(ticket) == (@holds(ticket) and @first()?.time == ticket.time)
+  }
+
   first = @first() else return []
   var instant = @agenda.tickets().filter(ticket => ticket.time == first.time)
   instant.sort_with(is_before)
