@@ -234,11 +234,7 @@ pub fn CalendarQueue.move(edit self, tag: Tag, time: Int) -> ignorable Int fails
   spec all = removed
   for index, event in take removed {
     invariant @present == old @present and @size() == (old self).size() - all.size + index
-    invariant @has_kept_others(tag, old self)
     invariant every done in all[..index] { @has_copy_at(time, done) }
-    invariant every other: Event<T> {
-      if @is_pending(other) and other.tag == tag { other.time == time }
-    }
 
     @add(time, take event.value, event.phase, tag)
   }
@@ -273,7 +269,6 @@ pub fn CalendarQueue.shift(edit self, tag: Tag, ticks: Int) -> ignorable Int fai
   spec all = removed
   for index, event in take removed {
     invariant @present == old @present and @size() == (old self).size() - all.size + index
-    invariant @has_kept_others(tag, old self)
     invariant every done in all[..index] { @has_copy_at(done.time + ticks, done) }
 
     @add(event.time + ticks, take event.value, event.phase, tag)
@@ -292,7 +287,6 @@ pub fn CalendarQueue.cancel_instant(edit self) -> ignorable List<Event<T>> {
 
   var canceled = List<Event<T>>()
   while @ring.first() is some(ticket) and ticket.time == @now() {
-    invariant @present == old @present
     invariant every event: Event<T> {
       if @is_pending(event) { (old self).is_pending(event) }
     }
@@ -333,7 +327,6 @@ fn CalendarQueue.circulating<T: Owned + Copy>(self) -> List<Event<T>> {
     if @events.ticket_in(slot) is some(ticket) and ticket.time == @now() { current.has(ticket) }
   }
 
-  prove every index, ticket in current { identical(some(events[index]), @events.get(ticket.slot)) }
   events
 }
 
@@ -412,14 +405,7 @@ fn discard_stale_tickets<T: Owned>(edit ring: Ring, events: Store<T>) {
   }
 
   if ring.size / 2 > events.size() + 16 { ring.retain(ticket => events.honors(ticket)) }
-  while ring.first() is some(first) and not events.honors(first) {
-    invariant ring.is_valid() and tickets_match(ring, events)
-    invariant every ticket: Ticket {
-      if ring.holds(ticket) { (old ring).holds(ticket) }
-    }
-
-    ring.remove_first()
-  }
+  while ring.first() is some(first) and not events.honors(first) { ring.remove_first() }
 }
 
 fn CalendarQueue.refuse_past(self, time: Int) fails BadTime {

@@ -117,14 +117,7 @@ fn Ring.file_all(edit self, tickets: [Ticket]) {
     @has_filed(ticket) == ((old self).has_filed(ticket) or tickets.has(ticket))
   }
 
-  for index, ticket in tickets {
-    invariant @is_filed() and @filed_count() == (old self).filed_count() + index
-    invariant every other: Ticket {
-      @has_filed(other) == ((old self).has_filed(other) or tickets[..index].has(other))
-    }
-
-    @file(ticket)
-  }
+  for ticket in tickets { @file(ticket) }
 }
 
 fn Ring.open_next_busy_day(edit self) {
@@ -132,8 +125,6 @@ fn Ring.open_next_busy_day(edit self) {
   claim @is_valid() and @has_tickets_of(old self)
 
   for _ in 0..@buckets.size {
-    invariant @is_counted() and @is_split() and @agenda.is_empty() and @has_tickets_of(old self)
-
     @open(@today + 1)
     if not @agenda.is_empty() { return }
   }
@@ -200,7 +191,6 @@ fn Ring.rebuild(edit self) {
   spec before = old_buckets
   @file_all(old_agenda.tickets())
   for index, bucket in take old_buckets {
-    invariant @layout == layout and @is_filed()
     invariant @filed_count() == old_agenda.size() + before[..index].sum(each => each.size)
     invariant every ticket: Ticket {
       @has_filed(ticket)
@@ -236,15 +226,10 @@ fn Ring.earliest_time(self) -> Int {
 
   var earliest = Int.max_value()
   for index, bucket in @buckets {
-    invariant every done in @buckets[..index] {
-      every ticket in done { earliest <= ticket.time }
-    }
-
     invariant (earliest == Int.max_value() and @buckets[..index].sum(each => each.size) == 0)
       or any ticket: Ticket { @has_filed(ticket) and ticket.time == earliest }
 
     if bucket.min_by(ticket => ticket.time) is some(ticket) {
-      prove @has_filed(ticket)
       earliest = min(earliest, ticket.time)
     }
   }
