@@ -16,3 +16,15 @@
 5. A loop that never advances time is stopped at my limit of rounds, and I'm told which events are
    still circulating. An instant that stays within the limit is never stopped.
 6. Canceling, moving or shifting a tag affects all of its events, and no others.
+
+## Other rules
+- Moving or shifting is like canceling a tag's events and scheduling them again, in the order in which
+  they would have left. They get new arrivals and rounds, so they go behind events that were already
+  at that time and phase, even if their own time didn't change.
+- A shift of 0 is the exception, and changes nothing.
+- If a shift would put any of a tag's events in the past or out of range, none is shifted.
+- Moving to a past time is refused even if the tag has no events. Otherwise a tag with no events is
+  no error.
+- Only `pop` advances the clock. The queue can't tell a reaction from any other event for the present
+  instant, so both count toward the limit of rounds.
+- Before the first `pop`, every event for the starting time goes in round 0.
