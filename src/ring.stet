@@ -154,7 +154,9 @@ fn Ring.open(edit self, day: Int) {
   spec all = due
   bucket = due.filter(ticket => @layout.day_of(ticket.time) != day)
   due.retain(ticket => @layout.day_of(ticket.time) == day)
-  prove bucket.size + due.size == all.size
+
+  // Without this lemma the search is long, and fails in a project that has added the package.
+  proof day_splits_bucket(all, @layout, day)
   @agenda = Agenda(due)
 }
 
@@ -276,4 +278,12 @@ spec fn Ring.is_split(self) -> Bool {
     and every ticket: Ticket {
       if @has_filed(ticket) { @layout.day_of(ticket.time) > @today }
     }
+}
+
+proof fn day_splits_bucket(bucket: [Ticket], layout: Layout, day: Int) {
+  claim bucket.filter(ticket => layout.day_of(ticket.time) == day).size
+      + bucket.filter(ticket => layout.day_of(ticket.time) != day).size
+    == bucket.size
+
+  if bucket.size > 0 { day_splits_bucket(bucket[..bucket.size - 1], layout, day) }
 }
