@@ -75,9 +75,9 @@ for the types of value that this project uses, such as Int.
 - A new event takes the first round in which it follows the last event popped.
 - `pop` stalls exactly when the next event is beyond the limit of rounds. It then changes nothing, and
   lists all the events that are pending at that instant, and no others.
-- `cancel` and `cancel_instant` remove all the events that they should, and no others. `move` and
-  `shift` put each of a tag's events at its new time, with its value and phase, and leave other
-  events alone.
+- `cancel` and `cancel_instant` remove all the events that they should, and no others.
+- For each of a tag's events, `move` and `shift` leave one at the new time with the same value and
+  phase. They don't change the number of events, or touch any without that tag.
 
 ## What's only tested
 Tests compare every call with a plain list, over runs that resize the ring, and run each benchmark
