@@ -188,3 +188,65 @@ fn random_step(edit rng: random.Rng, is_schedule: Bool, now: Int, spread: Int, t
     else => :pop
   }
 }
+
+// The ways that a simulation might use the queue, each of which leans on a different part of it.
+type Habit = timers | clock | crowds | far_and_near
+
+test "steady simulations agree with the model" (seed: u32) {
+  set_time_limit(120s)
+  var rng = random.new(seed), pair = Pair(if seed % 2 == 0 { 0 } else { Int.min_value() }, 6)
+  habit = each(Habit.all)
+  size = 1 << rng.between(2, 9)
+
+  // Tags may be dense, negative, all alike in their low bits, or multiples of a table's size.
+  stride = rng.choice([1, 1, -1, 1 << 32, 7 * 13 * 31 * 61 * 127 * 251 * 509]) else 1
+  for _ in 0..1000 + 3 * size {
+    is_schedule = rng.below(2 * size) >= pair.model.pending.size
+    tag = stride * rng.below(size)
+    for step in habitual_steps(edit rng, habit, is_schedule, pair.model.now, tag) { pair.run(step) }
+  }
+
+  pair.drain()
+}
+
+fn habitual_steps(
+  edit rng: random.Rng,
+  habit: Habit,
+  is_schedule: Bool,
+  now: Int,
+  tag: Tag,
+) -> List<Step> {
+  delay = match habit {
+    :timers => 100_000 + rng.below(if rng.below(8) == 0 { 1_000_000 } else { 10_000 })
+    :clock => 10 * rng.below(2) * rng.between(1, 8)
+    :crowds => rng.below(3)
+    :far_and_near => rng.below(1 << (4 * rng.below(12)))
+  }
+
+  phase = Phase(if habit is :crowds { 65_535 * rng.below(2) } else { rng.below(4) })
+  is_tagged = if habit is :timers { rng.below(4) > 0 } else { rng.below(16) == 0 }
+  if is_schedule {
+    return [:schedule(delay, phase, if is_tagged { tag } else { none })]
+  }
+
+  match rng.below(if habit is :timers { 12 } else { 60 }) {
+    0 => [:cancel(tag)]
+    1..=2 => [:cancel(tag), :schedule(delay, phase, tag)]
+    3..=4 => [:move(tag, now + delay)]
+    5 => [:shift(tag, delay / 2 - rng.below(delay + 1))]
+    6 if rng.below(8) == 0 => [:cancel_instant]
+    else => [:pop]
+  }
+}
+
+test "thousands of ties leave in order of arrival, around tagged ones" {
+  var pair = Pair(0, 2)
+  for i in 0..3000 {
+    pair.run(:schedule(5, 1, if i % 1400 == 1399 { 1 } else { none }))
+    if i == 2000 { pair.run(:schedule(5, 0, none)) }
+  }
+
+  for _ in 0..100 { pair.run(:pop) }
+  pair.run(:move(1, 5))
+  pair.drain()
+}
