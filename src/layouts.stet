@@ -4,6 +4,11 @@
 // division. They're kept as exponents, up to the largest power that an Int holds.
 pub type Exponent = Int where 0 <= it <= 62
 
+// The days of a week are opened together, and cut into minutes. A week has at most 4,096 of those,
+// so that two levels of 64-bit words can say which are busy.
+pub const max_days_per_week = 32
+const minutes_per_day_bits = 7
+
 pub data Layout { width_bits: Exponent, count_bits: Exponent }
 
 // The number of ticks in a day.
@@ -21,3 +26,18 @@ pub fn Layout.bucket_of(self, day: Int) -> Int {
 }
 
 pub fn Layout.bucket_for(self, time: Int) -> Int { @bucket_of(@day_of(time)) }
+
+// A week is at most a quarter of the year, and no longer than an Int can say.
+pub fn Layout.week_bits(self) -> Exponent {
+  days_bits = (@count_bits - 2).clamp(0, max_days_per_week.trailing_zeros())
+  min(@width_bits + days_bits, 62)
+}
+
+// The bits of a time that give its place in the week.
+pub fn Layout.week_mask(self) -> Int { (1 << @week_bits()) - 1 }
+
+pub fn Layout.days_per_week(self) -> Size { 1 << (@week_bits() - @width_bits) }
+
+pub fn Layout.minute_bits(self) -> Exponent { max(@width_bits - minutes_per_day_bits, 0) }
+
+pub fn Layout.minutes_per_week(self) -> Size { 1 << (@week_bits() - @minute_bits()) }

@@ -1,289 +1,326 @@
-// A priority queue of tickets, filed in a ring of buckets like days on a calendar.
+// Keeps a store's slots in the order of their events, in a ring of buckets like days on a calendar.
 //
-// A bucket is unsorted, and holds its day of every future year. When a day comes up, its tickets
-// move to the agenda, which puts them in order. The layout affects only the speed.
-import ./agenda { Agenda }
-import ./layouts { Layout }
+// A bucket is an unsorted list, and holds its day of every future year. When a week comes up, the
+// slots that are due move from its buckets to its minutes. The layout affects only the speed.
+import hint
+import ./layouts { Layout, max_days_per_week }
+import ./store { Event, Store, no_slot }
 import ./tickets { Ticket, is_before }
 import ./tuning { Spacing }
+import ./week { Week }
+
+// What it costs to use the agenda, as a number of wasted visits to a slot.
+const agenda_cost = 8
 
 pub type Ring {
   pub readonly layout: Layout,
-  pub readonly size: Size,
-  today: Int,
-  agenda: Agenda,  // The tickets up to the end of today. It's only empty if the whole ring is.
-  buckets: List<List<Ticket>>,  // The tickets after today.
-  effort: Int = 0,  // The buckets and tickets that were visited since the layout was last reviewed.
+  pub readonly size: Size = 0,  // The number of slots that have events.
+  pub readonly stale: Size = 0,
+  pub readonly first: Size = no_slot,  // The first event's slot, which isn't in any list.
+  first_time: Int = Int.max_value(),
+  week: Week,           // The other slots up to the end of this week.
+  buckets: List<Size>,  // The slots after it.
+  min_size: Size = 0,
+  max_size: Size = 0,
+  patience: Int = 0,     // How many more visits may be wasted before the layout is reviewed.
+  reviewed_at: Int,      // The first event's time when it last was.
+  departures: Size = 0,  // How many events have left since.
   pub readonly resizes: Int = 0,
   pub readonly retunes: Int = 0,
 }
 
-pub fn Ring.new(layout: Layout = tuning.smallest_layout) -> Ring {
-  claim result.is_valid()
-  claim every ticket: Ticket { not result.holds(ticket) }
-
-  Ring { layout, size: 0, today: 0, agenda: Agenda([]), buckets: empty_buckets(layout) }
+pub fn Ring.new(start: Int, layout: Layout = tuning.smallest_layout) -> Ring {
+  buckets = List.filled(layout.bucket_count(), no_slot)
+  var ring = Ring { layout, week: Week(layout, start), buckets, reviewed_at: start }
+  ring.start_period(0)
+  ring
 }
 
-pub fn Ring.first(self) -> Ticket? {
-  claim if result is some(first) { @holds(first) }
-  claim if @is_valid() { (result is none) == (@size == 0) }
-  claim every other: Ticket {
-    if @is_valid() and @holds(other) { result is some(first) and not is_before(other, first) }
+// Returns the tickets that share the earliest time, in no particular order.
+pub fn Ring.first_instant<T: Owned>(self, store: Store<T>) -> List<Ticket> {
+  var slots = @week.slots_near(store, @first_time) + [@first]
+  if @first_time > @week.end {
+    slots.append(store.list_from(@buckets[@layout.bucket_for(@first_time)]))
   }
 
-  @agenda.first()
+  slots.filter_map(slot => store.ticket_in(slot)).filter(ticket => ticket.time == @first_time)
 }
 
-// Guesses which ticket will be first after `count` more have left, so that it can be prefetched.
-pub fn Ring.upcoming(self, count: Size) -> Ticket? { @agenda.upcoming(count) }
+// Files a slot that has just been given an event for this time.
+pub inline fn Ring.add<T: Owned>(edit self, edit store: Store<T>, slot: Size, time: Int) {
+  if time <= @first_time and @goes_first(store, slot, time) {
+    if @first != no_slot { @file_old_first(edit store) } else { @week.move_to(@layout, time) }
 
-// Returns the tickets that share the earliest time, in order. One day holds them all.
-pub fn Ring.first_instant(self) -> List<Ticket> {
-  proved require @is_valid()
-  claim every ticket: Ticket {
-    result.has(ticket) == (@holds(ticket) and @first()?.time == ticket.time)
+    (@first, @first_time) = (slot, time)
+  } else if time > @week.end {
+    @file_in_bucket(edit store, slot, time)
+  } else if not @file_in_week(edit store, slot, time) {
+    @add_to_agenda(store, slot)
   }
 
-  first = @first() else return []
-  var instant = @agenda.tickets().filter(ticket => ticket.time == first.time)
-  instant.sort_with(is_before)
-  instant
-}
-
-// Counts each bucket's matching tickets, including those that have moved on to the agenda.
-pub fn Ring.count_by_bucket(self, matches: fn(Ticket) -> Bool) -> List<Int> {
-  var counts: List<Int> = @buckets.map(bucket => bucket.count(matches))
-  for ticket in @agenda.tickets() {
-    if matches(ticket) { counts[@layout.bucket_for(ticket.time)] += 1 }
-  }
-
-  counts
-}
-
-pub fn Ring.add(edit self, ticket: Ticket) {
-  proved require @is_valid()
-  claim @is_valid()
-  claim every other: Ticket {
-    @holds(other) == (other == ticket or (old self).holds(other))
-  }
-
-  day = @layout.day_of(ticket.time)
-  if @size == 0 { @today = day }
-  if day <= @today { @agenda.add(ticket) } else { @file(ticket) }
   @size += 1
-  if not tuning.has_room(@layout, @size) { @rebuild() }
+  if @size > @max_size { @rebuild(edit store) }
 }
 
-pub fn Ring.remove_first(edit self) {
-  require @size > 0
-  proved require @is_valid()
-  claim @is_valid() and @size == old @size - 1
-  claim every other: Ticket {
-    if @holds(other) { (old self).holds(other) }
-  }
-
-  claim every other: Ticket {
-    if (old self).holds(other) { @holds(other) or (old self).first() == other }
-  }
-
-  @agenda.remove_first()
+// Removes the first event. The ring then has no first until `settle` is called.
+pub inline fn Ring.remove_first<T: Owned>(edit self, edit store: Store<T>) -> Event<T> {
+  event = store.remove(@first)
+  store.release(@first)
+  @first = no_slot
   @size -= 1
-  @effort += 1
-  if @agenda.is_empty() and @size > 0 { @open_next_busy_day() }
-  if tuning.is_sparse(@layout, @size) { @rebuild() } else if @is_review_due() { @review() }
+  @departures += 1
+  event
 }
 
-// Removes the tickets for which `keep` returns false.
-pub fn Ring.retain(edit self, keep: fn(Ticket) -> Bool) {
-  proved require @is_valid()
-  claim @is_valid()
-  claim every ticket: Ticket {
-    @holds(ticket) == ((old self).holds(ticket) and keep(ticket))
+// Removes any event. Call `settle` afterward.
+pub inline fn Ring.remove<T: Owned>(edit self, edit store: Store<T>, slot: Size) -> Event<T> {
+  event = store.remove(slot)
+  @size -= 1
+  if slot == @first {
+    @first = no_slot
+    store.release(slot)
+  } else if event.time <= @week.end and @week.remove(edit store, slot, event.time) {
+    store.release(slot)
+  } else {
+    // Finding it in a bucket would be slow. It stays until its day comes up, or until there are
+    // enough like it to pay for a sweep.
+    @stale += 1
   }
 
-  @agenda = Agenda(@agenda.tickets().filter(keep))
-  for edit bucket in @buckets { bucket.retain(keep) }
-  @size = @agenda.size() + @buckets.sum(bucket => bucket.size)
-  @rebuild()
+  event
 }
 
-fn Ring.file(edit self, ticket: Ticket) { @buckets[@layout.bucket_for(ticket.time)].push(ticket) }
+// Finds the first event again after a removal, and mends the layout if that's due.
+pub inline fn Ring.settle<T: Owned>(edit self, edit store: Store<T>) {
+  if @first == no_slot { @find_first(edit store) }
+  if @patience < 0 or @size < @min_size or @stale > @size + 32 { @review(edit store) }
+}
 
-fn Ring.file_all(edit self, tickets: [Ticket]) {
-  proved require @is_filed()
-  claim @is_filed() and @filed_count() == (old self).filed_count() + tickets.size
-  claim every ticket: Ticket {
-    @has_filed(ticket) == ((old self).has_filed(ticket) or tickets.has(ticket))
+fn Ring.goes_first<T: Owned>(self, store: Store<T>, slot: Size, time: Int) -> Bool {
+  if time < @first_time { return true }
+  first = store.ticket_in(@first) else return true
+  store.ticket_in(slot) is some(ticket) and is_before(ticket, first)
+}
+
+inline fn Ring.file_old_first<T: Owned>(edit self, edit store: Store<T>) {
+  if @first_time > @week.end {
+    @file_in_bucket(edit store, @first, @first_time)
+  } else {
+    @week.file_first(edit store, @first, @first_time)
+  }
+}
+
+inline fn Ring.file_in_bucket<T: Owned>(edit self, edit store: Store<T>, slot: Size, time: Int) {
+  store.set_next(slot, replace(edit @buckets[@layout.bucket_for(time)], slot))
+}
+
+// Returns false if the slot needs to go in the agenda instead.
+inline fn Ring.file_in_week<T: Owned>(
+  edit self,
+  edit store: Store<T>,
+  slot: Size,
+  time: Int,
+) -> Bool {
+  steps = @week.file(edit store, slot, time)
+  @patience -= steps else agenda_cost
+  steps is not none
+}
+
+fn Ring.add_to_agenda<T: Owned>(edit self, store: Store<T>, slot: Size) {
+  hint.no_inline()
+  @week.add_to_agenda(ticket_of(store, slot))
+}
+
+inline fn Ring.find_first<T: Owned>(edit self, edit store: Store<T>) {
+  while @size > 0 {
+    if @week.is_empty() {
+      @open_next_busy_week(edit store)
+      if @first != no_slot { return }
+    }
+
+    slot = @week.pop(store)
+    if store.get(slot) is some(event) {
+      (@first, @first_time) = (slot, event.time)
+      return
+    }
+
+    store.release(slot)
+    @stale -= 1
   }
 
-  for ticket in tickets { @file(ticket) }
+  @first_time = Int.max_value()
+  if @stale > 0 { @rebuild(edit store) }
 }
 
-fn Ring.open_next_busy_day(edit self) {
-  proved require @is_counted() and @is_split() and @agenda.is_empty()
-  claim @is_valid() and @has_tickets_of(old self)
-
-  for _ in 0..@buckets.size {
-    @open(@today + 1)
-    if not @agenda.is_empty() { return }
+fn Ring.open_next_busy_week<T: Owned>(edit self, edit store: Store<T>) {
+  hint.no_inline()
+  for _ in 0..@buckets.size / @layout.days_per_week() {
+    @open(edit store, @week.end + 1)
+    if not @week.is_empty() { return }
   }
 
   // A whole year was empty, and there may be billions more like it.
-  @rebuild()
+  @rebuild(edit store)
 }
 
-// Moves a day's tickets to the agenda, which must be empty. No ticket may be for an earlier day.
-fn Ring.open(edit self, day: Int) {
-  proved require @is_counted() and @agenda.is_empty()
-  proved require every ticket: Ticket {
-    if @holds(ticket) { @layout.day_of(ticket.time) >= day }
+// Starts a week, and moves the slots that are due in it out of their buckets.
+inline fn Ring.open<T: Owned>(edit self, edit store: Store<T>, start: Int) {
+  @week.move_to(@layout, start)
+  days = @layout.days_per_week()
+  monday = @layout.bucket_for(start)
+  @patience -= days / 4 + 1
+
+  // Each step along a list waits for memory, so the days' lists take turns, and wait together.
+  var turns = [no_slot; 2 * max_days_per_week], done: Size = 0, count: Size = 0
+  for edit bucket in @buckets[monday..monday + days] {
+    slot = replace(edit bucket, no_slot)
+    store.prefetch(slot)
+    turns[count % turns.size] = slot
+    count += Int(slot != no_slot)
   }
 
-  claim @is_counted() and @is_split() and @has_tickets_of(old self)
-  claim @today == day and @layout == old @layout
+  var crowded_out = List<Ticket>()
+  while done < count {
+    slot = turns[done % turns.size]
+    done += 1
+    next = store.next(slot)
+    store.prefetch(next)
+    turns[count % turns.size] = next
+    count += Int(next != no_slot)
 
-  @today = day
-  edit bucket = @buckets[@layout.bucket_of(day)]
-  @effort += 1 + bucket.size
-  if not bucket.any(ticket => @layout.day_of(ticket.time) == day) { return }
+    if store.get(slot)?.time is some(time) {
+      @refile(edit store, slot, time, edit crowded_out)
+    } else {
+      store.release(slot)
+      @stale -= 1
+    }
+  }
 
-  // The bucket's memory goes with the tickets. If buckets kept theirs, a crowd that moved from one
-  // to the next would leave every one of them large.
-  var due = bucket.take()
-  spec all = due
-  bucket = due.filter(ticket => @layout.day_of(ticket.time) != day)
-  due.retain(ticket => @layout.day_of(ticket.time) == day)
-
-  // Without this lemma the search is long, and fails in a project that has added the package.
-  proof day_splits_bucket(all, @layout, day)
-  @agenda = Agenda(due)
+  if not crowded_out.is_empty() { @week.set_agenda(crowded_out) }
 }
 
-// A review visits every ticket, so it waits until several times that much work has been done. Days
-// that are too short waste visits, which brings it sooner.
-fn Ring.is_review_due(self) -> Bool { @size > 0 and @effort > 4 * (@size + @buckets.size) + 256 }
-
-// Rebuilds the ring if the spacing of its tickets has changed.
-fn Ring.review(edit self) {
-  proved require @is_valid()
-  claim @is_valid() and @has_tickets_of(old self)
-
-  @effort = 0
-  earliest = @earliest_time()
-
-  // If today jumped ahead to a distant ticket, all that were added since are in the agenda.
-  has_run_ahead = @layout.day_of(earliest) < @today and @agenda.size() > @size / 4
-  if has_run_ahead or not tuning.is_close(@layout, @best_layout(earliest)) { @rebuild() }
+inline fn Ring.refile<T: Owned>(
+  edit self,
+  edit store: Store<T>,
+  slot: Size,
+  time: Int,
+  edit crowded_out: List<Ticket>,
+) {
+  if time > @week.end {
+    @file_in_bucket(edit store, slot, time)
+    @patience -= 1
+  } else if not @file_in_week(edit store, slot, time) {
+    crowded_out.push(ticket_of(store, slot))
+  }
 }
 
-// Refiles every ticket under the layout that now suits them best.
-fn Ring.rebuild(edit self) {
-  proved require @is_counted() and @is_split()
-  claim @is_valid() and @has_tickets_of(old self)
+// Rebuilds the ring if it's sparse or stale, or if the spacing of its events has changed.
+fn Ring.review<T: Owned>(edit self, edit store: Store<T>) {
+  hint.no_inline()
 
-  earliest = @earliest_time()
-  layout = @best_layout(earliest)
+  // If the week jumped ahead to a distant event, all that were added since are in its first minute.
+  has_run_ahead = @first_time < @week.start
+  if @size < @min_size or @stale > @size + 32 or has_run_ahead or not @is_well_tuned(store) {
+    @rebuild(edit store)
+  } else {
+    @start_period(store.end())
+  }
+}
+
+fn Ring.is_well_tuned<T: Owned>(self, store: Store<T>) -> Bool {
+  // This spares a steady load from having all of its events visited.
+  if @pace(@first_time) is some(bits) and tuning.is_close(@layout.width_bits, bits) { return true }
+  tuning.is_close(@layout.width_bits, @best_layout(store, @first_time).width_bits)
+}
+
+// Refiles every event under the layout that now suits them best.
+fn Ring.rebuild<T: Owned>(edit self, edit store: Store<T>) {
+  hint.no_inline()
+  store.sweep()
+  earliest = if @first != no_slot { @first_time } else { earliest_time(store) }
+  layout = if @size > 0 { @best_layout(store, earliest) } else { tuning.empty_layout(@layout) }
   if layout.count_bits != @layout.count_bits { @resizes += 1 }
   if layout.width_bits != @layout.width_bits { @retunes += 1 }
 
   @layout = layout
-  old_agenda = replace(edit @agenda, Agenda([]))
-  old_buckets = replace(edit @buckets, empty_buckets(layout))
-  spec before = old_buckets
-  @file_all(old_agenda.tickets())
-  for index, bucket in take old_buckets {
-    invariant @filed_count() == old_agenda.size() + before[..index].sum(each => each.size)
-    invariant every ticket: Ticket {
-      @has_filed(ticket)
-        == (old_agenda.holds(ticket)
-          or ((old self).has_filed(ticket) and (old @layout).bucket_for(ticket.time) < index))
-    }
-
-    @file_all(bucket)
+  @week = Week(layout, if @size > 0 { earliest } else { @week.start })
+  @buckets.clear()
+  @buckets.shrink_to_fit()
+  @buckets = List.filled(layout.bucket_count(), no_slot)
+  var crowded_out = List<Ticket>()
+  for slot in 0..store.end() {
+    if store.get(slot)?.time is some(time) { @refile(edit store, slot, time, edit crowded_out) }
   }
 
-  @open(layout.day_of(earliest))
-  @effort = 0
+  @week.set_agenda(crowded_out)
+  @stale = 0
+  @first = if @size > 0 { @week.pop(store) } else { no_slot }
+  @first_time = store.get(@first)?.time else Int.max_value()
+  @start_period(store.end())
 }
 
-fn Ring.best_layout(self, earliest: Int) -> Layout {
-  var spacing = Spacing(earliest)
-  spacing.add(@agenda.tickets())
-  for bucket in @buckets { spacing.add(bucket) }
-  spacing.best_layout()
+fn Ring.start_period(edit self, slots: Size) {
+  (@min_size, @max_size) = tuning.size_limits(@layout)
+  @patience = tuning.patience(@layout, slots)
+  if @size > 0 { @reviewed_at = @first_time }
+  @departures = 0
 }
 
-fn Ring.earliest_time(self) -> Int {
-  proved require @is_counted() and @is_split()
-  claim every ticket: Ticket {
-    if @holds(ticket) { result <= ticket.time }
+fn Ring.best_layout<T: Owned>(self, store: Store<T>, earliest: Int) -> Layout {
+  // A few events say little about their spacing, so the empty stretch before them counts too.
+  var spacing =
+    Spacing(if @size < tuning.events_per_day { min(@week.end, earliest) } else { earliest })
+  for slot in 0..store.end() {
+    if store.get(slot) is some(event) { spacing.add(event.time) }
   }
 
-  claim if @size > 0 {
-    any ticket: Ticket { @holds(ticket) and ticket.time == result }
-  }
+  // Events that are short-lived are a small part of those pending, but most of those that leave.
+  layout = spacing.best_layout()
+  Layout { ..layout, width_bits: min(layout.width_bits, @pace(earliest) else layout.width_bits) }
+}
 
-  if @agenda.first() is some(first) { return first.time }
+fn Ring.pace(self, earliest: Int) -> layouts.Exponent? {
+  tuning.width_for_pace(@departures, @reviewed_at, earliest)
+}
 
+fn earliest_time<T: Owned>(store: Store<T>) -> Int {
   var earliest = Int.max_value()
-  for index, bucket in @buckets {
-    invariant (earliest == Int.max_value() and @buckets[..index].sum(each => each.size) == 0)
-      or any ticket: Ticket { @has_filed(ticket) and ticket.time == earliest }
-
-    if bucket.min_by(ticket => ticket.time) is some(ticket) {
-      earliest = min(earliest, ticket.time)
-    }
+  for slot in 0..store.end() {
+    if store.get(slot) is some(event) { earliest = min(earliest, event.time) }
   }
 
   earliest
 }
 
-fn empty_buckets(layout: Layout) -> List<List<Ticket>> {
-  List.filled(layout.bucket_count(), List<Ticket>())
+fn ticket_of<T: Owned>(store: Store<T>, slot: Size) -> Ticket {
+  store.ticket_in(slot) else panic("a stale slot is never filed")
 }
 
-// The claims above are written in these terms.
+// The claims are written in these terms.
 
-pub spec fn Ring.holds(self, ticket: Ticket) -> Bool { @agenda.holds(ticket) or @has_filed(ticket) }
+// Whether every event is filed just once, where it will be found in time, and the first is first.
+pub fn Ring.is_sound<T: Owned>(self, store: Store<T>) -> Bool {
+  if @buckets.size != @layout.bucket_count() or not @week.is_sound(store, @layout) { return false }
 
-pub spec fn Ring.is_valid(self) -> Bool {
-  @is_counted() and @is_split() and (@size == 0 or not @agenda.is_empty())
-}
-
-spec fn Ring.has_filed(self, ticket: Ticket) -> Bool {
-  @buckets.get(@layout.bucket_for(ticket.time)) is some(bucket) and bucket.has(ticket)
-}
-
-spec fn Ring.has_tickets_of(self, other: Ring) -> Bool {
-  @size == other.size and every ticket: Ticket { @holds(ticket) == other.holds(ticket) }
-}
-
-// Every ticket is counted, and those in the buckets are in the right ones.
-spec fn Ring.is_counted(self) -> Bool { @size == @agenda.size() + @filed_count() and @is_filed() }
-
-spec fn Ring.filed_count(self) -> Int { @buckets.sum(bucket => bucket.size) }
-
-spec fn Ring.is_filed(self) -> Bool {
-  @buckets.size == @layout.bucket_count() and every index, bucket in @buckets {
-    every ticket in bucket { @layout.bucket_for(ticket.time) == index }
-  }
-}
-
-// The end of today divides the agenda's tickets from the buckets'.
-spec fn Ring.is_split(self) -> Bool {
-  (every ticket: Ticket {
-    if @agenda.holds(ticket) { @layout.day_of(ticket.time) <= @today }
-  })
-    and every ticket: Ticket {
-      if @has_filed(ticket) { @layout.day_of(ticket.time) > @today }
+  var filed = @week.slots(store)
+  for index, first in @buckets {
+    for slot in store.list_from(first) {
+      filed.push(slot)
+      if store.get(slot) is some(event) and not @is_found_in_time(index, event.time) {
+        return false
+      }
     }
+  }
+
+  if @first != no_slot { filed.push(@first) }
+  store.is_sound(filed)
+    and @size == filed.count(slot => store.get(slot) is not none)
+    and @stale == filed.size - @size
+    and (store.get(@first) is none) == (@size == 0)
+    and @first_time == (store.get(@first)?.time else Int.max_value())
+    and filed.all(slot => store.is_no_earlier(slot, @first))
 }
 
-proof fn day_splits_bucket(bucket: [Ticket], layout: Layout, day: Int) {
-  claim bucket.filter(ticket => layout.day_of(ticket.time) == day).size
-      + bucket.filter(ticket => layout.day_of(ticket.time) != day).size
-    == bucket.size
-
-  if bucket.size > 0 { day_splits_bucket(bucket[..bucket.size - 1], layout, day) }
+fn Ring.is_found_in_time(self, bucket: Size, time: Int) -> Bool {
+  time > @week.end and @layout.bucket_for(time) == bucket
 }

@@ -1,5 +1,5 @@
-// Holds the pending events, each in a numbered slot that its ticket names, and knows which slots
-// each tag has.
+// Holds the pending events, each in a numbered slot. A slot also has a link, by which the ring
+// makes lists of them without any memory of its own.
 import ./tickets { Phase, Round, Ticket, is_before }
 
 pub type Tag = Int
@@ -14,186 +14,92 @@ pub data Event<T: Owned> {
   value: T,
 }
 
-// A slot's number, or no_slot. An optional would take twice the room.
-type Link = Int where no_slot <= it <= 1 << 56
+// This ends a list. The slot of that number exists, but never holds an event.
+pub const no_slot: Size = 0
 
-const no_slot = -1
-
-// The slots of one tag's events are linked in both directions.
-type Slot<T: Owned> { event: Event<T>?, older: Link, newer: Link }
+// A slot that's in one of the ring's lists but has no event is stale. Its event was canceled or
+// moved, and it's released when the ring comes to it.
+type Slot<T: Owned> { event: Event<T>?, next: Size }
 
 pub type Store<T: Owned> {
   slots: List<Slot<T>>,
-  vacant: List<Size>,
-  newest: Map<Tag, Link>,  // Where each tag's list starts. A tag is only here while it has events.
+  vacant: Size = no_slot,  // The slot that was released last, and so is likely to be in the cache.
 }
 
-pub fn Store.new() -> Store<T> {
-  claim result.is_valid() and result.size() == 0
-  claim every slot: Size { result.get(slot) is none }
+pub fn Store.new() -> Store<T> { Store { slots: [Slot { event: none, next: no_slot }] } }
 
-  Store { slots: [], vacant: [], newest: Map() }
-}
+// Every slot's number is below this.
+pub fn Store.end(self) -> Size { @slots.size }
 
-pub fn Store.size(self) -> Int { @slots.size - @vacant.size }
+pub fn Store.get(self, slot: Size) -> read Event<T>? { try @slots[slot].event }
 
-pub fn Store.get(self, slot: Size) -> read Event<T>? { try (try @slots.get(slot)).event }
-
-pub fn Store.prefetch(self, slot: Size) { @slots.prefetch(slot) }
-
-// Whether a ticket's event is still here. Its slot may have been reused, but arrivals never are.
-pub fn Store.honors(self, ticket: Ticket) -> Bool {
-  @get(ticket.slot) is some(event) and event.arrival == ticket.arrival
-}
-
-// Returns the tickets of a tag's events, in order.
-pub fn Store.group(self, tag: Tag) -> List<Ticket> {
-  proved require @is_valid()
-  claim every ticket in result {
-    @ticket_in(ticket.slot) == ticket and @is_in(tag, ticket.slot)
-  }
-
-  claim every slot: Size {
-    if @is_in(tag, slot) {
-      any ticket in result { ticket.slot == slot }
-    }
-  }
-
-  var group = List<Ticket>(), slot = @newest.get(tag) else no_slot
-  while slot != no_slot {
-    invariant slot == no_slot or @is_in(tag, slot)
-    invariant every ticket in group {
-      @ticket_in(ticket.slot) == ticket and @is_in(tag, ticket.slot)
-    }
-
-    invariant every other: Size {
-      if @is_in(tag, other) {
-        @is_as_new(slot, other) or any ticket in group { ticket.slot == other }
-      }
-    }
-
-    event = @get(slot) else panic("a group has no vacant slots")
-    group.push(ticket_for(event, slot))
-    slot = @slots[slot].older
-  }
-
-  group.sort_with(is_before)
-  group
-}
-
-// Stores an event, and returns the ticket for it.
-pub fn Store.insert(edit self, take event: Event<T>) -> Ticket {
-  proved require @is_valid()
-  proved require every slot: Size {
-    if @get(slot) is some(other) { other.arrival < event.arrival }
-  }
-
-  claim @is_valid() and @size() == (old self).size() + 1
-  claim result == ticket_for(old event, result.slot)
-  claim (old self).get(result.slot) is none and identical(@get(result.slot), some(old event))
-  claim every slot: Size {
-    slot == result.slot or identical(@get(slot), (old self).get(slot))
-  }
-
-  slot = @vacant.pop() else { @add_slot() }
-  ticket = ticket_for(event, slot)
-  older = if event.tag is some(tag) { @join_group(tag, slot) } else { no_slot }
-  @slots[slot] = Slot { event, older, newer: no_slot }
-  ticket
-}
-
-pub fn Store.remove(edit self, slot: Size) -> Event<T> {
-  proved require @is_valid()
-  claim @is_valid() and @size() == (old self).size() - 1
-  claim identical((old self).get(slot), some(result)) and @get(slot) is none
-  claim every other: Size {
-    other == slot or identical(@get(other), (old self).get(other))
-  }
-
-  event = @slots[slot].event.take() else panic("only a slot that holds an event is removed")
-  if event.tag is some(tag) { @leave_group(tag, @slots[slot].older, @slots[slot].newer) }
-  @vacant.push(slot)
-  event
-}
-
-fn Store.add_slot(edit self) -> Size {
-  @slots.push(Slot { event: none, older: no_slot, newer: no_slot })
-  @slots.size - 1
-}
-
-// Makes a slot the newest of its group, and returns the one that was.
-fn Store.join_group(edit self, tag: Tag, slot: Size) -> Link {
-  older = replace(edit @newest.get_or_insert(tag, no_slot), slot)
-  if older != no_slot { @slots[older].newer = slot }
-  older
-}
-
-// Closes the gap between the neighbors of a slot that's leaving its group.
-fn Store.leave_group(edit self, tag: Tag, older: Link, newer: Link) {
-  if older != no_slot { @slots[older].newer = newer }
-  if newer != no_slot {
-    @slots[newer].older = older
-  } else if older != no_slot {
-    @newest[tag] = older
-  } else {
-    @newest.swap_remove(tag)
-  }
-}
-
-fn ticket_for<T: Owned>(event: Event<T>, slot: Size) -> Ticket {
+pub fn Store.ticket_in(self, slot: Size) -> Ticket? {
+  event = try @get(slot)
   Ticket { time: event.time, round: event.round, phase: event.phase, arrival: event.arrival, slot }
 }
 
-// The claims above are written in these terms.
+pub fn Store.prefetch(self, slot: Size) { @slots.prefetch(slot) }
 
-pub spec fn Store.ticket_in(self, slot: Size) -> Ticket? { ticket_for(try @get(slot), slot) }
+pub fn Store.next(self, slot: Size) -> Size { @slots[slot].next }
 
-pub spec fn Store.is_in(self, tag: Tag, slot: Int) -> Bool {
-  0 <= slot < @slots.size and @slots[slot].event is some(event) and event.tag == tag
-}
+pub fn Store.set_next(edit self, slot: Size, next: Size) { @slots[slot].next = next }
 
-pub spec fn Store.is_valid(self) -> Bool { @has_sound_vacancies() and @has_sound_links() }
+pub fn Store.list_from(self, first: Size) -> List<Size> {
+  var list = List<Size>(), slot = first
+  while slot != no_slot {
+    if list.size == @end() { panic("a list has no cycles") }
 
-// The vacant list has only slots that are empty, and has none of them twice.
-spec fn Store.has_sound_vacancies(self) -> Bool {
-  (every slot in @vacant { slot < @slots.size and @slots[slot].event is none })
-    and every j in 0..@vacant.size {
-      every i in 0..j { @vacant[i] != @vacant[j] }
-    }
-}
-
-spec fn Store.arrival_in(self, slot: Int) -> Int? { (try (try @slots.get(slot)).event).arrival }
-
-spec fn Store.is_as_new(self, slot: Int, other: Int) -> Bool {
-  @arrival_in(slot) is some(a) and @arrival_in(other) is some(b) and (a > b or slot == other)
-}
-
-// Each tag's list has all of its events and no others, from the newest to the oldest.
-spec fn Store.has_sound_links(self) -> Bool {
-  (every tag: Tag {
-    if @newest.get(tag) is some(slot) { @is_in(tag, slot) and @slots[slot].newer == no_slot }
-  })
-    and every slot in 0..@slots.size {
-      if @slots[slot].event is some(event) and event.tag is some(tag) { @is_linked(tag, slot) }
-    }
-}
-
-// A slot's neighbors link back to it, and no event of the tag falls between it and the older one.
-spec fn Store.is_linked(self, tag: Tag, slot: Int) -> Bool {
-  Slot { older, newer, .. } = @slots.get(slot) else return false
-  newest = @newest.get(tag) else return false
-  is_older_sound = older == no_slot
-    or (older != slot
-      and @is_in(tag, older)
-      and @is_as_new(slot, older)
-      and @slots[older].newer == slot)
-  is_newer_sound = if newer == no_slot {
-    newest == slot
-  } else {
-    newer != slot and @is_in(tag, newer) and @slots[newer].older == slot
+    list.push(slot)
+    slot = @next(slot)
   }
 
-  is_older_sound and is_newer_sound and @is_as_new(newest, slot) and every other in 0..@slots.size {
-    if @is_in(tag, other) { @is_as_new(other, slot) or @is_as_new(older, other) }
+  list
+}
+
+pub inline fn Store.insert(edit self, take event: Event<T>) -> Size {
+  if @vacant == no_slot { @add_slot() }
+  slot = @vacant
+  @vacant = @next(slot)
+  @slots[slot].event = event
+  slot
+}
+
+// Takes a slot's event, but doesn't release the slot, since it may still be in a list.
+pub inline fn Store.remove(edit self, slot: Size) -> Event<T> {
+  @slots[slot].event.take() else panic("only a slot that holds an event is emptied")
+}
+
+pub fn Store.release(edit self, slot: Size) {
+  @set_next(slot, @vacant)
+  @vacant = slot
+}
+
+// Releases every slot that has no event. The ring has to make all of its lists again afterward.
+pub fn Store.sweep(edit self) {
+  @vacant = no_slot
+  for slot in reverse 1..@slots.size {
+    if @slots[slot].event is none { @release(slot) }
   }
+}
+
+fn Store.add_slot(edit self) {
+  @vacant = @slots.size
+  @slots.push(Slot { event: none, next: no_slot })
+}
+
+// The claims are written in these terms.
+
+pub spec fn Store.all(self) -> List<Event<T>> { @slots.filter_map(slot => slot.event) }
+
+// Whether each slot is either vacant or among those that are filed, and only once.
+pub fn Store.is_sound(self, filed: [Size]) -> Bool {
+  vacant = @list_from(@vacant)
+  (vacant + filed).sorted() == List.filled_by(@end() - 1, index => Size(index + 1))
+    and vacant.all(slot => @get(slot) is none)
+    and @get(no_slot) is none
+}
+
+// Whether a slot has no event that comes before another slot's.
+pub fn Store.is_no_earlier(self, slot: Size, than: Size) -> Bool {
+  not (@ticket_in(slot) is some(a) and @ticket_in(than) is some(b) and is_before(a, b))
 }
