@@ -103,7 +103,7 @@ pub fn CalendarQueue.new(start: Int = 0, round_limit: RoundLimit = 1000) -> Cale
 pub fn CalendarQueue.now(self) -> Int { @present.time }
 
 // The number of events that are pending.
-pub fn CalendarQueue.size(self) -> Int { @ring.size }
+pub fn CalendarQueue.size(self) -> Int { @ring.size + @events.follower_count() }
 
 pub fn CalendarQueue.is_empty(self) -> Bool { @size() == 0 }
 
@@ -241,6 +241,7 @@ pub fn CalendarQueue.cancel_instant(edit self) -> ignorable List<Event<T>> {
 
   var canceled = List<Event<T>>()
   while @peek()?.time == @now() { canceled.push(@remove_first()) }
+  if not canceled.is_empty() { @events.close_crowds() }
   canceled
 }
 
@@ -249,7 +250,9 @@ pub fn CalendarQueue.stats(self) -> Stats {
   layout = @ring.layout
   var bucket_sizes = List.filled(layout.bucket_count(), 0)
   for slot in 0..@events.end() {
-    if @events.get(slot) is some(event) { bucket_sizes[layout.bucket_for(event.time)] += 1 }
+    if @events.get(slot) is some(event) {
+      bucket_sizes[layout.bucket_for(event.time)] += @events.count_in(slot)
+    }
   }
 
   Stats {
@@ -265,16 +268,17 @@ pub fn CalendarQueue.stats(self) -> Stats {
 fn CalendarQueue.stall<T: Owned + Copy>(self) -> Stalled<T> {
   var tickets = @ring.first_instant(@events)
   tickets.sort_with(is_before)
-  circulating: List<Event<T>> =
-    tickets.map(ticket => @events.get(ticket.slot) else panic("a ticket has an event"))
+  circulating = tickets.flat_map(ticket => @events.events_in(ticket.slot))
   Stalled { time: @now(), round_limit: @round_limit, circulating }
 }
 
 inline fn CalendarQueue.add(edit self, time: Int, take value: T, phase: Phase, tag: Tag?) {
   round = @present.round_for(time, phase)
-  slot = @events.insert(Event { time, round, phase, arrival: @arrivals, tag, value })
-  if tag is some(number) { @groups.join(number, slot, @arrivals) }
-  @ring.add(edit @events, slot, time)
+  if @events.insert(Event { time, round, phase, arrival: @arrivals, tag, value }) is some(slot) {
+    if tag is some(number) { @groups.join(number, slot, @arrivals) }
+    @ring.add(edit @events, slot, time)
+  }
+
   @arrivals += 1
 }
 
@@ -287,6 +291,8 @@ fn CalendarQueue.remove_group(edit self, tag: Tag, group: [Ticket]) -> List<Even
 }
 
 inline fn CalendarQueue.remove_first(edit self) -> Event<T> {
+  if @events.remove_leader(@ring.first) is some(leader) { return leader }
+
   event = @ring.remove_first(edit @events)
   if event.tag is some(tag) { @groups.leave(@events, tag) }
   @ring.settle(edit @events)

@@ -4,6 +4,7 @@ test "a steady turnover of tags needs no more slots or groups" {
   var store = Store<Int>(), groups = Groups()
   for tag in 0..1000 {
     slot = store.insert(Event { time: 0, round: 0, phase: 0, arrival: tag, tag, value: 0 })
+      else panic("a tagged event has its own slot")
     groups.join(tag, slot, tag)
     expect groups.tickets(store, tag).map(ticket => ticket.slot) == [slot]
     _ = store.remove(slot)

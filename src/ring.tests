@@ -11,7 +11,8 @@ fn Rig.new(layout: Layout = tuning.smallest_layout) -> Rig {
 
 fn Rig.add(edit self, ticket: Ticket) {
   Ticket { time, round, phase, arrival, .. } = ticket
-  slot = @store.insert(Event { time, round, phase, arrival, tag: none, value: 0 })
+  slot = @store.insert(Event { time, round, phase, arrival, tag: 1, value: 0 })
+    else panic("a tagged event has its own slot")
   @ring.add(edit @store, slot, time)
 }
 
