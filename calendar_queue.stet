@@ -6,7 +6,7 @@
 
 pub module
 
-import ./src/groups { Groups }
+import hint
 import ./src/present { Present }
 import ./src/ring { Ring }
 import ./src/store { Store }
@@ -75,9 +75,8 @@ pub type CalendarQueue<T: Owned> {
   arrivals: Int,
   events: Store<T>,
   ring: Ring,
-  groups: Groups,
 }
-  tested claim @ring.is_sound(@events) and @groups.is_sound(@events)
+  tested claim @ring.is_sound(@events)
   tested claim have_distinct_arrivals(@events.all(), @arrivals)
   tested claim @present.round < @round_limit
   // Nothing is pending in the past, or ahead of the last event that left.
@@ -95,7 +94,6 @@ pub fn CalendarQueue.new(start: Int = 0, round_limit: RoundLimit = 1000) -> Cale
     arrivals: 0,
     events: Store<T>(),
     ring: Ring(start),
-    groups: Groups(),
   }
 }
 
@@ -180,16 +178,18 @@ pub inline fn CalendarQueue.pop<T: Owned + Copy>(edit self) -> Event<T>? fails S
 }
 
 // Cancels the pending events that have a tag, and returns them in order.
-pub fn CalendarQueue.cancel(edit self, tag: Tag) -> ignorable List<Event<T>> {
+pub inline fn CalendarQueue.cancel(edit self, tag: Tag) -> ignorable List<Event<T>> {
   tested claim @present == old @present
   tested claim are_same(@pending(), (old self).pending().filter(event => event.tag != tag))
 
-  @remove_group(tag, @groups.tickets(@events, tag))
+  home = @events.home_of(tag)
+  if not @events.is_alone(home, tag) { return @remove_group(tag, @events.group(tag)) }
+  if @events.get(home)?.tag == tag { [@remove_alone(home)] } else { [] }
 }
 
 // Moves all of a tag's events to one time, and returns how many there are. It's as if they were
 // canceled, and then scheduled again in the order in which they would have left.
-pub fn CalendarQueue.move(edit self, tag: Tag, time: Int) -> ignorable Int fails BadTime {
+pub inline fn CalendarQueue.move(edit self, tag: Tag, time: Int) -> ignorable Int fails BadTime {
   tested claim fails == (time < (old self).now())
   tested claim if fails { identical(self, old self) }
   tested claim @present == old @present
@@ -203,9 +203,8 @@ pub fn CalendarQueue.move(edit self, tag: Tag, time: Int) -> ignorable Int fails
   }
 
   @refuse_past(time)
-  group = @groups.tickets(@events, tag)
-  for event in take @remove_group(tag, group) { @add(time, take event.value, event.phase, tag) }
-  group.size
+  if @postpone_alone(tag, _ => time) { return 1 }
+  @move_group(tag, time)
 }
 
 // Like `move`, but adds `ticks` to each event's own time. If any would land in the past, none is
@@ -222,7 +221,9 @@ pub fn CalendarQueue.shift(edit self, tag: Tag, ticks: Int) -> ignorable Int fai
     if succeeds and event.tag == tag { @has_copy_at(event.time + ticks, event) }
   }
 
-  group = @groups.tickets(@events, tag)
+  if ticks > 0 and @postpone_alone(tag, time => time.checked_add(ticks)) { return 1 }
+
+  group = @events.group(tag)
   if ticks == 0 { return group.size }
 
   for ticket in group { @refuse_past(offset(ticket.time, ticks)) }
@@ -274,27 +275,81 @@ fn CalendarQueue.stall<T: Owned + Copy>(self) -> Stalled<T> {
 
 inline fn CalendarQueue.add(edit self, time: Int, take value: T, phase: Phase, tag: Tag?) {
   round = @present.round_for(time, phase)
-  if @events.insert(Event { time, round, phase, arrival: @arrivals, tag, value }) is some(slot) {
-    if tag is some(number) { @groups.join(number, slot, @arrivals) }
+  event = Event { time, round, phase, arrival: @arrivals, tag, value }
+  @arrivals += 1
+  if tag is some(number) {
+    @add_tagged(number, event)
+  } else if @events.insert_untagged(event) is some(slot) {
     @ring.add(edit @events, slot, time)
   }
+}
 
+inline fn CalendarQueue.add_tagged(edit self, tag: Tag, take event: Event<T>) {
+  time = event.time
+  home = @events.home_of(tag)
+  if @ring.can_reuse(@events.visit_to(home), time) {
+    @events.insert_at_home(home, event)
+    @ring.count_reuse()
+  } else if @events.is_vacant(home) {
+    @events.insert_at_home(home, event)
+    @ring.add(edit @events, home, time)
+  } else {
+    @add_to_group(tag, event)
+  }
+}
+
+fn CalendarQueue.add_to_group(edit self, tag: Tag, take event: Event<T>) {
+  hint.no_inline()
+  time = event.time
+  slot = @events.insert_in_group(tag, event)
+  @ring.add(edit @events, slot, time)
+  if @events.is_short_of_homes() { @ring.rebuild(edit @events) }
+}
+
+// Gives a tag's only event a later time, and returns true, if it can stay in the list that it's in.
+inline fn CalendarQueue.postpone_alone(edit self, tag: Tag, new_time: fn(Int) -> Int?) -> Bool {
+  home = @events.home_of(tag)
+  event = @events.get(home) else return false
+  if event.tag != tag or not @events.is_alone(home, tag) { return false }
+
+  time = new_time(event.time) else return false
+  if time < event.time or not @ring.is_in_bucket(event.time) { return false }
+
+  @events.postpone(home, time, @arrivals)
   @arrivals += 1
+  true
+}
+
+fn CalendarQueue.move_group(edit self, tag: Tag, time: Int) -> Int {
+  hint.no_inline()
+  removed = @cancel(tag)
+  count = removed.size
+  for event in take removed { @add(time, take event.value, event.phase, tag) }
+  count
+}
+
+inline fn CalendarQueue.remove_alone(edit self, home: Size) -> Event<T> {
+  event = @ring.remove(edit @events, home)
+  @ring.settle(edit @events)
+  event
 }
 
 fn CalendarQueue.remove_group(edit self, tag: Tag, group: [Ticket]) -> List<Event<T>> {
+  hint.no_inline()
   var removed = List<Event<T>>()
+  removed.reserve(group.size)
   for ticket in group { removed.push(@ring.remove(edit @events, ticket.slot)) }
-  @groups.disband(tag)
+  @events.disband(tag)
   @ring.settle(edit @events)
   removed
 }
 
 inline fn CalendarQueue.remove_first(edit self) -> Event<T> {
-  if @events.remove_leader(@ring.first) is some(leader) { return leader }
+  slot = @ring.first
+  if @events.remove_leader(slot) is some(leader) { return leader }
 
   event = @ring.remove_first(edit @events)
-  if event.tag is some(tag) { @groups.leave(@events, tag) }
+  if not @events.is_home(slot) and event.tag is some(tag) { @events.leave_group(tag) }
   @ring.settle(edit @events)
   event
 }

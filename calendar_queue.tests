@@ -10,3 +10,25 @@ test "timers that are canceled before they're due don't pile up" {
   for time in 0..100 { expect queue.pop()?.value == time }
   expect queue.ring.size == 0 and queue.ring.stale == 0
 }
+
+test "timers that are put off again and again leave nothing behind" {
+  var queue = CalendarQueue<Int>()
+  for time in 0..100 { queue.schedule(time, 0) }
+  for timer in 0..100 { queue.schedule(1_000_000, 0, tag: timer) }
+  queue.ring.rebuild(edit queue.events)
+  slots = queue.events.end()
+
+  for reset in 0..3000 {
+    (timer, time) = (reset % 100, 2_000_000 + reset)
+    match reset % 3 {
+      0 => expect queue.move(timer, time) == 1
+      1 => expect queue.shift(timer, 1) == 1
+      else => {
+        expect queue.cancel(timer).size == 1
+        queue.schedule(time, 0, tag: timer)
+      }
+    }
+  }
+
+  expect queue.events.end() <= slots + 16 and queue.ring.stale == 0
+}

@@ -4,13 +4,13 @@
 // arrivals, and nothing has to sort them. For that to be right, no other event with the same key
 // may arrive between two of a crowd, so any that doesn't join it has to close it.
 import hint
+import ./links { max_crowds }
 import ./tickets { Phase, Round }
 
 // A longer crowd is cut into several, so that its memory comes and goes in small pieces.
 const max_followers = 1024
 
 // These limit only the speed. An event that can't join a crowd gets a slot of its own.
-pub const max_crowds = 1 << 19
 const max_entries = 8192
 const entries_per_crowd = 8
 

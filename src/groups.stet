@@ -1,67 +1,46 @@
-// Knows which slots each tag's events are in.
-import ./store { Store, Tag }
-import ./tickets { Ticket, is_before }
+// Knows which slots a tag's events are in, apart from the one that's in its home.
 
-data Member { slot: Size, arrival: Int }
+pub data Member { slot: Size, arrival: Int }
 
 // Finding one member in a large group would be slow. So those that have left stay in the list until
 // they outnumber the rest.
 type Group { size: Size = 0, members: List<Member> = [] }
 
-// A tag is only here while it has events.
-pub type Groups { by_tag: Map<Tag, Group> }
+// A tag is only here while it has members.
+pub type Groups { by_tag: Map<Int, Group> }
 
 pub fn Groups.new() -> Groups { Groups { by_tag: Map() } }
 
-pub fn Groups.join(edit self, tag: Tag, slot: Size, arrival: Int) {
-  edit group = @by_tag.get_or_insert(tag, Group {})
-  group.members.push(Member { slot, arrival })
-  group.size += 1
+pub fn Groups.count(self) -> Size { @by_tag.size }
+
+// Returns a tag's members, and perhaps some that have left.
+pub fn Groups.members(self, tag: Int) -> [Member] {
+  if @by_tag.get(tag) is some(group) { group.members } else { [] }
 }
 
-// Call this after one of a tag's events has been removed from the store.
-pub fn Groups.leave<T: Owned>(edit self, store: Store<T>, tag: Tag) {
+// Returns whether that made a new group.
+pub fn Groups.join(edit self, tag: Int, member: Member) -> Bool {
+  edit group = @by_tag.get_or_insert(tag, Group {})
+  group.members.push(member)
+  group.size += 1
+  group.size == 1
+}
+
+// Notes that one of a group has left, and returns whether it was the last.
+pub fn Groups.leave(edit self, tag: Int, remains: fn(Member) -> Bool) -> Bool {
   edit group = @by_tag[tag]
   group.size -= 1
-  if group.size == 0 {
-    @by_tag.swap_remove(tag)
-  } else if group.members.size > 2 * group.size + 8 {
-    group.members.retain(member => member.ticket(store) is not none)
-  }
+  if group.size == 0 { return @disband(tag) }
+  if group.members.size > 2 * group.size + 8 { group.members.retain(remains) }
+  false
 }
 
-// Forgets a group whose events are all being removed.
-pub fn Groups.disband(edit self, tag: Tag) { @by_tag.swap_remove(tag) }
-
-// Returns the tickets of a tag's events, in order.
-pub fn Groups.tickets<T: Owned>(self, store: Store<T>, tag: Tag) -> List<Ticket> {
-  group = @by_tag.get(tag) else return []
-  var tickets = group.members.filter_map(member => member.ticket(store))
-  tickets.sort_with(is_before)
-  tickets
-}
-
-// A member's slot may have been reused, but arrivals never are.
-fn Member.ticket<T: Owned>(self, store: Store<T>) -> Ticket? {
-  ticket = try store.ticket_in(@slot)
-  if ticket.arrival == @arrival { ticket } else { none }
-}
+// Returns whether the tag had a group.
+pub fn Groups.disband(edit self, tag: Int) -> Bool { @by_tag.swap_remove(tag) is not none }
 
 // The claims are written in these terms.
 
-// Whether each tag's group has all of its events, and no others.
-pub fn Groups.is_sound<T: Owned>(self, store: Store<T>) -> Bool {
-  var tagged = 0
-  for tag, group in @by_tag {
-    slots = @tickets(store, tag).map(ticket => ticket.slot)
-    if group.size == 0 or slots.size != group.size or Set.of(slots).size != slots.size {
-      return false
-    }
-
-    if slots.any(slot => store.get(slot)?.tag != tag) { return false }
-    tagged += group.size
-  }
-
-  for slot in 0..store.end() { tagged -= Int(store.get(slot)?.tag is not none) }
-  tagged == 0
+// Whether the groups have just these sizes.
+pub fn Groups.has_sizes(self, sizes: Map<Int, Int>) -> Bool {
+  @by_tag.size == sizes.size and @by_tag.all((tag, group) => sizes.get(tag) == Int(group.size))
 }

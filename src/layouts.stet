@@ -38,6 +38,8 @@ pub fn Layout.week_mask(self) -> Int { (1 << @week_bits()) - 1 }
 
 pub fn Layout.days_per_week(self) -> Size { 1 << (@week_bits() - @width_bits) }
 
+pub fn Layout.weeks_per_year(self) -> Size { @bucket_count() >> (@week_bits() - @width_bits) }
+
 pub fn Layout.minute_bits(self) -> Exponent { max(@width_bits - minutes_per_day_bits, 0) }
 
 pub fn Layout.minutes_per_week(self) -> Size { 1 << (@week_bits() - @minute_bits()) }

@@ -2,8 +2,13 @@
 //
 // A bucket is an unsorted list, and holds its day of every future year. When a week comes up, the
 // slots that are due move from its buckets to its minutes. The layout affects only the speed.
+//
+// A slot may be in the bucket of another day than its event's, so long as that day's week is no
+// later, and is filed again when it comes up. So a timer can be put off any number of times without
+// touching a list.
 import hint
 import ./layouts { Layout, max_days_per_week }
+import ./links { Visit, week_cycle }
 import ./store { Event, Store, no_slot }
 import ./tickets { Ticket, is_before }
 import ./tuning { Spacing }
@@ -16,7 +21,8 @@ pub type Ring {
   pub readonly layout: Layout,
   pub readonly size: Size = 0,  // The number of slots that have events.
   pub readonly stale: Size = 0,
-  pub readonly first: Size = no_slot,  // The first event's slot, which isn't in any list.
+  // The first event's slot, which is in this week but in no list.
+  pub readonly first: Size = no_slot,
   first_time: Int = Int.max_value(),
   week: Week,           // The other slots up to the end of this week.
   buckets: List<Size>,  // The slots after it.
@@ -38,18 +44,18 @@ pub fn Ring.new(start: Int, layout: Layout = tuning.smallest_layout) -> Ring {
 
 // Returns the tickets that share the earliest time, in no particular order.
 pub fn Ring.first_instant<T: Owned>(self, store: Store<T>) -> List<Ticket> {
-  var slots = @week.slots_near(store, @first_time) + [@first]
-  if @first_time > @week.end {
-    slots.append(store.list_from(@buckets[@layout.bucket_for(@first_time)]))
-  }
-
+  slots = @week.slots_near(store, @first_time) + [@first]
   slots.filter_map(slot => store.ticket_in(slot)).filter(ticket => ticket.time == @first_time)
 }
 
 // Files a slot that has just been given an event for this time.
 pub inline fn Ring.add<T: Owned>(edit self, edit store: Store<T>, slot: Size, time: Int) {
   if time <= @first_time and @goes_first(store, slot, time) {
-    if @first != no_slot { @file_old_first(edit store) } else { @week.move_to(@layout, time) }
+    if @first != no_slot {
+      @week.file_first(edit store, @first, @first_time)
+    } else {
+      @week.move_to(@layout, time)
+    }
 
     (@first, @first_time) = (slot, time)
   } else if time > @week.end {
@@ -61,6 +67,18 @@ pub inline fn Ring.add<T: Owned>(edit self, edit store: Store<T>, slot: Size, ti
   @size += 1
   if @size > @max_size { @rebuild(edit store) }
 }
+
+// Whether a slot whose event has this time is in a bucket, where it can be given a later one.
+pub fn Ring.is_in_bucket(self, time: Int) -> Bool { time > @week.end }
+
+// Whether a slot is stale, and will be visited in time for an event.
+pub inline fn Ring.can_reuse(self, visit: Visit, time: Int) -> Bool {
+  week = @week.end >> @layout.week_bits()
+  visit >= week_cycle and time >> @layout.week_bits() >= week + ((visit -% week) & (week_cycle - 1))
+}
+
+// Notes that a stale slot has been given an event.
+pub fn Ring.count_reuse(edit self) { (@size, @stale) = (@size + 1, @stale - 1) }
 
 // Removes the first event. The ring then has no first until `settle` is called.
 pub inline fn Ring.remove_first<T: Owned>(edit self, edit store: Store<T>) -> Event<T> {
@@ -85,6 +103,7 @@ pub inline fn Ring.remove<T: Owned>(edit self, edit store: Store<T>, slot: Size)
     // Finding it in a bucket would be slow. It stays until its day comes up, or until there are
     // enough like it to pay for a sweep.
     @stale += 1
+    store.mark_stale(slot, @visit_for(event.time))
   }
 
   event
@@ -96,18 +115,19 @@ pub inline fn Ring.settle<T: Owned>(edit self, edit store: Store<T>) {
   if @patience < 0 or @size < @min_size or @stale > @size + 32 { @review(edit store) }
 }
 
+// A slot in a bucket is visited by its event's week, and also within a year.
+inline fn Ring.visit_for(self, time: Int) -> Visit {
+  if time <= @week.end { return links.unknown_visit }
+
+  week = @week.end >> @layout.week_bits()
+  weeks_ahead = min((time >> @layout.week_bits()) - week, @layout.weeks_per_year())
+  if weeks_ahead < week_cycle { links.visit_in(week + weeks_ahead) } else { links.unknown_visit }
+}
+
 fn Ring.goes_first<T: Owned>(self, store: Store<T>, slot: Size, time: Int) -> Bool {
   if time < @first_time { return true }
   first = store.ticket_in(@first) else return true
   store.ticket_in(slot) is some(ticket) and is_before(ticket, first)
-}
-
-inline fn Ring.file_old_first<T: Owned>(edit self, edit store: Store<T>) {
-  if @first_time > @week.end {
-    @file_in_bucket(edit store, @first, @first_time)
-  } else {
-    @week.file_first(edit store, @first, @first_time)
-  }
 }
 
 inline fn Ring.file_in_bucket<T: Owned>(edit self, edit store: Store<T>, slot: Size, time: Int) {
@@ -154,7 +174,7 @@ inline fn Ring.find_first<T: Owned>(edit self, edit store: Store<T>) {
 
 fn Ring.open_next_busy_week<T: Owned>(edit self, edit store: Store<T>) {
   hint.no_inline()
-  for _ in 0..@buckets.size / @layout.days_per_week() {
+  for _ in 0..@layout.weeks_per_year() {
     @open(edit store, @week.end + 1)
     if not @week.is_empty() { return }
   }
@@ -234,9 +254,9 @@ fn Ring.is_well_tuned<T: Owned>(self, store: Store<T>) -> Bool {
 }
 
 // Refiles every event under the layout that now suits them best.
-fn Ring.rebuild<T: Owned>(edit self, edit store: Store<T>) {
+pub fn Ring.rebuild<T: Owned>(edit self, edit store: Store<T>) {
   hint.no_inline()
-  store.sweep()
+  store.sweep(@size)
   earliest = if @first != no_slot { @first_time } else { earliest_time(store) }
   layout = if @size > 0 { @best_layout(store, earliest) } else { tuning.empty_layout(@layout) }
   if layout.count_bits != @layout.count_bits { @resizes += 1 }
@@ -306,21 +326,27 @@ pub fn Ring.is_sound<T: Owned>(self, store: Store<T>) -> Bool {
   for index, first in @buckets {
     for slot in store.list_from(first) {
       filed.push(slot)
-      if store.get(slot) is some(event) and not @is_found_in_time(index, event.time) {
-        return false
-      }
+      if not @is_found_in_time(store, slot, index) { return false }
     }
   }
 
   if @first != no_slot { filed.push(@first) }
   store.is_sound(filed)
     and @size == filed.count(slot => store.get(slot) is not none)
+    and (@size == 0 or @first_time <= @week.end)
     and @stale == filed.size - @size
     and (store.get(@first) is none) == (@size == 0)
     and @first_time == (store.get(@first)?.time else Int.max_value())
     and filed.all(slot => store.is_no_earlier(slot, @first))
 }
 
-fn Ring.is_found_in_time(self, bucket: Size, time: Int) -> Bool {
-  time > @week.end and @layout.bucket_for(time) == bucket
+fn Ring.is_found_in_time<T: Owned>(self, store: Store<T>, slot: Size, bucket: Size) -> Bool {
+  tomorrow = i128(@layout.day_of(@week.end)) + 1
+  day = tomorrow + ((bucket - tomorrow) & (@buckets.size - 1))
+  week_start = (day - (day & (@layout.days_per_week() - 1))) * @layout.width()
+  if store.get(slot) is some(event) { return week_start <= event.time }
+
+  // A stale home mustn't be reused for a time before the week in which it's visited.
+  too_early = Int.of(week_start - 1) else return false
+  not store.is_home(slot) or not @can_reuse(store.visit_to(slot), too_early)
 }

@@ -11,13 +11,16 @@ fn Rig.new(layout: Layout = tuning.smallest_layout) -> Rig {
 
 fn Rig.add(edit self, ticket: Ticket) {
   Ticket { time, round, phase, arrival, .. } = ticket
-  slot = @store.insert(Event { time, round, phase, arrival, tag: 1, value: 0 })
-    else panic("a tagged event has its own slot")
+
+  // The tag keeps ties from forming crowds, which the ring doesn't see.
+  slot = @store.insert_in_group(1, Event { time, round, phase, arrival, tag: 1, value: 0 })
   @ring.add(edit @store, slot, time)
 }
 
 fn Rig.pop(edit self) -> Ticket {
+  is_home = @store.is_home(@ring.first)
   event = @ring.remove_first(edit @store)
+  if not is_home { @store.leave_group(1) }
   @ring.settle(edit @store)
   ticket_at(event.time, event.arrival)
 }

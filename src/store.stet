@@ -1,7 +1,13 @@
 // Holds the pending events, each in a numbered slot. A slot also has a link, by which the ring
 // makes lists of them without any memory of its own.
+//
+// The first slots are a hash table, in which each tag has a home. So a tag with one event, such as
+// a timer, usually takes a single read of memory to find. An event whose home is taken goes in an
+// ordinary slot, and joins its tag's group.
 import hint
-import ./crowds { Crowds, Key, max_crowds }
+import ./crowds { Crowds, Key }
+import ./groups { Groups, Member }
+import ./links { Link, Visit, blank_link, not_stale }
 import ./tickets { Phase, Round, Ticket, is_before }
 
 pub type Tag = Int
@@ -21,25 +27,22 @@ pub const no_slot: Size = 0
 
 // A slot that's in one of the ring's lists but has no event is stale. Its event was canceled or
 // moved, and it's released when the ring comes to it.
-//
-// The link has the next slot's number, above a note. They share a word so that a slot with a value
-// of three Ints is one cache line. The number has 44 bits, which is more slots than can be mapped.
-type Slot<T: Owned> { event: Event<T>?, link: u64 }
-
-const note_bits = 20
-const note_mask: u64 = (1 << note_bits) - 1
-
-// This bit of a note says that the slot's event leads a crowd, whose number is in the bits below.
-const leads_crowd: u64 = max_crowds
+type Slot<T: Owned> { event: Event<T>?, link: Link }
 
 pub type Store<T: Owned> {
   slots: List<Slot<T>>,
+  // The homes are the slots from 1 to this. It's prime, so that evenly spaced tags don't collide.
+  home_count: Size,
+  homes_taken: Size = 0,
   vacant: Size = no_slot,  // The slot that was released last, and so is likely to be in the cache.
   crowds: Crowds<T>,
+  groups: Groups = Groups(),
 }
 
 pub fn Store.new() -> Store<T> {
-  Store { slots: [Slot { event: none, link: 0 }], crowds: Crowds<T>() }
+  home_count = home_count_for(0)
+  slots = List.filled_by(home_count + 1, _ => Slot<T> { event: none, link: blank_link })
+  Store { slots, home_count, crowds: Crowds<T>() }
 }
 
 // Every slot's number is below this.
@@ -54,12 +57,9 @@ pub fn Store.ticket_in(self, slot: Size) -> Ticket? {
 
 pub fn Store.prefetch(self, slot: Size) { @slots.prefetch(slot) }
 
-pub fn Store.next(self, slot: Size) -> Size { Size(@slots[slot].link >> note_bits) }
+pub fn Store.next(self, slot: Size) -> Size { @slots[slot].link.next() }
 
-pub fn Store.set_next(edit self, slot: Size, next: Size) {
-  edit link = @slots[slot].link
-  link = (link & note_mask) | (u64(next) << note_bits)
-}
+pub fn Store.set_next(edit self, slot: Size, next: Size) { @slots[slot].link.set_next(next) }
 
 pub fn Store.follower_count(self) -> Size { @crowds.follower_count }
 
@@ -95,13 +95,8 @@ pub fn Store.list_from(self, first: Size) -> List<Size> {
 
 // Stores an event, which has to be the latest to arrive. Returns its slot, or none if it follows
 // one that's already filed.
-pub inline fn Store.insert(edit self, take event: Event<T>) -> Size? {
+pub inline fn Store.insert_untagged(edit self, take event: Event<T>) -> Size? {
   key = key_of(event)
-  if event.tag is not none {
-    @crowds.close(key)
-    return @occupy(event)
-  }
-
   var at = @crowds.find(key)
   if @crowds.has(at, key) {
     if not @crowds.has_room(at, event.arrival) { at = @make_room(at, key, event.arrival) }
@@ -138,22 +133,181 @@ pub inline fn Store.remove_leader(edit self, slot: Size) -> Event<T>? {
 // Call this after removing untagged events whose time, round and phase could be given again.
 pub fn Store.close_crowds(edit self) { @crowds.close_all() }
 
-// Takes a slot's event, but doesn't release the slot, since it may still be in a list.
+pub fn Store.home_of(self, tag: Tag) -> Size { 1 + Size(u64.wrap(tag) % u64(@home_count)) }
+
+pub fn Store.is_home(self, slot: Size) -> Bool { slot <= @home_count }
+
+pub fn Store.is_vacant(self, home: Size) -> Bool {
+  @slots[home].event is none and @visit_to(home) == not_stale
+}
+
+pub fn Store.visit_to(self, home: Size) -> Visit { @slots[home].link.visit() }
+
+// Whether a tag's only event, if it has any, is in its home.
+pub fn Store.is_alone(self, home: Size, tag: Tag) -> Bool {
+  not @slots[home].link.may_have_groups() or @has_no_group(tag)
+}
+
+// Returns the tickets of a tag's events, in order.
+pub fn Store.group(self, tag: Tag) -> List<Ticket> {
+  members = @groups.members(tag)
+  var tickets = List<Ticket>()
+  tickets.reserve(members.size + 1)
+  home = @home_of(tag)
+  if @get(home)?.tag == tag and @ticket_in(home) is some(ticket) { tickets.push(ticket) }
+  for member in members {
+    if remains(@slots, member) and @ticket_in(member.slot) is some(ticket) { tickets.push(ticket) }
+  }
+
+  tickets.sort_with(is_before)
+  tickets
+}
+
+// Stores the latest event to arrive in its tag's home, which is vacant or stale.
+pub inline fn Store.insert_at_home(edit self, home: Size, take event: Event<T>) {
+  @crowds.close(key_of(event))
+  @slots[home].event = event
+  @slots[home].link.set_visit(not_stale)
+  @homes_taken += 1
+}
+
+// Stores the latest event to arrive in an ordinary slot, which it returns.
+pub fn Store.insert_in_group(edit self, tag: Tag, take event: Event<T>) -> Size {
+  @crowds.close(key_of(event))
+  arrival = event.arrival
+  slot = @occupy(event)
+  @join_group(tag, Member { slot, arrival })
+  slot
+}
+
+// Makes a home's event the latest to arrive, at a new time that isn't the present.
+pub inline fn Store.postpone(edit self, home: Size, time: Int, arrival: Int) {
+  edit event = @slots[home].event else panic("only an event is postponed")
+  (event.time, event.round, event.arrival) = (time, 0, arrival)
+  @crowds.close(key_of(event))
+}
+
+// Takes a slot's event, but doesn't release the slot, since it may still be in a list. Nor does it
+// tell the event's group.
 pub inline fn Store.remove(edit self, slot: Size) -> Event<T> {
+  @homes_taken -= Int(@is_home(slot))
   @slots[slot].event.take() else panic("only a slot that holds an event is emptied")
 }
 
-pub fn Store.release(edit self, slot: Size) {
-  @set_next(slot, @vacant)
-  @vacant = slot
+// Call this after one of a group has been removed.
+pub fn Store.leave_group(edit self, tag: Tag) {
+  hint.no_inline()
+  if @groups.leave(tag, member => remains(@slots, member)) { @forget_group(tag) }
 }
 
-// Releases every slot that has no event. The ring has to make all of its lists again afterward.
-pub fn Store.sweep(edit self) {
+// Call this after all of a group have been removed.
+pub fn Store.disband(edit self, tag: Tag) {
+  if @groups.disband(tag) { @forget_group(tag) }
+}
+
+// Notes that an empty slot is still in a list.
+pub fn Store.mark_stale(edit self, slot: Size, visit: Visit) {
+  if @is_home(slot) { @slots[slot].link.set_visit(visit) }
+}
+
+pub inline fn Store.release(edit self, slot: Size) {
+  if @is_home(slot) {
+    @slots[slot].link.set_visit(not_stale)
+  } else {
+    @set_next(slot, @vacant)
+    @vacant = slot
+  }
+}
+
+// Whether there are so many tags that the next sweep would give them more homes.
+pub fn Store.is_short_of_homes(self) -> Bool { @tag_count() > @home_count + @home_count / 8 }
+
+// Releases every slot that has no event, and may move the others, of which there are `in_use`. The
+// ring has to make all of its lists again afterward.
+pub fn Store.sweep(edit self, in_use: Size) {
+  home_count = home_count_for(@tag_count())
+  is_sparse = home_count < @home_count / 4 or @end() - @home_count > 4 * in_use + 64
+  if is_sparse or @is_short_of_homes() { @rearrange(home_count) }
+
   @vacant = no_slot
   for slot in reverse 1..@slots.size {
     if @slots[slot].event is none { @release(slot) }
   }
+}
+
+// A tag that has both a home and a group counts twice, which is near enough.
+fn Store.tag_count(self) -> Size { @homes_taken + @groups.count() }
+
+// Changes the number of homes, and gives up the ordinary slots that are empty. It works in place,
+// since a second list of slots would double the peak of memory.
+fn Store.rearrange(edit self, home_count: Size) {
+  for home in 1..=@home_count { @slots[home].link = blank_link }
+  @crowds.close_all()
+  @groups = Groups()
+  (@home_count, @homes_taken) = (home_count, 0)
+  while @end() <= home_count { @slots.push(Slot { event: none, link: blank_link }) }
+
+  for slot in 1..@end() {
+    while @get(slot)?.tag is some(tag) and not @is_at_home(@home_of(tag)) {
+      @slots.swap(slot, @home_of(tag))
+    }
+  }
+
+  @pack_ordinary_slots()
+  for home in 1..=home_count {
+    if @is_at_home(home) {
+      @homes_taken += 1
+    } else if @get(home) is not none {
+      @slots.push(replace(edit @slots[home], Slot { event: none, link: blank_link }))
+    }
+  }
+
+  for slot in home_count + 1..@end() {
+    if @ticket_in(slot) is some(ticket) and @get(slot)?.tag is some(tag) {
+      @join_group(tag, Member { slot, arrival: ticket.arrival })
+    }
+  }
+}
+
+fn Store.is_at_home(self, slot: Size) -> Bool {
+  @get(slot)?.tag is some(tag) and @home_of(tag) == slot
+}
+
+fn Store.pack_ordinary_slots(edit self) {
+  old_end = @end()
+  var end = @home_count + 1
+  for slot in end..old_end {
+    if @get(slot) is not none {
+      @slots.swap(slot, end)
+      end += 1
+    }
+  }
+
+  @slots.truncate(end)
+  if end < old_end / 4 { @slots.shrink_to_fit() }
+}
+
+// Returns the last prime before a power of two, with at least this many tags below that power.
+fn home_count_for(tags: Size) -> Size {
+  var count = (1 << max(tags, 4).bit_width()) - 1
+  while (count.isqrt() - 1).any_below(i => count % (i + 2) == 0) { count -= 2 }
+  count
+}
+
+fn Store.has_no_group(self, tag: Tag) -> Bool {
+  hint.no_inline()
+  @groups.members(tag).is_empty()
+}
+
+fn Store.join_group(edit self, tag: Tag, member: Member) {
+  if @groups.join(tag, member) { @slots[@home_of(tag)].link.add_group() }
+}
+
+fn Store.forget_group(edit self, tag: Tag) { @slots[@home_of(tag)].link.remove_group() }
+
+// A member's slot may have been reused, but arrivals never are.
+fn remains<T: Owned>(slots: [Slot<T>], member: Member) -> Bool {
+  slots[member.slot].event?.arrival == member.arrival
 }
 
 inline fn Store.occupy(edit self, take event: Event<T>) -> Size {
@@ -164,10 +318,7 @@ inline fn Store.occupy(edit self, take event: Event<T>) -> Size {
   slot
 }
 
-fn Store.crowd_of(self, slot: Size) -> Size? {
-  link = @slots[slot].link
-  if link & leads_crowd != 0 { Size(link % leads_crowd) } else { none }
-}
+fn Store.crowd_of(self, slot: Size) -> Size? { @slots[slot].link.crowd() }
 
 // Opens a crowd behind a key's loner if it can, or closes its full one. Returns the key's position.
 fn Store.make_room(edit self, at: Size, key: Key, arrival: Int) -> Size {
@@ -175,7 +326,7 @@ fn Store.make_room(edit self, at: Size, key: Key, arrival: Int) -> Size {
   if @crowds.loner(at) is some(slot) {
     leader = @get(slot) else panic("a loner stays until its key has passed")
     if @crowds.open(at, leader.arrival, arrival) is some(crowd) {
-      @slots[slot].link |= leads_crowd | u64(crowd)
+      @slots[slot].link.set_crowd(crowd)
     }
   } else {
     @crowds.close(key)
@@ -187,14 +338,14 @@ fn Store.make_room(edit self, at: Size, key: Key, arrival: Int) -> Size {
 fn Store.end_crowd(edit self, slot: Size, crowd: Size, key: Key) {
   hint.no_inline()
   @crowds.end(crowd, key)
-  @slots[slot].link &= ~note_mask
+  @slots[slot].link.set_crowd(none)
 }
 
 fn key_of<T: Owned>(event: Event<T>) -> Key { Key(event.time, event.round, event.phase) }
 
 fn Store.add_slot(edit self) {
   @vacant = @slots.size
-  @slots.push(Slot { event: none, link: 0 })
+  @slots.push(Slot { event: none, link: blank_link })
 }
 
 // The claims are written in these terms.
@@ -215,13 +366,33 @@ spec fn Store.all_in(self, slot: Size) -> List<Event<T>> {
 
 // Whether each slot is either vacant or among those that are filed, and only once.
 pub fn Store.is_sound(self, filed: [Size]) -> Bool {
-  vacant = @list_from(@vacant)
+  in_lists = Set.of(filed)
+  homes = List.filled_by(@home_count, index => Size(index + 1))
+  vacant = @list_from(@vacant) + homes.filter(home => not in_lists.has(home))
   leaders = (vacant + filed + [no_slot]).filter(slot => @crowd_of(slot) is not none)
   (vacant + filed).sorted() == List.filled_by(@end() - 1, index => Size(index + 1))
     and vacant.all(slot => @get(slot) is none)
     and @get(no_slot) is none
     and leaders.all(slot => @get(slot) is some(event) and event.tag is none)
     and @crowds.is_sound(leaders.filter_map(slot => @crowd_of(slot)))
+    and homes.all(home => @is_vacant(home) != in_lists.has(home))
+    and homes.all(home => @get(home) is none or @is_at_home(home))
+    and @homes_taken == homes.count(home => @get(home) is not none)
+    and @has_sound_groups()
+}
+
+// Whether each tagged event that isn't at home can be found through its group.
+fn Store.has_sound_groups(self) -> Bool {
+  var sizes = Map<Tag, Int>()
+  for slot in @home_count + 1..@end() {
+    if @get(slot) is some(event) and event.tag is some(tag) {
+      is_member = @groups.members(tag).has(Member { slot, arrival: event.arrival })
+      if not is_member or @is_alone(@home_of(tag), tag) { return false }
+      sizes.increment(tag)
+    }
+  }
+
+  @groups.has_sizes(sizes)
 }
 
 // Whether a slot has no event that comes before another slot's.

@@ -40,7 +40,6 @@ pub fn Week.is_empty(self) -> Bool { @busy_words == 0 and not @has_agenda }
 
 // Returns some slots, which include all that have this time.
 pub fn Week.slots_near<T: Owned>(self, store: Store<T>, time: Int) -> List<Size> {
-  if time > @end { return [] }
   store.list_from(@minutes[@minute_of(time)]) + @agenda.tickets().map(ticket => ticket.slot)
 }
 

@@ -1,0 +1,62 @@
+// A slot's link to the next one in its list, and the store's notes on the slot. They share a word,
+// so that a slot with a value of three Ints is one cache line.
+//
+//   bits 20 to 63   the next slot, whose number can be higher than a machine has addresses for
+//   bit 19          whether the slot's event leads a crowd, in which case
+//     bits 0 to 18    are the crowd's number, and otherwise, in a home,
+//     bits 15 to 18   count the groups whose tags have this home, and
+//     bits 0 to 14    say when the ring will come to it, if it's stale
+
+pub type Link { bits: u64 }
+
+const note_bits = 20
+const note_mask: u64 = (1 << note_bits) - 1
+const crowd_bit: u64 = 1 << 19
+const group_unit: u64 = 1 << 15
+const group_mask: u64 = crowd_bit - group_unit
+const visit_mask: u64 = group_unit - 1
+
+pub const max_crowds = 1 << 19
+
+// The number of a week, modulo this, fits in a link.
+pub const week_cycle = 1 << 14
+
+// When the ring will come to a stale slot, at the latest.
+pub type Visit = Int where 0 <= it < 2 * week_cycle
+
+pub const not_stale: Visit = 0
+pub const unknown_visit: Visit = 1
+
+pub fn visit_in(week: Int) -> Visit { week_cycle | (week & (week_cycle - 1)) }
+
+pub const blank_link = Link { bits: 0 }
+
+pub fn Link.next(self) -> Size { Size(@bits >> note_bits) }
+
+pub fn Link.set_next(edit self, next: Size) {
+  @bits = (@bits & note_mask) | (u64(next) << note_bits)
+}
+
+pub fn Link.crowd(self) -> Size? {
+  if @bits & crowd_bit != 0 { Size(@bits % crowd_bit) } else { none }
+}
+
+pub fn Link.set_crowd(edit self, crowd: Size?) {
+  @bits &= ~note_mask
+  if crowd is some(number) { @bits |= crowd_bit | u64(number) }
+}
+
+pub fn Link.may_have_groups(self) -> Bool { @bits & group_mask != 0 }
+
+// A count that has reached its top is no longer known, and stays there.
+pub fn Link.add_group(edit self) {
+  if @bits & group_mask != group_mask { @bits += group_unit }
+}
+
+pub fn Link.remove_group(edit self) {
+  if @bits & group_mask != group_mask { @bits -= group_unit }
+}
+
+pub fn Link.visit(self) -> Visit { Visit(@bits & visit_mask) }
+
+pub fn Link.set_visit(edit self, visit: Visit) { @bits = (@bits & ~visit_mask) | u64(visit) }
