@@ -7,10 +7,10 @@
 pub module
 
 import hint
+import ./src/calendar { Calendar }
 import ./src/present { Present }
-import ./src/ring { Ring }
-import ./src/store { Store }
-import ./src/tickets { Ticket, is_before }
+import ./src/store
+import ./src/tickets
 
 pub type Event<T: Owned> = store.Event<T>
 pub type Tag = store.Tag
@@ -73,11 +73,12 @@ pub type CalendarQueue<T: Owned> {
   pub readonly round_limit: RoundLimit,
   present: Present,
   arrivals: Int,
-  events: Store<T>,
-  ring: Ring,
+  events: Calendar<T>,
 }
-  tested claim @ring.is_sound(@events)
-  tested claim have_distinct_arrivals(@events.all(), @arrivals)
+  tested claim @events.is_sound() and have_distinct_arrivals(@events.all(), @arrivals)
+  tested claim if @events.has_follower_first() {
+    @events.first() is some(first) and present_at(first) == @present
+  }
   tested claim @present.round < @round_limit
   // Nothing is pending in the past, or ahead of the last event that left.
   tested claim every event in @events.all() { is_to_come(event, @present) }
@@ -88,20 +89,15 @@ pub fn CalendarQueue.new(start: Int = 0, round_limit: RoundLimit = 1000) -> Cale
   tested claim result.now() == start and result.round_limit == round_limit
   tested claim result.pending().is_empty()
 
-  CalendarQueue {
-    round_limit,
-    present: Present { time: start },
-    arrivals: 0,
-    events: Store<T>(),
-    ring: Ring(start),
-  }
+  present = Present { time: start }
+  CalendarQueue { round_limit, present, arrivals: 0, events: Calendar<T>(start) }
 }
 
 // The time of the last event that left, or else the time that the queue started at.
 pub fn CalendarQueue.now(self) -> Int { @present.time }
 
 // The number of events that are pending.
-pub fn CalendarQueue.size(self) -> Int { @ring.size + @events.follower_count() }
+pub fn CalendarQueue.size(self) -> Int { @events.size() }
 
 pub fn CalendarQueue.is_empty(self) -> Bool { @size() == 0 }
 
@@ -148,7 +144,7 @@ pub fn CalendarQueue.peek(self) -> read Event<T>? {
     result is some(next) and (identical(next, event) or rank(next) < rank(event))
   }
 
-  @events.get(@ring.first)
+  @events.first()
 }
 
 // Removes the next event and advances the clock to it, or returns none if the queue is empty.
@@ -170,26 +166,26 @@ pub inline fn CalendarQueue.pop<T: Owned + Copy>(edit self) -> Event<T>? fails S
       and @present == Present { time: event.time, round: event.round, phase: event.phase }
   }
 
+  // A follower has the time, round and phase of the event that left before it.
+  if @events.remove_follower() is some(event) { return event }
   if (try @peek()).round >= @round_limit { fail @stall() }
 
-  event = @remove_first()
-  @present = Present { time: event.time, round: event.round, phase: event.phase }
+  event = @events.remove_first()
+  @present = present_at(event)
   event
 }
 
 // Cancels the pending events that have a tag, and returns them in order.
-pub inline fn CalendarQueue.cancel(edit self, tag: Tag) -> ignorable List<Event<T>> {
+pub fn CalendarQueue.cancel(edit self, tag: Tag) -> ignorable List<Event<T>> {
   tested claim @present == old @present
   tested claim are_same(@pending(), (old self).pending().filter(event => event.tag != tag))
 
-  home = @events.home_of(tag)
-  if not @events.is_alone(home, tag) { return @remove_group(tag, @events.group(tag)) }
-  if @events.get(home)?.tag == tag { [@remove_alone(home)] } else { [] }
+  @events.remove_tagged(tag)
 }
 
 // Moves all of a tag's events to one time, and returns how many there are. It's as if they were
 // canceled, and then scheduled again in the order in which they would have left.
-pub inline fn CalendarQueue.move(edit self, tag: Tag, time: Int) -> ignorable Int fails BadTime {
+pub fn CalendarQueue.move(edit self, tag: Tag, time: Int) -> ignorable Int fails BadTime {
   tested claim fails == (time < (old self).now())
   tested claim if fails { identical(self, old self) }
   tested claim @present == old @present
@@ -203,7 +199,7 @@ pub inline fn CalendarQueue.move(edit self, tag: Tag, time: Int) -> ignorable In
   }
 
   @refuse_past(time)
-  if @postpone_alone(tag, _ => time) { return 1 }
+  if @postpone(tag, _ => time) { return 1 }
   @move_group(tag, time)
 }
 
@@ -221,13 +217,13 @@ pub fn CalendarQueue.shift(edit self, tag: Tag, ticks: Int) -> ignorable Int fai
     if succeeds and event.tag == tag { @has_copy_at(event.time + ticks, event) }
   }
 
-  if ticks > 0 and @postpone_alone(tag, time => time.checked_add(ticks)) { return 1 }
+  if ticks > 0 and @postpone(tag, time => time.checked_add(ticks)) { return 1 }
 
   group = @events.group(tag)
   if ticks == 0 { return group.size }
 
   for ticket in group { @refuse_past(offset(ticket.time, ticks)) }
-  for event in take @remove_group(tag, group) {
+  for event in take @events.remove_group(tag, group) {
     @add(event.time + ticks, take event.value, event.phase, tag)
   }
 
@@ -240,122 +236,54 @@ pub fn CalendarQueue.cancel_instant(edit self) -> ignorable List<Event<T>> {
   tested claim @present == old @present
   tested claim are_same(@pending(), (old self).pending().filter(event => event.time != @now()))
 
-  var canceled = List<Event<T>>()
-  while @peek()?.time == @now() { canceled.push(@remove_first()) }
-  if not canceled.is_empty() { @events.close_crowds() }
-  canceled
+  @events.remove_at(@now())
 }
 
 // Counts the events in each bucket, which takes time in proportion to the queue's size.
 pub fn CalendarQueue.stats(self) -> Stats {
-  layout = @ring.layout
-  var bucket_sizes = List.filled(layout.bucket_count(), 0)
-  for slot in 0..@events.end() {
-    if @events.get(slot) is some(event) {
-      bucket_sizes[layout.bucket_for(event.time)] += @events.count_in(slot)
-    }
-  }
-
+  ring = @events.ring
   Stats {
     size: @size(),
-    bucket_width: layout.width(),
-    bucket_sizes,
-    stale_entries: @ring.stale,
-    resizes: @ring.resizes,
-    retunes: @ring.retunes,
+    bucket_width: ring.layout.width(),
+    bucket_sizes: @events.count_by_bucket(),
+    stale_entries: ring.stale,
+    resizes: ring.resizes,
+    retunes: ring.retunes,
   }
 }
 
 fn CalendarQueue.stall<T: Owned + Copy>(self) -> Stalled<T> {
-  var tickets = @ring.first_instant(@events)
-  tickets.sort_with(is_before)
-  circulating = tickets.flat_map(ticket => @events.events_in(ticket.slot))
-  Stalled { time: @now(), round_limit: @round_limit, circulating }
+  hint.no_inline()
+  Stalled { time: @now(), round_limit: @round_limit, circulating: @events.events_at(@now()) }
 }
 
 inline fn CalendarQueue.add(edit self, time: Int, take value: T, phase: Phase, tag: Tag?) {
   round = @present.round_for(time, phase)
-  event = Event { time, round, phase, arrival: @arrivals, tag, value }
+  @events.add(Event { time, round, phase, arrival: @arrivals, tag, value })
   @arrivals += 1
-  if tag is some(number) {
-    @add_tagged(number, event)
-  } else if @events.insert_untagged(event) is some(slot) {
-    @ring.add(edit @events, slot, time)
-  }
 }
 
-inline fn CalendarQueue.add_tagged(edit self, tag: Tag, take event: Event<T>) {
-  time = event.time
-  home = @events.home_of(tag)
-  if @ring.can_reuse(@events.visit_to(home), time) {
-    @events.insert_at_home(home, event)
-    @ring.count_reuse()
-  } else if @events.is_vacant(home) {
-    @events.insert_at_home(home, event)
-    @ring.add(edit @events, home, time)
-  } else {
-    @add_to_group(tag, event)
-  }
-}
-
-fn CalendarQueue.add_to_group(edit self, tag: Tag, take event: Event<T>) {
-  hint.no_inline()
-  time = event.time
-  slot = @events.insert_in_group(tag, event)
-  @ring.add(edit @events, slot, time)
-  if @events.is_short_of_homes() { @ring.rebuild(edit @events) }
-}
-
-// Gives a tag's only event a later time, and returns true, if it can stay in the list that it's in.
-inline fn CalendarQueue.postpone_alone(edit self, tag: Tag, new_time: fn(Int) -> Int?) -> Bool {
-  home = @events.home_of(tag)
-  event = @events.get(home) else return false
-  if event.tag != tag or not @events.is_alone(home, tag) { return false }
-
-  time = new_time(event.time) else return false
-  if time < event.time or not @ring.is_in_bucket(event.time) { return false }
-
-  @events.postpone(home, time, @arrivals)
+// Tries the quick way to give a tag's events a new time, and returns whether it worked.
+inline fn CalendarQueue.postpone(edit self, tag: Tag, new_time: fn(Int) -> Int?) -> Bool {
+  if not @events.postpone(tag, @arrivals, new_time) { return false }
   @arrivals += 1
   true
 }
 
 fn CalendarQueue.move_group(edit self, tag: Tag, time: Int) -> Int {
   hint.no_inline()
-  removed = @cancel(tag)
+  removed = @events.remove_tagged(tag)
   count = removed.size
   for event in take removed { @add(time, take event.value, event.phase, tag) }
   count
 }
 
-inline fn CalendarQueue.remove_alone(edit self, home: Size) -> Event<T> {
-  event = @ring.remove(edit @events, home)
-  @ring.settle(edit @events)
-  event
-}
-
-fn CalendarQueue.remove_group(edit self, tag: Tag, group: [Ticket]) -> List<Event<T>> {
-  hint.no_inline()
-  var removed = List<Event<T>>()
-  removed.reserve(group.size)
-  for ticket in group { removed.push(@ring.remove(edit @events, ticket.slot)) }
-  @events.disband(tag)
-  @ring.settle(edit @events)
-  removed
-}
-
-inline fn CalendarQueue.remove_first(edit self) -> Event<T> {
-  slot = @ring.first
-  if @events.remove_leader(slot) is some(leader) { return leader }
-
-  event = @ring.remove_first(edit @events)
-  if not @events.is_home(slot) and event.tag is some(tag) { @events.leave_group(tag) }
-  @ring.settle(edit @events)
-  event
-}
-
 fn CalendarQueue.refuse_past(self, time: Int) fails BadTime {
   if time < @now() { fail :in_past(time, @now()) }
+}
+
+fn present_at<T: Owned>(event: Event<T>) -> Present {
+  Present { time: event.time, round: event.round, phase: event.phase }
 }
 
 fn offset(time: Int, ticks: Int) -> Int fails BadTime {

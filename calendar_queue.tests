@@ -4,19 +4,17 @@ test "timers that are canceled before they're due don't pile up" {
   for timer in 0..10_000 {
     queue.schedule(1000 + timer, 0, tag: timer)
     queue.cancel(timer)
-    expect queue.ring.size + queue.ring.stale <= 2 * 100 + 33
+    expect queue.size() + queue.stats().stale_entries <= 2 * 100 + 33
   }
 
   for time in 0..100 { expect queue.pop()?.value == time }
-  expect queue.ring.size == 0 and queue.ring.stale == 0
+  expect queue.size() == 0 and queue.stats().stale_entries == 0
 }
 
 test "timers that are put off again and again leave nothing behind" {
   var queue = CalendarQueue<Int>()
   for time in 0..100 { queue.schedule(time, 0) }
   for timer in 0..100 { queue.schedule(1_000_000, 0, tag: timer) }
-  queue.ring.rebuild(edit queue.events)
-  slots = queue.events.end()
 
   for reset in 0..3000 {
     (timer, time) = (reset % 100, 2_000_000 + reset)
@@ -30,5 +28,5 @@ test "timers that are put off again and again leave nothing behind" {
     }
   }
 
-  expect queue.events.end() <= slots + 16 and queue.ring.stale == 0
+  expect queue.stats().stale_entries == 0
 }

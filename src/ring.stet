@@ -23,7 +23,7 @@ pub type Ring {
   pub readonly stale: Size = 0,
   // The first event's slot, which is in this week but in no list.
   pub readonly first: Size = no_slot,
-  first_time: Int = Int.max_value(),
+  pub readonly first_time: Int = Int.max_value(),
   week: Week,           // The other slots up to the end of this week.
   buckets: List<Size>,  // The slots after it.
   min_size: Size = 0,
@@ -42,10 +42,12 @@ pub fn Ring.new(start: Int, layout: Layout = tuning.smallest_layout) -> Ring {
   ring
 }
 
-// Returns the tickets that share the earliest time, in no particular order.
-pub fn Ring.first_instant<T: Owned>(self, store: Store<T>) -> List<Ticket> {
+// Returns the tickets for a time that no event is before, in no particular order.
+pub fn Ring.tickets_at<T: Owned>(self, store: Store<T>, time: Int) -> List<Ticket> {
+  if time != @first_time { return [] }
+
   slots = @week.slots_near(store, @first_time) + [@first]
-  slots.filter_map(slot => store.ticket_in(slot)).filter(ticket => ticket.time == @first_time)
+  slots.filter_map(slot => store.ticket_in(slot)).filter(ticket => ticket.time == time)
 }
 
 // Files a slot that has just been given an event for this time.
@@ -61,7 +63,7 @@ pub inline fn Ring.add<T: Owned>(edit self, edit store: Store<T>, slot: Size, ti
   } else if time > @week.end {
     @file_in_bucket(edit store, slot, time)
   } else if not @file_in_week(edit store, slot, time) {
-    @add_to_agenda(store, slot)
+    @add_to_agenda(edit store, slot)
   }
 
   @size += 1
@@ -146,8 +148,9 @@ inline fn Ring.file_in_week<T: Owned>(
   steps is not none
 }
 
-fn Ring.add_to_agenda<T: Owned>(edit self, store: Store<T>, slot: Size) {
+fn Ring.add_to_agenda<T: Owned>(edit self, edit store: Store<T>, slot: Size) {
   hint.no_inline()
+  store.watch_for_ties()
   @week.add_to_agenda(ticket_of(store, slot))
 }
 
@@ -216,7 +219,10 @@ inline fn Ring.open<T: Owned>(edit self, edit store: Store<T>, start: Int) {
     }
   }
 
-  if not crowded_out.is_empty() { @week.set_agenda(crowded_out) }
+  if not crowded_out.is_empty() {
+    store.watch_for_ties()
+    @week.set_agenda(crowded_out)
+  }
 }
 
 inline fn Ring.refile<T: Owned>(

@@ -5,7 +5,7 @@
 // a timer, usually takes a single read of memory to find. An event whose home is taken goes in an
 // ordinary slot, and joins its tag's group.
 import hint
-import ./crowds { Crowds, Key }
+import ./crowds { Crowds, Follower, Key }
 import ./groups { Groups, Member }
 import ./links { Link, Visit, blank_link, not_stale }
 import ./tickets { Phase, Round, Ticket, is_before }
@@ -61,19 +61,19 @@ pub fn Store.next(self, slot: Size) -> Size { @slots[slot].link.next() }
 
 pub fn Store.set_next(edit self, slot: Size, next: Size) { @slots[slot].link.set_next(next) }
 
-pub fn Store.follower_count(self) -> Size { @crowds.follower_count }
+pub fn Store.follower_count(self) -> Int { @crowds.follower_count() }
 
-// The number of events in a slot that isn't empty.
-pub fn Store.count_in(self, slot: Size) -> Size {
-  if @crowd_of(slot) is some(crowd) { 1 + @crowds.followers(crowd).size } else { 1 }
+// The events behind a slot's own.
+pub fn Store.followers(self, slot: Size) -> [Follower<T>] {
+  crowd = @crowd_of(slot) else return []
+  @crowds.followers(crowd, key_of(@get(slot) else panic("a crowd has a leader")))
 }
 
 // Returns copies of a slot's event and its followers, in order.
 pub fn Store.events_in<T: Owned + Copy>(self, slot: Size) -> List<Event<T>> {
   leader = @get(slot) else return []
   var events: List<Event<T>> = [leader], arrival = leader.arrival
-  crowd = @crowd_of(slot) else return events
-  for follower in @crowds.followers(crowd) {
+  for follower in @followers(slot) {
     arrival += follower.gap
     events.push(Event { ..leader, arrival, value: follower.value })
   }
@@ -93,45 +93,45 @@ pub fn Store.list_from(self, first: Size) -> List<Size> {
   list
 }
 
-// Stores an event, which has to be the latest to arrive. Returns its slot, or none if it follows
-// one that's already filed.
-pub inline fn Store.insert_untagged(edit self, take event: Event<T>) -> Size? {
-  key = key_of(event)
-  var at = @crowds.find(key)
-  if @crowds.has(at, key) {
-    if not @crowds.has_room(at, event.arrival) { at = @make_room(at, key, event.arrival) }
-    if @crowds.has_room(at, event.arrival) {
-      @crowds.join(at, event.arrival, take event.value)
-      return none
-    }
+// Whether an untagged event for this time has to be offered to a crowd.
+pub inline fn Store.may_tie(edit self, time: Int) -> Bool { @crowds.should_watch(time) }
+
+pub fn Store.watch_for_ties(edit self) { @crowds.watch() }
+
+// Call this after removing untagged events whose time, round and phase could be given again.
+pub fn Store.forget_ties(edit self) { @crowds.stop_watching() }
+
+// Gives the value back unless the event could follow a crowd at once.
+pub inline fn Store.follow_quickly(edit self, key: Key, arrival: Int, take value: T) -> T? {
+  @crowds.join_quickly(key, arrival, value)
+}
+
+// Stores the latest event to arrive, which has no tag and may tie. Returns its slot, or none if it
+// follows one that's already filed.
+pub fn Store.insert_or_follow(edit self, take event: Event<T>) -> Size? {
+  (key, arrival) = (key_of(event), event.arrival)
+  at = @crowds.find(key)
+  if @crowds.has_room(at, key, arrival) {
+    (leader, crowd) = try @crowds.join(at, arrival, take event.value)
+    @slots[leader].link.set_crowd(crowd)
+    return none
   }
 
-  slot = @occupy(event)
-  @crowds.remember(at, key, slot)
+  slot = @insert(event)
+  @crowds.remember(at, key, arrival, slot)
   slot
 }
 
-// Takes a slot's event if it leads a crowd, and makes the first follower the leader.
-pub inline fn Store.remove_leader(edit self, slot: Size) -> Event<T>? {
-  crowd = try @crowd_of(slot)
-  follower = @crowds.pop(crowd)
-  edit leader = @slots[slot].event else panic("a crowd has a leader")
-  event = Event {
-    time: leader.time,
-    round: leader.round,
-    phase: leader.phase,
-    arrival: leader.arrival,
-    tag: none,
-    value: replace(edit leader.value, take follower.value),
-  }
+pub fn Store.is_leader(self, slot: Size) -> Bool { @crowd_of(slot) is not none }
 
-  leader.arrival += follower.gap
-  if @crowds.followers(crowd).is_empty() { @end_crowd(slot, crowd, key_of(event)) }
-  event
+// Takes the followers of a leader that's about to leave.
+pub fn Store.take_followers(edit self, slot: Size) -> List<Follower<T>> {
+  crowd = @crowd_of(slot) else return []
+  @slots[slot].link.set_crowd(none)
+  @crowds.remove(crowd, key_of(@get(slot) else panic("a crowd has a leader")))
 }
 
-// Call this after removing untagged events whose time, round and phase could be given again.
-pub fn Store.close_crowds(edit self) { @crowds.close_all() }
+pub fn Store.recycle(edit self, take list: List<Follower<T>>) { @crowds.recycle(list) }
 
 pub fn Store.home_of(self, tag: Tag) -> Size { 1 + Size(u64.wrap(tag) % u64(@home_count)) }
 
@@ -165,7 +165,7 @@ pub fn Store.group(self, tag: Tag) -> List<Ticket> {
 
 // Stores the latest event to arrive in its tag's home, which is vacant or stale.
 pub inline fn Store.insert_at_home(edit self, home: Size, take event: Event<T>) {
-  @crowds.close(key_of(event))
+  if @crowds.is_watching { @crowds.pass_by(key_of(event)) }
   @slots[home].event = event
   @slots[home].link.set_visit(not_stale)
   @homes_taken += 1
@@ -173,9 +173,9 @@ pub inline fn Store.insert_at_home(edit self, home: Size, take event: Event<T>) 
 
 // Stores the latest event to arrive in an ordinary slot, which it returns.
 pub fn Store.insert_in_group(edit self, tag: Tag, take event: Event<T>) -> Size {
-  @crowds.close(key_of(event))
+  if @crowds.is_watching { @crowds.pass_by(key_of(event)) }
   arrival = event.arrival
-  slot = @occupy(event)
+  slot = @insert(event)
   @join_group(tag, Member { slot, arrival })
   slot
 }
@@ -184,7 +184,7 @@ pub fn Store.insert_in_group(edit self, tag: Tag, take event: Event<T>) -> Size 
 pub inline fn Store.postpone(edit self, home: Size, time: Int, arrival: Int) {
   edit event = @slots[home].event else panic("only an event is postponed")
   (event.time, event.round, event.arrival) = (time, 0, arrival)
-  @crowds.close(key_of(event))
+  if @crowds.is_watching { @crowds.pass_by(key_of(event)) }
 }
 
 // Takes a slot's event, but doesn't release the slot, since it may still be in a list. Nor does it
@@ -242,7 +242,7 @@ fn Store.tag_count(self) -> Size { @homes_taken + @groups.count() }
 // since a second list of slots would double the peak of memory.
 fn Store.rearrange(edit self, home_count: Size) {
   for home in 1..=@home_count { @slots[home].link = blank_link }
-  @crowds.close_all()
+  @crowds.stop_watching()
   @groups = Groups()
   (@home_count, @homes_taken) = (home_count, 0)
   while @end() <= home_count { @slots.push(Slot { event: none, link: blank_link }) }
@@ -310,7 +310,8 @@ fn remains<T: Owned>(slots: [Slot<T>], member: Member) -> Bool {
   slots[member.slot].event?.arrival == member.arrival
 }
 
-inline fn Store.occupy(edit self, take event: Event<T>) -> Size {
+// Stores an event in an ordinary slot, which it returns.
+pub inline fn Store.insert(edit self, take event: Event<T>) -> Size {
   if @vacant == no_slot { @add_slot() }
   slot = @vacant
   @vacant = @next(slot)
@@ -319,27 +320,6 @@ inline fn Store.occupy(edit self, take event: Event<T>) -> Size {
 }
 
 fn Store.crowd_of(self, slot: Size) -> Size? { @slots[slot].link.crowd() }
-
-// Opens a crowd behind a key's loner if it can, or closes its full one. Returns the key's position.
-fn Store.make_room(edit self, at: Size, key: Key, arrival: Int) -> Size {
-  hint.no_inline()
-  if @crowds.loner(at) is some(slot) {
-    leader = @get(slot) else panic("a loner stays until its key has passed")
-    if @crowds.open(at, leader.arrival, arrival) is some(crowd) {
-      @slots[slot].link.set_crowd(crowd)
-    }
-  } else {
-    @crowds.close(key)
-  }
-
-  @crowds.find(key)
-}
-
-fn Store.end_crowd(edit self, slot: Size, crowd: Size, key: Key) {
-  hint.no_inline()
-  @crowds.end(crowd, key)
-  @slots[slot].link.set_crowd(none)
-}
 
 fn key_of<T: Owned>(event: Event<T>) -> Key { Key(event.time, event.round, event.phase) }
 
@@ -356,11 +336,13 @@ pub spec fn Store.all(self) -> List<Event<T>> {
 
 spec fn Store.all_in(self, slot: Size) -> List<Event<T>> {
   leader = @get(slot) else return []
-  crowd = @crowd_of(slot) else return [leader]
-  followers = @crowds.followers(crowd)
-  gaps = followers.map(follower => Int(follower.gap))
-  [leader] + List.filled_by(gaps.size, i => {
-    Event { ..leader, arrival: leader.arrival + gaps[..=i].sum(), value: followers[i].value }
+  with_followers(leader, @followers(slot))
+}
+
+pub spec fn with_followers<T: Owned>(leader: Event<T>, followers: [Follower<T>]) -> List<Event<T>> {
+  [leader] + List.filled_by(followers.size, i => {
+    arrival = leader.arrival + followers[..=i].sum(follower => Int(follower.gap))
+    Event { ..leader, arrival, value: followers[i].value }
   })
 }
 

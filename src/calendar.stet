@@ -1,0 +1,198 @@
+// Keeps events in order, and finds them by tag. It knows nothing of the clock or of rounds, except
+// that an event which is added is the latest to arrive, and comes after the last that left.
+//
+// The quick cases are inlined and the others never are. If a caller's loop took in all of this, the
+// compiler would stop inlining the caller's own helpers.
+import hint
+import ./crowds { Key }
+import ./front { Front }
+import ./ring { Ring }
+import ./store { Event, Store, Tag }
+import ./tickets { Ticket, is_before }
+
+pub type Calendar<T: Owned> { front: Front<T>, store: Store<T>, pub readonly ring: Ring }
+
+pub fn Calendar.new(start: Int) -> Calendar<T> {
+  Calendar { front: Front<T>(), store: Store<T>(), ring: Ring(start) }
+}
+
+pub fn Calendar.size(self) -> Int { @front.size() + @ring.size + @store.follower_count() }
+
+pub inline fn Calendar.first(self) -> read Event<T>? {
+  if @front.next is some(next) { next } else { @store.get(@ring.first) }
+}
+
+// Returns copies of the events at a time that none is before, in order. The first is no follower.
+pub fn Calendar.events_at<T: Owned + Copy>(self, time: Int) -> List<Event<T>> {
+  var tickets = @ring.tickets_at(@store, time)
+  tickets.sort_with(is_before)
+  var events = tickets.flat_map(ticket => @store.events_in(ticket.slot))
+  if @front.next is some(next) { events.insert(0, next) }
+  events
+}
+
+pub fn Calendar.count_by_bucket(self) -> List<Int> {
+  layout = @ring.layout
+  var counts = List.filled(layout.bucket_count(), 0)
+  if @front.next is some(next) { counts[layout.bucket_for(next.time)] = @front.size() }
+  for slot in 0..@store.end() {
+    if @store.get(slot) is some(event) {
+      counts[layout.bucket_for(event.time)] += 1 + @store.followers(slot).size
+    }
+  }
+
+  counts
+}
+
+// Returns the tickets of a tag's events, in order.
+pub fn Calendar.group(self, tag: Tag) -> List<Ticket> { @store.group(tag) }
+
+pub inline fn Calendar.add(edit self, take event: Event<T>) {
+  Event { time, round, phase, arrival, tag, value } = take event
+  if tag is some(number) {
+    @add_tagged(number, Event { time, round, phase, arrival, tag, value })
+  } else if not @store.may_tie(time) {
+    @add_untagged(Event { time, round, phase, arrival, tag, value })
+  } else if @store.follow_quickly(Key(time, round, phase), arrival, value) is some(refused) {
+    @add_possible_tie(Event { time, round, phase, arrival, tag, value: refused })
+  }
+}
+
+// Removes the first event if it has the time, round and phase of the last that left, and is in the
+// same crowd. It may also return none then.
+pub inline fn Calendar.remove_follower(edit self) -> Event<T>? { @front.advance() }
+
+// Removes the first event. There has to be one, and `remove_follower` has to have returned none.
+pub inline fn Calendar.remove_first(edit self) -> Event<T> {
+  if @front.next is not none {
+    return @front.take_last() else panic("the front has an event")
+  }
+
+  slot = @ring.first
+  if @store.is_leader(slot) { @line_up_followers(slot) }
+  event = @ring.remove_first(edit @store)
+  if not @store.is_home(slot) and event.tag is some(tag) { @store.leave_group(tag) }
+  @ring.settle(edit @store)
+  event
+}
+
+// Removes the events at a time that none is before, and returns them in order.
+pub fn Calendar.remove_at(edit self, time: Int) -> List<Event<T>> {
+  var removed = List<Event<T>>()
+  while @first()?.time == time { removed.push(@remove_follower() else @remove_first()) }
+  if not removed.is_empty() { @store.forget_ties() }
+  removed
+}
+
+// Removes a tag's events, and returns them in order.
+pub fn Calendar.remove_tagged(edit self, tag: Tag) -> List<Event<T>> {
+  home = @store.home_of(tag)
+  if not @store.is_alone(home, tag) { return @remove_group(tag, @group(tag)) }
+  if @store.get(home)?.tag != tag { return [] }
+
+  event = @ring.remove(edit @store, home)
+  @ring.settle(edit @store)
+  [event]
+}
+
+// The same, given the tag's tickets.
+pub fn Calendar.remove_group(edit self, tag: Tag, group: [Ticket]) -> List<Event<T>> {
+  hint.no_inline()
+  var removed = List<Event<T>>()
+  removed.reserve(group.size)
+  for ticket in group { removed.push(@ring.remove(edit @store, ticket.slot)) }
+  @store.disband(tag)
+  @ring.settle(edit @store)
+  removed
+}
+
+// Gives a tag's only event a new arrival and a time that's no earlier, and returns true, if it can
+// stay in the list that it's in. It's then not for the present instant.
+pub fn Calendar.postpone(edit self, tag: Tag, arrival: Int, new_time: fn(Int) -> Int?) -> Bool {
+  home = @store.home_of(tag)
+  event = @store.get(home) else return false
+  if event.tag != tag or not @store.is_alone(home, tag) { return false }
+
+  time = new_time(event.time) else return false
+  if time < event.time or not @ring.is_in_bucket(event.time) { return false }
+
+  @store.postpone(home, time, arrival)
+  true
+}
+
+inline fn Calendar.add_untagged(edit self, take event: Event<T>) {
+  time = event.time
+  if time < @ring.first_time and @front.next is none {
+    @front.hold(event)
+  } else {
+    @file(@store.insert(event), time)
+  }
+}
+
+fn Calendar.add_possible_tie(edit self, take event: Event<T>) {
+  hint.no_inline()
+  time = event.time
+  if @store.insert_or_follow(event) is some(slot) { @file(slot, time) }
+}
+
+fn Calendar.add_tagged(edit self, tag: Tag, take event: Event<T>) {
+  time = event.time
+  home = @store.home_of(tag)
+  if @ring.can_reuse(@store.visit_to(home), time) {
+    @store.insert_at_home(home, event)
+    @ring.count_reuse()
+  } else if @store.is_vacant(home) {
+    @store.insert_at_home(home, event)
+    @file(home, time)
+  } else {
+    @add_to_group(tag, event)
+  }
+}
+
+fn Calendar.add_to_group(edit self, tag: Tag, take event: Event<T>) {
+  hint.no_inline()
+  time = event.time
+  @file(@store.insert_in_group(tag, event), time)
+  if @store.is_short_of_homes() { @ring.rebuild(edit @store) }
+}
+
+inline fn Calendar.file(edit self, slot: Size, time: Int) {
+  may_pass_front = time <= @ring.first_time
+  @ring.add(edit @store, slot, time)
+  if may_pass_front { @demote_front_if_passed() }
+}
+
+// A new event may be earlier than the one in front, which then needs a slot after all.
+fn Calendar.demote_front_if_passed(edit self) {
+  hint.no_inline()
+  next = @front.next else return
+  first = @store.get(@ring.first) else return
+  if (first.time, first.round, first.phase) >= (next.time, next.round, next.phase) { return }
+
+  time = next.time
+  if @front.take_last() is some(event) { @ring.add(edit @store, @store.insert(event), time) }
+}
+
+fn Calendar.line_up_followers(edit self, slot: Size) {
+  hint.no_inline()
+  followers = @store.take_followers(slot)
+  spare = @front.line_up(@store.get(slot) else panic("a crowd has a leader"), followers)
+  @store.recycle(spare)
+}
+
+// The claims are written in these terms.
+
+// The events, in no particular order.
+pub spec fn Calendar.all(self) -> List<Event<T>> { @front.all() + @store.all() }
+
+pub spec fn Calendar.is_sound(self) -> Bool { @ring.is_sound(@store) and @has_sound_front() }
+
+pub spec fn Calendar.has_follower_first(self) -> Bool { @front.has_followers() }
+
+spec fn Calendar.has_sound_front(self) -> Bool {
+  last = @front.all().last() else return @front.size() == 0
+  first = @store.get(@ring.first) else return last.tag is none
+  last.tag is none
+    and (last.time, last.round, last.phase, last.arrival)
+      < (first.time, first.round, first.phase, first.arrival)
+}
