@@ -168,9 +168,12 @@ pub inline fn CalendarQueue.pop<T: Owned + Copy>(edit self) -> Event<T>? fails S
 
   // A follower has the time, round and phase of the event that left before it.
   if @events.remove_follower() is some(event) { return event }
-  if (try @peek()).round >= @round_limit { fail @stall() }
 
-  event = @events.remove_first()
+  event = @events.remove_first(@round_limit) else {
+    if @is_empty() { return none }
+    fail @stall()
+  }
+
   @present = present_at(event)
   event
 }

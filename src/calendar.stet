@@ -6,6 +6,7 @@
 import hint
 import ./crowds { Key }
 import ./front { Front }
+import ./links { Slot }
 import ./ring { Ring }
 import ./store { Event, Store, Tag }
 import ./tickets { Ticket, is_before }
@@ -16,7 +17,7 @@ pub fn Calendar.new(start: Int) -> Calendar<T> {
   Calendar { front: Front<T>(), store: Store<T>(), ring: Ring(start) }
 }
 
-pub fn Calendar.size(self) -> Int { @front.size() + @ring.size + @store.follower_count() }
+pub fn Calendar.size(self) -> Int { @front.size() + @ring.size() + @store.follower_count() }
 
 pub inline fn Calendar.first(self) -> read Event<T>? {
   if @front.next is some(next) { next } else { @store.get(@ring.first) }
@@ -62,24 +63,24 @@ pub inline fn Calendar.add(edit self, take event: Event<T>) {
 // same crowd. It may also return none then.
 pub inline fn Calendar.remove_follower(edit self) -> Event<T>? { @front.advance() }
 
-// Removes the first event. There has to be one, and `remove_follower` has to have returned none.
-pub inline fn Calendar.remove_first(edit self) -> Event<T> {
-  if @front.next is not none {
-    return @front.take_last() else panic("the front has an event")
+// Removes the first event, unless there's none or it's beyond the limit of rounds. Call it only
+// after `remove_follower` has returned none.
+pub inline fn Calendar.remove_first(edit self, round_limit: Int) -> Event<T>? {
+  if @front.next?.round is some(round) {
+    return if round < round_limit { @front.take_last() } else { none }
   }
 
-  slot = @ring.first
-  if @store.is_leader(slot) { @line_up_followers(slot) }
-  event = @ring.remove_first(edit @store)
-  if not @store.is_home(slot) and event.tag is some(tag) { @store.leave_group(tag) }
-  @ring.settle(edit @store)
-  event
+  @ring.pop(edit @store, round_limit) else @remove_leader(round_limit)
 }
 
 // Removes the events at a time that none is before, and returns them in order.
 pub fn Calendar.remove_at(edit self, time: Int) -> List<Event<T>> {
   var removed = List<Event<T>>()
-  while @first()?.time == time { removed.push(@remove_follower() else @remove_first()) }
+  while @first()?.time == time {
+    event = @remove_follower() else @remove_first(Int.max_value())
+    removed.push(event else panic("the first event can be removed"))
+  }
+
   if not removed.is_empty() { @store.forget_ties() }
   removed
 }
@@ -156,7 +157,7 @@ fn Calendar.add_to_group(edit self, tag: Tag, take event: Event<T>) {
   if @store.is_short_of_homes() { @ring.rebuild(edit @store) }
 }
 
-inline fn Calendar.file(edit self, slot: Size, time: Int) {
+inline fn Calendar.file(edit self, slot: Slot, time: Int) {
   may_pass_front = time <= @ring.first_time
   @ring.add(edit @store, slot, time)
   if may_pass_front { @demote_front_if_passed() }
@@ -173,11 +174,15 @@ fn Calendar.demote_front_if_passed(edit self) {
   if @front.take_last() is some(event) { @ring.add(edit @store, @store.insert(event), time) }
 }
 
-fn Calendar.line_up_followers(edit self, slot: Size) {
+// Like `remove_first`, if that event leads a crowd. Its followers then go in front.
+fn Calendar.remove_leader(edit self, round_limit: Int) -> Event<T>? {
   hint.no_inline()
-  followers = @store.take_followers(slot)
-  spare = @front.line_up(@store.get(slot) else panic("a crowd has a leader"), followers)
-  @store.recycle(spare)
+  if (try @store.get(@ring.first)).round >= round_limit { return none }
+
+  followers = @store.take_followers(@ring.first)
+  leader = try @ring.pop(edit @store, round_limit)
+  @store.recycle(@front.line_up(leader, followers))
+  leader
 }
 
 // The claims are written in these terms.

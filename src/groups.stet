@@ -1,6 +1,7 @@
 // Knows which slots a tag's events are in, apart from the one that's in its home.
+import ./links { Slot }
 
-pub data Member { slot: Size, arrival: Int }
+pub data Member { slot: Slot, arrival: Int }
 
 // Finding one member in a large group would be slow. So those that have left stay in the list until
 // they outnumber the rest.

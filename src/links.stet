@@ -7,6 +7,11 @@
 //     bits 15 to 18   count the groups whose tags have this home, and
 //     bits 0 to 14    say when the ring will come to it, if it's stale
 
+pub type Slot = Int where 0 <= it < 1 << 44
+
+// This ends a list. The slot of that number exists, but never holds an event.
+pub const no_slot: Slot = 0
+
 pub type Link { bits: u64 }
 
 const note_bits = 20
@@ -31,9 +36,11 @@ pub fn visit_in(week: Int) -> Visit { week_cycle | (week & (week_cycle - 1)) }
 
 pub const blank_link = Link { bits: 0 }
 
-pub fn Link.next(self) -> Size { Size(@bits >> note_bits) }
+pub fn link_to(next: Slot) -> Link { Link { bits: u64(next) << note_bits } }
 
-pub fn Link.set_next(edit self, next: Size) {
+pub fn Link.next(self) -> Slot { Slot(@bits >> note_bits) }
+
+pub fn Link.set_next(edit self, next: Slot) {
   @bits = (@bits & note_mask) | (u64(next) << note_bits)
 }
 

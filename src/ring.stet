@@ -8,8 +8,8 @@
 // touching a list.
 import hint
 import ./layouts { Layout, max_days_per_week }
-import ./links { Visit, week_cycle }
-import ./store { Event, Store, no_slot }
+import ./links { Slot, Visit, no_slot, week_cycle }
+import ./store { Event, Store }
 import ./tickets { Ticket, is_before }
 import ./tuning { Spacing }
 import ./week { Week }
@@ -19,18 +19,17 @@ const agenda_cost = 8
 
 pub type Ring {
   pub readonly layout: Layout,
-  pub readonly size: Size = 0,  // The number of slots that have events.
-  pub readonly stale: Size = 0,
-  // The first event's slot, which is in this week but in no list.
-  pub readonly first: Size = no_slot,
+  added: Int = 0,  // The number of events that were ever filed, less those that were canceled.
+  departed: Int = 0,
+  pub readonly stale: Int = 0,
+  pub readonly first: Slot = no_slot,
   pub readonly first_time: Int = Int.max_value(),
   week: Week,           // The other slots up to the end of this week.
-  buckets: List<Size>,  // The slots after it.
-  min_size: Size = 0,
-  max_size: Size = 0,
-  patience: Int = 0,     // How many more visits may be wasted before the layout is reviewed.
-  reviewed_at: Int,      // The first event's time when it last was.
-  departures: Size = 0,  // How many events have left since.
+  buckets: List<Slot>,  // The slots after it.
+  full_at: Int = 0,     // The ring has room until more than this many have been added.
+  patience: Int = 0,    // How many more visits may be wasted before the layout is reviewed.
+  reviewed_at: Int,     // The first event's time when it last was.
+  departed_at_review: Int = 0,
   pub readonly resizes: Int = 0,
   pub readonly retunes: Int = 0,
 }
@@ -42,6 +41,9 @@ pub fn Ring.new(start: Int, layout: Layout = tuning.smallest_layout) -> Ring {
   ring
 }
 
+// The number of slots that have events.
+pub fn Ring.size(self) -> Int { @added - @departed }
+
 // Returns the tickets for a time that no event is before, in no particular order.
 pub fn Ring.tickets_at<T: Owned>(self, store: Store<T>, time: Int) -> List<Ticket> {
   if time != @first_time { return [] }
@@ -51,7 +53,7 @@ pub fn Ring.tickets_at<T: Owned>(self, store: Store<T>, time: Int) -> List<Ticke
 }
 
 // Files a slot that has just been given an event for this time.
-pub inline fn Ring.add<T: Owned>(edit self, edit store: Store<T>, slot: Size, time: Int) {
+pub inline fn Ring.add<T: Owned>(edit self, edit store: Store<T>, slot: Slot, time: Int) {
   if time <= @first_time and @goes_first(store, slot, time) {
     if @first != no_slot {
       @week.file_first(edit store, @first, @first_time)
@@ -66,8 +68,8 @@ pub inline fn Ring.add<T: Owned>(edit self, edit store: Store<T>, slot: Size, ti
     @add_to_agenda(edit store, slot)
   }
 
-  @size += 1
-  if @size > @max_size { @rebuild(edit store) }
+  @added += 1
+  if @added > @full_at { @make_room(edit store) }
 }
 
 // Whether a slot whose event has this time is in a bucket, where it can be given a later one.
@@ -80,22 +82,27 @@ pub inline fn Ring.can_reuse(self, visit: Visit, time: Int) -> Bool {
 }
 
 // Notes that a stale slot has been given an event.
-pub fn Ring.count_reuse(edit self) { (@size, @stale) = (@size + 1, @stale - 1) }
+pub fn Ring.count_reuse(edit self) { (@added, @stale) = (@added + 1, @stale - 1) }
 
-// Removes the first event. The ring then has no first until `settle` is called.
-pub inline fn Ring.remove_first<T: Owned>(edit self, edit store: Store<T>) -> Event<T> {
-  event = store.remove(@first)
-  store.release(@first)
-  @first = no_slot
-  @size -= 1
-  @departures += 1
+// Removes the first event, unless there's none, it leads a crowd or it's beyond the limit of
+// rounds.
+pub inline fn Ring.pop<T: Owned>(edit self, edit store: Store<T>, round_limit: Int) -> Event<T>? {
+  event = try store.remove_plain(@first, round_limit)
+  @departed += 1
+  slot = @week.pop_quickly(store) else no_slot
+  if store.get(slot) is some(next) {
+    (@first, @first_time) = (slot, next.time)
+  } else {
+    @search_past(edit store, slot)
+  }
+
   event
 }
 
 // Removes any event. Call `settle` afterward.
-pub inline fn Ring.remove<T: Owned>(edit self, edit store: Store<T>, slot: Size) -> Event<T> {
+pub inline fn Ring.remove<T: Owned>(edit self, edit store: Store<T>, slot: Slot) -> Event<T> {
   event = store.remove(slot)
-  @size -= 1
+  @added -= 1
   if slot == @first {
     @first = no_slot
     store.release(slot)
@@ -111,10 +118,10 @@ pub inline fn Ring.remove<T: Owned>(edit self, edit store: Store<T>, slot: Size)
   event
 }
 
-// Finds the first event again after a removal, and mends the layout if that's due.
+// Finds the first event again after a removal, and sweeps the ring if that's due.
 pub inline fn Ring.settle<T: Owned>(edit self, edit store: Store<T>) {
-  if @first == no_slot { @find_first(edit store) }
-  if @patience < 0 or @size < @min_size or @stale > @size + 32 { @review(edit store) }
+  if @first == no_slot { @search_past(edit store, no_slot) }
+  if @stale > @size() + 32 { @rebuild(edit store) }
 }
 
 // A slot in a bucket is visited by its event's week, and also within a year.
@@ -126,36 +133,71 @@ inline fn Ring.visit_for(self, time: Int) -> Visit {
   if weeks_ahead < week_cycle { links.visit_in(week + weeks_ahead) } else { links.unknown_visit }
 }
 
-fn Ring.goes_first<T: Owned>(self, store: Store<T>, slot: Size, time: Int) -> Bool {
+fn Ring.goes_first<T: Owned>(self, store: Store<T>, slot: Slot, time: Int) -> Bool {
   if time < @first_time { return true }
   first = store.ticket_in(@first) else return true
   store.ticket_in(slot) is some(ticket) and is_before(ticket, first)
 }
 
-inline fn Ring.file_in_bucket<T: Owned>(edit self, edit store: Store<T>, slot: Size, time: Int) {
-  store.set_next(slot, replace(edit @buckets[@layout.bucket_for(time)], slot))
+inline fn Ring.file_in_bucket<T: Owned>(edit self, edit store: Store<T>, slot: Slot, time: Int) {
+  store.set_next(slot, replace(edit @buckets[@layout.day_of(time) & (@buckets.size - 1)], slot))
 }
 
 // Returns false if the slot needs to go in the agenda instead.
 inline fn Ring.file_in_week<T: Owned>(
   edit self,
   edit store: Store<T>,
-  slot: Size,
+  slot: Slot,
   time: Int,
 ) -> Bool {
-  steps = @week.file(edit store, slot, time)
+  @week.file_alone(edit store, slot, time) or @file_in_shared_minute(edit store, slot, time)
+}
+
+fn Ring.file_in_shared_minute<T: Owned>(
+  edit self,
+  edit store: Store<T>,
+  slot: Slot,
+  time: Int,
+) -> Bool {
+  hint.no_inline()
+  steps = @week.file_in_order(edit store, slot, time)
   @patience -= steps else agenda_cost
   steps is not none
 }
 
-fn Ring.add_to_agenda<T: Owned>(edit self, edit store: Store<T>, slot: Size) {
+fn Ring.add_to_agenda<T: Owned>(edit self, edit store: Store<T>, slot: Slot) {
   hint.no_inline()
   store.watch_for_ties()
   @week.add_to_agenda(ticket_of(store, slot))
 }
 
+fn Ring.make_room<T: Owned>(edit self, edit store: Store<T>) {
+  hint.no_inline()
+  @full_at = @departed + tuning.max_size(@layout)
+  if @added > @full_at { @rebuild(edit store) }
+}
+
+// Releases a stale slot that was just popped, if there is one, and finds the first event. This
+// happens at least once a week, so it's also when the layout is reviewed.
+fn Ring.search_past<T: Owned>(edit self, edit store: Store<T>, stale: Slot) {
+  hint.no_inline()
+  if stale != no_slot { @release_stale(edit store, stale) }
+  @find_first(edit store)
+  if @size() < tuning.min_size(@layout) or @stale > @size() + 32 {
+    @rebuild(edit store)
+  } else if @patience < 0 {
+    @review(edit store)
+  }
+}
+
+inline fn Ring.release_stale<T: Owned>(edit self, edit store: Store<T>, slot: Slot) {
+  store.release(slot)
+  @stale -= 1
+}
+
 inline fn Ring.find_first<T: Owned>(edit self, edit store: Store<T>) {
-  while @size > 0 {
+  @first = no_slot
+  while @size() > 0 {
     if @week.is_empty() {
       @open_next_busy_week(edit store)
       if @first != no_slot { return }
@@ -167,8 +209,7 @@ inline fn Ring.find_first<T: Owned>(edit self, edit store: Store<T>) {
       return
     }
 
-    store.release(slot)
-    @stale -= 1
+    @release_stale(edit store, slot)
   }
 
   @first_time = Int.max_value()
@@ -194,28 +235,27 @@ inline fn Ring.open<T: Owned>(edit self, edit store: Store<T>, start: Int) {
   @patience -= days / 4 + 1
 
   // Each step along a list waits for memory, so the days' lists take turns, and wait together.
-  var turns = [no_slot; 2 * max_days_per_week], done: Size = 0, count: Size = 0
+  var turns = [no_slot; 2 * max_days_per_week], done = 0, count = 0
   for edit bucket in @buckets[monday..monday + days] {
     slot = replace(edit bucket, no_slot)
     store.prefetch(slot)
-    turns[count % turns.size] = slot
+    turns[count & (turns.size - 1)] = slot
     count += Int(slot != no_slot)
   }
 
   var crowded_out = List<Ticket>()
   while done < count {
-    slot = turns[done % turns.size]
+    slot = turns[done & (turns.size - 1)]
     done += 1
     next = store.next(slot)
     store.prefetch(next)
-    turns[count % turns.size] = next
+    turns[count & (turns.size - 1)] = next
     count += Int(next != no_slot)
 
     if store.get(slot)?.time is some(time) {
       @refile(edit store, slot, time, edit crowded_out)
     } else {
-      store.release(slot)
-      @stale -= 1
+      @release_stale(edit store, slot)
     }
   }
 
@@ -228,7 +268,7 @@ inline fn Ring.open<T: Owned>(edit self, edit store: Store<T>, start: Int) {
 inline fn Ring.refile<T: Owned>(
   edit self,
   edit store: Store<T>,
-  slot: Size,
+  slot: Slot,
   time: Int,
   edit crowded_out: List<Ticket>,
 ) {
@@ -240,13 +280,13 @@ inline fn Ring.refile<T: Owned>(
   }
 }
 
-// Rebuilds the ring if it's sparse or stale, or if the spacing of its events has changed.
+// Rebuilds the ring if the spacing of its events has changed.
 fn Ring.review<T: Owned>(edit self, edit store: Store<T>) {
   hint.no_inline()
 
   // If the week jumped ahead to a distant event, all that were added since are in its first minute.
   has_run_ahead = @first_time < @week.start
-  if @size < @min_size or @stale > @size + 32 or has_run_ahead or not @is_well_tuned(store) {
+  if has_run_ahead or not @is_well_tuned(store) {
     @rebuild(edit store)
   } else {
     @start_period(store.end())
@@ -262,14 +302,14 @@ fn Ring.is_well_tuned<T: Owned>(self, store: Store<T>) -> Bool {
 // Refiles every event under the layout that now suits them best.
 pub fn Ring.rebuild<T: Owned>(edit self, edit store: Store<T>) {
   hint.no_inline()
-  store.sweep(@size)
+  store.sweep(@size())
   earliest = if @first != no_slot { @first_time } else { earliest_time(store) }
-  layout = if @size > 0 { @best_layout(store, earliest) } else { tuning.empty_layout(@layout) }
+  layout = if @size() > 0 { @best_layout(store, earliest) } else { tuning.empty_layout(@layout) }
   if layout.count_bits != @layout.count_bits { @resizes += 1 }
   if layout.width_bits != @layout.width_bits { @retunes += 1 }
 
   @layout = layout
-  @week = Week(layout, if @size > 0 { earliest } else { @week.start })
+  @week = Week(layout, if @size() > 0 { earliest } else { @week.start })
   @buckets.clear()
   @buckets.shrink_to_fit()
   @buckets = List.filled(layout.bucket_count(), no_slot)
@@ -280,22 +320,22 @@ pub fn Ring.rebuild<T: Owned>(edit self, edit store: Store<T>) {
 
   @week.set_agenda(crowded_out)
   @stale = 0
-  @first = if @size > 0 { @week.pop(store) } else { no_slot }
+  @first = if @size() > 0 { @week.pop(store) } else { no_slot }
   @first_time = store.get(@first)?.time else Int.max_value()
   @start_period(store.end())
 }
 
 fn Ring.start_period(edit self, slots: Size) {
-  (@min_size, @max_size) = tuning.size_limits(@layout)
+  @full_at = @departed + tuning.max_size(@layout)
   @patience = tuning.patience(@layout, slots)
-  if @size > 0 { @reviewed_at = @first_time }
-  @departures = 0
+  if @size() > 0 { @reviewed_at = @first_time }
+  @departed_at_review = @departed
 }
 
 fn Ring.best_layout<T: Owned>(self, store: Store<T>, earliest: Int) -> Layout {
   // A few events say little about their spacing, so the empty stretch before them counts too.
   var spacing =
-    Spacing(if @size < tuning.events_per_day { min(@week.end, earliest) } else { earliest })
+    Spacing(if @size() < tuning.events_per_day { min(@week.end, earliest) } else { earliest })
   for slot in 0..store.end() {
     if store.get(slot) is some(event) { spacing.add(event.time) }
   }
@@ -306,7 +346,7 @@ fn Ring.best_layout<T: Owned>(self, store: Store<T>, earliest: Int) -> Layout {
 }
 
 fn Ring.pace(self, earliest: Int) -> layouts.Exponent? {
-  tuning.width_for_pace(@departures, @reviewed_at, earliest)
+  tuning.width_for_pace(@departed - @departed_at_review, @reviewed_at, earliest)
 }
 
 fn earliest_time<T: Owned>(store: Store<T>) -> Int {
@@ -318,7 +358,7 @@ fn earliest_time<T: Owned>(store: Store<T>) -> Int {
   earliest
 }
 
-fn ticket_of<T: Owned>(store: Store<T>, slot: Size) -> Ticket {
+fn ticket_of<T: Owned>(store: Store<T>, slot: Slot) -> Ticket {
   store.ticket_in(slot) else panic("a stale slot is never filed")
 }
 
@@ -338,15 +378,15 @@ pub fn Ring.is_sound<T: Owned>(self, store: Store<T>) -> Bool {
 
   if @first != no_slot { filed.push(@first) }
   store.is_sound(filed)
-    and @size == filed.count(slot => store.get(slot) is not none)
-    and (@size == 0 or @first_time <= @week.end)
-    and @stale == filed.size - @size
-    and (store.get(@first) is none) == (@size == 0)
+    and @size() == filed.count(slot => store.get(slot) is not none)
+    and (@size() == 0 or @first_time <= @week.end)
+    and @stale == filed.size - @size()
+    and (store.get(@first) is none) == (@size() == 0)
     and @first_time == (store.get(@first)?.time else Int.max_value())
     and filed.all(slot => store.is_no_earlier(slot, @first))
 }
 
-fn Ring.is_found_in_time<T: Owned>(self, store: Store<T>, slot: Size, bucket: Size) -> Bool {
+fn Ring.is_found_in_time<T: Owned>(self, store: Store<T>, slot: Slot, bucket: Size) -> Bool {
   tomorrow = i128(@layout.day_of(@week.end)) + 1
   day = tomorrow + ((bucket - tomorrow) & (@buckets.size - 1))
   week_start = (day - (day & (@layout.days_per_week() - 1))) * @layout.width()

@@ -18,10 +18,7 @@ fn Rig.add(edit self, ticket: Ticket) {
 }
 
 fn Rig.pop(edit self) -> Ticket {
-  is_home = @store.is_home(@ring.first)
-  event = @ring.remove_first(edit @store)
-  if not is_home { @store.leave_group(1) }
-  @ring.settle(edit @store)
+  event = @ring.pop(edit @store, 1) else panic("the ring has events")
   ticket_at(event.time, event.arrival)
 }
 
@@ -41,7 +38,7 @@ test "tickets leave in order, whatever the layout" (
       :remove_first => if not model.is_empty() { remove_from_both(edit rig, edit model) }
     }
 
-    expect rig.ring.size == model.size
+    expect rig.ring.size() == model.size
   }
 
   while not model.is_empty() { remove_from_both(edit rig, edit model) }
@@ -72,7 +69,7 @@ test "the ring grows and shrinks with its tickets, which stay in order" {
 
   for ticket in all.sorted_by(ticket => ticket.time) { expect rig.pop() == ticket }
 
-  expect rig.ring.size == 0 and rig.ring.buckets.size == 8
+  expect rig.ring.size() == 0 and rig.ring.buckets.size == 8
 }
 
 // Moves the first ticket to a later time, again and again. The tickets end up about `gap` apart.
@@ -80,7 +77,7 @@ fn hold(edit rig: Rig, gap: Int, steps: Int) {
   var rng = random.new(2)
   for _ in 0..steps {
     first = rig.pop()
-    rig.add(Ticket { ..first, time: first.time + rng.below(2 * gap * rig.ring.size) })
+    rig.add(Ticket { ..first, time: first.time + rng.below(2 * gap * rig.ring.size()) })
   }
 }
 
@@ -125,5 +122,5 @@ test "tickets return to the buckets after today has jumped ahead of them" {
 test "a ring with two events far apart isn't rebuilt for each" {
   var rig = rig_of(2, 1_000_000)
   hold(edit rig, 1_000_000, 100)
-  expect rig.ring.layout.width() >= 1_000_000 and rig.ring.departures > 90
+  expect rig.ring.layout.width() >= 1_000_000 and rig.ring.departed_at_review < 10
 }

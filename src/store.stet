@@ -7,7 +7,7 @@
 import hint
 import ./crowds { Crowds, Follower, Key }
 import ./groups { Groups, Member }
-import ./links { Link, Visit, blank_link, not_stale }
+import ./links { Link, Slot, Visit, blank_link, link_to, no_slot, not_stale }
 import ./tickets { Phase, Round, Ticket, is_before }
 
 pub type Tag = Int
@@ -22,55 +22,54 @@ pub data Event<T: Owned> {
   value: T,
 }
 
-// This ends a list. The slot of that number exists, but never holds an event.
-pub const no_slot: Size = 0
-
 // A slot that's in one of the ring's lists but has no event is stale. Its event was canceled or
 // moved, and it's released when the ring comes to it.
-type Slot<T: Owned> { event: Event<T>?, link: Link }
+type Cell<T: Owned> { event: Event<T>?, link: Link }
+
+type HomeCount = Slot where it >= 1
 
 pub type Store<T: Owned> {
-  slots: List<Slot<T>>,
+  slots: List<Cell<T>>,
   // The homes are the slots from 1 to this. It's prime, so that evenly spaced tags don't collide.
-  home_count: Size,
-  homes_taken: Size = 0,
-  vacant: Size = no_slot,  // The slot that was released last, and so is likely to be in the cache.
+  home_count: HomeCount,
+  homes_taken: Int = 0,
+  vacant: Slot = no_slot,  // The slot that was released last, and so is likely to be in the cache.
   crowds: Crowds<T>,
   groups: Groups = Groups(),
 }
 
 pub fn Store.new() -> Store<T> {
   home_count = home_count_for(0)
-  slots = List.filled_by(home_count + 1, _ => Slot<T> { event: none, link: blank_link })
+  slots = List.filled_by(home_count + 1, _ => Cell<T> { event: none, link: blank_link })
   Store { slots, home_count, crowds: Crowds<T>() }
 }
 
 // Every slot's number is below this.
 pub fn Store.end(self) -> Size { @slots.size }
 
-pub fn Store.get(self, slot: Size) -> read Event<T>? { try @slots[slot].event }
+pub fn Store.get(self, slot: Slot) -> read Event<T>? { try @slots[slot].event }
 
-pub fn Store.ticket_in(self, slot: Size) -> Ticket? {
+pub fn Store.ticket_in(self, slot: Slot) -> Ticket? {
   event = try @get(slot)
   Ticket { time: event.time, round: event.round, phase: event.phase, arrival: event.arrival, slot }
 }
 
-pub fn Store.prefetch(self, slot: Size) { @slots.prefetch(slot) }
+pub fn Store.prefetch(self, slot: Slot) { @slots.prefetch(slot) }
 
-pub fn Store.next(self, slot: Size) -> Size { @slots[slot].link.next() }
+pub fn Store.next(self, slot: Slot) -> Slot { @slots[slot].link.next() }
 
-pub fn Store.set_next(edit self, slot: Size, next: Size) { @slots[slot].link.set_next(next) }
+pub fn Store.set_next(edit self, slot: Slot, next: Slot) { @slots[slot].link.set_next(next) }
 
 pub fn Store.follower_count(self) -> Int { @crowds.follower_count() }
 
 // The events behind a slot's own.
-pub fn Store.followers(self, slot: Size) -> [Follower<T>] {
+pub fn Store.followers(self, slot: Slot) -> [Follower<T>] {
   crowd = @crowd_of(slot) else return []
   @crowds.followers(crowd, key_of(@get(slot) else panic("a crowd has a leader")))
 }
 
 // Returns copies of a slot's event and its followers, in order.
-pub fn Store.events_in<T: Owned + Copy>(self, slot: Size) -> List<Event<T>> {
+pub fn Store.events_in<T: Owned + Copy>(self, slot: Slot) -> List<Event<T>> {
   leader = @get(slot) else return []
   var events: List<Event<T>> = [leader], arrival = leader.arrival
   for follower in @followers(slot) {
@@ -81,8 +80,8 @@ pub fn Store.events_in<T: Owned + Copy>(self, slot: Size) -> List<Event<T>> {
   events
 }
 
-pub fn Store.list_from(self, first: Size) -> List<Size> {
-  var list = List<Size>(), slot = first
+pub fn Store.list_from(self, first: Slot) -> List<Slot> {
+  var list = List<Slot>(), slot = first
   while slot != no_slot {
     if list.size == @end() { panic("a list has no cycles") }
 
@@ -108,7 +107,7 @@ pub inline fn Store.follow_quickly(edit self, key: Key, arrival: Int, take value
 
 // Stores the latest event to arrive, which has no tag and may tie. Returns its slot, or none if it
 // follows one that's already filed.
-pub fn Store.insert_or_follow(edit self, take event: Event<T>) -> Size? {
+pub fn Store.insert_or_follow(edit self, take event: Event<T>) -> Slot? {
   (key, arrival) = (key_of(event), event.arrival)
   at = @crowds.find(key)
   if @crowds.has_room(at, key, arrival) {
@@ -122,10 +121,8 @@ pub fn Store.insert_or_follow(edit self, take event: Event<T>) -> Size? {
   slot
 }
 
-pub fn Store.is_leader(self, slot: Size) -> Bool { @crowd_of(slot) is not none }
-
 // Takes the followers of a leader that's about to leave.
-pub fn Store.take_followers(edit self, slot: Size) -> List<Follower<T>> {
+pub fn Store.take_followers(edit self, slot: Slot) -> List<Follower<T>> {
   crowd = @crowd_of(slot) else return []
   @slots[slot].link.set_crowd(none)
   @crowds.remove(crowd, key_of(@get(slot) else panic("a crowd has a leader")))
@@ -133,18 +130,18 @@ pub fn Store.take_followers(edit self, slot: Size) -> List<Follower<T>> {
 
 pub fn Store.recycle(edit self, take list: List<Follower<T>>) { @crowds.recycle(list) }
 
-pub fn Store.home_of(self, tag: Tag) -> Size { 1 + Size(u64.wrap(tag) % u64(@home_count)) }
+pub fn Store.home_of(self, tag: Tag) -> Slot { 1 + Slot(u64.wrap(tag) % u64(@home_count)) }
 
-pub fn Store.is_home(self, slot: Size) -> Bool { slot <= @home_count }
+pub fn Store.is_home(self, slot: Slot) -> Bool { slot <= @home_count }
 
-pub fn Store.is_vacant(self, home: Size) -> Bool {
+pub fn Store.is_vacant(self, home: Slot) -> Bool {
   @slots[home].event is none and @visit_to(home) == not_stale
 }
 
-pub fn Store.visit_to(self, home: Size) -> Visit { @slots[home].link.visit() }
+pub fn Store.visit_to(self, home: Slot) -> Visit { @slots[home].link.visit() }
 
 // Whether a tag's only event, if it has any, is in its home.
-pub fn Store.is_alone(self, home: Size, tag: Tag) -> Bool {
+pub fn Store.is_alone(self, home: Slot, tag: Tag) -> Bool {
   not @slots[home].link.may_have_groups() or @has_no_group(tag)
 }
 
@@ -164,7 +161,7 @@ pub fn Store.group(self, tag: Tag) -> List<Ticket> {
 }
 
 // Stores the latest event to arrive in its tag's home, which is vacant or stale.
-pub inline fn Store.insert_at_home(edit self, home: Size, take event: Event<T>) {
+pub inline fn Store.insert_at_home(edit self, home: Slot, take event: Event<T>) {
   if @crowds.is_watching { @crowds.pass_by(key_of(event)) }
   @slots[home].event = event
   @slots[home].link.set_visit(not_stale)
@@ -172,7 +169,7 @@ pub inline fn Store.insert_at_home(edit self, home: Size, take event: Event<T>) 
 }
 
 // Stores the latest event to arrive in an ordinary slot, which it returns.
-pub fn Store.insert_in_group(edit self, tag: Tag, take event: Event<T>) -> Size {
+pub fn Store.insert_in_group(edit self, tag: Tag, take event: Event<T>) -> Slot {
   if @crowds.is_watching { @crowds.pass_by(key_of(event)) }
   arrival = event.arrival
   slot = @insert(event)
@@ -181,7 +178,7 @@ pub fn Store.insert_in_group(edit self, tag: Tag, take event: Event<T>) -> Size 
 }
 
 // Makes a home's event the latest to arrive, at a new time that isn't the present.
-pub inline fn Store.postpone(edit self, home: Size, time: Int, arrival: Int) {
+pub inline fn Store.postpone(edit self, home: Slot, time: Int, arrival: Int) {
   edit event = @slots[home].event else panic("only an event is postponed")
   (event.time, event.round, event.arrival) = (time, 0, arrival)
   if @crowds.is_watching { @crowds.pass_by(key_of(event)) }
@@ -189,13 +186,31 @@ pub inline fn Store.postpone(edit self, home: Size, time: Int, arrival: Int) {
 
 // Takes a slot's event, but doesn't release the slot, since it may still be in a list. Nor does it
 // tell the event's group.
-pub inline fn Store.remove(edit self, slot: Size) -> Event<T> {
+pub inline fn Store.remove(edit self, slot: Slot) -> Event<T> {
   @homes_taken -= Int(@is_home(slot))
   @slots[slot].event.take() else panic("only a slot that holds an event is emptied")
 }
 
+// Takes the event of a slot that's in no list, releases the slot, and tells the event's group.
+// Returns none if the slot is empty, leads a crowd, or has an event beyond the limit of rounds.
+pub inline fn Store.remove_plain(edit self, slot: Slot, round_limit: Int) -> Event<T>? {
+  edit cell = @slots[slot]
+  if not (cell.event is some(found) and found.round < round_limit) { return none }
+  if cell.link.crowd() is not none { return none }
+
+  event = cell.event.take()
+  if slot <= @home_count {
+    @homes_taken -= 1
+  } else {
+    cell.link = link_to(replace(edit @vacant, slot))
+    if event?.tag is some(tag) { @leave_group(tag) }
+  }
+
+  event
+}
+
 // Call this after one of a group has been removed.
-pub fn Store.leave_group(edit self, tag: Tag) {
+fn Store.leave_group(edit self, tag: Tag) {
   hint.no_inline()
   if @groups.leave(tag, member => remains(@slots, member)) { @forget_group(tag) }
 }
@@ -206,16 +221,15 @@ pub fn Store.disband(edit self, tag: Tag) {
 }
 
 // Notes that an empty slot is still in a list.
-pub fn Store.mark_stale(edit self, slot: Size, visit: Visit) {
+pub fn Store.mark_stale(edit self, slot: Slot, visit: Visit) {
   if @is_home(slot) { @slots[slot].link.set_visit(visit) }
 }
 
-pub inline fn Store.release(edit self, slot: Size) {
+pub inline fn Store.release(edit self, slot: Slot) {
   if @is_home(slot) {
     @slots[slot].link.set_visit(not_stale)
   } else {
-    @set_next(slot, @vacant)
-    @vacant = slot
+    @slots[slot].link = link_to(replace(edit @vacant, slot))
   }
 }
 
@@ -245,7 +259,7 @@ fn Store.rearrange(edit self, home_count: Size) {
   @crowds.stop_watching()
   @groups = Groups()
   (@home_count, @homes_taken) = (home_count, 0)
-  while @end() <= home_count { @slots.push(Slot { event: none, link: blank_link }) }
+  while @end() <= home_count { @slots.push(Cell { event: none, link: blank_link }) }
 
   for slot in 1..@end() {
     while @get(slot)?.tag is some(tag) and not @is_at_home(@home_of(tag)) {
@@ -258,7 +272,7 @@ fn Store.rearrange(edit self, home_count: Size) {
     if @is_at_home(home) {
       @homes_taken += 1
     } else if @get(home) is not none {
-      @slots.push(replace(edit @slots[home], Slot { event: none, link: blank_link }))
+      @slots.push(replace(edit @slots[home], Cell { event: none, link: blank_link }))
     }
   }
 
@@ -269,7 +283,7 @@ fn Store.rearrange(edit self, home_count: Size) {
   }
 }
 
-fn Store.is_at_home(self, slot: Size) -> Bool {
+fn Store.is_at_home(self, slot: Slot) -> Bool {
   @get(slot)?.tag is some(tag) and @home_of(tag) == slot
 }
 
@@ -306,26 +320,28 @@ fn Store.join_group(edit self, tag: Tag, member: Member) {
 fn Store.forget_group(edit self, tag: Tag) { @slots[@home_of(tag)].link.remove_group() }
 
 // A member's slot may have been reused, but arrivals never are.
-fn remains<T: Owned>(slots: [Slot<T>], member: Member) -> Bool {
+fn remains<T: Owned>(slots: [Cell<T>], member: Member) -> Bool {
   slots[member.slot].event?.arrival == member.arrival
 }
 
 // Stores an event in an ordinary slot, which it returns.
-pub inline fn Store.insert(edit self, take event: Event<T>) -> Size {
+pub inline fn Store.insert(edit self, take event: Event<T>) -> Slot {
   if @vacant == no_slot { @add_slot() }
   slot = @vacant
-  @vacant = @next(slot)
-  @slots[slot].event = event
+  edit cell = @slots[slot]
+  @vacant = cell.link.next()
+  cell.event = event
   slot
 }
 
-fn Store.crowd_of(self, slot: Size) -> Size? { @slots[slot].link.crowd() }
+fn Store.crowd_of(self, slot: Slot) -> Size? { @slots[slot].link.crowd() }
 
 fn key_of<T: Owned>(event: Event<T>) -> Key { Key(event.time, event.round, event.phase) }
 
 fn Store.add_slot(edit self) {
+  hint.no_inline()
   @vacant = @slots.size
-  @slots.push(Slot { event: none, link: blank_link })
+  @slots.push(Cell { event: none, link: blank_link })
 }
 
 // The claims are written in these terms.
@@ -334,7 +350,7 @@ pub spec fn Store.all(self) -> List<Event<T>> {
   List.filled_by(@end(), slot => slot).flat_map(slot => @all_in(slot))
 }
 
-spec fn Store.all_in(self, slot: Size) -> List<Event<T>> {
+spec fn Store.all_in(self, slot: Slot) -> List<Event<T>> {
   leader = @get(slot) else return []
   with_followers(leader, @followers(slot))
 }
@@ -347,12 +363,12 @@ pub spec fn with_followers<T: Owned>(leader: Event<T>, followers: [Follower<T>])
 }
 
 // Whether each slot is either vacant or among those that are filed, and only once.
-pub fn Store.is_sound(self, filed: [Size]) -> Bool {
+pub fn Store.is_sound(self, filed: [Slot]) -> Bool {
   in_lists = Set.of(filed)
-  homes = List.filled_by(@home_count, index => Size(index + 1))
+  homes = List.filled_by(@home_count, index => Slot(index + 1))
   vacant = @list_from(@vacant) + homes.filter(home => not in_lists.has(home))
   leaders = (vacant + filed + [no_slot]).filter(slot => @crowd_of(slot) is not none)
-  (vacant + filed).sorted() == List.filled_by(@end() - 1, index => Size(index + 1))
+  (vacant + filed).sorted() == List.filled_by(@end() - 1, index => Slot(index + 1))
     and vacant.all(slot => @get(slot) is none)
     and @get(no_slot) is none
     and leaders.all(slot => @get(slot) is some(event) and event.tag is none)
@@ -378,6 +394,6 @@ fn Store.has_sound_groups(self) -> Bool {
 }
 
 // Whether a slot has no event that comes before another slot's.
-pub fn Store.is_no_earlier(self, slot: Size, than: Size) -> Bool {
+pub fn Store.is_no_earlier(self, slot: Slot, than: Slot) -> Bool {
   not (@ticket_in(slot) is some(a) and @ticket_in(than) is some(b) and is_before(a, b))
 }

@@ -1,4 +1,5 @@
 // The order in which events leave.
+import ./links { Slot }
 
 // Phases are finite so that every loop within an instant has to start new rounds, which are
 // counted.
@@ -7,7 +8,7 @@ pub type Round = u32
 
 // An event's place in line. The buckets hold only tickets, so that sorting and resizing never move
 // the events themselves. The slot says where the event is stored, and has no part in the order.
-pub data Ticket { time: Int, round: Round, phase: Phase, arrival: Int, slot: Size }
+pub data Ticket { time: Int, round: Round, phase: Phase, arrival: Int, slot: Slot }
 
 pub fn is_before(a: Ticket, b: Ticket) -> Bool {
   if a.time != b.time { return a.time < b.time }

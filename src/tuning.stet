@@ -8,11 +8,12 @@ pub const events_per_day = 1 << events_per_day_bits
 
 pub const smallest_layout = Layout { width_bits: 0, count_bits: 3 }
 
-// The fewest and the most events that a ring may have before it's resized.
-pub fn size_limits(layout: Layout) -> (Size, Size) {
-  is_smallest = layout.count_bits <= smallest_layout.count_bits
-  (if is_smallest { 0 } else { layout.bucket_count() / 2 }, layout.bucket_count() * 8)
+// The fewest events that a ring may have before it gives up some buckets.
+pub fn min_size(layout: Layout) -> Int {
+  if layout.count_bits > smallest_layout.count_bits { layout.bucket_count() / 2 } else { 0 }
 }
+
+pub fn max_size(layout: Layout) -> Int { layout.bucket_count() * 8 }
 
 // A review may visit every slot, so it waits until several times that many visits have been wasted.
 pub fn patience(layout: Layout, slots: Size) -> Int { 2 * (slots + layout.bucket_count()) + 256 }

@@ -24,8 +24,7 @@ test "the width stops at one tick, and at the largest power of two" {
 test "a new layout is neither full nor sparse" {
   size = each(0, 1, 63, 64, 127, 128, 129, 4095, 4096)
   layout = layout_for(List.filled(size, 0))
-  (fewest, most) = size_limits(layout)
-  expect fewest <= size - size / 2 and size + size / 2 <= most
+  expect min_size(layout) <= size - size / 2 and size + size / 2 <= max_size(layout)
 }
 
 test "the pace of departures gives 16 to 32 for each day" {

@@ -6,17 +6,21 @@
 import hint
 import ./agenda { Agenda }
 import ./layouts { Exponent, Layout }
-import ./store { Store, no_slot }
+import ./links { Slot, no_slot }
+import ./store { Store }
 import ./tickets { Ticket, is_before }
 
 // How far a minute's list is searched before the agenda is the quicker way.
 const max_steps = 8
 
+type Minute = Int where 0 <= it < 64 * 64
+
 pub type Week {
   pub readonly start: Int = 0,
   pub readonly end: Int = 0,  // This is the week's last tick.
   minute_bits: Exponent,
-  minutes: List<Size>,  // Where each minute's list starts.
+  last_minute: Minute,
+  minutes: List<Slot>,  // Where each minute's list starts.
   busy_minutes: [u64; 64] = [0; 64],
   busy_words: u64 = 0,  // Each bit says whether a word of busy_minutes has any bits.
   agenda: Agenda = Agenda([]),
@@ -25,7 +29,7 @@ pub type Week {
 
 pub fn Week.new(layout: Layout, time: Int) -> Week {
   minutes = List.filled(layout.minutes_per_week(), no_slot)
-  var week = Week { minute_bits: layout.minute_bits(), minutes }
+  var week = Week { minute_bits: layout.minute_bits(), last_minute: minutes.size - 1, minutes }
   week.move_to(layout, time)
   week
 }
@@ -39,23 +43,52 @@ pub fn Week.move_to(edit self, layout: Layout, time: Int) {
 pub fn Week.is_empty(self) -> Bool { @busy_words == 0 and not @has_agenda }
 
 // Returns some slots, which include all that have this time.
-pub fn Week.slots_near<T: Owned>(self, store: Store<T>, time: Int) -> List<Size> {
+pub fn Week.slots_near<T: Owned>(self, store: Store<T>, time: Int) -> List<Slot> {
   store.list_from(@minutes[@minute_of(time)]) + @agenda.tickets().map(ticket => ticket.slot)
 }
 
-// Files a slot in its minute, and returns how many others it had to pass. Returns none, and doesn't
-// file it, if there are too many.
-pub inline fn Week.file<T: Owned>(edit self, edit store: Store<T>, slot: Size, time: Int) -> Size? {
+// Files a slot in its minute, and returns true, if that's empty.
+pub inline fn Week.file_alone<T: Owned>(
+  edit self,
+  edit store: Store<T>,
+  slot: Slot,
+  time: Int,
+) -> Bool {
   minute = @minute_of(time)
-  if @minutes[minute] != no_slot { return @file_in_order(edit store, slot, minute) }
+  edit first = @minutes[minute]
+  if first != no_slot { return false }
 
-  @push(edit store, slot, minute)
-  0
+  first = slot
+  store.set_next(slot, no_slot)
+  @mark_busy(minute)
+  true
+}
+
+// Files a slot in a minute that has others, and returns how many it had to pass. Returns none, and
+// doesn't file it, if there are too many.
+pub inline fn Week.file_in_order<T: Owned>(
+  edit self,
+  edit store: Store<T>,
+  slot: Slot,
+  time: Int,
+) -> Size? {
+  edit first = @minutes[@minute_of(time)]
+  var previous = no_slot, next = first, steps: Size = 0
+  while next != no_slot and not goes_before(store, slot, time, next) {
+    if steps == max_steps { return none }
+    (previous, next, steps) = (next, store.next(next), steps + 1)
+  }
+
+  store.set_next(slot, next)
+  if previous == no_slot { first = slot } else { store.set_next(previous, slot) }
+  steps
 }
 
 // Files a slot whose event comes before all the others.
-pub fn Week.file_first<T: Owned>(edit self, edit store: Store<T>, slot: Size, time: Int) {
-  @push(edit store, slot, @minute_of(time))
+pub fn Week.file_first<T: Owned>(edit self, edit store: Store<T>, slot: Slot, time: Int) {
+  minute = @minute_of(time)
+  store.set_next(slot, replace(edit @minutes[minute], slot))
+  @mark_busy(minute)
 }
 
 pub fn Week.add_to_agenda(edit self, ticket: Ticket) {
@@ -70,24 +103,36 @@ pub fn Week.set_agenda(edit self, take tickets: List<Ticket>) {
 }
 
 // Removes the slot that has the first event, or else a stale one. The week mustn't be empty.
-pub inline fn Week.pop<T: Owned>(edit self, store: Store<T>) -> Size {
+pub fn Week.pop<T: Owned>(edit self, store: Store<T>) -> Slot {
   if @has_agenda and @pop_agenda(store) is some(slot) { return slot }
+  @pop_minutes(store) else panic("a week that isn't empty has a busy minute")
+}
+
+// The same, but returns none unless that's simply the first slot of the first busy minute.
+pub inline fn Week.pop_quickly<T: Owned>(edit self, store: Store<T>) -> Slot? {
+  if @has_agenda { none } else { @pop_minutes(store) }
+}
+
+inline fn Week.pop_minutes<T: Owned>(edit self, store: Store<T>) -> Slot? {
+  words = @busy_words
+  if words == 0 { return none }
+
+  word = words.trailing_zeros()
+  bits = @busy_minutes[word]
+  if bits == 0 { panic("a busy word has a busy minute") }
 
   // Whether a minute has another event is unpredictable, so this avoids a branch on it.
-  word = @busy_words.trailing_zeros()
-  bits = @busy_minutes[word]
-  minute = word * 64 + bits.trailing_zeros()
-  slot = @minutes[minute]
-  next = store.next(slot)
-  @minutes[minute] = next
-  remaining = bits & (bits - u64(next == no_slot))
+  edit first = @minutes[word * 64 + bits.trailing_zeros()]
+  slot = first
+  first = store.next(slot)
+  remaining = bits & (bits - u64(first == no_slot))
   @busy_minutes[word] = remaining
-  @busy_words &= @busy_words - u64(remaining == 0)
+  @busy_words = words & (words - u64(remaining == 0))
   slot
 }
 
 // Takes a slot out of its minute, and returns true, if it can be found quickly.
-pub fn Week.remove<T: Owned>(edit self, edit store: Store<T>, slot: Size, time: Int) -> Bool {
+pub fn Week.remove<T: Owned>(edit self, edit store: Store<T>, slot: Slot, time: Int) -> Bool {
   minute = @minute_of(time)
   var previous = @minutes[minute]
   if previous == slot {
@@ -111,45 +156,28 @@ pub fn Week.remove<T: Owned>(edit self, edit store: Store<T>, slot: Size, time: 
 
 // The week runs ahead of the clock to find the first event. Its first minute takes any that are
 // then scheduled for an earlier time.
-fn Week.minute_of(self, time: Int) -> Size { (max(time, @start) - @start) >> @minute_bits }
+fn Week.minute_of(self, time: Int) -> Minute { (max(time, @start) >> @minute_bits) & @last_minute }
 
-inline fn Week.push<T: Owned>(edit self, edit store: Store<T>, slot: Size, minute: Size) {
-  store.set_next(slot, @minutes[minute])
-  @minutes[minute] = slot
-  @mark_busy(minute)
-}
-
-fn Week.mark_busy(edit self, minute: Size) {
+fn Week.mark_busy(edit self, minute: Minute) {
   @busy_minutes[minute / 64] |= u64(1) << (minute % 64)
   @busy_words |= u64(1) << (minute / 64)
 }
 
-fn Week.mark_idle(edit self, minute: Size) {
+fn Week.mark_idle(edit self, minute: Minute) {
   @busy_minutes[minute / 64] &= ~(u64(1) << (minute % 64))
   if @busy_minutes[minute / 64] == 0 { @busy_words &= ~(u64(1) << (minute / 64)) }
 }
 
-fn Week.file_in_order<T: Owned>(
-  edit self,
-  edit store: Store<T>,
-  slot: Size,
-  minute: Size,
-) -> Size? {
-  ticket = store.ticket_in(slot) else panic("a stale slot is never filed")
-  var previous: Size = no_slot, next = @minutes[minute], steps: Size = 0
-  while next != no_slot
-      and not (store.ticket_in(next) is some(other) and is_before(ticket, other)) {
-    if steps == max_steps { return none }
-    (previous, next, steps) = (next, store.next(next), steps + 1)
-  }
-
-  store.set_next(slot, next)
-  if previous == no_slot { @minutes[minute] = slot } else { store.set_next(previous, slot) }
-  steps
+// Whether a slot's event, which has this time, comes before another slot's. A stale one is passed.
+inline fn goes_before<T: Owned>(store: Store<T>, slot: Slot, time: Int, other: Slot) -> Bool {
+  rival = store.get(other) else return false
+  if time != rival.time { return time < rival.time }
+  event = store.get(slot) else panic("a stale slot is never filed")
+  (event.round, event.phase, event.arrival) < (rival.round, rival.phase, rival.arrival)
 }
 
 // Removes the agenda's first slot, unless one from the minutes should go first.
-fn Week.pop_agenda<T: Owned>(edit self, store: Store<T>) -> Size? {
+fn Week.pop_agenda<T: Owned>(edit self, store: Store<T>) -> Slot? {
   hint.no_inline()
   first = try @agenda.first()
   if @busy_words != 0 {
@@ -166,7 +194,7 @@ fn Week.pop_agenda<T: Owned>(edit self, store: Store<T>) -> Size? {
 
 // The claims are written in these terms.
 
-pub fn Week.slots<T: Owned>(self, store: Store<T>) -> List<Size> {
+pub fn Week.slots<T: Owned>(self, store: Store<T>) -> List<Slot> {
   @minutes.flat_map(first => store.list_from(first)) + @agenda.tickets().map(ticket => ticket.slot)
 }
 
@@ -185,7 +213,7 @@ pub fn Week.is_sound<T: Owned>(self, store: Store<T>, layout: Layout) -> Bool {
   }
 
   (@start, @end, @minute_bits) == (marks.start, marks.end, marks.minute_bits)
-    and @minutes.size == marks.minutes.size
+    and (@minutes.size, @last_minute) == (marks.minutes.size, marks.last_minute)
     and (@busy_minutes, @busy_words) == (marks.busy_minutes, marks.busy_words)
     and @has_agenda != @agenda.is_empty()
     and @agenda.tickets().all(ticket => (store.ticket_in(ticket.slot) else ticket) == ticket)
