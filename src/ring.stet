@@ -7,15 +7,29 @@
 // later, and is filed again when it comes up. So a timer can be put off any number of times without
 // touching a list.
 import hint
-import ./layouts { Layout, max_days_per_week }
+import ./layouts { Layout }
 import ./links { Slot, Visit, no_slot, week_cycle }
 import ./store { Event, Store }
 import ./tickets { Ticket, is_before }
 import ./tuning { Spacing }
+import ./walks { Walk }
 import ./week { Week }
 
 // What it costs to use the agenda, as a number of wasted visits to a slot.
 const agenda_cost = 8
+
+// A slot on its way into a bucket.
+data Letter { slot: Slot = no_slot, bucket: Size = 0 }
+
+// A ring with more slots than this may not fit in the processor's cache.
+const cached_slots = 1 << 13
+
+// With fewer lists, the scout would come back to a slot before it had arrived from memory.
+const min_scouted_lists = 4
+
+const mail_delay = 8
+
+type MailIndex = Int where 0 <= it < mail_delay
 
 pub type Ring {
   pub readonly layout: Layout,
@@ -26,9 +40,14 @@ pub type Ring {
   pub readonly first_time: Int = Int.max_value(),
   week: Week,           // The other slots up to the end of this week.
   buckets: List<Slot>,  // The slots after it.
-  full_at: Int = 0,     // The ring has room until more than this many have been added.
-  patience: Int = 0,    // How many more visits may be wasted before the layout is reviewed.
-  reviewed_at: Int,     // The first event's time when it last was.
+  // In a large ring, a bucket has to be fetched from memory. So a new slot waits here meanwhile.
+  mail: [Letter; mail_delay] = [Letter {}; mail_delay],
+  next_letter: MailIndex = 0,
+  // This walks next week's lists, a step at each pop, only to bring them into the cache.
+  scout: Walk = Walk(),
+  full_at: Int = 0,   // The ring has room until more than this many have been added.
+  patience: Int = 0,  // How many more visits may be wasted before the layout is reviewed.
+  reviewed_at: Int,   // The first event's time when it last was.
   departed_at_review: Int = 0,
   pub readonly resizes: Int = 0,
   pub readonly retunes: Int = 0,
@@ -89,6 +108,7 @@ pub fn Ring.count_reuse(edit self) { (@added, @stale) = (@added + 1, @stale - 1)
 pub inline fn Ring.pop<T: Owned>(edit self, edit store: Store<T>, round_limit: Int) -> Event<T>? {
   event = try store.remove_plain(@first, round_limit)
   @departed += 1
+  if @scout.list_count() >= min_scouted_lists { _ = @scout.step(store) }
   slot = @week.pop_quickly(store) else no_slot
   if store.get(slot) is some(next) {
     (@first, @first_time) = (slot, next.time)
@@ -140,7 +160,20 @@ fn Ring.goes_first<T: Owned>(self, store: Store<T>, slot: Slot, time: Int) -> Bo
 }
 
 inline fn Ring.file_in_bucket<T: Owned>(edit self, edit store: Store<T>, slot: Slot, time: Int) {
-  store.set_next(slot, replace(edit @buckets[@layout.day_of(time) & (@buckets.size - 1)], slot))
+  bucket = @layout.day_of(time) & (@buckets.size - 1)
+  @buckets.prefetch(bucket)
+  at = @next_letter
+  @next_letter = (at + 1) & (mail_delay - 1)
+  @deliver(edit store, replace(edit @mail[at], Letter { slot, bucket }))
+}
+
+inline fn Ring.deliver<T: Owned>(edit self, edit store: Store<T>, letter: Letter) {
+  if letter.slot == no_slot { return }
+  store.set_next(letter.slot, replace(edit @buckets[letter.bucket], letter.slot))
+}
+
+fn Ring.deliver_all<T: Owned>(edit self, edit store: Store<T>) {
+  for at in 0..mail_delay { @deliver(edit store, replace(edit @mail[at], Letter {})) }
 }
 
 // Returns false if the slot needs to go in the agenda instead.
@@ -229,29 +262,19 @@ fn Ring.open_next_busy_week<T: Owned>(edit self, edit store: Store<T>) {
 
 // Starts a week, and moves the slots that are due in it out of their buckets.
 inline fn Ring.open<T: Owned>(edit self, edit store: Store<T>, start: Int) {
+  @deliver_all(edit store)
   @week.move_to(@layout, start)
   days = @layout.days_per_week()
   monday = @layout.bucket_for(start)
   @patience -= days / 4 + 1
 
-  // Each step along a list waits for memory, so the days' lists take turns, and wait together.
-  var turns = [no_slot; 2 * max_days_per_week], done = 0, count = 0
+  var walk = Walk(), crowded_out = List<Ticket>()
   for edit bucket in @buckets[monday..monday + days] {
-    slot = replace(edit bucket, no_slot)
-    store.prefetch(slot)
-    turns[count & (turns.size - 1)] = slot
-    count += Int(slot != no_slot)
+    walk.add(store, replace(edit bucket, no_slot))
   }
 
-  var crowded_out = List<Ticket>()
-  while done < count {
-    slot = turns[done & (turns.size - 1)]
-    done += 1
-    next = store.next(slot)
-    store.prefetch(next)
-    turns[count & (turns.size - 1)] = next
-    count += Int(next != no_slot)
-
+  while walk.list_count() > 0 {
+    slot = walk.step(store)
     if store.get(slot)?.time is some(time) {
       @refile(edit store, slot, time, edit crowded_out)
     } else {
@@ -262,6 +285,12 @@ inline fn Ring.open<T: Owned>(edit self, edit store: Store<T>, start: Int) {
   if not crowded_out.is_empty() {
     store.watch_for_ties()
     @week.set_agenda(crowded_out)
+  }
+
+  @scout.clear()
+  if store.end() > cached_slots {
+    next_monday = (monday + days) & (@buckets.size - 1)
+    for bucket in @buckets[next_monday..next_monday + days] { @scout.add(store, bucket) }
   }
 }
 
@@ -310,6 +339,8 @@ pub fn Ring.rebuild<T: Owned>(edit self, edit store: Store<T>) {
 
   @layout = layout
   @week = Week(layout, if @size() > 0 { earliest } else { @week.start })
+  @mail = [Letter {}; mail_delay]
+  @scout.clear()
   @buckets.clear()
   @buckets.shrink_to_fit()
   @buckets = List.filled(layout.bucket_count(), no_slot)
@@ -374,6 +405,12 @@ pub fn Ring.is_sound<T: Owned>(self, store: Store<T>) -> Bool {
       filed.push(slot)
       if not @is_found_in_time(store, slot, index) { return false }
     }
+  }
+
+  for letter in @mail {
+    if letter.slot == no_slot { continue }
+    filed.push(letter.slot)
+    if not @is_found_in_time(store, letter.slot, letter.bucket) { return false }
   }
 
   if @first != no_slot { filed.push(@first) }
