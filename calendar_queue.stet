@@ -202,7 +202,11 @@ pub fn CalendarQueue.move(edit self, tag: Tag, time: Int) -> ignorable Int fails
   }
 
   @refuse_past(time)
-  if @postpone(tag, _ => time) { return 1 }
+  if @events.move_unread(tag, @arrivals, time) or @events.postpone(tag, @arrivals, _ => time) {
+    @arrivals += 1
+    return 1
+  }
+
   @move_group(tag, time)
 }
 
@@ -220,13 +224,16 @@ pub fn CalendarQueue.shift(edit self, tag: Tag, ticks: Int) -> ignorable Int fai
     if succeeds and event.tag == tag { @has_copy_at(event.time + ticks, event) }
   }
 
-  if ticks > 0 and @postpone(tag, time => time.checked_add(ticks)) { return 1 }
+  if ticks > 0 and @events.postpone(tag, @arrivals, time => time.checked_add(ticks)) {
+    @arrivals += 1
+    return 1
+  }
 
   group = @events.group(tag)
   if ticks == 0 { return group.size }
 
   for ticket in group { @refuse_past(offset(ticket.time, ticks)) }
-  for event in take @events.remove_group(tag, group) {
+  for event in take @events.remove_tagged(tag) {
     @add(event.time + ticks, take event.value, event.phase, tag)
   }
 
@@ -264,13 +271,6 @@ inline fn CalendarQueue.add(edit self, time: Int, take value: T, phase: Phase, t
   round = @present.round_for(time, phase)
   @events.add(Event { time, round, phase, arrival: @arrivals, tag, value })
   @arrivals += 1
-}
-
-// Tries the quick way to give a tag's events a new time, and returns whether it worked.
-inline fn CalendarQueue.postpone(edit self, tag: Tag, new_time: fn(Int) -> Int?) -> Bool {
-  if not @events.postpone(tag, @arrivals, new_time) { return false }
-  @arrivals += 1
-  true
 }
 
 fn CalendarQueue.move_group(edit self, tag: Tag, time: Int) -> Int {

@@ -8,7 +8,7 @@ import ./crowds { Key }
 import ./front { Front }
 import ./links { Slot }
 import ./ring { Ring }
-import ./store { Event, Store, Tag }
+import ./store { Event, Move, Store, Tag }
 import ./tickets { Ticket, is_before }
 
 pub type Calendar<T: Owned> { front: Front<T>, store: Store<T>, pub readonly ring: Ring }
@@ -38,7 +38,8 @@ pub fn Calendar.count_by_bucket(self) -> List<Int> {
   if @front.next is some(next) { counts[layout.bucket_for(next.time)] = @front.size() }
   for slot in 0..@store.end() {
     if @store.get(slot) is some(event) {
-      counts[layout.bucket_for(event.time)] += 1 + @store.followers(slot).size
+      time = if slot == @store.delayed.home { @store.delayed.time } else { event.time }
+      counts[layout.bucket_for(time)] += 1 + @store.followers(slot).size
     }
   }
 
@@ -87,8 +88,8 @@ pub fn Calendar.remove_at(edit self, time: Int) -> List<Event<T>> {
 
 // Removes a tag's events, and returns them in order.
 pub fn Calendar.remove_tagged(edit self, tag: Tag) -> List<Event<T>> {
-  home = @store.home_of(tag)
-  if not @store.is_alone(home, tag) { return @remove_group(tag, @group(tag)) }
+  home = @settled_home(tag)
+  if not @store.is_alone(home, tag) { return @remove_group(tag) }
   if @store.get(home)?.tag != tag { return [] }
 
   event = @ring.remove(edit @store, home)
@@ -96,9 +97,9 @@ pub fn Calendar.remove_tagged(edit self, tag: Tag) -> List<Event<T>> {
   [event]
 }
 
-// The same, given the tag's tickets.
-pub fn Calendar.remove_group(edit self, tag: Tag, group: [Ticket]) -> List<Event<T>> {
+fn Calendar.remove_group(edit self, tag: Tag) -> List<Event<T>> {
   hint.no_inline()
+  group = @group(tag)
   var removed = List<Event<T>>()
   removed.reserve(group.size)
   for ticket in group { removed.push(@ring.remove(edit @store, ticket.slot)) }
@@ -107,18 +108,45 @@ pub fn Calendar.remove_group(edit self, tag: Tag, group: [Ticket]) -> List<Event
   removed
 }
 
+// Gives a tag's only event a new arrival and a new time, and returns true, if that's known to be
+// simple without reading the event. The time then isn't the present.
+//
+// In a large queue, that read would have to wait for memory. So it's put off until the next move.
+pub inline fn Calendar.move_unread(edit self, tag: Tag, arrival: Int, time: Int) -> Bool {
+  @ring.finish_move(edit @store)
+  home = @store.sole_home(tag) else return false
+  if not @ring.can_delay(home, time) { return false }
+
+  @store.delay(Move { home, time, arrival })
+  true
+}
+
 // Gives a tag's only event a new arrival and a time that's no earlier, and returns true, if it can
-// stay in the list that it's in. It's then not for the present instant.
+// stay in the list that it's in. The time then isn't the present.
 pub fn Calendar.postpone(edit self, tag: Tag, arrival: Int, new_time: fn(Int) -> Int?) -> Bool {
   home = @store.home_of(tag)
   event = @store.get(home) else return false
-  if event.tag != tag or not @store.is_alone(home, tag) { return false }
+  if event.tag != tag or not @store.is_alone(home, tag) or home == @store.delayed.home {
+    return false
+  }
 
   time = new_time(event.time) else return false
-  if time < event.time or not @ring.is_in_bucket(event.time) { return false }
+  if not @ring.can_postpone(event.time, time) { return false }
 
   @store.postpone(home, time, arrival)
   true
+}
+
+// Returns a tag's home, once that has no delayed move.
+inline fn Calendar.settled_home(edit self, tag: Tag) -> Slot {
+  home = @store.home_of(tag)
+  if home == @store.delayed.home { @finish_move() }
+  home
+}
+
+fn Calendar.finish_move(edit self) {
+  hint.no_inline()
+  @ring.finish_move(edit @store)
 }
 
 inline fn Calendar.add_untagged(edit self, take event: Event<T>) {
@@ -137,24 +165,11 @@ fn Calendar.add_possible_tie(edit self, take event: Event<T>) {
 }
 
 fn Calendar.add_tagged(edit self, tag: Tag, take event: Event<T>) {
-  time = event.time
-  home = @store.home_of(tag)
-  if @ring.can_reuse(@store.visit_to(home), time) {
-    @store.insert_at_home(home, event)
-    @ring.count_reuse()
-  } else if @store.is_vacant(home) {
-    @store.insert_at_home(home, event)
-    @file(home, time)
-  } else {
-    @add_to_group(tag, event)
-  }
-}
-
-fn Calendar.add_to_group(edit self, tag: Tag, take event: Event<T>) {
   hint.no_inline()
-  time = event.time
-  @file(@store.insert_in_group(tag, event), time)
-  if @store.is_short_of_homes() { @ring.rebuild(edit @store) }
+  home = @settled_home(tag)
+  may_pass_front = event.time <= @ring.first_time
+  @ring.add_tagged(edit @store, home, tag, event)
+  if may_pass_front { @demote_front_if_passed() }
 }
 
 inline fn Calendar.file(edit self, slot: Slot, time: Int) {

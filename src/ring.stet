@@ -9,7 +9,7 @@
 import hint
 import ./layouts { Layout }
 import ./links { Slot, Visit, no_slot, week_cycle }
-import ./store { Event, Store }
+import ./store { Event, Move, Store, Tag }
 import ./tickets { Ticket, is_before }
 import ./tuning { Spacing }
 import ./walks { Walk }
@@ -68,7 +68,8 @@ pub fn Ring.tickets_at<T: Owned>(self, store: Store<T>, time: Int) -> List<Ticke
   if time != @first_time { return [] }
 
   slots = @week.slots_near(store, @first_time) + [@first]
-  slots.filter_map(slot => store.ticket_in(slot)).filter(ticket => ticket.time == time)
+  tickets = slots.filter_map(slot => store.ticket_in(slot))
+  tickets.filter(ticket => ticket.time == time and ticket.slot != store.delayed.home)
 }
 
 // Files a slot that has just been given an event for this time.
@@ -91,17 +92,51 @@ pub inline fn Ring.add<T: Owned>(edit self, edit store: Store<T>, slot: Slot, ti
   if @added > @full_at { @make_room(edit store) }
 }
 
-// Whether a slot whose event has this time is in a bucket, where it can be given a later one.
-pub fn Ring.is_in_bucket(self, time: Int) -> Bool { time > @week.end }
+// Stores and files an event that has a tag, whose home mustn't have a delayed move.
+pub inline fn Ring.add_tagged<T: Owned>(
+  edit self,
+  edit store: Store<T>,
+  home: Slot,
+  tag: Tag,
+  take event: Event<T>,
+) {
+  time = event.time
+  if @can_reuse(store.visit_to(home), time) {
+    @reuse(edit store, home, tag, event)
+  } else if store.is_vacant(home) {
+    store.insert_at_home(home, tag, event)
+    @add(edit store, home, time)
+  } else {
+    @add_to_group(edit store, tag, event)
+  }
+}
+
+// Carries out the store's delayed move, if it has one.
+//
+// A move is only delayed if its event isn't first, and its new time is after this week. So it can
+// wait until that event would be first, or the week ends.
+pub inline fn Ring.finish_move<T: Owned>(edit self, edit store: Store<T>) {
+  if store.delayed.home == no_slot { return }
+
+  move = store.take_delayed()
+  if store.get(move.home) is some(event) and @can_postpone(event.time, move.time) {
+    store.postpone(move.home, move.time, move.arrival)
+  } else {
+    @move_to_another_list(edit store, move)
+  }
+}
+
+// Whether an event can be given a new time while its slot stays where it is.
+pub fn Ring.can_postpone(self, time: Int, new_time: Int) -> Bool { @week.end < time <= new_time }
+
+// Whether a move of this slot to this time can be delayed.
+pub fn Ring.can_delay(self, slot: Slot, time: Int) -> Bool { slot != @first and time > @week.end }
 
 // Whether a slot is stale, and will be visited in time for an event.
-pub inline fn Ring.can_reuse(self, visit: Visit, time: Int) -> Bool {
+inline fn Ring.can_reuse(self, visit: Visit, time: Int) -> Bool {
   week = @week.end >> @layout.week_bits()
   visit >= week_cycle and time >> @layout.week_bits() >= week + ((visit -% week) & (week_cycle - 1))
 }
-
-// Notes that a stale slot has been given an event.
-pub fn Ring.count_reuse(edit self) { (@added, @stale) = (@added + 1, @stale - 1) }
 
 // Removes the first event, unless there's none, it leads a crowd or it's beyond the limit of
 // rounds.
@@ -110,7 +145,7 @@ pub inline fn Ring.pop<T: Owned>(edit self, edit store: Store<T>, round_limit: I
   @departed += 1
   if @scout.list_count() >= min_scouted_lists { _ = @scout.step(store) }
   slot = @week.pop_quickly(store) else no_slot
-  if store.get(slot) is some(next) {
+  if store.get(slot) is some(next) and slot != store.delayed.home {
     (@first, @first_time) = (slot, next.time)
   } else {
     @search_past(edit store, slot)
@@ -151,6 +186,45 @@ inline fn Ring.visit_for(self, time: Int) -> Visit {
   week = @week.end >> @layout.week_bits()
   weeks_ahead = min((time >> @layout.week_bits()) - week, @layout.weeks_per_year())
   if weeks_ahead < week_cycle { links.visit_in(week + weeks_ahead) } else { links.unknown_visit }
+}
+
+inline fn Ring.reuse<T: Owned>(
+  edit self,
+  edit store: Store<T>,
+  home: Slot,
+  tag: Tag,
+  take event: Event<T>,
+) {
+  store.insert_at_home(home, tag, event)
+  (@added, @stale) = (@added + 1, @stale - 1)
+}
+
+fn Ring.add_to_group<T: Owned>(edit self, edit store: Store<T>, tag: Tag, take event: Event<T>) {
+  hint.no_inline()
+  time = event.time
+  @add(edit store, store.insert_in_group(tag, event), time)
+  if store.is_short_of_homes() { @rebuild(edit store) }
+}
+
+fn Ring.move_to_another_list<T: Owned>(edit self, edit store: Store<T>, move: Move) {
+  hint.no_inline()
+  var event = @remove(edit store, move.home)
+  (event.time, event.round, event.arrival) = (move.time, 0, move.arrival)
+  tag = event.tag else panic("a home's event has a tag")
+  if @can_reuse(store.visit_to(move.home), move.time) {
+    @reuse(edit store, move.home, tag, event)
+    return
+  }
+
+  var slot = move.home
+  if store.is_vacant(slot) {
+    store.insert_at_home(slot, tag, event)
+  } else {
+    slot = store.insert_in_group(tag, event)
+  }
+
+  @file_in_bucket(edit store, slot, move.time)
+  @added += 1
 }
 
 fn Ring.goes_first<T: Owned>(self, store: Store<T>, slot: Slot, time: Int) -> Bool {
@@ -210,11 +284,18 @@ fn Ring.make_room<T: Owned>(edit self, edit store: Store<T>) {
   if @added > @full_at { @rebuild(edit store) }
 }
 
-// Releases a stale slot that was just popped, if there is one, and finds the first event. This
-// happens at least once a week, so it's also when the layout is reviewed.
-fn Ring.search_past<T: Owned>(edit self, edit store: Store<T>, stale: Slot) {
+// Finds the first event, when the slot that was just popped, if any, is stale or due to be moved.
+// This happens at least once a week, so it's also when the layout is reviewed.
+fn Ring.search_past<T: Owned>(edit self, edit store: Store<T>, popped: Slot) {
   hint.no_inline()
-  if stale != no_slot { @release_stale(edit store, stale) }
+  @first = no_slot
+  if store.get(popped)?.time is some(time) {
+    @week.file_first(edit store, popped, time)
+  } else if popped != no_slot {
+    @release_stale(edit store, popped)
+  }
+
+  @finish_move(edit store)
   @find_first(edit store)
   if @size() < tuning.min_size(@layout) or @stale > @size() + 32 {
     @rebuild(edit store)
@@ -229,7 +310,6 @@ inline fn Ring.release_stale<T: Owned>(edit self, edit store: Store<T>, slot: Sl
 }
 
 inline fn Ring.find_first<T: Owned>(edit self, edit store: Store<T>) {
-  @first = no_slot
   while @size() > 0 {
     if @week.is_empty() {
       @open_next_busy_week(edit store)
@@ -329,8 +409,9 @@ fn Ring.is_well_tuned<T: Owned>(self, store: Store<T>) -> Bool {
 }
 
 // Refiles every event under the layout that now suits them best.
-pub fn Ring.rebuild<T: Owned>(edit self, edit store: Store<T>) {
+fn Ring.rebuild<T: Owned>(edit self, edit store: Store<T>) {
   hint.no_inline()
+  @finish_move(edit store)
   store.sweep(@size())
   earliest = if @first != no_slot { @first_time } else { earliest_time(store) }
   layout = if @size() > 0 { @best_layout(store, earliest) } else { tuning.empty_layout(@layout) }
@@ -417,6 +498,7 @@ pub fn Ring.is_sound<T: Owned>(self, store: Store<T>) -> Bool {
   store.is_sound(filed)
     and @size() == filed.count(slot => store.get(slot) is not none)
     and (@size() == 0 or @first_time <= @week.end)
+    and (store.delayed.home == no_slot or @can_delay(store.delayed.home, store.delayed.time))
     and @stale == filed.size - @size()
     and (store.get(@first) is none) == (@size() == 0)
     and @first_time == (store.get(@first)?.time else Int.max_value())

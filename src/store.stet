@@ -28,12 +28,19 @@ type Cell<T: Owned> { event: Event<T>?, link: Link }
 
 type HomeCount = Slot where it >= 1
 
+// A new time and arrival for the event in a home, which hasn't been given them yet.
+pub data Move { home: Slot = no_slot, time: Int = 0, arrival: Int = 0 }
+
 pub type Store<T: Owned> {
   slots: List<Cell<T>>,
   // The homes are the slots from 1 to this. It's prime, so that evenly spaced tags don't collide.
   home_count: HomeCount,
   homes_taken: Int = 0,
   vacant: Slot = no_slot,  // The slot that was released last, and so is likely to be in the cache.
+  // A bit for each tag from 0 to below the number of homes. If it's set, the tag has just one
+  // event, at home. These bits stay in the cache when the homes don't.
+  sole_tags: List<u64>,
+  pub readonly delayed: Move = Move {},
   crowds: Crowds<T>,
   groups: Groups = Groups(),
 }
@@ -41,7 +48,7 @@ pub type Store<T: Owned> {
 pub fn Store.new() -> Store<T> {
   home_count = home_count_for(0)
   slots = List.filled_by(home_count + 1, _ => Cell<T> { event: none, link: blank_link })
-  Store { slots, home_count, crowds: Crowds<T>() }
+  Store { slots, home_count, sole_tags: no_sole_tags(home_count), crowds: Crowds<T>() }
 }
 
 // Every slot's number is below this.
@@ -151,7 +158,11 @@ pub fn Store.group(self, tag: Tag) -> List<Ticket> {
   var tickets = List<Ticket>()
   tickets.reserve(members.size + 1)
   home = @home_of(tag)
-  if @get(home)?.tag == tag and @ticket_in(home) is some(ticket) { tickets.push(ticket) }
+  if @get(home)?.tag == tag and @ticket_in(home) is some(ticket) {
+    moved = Ticket { ..ticket, time: @delayed.time, round: 0, arrival: @delayed.arrival }
+    tickets.push(if home == @delayed.home { moved } else { ticket })
+  }
+
   for member in members {
     if remains(@slots, member) and @ticket_in(member.slot) is some(ticket) { tickets.push(ticket) }
   }
@@ -161,11 +172,13 @@ pub fn Store.group(self, tag: Tag) -> List<Ticket> {
 }
 
 // Stores the latest event to arrive in its tag's home, which is vacant or stale.
-pub inline fn Store.insert_at_home(edit self, home: Slot, take event: Event<T>) {
+pub inline fn Store.insert_at_home(edit self, home: Slot, tag: Tag, take event: Event<T>) {
   if @crowds.is_watching { @crowds.pass_by(key_of(event)) }
-  @slots[home].event = event
-  @slots[home].link.set_visit(not_stale)
+  edit cell = @slots[home]
+  cell.event = event
+  cell.link.set_visit(not_stale)
   @homes_taken += 1
+  if not cell.link.may_have_groups() { @mark_sole(home, tag) }
 }
 
 // Stores the latest event to arrive in an ordinary slot, which it returns.
@@ -177,17 +190,31 @@ pub fn Store.insert_in_group(edit self, tag: Tag, take event: Event<T>) -> Slot 
   slot
 }
 
-// Makes a home's event the latest to arrive, at a new time that isn't the present.
+// Gives a home's event a new arrival, and a new time that isn't the present.
 pub inline fn Store.postpone(edit self, home: Slot, time: Int, arrival: Int) {
   edit event = @slots[home].event else panic("only an event is postponed")
   (event.time, event.round, event.arrival) = (time, 0, arrival)
   if @crowds.is_watching { @crowds.pass_by(key_of(event)) }
 }
 
+// Returns a tag's home if that has its only event, and can be moved without being read.
+pub inline fn Store.sole_home(self, tag: Tag) -> Slot? {
+  if @crowds.is_watching or not (0 <= tag < @home_count) { return none }
+  if @is_marked_sole(tag) { tag + 1 } else { none }
+}
+
+// Starts to fetch a home from memory, and keeps its move for later. No other may be waiting.
+pub inline fn Store.delay(edit self, move: Move) {
+  @prefetch(move.home)
+  @delayed = move
+}
+
+pub fn Store.take_delayed(edit self) -> Move { replace(edit @delayed, Move {}) }
+
 // Takes a slot's event, but doesn't release the slot, since it may still be in a list. Nor does it
 // tell the event's group.
 pub inline fn Store.remove(edit self, slot: Slot) -> Event<T> {
-  @homes_taken -= Int(@is_home(slot))
+  if @is_home(slot) { @leave_home(slot) }
   @slots[slot].event.take() else panic("only a slot that holds an event is emptied")
 }
 
@@ -200,7 +227,7 @@ pub inline fn Store.remove_plain(edit self, slot: Slot, round_limit: Int) -> Eve
 
   event = cell.event.take()
   if slot <= @home_count {
-    @homes_taken -= 1
+    @leave_home(slot)
   } else {
     cell.link = link_to(replace(edit @vacant, slot))
     if event?.tag is some(tag) { @leave_group(tag) }
@@ -258,7 +285,7 @@ fn Store.rearrange(edit self, home_count: Size) {
   for home in 1..=@home_count { @slots[home].link = blank_link }
   @crowds.stop_watching()
   @groups = Groups()
-  (@home_count, @homes_taken) = (home_count, 0)
+  (@home_count, @homes_taken, @sole_tags) = (home_count, 0, no_sole_tags(home_count))
   while @end() <= home_count { @slots.push(Cell { event: none, link: blank_link }) }
 
   for slot in 1..@end() {
@@ -269,8 +296,9 @@ fn Store.rearrange(edit self, home_count: Size) {
 
   @pack_ordinary_slots()
   for home in 1..=home_count {
-    if @is_at_home(home) {
+    if @get(home)?.tag is some(tag) and @home_of(tag) == home {
       @homes_taken += 1
+      @mark_sole(home, tag)
     } else if @get(home) is not none {
       @slots.push(replace(edit @slots[home], Cell { event: none, link: blank_link }))
     }
@@ -314,8 +342,27 @@ fn Store.has_no_group(self, tag: Tag) -> Bool {
 }
 
 fn Store.join_group(edit self, tag: Tag, member: Member) {
-  if @groups.join(tag, member) { @slots[@home_of(tag)].link.add_group() }
+  home = @home_of(tag)
+  if @groups.join(tag, member) { @slots[home].link.add_group() }
+  @unmark_sole(home)
 }
+
+inline fn Store.leave_home(edit self, home: Slot) {
+  @homes_taken -= 1
+  @unmark_sole(home)
+}
+
+fn Store.is_marked_sole(self, tag: Tag) -> Bool { (@sole_tags[tag >> 6] >> (tag & 63)) & 1 != 0 }
+
+inline fn Store.mark_sole(edit self, home: Slot, tag: Tag) {
+  if tag == home - 1 { @sole_tags[tag >> 6] |= u64(1) << (tag & 63) }
+}
+
+inline fn Store.unmark_sole(edit self, home: Slot) {
+  @sole_tags[(home - 1) >> 6] &= ~(u64(1) << ((home - 1) & 63))
+}
+
+fn no_sole_tags(home_count: Size) -> List<u64> { List.filled(home_count / 64 + 1, u64(0)) }
 
 fn Store.forget_group(edit self, tag: Tag) { @slots[@home_of(tag)].link.remove_group() }
 
@@ -352,6 +399,8 @@ pub spec fn Store.all(self) -> List<Event<T>> {
 
 spec fn Store.all_in(self, slot: Slot) -> List<Event<T>> {
   leader = @get(slot) else return []
+  moved = Event { ..leader, time: @delayed.time, round: 0, arrival: @delayed.arrival }
+  if slot == @delayed.home { return [moved] }
   with_followers(leader, @followers(slot))
 }
 
@@ -377,6 +426,12 @@ pub fn Store.is_sound(self, filed: [Slot]) -> Bool {
     and homes.all(home => @get(home) is none or @is_at_home(home))
     and @homes_taken == homes.count(home => @get(home) is not none)
     and @has_sound_groups()
+    and homes.all(home => not @is_marked_sole(home - 1) or @is_sole(home))
+    and (@delayed.home == no_slot or @is_sole(@delayed.home))
+}
+
+fn Store.is_sole(self, home: Slot) -> Bool {
+  @get(home)?.tag == home - 1 and @has_no_group(home - 1)
 }
 
 // Whether each tagged event that isn't at home can be found through its group.

@@ -94,3 +94,33 @@ test "moving a loop to a later time ends the stall" {
   queue.shift(1, 1)
   expect drain(edit queue) == "echo@2.0"
 }
+
+// Such a move isn't carried out at once, which mustn't show in whatever is asked next.
+test "a timer that was just moved far ahead is seen at its new time" {
+  var queue = CalendarQueue<Text>(round_limit: 1)
+  queue.schedule(0, "cause")
+  queue.schedule(500, "later")
+  _ = queue.pop()
+  queue.schedule(0, "stuck", tag: 1)
+  queue.schedule(each(0, 900, 500_000, 900_000), "timer", tag: 2)
+  expect queue.move(2, 700_001) == 1
+
+  match each(0..5) {
+    0 => expect queue.pop() fails Stalled { circulating: [_], .. }
+    1 => expect queue.shift(2, -700_002) fails :in_past(-1, 0)
+    2 => expect queue.shift(2, 9) == 1 and queue.shift(2, -9) == 1
+    3 => {
+      stats = queue.stats()
+      var sizes = List.filled(stats.bucket_count(), 0)
+      for time in [0, 500, 700_001] { sizes[time / stats.bucket_width % sizes.size] += 1 }
+      expect stats.bucket_sizes == sizes
+    }
+    else => {
+      expect queue.cancel(2).map(event => event.time) == [700_001]
+      queue.schedule(700_001, "timer")
+    }
+  }
+
+  queue.cancel(1)
+  expect drain(edit queue) == "later@500.0 timer@700001.0"
+}
