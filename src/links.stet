@@ -6,6 +6,7 @@
 //     bits 0 to 18    are the crowd's number, and otherwise, in a home,
 //     bits 15 to 18   count the groups whose tags have this home, and
 //     bits 0 to 14    say when the ring will come to it, if it's stale
+import ./visits { Visit }
 
 pub type Slot = Int where 0 <= it < 1 << 44
 
@@ -22,17 +23,6 @@ const group_mask: u64 = crowd_bit - group_unit
 const visit_mask: u64 = group_unit - 1
 
 pub const max_crowds = 1 << 19
-
-// The number of a week, modulo this, fits in a link.
-pub const week_cycle = 1 << 14
-
-// When the ring will come to a stale slot, at the latest.
-pub type Visit = Int where 0 <= it < 2 * week_cycle
-
-pub const not_stale: Visit = 0
-pub const unknown_visit: Visit = 1
-
-pub fn visit_in(week: Int) -> Visit { week_cycle | (week & (week_cycle - 1)) }
 
 pub const blank_link = Link { bits: 0 }
 

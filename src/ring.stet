@@ -8,10 +8,11 @@
 // touching a list.
 import hint
 import ./layouts { Layout }
-import ./links { Slot, Visit, no_slot, week_cycle }
+import ./links { Slot, no_slot }
 import ./store { Event, Move, Store, Tag }
 import ./tickets { Ticket, is_before }
 import ./tuning { Spacing }
+import ./visits { Visit, Visits, unknown_visit }
 import ./walks { Walk }
 import ./week { Week }
 
@@ -33,6 +34,7 @@ type MailIndex = Int where 0 <= it < mail_delay
 
 pub type Ring {
   pub readonly layout: Layout,
+  visits: Visits,
   added: Int = 0,  // The number of events that were ever filed, less those that were canceled.
   departed: Int = 0,
   pub readonly stale: Int = 0,
@@ -55,7 +57,14 @@ pub type Ring {
 
 pub fn Ring.new(start: Int, layout: Layout = tuning.smallest_layout) -> Ring {
   buckets = List.filled(layout.bucket_count(), no_slot)
-  var ring = Ring { layout, week: Week(layout, start), buckets, reviewed_at: start }
+  var ring = Ring {
+    layout,
+    visits: Visits(layout),
+    week: Week(layout, start),
+    buckets,
+    reviewed_at: start,
+  }
+
   ring.start_period(0)
   ring
 }
@@ -134,8 +143,7 @@ pub fn Ring.can_delay(self, slot: Slot, time: Int) -> Bool { slot != @first and 
 
 // Whether a slot is stale, and will be visited in time for an event.
 inline fn Ring.can_reuse(self, visit: Visit, time: Int) -> Bool {
-  week = @week.end >> @layout.week_bits()
-  visit >= week_cycle and time >> @layout.week_bits() >= week + ((visit -% week) & (week_cycle - 1))
+  @visits.is_in_time(visit, @week.end, time)
 }
 
 // Removes the first event, unless there's none, it leads a crowd or it's beyond the limit of
@@ -167,7 +175,11 @@ pub inline fn Ring.remove<T: Owned>(edit self, edit store: Store<T>, slot: Slot)
     // Finding it in a bucket would be slow. It stays until its day comes up, or until there are
     // enough like it to pay for a sweep.
     @stale += 1
-    store.mark_stale(slot, @visit_for(event.time))
+    is_in_bucket = event.time > @week.end
+    store.mark_stale(
+      slot,
+      if is_in_bucket { @visits.latest(@week.end, event.time) } else { unknown_visit },
+    )
   }
 
   event
@@ -177,15 +189,6 @@ pub inline fn Ring.remove<T: Owned>(edit self, edit store: Store<T>, slot: Slot)
 pub inline fn Ring.settle<T: Owned>(edit self, edit store: Store<T>) {
   if @first == no_slot { @search_past(edit store, no_slot) }
   if @stale > @size() + 32 { @rebuild(edit store) }
-}
-
-// A slot in a bucket is visited by its event's week, and also within a year.
-inline fn Ring.visit_for(self, time: Int) -> Visit {
-  if time <= @week.end { return links.unknown_visit }
-
-  week = @week.end >> @layout.week_bits()
-  weeks_ahead = min((time >> @layout.week_bits()) - week, @layout.weeks_per_year())
-  if weeks_ahead < week_cycle { links.visit_in(week + weeks_ahead) } else { links.unknown_visit }
 }
 
 inline fn Ring.reuse<T: Owned>(
@@ -418,7 +421,7 @@ fn Ring.rebuild<T: Owned>(edit self, edit store: Store<T>) {
   if layout.count_bits != @layout.count_bits { @resizes += 1 }
   if layout.width_bits != @layout.width_bits { @retunes += 1 }
 
-  @layout = layout
+  (@layout, @visits) = (layout, Visits(layout))
   @week = Week(layout, if @size() > 0 { earliest } else { @week.start })
   @mail = [Letter {}; mail_delay]
   @scout.clear()

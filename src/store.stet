@@ -7,8 +7,9 @@
 import hint
 import ./crowds { Crowds, Follower, Key }
 import ./groups { Groups, Member }
-import ./links { Link, Slot, Visit, blank_link, link_to, no_slot, not_stale }
+import ./links { Link, Slot, blank_link, link_to, no_slot }
 import ./tickets { Phase, Round, Ticket, is_before }
+import ./visits { Visit, not_stale }
 
 pub type Tag = Int
 
