@@ -168,14 +168,7 @@ pub inline fn CalendarQueue.pop<T: Owned + Copy>(edit self) -> Event<T>? fails S
 
   // A follower has the time, round and phase of the event that left before it.
   if @events.remove_follower() is some(event) { return event }
-
-  event = @events.remove_first(@round_limit) else {
-    if @is_empty() { return none }
-    fail @stall()
-  }
-
-  @present = present_at(event)
-  event
+  @pop_and_advance()
 }
 
 // Cancels the pending events that have a tag, and returns them in order.
@@ -260,6 +253,17 @@ pub fn CalendarQueue.stats(self) -> Stats {
     resizes: ring.resizes,
     retunes: ring.retunes,
   }
+}
+
+fn CalendarQueue.pop_and_advance<T: Owned + Copy>(edit self) -> Event<T>? fails Stalled<T> {
+  hint.no_inline()
+  event = @events.remove_first(@round_limit) else {
+    if @is_empty() { return none }
+    fail @stall()
+  }
+
+  @present = present_at(event)
+  event
 }
 
 fn CalendarQueue.stall<T: Owned + Copy>(self) -> Stalled<T> {

@@ -9,7 +9,7 @@ import ./front { Front }
 import ./links { Slot }
 import ./ring { Ring }
 import ./store { Event, Move, Store, Tag }
-import ./tickets { Ticket, is_before }
+import ./tickets { Phase, Round, Ticket, is_before }
 
 pub type Calendar<T: Owned> { front: Front<T>, store: Store<T>, pub readonly ring: Ring }
 
@@ -53,10 +53,10 @@ pub inline fn Calendar.add(edit self, take event: Event<T>) {
   Event { time, round, phase, arrival, tag, value } = take event
   if tag is some(number) {
     @add_tagged(number, Event { time, round, phase, arrival, tag, value })
-  } else if not @store.may_tie(time) {
-    @add_untagged(Event { time, round, phase, arrival, tag, value })
+  } else if not @store.is_watching() {
+    @add_untagged(time, round, phase, arrival, value)
   } else if @store.follow_quickly(Key(time, round, phase), arrival, value) is some(refused) {
-    @add_possible_tie(Event { time, round, phase, arrival, tag, value: refused })
+    @add_possible_tie(time, round, phase, arrival, refused)
   }
 }
 
@@ -67,9 +67,7 @@ pub inline fn Calendar.remove_follower(edit self) -> Event<T>? { @front.advance(
 // Removes the first event, unless there's none or it's beyond the limit of rounds. Call it only
 // after `remove_follower` has returned none.
 pub inline fn Calendar.remove_first(edit self, round_limit: Int) -> Event<T>? {
-  if @front.next?.round is some(round) {
-    return if round < round_limit { @front.take_last() } else { none }
-  }
+  if not @front.is_empty { return @front.take_within(round_limit) }
 
   @ring.pop(edit @store, round_limit) else @remove_leader(round_limit)
 }
@@ -149,18 +147,34 @@ fn Calendar.finish_move(edit self) {
   @ring.finish_move(edit @store)
 }
 
-inline fn Calendar.add_untagged(edit self, take event: Event<T>) {
-  time = event.time
-  if time < @ring.first_time and @front.next is none {
-    @front.hold(event)
+// This takes the event in parts, since those go in registers.
+fn Calendar.add_untagged(
+  edit self,
+  time: Int,
+  round: Round,
+  phase: Phase,
+  arrival: Int,
+  take value: T,
+) {
+  hint.no_inline()
+  @store.look_for_ties(time)
+  if time < @ring.first_time and @front.is_empty {
+    @front.hold(Event { time, round, phase, arrival, tag: none, value })
   } else {
-    @file(@store.insert(event), time)
+    @file(@store.insert(Event { time, round, phase, arrival, tag: none, value }), time)
   }
 }
 
-fn Calendar.add_possible_tie(edit self, take event: Event<T>) {
+fn Calendar.add_possible_tie(
+  edit self,
+  time: Int,
+  round: Round,
+  phase: Phase,
+  arrival: Int,
+  take value: T,
+) {
   hint.no_inline()
-  time = event.time
+  event = Event { time, round, phase, arrival, tag: none, value }
   if @store.insert_or_follow(event) is some(slot) { @file(slot, time) }
 }
 
@@ -210,6 +224,7 @@ pub spec fn Calendar.is_sound(self) -> Bool { @ring.is_sound(@store) and @has_so
 pub spec fn Calendar.has_follower_first(self) -> Bool { @front.has_followers() }
 
 spec fn Calendar.has_sound_front(self) -> Bool {
+  if @front.is_empty != (@front.next is none) { return false }
   last = @front.all().last() else return @front.size() == 0
   first = @store.get(@ring.first) else return last.tag is none
   last.tag is none

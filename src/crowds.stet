@@ -62,20 +62,17 @@ pub fn Crowds.new() -> Crowds<T> { Crowds {} }
 
 pub fn Crowds.follower_count(self) -> Int { @joined - @left }
 
-// Returns whether to look for this event's key. Two events in a row for one time are a sign of
-// ties.
-pub inline fn Crowds.should_watch(edit self, time: Int) -> Bool {
-  @is_watching or (replace(edit @last_time, time) == time and @watch())
+// Notes the time of an event that wasn't watched. Two in a row for one time are a sign of ties.
+pub inline fn Crowds.look_for_ties(edit self, time: Int) {
+  if replace(edit @last_time, time) == time { @watch() }
 }
 
-pub fn Crowds.watch(edit self) -> ignorable Bool {
+pub fn Crowds.watch(edit self) {
   hint.no_inline()
   if not @is_watching {
     @entries = List.filled_by(entries_per_crowd, _ => Entry<T> {})
     (@is_watching, @trial_left, @joined_before_trial) = (true, trial_loners, @joined)
   }
-
-  true
 }
 
 // Closes every crowd, and forgets every loner.

@@ -7,6 +7,8 @@ import ./store { Event }
 
 pub type Front<T: Owned> {
   pub readonly next: Event<T>? = none,
+  // Testing this, and not `next`, keeps the compiler from copying that at every pop.
+  pub readonly is_empty: Bool = true,
   followers: List<Follower<T>> = [],  // The one that follows `next` is at the end.
 }
 
@@ -17,7 +19,7 @@ pub fn Front.size(self) -> Int { Int(@next is not none) + @followers.size }
 pub fn Front.has_followers(self) -> Bool { not @followers.is_empty() }
 
 // Puts one event in an empty front.
-pub inline fn Front.hold(edit self, take event: Event<T>) { @next = event }
+pub inline fn Front.hold(edit self, take event: Event<T>) { (@next, @is_empty) = (event, false) }
 
 // Puts a crowd's followers in an empty front. Returns the last crowd's list, for another to use.
 pub fn Front.line_up(
@@ -26,7 +28,7 @@ pub fn Front.line_up(
   take followers: List<Follower<T>>,
 ) -> List<Follower<T>> {
   followers.reverse()
-  @next = follow(leader, followers.pop() else panic("a crowd has a follower"))
+  @hold(follow(leader, followers.pop() else panic("a crowd has a follower")))
   replace(edit @followers, followers)
 }
 
@@ -45,7 +47,15 @@ pub inline fn Front.advance(edit self) -> Event<T>? {
 }
 
 // Takes the next event, which has no followers.
-pub inline fn Front.take_last(edit self) -> Event<T>? { @next.take() }
+pub inline fn Front.take_last(edit self) -> Event<T>? {
+  @is_empty = true
+  @next.take()
+}
+
+// The same, unless it's beyond the limit of rounds.
+pub inline fn Front.take_within(edit self, round_limit: Int) -> Event<T>? {
+  if @next is some(next) and next.round < round_limit { @take_last() } else { none }
+}
 
 fn follow<T: Owned>(leader: Event<T>, take follower: Follower<T>) -> Event<T> {
   Event {

@@ -6,8 +6,8 @@ pub type Exponent = Int where 0 <= it <= 62
 
 // The days of a week are opened together, and cut into minutes. A week has at most 4,096 of those,
 // so that two levels of 64-bit words can say which are busy.
-pub const max_days_per_week = 32
-const minutes_per_day_bits = 7
+pub const max_days_per_week = 16
+const minutes_per_day_bits = 8
 
 pub data Layout { width_bits: Exponent, count_bits: Exponent }
 

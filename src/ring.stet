@@ -20,7 +20,7 @@ import ./week { Week }
 const agenda_cost = 8
 
 // A slot on its way into a bucket.
-data Letter { slot: Slot = no_slot, bucket: Size = 0 }
+data Letter { slot: Slot = no_slot, bucket: Int = 0 }
 
 // A ring with more slots than this may not fit in the processor's cache.
 const cached_slots = 1 << 13
@@ -149,16 +149,19 @@ inline fn Ring.can_reuse(self, visit: Visit, time: Int) -> Bool {
 // Removes the first event, unless there's none, it leads a crowd or it's beyond the limit of
 // rounds.
 pub inline fn Ring.pop<T: Owned>(edit self, edit store: Store<T>, round_limit: Int) -> Event<T>? {
-  event = try store.remove_plain(@first, round_limit)
+  leaving = @first
+  if not store.is_ready(leaving, round_limit) { return none }
+
   @departed += 1
   if @scout.list_count() >= min_scouted_lists { _ = @scout.step(store) }
   slot = @week.pop_quickly(store) else no_slot
-  if store.get(slot) is some(next) and slot != store.delayed.home {
-    (@first, @first_time) = (slot, next.time)
-  } else {
-    @search_past(edit store, slot)
+  if store.get(slot)?.time is some(time) and slot != store.delayed.home {
+    (@first, @first_time) = (slot, time)
+    return store.depart(leaving)
   }
 
+  event = store.depart(leaving)
+  @search_past(edit store, slot)
   event
 }
 

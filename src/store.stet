@@ -100,8 +100,10 @@ pub fn Store.list_from(self, first: Slot) -> List<Slot> {
   list
 }
 
-// Whether an untagged event for this time has to be offered to a crowd.
-pub inline fn Store.may_tie(edit self, time: Int) -> Bool { @crowds.should_watch(time) }
+// Whether untagged events have to be offered to crowds.
+pub fn Store.is_watching(self) -> Bool { @crowds.is_watching }
+
+pub inline fn Store.look_for_ties(edit self, time: Int) { @crowds.look_for_ties(time) }
 
 pub fn Store.watch_for_ties(edit self) { @crowds.watch() }
 
@@ -219,13 +221,14 @@ pub inline fn Store.remove(edit self, slot: Slot) -> Event<T> {
   @slots[slot].event.take() else panic("only a slot that holds an event is emptied")
 }
 
-// Takes the event of a slot that's in no list, releases the slot, and tells the event's group.
-// Returns none if the slot is empty, leads a crowd, or has an event beyond the limit of rounds.
-pub inline fn Store.remove_plain(edit self, slot: Slot, round_limit: Int) -> Event<T>? {
-  edit cell = @slots[slot]
-  if not (cell.event is some(found) and found.round < round_limit) { return none }
-  if cell.link.crowd() is not none { return none }
+// Whether a slot has an event that's within the limit of rounds, and leads no crowd.
+pub inline fn Store.is_ready(self, slot: Slot, round_limit: Int) -> Bool {
+  @get(slot) is some(event) and event.round < round_limit and @crowd_of(slot) is none
+}
 
+// Takes the event of a slot that's in no list, releases the slot, and tells the event's group.
+pub inline fn Store.depart(edit self, slot: Slot) -> Event<T>? {
+  edit cell = @slots[slot]
   event = cell.event.take()
   if slot <= @home_count {
     @leave_home(slot)

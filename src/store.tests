@@ -4,7 +4,7 @@ test "a steady turnover of tags needs no more slots or groups" {
     event = Event { time: 0, round: 0, phase: 0, arrival: tag, tag, value: 0 }
     slot = store.insert_in_group(tag, event)
     expect store.group(tag).map(ticket => ticket.slot) == [slot]
-    expect store.remove_plain(slot, 1) == event
+    expect store.depart(slot) == event
     expect store.group(tag).is_empty()
   }
 
