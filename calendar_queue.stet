@@ -10,7 +10,7 @@ import hint
 import ./src/calendar { Calendar }
 import ./src/present { Present }
 import ./src/store
-import ./src/tickets
+import ./src/tickets { Ticket }
 
 pub type Event<T: Owned> = store.Event<T>
 pub type Tag = store.Tag
@@ -200,7 +200,7 @@ pub fn CalendarQueue.move(edit self, tag: Tag, time: Int) -> ignorable Int fails
     return 1
   }
 
-  @move_group(tag, time)
+  @reschedule(tag, @events.group(tag), _ => time)
 }
 
 // Like `move`, but adds `ticks` to each event's own time. If any would land in the past, none is
@@ -226,11 +226,7 @@ pub fn CalendarQueue.shift(edit self, tag: Tag, ticks: Int) -> ignorable Int fai
   if ticks == 0 { return group.size }
 
   for ticket in group { @refuse_past(offset(ticket.time, ticks)) }
-  for event in take @events.remove_tagged(tag) {
-    @add(event.time + ticks, take event.value, event.phase, tag)
-  }
-
-  group.size
+  @reschedule(tag, group, time => time + ticks)
 }
 
 // Cancels every event that's pending at the present instant, and returns them in order. After a
@@ -277,12 +273,17 @@ inline fn CalendarQueue.add(edit self, time: Int, take value: T, phase: Phase, t
   @arrivals += 1
 }
 
-fn CalendarQueue.move_group(edit self, tag: Tag, time: Int) -> Int {
+// Gives new times to a tag's events, whose tickets these are, and returns how many there are.
+fn CalendarQueue.reschedule(edit self, tag: Tag, group: [Ticket], new_time: fn(Int) -> Int) -> Int {
   hint.no_inline()
-  removed = @events.remove_tagged(tag)
-  count = removed.size
-  for event in take removed { @add(time, take event.value, event.phase, tag) }
-  count
+  present = @present
+  @events.reschedule(tag, group, @arrivals, ticket => {
+    time = new_time(ticket.time)
+    (time, present.round_for(time, ticket.phase))
+  })
+
+  @arrivals += group.size
+  group.size
 }
 
 fn CalendarQueue.refuse_past(self, time: Int) fails BadTime {

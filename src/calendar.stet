@@ -6,6 +6,7 @@
 import hint
 import ./crowds { Key }
 import ./front { Front }
+import ./groups { Member }
 import ./links { Slot }
 import ./ring { Ring }
 import ./store { Event, Move, Store, Tag }
@@ -101,7 +102,7 @@ fn Calendar.remove_group(edit self, tag: Tag) -> List<Event<T>> {
   var removed = List<Event<T>>()
   removed.reserve(group.size)
   for ticket in group { removed.push(@ring.remove(edit @store, ticket.slot)) }
-  @store.disband(tag)
+  @store.set_members(tag, [])
   @ring.settle(edit @store)
   removed
 }
@@ -133,6 +134,41 @@ pub fn Calendar.postpone(edit self, tag: Tag, arrival: Int, new_time: fn(Int) ->
 
   @store.postpone(home, time, arrival)
   true
+}
+
+// Gives each of a tag's events, whose tickets these are, the time and round that `place` returns.
+// They arrive anew, in order and starting at `arrival`.
+pub fn Calendar.reschedule(
+  edit self,
+  tag: Tag,
+  group: [Ticket],
+  arrival: Int,
+  place: fn(Ticket) -> (Int, Round),
+) {
+  // A delayed move may have to put its event in another slot, so that one is taken out and added.
+  if group.size == 1 and group[0].slot == @store.delayed.home {
+    (time, round) = place(group[0])
+    for event in take @remove_tagged(tag) { @add_tagged(tag, placed(event, time, round, arrival)) }
+    return
+  }
+
+  var staying = List<Member>(), leaving = List<Event<T>>()
+  staying.reserve(group.size)
+  for index, ticket in group {
+    (time, round) = place(ticket)
+    if @ring.can_postpone(ticket.time, time) {
+      @store.postpone(ticket.slot, time, arrival + index)
+      if not @store.is_home(ticket.slot) {
+        staying.push(Member { slot: ticket.slot, arrival: arrival + index })
+      }
+    } else {
+      leaving.push(placed(@ring.remove(edit @store, ticket.slot), time, round, arrival + index))
+    }
+  }
+
+  @store.set_members(tag, staying)
+  @ring.settle(edit @store)
+  for event in take leaving { @add_tagged(tag, event) }
 }
 
 // Returns a tag's home, once that has no delayed move.
@@ -212,6 +248,11 @@ fn Calendar.remove_leader(edit self, round_limit: Int) -> Event<T>? {
   leader = try @ring.pop(edit @store, round_limit)
   @store.recycle(@front.line_up(leader, followers))
   leader
+}
+
+fn placed<T: Owned>(take event: Event<T>, time: Int, round: Round, arrival: Int) -> Event<T> {
+  (event.time, event.round, event.arrival) = (time, round, arrival)
+  event
 }
 
 // The claims are written in these terms.

@@ -36,6 +36,10 @@ pub fn Groups.leave(edit self, tag: Int, remains: fn(Member) -> Bool) -> Bool {
   false
 }
 
+pub fn Groups.replace(edit self, tag: Int, take members: List<Member>) {
+  @by_tag[tag] = Group { size: members.size, members }
+}
+
 // Returns whether the tag had a group.
 pub fn Groups.disband(edit self, tag: Int) -> Bool { @by_tag.swap_remove(tag) is not none }
 

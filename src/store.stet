@@ -193,9 +193,9 @@ pub fn Store.insert_in_group(edit self, tag: Tag, take event: Event<T>) -> Slot 
   slot
 }
 
-// Gives a home's event a new arrival, and a new time that isn't the present.
-pub inline fn Store.postpone(edit self, home: Slot, time: Int, arrival: Int) {
-  edit event = @slots[home].event else panic("only an event is postponed")
+// Gives a tagged event a new arrival, and a new time that isn't the present.
+pub inline fn Store.postpone(edit self, slot: Slot, time: Int, arrival: Int) {
+  edit event = @slots[slot].event else panic("only an event is postponed")
   (event.time, event.round, event.arrival) = (time, 0, arrival)
   if @crowds.is_watching { @crowds.pass_by(key_of(event)) }
 }
@@ -246,9 +246,13 @@ fn Store.leave_group(edit self, tag: Tag) {
   if @groups.leave(tag, member => remains(@slots, member)) { @forget_group(tag) }
 }
 
-// Call this after all of a group have been removed.
-pub fn Store.disband(edit self, tag: Tag) {
-  if @groups.disband(tag) { @forget_group(tag) }
+// Call this after all of a group have been postponed or removed, with those that were postponed.
+pub fn Store.set_members(edit self, tag: Tag, take members: List<Member>) {
+  if not members.is_empty() {
+    @groups.replace(tag, members)
+  } else if @groups.disband(tag) {
+    @forget_group(tag)
+  }
 }
 
 // Notes that an empty slot is still in a list.
