@@ -6,7 +6,6 @@
 
 pub module
 
-import hint
 import ./src/calendar { Calendar }
 import ./src/present { Present }
 import ./src/store
@@ -251,8 +250,8 @@ pub fn CalendarQueue.stats(self) -> Stats {
   }
 }
 
-fn CalendarQueue.pop_and_advance<T: Owned + Copy>(edit self) -> Event<T>? fails Stalled<T> {
-  hint.no_inline()
+// This is `simd` for the reasons that src/calendar.stet gives.
+simd fn CalendarQueue.pop_and_advance<T: Owned + Copy>(edit self) -> Event<T>? fails Stalled<T> {
   event = @events.remove_first(@round_limit) else {
     if @is_empty() { return none }
     fail @stall()
@@ -263,7 +262,6 @@ fn CalendarQueue.pop_and_advance<T: Owned + Copy>(edit self) -> Event<T>? fails 
 }
 
 fn CalendarQueue.stall<T: Owned + Copy>(self) -> Stalled<T> {
-  hint.no_inline()
   Stalled { time: @now(), round_limit: @round_limit, circulating: @events.events_at(@now()) }
 }
 
@@ -275,7 +273,6 @@ inline fn CalendarQueue.add(edit self, time: Int, take value: T, phase: Phase, t
 
 // Gives new times to a tag's events, whose tickets these are, and returns how many there are.
 fn CalendarQueue.reschedule(edit self, tag: Tag, group: [Ticket], new_time: fn(Int) -> Int) -> Int {
-  hint.no_inline()
   present = @present
   @events.reschedule(tag, group, @arrivals, ticket => {
     time = new_time(ticket.time)

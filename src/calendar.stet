@@ -1,9 +1,9 @@
 // Keeps events in order, and finds them by tag. It knows nothing of the clock or of rounds, except
 // that an event which is added is the latest to arrive, and comes after the last that left.
 //
-// The quick cases are inlined and the others never are. If a caller's loop took in all of this, the
-// compiler would stop inlining the caller's own helpers.
-import hint
+// Only a crowd's part of adding and removing is inlined. If a caller's loop took in the rest, the
+// compiler would stop inlining the caller's own helpers. A `simd fn` is never inlined, and also
+// gets the newer instructions for shifting and counting bits.
 import ./crowds { Key }
 import ./front { Front }
 import ./groups { Member }
@@ -97,7 +97,6 @@ pub fn Calendar.remove_tagged(edit self, tag: Tag) -> List<Event<T>> {
 }
 
 fn Calendar.remove_group(edit self, tag: Tag) -> List<Event<T>> {
-  hint.no_inline()
   group = @group(tag)
   var removed = List<Event<T>>()
   removed.reserve(group.size)
@@ -178,13 +177,10 @@ inline fn Calendar.settled_home(edit self, tag: Tag) -> Slot {
   home
 }
 
-fn Calendar.finish_move(edit self) {
-  hint.no_inline()
-  @ring.finish_move(edit @store)
-}
+fn Calendar.finish_move(edit self) { @ring.finish_move(edit @store) }
 
 // This takes the event in parts, since those go in registers.
-fn Calendar.add_untagged(
+simd fn Calendar.add_untagged(
   edit self,
   time: Int,
   round: Round,
@@ -192,7 +188,6 @@ fn Calendar.add_untagged(
   arrival: Int,
   take value: T,
 ) {
-  hint.no_inline()
   @store.look_for_ties(time)
   if time < @ring.first_time and @front.is_empty {
     @front.hold(Event { time, round, phase, arrival, tag: none, value })
@@ -201,7 +196,7 @@ fn Calendar.add_untagged(
   }
 }
 
-fn Calendar.add_possible_tie(
+simd fn Calendar.add_possible_tie(
   edit self,
   time: Int,
   round: Round,
@@ -209,13 +204,11 @@ fn Calendar.add_possible_tie(
   arrival: Int,
   take value: T,
 ) {
-  hint.no_inline()
   event = Event { time, round, phase, arrival, tag: none, value }
   if @store.insert_or_follow(event) is some(slot) { @file(slot, time) }
 }
 
-fn Calendar.add_tagged(edit self, tag: Tag, take event: Event<T>) {
-  hint.no_inline()
+simd fn Calendar.add_tagged(edit self, tag: Tag, take event: Event<T>) {
   home = @settled_home(tag)
   may_pass_front = event.time <= @ring.first_time
   @ring.add_tagged(edit @store, home, tag, event)
@@ -230,7 +223,6 @@ inline fn Calendar.file(edit self, slot: Slot, time: Int) {
 
 // A new event may be earlier than the one in front, which then needs a slot after all.
 fn Calendar.demote_front_if_passed(edit self) {
-  hint.no_inline()
   next = @front.next else return
   first = @store.get(@ring.first) else return
   if (first.time, first.round, first.phase) >= (next.time, next.round, next.phase) { return }
@@ -241,7 +233,6 @@ fn Calendar.demote_front_if_passed(edit self) {
 
 // Like `remove_first`, if that event leads a crowd. Its followers then go in front.
 fn Calendar.remove_leader(edit self, round_limit: Int) -> Event<T>? {
-  hint.no_inline()
   if (try @store.get(@ring.first)).round >= round_limit { return none }
 
   followers = @store.take_followers(@ring.first)

@@ -3,7 +3,6 @@
 // Only that leader has a slot and a place in the ring. Its followers need just their values and
 // arrivals, and nothing has to sort them. For that to be right, no other event with the same key
 // may arrive between two of a crowd, so any that doesn't join it has to close it.
-import hint
 import ./links { max_crowds }
 import ./tickets { Phase, Round }
 
@@ -68,7 +67,6 @@ pub inline fn Crowds.look_for_ties(edit self, time: Int) {
 }
 
 pub fn Crowds.watch(edit self) {
-  hint.no_inline()
   if not @is_watching {
     @entries = List.filled_by(entries_per_crowd, _ => Entry<T> {})
     (@is_watching, @trial_left, @joined_before_trial) = (true, trial_loners, @joined)
@@ -149,7 +147,6 @@ pub fn Crowds.remember(edit self, found: Size, key: Key, arrival: Int, slot: Siz
 
 // Stops later events from following those that now have this key.
 pub fn Crowds.pass_by(edit self, key: Key) {
-  hint.no_inline()
   @close(key)
   @count_loner()
 }

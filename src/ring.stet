@@ -6,7 +6,6 @@
 // A slot may be in the bucket of another day than its event's, so long as that day's week is no
 // later, and is filed again when it comes up. So a timer can be put off any number of times without
 // touching a list.
-import hint
 import ./layouts { Layout }
 import ./links { Slot, no_slot }
 import ./store { Event, Move, Store, Tag }
@@ -206,14 +205,12 @@ inline fn Ring.reuse<T: Owned>(
 }
 
 fn Ring.add_to_group<T: Owned>(edit self, edit store: Store<T>, tag: Tag, take event: Event<T>) {
-  hint.no_inline()
   time = event.time
   @add(edit store, store.insert_in_group(tag, event), time)
   if store.is_short_of_homes() { @rebuild(edit store) }
 }
 
 fn Ring.move_to_another_list<T: Owned>(edit self, edit store: Store<T>, move: Move) {
-  hint.no_inline()
   var event = @remove(edit store, move.home)
   (event.time, event.round, event.arrival) = (move.time, 0, move.arrival)
   tag = event.tag else panic("a home's event has a tag")
@@ -272,20 +269,17 @@ fn Ring.file_in_shared_minute<T: Owned>(
   slot: Slot,
   time: Int,
 ) -> Bool {
-  hint.no_inline()
   steps = @week.file_in_order(edit store, slot, time)
   @patience -= steps else agenda_cost
   steps is not none
 }
 
 fn Ring.add_to_agenda<T: Owned>(edit self, edit store: Store<T>, slot: Slot) {
-  hint.no_inline()
   store.watch_for_ties()
   @week.add_to_agenda(ticket_of(store, slot))
 }
 
 fn Ring.make_room<T: Owned>(edit self, edit store: Store<T>) {
-  hint.no_inline()
   @full_at = @departed + tuning.max_size(@layout)
   if @added > @full_at { @rebuild(edit store) }
 }
@@ -293,7 +287,6 @@ fn Ring.make_room<T: Owned>(edit self, edit store: Store<T>) {
 // Finds the first event, when the slot that was just popped, if any, is stale or due to be moved.
 // This happens at least once a week, so it's also when the layout is reviewed.
 fn Ring.search_past<T: Owned>(edit self, edit store: Store<T>, popped: Slot) {
-  hint.no_inline()
   @first = no_slot
   if store.get(popped)?.time is some(time) {
     @week.file_first(edit store, popped, time)
@@ -336,7 +329,6 @@ inline fn Ring.find_first<T: Owned>(edit self, edit store: Store<T>) {
 }
 
 fn Ring.open_next_busy_week<T: Owned>(edit self, edit store: Store<T>) {
-  hint.no_inline()
   for _ in 0..@layout.weeks_per_year() {
     @open(edit store, @week.end + 1)
     if not @week.is_empty() { return }
@@ -397,8 +389,6 @@ inline fn Ring.refile<T: Owned>(
 
 // Rebuilds the ring if the spacing of its events has changed.
 fn Ring.review<T: Owned>(edit self, edit store: Store<T>) {
-  hint.no_inline()
-
   // If the week jumped ahead to a distant event, all that were added since are in its first minute.
   has_run_ahead = @first_time < @week.start
   if has_run_ahead or not @is_well_tuned(store) {
@@ -416,7 +406,6 @@ fn Ring.is_well_tuned<T: Owned>(self, store: Store<T>) -> Bool {
 
 // Refiles every event under the layout that now suits them best.
 fn Ring.rebuild<T: Owned>(edit self, edit store: Store<T>) {
-  hint.no_inline()
   @finish_move(edit store)
   store.sweep(@size())
   earliest = if @first != no_slot { @first_time } else { earliest_time(store) }

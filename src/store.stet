@@ -4,7 +4,6 @@
 // The first slots are a hash table, in which each tag has a home. So a tag with one event, such as
 // a timer, usually takes a single read of memory to find. An event whose home is taken goes in an
 // ordinary slot, and joins its tag's group.
-import hint
 import ./crowds { Crowds, Follower, Key }
 import ./groups { Groups, Member }
 import ./links { Link, Slot, blank_link, link_to, no_slot }
@@ -242,7 +241,6 @@ pub inline fn Store.depart(edit self, slot: Slot) -> Event<T>? {
 
 // Call this after one of a group has been removed.
 fn Store.leave_group(edit self, tag: Tag) {
-  hint.no_inline()
   if @groups.leave(tag, member => remains(@slots, member)) { @forget_group(tag) }
 }
 
@@ -344,10 +342,7 @@ fn home_count_for(tags: Size) -> Size {
   count
 }
 
-fn Store.has_no_group(self, tag: Tag) -> Bool {
-  hint.no_inline()
-  @groups.members(tag).is_empty()
-}
+fn Store.has_no_group(self, tag: Tag) -> Bool { @groups.members(tag).is_empty() }
 
 fn Store.join_group(edit self, tag: Tag, member: Member) {
   home = @home_of(tag)
@@ -394,7 +389,6 @@ fn Store.crowd_of(self, slot: Slot) -> Size? { @slots[slot].link.crowd() }
 fn key_of<T: Owned>(event: Event<T>) -> Key { Key(event.time, event.round, event.phase) }
 
 fn Store.add_slot(edit self) {
-  hint.no_inline()
   @vacant = @slots.size
   @slots.push(Cell { event: none, link: blank_link })
 }

@@ -3,7 +3,6 @@
 // A week is cut into minutes, which are so short that most have one event or none. Each has a
 // sorted list, and a bit that says whether it's empty. So filing an event or finding the first
 // usually takes no comparison at all. What a crowded minute can't take quickly goes to the agenda.
-import hint
 import ./agenda { Agenda }
 import ./layouts { Exponent, Layout }
 import ./links { Slot, no_slot }
@@ -178,7 +177,6 @@ inline fn goes_before<T: Owned>(store: Store<T>, slot: Slot, time: Int, other: S
 
 // Removes the agenda's first slot, unless one from the minutes should go first.
 fn Week.pop_agenda<T: Owned>(edit self, store: Store<T>) -> Slot? {
-  hint.no_inline()
   first = try @agenda.first()
   if @busy_words != 0 {
     word = @busy_words.trailing_zeros()
