@@ -78,14 +78,14 @@ pub type CalendarQueue<T: Owned> {
   tested claim if @events.has_follower_first() {
     @events.first() is some(first) and present_at(first) == @present
   }
-  tested claim @present.round < @round_limit
+  claim @present.round < @round_limit
   // Nothing is pending in the past, or ahead of the last event that left.
   tested claim every event in @events.all() { is_to_come(event, @present) }
 
 // Returns an empty queue whose clock reads `start`. Each instant may run `round_limit` rounds,
 // which are numbered from 0.
 pub fn CalendarQueue.new(start: Int = 0, round_limit: RoundLimit = 1000) -> CalendarQueue<T> {
-  tested claim result.now() == start and result.round_limit == round_limit
+  claim result.now() == start and result.round_limit == round_limit
   tested claim result.pending().is_empty()
 
   present = Present { time: start }
@@ -109,9 +109,9 @@ pub inline fn CalendarQueue.schedule(
   phase: Phase = 0,
   tag: Tag? = none,
 ) fails BadTime {
-  tested claim fails == (time < (old self).now())
-  tested claim if fails { identical(self, old self) }
-  tested claim @present == old @present
+  claim fails == (time < (old self).now())
+  claim if fails { identical(self, old self) }
+  claim @present == old @present
   tested claim if succeeds { @has_gained_only(time, old value, phase, tag, old self) }
 
   @refuse_past(time)
@@ -126,14 +126,16 @@ pub inline fn CalendarQueue.schedule_after(
   phase: Phase = 0,
   tag: Tag? = none,
 ) fails BadTime {
-  tested claim succeeds == (0 <= delay <= Int.max_value() - (old self).now())
-  tested claim if fails { identical(self, old self) }
-  tested claim @present == old @present
+  claim succeeds == (0 <= delay <= Int.max_value() - (old self).now())
+  claim if fails { identical(self, old self) }
+  claim @present == old @present
   tested claim if succeeds {
     @has_gained_only(@now() + delay, old value, phase, tag, old self)
   }
 
-  @schedule(offset(@now(), delay), value, phase, tag)
+  time = offset(@now(), delay)
+  @refuse_past(time)
+  @add(time, value, phase, tag)
 }
 
 // Returns the event that's next in order, without removing it or advancing the clock.
@@ -172,7 +174,7 @@ pub inline fn CalendarQueue.pop<T: Owned + Copy>(edit self) -> Event<T>? fails S
 
 // Cancels the pending events that have a tag, and returns them in order.
 pub fn CalendarQueue.cancel(edit self, tag: Tag) -> ignorable List<Event<T>> {
-  tested claim @present == old @present
+  claim @present == old @present
   tested claim are_same(@pending(), (old self).pending().filter(event => event.tag != tag))
 
   @events.remove_tagged(tag)
@@ -181,9 +183,9 @@ pub fn CalendarQueue.cancel(edit self, tag: Tag) -> ignorable List<Event<T>> {
 // Moves all of a tag's events to one time, and returns how many there are. It's as if they were
 // canceled, and then scheduled again in the order in which they would have left.
 pub fn CalendarQueue.move(edit self, tag: Tag, time: Int) -> ignorable Int fails BadTime {
-  tested claim fails == (time < (old self).now())
-  tested claim if fails { identical(self, old self) }
-  tested claim @present == old @present
+  claim fails == (time < (old self).now())
+  claim if fails { identical(self, old self) }
+  claim @present == old @present
   tested claim @size() == (old self).size() and @has_kept_others(tag, old self)
   tested claim every event in (old self).pending() {
     if succeeds and event.tag == tag { @has_copy_at(time, event) }
@@ -209,8 +211,8 @@ pub fn CalendarQueue.shift(edit self, tag: Tag, ticks: Int) -> ignorable Int fai
     event.tag == tag and not (@now() <= event.time + ticks <= Int.max_value())
   }
 
-  tested claim if fails { identical(self, old self) }
-  tested claim @present == old @present
+  claim if fails { identical(self, old self) }
+  claim @present == old @present
   tested claim @size() == (old self).size() and @has_kept_others(tag, old self)
   tested claim every event in (old self).pending() {
     if succeeds and event.tag == tag { @has_copy_at(event.time + ticks, event) }
@@ -231,7 +233,7 @@ pub fn CalendarQueue.shift(edit self, tag: Tag, ticks: Int) -> ignorable Int fai
 // Cancels every event that's pending at the present instant, and returns them in order. After a
 // stall, this lets the rest of the simulation go on.
 pub fn CalendarQueue.cancel_instant(edit self) -> ignorable List<Event<T>> {
-  tested claim @present == old @present
+  claim @present == old @present
   tested claim are_same(@pending(), (old self).pending().filter(event => event.time != @now()))
 
   @events.remove_at(@now())
