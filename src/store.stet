@@ -266,8 +266,9 @@ pub inline fn Store.release(edit self, slot: Slot) {
   }
 }
 
-// Whether there are so many tags that the next sweep would give them more homes.
-pub fn Store.is_short_of_homes(self) -> Bool { @tag_count() > @home_count + @home_count / 8 }
+// Whether there are so many tags that the next sweep would give them more homes. The margin reaches
+// past the next power of two, or a sweep could choose the same number again.
+pub fn Store.is_short_of_homes(self) -> Bool { @tag_count() > @home_count + @home_count / 8 + 2 }
 
 // Releases every slot that has no event, and may move the others, of which there are `in_use`. The
 // ring has to make all of its lists again afterward.
