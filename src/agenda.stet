@@ -1,7 +1,7 @@
-// The tickets that are due soonest, kept in order.
+// The tickets of this week's crowded minutes, kept in order.
 //
-// Most of them arrive together when a bucket is opened, and are sorted once. Those that come later
-// go into a heap, so that even a very crowded day takes only logarithmic time for each ticket.
+// Most of them arrive together when the week is opened, and are sorted once. Those that come later
+// go into a heap, so that even a very crowded minute takes only logarithmic time for each ticket.
 import ./tickets { Ticket, is_before }
 
 pub type Agenda {

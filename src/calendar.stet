@@ -24,7 +24,8 @@ pub inline fn Calendar.first(self) -> read Event<T>? {
   if @front.next is some(next) { next } else { @store.get(@ring.first) }
 }
 
-// Returns copies of the events at a time that none is before, in order. The first is no follower.
+// Returns copies of the events at a time that none is before, in order. The front mustn't have
+// followers, which it never does in a stall.
 pub fn Calendar.events_at<T: Owned + Copy>(self, time: Int) -> List<Event<T>> {
   var tickets = @ring.tickets_at(@store, time)
   tickets.sort_with(is_before)
@@ -61,8 +62,7 @@ pub inline fn Calendar.add(edit self, take event: Event<T>) {
   }
 }
 
-// Removes the first event if it has the time, round and phase of the last that left, and is in the
-// same crowd. It may also return none then.
+// Removes the first event if it's in the same crowd as the last that left, and doesn't end it.
 pub inline fn Calendar.remove_follower(edit self) -> Event<T>? { @front.advance() }
 
 // Removes the first event, unless there's none or it's beyond the limit of rounds. Call it only

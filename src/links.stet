@@ -1,7 +1,7 @@
 // A slot's link to the next one in its list, and the store's notes on the slot. They share a word,
 // so that a slot with a value of three Ints is one cache line.
 //
-//   bits 20 to 63   the next slot, whose number can be higher than a machine has addresses for
+//   bits 20 to 63   the next slot, which leaves room for more slots than any machine can hold
 //   bit 19          whether the slot's event leads a crowd, in which case
 //     bits 0 to 18    are the crowd's number, and otherwise, in a home,
 //     bits 15 to 18   count the groups whose tags have this home, and

@@ -6,8 +6,8 @@ import ./links { Slot }
 pub type Phase = u16
 pub type Round = u32
 
-// An event's place in line. The buckets hold only tickets, so that sorting and resizing never move
-// the events themselves. The slot says where the event is stored, and has no part in the order.
+// An event's place in line, for sorting it without moving it. The slot says where the event is
+// stored, and has no part in the order.
 pub data Ticket { time: Int, round: Round, phase: Phase, arrival: Int, slot: Slot }
 
 pub fn is_before(a: Ticket, b: Ticket) -> Bool {

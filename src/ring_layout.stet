@@ -1,0 +1,86 @@
+// When and how the ring is resized and retuned.
+
+part of ring
+
+fn Ring.make_room<T: Owned>(edit self, edit store: Store<T>) {
+  @full_at = @departed + tuning.max_size(@layout)
+  if @added > @full_at { @rebuild(edit store) }
+}
+
+// Rebuilds the ring if the spacing of its events has changed.
+fn Ring.review<T: Owned>(edit self, edit store: Store<T>) {
+  // If the week jumped ahead to a distant event, all that were added since are in its first minute.
+  has_run_ahead = @first_time < @week.start
+  if has_run_ahead or not @is_well_tuned(store) {
+    @rebuild(edit store)
+  } else {
+    @start_period(store.end())
+  }
+}
+
+fn Ring.is_well_tuned<T: Owned>(self, store: Store<T>) -> Bool {
+  // This spares a steady load from having all of its events visited.
+  if @pace(@first_time) is some(bits) and tuning.is_close(@layout.width_bits, bits) { return true }
+  tuning.is_close(@layout.width_bits, @best_layout(store, @first_time).width_bits)
+}
+
+// Refiles every event under the layout that now suits them best.
+fn Ring.rebuild<T: Owned>(edit self, edit store: Store<T>) {
+  @finish_move(edit store)
+  store.sweep(@size())
+  earliest = if @first != no_slot { @first_time } else { earliest_time(store) }
+  layout = if @size() > 0 { @best_layout(store, earliest) } else { tuning.empty_layout(@layout) }
+  if layout.count_bits != @layout.count_bits { @resizes += 1 }
+  if layout.width_bits != @layout.width_bits { @retunes += 1 }
+
+  (@layout, @visits) = (layout, Visits(layout))
+  @week = Week(layout, if @size() > 0 { earliest } else { @week.start })
+  @mail = [Letter {}; mail_delay]
+  @scout.clear()
+  @buckets.clear()
+  @buckets.shrink_to_fit()
+  @buckets = List.filled(layout.bucket_count(), no_slot)
+  var crowded_out = List<Ticket>()
+  for slot in 0..store.end() {
+    if store.get(slot)?.time is some(time) { @refile(edit store, slot, time, edit crowded_out) }
+  }
+
+  @week.set_agenda(crowded_out)
+  @stale = 0
+  @first = if @size() > 0 { @week.pop(store) } else { no_slot }
+  @first_time = store.get(@first)?.time else Int.max_value()
+  @start_period(store.end())
+}
+
+fn Ring.start_period(edit self, slots: Size) {
+  @full_at = @departed + tuning.max_size(@layout)
+  @patience = tuning.patience(@layout, slots)
+  if @size() > 0 { @reviewed_at = @first_time }
+  @departed_at_review = @departed
+}
+
+fn Ring.best_layout<T: Owned>(self, store: Store<T>, earliest: Int) -> Layout {
+  // A few events say little about their spacing, so the empty stretch before them counts too.
+  var spacing =
+    Spacing(if @size() < tuning.events_per_day { min(@week.end, earliest) } else { earliest })
+  for slot in 0..store.end() {
+    if store.get(slot) is some(event) { spacing.add(event.time) }
+  }
+
+  // Events that are short-lived are a small part of those pending, but most of those that leave.
+  layout = spacing.best_layout()
+  Layout { ..layout, width_bits: min(layout.width_bits, @pace(earliest) else layout.width_bits) }
+}
+
+fn Ring.pace(self, earliest: Int) -> layouts.Exponent? {
+  tuning.width_for_pace(@departed - @departed_at_review, @reviewed_at, earliest)
+}
+
+fn earliest_time<T: Owned>(store: Store<T>) -> Int {
+  var earliest = Int.max_value()
+  for slot in 0..store.end() {
+    if store.get(slot) is some(event) { earliest = min(earliest, event.time) }
+  }
+
+  earliest
+}
