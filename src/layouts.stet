@@ -40,6 +40,9 @@ pub fn Layout.days_per_week(self) -> Size { 1 << (@week_bits() - @width_bits) }
 
 pub fn Layout.weeks_per_year(self) -> Size { @bucket_count() >> (@week_bits() - @width_bits) }
 
-pub fn Layout.minute_bits(self) -> Exponent { max(@width_bits - minutes_per_day_bits, 0) }
+// The smallest rings have fewer minutes, so that they're quick to make.
+pub fn Layout.minute_bits(self) -> Exponent {
+  max(@width_bits - min(minutes_per_day_bits, @count_bits + 3), 0)
+}
 
 pub fn Layout.minutes_per_week(self) -> Size { 1 << (@week_bits() - @minute_bits()) }
