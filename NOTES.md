@@ -28,3 +28,5 @@
 - Only `pop` advances the clock. The queue can't tell a reaction from any other event for the present
   instant, so both count toward the limit of rounds.
 - Before the first `pop`, every event for the starting time goes in round 0.
+- The bucket count and width, and the counts of stale entries, resizes and retunes, are the queue's
+  own choice, and may differ between versions. A timer that's moved later may leave no stale entry.

@@ -56,32 +56,58 @@ with `BadTime.in_past`, and one that doesn't fit in an Int with `BadTime.out_of_
 fails changes nothing. `T` has to be copyable, but values are only copied to report a stall.
 
 ## Speed
-`schedule` and `pop` typically take constant time, averaged over the resizes. When events crowd into
-one bucket, they take logarithmic time. Canceling, moving or shifting costs about as much as sorting
-the group. The queue keeps room for the most events that it has ever held.
+`schedule` and `pop` typically take constant time, averaged over the resizes. When many events fall
+very close together without tying, or tie and have tags, they take logarithmic time. Canceling,
+moving or shifting costs about as much as sorting the group. It's quickest for a tag with one event,
+such as a timer, that's put off to a later time, and above all if tags count up from 0.
 
-bench/main.stet times seven loads (`stet build bench/main.stet -o tmp/bench && tmp/bench`). On one
-machine, popping an event and scheduling another took about 60 ns with a thousand events pending,
-and 200 to 300 ns with a million.
+An event takes about 32 bytes beside its value, and a tag's only event takes no more, though room is
+kept for up to twice as many tags as there are. An untagged event that ties with many others on time,
+round and phase takes about 2. The queue gives most of its memory back once it's much smaller.
+
+bench/simulate.stet runs two whole simulations for 20 million pops, as in
+`stet build bench/simulate.stet -o tmp/simulate && tmp/simulate network 1000000`. These times are
+from a shared machine, where they vary by half, and include the simulation's own work.
+
+| Simulation | Events pending | Time for each pop | Peak memory |
+|-|-|-|-|
+| A network with timeouts | 1,000,000 | 95 ns | 74 MB |
+| | 1,000 | 55 ns | 0.6 MB |
+| A clocked circuit | 1,000,000 | 32 ns | 12 MB |
+| | 1,000 | 32 ns | 0.4 MB |
+
+bench/main.stet times seven other loads, including those that defeat a classic calendar queue.
+
+## How it works
+Start with src/calendar.stet. Each event has a slot in the *store*, where a tag's *home* slot is found
+by hashing. The *ring* links slots into one bucket for each day. The days that come next make a
+*week*, which is cut into minutes so short that most have one event or none. Untagged events that tie
+line up in a *crowd* behind the first of them, which alone needs a slot.
 
 ## What's proved
-These hold after any calls and any resizing. The proofs are about calls that return, and are checked
-for the types of value that this project uses, such as Int.
-- `pop` and `peek` give the pending event that's first by time, round, phase and arrival, and give
-  none only if nothing is pending. Each popped event is later in that order than the one before it.
-- Scheduling adds just that event, and popping removes just that one.
-- Scheduling, moving or shifting is refused exactly when a time would be in the past or overflow, and
-  then nothing changes. The clock never runs backward.
-- A new event takes the first round in which it follows the last event popped.
-- `pop` stalls exactly when the next event is beyond the limit of rounds. It then changes nothing, and
-  lists all the events that are pending at that instant, and no others.
-- `cancel` and `cancel_instant` remove all the events that they should, and no others.
-- For each of a tag's events, `move` and `shift` leave one at the new time with the same value and
-  phase. They don't change the number of events, or touch any without that tag.
+The proofs are about calls that return, and are checked for the types of value that this project
+uses, such as Int.
+- Scheduling or moving is refused exactly when the time would be in the past or overflow.
+- A call that schedules, moves or shifts changes nothing if it's refused.
+- A new queue's clock reads its starting time, and scheduling, canceling, moving and shifting leave
+  the clock alone.
+- The rule for a new event's round gives the first in which it follows the last event popped. That
+  events are given that round is only tested.
 
 ## What's only tested
-Tests compare every call with a plain list, over runs that resize the ring, and run each benchmark
-load with a million events. They alone cover:
+**The order of events isn't proved,** since the package was tuned for speed. These rules are `tested`
+claims, which are checked on a sample of the tests' calls, along with the queue's inner structure:
+- `pop` and `peek` give the pending event that's first by time, round, phase and arrival, and the
+  clock never runs backward.
+- Scheduling adds just that event, and popping removes just that one.
+- `pop` stalls exactly when the next event is beyond the limit of rounds. It then changes nothing, and
+  lists the events that are pending at that instant.
+- `cancel`, `cancel_instant`, `move` and `shift` affect all the events that they should and no
+  others, and `shift` is refused exactly when a time would be in the past or overflow.
+
+Tests also compare every call with a plain list, over runs that resize the ring. Scripts run each
+benchmark load with a million events, and compare the simulations and long mixtures of calls with
+checksums from the package before it was tuned, when its order was proved. They alone cover:
 - what `cancel`, `cancel_instant`, `move` and `shift` return, the details in a failure, and the order
   of a stall's list
 - that moved events keep their order, behind those that were already there

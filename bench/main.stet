@@ -19,7 +19,7 @@ fn main() -> u8 {
   0
 }
 
-// The upper limit is already some 20 GB of events.
+// The upper limit is already some 10 GB of events.
 fn parse_size() -> Size? {
   match Env.args() {
     [] => 1_000_000
