@@ -1,4 +1,4 @@
-// Runs both simulations at full size. The checksums come from the package before it was tuned.
+// Runs both simulations at full size. slow/simulations_on_plain.sh makes the checksums.
 import ../bench/simulations { circuit, network }
 
 const pops = 20_000_000
@@ -11,5 +11,7 @@ fn main() {
 }
 
 fn compare(name: Str, checksum: u64, expected: u64) {
-  if checksum != expected { panic("{name} ran differently") }
+  if checksum != expected {
+    panic("{name} ran differently, with checksum {checksum.hex(16)}")
+  }
 }
