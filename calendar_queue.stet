@@ -7,12 +7,12 @@
 pub module
 
 import ./src/calendar { Calendar }
+import ./src/events
 import ./src/present { Present }
-import ./src/store
 import ./src/tickets { Ticket }
 
-pub type Event<T: Owned> = store.Event<T>
-pub type Tag = store.Tag
+pub type Event<T: Owned> = events.Event<T>
+pub type Tag = events.Tag
 pub type Phase = tickets.Phase
 pub type Round = tickets.Round
 pub type RoundLimit = Round where it >= 1

@@ -4,12 +4,13 @@
 // Only a crowd's part of adding and removing is inlined. If a caller's loop took in the rest, the
 // compiler would stop inlining the caller's own helpers. A `simd fn` is never inlined, and also
 // gets the newer instructions for shifting and counting bits.
-import ./crowds { Key }
+import ./entries { Key }
+import ./events { Event, Tag }
 import ./front { Front }
 import ./groups { Member }
 import ./links { Slot }
 import ./ring { Ring }
-import ./store { Event, Move, Store, Tag }
+import ./store { Move, Store }
 import ./tickets { Phase, Round, Ticket, is_before }
 
 pub type Calendar<T: Owned> { front: Front<T>, store: Store<T>, pub readonly ring: Ring }
@@ -81,7 +82,6 @@ pub fn Calendar.remove_at(edit self, time: Int) -> List<Event<T>> {
     removed.push(event else panic("the first event can be removed"))
   }
 
-  if not removed.is_empty() { @store.forget_ties() }
   removed
 }
 
@@ -235,9 +235,10 @@ fn Calendar.demote_front_if_passed(edit self) {
 fn Calendar.remove_leader(edit self, round_limit: Int) -> Event<T>? {
   if (try @store.get(@ring.first)).round >= round_limit { return none }
 
+  spec crowd = @store.all_in(@ring.first)
   followers = @store.take_followers(@ring.first)
   leader = try @ring.pop(edit @store, round_limit)
-  @store.recycle(@front.line_up(leader, followers))
+  @store.recycle(@front.line_up(leader, followers, proof_only(crowd)))
   leader
 }
 

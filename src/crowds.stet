@@ -3,8 +3,11 @@
 // Only that leader has a slot and a place in the ring. Its followers need just their values and
 // arrivals, and nothing has to sort them. For that to be right, no other event with the same key
 // may arrive between two of a crowd, so any that doesn't join it has to close it.
+import ./entries { Entries, Entry, Follower, Key, key_of, no_key }
+import ./events { Event, is_line }
 import ./links { max_crowds }
-import ./tickets { Phase, Round }
+
+part crowd_rules
 
 // A longer crowd is cut into several, so that its memory comes and goes in small pieces.
 const max_followers = 1024
@@ -20,33 +23,11 @@ const max_spare_lists = 32
 const trial_loners = 1024
 const trial_followers = 32
 
-pub data Key { time: Int, step: Int }
-
-pub fn Key.new(time: Int, round: Round, phase: Phase) -> Key {
-  Key { time, step: (Int(round) << 16) | Int(phase) }
-}
-
-// The gap is how much later it arrived than the event in front of it.
-pub data Follower<T: Owned> { gap: u16, value: T }
-
-// The latest events with one key. If there are followers, this is an open crowd, and the number is
-// the crowd's. Otherwise it's the slot of a loner, which may come to lead one.
-type Entry<T: Owned> {
-  key: Key = no_key,
-  last_arrival: Int = 0,
-  number: Size = 0,
-  followers: List<Follower<T>> = [],
-}
-
-const no_key = Key { time: 0, step: -1 }
-
 pub type Crowds<T: Owned> {
   // Most simulations have few ties, so the table is only used once there's been a sign of them.
   pub readonly is_watching: Bool = false,
   last_time: Int = 0,
-  // A hash table. A search passes over other keys' crowds, and ends at the first entry that isn't
-  // one. So that entry has the key's latest event, unless another key's has replaced it.
-  entries: List<Entry<T>> = [],
+  entries: Entries<T>,
   open_count: Size = 0,
   closed: List<List<Follower<T>>> = [],  // This is indexed by a crowd's number.
   spare_numbers: List<Size> = [],
@@ -55,27 +36,64 @@ pub type Crowds<T: Owned> {
   left: Int = 0,
   trial_left: Int = 0,
   joined_before_trial: Int = 0,
+  // The events that each crowd stands for, starting with its leader.
+  pub readonly lines: ProofOnly<List<List<Event<T>>>>,
+}
+  claim @lines.size == @closed.size and @closed.size <= max_crowds
+  claim every number: Size { is_line(line_at(@lines, number)) }
+  claim every number in 0..@closed.size { is_kept(@lines, number, @closed[number], @entries) }
+  claim every key: Key { is_open_line(@entries.get(key), @lines, @closed) }
+  claim every key: Key { @is_watching or @entries.get(key) is none }
+  claim are_spare(@spare_numbers, @lines)
+  claim every list in @spare_lists { list.is_empty() }
+
+pub fn Crowds.new() -> Crowds<T> {
+  claim result.lines.is_empty() and result.headcount() == 0
+  claim not result.is_watching
+
+  Crowds { entries: Entries<T>(0), lines: proof_only([]) }
 }
 
-pub fn Crowds.new() -> Crowds<T> { Crowds {} }
+pub fn Crowds.follower_count(self) -> Int {
+  claim result == @headcount()
 
-pub fn Crowds.follower_count(self) -> Int { @joined - @left }
+  @joined - @left
+}
 
 // Notes the time of an event that wasn't watched. Two in a row for one time are a sign of ties.
 pub inline fn Crowds.look_for_ties(edit self, time: Int) {
+  claim @has_only_forgotten(old self)
+
   if replace(edit @last_time, time) == time { @watch() }
 }
 
 pub fn Crowds.watch(edit self) {
+  claim @has_only_forgotten(old self)
+
   if not @is_watching {
-    @entries = List.filled_by(entries_per_crowd, _ => Entry<T> {})
+    @entries = Entries<T>(entries_per_crowd)
     (@is_watching, @trial_left, @joined_before_trial) = (true, trial_loners, @joined)
   }
 }
 
 // Closes every crowd, and forgets every loner.
 pub fn Crowds.stop_watching(edit self) {
-  for entry in take @entries.take() {
+  claim @has_only_forgotten(old self) and not @is_watching
+
+  spec before = @entries
+  for at, entry in take replace(edit @entries, Entries<T>(0)).into_list() {
+    invariant @closed.size == (old @closed).size
+    invariant every number in 0..@closed.size {
+      line = line_at(@lines, number)
+      if line.is_empty()
+          or not (old @closed)[number].is_empty()
+          or before.position(key_of(line[0])) >= at {
+        identical(@closed[number], (old @closed)[number])
+      } else {
+        spells(line, @closed[number])
+      }
+    }
+
     if entry.is_crowd() { @closed[entry.number] = fitted(take entry.followers) }
   }
 
@@ -85,84 +103,142 @@ pub fn Crowds.stop_watching(edit self) {
 // Adds a follower if its crowd is open and where it's looked for first, and otherwise gives the
 // value back.
 pub inline fn Crowds.join_quickly(edit self, key: Key, arrival: Int, take value: T) -> T? {
-  edit entry = @entries[@first_place(key)]
+  proved require @is_after_all(arrival)
+  claim if result is some(refused) { identical(refused, value) and identical(self, old self) }
+  claim if result is none { @has_joined(key, arrival, value, old self) }
+
+  at = @entries.first_place(key)
+  entry = @entries.list[at]
   gap = arrival - entry.last_arrival
   if entry.key != key or not (0 < entry.followers.size < max_followers) { return value }
   if not (0 <= gap <= u16.max_value()) { return value }
 
-  entry.last_arrival = arrival
-  entry.followers.push(Follower { gap: u16(gap), value })
-  @joined += 1
+  @join(at, key, arrival, value)
   none
 }
 
 // Returns the position of a key's entry, or of the one that it would replace.
 pub fn Crowds.find(self, key: Key) -> Size {
-  var at = @first_place(key)
-  while @entries[at].is_crowd() and @entries[at].key != key { at = (at + 1) & (@entries.size - 1) }
-  at
+  claim @is_place_for(result, key)
+
+  @entries.find(key)
 }
 
-// Whether an event can follow those of an entry.
+// Whether an event can join the crowd of an entry.
 pub fn Crowds.has_room(self, at: Size, key: Key, arrival: Int) -> Bool {
-  entry = @entries[at]
-  if entry.key != key or arrival - entry.last_arrival > u16.max_value() { return false }
-  if entry.is_crowd() { return entry.followers.size < max_followers }
-  @open_count < max_open and @closed.size - @spare_numbers.size < max_crowds
+  claim if result { @is_open_at(at, key) }
+
+  entry = @entries.list[at]
+  entry.key == key
+    and arrival - entry.last_arrival <= u16.max_value()
+    and 0 < entry.followers.size < max_followers
 }
 
-// Adds a follower to an entry that has room. If that makes a loner a leader, this returns its slot
-// and the crowd's number.
-pub fn Crowds.join(edit self, at: Size, arrival: Int, take value: T) -> (Size, Size)? {
-  edit entry = @entries[at]
-  follower = Follower { gap: u16(arrival - replace(edit entry.last_arrival, arrival)), value }
+// Adds a follower to a crowd that has room.
+pub inline fn Crowds.join(edit self, at: Size, key: Key, arrival: Int, take value: T) {
+  proved require @is_open_at(at, key) and @is_after_all(arrival)
+  claim @has_joined(key, arrival, value, old self)
+
+  spec number = @entries.list[at].number
+  @lines = proof_only(@lines.with_item_at(number, followed(@lines[number], arrival, value)))
+  gap = u16(arrival - @entries.list[at].last_arrival)
+  @entries.push(at, arrival, Follower { gap, value })
   @joined += 1
-  if entry.is_crowd() {
-    entry.followers.push(follower)
-    return none
+}
+
+// If an entry is a loner that an event could follow, this returns its slot and its arrival. The
+// loner may have left since.
+pub fn Crowds.loner(self, at: Size, key: Key, arrival: Int) -> (Size, Int)? {
+  proved require key != no_key
+  claim if result is some((_, its_arrival)) {
+    @can_gather_at(at, key) and @latest(key) == its_arrival
   }
 
+  entry = @entries.list[at]
+  if entry.key != key or entry.is_crowd() { return none }
+  if arrival - entry.last_arrival > u16.max_value() { return none }
+  if @open_count >= max_open or @closed.size - @spare_numbers.size >= max_crowds { return none }
+  (entry.number, entry.last_arrival)
+}
+
+// Starts a crowd behind a loner, and returns its number.
+pub fn Crowds.gather(
+  edit self,
+  at: Size,
+  leader: ProofOnly<Event<T>>,
+  arrival: Int,
+  take value: T,
+) -> Size {
+  proved require @can_gather_at(at, key_of(leader)) and @is_place_for(at, key_of(leader))
+  proved require leader.tag is none and @latest(key_of(leader)) == leader.arrival
+  proved require leader.arrival < arrival
+  claim result < max_crowds and (old self).line(result).is_empty()
+  claim @has_changed_line(result, followed([leader], arrival, value), old self)
+  claim @has_noted(key_of(leader), arrival, old self)
+  claim @headcount() == (old self).headcount() + 1
+
   number = @spare_numbers.pop() else @closed.size
-  if number == @closed.size { @closed.push([]) }
-  slot = replace(edit entry.number, number)
-  if @spare_lists.pop() is some(list) { entry.followers = list }
-  entry.followers.push(follower)
+  if number == @closed.size {
+    @closed.push([])
+    @lines = proof_only(@lines + [[]])
+  }
+
+  @lines = proof_only(@lines.with_item_at(number, followed([leader], arrival, value)))
+  var followers = @spare_lists.pop() else []
+  followers.push(Follower { gap: u16(arrival - @entries.list[at].last_arrival), value })
+  @entries.put(at, Entry { key: @entries.list[at].key, last_arrival: arrival, number, followers })
+  @joined += 1
   @open_count += 1
-  if @open_count * entries_per_crowd > @entries.size { @grow() }
-  (slot, number)
+  if @open_count * entries_per_crowd > @entries.list.size { @entries.grow() }
+  number
 }
 
 // Notes the slot of an event that couldn't follow those of its key's entry.
 pub fn Crowds.remember(edit self, found: Size, key: Key, arrival: Int, slot: Size) {
+  proved require @is_place_for(found, key) and key != no_key and @is_watching
+  claim @has_noted(key, arrival, old self)
+  claim identical(@lines, old @lines) and @headcount() == (old self).headcount()
+
   var at = found
-  if @entries[at].is_crowd() {
+  if @entries.list[at].is_crowd() {
     @close(key)
-    at = @find(key)
+    at = @entries.find(key)
   }
 
-  edit entry = @entries[at]
-  (entry.key, entry.last_arrival, entry.number) = (key, arrival, slot)
+  @entries.put(at, Entry { key, last_arrival: arrival, number: slot })
   @count_loner()
 }
 
 // Stops later events from following those that now have this key.
-pub fn Crowds.pass_by(edit self, key: Key) {
-  @close(key)
-  @count_loner()
+pub inline fn Crowds.pass_by(edit self, key: Key) {
+  claim @has_only_forgotten(old self) and @latest(key) is none
+
+  if @is_watching { @pass_watched(key) }
 }
 
 pub fn Crowds.followers(self, number: Size, key: Key) -> [Follower<T>] {
-  if @closed[number].is_empty() { @entries[@find(key)].followers } else { @closed[number] }
+  proved require @is_led_by(number, key)
+  claim spells(@line(number), result)
+
+  if not @closed[number].is_empty() { return @closed[number] }
+  @entries.list[@entries.find(key)].followers
 }
 
 // Ends a crowd whose leader has left, and returns its followers.
 pub fn Crowds.remove(edit self, number: Size, key: Key) -> List<Follower<T>> {
+  proved require @is_led_by(number, key)
+  claim spells((old self).line(number), result)
+  claim @has_changed_line(number, [], old self) and @has_no_news(old self)
+  claim @headcount() == (old self).headcount() - result.size
+
   followers = if @closed[number].is_empty() {
-    @remove_at(@find(key))
+    @open_count -= 1
+    @entries.remove(@entries.find(key))
   } else {
     @closed[number].take()
   }
 
+  @lines = proof_only(@lines.with_item_at(number, []))
   @spare_numbers.push(number)
   @left += followers.size
   followers
@@ -170,18 +246,21 @@ pub fn Crowds.remove(edit self, number: Size, key: Key) -> List<Follower<T>> {
 
 pub fn Crowds.recycle(edit self, take list: List<Follower<T>>) {
   require list.is_empty()
+  claim @has_only_forgotten(old self)
 
   if @spare_lists.size < max_spare_lists { @spare_lists.push(list) }
 }
 
-fn Entry.is_crowd(self) -> Bool { not @followers.is_empty() }
+fn Crowds.pass_watched(edit self, key: Key) {
+  claim @has_only_forgotten(old self) and @latest(key) is none
 
-inline fn Crowds.first_place(self, key: Key) -> Size {
-  hash = u64.wrap(key.time) *% 0x9e37_79b9_7f4a_7c15 +% u64.wrap(key.step) *% 0x2545_f491_4f6c_dd1d
-  Size(hash.mul_high(u64(@entries.size)))
+  @close(key)
+  @count_loner()
 }
 
 fn Crowds.count_loner(edit self) {
+  claim @has_only_forgotten(old self)
+
   @trial_left -= 1
   if @trial_left > 0 { return }
   if @joined - @joined_before_trial < trial_followers { @stop_watching() }
@@ -189,67 +268,22 @@ fn Crowds.count_loner(edit self) {
 }
 
 fn Crowds.close(edit self, key: Key) {
-  at = @find(key)
-  if @entries[at].is_crowd() {
-    number = @entries[at].number
-    @closed[number] = fitted(@remove_at(at))
-  } else if @entries[at].key == key {
-    @entries[at].key = no_key
-  }
-}
+  claim @has_only_forgotten(old self) and @latest(key) is none
 
-// Searches that passed over this crowd will now end sooner. So the crowds after it are put back,
-// and the loner after those is forgotten, or it could be found again when it's out of date.
-fn Crowds.remove_at(edit self, removed: Size) -> List<Follower<T>> {
-  followers = @entries[removed].followers.take()
-  @entries[removed].key = no_key
-  @open_count -= 1
-  var at = (removed + 1) & (@entries.size - 1)
-  while @entries[at].is_crowd() {
-    @put_back(replace(edit @entries[at], Entry {}))
-    at = (at + 1) & (@entries.size - 1)
-  }
-
-  @entries[at].key = no_key
-  followers
-}
-
-fn Crowds.put_back(edit self, take entry: Entry<T>) {
-  at = @find(entry.key)
-  @entries[at] = entry
-}
-
-fn Crowds.grow(edit self) {
-  doubled = List.filled_by(2 * @entries.size, _ => Entry<T> {})
-  for entry in take replace(edit @entries, doubled) {
-    if entry.is_crowd() { @put_back(entry) }
+  at = @entries.find(key)
+  if @entries.list[at].is_crowd() {
+    number = @entries.list[at].number
+    @closed[number] = fitted(@entries.remove(at))
+    @open_count -= 1
+  } else if @entries.list[at].key == key {
+    @entries.forget(at)
   }
 }
 
 // A short crowd may have been given a long one's list, and shouldn't keep all of that room.
 fn fitted<T: Owned>(take followers: List<Follower<T>>) -> List<Follower<T>> {
+  claim identical(result, followers)
+
   if followers.size < max_followers { followers.shrink_to_fit() }
   followers
-}
-
-// The claims are written in these terms.
-
-// Whether each number is either spare or a led crowd's, which is closed or can be found.
-pub fn Crowds.is_sound(self, led: [Size]) -> Bool {
-  var open = List<Size>(), count = @closed.sum(followers => followers.size)
-  for at, entry in @entries {
-    if not entry.is_crowd() { continue }
-    if @find(entry.key) != at { return false }
-    open.push(entry.number)
-    count += entry.followers.size
-  }
-
-  (@spare_numbers + led).sorted() == List.filled_by(@closed.size, number => Size(number))
-    and @spare_numbers.all(number => @closed[number].is_empty())
-    and led.filter(number => @closed[number].is_empty()).sorted() == open.sorted()
-    and @spare_lists.all(list => list.is_empty())
-    and @follower_count() == count
-    and (if @is_watching { @entries.size.is_power_of_two() } else { @entries.is_empty() })
-    and @open_count == open.size
-    and @open_count * entries_per_crowd <= @entries.size
 }

@@ -2,39 +2,74 @@
 //
 // They're either the rest of a crowd whose leader has left, or one untagged event that was earlier
 // than all the others when it was scheduled, as a reaction usually is.
-import ./crowds { Follower }
-import ./store { Event }
+import ./crowds { spells }
+import ./entries { Follower }
+import ./events { Event, is_line }
+import ./store
 
 pub type Front<T: Owned> {
   pub readonly next: Event<T>? = none,
   // Testing this, and not `next`, keeps the compiler from copying that at every pop.
   pub readonly is_empty: Bool = true,
-  followers: List<Follower<T>> = [],  // The one that follows `next` is at the end.
+  followers: List<Follower<T>> = [],             // The one that follows `next` is at the end.
+  pub readonly line: ProofOnly<List<Event<T>>>,  // All the events that those stand for.
+}
+  claim is_line(@line) and identical(@next, @line.first()) and @is_empty == @line.is_empty()
+  claim @followers.size == max(@line.size - 1, 0)
+  claim every i in 1..@line.size {
+    follower = @followers[@followers.size - i]
+    @line[i].arrival == @line[i - 1].arrival + follower.gap
+      and identical(@line[i].value, follower.value)
+  }
+
+pub fn Front.new() -> Front<T> {
+  claim result.line.is_empty()
+
+  Front { line: proof_only([]) }
 }
 
-pub fn Front.new() -> Front<T> { Front {} }
+pub fn Front.size(self) -> Int {
+  claim result == @line.size
 
-pub fn Front.size(self) -> Int { Int(@next is not none) + @followers.size }
-
-pub fn Front.has_followers(self) -> Bool { not @followers.is_empty() }
+  Int(@next is not none) + @followers.size
+}
 
 // Puts one event in an empty front.
-pub inline fn Front.hold(edit self, take event: Event<T>) { (@next, @is_empty) = (event, false) }
+pub inline fn Front.hold(edit self, take event: Event<T>) {
+  proved require @is_empty and event.tag is none
+  claim identical(@line, [event])
+
+  @line = proof_only([event])
+  (@next, @is_empty) = (event, false)
+}
 
 // Puts a crowd's followers in an empty front. Returns the last crowd's list, for another to use.
 pub fn Front.line_up(
   edit self,
   leader: Event<T>,
   take followers: List<Follower<T>>,
+  crowd: ProofOnly<List<Event<T>>>,
 ) -> List<Follower<T>> {
+  proved require @is_empty and is_line(crowd) and spells(crowd, followers)
+  proved require identical(leader, crowd[0])
+  claim identical(@line, crowd[1..]) and result.is_empty()
+
   followers.reverse()
-  @hold(follow(leader, followers.pop() else panic("a crowd has a follower")))
+  @next = follow(leader, followers.pop() else panic("a crowd has a follower"))
+  (@is_empty, @line) = (false, proof_only(crowd[1..]))
   replace(edit @followers, followers)
 }
 
 // Takes the next event if it has followers.
 pub inline fn Front.advance(edit self) -> Event<T>? {
+  claim if (old @line).size > 1 {
+    identical(result, some((old @line)[0])) and identical(@line, (old @line)[1..])
+  } else {
+    result is none and identical(self, old self)
+  }
+
   follower = try @followers.pop()
+  @line = proof_only(@line[1..])
   edit next = @next else panic("followers have an event to follow")
   Event {
     time: next.time,
@@ -48,12 +83,22 @@ pub inline fn Front.advance(edit self) -> Event<T>? {
 
 // Takes the next event, which has no followers.
 pub inline fn Front.take_last(edit self) -> Event<T>? {
-  @is_empty = true
+  proved require @line.size <= 1
+  claim identical(result, old @next) and @line.is_empty()
+
+  (@is_empty, @line) = (true, proof_only([]))
   @next.take()
 }
 
 // The same, unless it's beyond the limit of rounds.
 pub inline fn Front.take_within(edit self, round_limit: Int) -> Event<T>? {
+  proved require @line.size <= 1
+  claim if old @next is some(next) and next.round < round_limit {
+    identical(result, some(next)) and @line.is_empty()
+  } else {
+    result is none and identical(self, old self)
+  }
+
   if @next is some(next) and next.round < round_limit { @take_last() } else { none }
 }
 
@@ -69,6 +114,8 @@ fn follow<T: Owned>(leader: Event<T>, take follower: Follower<T>) -> Event<T> {
 }
 
 // The claims are written in these terms.
+
+pub fn Front.has_followers(self) -> Bool { not @followers.is_empty() }
 
 pub spec fn Front.all(self) -> List<Event<T>> {
   next = @next else return []

@@ -6,9 +6,10 @@
 // A slot may be in the bucket of another day than its event's, so long as that day's week is no
 // later, and is filed again when it comes up. So a timer can be put off any number of times without
 // touching a list.
+import ./events { Event, Tag }
 import ./layouts { Layout }
 import ./links { Slot, no_slot }
-import ./store { Event, Move, Store, Tag }
+import ./store { Move, Store }
 import ./tickets { Ticket, is_before }
 import ./tuning { Spacing }
 import ./visits { Visit, Visits, unknown_visit }

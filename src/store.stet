@@ -4,31 +4,20 @@
 // The first slots are a hash table, in which each tag has a home. So a tag with one event, such as
 // a timer, usually takes a single read of memory to find. An event whose home is taken goes in an
 // ordinary slot, and joins its tag's group.
-import ./crowds { Crowds, Follower, Key }
-import ./groups { Groups, Member }
+import ./crowds { Crowds }
+import ./entries { Follower, Key, key_of }
+import ./events { Event, Tag }
+import ./groups { Groups, HomeCount, Member, home_for }
 import ./links { Link, Slot, blank_link, link_to, no_slot }
+import ./sole_tags { SoleTags }
 import ./tickets { Phase, Round, Ticket, is_before }
 import ./visits { Visit, not_stale }
 
 part store_ties, store_tags, store_sweep, store_rules
 
-pub type Tag = Int
-
-// An event, with the four numbers that give its place in the order.
-pub data Event<T: Owned> {
-  time: Int,
-  round: Round,
-  phase: Phase,
-  arrival: Int,  // This counts up from 0, and no two events of one queue share it.
-  tag: Tag?,
-  value: T,
-}
-
 // A slot that's in one of the ring's lists but has no event is stale. Its event was canceled or
 // moved, and it's released when the ring comes to it.
 type Cell<T: Owned> { event: Event<T>?, link: Link }
-
-type HomeCount = Slot where it >= 1
 
 // A new time and arrival for the event in a home, which hasn't been given them yet.
 pub data Move { home: Slot = no_slot, time: Int = 0, arrival: Int = 0 }
@@ -39,9 +28,7 @@ pub type Store<T: Owned> {
   home_count: HomeCount,
   homes_taken: Int = 0,
   vacant: Slot = no_slot,  // The slot that was released last, and so is likely to be in the cache.
-  // A bit for each tag from 0 to below the number of homes. If it's set, the tag has just one
-  // event, at home. These bits stay in the cache when the homes don't.
-  sole_tags: List<u64>,
+  sole_tags: SoleTags,
   pub readonly delayed: Move = Move {},
   crowds: Crowds<T>,
   groups: Groups = Groups(),
@@ -50,7 +37,7 @@ pub type Store<T: Owned> {
 pub fn Store.new() -> Store<T> {
   home_count = home_count_for(0)
   slots = List.filled_by(home_count + 1, _ => Cell<T> { event: none, link: blank_link })
-  Store { slots, home_count, sole_tags: no_sole_tags(home_count), crowds: Crowds<T>() }
+  Store { slots, home_count, sole_tags: SoleTags(home_count), crowds: Crowds<T>() }
 }
 
 // Every slot's number is below this.
@@ -101,7 +88,7 @@ pub inline fn Store.depart(edit self, slot: Slot) -> Event<T>? {
     @leave_home(slot)
   } else {
     cell.link = link_to(replace(edit @vacant, slot))
-    if event?.tag is some(tag) { @leave_group(tag) }
+    if event?.tag is some(tag) { @leave_group(tag, slot) }
   }
 
   event

@@ -6,7 +6,7 @@ pub spec fn Store.all(self) -> List<Event<T>> {
   List.filled_by(@end(), slot => slot).flat_map(slot => @all_in(slot))
 }
 
-spec fn Store.all_in(self, slot: Slot) -> List<Event<T>> {
+pub spec fn Store.all_in(self, slot: Slot) -> List<Event<T>> {
   leader = @get(slot) else return []
   moved = Event { ..leader, time: @delayed.time, round: 0, arrival: @delayed.arrival }
   if slot == @delayed.home { return [moved] }
@@ -30,7 +30,6 @@ pub fn Store.is_sound(self, filed: [Slot]) -> Bool {
     and vacant.all(slot => @get(slot) is none)
     and @get(no_slot) is none
     and leaders.all(slot => @get(slot) is some(event) and event.tag is none)
-    and @crowds.is_sound(leaders.filter_map(slot => @crowd_of(slot)))
     and homes.all(home => @is_vacant(home) != in_lists.has(home))
     and homes.all(home => @get(home) is none or @is_at_home(home))
     and @homes_taken == homes.count(home => @get(home) is not none)
@@ -45,16 +44,14 @@ fn Store.is_sole(self, home: Slot) -> Bool {
 
 // Whether each tagged event that isn't at home can be found through its group.
 fn Store.has_sound_groups(self) -> Bool {
-  var sizes = Map<Tag, Int>()
   for slot in @home_count + 1..@end() {
     if @get(slot) is some(event) and event.tag is some(tag) {
       is_member = @groups.members(tag).has(Member { slot, arrival: event.arrival })
       if not is_member or @is_alone(@home_of(tag), tag) { return false }
-      sizes.increment(tag)
     }
   }
 
-  @groups.has_sizes(sizes)
+  true
 }
 
 // Whether a slot has no event that comes before another slot's.

@@ -28,7 +28,7 @@ fn Store.rearrange(edit self, home_count: Size) {
   for home in 1..=@home_count { @slots[home].link = blank_link }
   @crowds.stop_watching()
   @groups = Groups()
-  (@home_count, @homes_taken, @sole_tags) = (home_count, 0, no_sole_tags(home_count))
+  (@home_count, @homes_taken, @sole_tags) = (home_count, 0, SoleTags(home_count))
   while @end() <= home_count { @slots.push(Cell { event: none, link: blank_link }) }
 
   for slot in 1..@end() {

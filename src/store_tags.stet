@@ -2,7 +2,7 @@
 
 part of store
 
-pub fn Store.home_of(self, tag: Tag) -> Slot { 1 + Slot(u64.wrap(tag) % u64(@home_count)) }
+pub fn Store.home_of(self, tag: Tag) -> Slot { home_for(tag, @home_count) }
 
 pub fn Store.is_home(self, slot: Slot) -> Bool { slot <= @home_count }
 
@@ -14,7 +14,7 @@ pub fn Store.visit_to(self, home: Slot) -> Visit { @slots[home].link.visit() }
 
 // Whether a tag's only event, if it has any, is in its home.
 pub fn Store.is_alone(self, home: Slot, tag: Tag) -> Bool {
-  not @slots[home].link.may_have_groups() or @has_no_group(tag)
+  @slots[home].link.groups() == 0 or @has_no_group(tag)
 }
 
 // Returns the tickets of a tag's events, in order.
@@ -38,17 +38,17 @@ pub fn Store.group(self, tag: Tag) -> List<Ticket> {
 
 // Stores the latest event to arrive in its tag's home, which is vacant or stale.
 pub inline fn Store.insert_at_home(edit self, home: Slot, tag: Tag, take event: Event<T>) {
-  if @crowds.is_watching { @crowds.pass_by(key_of(event)) }
+  @crowds.pass_by(key_of(event))
   edit cell = @slots[home]
   cell.event = event
   cell.link.set_visit(not_stale)
   @homes_taken += 1
-  if not cell.link.may_have_groups() { @mark_sole(home, tag) }
+  if cell.link.groups() == 0 { @mark_sole(home, tag) }
 }
 
 // Stores the latest event to arrive in an ordinary slot, which it returns.
 pub fn Store.insert_in_group(edit self, tag: Tag, take event: Event<T>) -> Slot {
-  if @crowds.is_watching { @crowds.pass_by(key_of(event)) }
+  @crowds.pass_by(key_of(event))
   arrival = event.arrival
   slot = @insert(event)
   @join_group(tag, Member { slot, arrival })
@@ -59,7 +59,7 @@ pub fn Store.insert_in_group(edit self, tag: Tag, take event: Event<T>) -> Slot 
 pub inline fn Store.postpone(edit self, slot: Slot, time: Int, arrival: Int) {
   edit event = @slots[slot].event else panic("only an event is postponed")
   (event.time, event.round, event.arrival) = (time, 0, arrival)
-  if @crowds.is_watching { @crowds.pass_by(key_of(event)) }
+  @crowds.pass_by(key_of(event))
 }
 
 // Returns a tag's home if that has its only event, and can be moved without being read.
@@ -99,8 +99,8 @@ fn Store.join_group(edit self, tag: Tag, member: Member) {
 }
 
 // Call this after one of a group has been removed.
-fn Store.leave_group(edit self, tag: Tag) {
-  if @groups.leave(tag, member => remains(@slots, member)) { @forget_group(tag) }
+fn Store.leave_group(edit self, tag: Tag, slot: Slot) {
+  if @groups.leave(tag, slot, member => remains(@slots, member)) { @forget_group(tag) }
 }
 
 fn Store.forget_group(edit self, tag: Tag) { @slots[@home_of(tag)].link.remove_group() }
@@ -115,14 +115,10 @@ inline fn Store.leave_home(edit self, home: Slot) {
   @unmark_sole(home)
 }
 
-fn Store.is_marked_sole(self, tag: Tag) -> Bool { (@sole_tags[tag >> 6] >> (tag & 63)) & 1 != 0 }
+fn Store.is_marked_sole(self, tag: Tag) -> Bool { @sole_tags.is_marked(tag) }
 
 inline fn Store.mark_sole(edit self, home: Slot, tag: Tag) {
-  if tag == home - 1 { @sole_tags[tag >> 6] |= u64(1) << (tag & 63) }
+  if tag == home - 1 { @sole_tags.mark(tag) }
 }
 
-inline fn Store.unmark_sole(edit self, home: Slot) {
-  @sole_tags[(home - 1) >> 6] &= ~(u64(1) << ((home - 1) & 63))
-}
-
-fn no_sole_tags(home_count: Size) -> List<u64> { List.filled(home_count / 64 + 1, u64(0)) }
+inline fn Store.unmark_sole(edit self, home: Slot) { @sole_tags.unmark(home - 1) }

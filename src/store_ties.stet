@@ -9,9 +9,6 @@ pub inline fn Store.look_for_ties(edit self, time: Int) { @crowds.look_for_ties(
 
 pub fn Store.watch_for_ties(edit self) { @crowds.watch() }
 
-// Call this after removing untagged events whose time, round and phase could be given again.
-pub fn Store.forget_ties(edit self) { @crowds.stop_watching() }
-
 // Gives the value back unless the event could follow a crowd at once.
 pub inline fn Store.follow_quickly(edit self, key: Key, arrival: Int, take value: T) -> T? {
   @crowds.join_quickly(key, arrival, value)
@@ -23,8 +20,15 @@ pub fn Store.insert_or_follow(edit self, take event: Event<T>) -> Slot? {
   (key, arrival) = (key_of(event), event.arrival)
   at = @crowds.find(key)
   if @crowds.has_room(at, key, arrival) {
-    (leader, crowd) = try @crowds.join(at, arrival, take event.value)
-    @slots[leader].link.set_crowd(crowd)
+    @crowds.join(at, key, arrival, take event.value)
+    return none
+  }
+
+  if @crowds.loner(at, key, arrival) is some((loner, its_arrival))
+      and @can_lead(loner, key, its_arrival) {
+    leader = @get(loner) else panic("a loner that can lead is still there")
+    crowd = @crowds.gather(at, proof_only(leader), arrival, take event.value)
+    @slots[loner].link.set_crowd(crowd)
     return none
   }
 
@@ -64,4 +68,7 @@ pub fn Store.recycle(edit self, take list: List<Follower<T>>) { @crowds.recycle(
 
 fn Store.crowd_of(self, slot: Slot) -> Size? { @slots[slot].link.crowd() }
 
-fn key_of<T: Owned>(event: Event<T>) -> Key { Key(event.time, event.round, event.phase) }
+// Whether a loner is still in its slot.
+fn Store.can_lead(self, slot: Slot, key: Key, arrival: Int) -> Bool {
+  @get(slot) is some(event) and event.arrival == arrival and key_of(event) == key
+}

@@ -1,4 +1,4 @@
-import ./store { Event }
+import ./events { Event }
 
 test "a walk takes a slot from each list in turn, until all have ended" {
   var store = Store<Int>(), walk = Walk()
