@@ -2,6 +2,7 @@
 //
 // Most of them arrive together when the week is opened, and are sorted once. Those that come later
 // go into a heap, so that even a very crowded minute takes only logarithmic time for each ticket.
+import ./links { Slot }
 import ./tickets { Ticket, is_before }
 
 pub type Agenda {
@@ -17,9 +18,28 @@ pub spec fn Agenda.holds(self, ticket: Ticket) -> Bool {
   @batch.has(ticket) or @latecomers.items().has(ticket)
 }
 
+// The number of tickets for a slot.
+pub spec fn Agenda.count(self, slot: Slot) -> Int {
+  opaque
+
+  claim result >= 0
+  claim every ticket: Ticket {
+    if @holds(ticket) and ticket.slot == slot { result >= 1 }
+  }
+
+  claim if @is_empty() { result == 0 }
+
+  count_for(@batch, slot) + count_for(@latecomers.items(), slot)
+}
+
+pub spec fn count_for(tickets: [Ticket], slot: Slot) -> Int {
+  tickets.count(ticket => ticket.slot == slot)
+}
+
 pub fn Agenda.new(take batch: List<Ticket>) -> Agenda {
   claim every ticket: Ticket { result.holds(ticket) == (old batch).has(ticket) }
   claim result.size() == old batch.size
+  claim every slot: Slot { result.count(slot) == count_for(old batch, slot) }
 
   // Tickets that tie on time are filed in order, and a list that's already sorted sorts fastest.
   batch.reverse()
@@ -37,6 +57,9 @@ pub fn Agenda.add(edit self, ticket: Ticket) {
   }
 
   claim @size() == (old self).size() + 1
+  claim every slot: Slot {
+    @count(slot) == (old self).count(slot) + Int(slot == ticket.slot)
+  }
 
   @latecomers.push(ticket, is_before)
 }
@@ -64,6 +87,9 @@ pub fn Agenda.remove_first(edit self) {
   }
 
   claim @size() == max((old self).size() - 1, 0)
+  claim every slot: Slot {
+    @count(slot) == (old self).count(slot) - Int((old self).first()?.slot == slot)
+  }
 
   if @is_latecomer_first() { @latecomers.pop(is_before) } else { @batch.pop() }
 }

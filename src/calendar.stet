@@ -58,8 +58,12 @@ pub inline fn Calendar.add(edit self, take event: Event<T>) {
     @add_tagged(number, Event { time, round, phase, arrival, tag, value })
   } else if not @store.is_watching() {
     @add_untagged(time, round, phase, arrival, value)
-  } else if @store.follow_quickly(Key(time, round, phase), arrival, value) is some(refused) {
-    @add_possible_tie(time, round, phase, arrival, refused)
+  } else {
+    spec whole = Event { time, round, phase, arrival, tag, value }
+    key = Key(time, round, phase)
+    if @store.follow_quickly(key, arrival, value, proof_only(whole)) is some(refused) {
+      @add_possible_tie(time, round, phase, arrival, refused)
+    }
   }
 }
 
@@ -151,6 +155,7 @@ pub fn Calendar.reschedule(
     return
   }
 
+  @store.start_regrouping(tag)
   var staying = List<Member>(), leaving = List<Event<T>>()
   staying.reserve(group.size)
   for index, ticket in group {
@@ -235,7 +240,7 @@ fn Calendar.demote_front_if_passed(edit self) {
 fn Calendar.remove_leader(edit self, round_limit: Int) -> Event<T>? {
   if (try @store.get(@ring.first)).round >= round_limit { return none }
 
-  spec crowd = @store.all_in(@ring.first)
+  spec crowd = @store.line_in(@ring.first)
   followers = @store.take_followers(@ring.first)
   leader = try @ring.pop(edit @store, round_limit)
   @store.recycle(@front.line_up(leader, followers, proof_only(crowd)))
@@ -252,7 +257,7 @@ fn placed<T: Owned>(take event: Event<T>, time: Int, round: Round, arrival: Int)
 // The events, in no particular order.
 pub spec fn Calendar.all(self) -> List<Event<T>> { @front.all() + @store.all() }
 
-pub spec fn Calendar.is_sound(self) -> Bool { @ring.is_sound(@store) and @has_sound_front() }
+pub spec fn Calendar.is_sound(self) -> Bool { @has_sound_front() }
 
 pub spec fn Calendar.has_follower_first(self) -> Bool { @front.has_followers() }
 

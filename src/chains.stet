@@ -5,8 +5,9 @@
 import ./links { Slot, no_slot }
 
 pub type Place =
-  | free   // A home that isn't in use.
-  | loose  // In use, but not filed. Between calls, only the first event's slot is.
+  | free         // A home that isn't in use.
+  | loose        // In use, but not filed. Between calls, only the first event's slot is.
+  | crowded_out  // On its way to the agenda.
   | agenda
   | letter(index: Int, bucket: Int)
   // The rest are linked lists.
@@ -224,11 +225,11 @@ pub spec fn Spot.ahead(self, previous: Spot, change: Int, next: Slot) -> Spot {
   }
 }
 
-// Hands a whole list to a place that has none.
+// Hands all of a place's slots to another, which mustn't have a list already.
 pub spec fn Chains.renamed(self, from: Place, to: Place) -> Chains {
   opaque
 
-  require from.is_list(), to.is_list(), from != to
+  require from.is_list() == to.is_list(), from.is_in_use(), to.is_in_use(), from != to
   claim result.size() == @size()
   claim every slot: Slot {
     result.spot(slot)

@@ -12,11 +12,11 @@ import ./links { Slot, no_slot }
 import ./store { Move, Store }
 import ./tickets { Ticket, is_before }
 import ./tuning { Spacing }
-import ./visits { Visit, Visits, unknown_visit }
+import ./visits { Visit, Visits }
 import ./walks { Walk }
 import ./week { Week }
 
-part ring_tags, ring_layout, ring_rules
+part ring_tags, ring_layout
 
 // What it costs to use the agenda, as a number of wasted visits to a slot.
 const agenda_cost = 8
@@ -112,13 +112,14 @@ pub inline fn Ring.pop<T: Owned>(edit self, edit store: Store<T>, round_limit: I
 
   @departed += 1
   if @scout.list_count() >= min_scouted_lists { _ = @scout.step(store) }
-  slot = @week.pop_quickly(store) else no_slot
+  slot = @week.pop_quickly(edit store) else no_slot
   if store.get(slot)?.time is some(time) and slot != store.delayed.home {
     (@first, @first_time) = (slot, time)
     return store.depart(leaving)
   }
 
   event = store.depart(leaving)
+  @first = no_slot
   @search_past(edit store, slot)
   event
 }
@@ -126,24 +127,24 @@ pub inline fn Ring.pop<T: Owned>(edit self, edit store: Store<T>, round_limit: I
 // Removes any event. Call `settle` afterward.
 pub inline fn Ring.remove<T: Owned>(edit self, edit store: Store<T>, slot: Slot) -> Event<T> {
   event = store.remove(slot)
+  @unfile(edit store, slot, event.time)
+  event
+}
+
+// Deals with a slot that has just lost its event, which was filed for this time.
+inline fn Ring.unfile<T: Owned>(edit self, edit store: Store<T>, slot: Slot, time: Int) {
   @added -= 1
   if slot == @first {
     @first = no_slot
     store.release(slot)
-  } else if event.time <= @week.end and @week.remove(edit store, slot, event.time) {
+  } else if time <= @week.end and @week.remove(edit store, slot, time) {
     store.release(slot)
   } else {
     // Finding it in a bucket would be slow. It stays until its day comes up, or until there are
     // enough like it to pay for a sweep.
     @stale += 1
-    is_in_bucket = event.time > @week.end
-    store.mark_stale(
-      slot,
-      if is_in_bucket { @visits.latest(@week.end, event.time) } else { unknown_visit },
-    )
+    if time > @week.end { store.mark_stale(slot, @visits.latest(@week.end, time)) }
   }
-
-  event
 }
 
 // Finds the first event again after a removal, and sweeps the ring if that's due.
@@ -163,16 +164,21 @@ inline fn Ring.file_in_bucket<T: Owned>(edit self, edit store: Store<T>, slot: S
   @buckets.prefetch(bucket)
   at = @next_letter
   @next_letter = (at + 1) & (mail_delay - 1)
-  @deliver(edit store, replace(edit @mail[at], Letter { slot, bucket }))
+  @deliver(edit store, at)
+  @mail[at] = Letter { slot, bucket }
+  store.note_place(slot, :letter(at, bucket))
 }
 
-inline fn Ring.deliver<T: Owned>(edit self, edit store: Store<T>, letter: Letter) {
-  if letter.slot == no_slot { return }
-  store.set_next(letter.slot, replace(edit @buckets[letter.bucket], letter.slot))
+inline fn Ring.deliver<T: Owned>(edit self, edit store: Store<T>, at: MailIndex) {
+  Letter { slot, bucket } = replace(edit @mail[at], Letter {})
+  if slot == no_slot { return }
+
+  store.note_place(slot, :loose)
+  store.push(slot, edit @buckets[bucket], :bucket(bucket))
 }
 
 fn Ring.deliver_all<T: Owned>(edit self, edit store: Store<T>) {
-  for at in 0..mail_delay { @deliver(edit store, replace(edit @mail[at], Letter {})) }
+  for at in 0..mail_delay { @deliver(edit store, at) }
 }
 
 // Returns false if the slot needs to go in the agenda instead.
@@ -198,13 +204,12 @@ fn Ring.file_in_shared_minute<T: Owned>(
 
 fn Ring.add_to_agenda<T: Owned>(edit self, edit store: Store<T>, slot: Slot) {
   store.watch_for_ties()
-  @week.add_to_agenda(ticket_of(store, slot))
+  @week.add_to_agenda(edit store, ticket_of(store, slot))
 }
 
 // Finds the first event, when the slot that was just popped, if any, is stale or due to be moved.
 // This happens at least once a week, so it's also when the layout is reviewed.
 fn Ring.search_past<T: Owned>(edit self, edit store: Store<T>, popped: Slot) {
-  @first = no_slot
   if store.get(popped)?.time is some(time) {
     @week.file_first(edit store, popped, time)
   } else if popped != no_slot {
@@ -232,7 +237,7 @@ inline fn Ring.find_first<T: Owned>(edit self, edit store: Store<T>) {
       if @first != no_slot { return }
     }
 
-    slot = @week.pop(store)
+    slot = @week.pop(edit store)
     if store.get(slot) is some(event) {
       (@first, @first_time) = (slot, event.time)
       return
@@ -264,12 +269,12 @@ inline fn Ring.open<T: Owned>(edit self, edit store: Store<T>, start: Int) {
   @patience -= days / 4 + 1
 
   var walk = Walk(), crowded_out = List<Ticket>()
-  for edit bucket in @buckets[monday..monday + days] {
-    walk.add(store, replace(edit bucket, no_slot))
+  for bucket in monday..monday + days {
+    walk.take_over(edit store, replace(edit @buckets[bucket], no_slot), bucket)
   }
 
   while walk.list_count() > 0 {
-    slot = walk.step(store)
+    slot = walk.take_slot(edit store)
     if store.get(slot)?.time is some(time) {
       @refile(edit store, slot, time, edit crowded_out)
     } else {
@@ -279,7 +284,7 @@ inline fn Ring.open<T: Owned>(edit self, edit store: Store<T>, start: Int) {
 
   if not crowded_out.is_empty() {
     store.watch_for_ties()
-    @week.set_agenda(crowded_out)
+    @week.set_agenda(edit store, crowded_out)
   }
 
   @scout.clear()
@@ -301,6 +306,7 @@ inline fn Ring.refile<T: Owned>(
     @patience -= 1
   } else if not @file_in_week(edit store, slot, time) {
     crowded_out.push(ticket_of(store, slot))
+    store.note_place(slot, :crowded_out)
   }
 }
 

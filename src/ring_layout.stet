@@ -45,9 +45,9 @@ fn Ring.rebuild<T: Owned>(edit self, edit store: Store<T>) {
     if store.get(slot)?.time is some(time) { @refile(edit store, slot, time, edit crowded_out) }
   }
 
-  @week.set_agenda(crowded_out)
+  @week.set_agenda(edit store, crowded_out)
   @stale = 0
-  @first = if @size() > 0 { @week.pop(store) } else { no_slot }
+  @first = if @size() > 0 { @week.pop(edit store) } else { no_slot }
   @first_time = store.get(@first)?.time else Int.max_value()
   @start_period(store.end())
 }

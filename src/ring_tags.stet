@@ -28,12 +28,10 @@ pub inline fn Ring.add_tagged<T: Owned>(
 pub inline fn Ring.finish_move<T: Owned>(edit self, edit store: Store<T>) {
   if store.delayed.home == no_slot { return }
 
-  move = store.take_delayed()
-  if store.get(move.home) is some(event) and @can_postpone(event.time, move.time) {
-    store.postpone(move.home, move.time, move.arrival)
-  } else {
-    @move_to_another_list(edit store, move)
-  }
+  move = store.delayed
+  time = store.get(move.home)?.time else panic("only an event is moved")
+  store.finish_move()
+  if not @can_postpone(time, move.time) { @move_to_another_list(edit store, move, time) }
 }
 
 // Whether an event can be given a new time while its slot stays where it is.
@@ -64,9 +62,9 @@ fn Ring.add_to_group<T: Owned>(edit self, edit store: Store<T>, tag: Tag, take e
   if store.is_short_of_homes() { @rebuild(edit store) }
 }
 
-fn Ring.move_to_another_list<T: Owned>(edit self, edit store: Store<T>, move: Move) {
-  var event = @remove(edit store, move.home)
-  (event.time, event.round, event.arrival) = (move.time, 0, move.arrival)
+fn Ring.move_to_another_list<T: Owned>(edit self, edit store: Store<T>, move: Move, old_time: Int) {
+  event = store.remove(move.home)
+  @unfile(edit store, move.home, old_time)
   tag = event.tag else panic("a home's event has a tag")
   if @can_reuse(store.visit_to(move.home), move.time) {
     @reuse(edit store, move.home, tag, event)

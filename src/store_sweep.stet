@@ -6,70 +6,160 @@ part of store
 // past the next power of two, or a sweep could choose the same number again.
 pub fn Store.is_short_of_homes(self) -> Bool { @tag_count() > @home_count + @home_count / 8 + 2 }
 
-// Releases every slot that has no event, and may move the others, of which there are `in_use`. The
-// ring has to make all of its lists again afterward.
+// Releases every slot that has no event, and may move the others, of which there are `in_use`. They
+// are then all loose, so the ring has to make its lists again.
 pub fn Store.sweep(edit self, in_use: Size) {
-  home_count = home_count_for(@tag_count())
-  is_sparse = home_count < @home_count / 4 or @end() - @home_count > 4 * in_use + 64
-  if is_sparse or @is_short_of_homes() { @rearrange(home_count) }
+  proved require @delayed.home == no_slot and @regrouping is none
+  claim @is_unfiled() and @stale.is_empty()
+  claim @events.size() == old @events.size() and @size() == (old self).size()
 
-  @vacant = no_slot
-  for slot in reverse 1..@slots.size {
-    if @slots[slot].event is none { @release(slot) }
-  }
+  home_count = HomeCount(home_count_for(@tag_count()))
+  is_sparse = home_count < @home_count / 4 or @end() - @home_count > 4 * in_use + 64
+  if is_sparse or @is_short_of_homes() { @rearrange(home_count) } else { @release_all() }
 }
 
 // A tag that has both a home and a group counts twice, which is near enough.
 fn Store.tag_count(self) -> Size { @homes_taken + @groups.count() }
 
-// Changes the number of homes, and gives up the ordinary slots that are empty. It works in place,
-// since a second list of slots would double the peak of memory.
-fn Store.rearrange(edit self, home_count: Size) {
-  for home in 1..=@home_count { @slots[home].link = blank_link }
+fn Store.release_all(edit self) {
+  claim @is_unfiled() and @stale.is_empty()
+
+  @vacant = release_empty(edit @slots, @home_count, @events, edit @chains)
+  @stale = proof_only(SpecMap())
+}
+
+// Changes the number of homes, and gives up the ordinary slots that are empty.
+fn Store.rearrange(edit self, home_count: HomeCount) {
+  proved require @delayed.home == no_slot and @regrouping is none
+  claim @is_unfiled() and @stale.is_empty()
+  claim @events.size() == old @events.size() and @size() == (old self).size()
+
   @crowds.stop_watching()
-  @groups = Groups()
-  (@home_count, @homes_taken, @sole_tags) = (home_count, 0, SoleTags(home_count))
-  while @end() <= home_count { @slots.push(Cell { event: none, link: blank_link }) }
-
-  for slot in 1..@end() {
-    while @get(slot)?.tag is some(tag) and not @is_at_home(@home_of(tag)) {
-      @slots.swap(slot, @home_of(tag))
-    }
+  spec original = cells.Original {
+    slots: @slots,
+    events: @events,
+    slot_of: @slot_of,
+    count: @events.size(),
   }
 
-  @pack_ordinary_slots()
-  for home in 1..=home_count {
-    if @get(home)?.tag is some(tag) and @home_of(tag) == home {
-      @homes_taken += 1
-      @mark_sole(home, tag)
-    } else if @get(home) is not none {
-      @slots.push(replace(edit @slots[home], Cell { event: none, link: blank_link }))
-    }
-  }
+  var shuffle = Shuffle(@slots.take(), proof_only(original))
+  shuffle.rearrange(home_count)
+  (@events, @slot_of) = (shuffle.events, shuffle.slot_of)
+  (@slots, @home_count) = (shuffle.into_slots(), home_count)
 
-  for slot in home_count + 1..@end() {
-    if @ticket_in(slot) is some(ticket) and @get(slot)?.tag is some(tag) {
-      @join_group(tag, Member { slot, arrival: ticket.arrival })
-    }
-  }
+  @groups = regroup(edit @slots, home_count, @events)
+  (@sole_tags, @homes_taken) = survey_homes(@slots, home_count, @events, proof_only(@groups))
+  @vacant = release_empty(edit @slots, home_count, @events, edit @chains)
+  @stale = proof_only(SpecMap())
 }
 
-fn Store.is_at_home(self, slot: Slot) -> Bool {
-  @get(slot)?.tag is some(tag) and @home_of(tag) == slot
-}
+// Makes the groups of the tagged events in ordinary slots, and counts them in their homes.
+fn regroup<T: Owned>(
+  edit slots: List<Cell<T>>,
+  home_count: HomeCount,
+  events: ProofOnly<SpecMap<Slot, Event<T>>>,
+) -> Groups {
+  proved require home_count < slots.size and slots.size <= 1 << 44 and mirrors(events, slots)
+  proved require every home: Slot {
+    if 1 <= home <= home_count { link_at(slots, home).crowd() is none }
+  }
 
-fn Store.pack_ordinary_slots(edit self) {
-  old_end = @end()
-  var end = @home_count + 1
-  for slot in end..old_end {
-    if @get(slot) is not none {
-      @slots.swap(slot, end)
-      end += 1
+  claim slots.size == old slots.size and mirrors(events, slots)
+  claim are_grouped(events, result, home_count, none) and count_groups(slots, result, home_count)
+  claim every slot: Slot {
+    has_same_notes(link_at(slots, slot), link_at(old slots, slot))
+  }
+
+  var groups = Groups()
+  for slot in home_count + 1..slots.size {
+    invariant slots.size == old slots.size and mirrors(events, slots)
+    invariant count_groups(slots, groups, home_count)
+    invariant every each: Slot {
+      has_same_notes(link_at(slots, each), link_at(old slots, each))
+    }
+
+    invariant every done: Slot {
+      if home_count < done < slot and events.get(done) is some(event) {
+        is_grouped(event, done, groups, none)
+      }
+    }
+
+    event = slots[slot].event else continue
+    tag = event.tag else continue
+    if groups.join(tag, Member { slot, arrival: event.arrival }) {
+      slots[home_for(tag, home_count)].link.add_group()
     }
   }
 
-  @slots.truncate(end)
-  if end < old_end / 4 { @slots.shrink_to_fit() }
+  groups
+}
+
+// Returns the tags that are sole, and the number of homes that are taken.
+fn survey_homes<T: Owned>(
+  slots: [Cell<T>],
+  home_count: HomeCount,
+  events: ProofOnly<SpecMap<Slot, Event<T>>>,
+  groups: ProofOnly<Groups>,
+) -> (SoleTags, Int) {
+  proved require mirrors(events, slots) and count_groups(slots, groups, home_count)
+  claim are_sole(result.0, events, groups, home_count)
+
+  var sole_tags = SoleTags(home_count), taken = 0
+  for home in 1..home_count + 1 {
+    invariant are_sole(sole_tags, events, groups, home_count)
+
+    event = slots[home].event else continue
+    taken += 1
+    if event.tag == home - 1 and slots[home].link.groups() == 0 { sole_tags.mark(home - 1) }
+  }
+
+  (sole_tags, taken)
+}
+
+// Marks the empty homes as free, and returns a list of the other empty slots.
+fn release_empty<T: Owned>(
+  edit slots: List<Cell<T>>,
+  home_count: HomeCount,
+  events: ProofOnly<SpecMap<Slot, Event<T>>>,
+  edit chains: ProofOnly<Chains>,
+) -> Slot {
+  proved require home_count < slots.size and slots.size <= 1 << 44 and mirrors(events, slots)
+  claim slots.size == old slots.size and mirrors(events, slots)
+  claim chains.is_sound() and chains.size() == slots.size and are_linked(slots, chains)
+  claim every list: Place {
+    chains.head(list) == if list == :vacant { result } else { no_slot }
+  }
+
+  claim every slot: Slot { is_swept(slot, slots, old slots, home_count, chains) }
+
+  var vacant = no_slot
+  chains = proof_only(Chains(slots.size))
+  for slot in reverse 1..slots.size {
+    invariant slots.size == old slots.size and mirrors(events, slots)
+    invariant chains.is_sound() and chains.size() == slots.size and are_linked(slots, chains)
+    invariant every list: Place {
+      chains.head(list) == if list == :vacant { vacant } else { no_slot }
+    }
+
+    invariant every each: Slot {
+      if each >= slot {
+        is_swept(each, slots, old slots, home_count, chains)
+      } else {
+        chains.place(each) == :free and link_at(slots, each) == link_at(old slots, each)
+      }
+    }
+
+    if slots[slot].event is not none {
+      chains = proof_only(chains.moved(slot, :loose))
+    } else if slot <= home_count {
+      slots[slot].link.set_visit(not_stale)
+    } else {
+      slots[slot].link = link_to(replace(edit vacant, slot))
+      chains = proof_only(chains.pushed(slot, :vacant))
+    }
+  }
+
+  vacant
 }
 
 // Returns the last prime before a power of two, with at least this many tags below that power.
@@ -77,4 +167,30 @@ fn home_count_for(tags: Size) -> Size {
   var count = (1 << max(tags, 4).bit_width()) - 1
   while (count.isqrt() - 1).any_below(i => count % (i + 2) == 0) { count -= 2 }
   count
+}
+
+// The claims above are written in these terms.
+
+spec fn has_same_notes(now: links.Link, before: links.Link) -> Bool {
+  now.visit() == before.visit() and now.crowd() == before.crowd()
+}
+
+spec fn is_swept<T: Owned>(
+  slot: Slot,
+  slots: [Cell<T>],
+  before: [Cell<T>],
+  home_count: HomeCount,
+  chains: Chains,
+) -> Bool {
+  (link, was) = (link_at(slots, slot), link_at(before, slot))
+  if slot == no_slot or slot >= slots.size { return chains.place(slot) == :free and link == was }
+  if slots[slot].event is not none { return chains.place(slot) == :loose and link == was }
+  if slot > home_count {
+    return chains.place(slot) == :vacant and link.crowd() is none
+  }
+
+  chains.place(slot) == :free
+    and link.visit() == not_stale
+    and link.groups() == was.groups()
+    and (was.crowd() is not none or link.crowd() is none)
 }

@@ -5,51 +5,90 @@ part of store
 // Whether untagged events have to be offered to crowds.
 pub fn Store.is_watching(self) -> Bool { @crowds.is_watching }
 
-pub inline fn Store.look_for_ties(edit self, time: Int) { @crowds.look_for_ties(time) }
+pub inline fn Store.look_for_ties(edit self, time: Int) {
+  claim @has_same_crowds(old self)
 
-pub fn Store.watch_for_ties(edit self) { @crowds.watch() }
+  @crowds.look_for_ties(time)
+}
 
-// Gives the value back unless the event could follow a crowd at once.
-pub inline fn Store.follow_quickly(edit self, key: Key, arrival: Int, take value: T) -> T? {
-  @crowds.join_quickly(key, arrival, value)
+pub fn Store.watch_for_ties(edit self) {
+  claim @has_same_crowds(old self)
+
+  @crowds.watch()
+}
+
+// Gives the value back unless its event, which has no tag, could follow a crowd at once.
+pub inline fn Store.follow_quickly(
+  edit self,
+  key: Key,
+  arrival: Int,
+  take value: T,
+  event: ProofOnly<Event<T>>,
+) -> T? {
+  proved require key == key_of(event) and arrival == event.arrival and identical(value, event.value)
+  proved require event.tag is none and @is_latest(arrival)
+  claim if result is some(refused) { identical(refused, value) and identical(self, old self) }
+  claim if result is none { @has_gained(event, old self) and @has_leader_for(event) }
+
+  spec number = @crowds.number_for(key)
+  if @crowds.join_quickly(key, arrival, value) is some(refused) { return refused }
+  @held = proof_only(@held.with_entry(arrival, event))
+  @crowd_numbers = proof_only(@crowd_numbers.with_entry(arrival, number))
+  none
 }
 
 // Stores the latest event to arrive, which has no tag and may tie. Returns its slot, or none if it
 // follows one that's already filed.
 pub fn Store.insert_or_follow(edit self, take event: Event<T>) -> Slot? {
+  proved require event.tag is none and @is_latest(event.arrival) and @is_watching()
+  claim @has_gained(event, old self)
+  claim if result is some(slot) { @has_filled(slot, event, old self) }
+  claim if result is none {
+    @has_leader_for(event) and identical(@events, old @events) and identical(@chains, old @chains)
+  }
+
   (key, arrival) = (key_of(event), event.arrival)
   at = @crowds.find(key)
   if @crowds.has_room(at, key, arrival) {
-    @crowds.join(at, key, arrival, take event.value)
+    @join_crowd(at, event)
     return none
   }
 
   if @crowds.loner(at, key, arrival) is some((loner, its_arrival))
       and @can_lead(loner, key, its_arrival) {
-    leader = @get(loner) else panic("a loner that can lead is still there")
-    crowd = @crowds.gather(at, proof_only(leader), arrival, take event.value)
-    @slots[loner].link.set_crowd(crowd)
+    @start_crowd(at, loner, event)
     return none
   }
 
-  slot = @insert(event)
+  slot = @next_vacant()
   @crowds.remember(at, key, arrival, slot)
-  slot
+  @fill_vacant(event)
 }
 
-pub fn Store.follower_count(self) -> Int { @crowds.follower_count() }
+pub fn Store.follower_count(self) -> Int {
+  claim result == @size() - @events.size()
+
+  @crowds.follower_count()
+}
 
 // The events behind a slot's own.
 pub fn Store.followers(self, slot: Slot) -> [Follower<T>] {
+  claim if @is_leader(slot) { spells(@line_in(slot), result) } else { result.is_empty() }
+
   crowd = @crowd_of(slot) else return []
   @crowds.followers(crowd, key_of(@get(slot) else panic("a crowd has a leader")))
 }
 
 // Returns copies of a slot's event and its followers, in order.
 pub fn Store.events_in<T: Owned + Copy>(self, slot: Slot) -> List<Event<T>> {
+  claim identical(result, @line_in(slot))
+
   leader = @get(slot) else return []
   var events: List<Event<T>> = [leader], arrival = leader.arrival
-  for follower in @followers(slot) {
+  for index, follower in @followers(slot) {
+    invariant index < @line_in(slot).size and identical(events, @line_in(slot)[..index + 1])
+    invariant arrival == @line_in(slot)[index].arrival
+
     arrival += follower.gap
     events.push(Event { ..leader, arrival, value: follower.value })
   }
@@ -59,16 +98,64 @@ pub fn Store.events_in<T: Owned + Copy>(self, slot: Slot) -> List<Event<T>> {
 
 // Takes the followers of a leader that's about to leave.
 pub fn Store.take_followers(edit self, slot: Slot) -> List<Follower<T>> {
+  spec line = (old self).line_in(slot)
+
+  proved require @is_leader(slot)
+  claim spells(line, result) and is_line(line) and identical(@events.get(slot), some(line[0]))
+  claim not @is_leader(slot) and @size() == (old self).size() - result.size
+  claim every arrival: Int {
+    identical(
+      @held.get(arrival),
+      if (old @held).get(arrival) is some(event) and not spans(line, event) { event } else { none },
+    )
+  }
+
   crowd = @crowd_of(slot) else return []
+  key = key_of(@get(slot) else panic("a crowd has a leader"))
+  spec events = @crowds.line(crowd)
+  @held = proof_only(@held.filter((_, event) => not spans(events, event)))
   @slots[slot].link.set_crowd(none)
-  @crowds.remove(crowd, key_of(@get(slot) else panic("a crowd has a leader")))
+  @crowds.remove(crowd, key)
 }
 
-pub fn Store.recycle(edit self, take list: List<Follower<T>>) { @crowds.recycle(list) }
+pub fn Store.recycle(edit self, take list: List<Follower<T>>) {
+  claim @has_same_crowds(old self)
+
+  @crowds.recycle(list)
+}
 
 fn Store.crowd_of(self, slot: Slot) -> Size? { @slots[slot].link.crowd() }
 
+inline fn Store.join_crowd(edit self, at: Size, take event: Event<T>) {
+  proved require event.tag is none and @is_latest(event.arrival)
+  proved require @crowds.is_open_at(at, key_of(event))
+  claim @has_gained(event, old self) and @has_leader_for(event)
+
+  (key, arrival) = (key_of(event), event.arrival)
+  @held = proof_only(@held.with_entry(arrival, event))
+  @crowd_numbers = proof_only(@crowd_numbers.with_entry(arrival, @crowds.number_for(key)))
+  @crowds.join(at, key, arrival, take event.value)
+}
+
 // Whether a loner is still in its slot.
-fn Store.can_lead(self, slot: Slot, key: Key, arrival: Int) -> Bool {
-  @get(slot) is some(event) and event.arrival == arrival and key_of(event) == key
+fn Store.can_lead(self, slot: Size, key: Key, arrival: Int) -> Bool {
+  @slots.get(slot) is some(cell)
+    and cell.event is some(event)
+    and (key_of(event), event.arrival, event.tag) == (key, arrival, none)
+    and cell.link.crowd() is none
+}
+
+inline fn Store.start_crowd(edit self, at: Size, loner: Slot, take event: Event<T>) {
+  spec key = key_of(old event)
+
+  proved require event.tag is none and @is_latest(event.arrival)
+  proved require @crowds.can_gather_at(at, key) and @crowds.is_place_for(at, key)
+  proved require @crowds.latest(key) is some(arrival) and @can_lead(loner, key, arrival)
+  claim @has_gained(event, old self) and @has_leader_for(event)
+
+  arrival = event.arrival
+  @held = proof_only(@held.with_entry(arrival, event))
+  crowd = @crowds.gather(at, proof_only(@events[loner]), arrival, take event.value)
+  @crowd_numbers = proof_only(@crowd_numbers.with_entry(arrival, crowd))
+  @slots[loner].link.set_crowd(crowd)
 }

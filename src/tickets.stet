@@ -16,3 +16,23 @@ pub fn is_before(a: Ticket, b: Ticket) -> Bool {
   if a.phase != b.phase { return a.phase < b.phase }
   a.arrival < b.arrival
 }
+
+// Sorts some tickets, and drops any repeats.
+pub fn in_order(take tickets: List<Ticket>) -> List<Ticket> {
+  proved require every a in tickets {
+    every b in tickets { a.arrival != b.arrival or a == b }
+  }
+
+  claim are_in_order(result)
+  claim every ticket: Ticket { result.has(ticket) == tickets.has(ticket) }
+
+  tickets.sort_with(is_before)
+  tickets.dedup()
+  tickets
+}
+
+pub spec fn are_in_order(tickets: [Ticket]) -> Bool {
+  every j in 0..tickets.size {
+    every i in 0..j { is_before(tickets[i], tickets[j]) }
+  }
+}

@@ -3,7 +3,7 @@ import ./events { Event }
 test "a walk takes a slot from each list in turn, until all have ended" {
   var store = Store<Int>(), walk = Walk()
   for length in [3, 0, 1, 2] {
-    var first = no_slot
+    var first: Slot = no_slot
     for place in reverse 0..length {
       slot = store.insert(Event {
         time: length,
@@ -14,7 +14,7 @@ test "a walk takes a slot from each list in turn, until all have ended" {
         value: place,
       })
 
-      store.set_next(slot, replace(edit first, slot))
+      store.push(slot, edit first, :bucket(length))
     }
 
     walk.add(store, first)
