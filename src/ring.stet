@@ -6,17 +6,18 @@
 // A slot may be in the bucket of another day than its event's, so long as that day's week is no
 // later, and is filed again when it comes up. So a timer can be put off any number of times without
 // touching a list.
-import ./events { Event, Tag }
-import ./layouts { Layout }
+import ./chains { Chains, Place }
+import ./events { Event, Tag, rank }
+import ./layouts { Layout, max_days_per_week }
 import ./links { Slot, no_slot }
-import ./store { Move, Store }
+import ./store { Move, Store, postponed }
 import ./tickets { Ticket, is_before }
 import ./tuning { Spacing }
-import ./visits { Visit, Visits }
+import ./visits { Visit, Visits, is_kept, is_known, unknown_visit }
 import ./walks { Walk }
-import ./week { Week }
+import ./week { Week, are_crowded_out, is_in_week, is_no_later, leads_week }
 
-part ring_tags, ring_layout
+part ring_tags, ring_layout, ring_rules
 
 // What it costs to use the agenda, as a number of wasted visits to a slot.
 const agenda_cost = 8
@@ -57,8 +58,13 @@ pub type Ring {
   pub readonly resizes: Int = 0,
   pub readonly retunes: Int = 0,
 }
+  claim @visits == Visits(@layout) and @week.layout == @layout
+  claim @buckets.size == @layout.bucket_count()
 
 pub fn Ring.new(start: Int, layout: Layout = tuning.smallest_layout) -> Ring {
+  claim result.is_cleared() and result.count() == 0
+  claim result.first == no_slot and result.first_time == Int.max_value()
+
   buckets = List.filled(layout.bucket_count(), no_slot)
   var ring = Ring {
     layout,
@@ -73,31 +79,42 @@ pub fn Ring.new(start: Int, layout: Layout = tuning.smallest_layout) -> Ring {
 }
 
 // The number of slots that have events.
-pub fn Ring.size(self) -> Int { @added - @departed }
+pub fn Ring.size(self) -> Int {
+  claim result == @count()
+
+  @added - @departed
+}
 
 // Returns the tickets for a time that no event is before, in no particular order.
 pub fn Ring.tickets_at<T: Owned>(self, store: Store<T>, time: Int) -> List<Ticket> {
+  proved require @is_sound(store) and time <= @first_time
+  claim every ticket: Ticket {
+    result.has(ticket)
+      == (store.ticket(ticket.slot) == ticket
+        and ticket.time == time
+        and ticket.slot != store.delayed.home)
+  }
+
   if time != @first_time { return [] }
 
   slots = @week.slots_near(store, @first_time) + [@first]
+  prove every slot: Slot {
+    if store.events.get(slot)?.time == time { slots.has(slot) }
+  }
+
   tickets = slots.filter_map(slot => store.ticket_in(slot))
   tickets.filter(ticket => ticket.time == time and ticket.slot != store.delayed.home)
 }
 
 // Files a slot that has just been given an event for this time.
 pub inline fn Ring.add<T: Owned>(edit self, edit store: Store<T>, slot: Slot, time: Int) {
-  if time <= @first_time and @goes_first(store, slot, time) {
-    if @first != no_slot {
-      @week.file_first(edit store, @first, @first_time)
-    } else {
-      @week.move_to(@layout, time)
-    }
+  proved require @can_add(store, slot, time)
+  claim @is_sound(store) and store.has_same_events(old store)
 
-    (@first, @first_time) = (slot, time)
-  } else if time > @week.end {
-    @file_in_bucket(edit store, slot, time)
-  } else if not @file_in_week(edit store, slot, time) {
-    @add_to_agenda(edit store, slot)
+  if time <= @first_time and @goes_first(store, slot, time) {
+    @put_first(edit store, slot, time)
+  } else {
+    @file(edit store, slot, time)
   }
 
   @added += 1
@@ -107,6 +124,18 @@ pub inline fn Ring.add<T: Owned>(edit self, edit store: Store<T>, slot: Slot, ti
 // Removes the first event, unless there's none, it leads a crowd or it's beyond the limit of
 // rounds.
 pub inline fn Ring.pop<T: Owned>(edit self, edit store: Store<T>, round_limit: Int) -> Event<T>? {
+  spec first = old @first
+
+  proved require @is_sound(store)
+  claim @is_sound(store)
+  claim if (old store).events.get(first) is some(event)
+      and event.round < round_limit
+      and not (old store).is_leader(first) {
+    identical(result, some(event)) and store.has_lost(event, old store)
+  } else {
+    result is none and identical(self, old self) and identical(store, old store)
+  }
+
   leaving = @first
   if not store.is_ready(leaving, round_limit) { return none }
 
@@ -126,41 +155,99 @@ pub inline fn Ring.pop<T: Owned>(edit self, edit store: Store<T>, round_limit: I
 
 // Removes any event. Call `settle` afterward.
 pub inline fn Ring.remove<T: Owned>(edit self, edit store: Store<T>, slot: Slot) -> Event<T> {
+  proved require @is_steady(store)
+  proved require store.events.get(slot)?.tag is not none and slot != store.delayed.home
+  claim @is_steady(store) and @week_end() == (old self).week_end()
+  claim identical(some(result), (old store).events.get(slot)) and store.has_lost(result, old store)
+  claim identical(store.events, (old store.events).without(slot))
+
   event = store.remove(slot)
+  proof @stays_filed(old store, store, slot)
   @unfile(edit store, slot, event.time)
   event
 }
 
 // Deals with a slot that has just lost its event, which was filed for this time.
 inline fn Ring.unfile<T: Owned>(edit self, edit store: Store<T>, slot: Slot, time: Int) {
+  proved require @can_unfile(store, slot, time)
+  claim @is_steady(store) and @week.end == old @week.end
+  claim @first == if slot == old @first { no_slot } else { old @first }
+
   @added -= 1
   if slot == @first {
     @first = no_slot
-    store.release(slot)
+    @release(edit store, slot)
   } else if time <= @week.end and @week.remove(edit store, slot, time) {
-    store.release(slot)
+    @release(edit store, slot)
   } else {
     // Finding it in a bucket would be slow. It stays until its day comes up, or until there are
     // enough like it to pay for a sweep.
     @stale += 1
-    if time > @week.end { store.mark_stale(slot, @visits.latest(@week.end, time)) }
+    if time > @week.end {
+      visit = @visits.latest(@week.end, time)
+      proof visits.latest_is_kept(@layout, bucket_in(store.place(slot)) else 0, @week.end, time)
+      store.mark_stale(slot, visit)
+    }
   }
 }
 
 // Finds the first event again after a removal, and sweeps the ring if that's due.
 pub inline fn Ring.settle<T: Owned>(edit self, edit store: Store<T>) {
+  proved require @is_steady(store) and store.regrouping is none
+  claim @is_sound(store) and store.has_same_events(old store)
+
   if @first == no_slot { @search_past(edit store, no_slot) }
   if @stale > @size() + 32 { @rebuild(edit store) }
 }
 
 fn Ring.goes_first<T: Owned>(self, store: Store<T>, slot: Slot, time: Int) -> Bool {
+  proved require store.events.get(slot)?.time == time and time <= @first_time
+  proved require @first == no_slot or store.events.get(@first)?.time == @first_time
+  claim result == (@first == no_slot or not is_no_later(store.events, @first, slot))
+
   if time < @first_time { return true }
   first = store.ticket_in(@first) else return true
   store.ticket_in(slot) is some(ticket) and is_before(ticket, first)
 }
 
+inline fn Ring.put_first<T: Owned>(edit self, edit store: Store<T>, slot: Slot, time: Int) {
+  proved require @can_add(store, slot, time)
+  proved require @first == no_slot or not is_no_later(store.events, @first, slot)
+  claim @first == slot and @is_steady_but(no_slot, store)
+
+  if @first != no_slot {
+    @week.file_first(edit store, @first, @first_time)
+    prove @is_filed(store)
+  } else {
+    prove every other: Slot { other == slot or not store.place(other).is_in_use() }
+    proof @week.is_blank_when_unused(store)
+    @week.move_to(@layout, time)
+    proof @week.is_sound_when_blank(store)
+    prove @is_filed(store)
+  }
+
+  (@first, @first_time) = (slot, time)
+}
+
+inline fn Ring.file<T: Owned>(edit self, edit store: Store<T>, slot: Slot, time: Int) {
+  proved require @can_file(store, slot, time)
+  claim @is_filed(store) and has_filed_only(slot, store.chains, old store.chains)
+  claim is_filed_in(store.place(slot)) and store.has_same_crowds(old store)
+
+  if time > @week.end {
+    @file_in_bucket(edit store, slot, time)
+  } else if not @file_in_week(edit store, slot, time) {
+    @add_to_agenda(edit store, slot)
+  }
+}
+
 inline fn Ring.file_in_bucket<T: Owned>(edit self, edit store: Store<T>, slot: Slot, time: Int) {
+  proved require @can_file(store, slot, time) and time > @week.end
+  claim @is_filed(store) and has_filed_only(slot, store.chains, old store.chains)
+  claim store.place(slot) is :letter(_, _)
+
   bucket = @layout.day_of(time) & (@buckets.size - 1)
+  proof layouts.own_bucket_is_in_time(@layout, @week.end, time)
   @buckets.prefetch(bucket)
   at = @next_letter
   @next_letter = (at + 1) & (mail_delay - 1)
@@ -170,6 +257,12 @@ inline fn Ring.file_in_bucket<T: Owned>(edit self, edit store: Store<T>, slot: S
 }
 
 inline fn Ring.deliver<T: Owned>(edit self, edit store: Store<T>, at: MailIndex) {
+  proved require @is_filed(store)
+  claim @is_filed(store) and has_filed_only(no_slot, store.chains, old store.chains)
+  claim every each in 0..mail_delay {
+    @mail[each].slot == if each == at { no_slot } else { (old @mail)[each].slot }
+  }
+
   Letter { slot, bucket } = replace(edit @mail[at], Letter {})
   if slot == no_slot { return }
 
@@ -178,7 +271,16 @@ inline fn Ring.deliver<T: Owned>(edit self, edit store: Store<T>, at: MailIndex)
 }
 
 fn Ring.deliver_all<T: Owned>(edit self, edit store: Store<T>) {
-  for at in 0..mail_delay { @deliver(edit store, at) }
+  proved require @is_filed(store)
+  claim @is_filed(store) and has_filed_only(no_slot, store.chains, old store.chains)
+  claim every slot: Slot { store.place(slot) is not :letter(_, _) }
+
+  for at in 0..mail_delay {
+    invariant @is_filed(store) and has_filed_only(no_slot, store.chains, old store.chains)
+    invariant every done in 0..at { @mail[done].slot == no_slot }
+
+    @deliver(edit store, at)
+  }
 }
 
 // Returns false if the slot needs to go in the agenda instead.
@@ -188,6 +290,10 @@ inline fn Ring.file_in_week<T: Owned>(
   slot: Slot,
   time: Int,
 ) -> Bool {
+  proved require @can_file(store, slot, time) and time <= @week.end
+  claim @is_filed(store) and has_filed_only(slot, store.chains, old store.chains)
+  claim if result { store.place(slot) is :minute(_) } else { store.place(slot) == :loose }
+
   @week.file_alone(edit store, slot, time) or @file_in_shared_minute(edit store, slot, time)
 }
 
@@ -197,12 +303,22 @@ fn Ring.file_in_shared_minute<T: Owned>(
   slot: Slot,
   time: Int,
 ) -> Bool {
+  proved require @week.can_file(store, slot, time) and @week.is_busy_at(time)
+  claim @week.is_sound(store) and week.has_moved_only(slot, store.chains, old store.chains)
+  claim if result { store.place(slot) is :minute(_) } else { store.place(slot) == :loose }
+
   steps = @week.file_in_order(edit store, slot, time)
   @patience -= steps else agenda_cost
   steps is not none
 }
 
 fn Ring.add_to_agenda<T: Owned>(edit self, edit store: Store<T>, slot: Slot) {
+  proved require store.events.get(slot) is some(event)
+    and @can_file(store, slot, event.time)
+    and event.time <= @week.end
+  claim @is_filed(store) and has_filed_only(slot, store.chains, old store.chains)
+  claim store.place(slot) == :agenda and store.has_same_crowds(old store)
+
   store.watch_for_ties()
   @week.add_to_agenda(edit store, ticket_of(store, slot))
 }
@@ -210,12 +326,19 @@ fn Ring.add_to_agenda<T: Owned>(edit self, edit store: Store<T>, slot: Slot) {
 // Finds the first event, when the slot that was just popped, if any, is stale or due to be moved.
 // This happens at least once a week, so it's also when the layout is reviewed.
 fn Ring.search_past<T: Owned>(edit self, edit store: Store<T>, popped: Slot) {
+  proved require @first == no_slot and @is_steady_but(popped, store) and @has_counted(store, 0)
+  proved require popped == no_slot or (store.place(popped) == :loose and leads_week(store, popped))
+  proved require (store.events.get(popped)?.time else @week.end) <= @week.end
+  proved require store.regrouping is none
+  claim @is_sound(store) and store.has_same_events(old store)
+
   if store.get(popped)?.time is some(time) {
     @week.file_first(edit store, popped, time)
   } else if popped != no_slot {
     @release_stale(edit store, popped)
   }
 
+  prove @is_steady(store)
   @finish_move(edit store)
   @find_first(edit store)
   if @size() < tuning.min_size(@layout) or @stale > @size() + 32 {
@@ -226,12 +349,30 @@ fn Ring.search_past<T: Owned>(edit self, edit store: Store<T>, popped: Slot) {
 }
 
 inline fn Ring.release_stale<T: Owned>(edit self, edit store: Store<T>, slot: Slot) {
-  store.release(slot)
+  proved require @is_filed(store) and store.stale.has(slot) and store.place(slot) == :loose
+  claim @is_filed(store) and store.has_released(slot, old store)
+  claim @stale - store.stale.size() == old @stale - old store.stale.size()
+
+  @release(edit store, slot)
   @stale -= 1
 }
 
+inline fn Ring.release<T: Owned>(self, edit store: Store<T>, slot: Slot) {
+  proved require @is_filed(store) and store.stale.has(slot) and store.place(slot) == :loose
+  claim @is_filed(store) and store.has_released(slot, old store)
+  claim identical(store.stale, (old store.stale).without(slot))
+
+  store.release(slot)
+  proof @stays_filed(old store, store, slot)
+}
+
 inline fn Ring.find_first<T: Owned>(edit self, edit store: Store<T>) {
+  proved require @is_searching(store)
+  claim @is_sound(store) and store.has_same_events(old store)
+
   while @size() > 0 {
+    invariant @is_searching(store) and store.has_same_events(old store)
+
     if @week.is_empty() {
       @open_next_busy_week(edit store)
       if @first != no_slot { return }
@@ -251,8 +392,13 @@ inline fn Ring.find_first<T: Owned>(edit self, edit store: Store<T>) {
 }
 
 fn Ring.open_next_busy_week<T: Owned>(edit self, edit store: Store<T>) {
+  proved require @is_searching(store) and @week.is_blank()
+  claim @is_steady(store) and store.has_same_events(old store) and store.delayed.home == no_slot
+
   for _ in 0..@layout.weeks_per_year() {
-    @open(edit store, @week.end + 1)
+    invariant @is_searching(store) and @week.is_blank() and store.has_same_events(old store)
+
+    @open_next_week(edit store)
     if not @week.is_empty() { return }
   }
 
@@ -260,21 +406,24 @@ fn Ring.open_next_busy_week<T: Owned>(edit self, edit store: Store<T>) {
   @rebuild(edit store)
 }
 
-// Starts a week, and moves the slots that are due in it out of their buckets.
-inline fn Ring.open<T: Owned>(edit self, edit store: Store<T>, start: Int) {
+// Starts the next week, and moves the slots that are due in it out of their buckets.
+inline fn Ring.open_next_week<T: Owned>(edit self, edit store: Store<T>) {
+  proved require @is_searching(store) and @week.is_blank()
+  claim @is_searching(store) and store.has_same_events(old store)
+
+  proof @week.is_unused_when_blank(store)
   @deliver_all(edit store)
-  @week.move_to(@layout, start)
   days = @layout.days_per_week()
-  monday = @layout.bucket_for(start)
+  monday = @layout.bucket_for(@week.end + 1)
   @patience -= days / 4 + 1
-
-  var walk = Walk(), crowded_out = List<Ticket>()
-  for bucket in monday..monday + days {
-    walk.take_over(edit store, replace(edit @buckets[bucket], no_slot), bucket)
-  }
-
+  var walk = @take_buckets(edit store, monday, days), crowded_out = List<Ticket>()
   while walk.list_count() > 0 {
+    invariant @is_filling(store, crowded_out) and @has_counted(store, 0)
+    invariant walk.has_lanes(store.chains) and walk.list_count() <= max_days_per_week
+    invariant every slot: Slot { store.place(slot) != :loose }
+
     slot = walk.take_slot(edit store)
+    prove @is_filling(store, crowded_out)
     if store.get(slot)?.time is some(time) {
       @refile(edit store, slot, time, edit crowded_out)
     } else {
@@ -282,6 +431,7 @@ inline fn Ring.open<T: Owned>(edit self, edit store: Store<T>, start: Int) {
     }
   }
 
+  proof walk.has_ended(store.chains)
   if not crowded_out.is_empty() {
     store.watch_for_ties()
     @week.set_agenda(edit store, crowded_out)
@@ -294,6 +444,67 @@ inline fn Ring.open<T: Owned>(edit self, edit store: Store<T>, start: Int) {
   }
 }
 
+// Moves on to the next week, whose buckets these are, and returns a walk of their lists.
+inline fn Ring.take_buckets<T: Owned>(
+  edit self,
+  edit store: Store<T>,
+  monday: Int,
+  days: Size,
+) -> Walk {
+  proved require @is_filed(store) and @week.is_blank() and @week.end < Int.max_value()
+  proved require monday == @layout.bucket_for(@week.end + 1) and days == @layout.days_per_week()
+  proved require every slot: Slot {
+    not store.place(slot).is_in_use() or store.place(slot) is :bucket(_)
+  }
+
+  claim @is_filed(store) and result.has_lanes(store.chains)
+  claim result.list_count() <= max_days_per_week
+  claim every slot: Slot {
+    not store.place(slot).is_in_use() or store.place(slot) is :bucket(_) | :lane(_)
+  }
+
+  var walk = Walk()
+  for bucket in monday..monday + days {
+    invariant @is_filed(store) and walk.has_lanes(store.chains)
+    invariant walk.list_count() <= bucket - monday
+    invariant every slot: Slot {
+      match store.place(slot) {
+        :bucket(other) => not (monday <= other < bucket)
+        :lane(_) | :free | :vacant => true
+        else => false
+      }
+    }
+
+    walk.take_over(edit store, replace(edit @buckets[bucket], no_slot), bucket)
+  }
+
+  spec old_end = @week.end
+  @week.move_to(@layout, @week.end + 1)
+  prove every slot: Slot {
+    if store.place(slot) is :bucket(bucket) {
+      @layout.next_opening(bucket, @week.end) == @layout.next_opening(bucket, old_end)
+    }
+  } by {
+    if store.place(slot) is :bucket(bucket) {
+      layouts.others_keep_their_opening(@layout, bucket, old_end, @week.end)
+    }
+  }
+
+  prove every slot: Slot {
+    if store.place(slot) is :bucket(bucket)
+        and store.stale.get(slot) is some(visit)
+        and is_known(visit) {
+      is_kept(visit, @layout, bucket, @week.end)
+    }
+  } by {
+    if store.place(slot) is :bucket(bucket) and store.stale.get(slot) is some(visit) {
+      visits.visit_stays_kept(visit, @layout, bucket, old_end, @week.end)
+    }
+  }
+
+  walk
+}
+
 inline fn Ring.refile<T: Owned>(
   edit self,
   edit store: Store<T>,
@@ -301,6 +512,10 @@ inline fn Ring.refile<T: Owned>(
   time: Int,
   edit crowded_out: List<Ticket>,
 ) {
+  proved require @is_filling(store, crowded_out) and @can_file(store, slot, time)
+  claim @is_filling(store, crowded_out) and has_filed_only(slot, store.chains, old store.chains)
+  claim store.place(slot) is :letter(_, _) | :minute(_) | :crowded_out
+
   if time > @week.end {
     @file_in_bucket(edit store, slot, time)
     @patience -= 1

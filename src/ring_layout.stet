@@ -3,12 +3,18 @@
 part of ring
 
 fn Ring.make_room<T: Owned>(edit self, edit store: Store<T>) {
+  proved require @is_sound(store)
+  claim @is_sound(store) and store.has_same_events(old store)
+
   @full_at = @departed + tuning.max_size(@layout)
   if @added > @full_at { @rebuild(edit store) }
 }
 
 // Rebuilds the ring if the spacing of its events has changed.
 fn Ring.review<T: Owned>(edit self, edit store: Store<T>) {
+  proved require @is_sound(store)
+  claim @is_sound(store) and store.has_same_events(old store)
+
   // If the week jumped ahead to a distant event, all that were added since are in its first minute.
   has_run_ahead = @first_time < @week.start
   if has_run_ahead or not @is_well_tuned(store) {
@@ -26,6 +32,9 @@ fn Ring.is_well_tuned<T: Owned>(self, store: Store<T>) -> Bool {
 
 // Refiles every event under the layout that now suits them best.
 fn Ring.rebuild<T: Owned>(edit self, edit store: Store<T>) {
+  proved require @is_steady(store) and store.regrouping is none
+  claim @is_sound(store) and store.has_same_events(old store) and store.delayed.home == no_slot
+
   @finish_move(edit store)
   store.sweep(@size())
   earliest = if @first != no_slot { @first_time } else { earliest_time(store) }
@@ -33,23 +42,43 @@ fn Ring.rebuild<T: Owned>(edit self, edit store: Store<T>) {
   if layout.count_bits != @layout.count_bits { @resizes += 1 }
   if layout.width_bits != @layout.width_bits { @retunes += 1 }
 
-  (@layout, @visits) = (layout, Visits(layout))
-  @week = Week(layout, if @size() > 0 { earliest } else { @week.start })
-  @mail = [Letter {}; mail_delay]
-  @scout.clear()
+  @reset(layout, if @size() > 0 { earliest } else { @week.start })
+  @refile_all(edit store)
+  @first = if @size() > 0 { @week.pop(edit store) } else { no_slot }
+  @first_time = store.get(@first)?.time else Int.max_value()
+  @start_period(store.end())
+}
+
+// Empties the ring, and gives it a layout and the week that includes a time.
+fn Ring.reset(edit self, layout: Layout, time: Int) {
+  claim @is_cleared() and @week.end == time | layout.week_mask()
+
+  week = Week(layout, time)
   @buckets.clear()
   @buckets.shrink_to_fit()
   @buckets = List.filled(layout.bucket_count(), no_slot)
+  (@layout, @visits, @week) = (layout, Visits(layout), week)
+  @mail = [Letter {}; mail_delay]
+  @scout.clear()
+  @stale = 0
+}
+
+fn Ring.refile_all<T: Owned>(edit self, edit store: Store<T>) {
+  proved require @is_cleared() and store.is_unfiled() and store.stale.is_empty()
+  claim @is_filed(store) and holds_only(no_slot, no_slot, store.chains)
+
   var crowded_out = List<Ticket>()
   for slot in 0..store.end() {
+    invariant @is_filling(store, crowded_out)
+    invariant every each: Slot {
+      (store.place(each) == :loose) == (each >= slot and store.events.has(each))
+        and store.place(each) is not :lane(_)
+    }
+
     if store.get(slot)?.time is some(time) { @refile(edit store, slot, time, edit crowded_out) }
   }
 
   @week.set_agenda(edit store, crowded_out)
-  @stale = 0
-  @first = if @size() > 0 { @week.pop(edit store) } else { no_slot }
-  @first_time = store.get(@first)?.time else Int.max_value()
-  @start_period(store.end())
 }
 
 fn Ring.start_period(edit self, slots: Size) {

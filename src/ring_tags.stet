@@ -10,11 +10,16 @@ pub inline fn Ring.add_tagged<T: Owned>(
   tag: Tag,
   take event: Event<T>,
 ) {
+  proved require @is_sound(store) and store.can_take(event)
+  proved require event.tag == tag and home == store.home_of(tag) and home != store.delayed.home
+  claim @is_sound(store) and store.has_gained(event, old store)
+
   time = event.time
   if @can_reuse(store.visit_to(home), time) {
     @reuse(edit store, home, tag, event)
   } else if store.is_vacant(home) {
     store.insert_at_home(home, tag, event)
+    proof @admits(old store, store, home, old event)
     @add(edit store, home, time)
   } else {
     @add_to_group(edit store, tag, event)
@@ -26,12 +31,59 @@ pub inline fn Ring.add_tagged<T: Owned>(
 // A move is only delayed if its event isn't first, and its new time is after this week. So it can
 // wait until that event would be first, or the week ends.
 pub inline fn Ring.finish_move<T: Owned>(edit self, edit store: Store<T>) {
+  proved require @is_steady(store)
+  claim @is_steady(store) and store.has_same_events(old store) and store.delayed.home == no_slot
+  claim @first == old @first and @week_end() == (old self).week_end()
+  claim (old store).delayed.home != no_slot or identical(store, old store)
+
   if store.delayed.home == no_slot { return }
 
   move = store.delayed
   time = store.get(move.home)?.time else panic("only an event is moved")
-  store.finish_move()
-  if not @can_postpone(time, move.time) { @move_to_another_list(edit store, move, time) }
+  if @can_postpone(time, move.time) {
+    proof @bucket_will_do(store, move.home, move.time)
+    store.finish_move()
+    proof @stays_filed(old store, store, move.home)
+  } else {
+    @move_to_another_list(edit store, move, time)
+  }
+}
+
+// Keeps a move for later. No other may be waiting.
+pub inline fn Ring.delay<T: Owned>(self, edit store: Store<T>, move: Move) {
+  proved require @is_sound(store) and @can_delay(move.home, move.time)
+  proved require store.delayed.home == no_slot and store.can_delay(move.home)
+  proved require store.is_latest(move.arrival)
+  claim @is_sound(store)
+  claim store.events.get(move.home) is some(event)
+    and store.has_postponed(event, move.time, move.arrival, old store)
+
+  store.delay(move)
+}
+
+// Gives a tagged event a new arrival, and a time for which its slot can stay where it is.
+pub inline fn Ring.postpone<T: Owned>(
+  self,
+  edit store: Store<T>,
+  slot: Slot,
+  time: Int,
+  arrival: Int,
+) {
+  proved require @is_steady(store) and slot != store.delayed.home and store.is_latest(arrival)
+  proved require store.events.get(slot) is some(event) and @can_postpone(event.time, time)
+  proved require store.events.get(slot)?.tag is some(tag)
+    and (store.is_home(slot) or store.regrouping == tag)
+  claim @is_steady(store)
+  claim (old store).events.get(slot) is some(event)
+    and identical(
+      store.events,
+      (old store.events).with_entry(slot, postponed(event, time, arrival)),
+    )
+    and store.has_postponed(event, time, arrival, old store)
+
+  proof @bucket_will_do(store, slot, time)
+  store.postpone(slot, time, arrival)
+  proof @stays_filed(old store, store, slot)
 }
 
 // Whether an event can be given a new time while its slot stays where it is.
@@ -52,32 +104,82 @@ inline fn Ring.reuse<T: Owned>(
   tag: Tag,
   take event: Event<T>,
 ) {
+  proved require @is_steady(store) and store.can_take(event)
+  proved require event.tag == tag and home == store.home_of(tag)
+  proved require store.stale.get(home) is some(visit) and @can_reuse(visit, event.time)
+  claim @is_steady(store) and store.has_gained(event, old store)
+
+  spec bucket = bucket_in(store.place(home)) else 0
+  proof visits.reuse_is_in_time(store.stale[home], @layout, bucket, @week.end, event.time)
   store.insert_at_home(home, tag, event)
+  proof @stays_filed(old store, store, home)
   (@added, @stale) = (@added + 1, @stale - 1)
 }
 
 fn Ring.add_to_group<T: Owned>(edit self, edit store: Store<T>, tag: Tag, take event: Event<T>) {
+  proved require @is_sound(store) and store.can_take(event)
+  proved require event.tag == tag and store.home_of(tag) != store.delayed.home
+  claim @is_sound(store) and store.has_gained(event, old store)
+
   time = event.time
-  @add(edit store, store.insert_in_group(tag, event), time)
+  slot = store.insert_in_group(tag, event)
+  proof @admits(old store, store, slot, old event)
+  @add(edit store, slot, time)
   if store.is_short_of_homes() { @rebuild(edit store) }
 }
 
 fn Ring.move_to_another_list<T: Owned>(edit self, edit store: Store<T>, move: Move, old_time: Int) {
+  proved require @is_steady(store) and move == store.delayed and move.home != no_slot
+  proved require store.events.get(move.home)?.time == old_time
+  claim @is_steady(store) and store.has_same_events(old store) and store.delayed.home == no_slot
+  claim @first == old @first and @week.end == old @week.end
+
+  store.finish_move()
   event = store.remove(move.home)
+  proof @stays_filed(old store, store, move.home)
   @unfile(edit store, move.home, old_time)
   tag = event.tag else panic("a home's event has a tag")
-  if @can_reuse(store.visit_to(move.home), move.time) {
-    @reuse(edit store, move.home, tag, event)
+  @add_after_week(edit store, move.home, tag, event)
+}
+
+// Like `add_tagged`, for an event that's after this week. It never rebuilds the ring.
+inline fn Ring.add_after_week<T: Owned>(
+  edit self,
+  edit store: Store<T>,
+  home: Slot,
+  tag: Tag,
+  take event: Event<T>,
+) {
+  proved require @is_steady(store) and store.can_take(event) and store.delayed.home == no_slot
+  proved require event.tag == tag and home == store.home_of(tag) and event.time > @week.end
+  claim @is_steady(store) and store.has_gained(event, old store)
+
+  time = event.time
+  if @can_reuse(store.visit_to(home), time) {
+    @reuse(edit store, home, tag, event)
     return
   }
 
-  var slot = move.home
+  var slot = home
   if store.is_vacant(slot) {
     store.insert_at_home(slot, tag, event)
   } else {
     slot = store.insert_in_group(tag, event)
   }
 
-  @file_in_bucket(edit store, slot, move.time)
+  prove store.has_filled(slot, old event, old store)
+  proof @stays_filed(old store, store, slot)
+  @file_in_bucket(edit store, slot, time)
   @added += 1
+}
+
+// An event that's after this week is in a bucket, which is also in time for any later one.
+proof fn Ring.bucket_will_do<T: Owned>(self, store: Store<T>, slot: Slot, later: Int) {
+  require @is_steady(store)
+  require store.events.get(slot) is some(event) and @week.end < event.time <= later
+  claim bucket_in(store.place(slot)) is some(bucket)
+    and @layout.is_in_time(bucket, @week.end, later)
+
+  bucket = bucket_in(store.place(slot)) else 0
+  layouts.later_is_in_time(@layout, bucket, @week.end, store.events[slot].time, later)
 }

@@ -7,6 +7,10 @@ part of store
 // The number of events, with the crowds' followers.
 pub spec fn Store.size(self) -> Int { @events.size() + @crowds.headcount() }
 
+pub spec fn Store.holds(self, event: Event<T>) -> Bool {
+  identical(@held.get(event.arrival), some(event))
+}
+
 pub spec fn Store.place(self, slot: Slot) -> Place { @chains.place(slot) }
 
 pub spec fn Store.ticket(self, slot: Slot) -> Ticket? {
@@ -186,7 +190,7 @@ pub spec fn Store.has_same_lists(self, before: Store<T>) -> Bool {
   @has_same_lists_but(no_slot, before)
 }
 
-spec fn Store.has_same_lists_but(self, slot: Slot, before: Store<T>) -> Bool {
+pub spec fn Store.has_same_lists_but(self, slot: Slot, before: Store<T>) -> Bool {
   (every list: Place {
     list == :vacant or @chains.head(list) == before.chains.head(list)
   })
@@ -418,4 +422,63 @@ spec fn are_noted<T: Owned>(
 
 spec fn is_noted<T: Owned>(event: Event<T>, crowds: Crowds<T>) -> Bool {
   event.arrival <= (crowds.latest(key_of(event)) else event.arrival)
+}
+
+// What follows from those, for the proofs about a whole calendar.
+
+// Each event is in a slot, or follows one that is.
+pub proof fn Store.can_find(self, event: Event<T>) {
+  spec slot = @slot_for(event.arrival)
+
+  require @holds(event)
+
+  claim identical(@current(slot), some(event))
+    or (@is_leader(slot)
+      and slot != @delayed.home
+      and event.tag is none
+      and spans(@line_in(slot), event)
+      and identical(@current(slot), @line_in(slot).first())
+      and @line_in(slot).any(each => identical(each, event)))
+}
+
+// A slot's line is held and in order, and no other slot's event falls inside it.
+pub proof fn Store.has_line(self, slot: Slot) {
+  spec line = @line_in(slot)
+
+  require @events.has(slot), slot != @delayed.home
+
+  claim identical(@events.get(slot), line.first()) and every event in line { @holds(event) }
+  claim every event in line { ties(event, line[0]) }
+  claim line.size == 1 or is_line(line)
+  claim every other: Slot {
+    if @current(other) is some(event) { not spans(line, event) }
+  }
+}
+
+// The events that a line spans are just its followers.
+pub proof fn Store.spans_only_followers(self, slot: Slot, event: Event<T>) {
+  require @is_leader(slot), @holds(event), spans(@line_in(slot), event)
+  claim @line_in(slot).any(each => identical(each, event))
+
+  @can_find(event)
+  @has_line(slot)
+  @has_line(@slot_for(event.arrival))
+}
+
+// A crowd's events have no tags, and it can only be split by one that falls between two of them.
+pub proof fn Store.has_room_for(self, event: Event<T>) {
+  require not @held.has(event.arrival)
+  require (every other: Event<T> {
+    if @holds(other) and other.tag is none { other.arrival < event.arrival }
+  })
+    or every other: Event<T> {
+      if @holds(other) and ties(other, event) { event.arrival < other.arrival }
+    }
+
+  claim @can_take(event)
+
+  prove every number: Size { not spans(@crowds.line(number), event) } by {
+    line = @crowds.line(number)
+    if not line.is_empty() { prove @holds(line[0]) and @holds(line[line.size - 1]) }
+  }
 }

@@ -217,6 +217,7 @@ pub fn Week.remove<T: Owned>(edit self, edit store: Store<T>, slot: Slot, time: 
   proved require @is_sound(store) and slot != no_slot
   claim @is_sound(store) and has_moved_only(slot, store.chains, old store.chains)
   claim store.place(slot) == if result { :loose } else { (old store).place(slot) }
+  claim if result { (old store).place(slot) is :minute(_) }
 
   minute = @minute_of(time)
   var previous = @minutes[minute]

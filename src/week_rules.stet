@@ -69,6 +69,49 @@ pub spec fn are_crowded_out<T: Owned>(tickets: [Ticket], store: Store<T>, end: I
     }
 }
 
+// A week doesn't mind what happens outside it, or that its own slots go stale.
+pub proof fn Week.stays_sound<T: Owned>(self, before: Store<T>, store: Store<T>) {
+  require @is_sound(before)
+  require every minute: Int {
+    store.chains.head(:minute(minute)) == before.chains.head(:minute(minute))
+  }
+
+  require every slot: Slot {
+    if is_in_week(store.place(slot)) or is_in_week(before.place(slot)) {
+      store.chains.spot(slot) == before.chains.spot(slot)
+        and (not store.events.has(slot)
+          or identical(store.events.get(slot), before.events.get(slot)))
+    }
+  }
+
+  claim @is_sound(store)
+
+  prove are_sorted(store.chains, store.events)
+  prove has_tickets(@agenda, @end, store.chains, store.events)
+}
+
+// A week that has no slots is blank.
+pub proof fn Week.is_blank_when_unused<T: Owned>(self, store: Store<T>) {
+  require @is_sound(store), every slot: Slot { not is_in_week(store.place(slot)) }
+  claim @is_blank()
+
+  if @agenda.first() is some(ticket) { prove @agenda.count(ticket.slot) == 0 }
+  prove every minute in 0..@minutes.size {
+    head_at(@minutes, minute) == store.chains.head(:minute(minute))
+  }
+}
+
+// And the other way round.
+pub proof fn Week.is_unused_when_blank<T: Owned>(self, store: Store<T>) {
+  require @is_sound(store), @is_blank()
+  claim every slot: Slot { not is_in_week(store.place(slot)) }
+}
+
+pub proof fn Week.is_sound_when_blank<T: Owned>(self, store: Store<T>) {
+  require @is_blank(), every slot: Slot { not is_in_week(store.place(slot)) }
+  claim @is_sound(store)
+}
+
 spec fn head_at(minutes: [Slot], minute: Int) -> Slot { minutes.get(minute) else no_slot }
 
 spec fn head_minutes(minutes: [Slot], chains: Chains) -> Bool {
