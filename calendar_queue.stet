@@ -7,7 +7,10 @@
 pub module
 
 import ./src/calendar { Calendar }
-import ./src/events
+import ./src/events {
+  are_in_order, at_other_times, at_time, includes, with_event, with_events, with_tag, without_tag,
+}
+import ./src/moves { Change, Request }
 import ./src/present { Present }
 import ./src/tickets { Ticket }
 
@@ -73,32 +76,49 @@ pub type CalendarQueue<T: Owned> {
   present: Present,
   arrivals: Int,
   events: Calendar<T>,
+  order: ProofOnly<List<Event<T>>>,  // The pending events, as they will leave.
+  last_arrival: ProofOnly<Int>,      // That of the last event that left.
 }
-  tested claim @events.is_sound() and have_distinct_arrivals(@events.all(), @arrivals)
-  tested claim if @events.has_follower_first() {
-    @events.first() is some(first) and present_at(first) == @present
-  }
+  // The calendar holds just the pending events, once each, and their order is by rank.
+  claim @events.is_sound() and @events.count() == @order.size and are_in_order(@order)
+  claim every event: Event<T> { @events.holds(event) == includes(@order, event) }
+  claim @events.is_latest(@arrivals)
+  claim if @events.crowd_in_front() is some(first) { @present.is_at(first) }
   claim @present.round < @round_limit
   // Nothing is pending in the past, or ahead of the last event that left.
-  tested claim every event in @events.all() { is_to_come(event, @present) }
+  claim every event in @order { is_to_come(event, @present, @last_arrival) }
 
 // Returns an empty queue whose clock reads `start`. Each instant may run `round_limit` rounds,
 // which are numbered from 0.
 pub fn CalendarQueue.new(start: Int = 0, round_limit: RoundLimit = 1000) -> CalendarQueue<T> {
   claim result.now() == start and result.round_limit == round_limit
-  tested claim result.pending().is_empty()
+  claim result.pending().is_empty()
 
-  present = Present { time: start }
-  CalendarQueue { round_limit, present, arrivals: 0, events: Calendar<T>(start) }
+  CalendarQueue {
+    round_limit,
+    present: Present { time: start },
+    arrivals: 0,
+    events: Calendar<T>(start),
+    order: proof_only([]),
+    last_arrival: proof_only(-1),
+  }
 }
 
 // The time of the last event that left, or else the time that the queue started at.
 pub fn CalendarQueue.now(self) -> Int { @present.time }
 
 // The number of events that are pending.
-pub fn CalendarQueue.size(self) -> Int { @events.size() }
+pub fn CalendarQueue.size(self) -> Int {
+  claim result == @pending().size
 
-pub fn CalendarQueue.is_empty(self) -> Bool { @size() == 0 }
+  @events.size()
+}
+
+pub fn CalendarQueue.is_empty(self) -> Bool {
+  claim result == @pending().is_empty()
+
+  @size() == 0
+}
 
 // Adds an event for the given time, which may be now but no earlier. Any number of events may share
 // a tag, and are then canceled, moved or shifted together.
@@ -111,8 +131,8 @@ pub inline fn CalendarQueue.schedule(
 ) fails BadTime {
   claim fails == (time < (old self).now())
   claim if fails { identical(self, old self) }
-  claim @present == old @present
-  tested claim if succeeds { @has_gained_only(time, old value, phase, tag, old self) }
+  claim @last_rank() == (old self).last_rank()
+  claim if succeeds { @has_gained_only(time, old value, phase, tag, old self) }
 
   @refuse_past(time)
   @add(time, value, phase, tag)
@@ -128,8 +148,8 @@ pub inline fn CalendarQueue.schedule_after(
 ) fails BadTime {
   claim succeeds == (0 <= delay <= Int.max_value() - (old self).now())
   claim if fails { identical(self, old self) }
-  claim @present == old @present
-  tested claim if succeeds {
+  claim @last_rank() == (old self).last_rank()
+  claim if succeeds {
     @has_gained_only(@now() + delay, old value, phase, tag, old self)
   }
 
@@ -140,11 +160,12 @@ pub inline fn CalendarQueue.schedule_after(
 
 // Returns the event that's next in order, without removing it or advancing the clock.
 pub fn CalendarQueue.peek(self) -> read Event<T>? {
-  tested claim if result is some(next) { @is_pending(next) }
-  tested claim every event in @pending() {
+  claim identical(result, @pending().first())
+  claim every event in @pending() {
     result is some(next) and (identical(next, event) or rank(next) < rank(event))
   }
 
+  proof @knows_first()
   @events.first()
 }
 
@@ -153,31 +174,44 @@ pub fn CalendarQueue.peek(self) -> read Event<T>? {
 // If that event would exceed the limit of rounds, this fails and changes nothing. It goes on
 // failing until the circulating events are canceled or moved.
 pub inline fn CalendarQueue.pop<T: Owned + Copy>(edit self) -> Event<T>? fails Stalled<T> {
-  tested claim fails == ((old self).peek() is some(next) and next.round >= @round_limit)
-  tested claim if fails { identical(self, old self) }
-  tested claim if fails Stalled { circulating, .. } {
-    are_same(circulating, @pending().filter(event => event.time == @now()))
+  claim fails == ((old self).pending().first() is some(next) and next.round >= @round_limit)
+  claim if fails { identical(self, old self) }
+  claim if fails Stalled { time, round_limit, circulating } {
+    time == @now()
+      and round_limit == @round_limit
+      and identical(circulating, at_time(@pending(), time))
   }
 
-  tested claim if succeeds { identical(result, (old self).peek()) }
-  tested claim if succeeds and result is some(event) {
-    are_same(@pending() + [event], (old self).pending())
-      and @now() >= (old self).now()
-      and is_to_come(event, old @present)
-      and @present == Present { time: event.time, round: event.round, phase: event.phase }
+  claim if succeeds { identical(result, (old self).pending().first()) }
+  claim if succeeds and result is none { identical(self, old self) }
+  claim if succeeds and result is some(event) { @has_popped(event, old self) }
+
+  // Whatever was done in between, each event that leaves comes after the one before.
+  claim if succeeds and result is some(event) {
+    rank(event) > (old self).last_rank() and @now() >= (old self).now()
   }
+
+  proof @knows_first()
 
   // A follower has the time, round and phase of the event that left before it.
-  if @events.remove_follower() is some(event) { return event }
+  if @events.remove_follower() is some(event) {
+    (@order, @last_arrival) = (proof_only(@order[1..]), proof_only(event.arrival))
+    return event
+  }
+
   @pop_and_advance()
 }
 
 // Cancels the pending events that have a tag, and returns them in order.
 pub fn CalendarQueue.cancel(edit self, tag: Tag) -> ignorable List<Event<T>> {
-  claim @present == old @present
-  tested claim are_same(@pending(), (old self).pending().filter(event => event.tag != tag))
+  claim @last_rank() == (old self).last_rank()
+  claim identical(result, with_tag((old self).pending(), tag))
+  claim identical(@pending(), without_tag((old self).pending(), tag))
 
-  @events.remove_tagged(tag)
+  canceled = @events.remove_tagged(tag)
+  proof events.order_is_unique(canceled, with_tag(@order, tag))
+  @order = proof_only(without_tag(@order, tag))
+  canceled
 }
 
 // Moves all of a tag's events to one time, and returns how many there are. It's as if they were
@@ -185,58 +219,90 @@ pub fn CalendarQueue.cancel(edit self, tag: Tag) -> ignorable List<Event<T>> {
 pub fn CalendarQueue.move(edit self, tag: Tag, time: Int) -> ignorable Int fails BadTime {
   claim fails == (time < (old self).now())
   claim if fails { identical(self, old self) }
-  claim @present == old @present
-  tested claim @size() == (old self).size() and @has_kept_others(tag, old self)
-  tested claim every event in (old self).pending() {
-    if succeeds and event.tag == tag { @has_copy_at(time, event) }
+  claim @last_rank() == (old self).last_rank()
+  claim if succeeds { result == with_tag((old self).pending(), tag).size }
+  claim if succeeds { @has_moved(tag, :to(time), old self) }
+  claim if succeeds {
+    @has_kept_others(tag, old self) and @has_kept_turns(tag, :to(time), old self)
   }
 
-  tested claim every event in @pending() {
+  // None of the tag's events is left at another time.
+  claim every event in @pending() {
     if succeeds and event.tag == tag { event.time == time }
   }
 
   @refuse_past(time)
-  if @events.move_unread(tag, @arrivals, time) or @events.postpone(tag, @arrivals, _ => time) {
-    @arrivals += 1
-    return 1
+  request = @request(tag, :to(time))
+  spec group = with_tag(@order, tag)
+  count = if @events.move_unread(request, time, proof_only(group))
+      or @events.postpone(request, proof_only(group)) {
+    1
+  } else {
+    tickets = @events.tickets_of(tag, proof_only(group))
+    @events.reschedule(request, tickets, proof_only(group))
+    tickets.size
   }
 
-  @reschedule(tag, @events.group(tag), _ => time)
+  @arrivals += count
+  @order = proof_only(with_events(without_tag(@order, tag), request.results(group)))
+  count
 }
 
 // Like `move`, but adds `ticks` to each event's own time. If any would land in the past, none is
 // shifted. A shift of 0 changes nothing.
 pub fn CalendarQueue.shift(edit self, tag: Tag, ticks: Int) -> ignorable Int fails BadTime {
-  tested claim fails == any event in (old self).pending() {
+  claim fails == any event in (old self).pending() {
     event.tag == tag and not (@now() <= event.time + ticks <= Int.max_value())
   }
 
   claim if fails { identical(self, old self) }
-  claim @present == old @present
-  tested claim @size() == (old self).size() and @has_kept_others(tag, old self)
-  tested claim every event in (old self).pending() {
-    if succeeds and event.tag == tag { @has_copy_at(event.time + ticks, event) }
+  claim @last_rank() == (old self).last_rank()
+  claim if succeeds { result == with_tag((old self).pending(), tag).size }
+  claim if ticks == 0 { identical(self, old self) }
+  claim if succeeds and ticks != 0 { @has_moved(tag, :by(ticks), old self) }
+  claim if succeeds and ticks != 0 {
+    @has_kept_others(tag, old self) and @has_kept_turns(tag, :by(ticks), old self)
   }
 
-  if ticks > 0 and @events.postpone(tag, @arrivals, time => time.checked_add(ticks)) {
-    @arrivals += 1
-    return 1
+  // None of the tag's events is left at another time.
+  claim every event in @pending() {
+    if succeeds and event.tag == tag {
+      any original in (old self).pending() {
+        original.tag == tag and event.time == original.time + ticks
+      }
+    }
   }
 
-  group = @events.group(tag)
-  if ticks == 0 { return group.size }
+  request = @request(tag, :by(ticks))
+  spec group = with_tag(@order, tag)
+  count = if ticks > 0 and @events.postpone(request, proof_only(group)) {
+    1
+  } else {
+    tickets = @events.tickets_of(tag, proof_only(group))
+    if ticks == 0 { return tickets.size }
 
-  for ticket in group { @refuse_past(offset(ticket.time, ticks)) }
-  @reschedule(tag, group, time => time + ticks)
+    for ticket in tickets { @refuse_past(offset(ticket.time, ticks)) }
+    @events.reschedule(request, tickets, proof_only(group))
+    tickets.size
+  }
+
+  @arrivals += count
+  @order = proof_only(with_events(without_tag(@order, tag), request.results(group)))
+  count
 }
 
 // Cancels every event that's pending at the present instant, and returns them in order. After a
 // stall, this lets the rest of the simulation go on.
 pub fn CalendarQueue.cancel_instant(edit self) -> ignorable List<Event<T>> {
-  claim @present == old @present
-  tested claim are_same(@pending(), (old self).pending().filter(event => event.time != @now()))
+  claim @last_rank() == (old self).last_rank()
+  claim identical(result, at_time((old self).pending(), @now()))
+  claim identical(@pending(), at_other_times((old self).pending(), @now()))
 
-  @events.remove_at(@now())
+  now = @now()
+  canceled = @events.remove_at(now)
+  proof events.order_is_unique(canceled, at_time(@order, now))
+  @order = proof_only(at_other_times(@order, now))
+  canceled
 }
 
 // Counts the events in each bucket, which takes time in proportion to the queue's size.
@@ -254,35 +320,52 @@ pub fn CalendarQueue.stats(self) -> Stats {
 
 // This is `simd` for the reasons that src/calendar.stet gives.
 simd fn CalendarQueue.pop_and_advance<T: Owned + Copy>(edit self) -> Event<T>? fails Stalled<T> {
+  proved require @events.crowd_in_front() is none
+  claim fails == ((old self).pending().first() is some(next) and next.round >= @round_limit)
+  claim if fails or result is none { identical(self, old self) }
+  claim if fails Stalled { time, round_limit, circulating } {
+    time == @now()
+      and round_limit == @round_limit
+      and identical(circulating, at_time(@pending(), time))
+  }
+
+  claim if succeeds { identical(result, (old self).pending().first()) }
+  claim if succeeds and result is some(event) { @has_popped(event, old self) }
+
+  proof @knows_first()
   event = @events.remove_first(@round_limit) else {
     if @is_empty() { return none }
     fail @stall()
   }
 
   @present = present_at(event)
+  (@order, @last_arrival) = (proof_only(@order[1..]), proof_only(event.arrival))
   event
 }
 
 fn CalendarQueue.stall<T: Owned + Copy>(self) -> Stalled<T> {
-  Stalled { time: @now(), round_limit: @round_limit, circulating: @events.events_at(@now()) }
+  proved require @events.crowd_in_front() is none and @events.earliest()?.time == @now()
+  claim result.time == @now() and result.round_limit == @round_limit
+  claim identical(result.circulating, at_time(@pending(), @now()))
+
+  circulating = @events.events_at(@now())
+  proof events.order_is_unique(circulating, at_time(@order, @now()))
+  Stalled { time: @now(), round_limit: @round_limit, circulating }
 }
 
 inline fn CalendarQueue.add(edit self, time: Int, take value: T, phase: Phase, tag: Tag?) {
+  proved require time >= @now()
+  claim @has_gained_only(time, value, phase, tag, old self)
+
   round = @present.round_for(time, phase)
-  @events.add(Event { time, round, phase, arrival: @arrivals, tag, value })
+  event = Event { time, round, phase, arrival: @arrivals, tag, value }
+  @order = proof_only(with_event(@order, event))
+  @events.add(event)
   @arrivals += 1
 }
 
-// Gives new times to a tag's events, whose tickets these are, and returns how many there are.
-fn CalendarQueue.reschedule(edit self, tag: Tag, group: [Ticket], new_time: fn(Int) -> Int) -> Int {
-  present = @present
-  @events.reschedule(tag, group, @arrivals, ticket => {
-    time = new_time(ticket.time)
-    (time, present.round_for(time, ticket.phase))
-  })
-
-  @arrivals += group.size
-  group.size
+fn CalendarQueue.request(self, tag: Tag, change: Change) -> Request {
+  Request { tag, change, present: @present, arrival: @arrivals }
 }
 
 fn CalendarQueue.refuse_past(self, time: Int) fails BadTime {
@@ -299,29 +382,29 @@ fn offset(time: Int, ticks: Int) -> Int fails BadTime {
 
 // The claims above are written in these terms.
 
-pub spec fn CalendarQueue.is_pending(self, event: Event<T>) -> Bool {
-  @pending().any(each => identical(each, event))
+// The pending events, in order of rank.
+pub spec fn CalendarQueue.pending(self) -> [Event<T>] {
+  claim every j in 0..result.size {
+    every i in 0..j { rank(result[i]) < rank(result[j]) }
+  }
+
+  @order
 }
+
+pub spec fn CalendarQueue.is_pending(self, event: Event<T>) -> Bool { includes(@pending(), event) }
 
 // Events leave in order of rank.
 pub spec fn rank<T: Owned>(event: Event<T>) -> (Int, Int, Int, Int) {
   (event.time, Int(event.round), Int(event.phase), event.arrival)
 }
 
-// The pending events, in no particular order.
-spec fn CalendarQueue.pending(self) -> List<Event<T>> { @events.all() }
-
-spec fn have_distinct_arrivals<T: Owned>(events: [Event<T>], next: Int) -> Bool {
-  events.all(event => event.arrival < next)
-    and Set.of(events.map(event => event.arrival)).size == events.size
+// The rank of the last event that left. Before any has, it's below all ranks at the starting time.
+pub spec fn CalendarQueue.last_rank(self) -> (Int, Int, Int, Int) {
+  (@present.time, Int(@present.round), Int(@present.phase), @last_arrival)
 }
 
-spec fn are_same<T: Owned>(these: [Event<T>], those: [Event<T>]) -> Bool {
-  these.size == those.size
-    and these.all(event => those.any(each => identical(each, event)))
-    and those.all(event => these.any(each => identical(each, event)))
-}
-
+// Whether just one event has been added. It's the latest to arrive, and has the first round in
+// which it follows the last event that left.
 spec fn CalendarQueue.has_gained_only(
   self,
   time: Int,
@@ -332,27 +415,57 @@ spec fn CalendarQueue.has_gained_only(
 ) -> Bool {
   round = before.present.round_for(time, phase)
   event = Event { time, round, phase, arrival: before.arrivals, tag, value }
-  are_same(@pending(), before.pending() + [event])
+  identical(@pending(), with_event(before.pending(), event))
+    and before.present.is_followed_by(time, round, phase)
+    and every other in before.pending() { other.arrival < event.arrival }
+}
+
+spec fn CalendarQueue.has_popped(self, event: Event<T>, before: CalendarQueue<T>) -> Bool {
+  identical([event] + @pending(), before.pending()) and @last_rank() == rank(event)
+}
+
+// Whether a tag's events have been taken out, and then scheduled again in order.
+spec fn CalendarQueue.has_moved(self, tag: Tag, change: Change, before: CalendarQueue<T>) -> Bool {
+  (request, group) = (before.request(tag, change), with_tag(before.pending(), tag))
+  request.fits(group)
+    and identical(
+      @pending(),
+      with_events(without_tag(before.pending(), tag), request.results(group)),
+    )
 }
 
 spec fn CalendarQueue.has_kept_others(self, tag: Tag, before: CalendarQueue<T>) -> Bool {
-  are_same(
-    @pending().filter(event => event.tag != tag),
-    before.pending().filter(event => event.tag != tag),
-  )
-}
-
-spec fn CalendarQueue.has_copy_at(self, time: Int, original: Event<T>) -> Bool {
-  any event in @pending() {
-    event.time == time
-      and event.phase == original.phase
-      and event.tag == original.tag
-      and identical(event.value, original.value)
+  @pending().size == before.pending().size and every event: Event<T> {
+    event.tag == tag or @is_pending(event) == before.is_pending(event)
   }
 }
 
-spec fn is_to_come<T: Owned>(event: Event<T>, present: Present) -> Bool {
-  (event.time, Int(event.round), Int(event.phase))
-      >= (present.time, Int(present.round), Int(present.phase))
+// Whether each of a tag's events is now at its new time, having arrived in turn after all others.
+spec fn CalendarQueue.has_kept_turns(
+  self,
+  tag: Tag,
+  change: Change,
+  before: CalendarQueue<T>,
+) -> Bool {
+  (every event in before.pending() { event.arrival < before.arrivals })
+    and every turn, original in with_tag(before.pending(), tag) {
+      any event in @pending() {
+        event.time == change.new_time(original.time)
+          and event.arrival == before.arrivals + turn
+          and (event.phase, event.tag) == (original.phase, original.tag)
+          and identical(event.value, original.value)
+      }
+    }
+}
+
+spec fn is_to_come<T: Owned>(event: Event<T>, present: Present, last_arrival: Int) -> Bool {
+  rank(event) > (present.time, Int(present.round), Int(present.phase), last_arrival)
     and event.round <= if event.time == present.time { present.round + 1 } else { 0 }
+}
+
+proof fn CalendarQueue.knows_first(self) {
+  claim identical(@events.earliest(), @order.first())
+
+  @events.earliest_is_first()
+  if @order.first() is some(first) { prove @events.holds(first) }
 }

@@ -1,36 +1,66 @@
-// Keeps events in order, and finds them by tag. It knows nothing of the clock or of rounds, except
-// that an event which is added is the latest to arrive, and comes after the last that left.
+// Keeps events in order, and finds them by tag. It has no clock, and only needs to know that an
+// event which is added is the latest to arrive, and comes after the last that left.
 //
 // Only a crowd's part of adding and removing is inlined. If a caller's loop took in the rest, the
 // compiler would stop inlining the caller's own helpers. A `simd fn` is never inlined, and also
 // gets the newer instructions for shifting and counting bits.
 import ./entries { Key }
-import ./events { Event, Tag }
+import ./events { Event, Tag, are_in_order, includes, rank, ticket_for, ties }
 import ./front { Front }
 import ./groups { Member }
-import ./links { Slot }
+import ./links { Slot, no_slot }
+import ./moves { Request }
 import ./ring { Ring }
 import ./store { Move, Store }
-import ./tickets { Phase, Round, Ticket, is_before }
+import ./tickets { Phase, Round, Ticket, in_order }
+
+part calendar_tags, calendar_moves, calendar_rules
 
 pub type Calendar<T: Owned> { front: Front<T>, store: Store<T>, pub readonly ring: Ring }
 
 pub fn Calendar.new(start: Int) -> Calendar<T> {
-  Calendar { front: Front<T>(), store: Store<T>(), ring: Ring(start) }
+  claim result.is_sound() and result.count() == 0 and result.crowd_in_front() is none
+  claim every event: Event<T> { not result.holds(event) }
+
+  (store, ring) = (Store<T>(), Ring(start))
+  proof ring.starts_sound(store)
+  Calendar { front: Front<T>(), store, ring }
 }
 
-pub fn Calendar.size(self) -> Int { @front.size() + @ring.size() + @store.follower_count() }
+pub fn Calendar.size(self) -> Int {
+  proved require @is_sound()
+  claim result == @count()
+
+  @front.size() + @ring.size() + @store.follower_count()
+}
 
 pub inline fn Calendar.first(self) -> read Event<T>? {
+  claim identical(result, @earliest())
+
   if @front.next is some(next) { next } else { @store.get(@ring.first) }
 }
 
-// Returns copies of the events at a time that none is before, in order. The front mustn't have
-// followers, which it never does in a stall.
+// Returns copies of the events at the first event's time, in order.
 pub fn Calendar.events_at<T: Owned + Copy>(self, time: Int) -> List<Event<T>> {
-  var tickets = @ring.tickets_at(@store, time)
-  tickets.sort_with(is_before)
-  var events = tickets.flat_map(ticket => @store.events_in(ticket.slot))
+  proved require @is_sound() and @earliest()?.time == time and @crowd_in_front() is none
+  claim are_in_order(result)
+  claim every event: Event<T> {
+    includes(result, event) == (@holds(event) and event.time == time)
+  }
+
+  proof @ring.leads(@store)
+  tickets = in_order(@ring.tickets_at(@store, time))
+  var events = @store.events_of(tickets)
+  prove every event: Event<T> {
+    includes(events, event) == (@store.holds(event) and event.time == time)
+  } by {
+    if @store.holds(event) {
+      @store.can_find(event)
+      slot = @store.slot_for(event.arrival)
+      if event.time == time and @store.ticket(slot) is some(ticket) { prove tickets.has(ticket) }
+    }
+  }
+
   if @front.next is some(next) { events.insert(0, next) }
   events
 }
@@ -49,140 +79,100 @@ pub fn Calendar.count_by_bucket(self) -> List<Int> {
   counts
 }
 
-// Returns the tickets of a tag's events, in order.
-pub fn Calendar.group(self, tag: Tag) -> List<Ticket> { @store.group(tag) }
-
 pub inline fn Calendar.add(edit self, take event: Event<T>) {
+  proved require @can_add(event) and @is_latest(event.arrival)
+  claim @has_gained(event, old self)
+
+  spec whole = event
   Event { time, round, phase, arrival, tag, value } = take event
   if tag is some(number) {
     @add_tagged(number, Event { time, round, phase, arrival, tag, value })
   } else if not @store.is_watching() {
     @add_untagged(time, round, phase, arrival, value)
-  } else {
-    spec whole = Event { time, round, phase, arrival, tag, value }
-    key = Key(time, round, phase)
-    if @store.follow_quickly(key, arrival, value, proof_only(whole)) is some(refused) {
-      @add_possible_tie(time, round, phase, arrival, refused)
-    }
+  } else if @follow_quickly(Key(time, round, phase), arrival, value, proof_only(whole))
+      is some(refused) {
+    @add_possible_tie(time, round, phase, arrival, refused)
   }
 }
 
 // Removes the first event if it's in the same crowd as the last that left, and doesn't end it.
-pub inline fn Calendar.remove_follower(edit self) -> Event<T>? { @front.advance() }
+pub inline fn Calendar.remove_follower(edit self) -> Event<T>? {
+  proved require @is_sound()
+  claim identical(result, (old self).crowd_in_front())
+  claim if result is some(event) {
+    @has_lost_first(event, old self)
+  } else {
+    identical(self, old self)
+  }
+
+  @front.advance()
+}
 
 // Removes the first event, unless there's none or it's beyond the limit of rounds. Call it only
 // after `remove_follower` has returned none.
 pub inline fn Calendar.remove_first(edit self, round_limit: Int) -> Event<T>? {
+  proved require @is_sound() and @crowd_in_front() is none
+  claim @has_popped(result, round_limit, old self)
+
   if not @front.is_empty { return @front.take_within(round_limit) }
 
+  proof @ring.leads(@store)
   @ring.pop(edit @store, round_limit) else @remove_leader(round_limit)
 }
 
 // Removes the events at a time that none is before, and returns them in order.
 pub fn Calendar.remove_at(edit self, time: Int) -> List<Event<T>> {
+  proved require @is_sound() and @starts_at(time) and (@crowd_in_front()?.time else time) == time
+  claim @is_sound() and @crowd_in_front() is none and @count() == (old self).count() - result.size
+  claim are_in_order(result)
+  claim every event: Event<T> {
+    includes(result, event) == ((old self).holds(event) and event.time == time)
+  }
+
+  claim every event: Event<T> {
+    @holds(event) == ((old self).holds(event) and event.time != time)
+  }
+
   var removed = List<Event<T>>()
   while @first()?.time == time {
+    invariant @is_sound() and (@crowd_in_front()?.time else time) == time
+    invariant are_in_order(removed) and @count() == (old self).count() - removed.size
+    invariant every event in removed { event.time == time and (old self).holds(event) }
+    invariant every event: Event<T> {
+      @holds(event) == ((old self).holds(event) and not includes(removed, event))
+    }
+
+    invariant every event: Event<T> {
+      if @holds(event) and removed.last() is some(last) { rank(last) < rank(event) }
+    }
+
+    proof @earliest_is_first()
     event = @remove_follower() else @remove_first(Int.max_value())
     removed.push(event else panic("the first event can be removed"))
   }
 
+  proof @earliest_is_first()
   removed
 }
 
-// Removes a tag's events, and returns them in order.
-pub fn Calendar.remove_tagged(edit self, tag: Tag) -> List<Event<T>> {
-  home = @settled_home(tag)
-  if not @store.is_alone(home, tag) { return @remove_group(tag) }
-  if @store.get(home)?.tag != tag { return [] }
-
-  event = @ring.remove(edit @store, home)
-  @ring.settle(edit @store)
-  [event]
-}
-
-fn Calendar.remove_group(edit self, tag: Tag) -> List<Event<T>> {
-  group = @group(tag)
-  var removed = List<Event<T>>()
-  removed.reserve(group.size)
-  for ticket in group { removed.push(@ring.remove(edit @store, ticket.slot)) }
-  @store.set_members(tag, [])
-  @ring.settle(edit @store)
-  removed
-}
-
-// Gives a tag's only event a new arrival and a new time, and returns true, if that's known to be
-// simple without reading the event. The time then isn't the present.
-//
-// In a large queue, that read would have to wait for memory. So it's put off until the next move.
-pub inline fn Calendar.move_unread(edit self, tag: Tag, arrival: Int, time: Int) -> Bool {
-  @ring.finish_move(edit @store)
-  home = @store.sole_home(tag) else return false
-  if not @ring.can_delay(home, time) { return false }
-
-  @store.delay(Move { home, time, arrival })
-  true
-}
-
-// Gives a tag's only event a new arrival and a time that's no earlier, and returns true, if it can
-// stay in the list that it's in. The time then isn't the present.
-pub fn Calendar.postpone(edit self, tag: Tag, arrival: Int, new_time: fn(Int) -> Int?) -> Bool {
-  home = @store.home_of(tag)
-  event = @store.get(home) else return false
-  if event.tag != tag or not @store.is_alone(home, tag) or home == @store.delayed.home {
-    return false
-  }
-
-  time = new_time(event.time) else return false
-  if not @ring.can_postpone(event.time, time) { return false }
-
-  @store.postpone(home, time, arrival)
-  true
-}
-
-// Gives each of a tag's events, whose tickets these are, the time and round that `place` returns.
-// They arrive anew, in order and starting at `arrival`.
-pub fn Calendar.reschedule(
+inline fn Calendar.follow_quickly(
   edit self,
-  tag: Tag,
-  group: [Ticket],
+  key: Key,
   arrival: Int,
-  place: fn(Ticket) -> (Int, Round),
-) {
-  // A delayed move may have to put its event in another slot, so that one is taken out and added.
-  if group.size == 1 and group[0].slot == @store.delayed.home {
-    (time, round) = place(group[0])
-    for event in take @remove_tagged(tag) { @add_tagged(tag, placed(event, time, round, arrival)) }
-    return
-  }
+  take value: T,
+  event: ProofOnly<Event<T>>,
+) -> T? {
+  proved require key == entries.key_of(event) and arrival == event.arrival
+  proved require identical(value, event.value) and event.tag is none
+  proved require @is_sound() and @is_latest(arrival)
+  claim if result is some(refused) { identical(refused, value) and identical(self, old self) }
+  claim if result is none { @has_gained(event, old self) }
 
-  @store.start_regrouping(tag)
-  var staying = List<Member>(), leaving = List<Event<T>>()
-  staying.reserve(group.size)
-  for index, ticket in group {
-    (time, round) = place(ticket)
-    if @ring.can_postpone(ticket.time, time) {
-      @store.postpone(ticket.slot, time, arrival + index)
-      if not @store.is_home(ticket.slot) {
-        staying.push(Member { slot: ticket.slot, arrival: arrival + index })
-      }
-    } else {
-      leaving.push(placed(@ring.remove(edit @store, ticket.slot), time, round, arrival + index))
-    }
-  }
-
-  @store.set_members(tag, staying)
-  @ring.settle(edit @store)
-  for event in take leaving { @add_tagged(tag, event) }
+  proof @store_is_earlier(arrival)
+  if @store.follow_quickly(key, arrival, value, event) is some(refused) { return refused }
+  proof @has_taken_follower(old self, event)
+  none
 }
-
-// Returns a tag's home, once that has no delayed move.
-inline fn Calendar.settled_home(edit self, tag: Tag) -> Slot {
-  home = @store.home_of(tag)
-  if home == @store.delayed.home { @finish_move() }
-  home
-}
-
-fn Calendar.finish_move(edit self) { @ring.finish_move(edit @store) }
 
 // This takes the event in parts, since those go in registers.
 simd fn Calendar.add_untagged(
@@ -193,11 +183,22 @@ simd fn Calendar.add_untagged(
   arrival: Int,
   take value: T,
 ) {
+  spec added = Event { time, round, phase, arrival, tag: none, value: old value }
+
+  proved require @can_add(added) and @is_latest(arrival)
+  claim @has_gained(added, old self)
+
   @store.look_for_ties(time)
+  proof @ring.leads(@store)
+  event = Event { time, round, phase, arrival, tag: none, value }
   if time < @ring.first_time and @front.is_empty {
-    @front.hold(Event { time, round, phase, arrival, tag: none, value })
+    @front.hold(event)
   } else {
-    @file(@store.insert(Event { time, round, phase, arrival, tag: none, value }), time)
+    proof @store.has_room_for(event)
+    spec (before, whole) = (@store, event)
+    slot = @store.insert(event)
+    proof @ring.admits(before, @store, slot, whole)
+    @file(slot, time, proof_only(whole))
   }
 }
 
@@ -209,63 +210,79 @@ simd fn Calendar.add_possible_tie(
   arrival: Int,
   take value: T,
 ) {
+  spec added = Event { time, round, phase, arrival, tag: none, value: old value }
+
+  proved require @can_add(added) and @is_latest(arrival) and @store.is_watching()
+  claim @has_gained(added, old self)
+
+  proof @ring.leads(@store)
+  proof @store_is_earlier(arrival)
   event = Event { time, round, phase, arrival, tag: none, value }
-  if @store.insert_or_follow(event) is some(slot) { @file(slot, time) }
+  spec whole = event
+  if @store.insert_or_follow(event) is some(slot) {
+    proof @ring.admits(old @store, @store, slot, whole)
+    @file(slot, time, proof_only(whole))
+  } else {
+    proof @has_taken_follower(old self, whole)
+  }
 }
 
-simd fn Calendar.add_tagged(edit self, tag: Tag, take event: Event<T>) {
-  home = @settled_home(tag)
-  may_pass_front = event.time <= @ring.first_time
-  @ring.add_tagged(edit @store, home, tag, event)
-  if may_pass_front { @demote_front_if_passed() }
-}
+// Files the slot of an event that has just been stored.
+inline fn Calendar.file(edit self, slot: Slot, time: Int, event: ProofOnly<Event<T>>) {
+  proved require @ring.can_add(@store, slot, time) and time == event.time
+  proved require @leads_all_but(event)
+  proved require (@front.next?.time else @ring.first_time) <= @ring.first_time
+  claim @is_sound() and @has_same_events(old self)
 
-inline fn Calendar.file(edit self, slot: Slot, time: Int) {
   may_pass_front = time <= @ring.first_time
   @ring.add(edit @store, slot, time)
-  if may_pass_front { @demote_front_if_passed() }
+  if may_pass_front { @demote_front_if_passed(event) }
 }
 
 // A new event may be earlier than the one in front, which then needs a slot after all.
-fn Calendar.demote_front_if_passed(edit self) {
+fn Calendar.demote_front_if_passed(edit self, added: ProofOnly<Event<T>>) {
+  proved require @ring.is_sound(@store) and @leads_all_but(added)
+  claim @is_sound() and @has_same_events(old self)
+
+  proof @ring.leads(@store)
   next = @front.next else return
   first = @store.get(@ring.first) else return
   if (first.time, first.round, first.phase) >= (next.time, next.round, next.phase) { return }
 
-  time = next.time
-  if @front.take_last() is some(event) { @ring.add(edit @store, @store.insert(event), time) }
+  prove identical(first, added)
+  proof @store.has_room_for(next)
+  event = @front.take_last() else return
+  spec (before, demoted) = (@store, event)
+  time = event.time
+  slot = @store.insert(event)
+  proof @ring.admits(before, @store, slot, demoted)
+  @ring.add(edit @store, slot, time)
 }
 
 // Like `remove_first`, if that event leads a crowd. Its followers then go in front.
 fn Calendar.remove_leader(edit self, round_limit: Int) -> Event<T>? {
+  proved require @is_sound() and @front.is_empty
+  proved require @store.is_leader(@ring.first)
+    or not (@earliest() is some(first) and first.round < round_limit)
+  claim @has_popped(result, round_limit, old self)
+
+  proof @ring.leads(@store)
   if (try @store.get(@ring.first)).round >= round_limit { return none }
 
   spec crowd = @store.line_in(@ring.first)
+  proof @store.has_line(@ring.first)
+  prove every event: Event<T> {
+    if @store.holds(event) and store.spans(crowd, event) { includes(crowd[1..], event) }
+  } by {
+    @store.spans_only_followers(@ring.first, event)
+  }
+
   followers = @store.take_followers(@ring.first)
   leader = try @ring.pop(edit @store, round_limit)
+  prove every event: Event<T> {
+    @store.holds(event) == ((old @store).holds(event) and not includes(crowd, event))
+  }
+
   @store.recycle(@front.line_up(leader, followers, proof_only(crowd)))
   leader
-}
-
-fn placed<T: Owned>(take event: Event<T>, time: Int, round: Round, arrival: Int) -> Event<T> {
-  (event.time, event.round, event.arrival) = (time, round, arrival)
-  event
-}
-
-// The claims are written in these terms.
-
-// The events, in no particular order.
-pub spec fn Calendar.all(self) -> List<Event<T>> { @front.all() + @store.all() }
-
-pub spec fn Calendar.is_sound(self) -> Bool { @has_sound_front() }
-
-pub spec fn Calendar.has_follower_first(self) -> Bool { @front.has_followers() }
-
-spec fn Calendar.has_sound_front(self) -> Bool {
-  if @front.is_empty != (@front.next is none) { return false }
-  last = @front.all().last() else return @front.size() == 0
-  first = @store.get(@ring.first) else return last.tag is none
-  last.tag is none
-    and (last.time, last.round, last.phase, last.arrival)
-      < (first.time, first.round, first.phase, first.arrival)
 }

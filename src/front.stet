@@ -5,7 +5,6 @@
 import ./crowds { spells }
 import ./entries { Follower }
 import ./events { Event, is_line }
-import ./store
 
 pub type Front<T: Owned> {
   pub readonly next: Event<T>? = none,
@@ -111,16 +110,4 @@ fn follow<T: Owned>(leader: Event<T>, take follower: Follower<T>) -> Event<T> {
     tag: none,
     value: take follower.value,
   }
-}
-
-// The claims are written in these terms.
-
-pub fn Front.has_followers(self) -> Bool { not @followers.is_empty() }
-
-pub spec fn Front.all(self) -> List<Event<T>> {
-  next = @next else return []
-  store.with_followers(
-    next,
-    List.filled_by(@followers.size, i => @followers[@followers.size - 1 - i]),
-  )
 }

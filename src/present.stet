@@ -1,4 +1,5 @@
 // How far the simulation has got, which decides where a new event may go.
+import ./events { Event }
 import ./tickets { Phase, Round }
 
 // The time, round and phase of the last event that left. Before any has, the phase is -1.
@@ -10,6 +11,7 @@ pub type RunningPhase = Int where -1 <= it <= 65_535
 // for the running phase waits for the next round too, or a loop within one phase would go
 // uncounted.
 pub fn Present.round_for(self, time: Int, phase: Phase) -> Round {
+  claim result == @round_at(time, phase)
   claim if time >= @time {
     @is_followed_by(time, result, phase)
       and (result == 0 or not @is_followed_by(time, result - 1, phase))
@@ -20,6 +22,15 @@ pub fn Present.round_for(self, time: Int, phase: Phase) -> Round {
 }
 
 // Arrival is left out on purpose. A chain of reactions has to use up phases and rounds, so it ends.
-spec fn Present.is_followed_by(self, time: Int, round: Int, phase: Int) -> Bool {
+pub spec fn Present.is_followed_by(self, time: Int, round: Int, phase: Int) -> Bool {
   (time, round, phase) > (@time, Int(@round), Int(@phase))
+}
+
+pub spec fn Present.round_at(self, time: Int, phase: Int) -> Int {
+  if time != @time { 0 } else if phase > @phase { Int(@round) } else { @round + 1 }
+}
+
+// Whether an event has the present time, round and phase.
+pub spec fn Present.is_at<T: Owned>(self, event: Event<T>) -> Bool {
+  event.time == @time and event.round == @round and event.phase == @phase
 }

@@ -141,13 +141,13 @@ pub inline fn Ring.pop<T: Owned>(edit self, edit store: Store<T>, round_limit: I
 
   @departed += 1
   if @scout.list_count() >= min_scouted_lists { _ = @scout.step(store) }
-  slot = @week.pop_quickly(edit store) else no_slot
+  slot = @pop_week_quickly(edit store)
   if store.get(slot)?.time is some(time) and slot != store.delayed.home {
     (@first, @first_time) = (slot, time)
-    return store.depart(leaving)
+    return @depart(edit store, leaving, slot)
   }
 
-  event = store.depart(leaving)
+  event = @depart(edit store, leaving, slot)
   @first = no_slot
   @search_past(edit store, slot)
   event
@@ -198,6 +198,63 @@ pub inline fn Ring.settle<T: Owned>(edit self, edit store: Store<T>) {
 
   if @first == no_slot { @search_past(edit store, no_slot) }
   if @stale > @size() + 32 { @rebuild(edit store) }
+}
+
+inline fn Ring.pop_week<T: Owned>(edit self, edit store: Store<T>) -> Slot {
+  proved require @is_filed(store)
+    and @first == no_slot
+    and holds_only(@first, no_slot, store.chains)
+  claim @is_up_next(result, store)
+
+  slot = @week.pop(edit store)
+  proof @buckets_stay_sound(old store, store, slot)
+  proof @week_comes_first(store, slot)
+  slot
+}
+
+inline fn Ring.pop_week_quickly<T: Owned>(edit self, edit store: Store<T>) -> Slot {
+  proved require @is_filed(store) and holds_only(@first, no_slot, store.chains)
+  proved require store.place(@first) == :loose
+  claim store.place(@first) == :loose
+  claim if result == no_slot {
+    @is_filed(store) and holds_only(@first, no_slot, store.chains)
+  } else {
+    @is_up_next(result, store)
+  }
+
+  claim store.is_leader(@first) == (old store).is_leader(@first)
+
+  slot = @week.pop_quickly(edit store) else return no_slot
+  proof @buckets_stay_sound(old store, store, slot)
+  proof @week_comes_first(store, slot)
+  slot
+}
+
+// Takes the event that was first. The next slot, if that has been found, is the only other in hand.
+inline fn Ring.depart<T: Owned>(
+  self,
+  edit store: Store<T>,
+  leaving: Slot,
+  _next: Slot,
+) -> Event<T>? {
+  proved require @is_filed(store) and holds_only(leaving, _next, store.chains) and leaving != _next
+  proved require store.events.has(leaving) and store.place(leaving) == :loose
+  proved require not store.is_leader(leaving) and leaving != store.delayed.home
+  proved require store.regrouping is none
+  proved require _next == no_slot
+    or (store.place(_next) == :loose and is_first_but(leaving, _next, store.events))
+  claim identical(result, (old store).events.get(leaving))
+  claim result is some(event) and store.has_lost(event, old store)
+  claim identical(store.events, (old store.events).without(leaving))
+  claim @is_filed(store)
+    and holds_only(no_slot, _next, store.chains)
+    and holds_only(_next, no_slot, store.chains)
+  claim _next == no_slot
+    or (store.place(_next) == :loose and is_first_but(no_slot, _next, store.events))
+
+  event = store.depart(leaving)
+  proof @stays_filed(old store, store, leaving)
+  event
 }
 
 fn Ring.goes_first<T: Owned>(self, store: Store<T>, slot: Slot, time: Int) -> Bool {
@@ -327,8 +384,7 @@ fn Ring.add_to_agenda<T: Owned>(edit self, edit store: Store<T>, slot: Slot) {
 // This happens at least once a week, so it's also when the layout is reviewed.
 fn Ring.search_past<T: Owned>(edit self, edit store: Store<T>, popped: Slot) {
   proved require @first == no_slot and @is_steady_but(popped, store) and @has_counted(store, 0)
-  proved require popped == no_slot or (store.place(popped) == :loose and leads_week(store, popped))
-  proved require (store.events.get(popped)?.time else @week.end) <= @week.end
+  proved require popped == no_slot or @is_up_next(popped, store)
   proved require store.regrouping is none
   claim @is_sound(store) and store.has_same_events(old store)
 
@@ -378,7 +434,7 @@ inline fn Ring.find_first<T: Owned>(edit self, edit store: Store<T>) {
       if @first != no_slot { return }
     }
 
-    slot = @week.pop(edit store)
+    slot = @pop_week(edit store)
     if store.get(slot) is some(event) {
       (@first, @first_time) = (slot, event.time)
       return
@@ -434,14 +490,23 @@ inline fn Ring.open_next_week<T: Owned>(edit self, edit store: Store<T>) {
   proof walk.has_ended(store.chains)
   if not crowded_out.is_empty() {
     store.watch_for_ties()
-    @week.set_agenda(edit store, crowded_out)
+    @set_agenda(edit store, crowded_out)
   }
 
+  prove @is_searching(store)
   @scout.clear()
   if store.end() > cached_slots {
     next_monday = (monday + days) & (@buckets.size - 1)
     for bucket in @buckets[next_monday..next_monday + days] { @scout.add(store, bucket) }
   }
+}
+
+fn Ring.set_agenda<T: Owned>(edit self, edit store: Store<T>, take crowded_out: List<Ticket>) {
+  proved require @is_filling(store, crowded_out)
+  proved require every slot: Slot { store.place(slot) is not :loose | :lane(_) }
+  claim @is_filed(store) and holds_only(no_slot, no_slot, store.chains)
+
+  @week.set_agenda(edit store, crowded_out)
 }
 
 // Moves on to the next week, whose buckets these are, and returns a walk of their lists.

@@ -44,7 +44,8 @@ fn Ring.rebuild<T: Owned>(edit self, edit store: Store<T>) {
 
   @reset(layout, if @size() > 0 { earliest } else { @week.start })
   @refile_all(edit store)
-  @first = if @size() > 0 { @week.pop(edit store) } else { no_slot }
+  @first = no_slot
+  if @size() > 0 { @first = @pop_week(edit store) }
   @first_time = store.get(@first)?.time else Int.max_value()
   @start_period(store.end())
 }
@@ -78,7 +79,7 @@ fn Ring.refile_all<T: Owned>(edit self, edit store: Store<T>) {
     if store.get(slot)?.time is some(time) { @refile(edit store, slot, time, edit crowded_out) }
   }
 
-  @week.set_agenda(edit store, crowded_out)
+  @set_agenda(edit store, crowded_out)
 }
 
 fn Ring.start_period(edit self, slots: Size) {

@@ -66,8 +66,11 @@ spec fn Ring.is_led_but<T: Owned>(self, slot: Slot, store: Store<T>) -> Bool {
 
 // Whether each slot that's filed at all is filed rightly.
 spec fn Ring.is_filed<T: Owned>(self, store: Store<T>) -> Bool {
-  @week.is_sound(store)
-    and head_buckets(@buckets, store.chains)
+  @week.is_sound(store) and @has_sound_buckets(store)
+}
+
+spec fn Ring.has_sound_buckets<T: Owned>(self, store: Store<T>) -> Bool {
+  head_buckets(@buckets, store.chains)
     and are_posted(@mail, @buckets.size, store.chains)
     and are_in_time(@layout, @week.end, store.chains, store.events, store.stale)
 }
@@ -89,6 +92,16 @@ spec fn Ring.is_searching<T: Owned>(self, store: Store<T>) -> Bool {
     and @first == no_slot
     and store.delayed.home == no_slot
     and store.regrouping is none
+}
+
+// Whether this slot has just been taken from the week. It's stale, or else has the next event.
+spec fn Ring.is_up_next<T: Owned>(self, slot: Slot, store: Store<T>) -> Bool {
+  @is_filed(store)
+    and holds_only(@first, slot, store.chains)
+    and slot != @first
+    and store.place(slot) == :loose
+    and (store.events.get(slot)?.time else @week.end) <= @week.end
+    and is_first_but(@first, slot, store.events)
 }
 
 // A slot that has just lost its event is stale, and still where it was filed for that event's time.
@@ -210,7 +223,37 @@ proof fn Ring.stays_filed<T: Owned>(self, before: Store<T>, store: Store<T>, slo
   @week.stays_sound(before, store)
 }
 
+// The buckets don't mind when a slot leaves the week.
+proof fn Ring.buckets_stay_sound<T: Owned>(self, before: Store<T>, store: Store<T>, slot: Slot) {
+  require @has_sound_buckets(before), week.has_moved_only(slot, store.chains, before.chains)
+  require identical(store.events, before.events), identical(store.stale, before.stale)
+  require is_in_week(before.place(slot)), store.place(slot) == :loose
+  claim @has_sound_buckets(store)
+}
+
+// What comes first in the week comes before all that's in the buckets.
+proof fn Ring.week_comes_first<T: Owned>(self, store: Store<T>, slot: Slot) {
+  require @has_sound_buckets(store), holds_only(@first, slot, store.chains), leads_week(store, slot)
+  require (store.events.get(slot)?.time else @week.end) <= @week.end
+  claim is_first_but(@first, slot, store.events) by {
+    prove every other: Slot {
+      if store.events.get(other) is some(event) and other != @first and other != slot {
+        is_in_week(store.place(other)) or event.time > @week.end
+      }
+    }
+  }
+}
+
 spec fn is_filed_in(place: Place) -> Bool { is_in_week(place) or bucket_in(place) is not none }
+
+pub proof fn Ring.starts_sound<T: Owned>(self, store: Store<T>) {
+  require @is_cleared(), @count() == 0, @first == no_slot, @first_time == Int.max_value()
+  require store.is_unfiled(), store.events.is_empty(), store.stale.is_empty()
+  require store.delayed.home == no_slot, store.regrouping is none
+  claim @is_sound(store)
+
+  @week.is_sound_when_blank(store)
+}
 
 // A slot that has just been given an event can be added.
 pub proof fn Ring.admits<T: Owned>(

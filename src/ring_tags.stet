@@ -34,11 +34,12 @@ pub inline fn Ring.finish_move<T: Owned>(edit self, edit store: Store<T>) {
   proved require @is_steady(store)
   claim @is_steady(store) and store.has_same_events(old store) and store.delayed.home == no_slot
   claim @first == old @first and @week_end() == (old self).week_end()
-  claim (old store).delayed.home != no_slot or identical(store, old store)
+  claim if (old self).is_sound(old store) { @is_sound(store) }
 
   if store.delayed.home == no_slot { return }
 
   move = store.delayed
+  prove store.events.has(move.home)
   time = store.get(move.home)?.time else panic("only an event is moved")
   if @can_postpone(time, move.time) {
     proof @bucket_will_do(store, move.home, move.time)

@@ -8,11 +8,11 @@ import ./cells { Cell, Shuffle, empty_cell, link_at, mirrors }
 import ./chains { Chains, Place }
 import ./crowds { Crowds, followed, line_at, spells }
 import ./entries { Follower, Key, key_of }
-import ./events { Event, Tag, is_line, rank, ticket_for, ties }
+import ./events { Event, Tag, are_in_order, includes, is_line, rank, ticket_for, ties }
 import ./groups { Groups, HomeCount, Member, home_for }
 import ./links { Slot, link_to, many_groups, no_slot }
 import ./sole_tags { SoleTags }
-import ./tickets { Ticket, in_order }
+import ./tickets { Ticket, are_sorted, in_order }
 import ./visits { Visit, not_stale, unknown_visit }
 
 part store_lists, store_ties, store_tags, store_sweep, store_rules

@@ -59,7 +59,7 @@ pub spec fn Store.is_ticket_of(self, tag: Tag, ticket: Ticket) -> Bool {
 
 // Whether these are the tickets of all of a tag's events, in order and once each.
 pub spec fn Store.is_group(self, tag: Tag, group: [Ticket]) -> Bool {
-  tickets.are_in_order(group)
+  are_sorted(group)
     and (every ticket in group { @is_ticket_of(tag, ticket) })
     and every slot: Slot {
       if @current(slot) is some(event) and event.tag == tag { group.has(ticket_for(event, slot)) }
@@ -83,23 +83,6 @@ pub spec fn Store.is_unfiled(self) -> Bool {
   (every slot: Slot {
     if @events.has(slot) { @place(slot) == :loose } else { not @place(slot).is_in_use() }
   }) and every list: Place { list == :vacant or @chains.head(list) == no_slot }
-}
-
-pub spec fn Store.all(self) -> List<Event<T>> {
-  List.filled_by(@end(), slot => slot).flat_map(slot => @all_in(slot))
-}
-
-spec fn Store.all_in(self, slot: Slot) -> List<Event<T>> {
-  leader = @get(slot) else return []
-  if slot == @delayed.home { return [postponed(leader, @delayed.time, @delayed.arrival)] }
-  with_followers(leader, @followers(slot))
-}
-
-pub spec fn with_followers<T: Owned>(leader: Event<T>, followers: [Follower<T>]) -> List<Event<T>> {
-  [leader] + List.filled_by(followers.size, i => {
-    arrival = leader.arrival + followers[..=i].sum(follower => Int(follower.gap))
-    Event { ..leader, arrival, value: followers[i].value }
-  })
 }
 
 // What its calls need.
@@ -480,5 +463,16 @@ pub proof fn Store.has_room_for(self, event: Event<T>) {
   prove every number: Size { not spans(@crowds.line(number), event) } by {
     line = @crowds.line(number)
     if not line.is_empty() { prove @holds(line[0]) and @holds(line[line.size - 1]) }
+  }
+}
+
+// A move is only delayed for a tag's only event.
+pub proof fn Store.delays_only_sole(self, tag: Tag, group: [Ticket]) {
+  require @is_group(tag, group)
+  claim group.size == 1 or every ticket in group { ticket.slot != @delayed.home }
+
+  if @events.get(@delayed.home)?.tag == tag and group.size > 1 {
+    prove @is_only_at_home(tag)
+    prove group[0].slot == group[1].slot
   }
 }

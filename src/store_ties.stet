@@ -79,8 +79,45 @@ pub fn Store.followers(self, slot: Slot) -> [Follower<T>] {
   @crowds.followers(crowd, key_of(@get(slot) else panic("a crowd has a leader")))
 }
 
-// Returns copies of a slot's event and its followers, in order.
-pub fn Store.events_in<T: Owned + Copy>(self, slot: Slot) -> List<Event<T>> {
+// Returns copies of the events that have these tickets, each with its followers.
+pub fn Store.events_of<T: Owned + Copy>(self, tickets: [Ticket]) -> List<Event<T>> {
+  proved require are_sorted(tickets)
+  proved require every ticket in tickets {
+    @ticket(ticket.slot) == ticket and ticket.slot != @delayed.home
+  }
+
+  claim are_in_order(result)
+  claim every event in result {
+    @holds(event) and any ticket in tickets { ticket.time == event.time }
+  }
+
+  claim every ticket in tickets {
+    every event in @line_in(ticket.slot) { includes(result, event) }
+  }
+
+  var events = List<Event<T>>()
+  for index, ticket in tickets {
+    invariant are_in_order(events)
+    invariant every event in events {
+      @holds(event) and any each in tickets { each.time == event.time }
+    }
+
+    invariant every done in 0..index {
+      every event in @line_in(tickets[done].slot) { includes(events, event) }
+    }
+
+    invariant every later in index..tickets.size {
+      if events.last() is some(last) { rank(last) < rank(@events[tickets[later].slot]) }
+    }
+
+    proof @has_line(ticket.slot)
+    events.append(@events_in(ticket.slot))
+  }
+
+  events
+}
+
+fn Store.events_in<T: Owned + Copy>(self, slot: Slot) -> List<Event<T>> {
   claim identical(result, @line_in(slot))
 
   leader = @get(slot) else return []
@@ -113,6 +150,15 @@ pub fn Store.take_followers(edit self, slot: Slot) -> List<Follower<T>> {
   crowd = @crowd_of(slot) else return []
   key = key_of(@get(slot) else panic("a crowd has a leader"))
   spec events = @crowds.line(crowd)
+  prove every number: Size {
+    every event in @crowds.line(number) { number == crowd or not spans(events, event) }
+  } by {
+    if @crowds.line(number).first() is some(other) {
+      @has_line(slot)
+      @has_line(@slot_of.get(other.arrival) else no_slot)
+    }
+  }
+
   @held = proof_only(@held.filter((_, event) => not spans(events, event)))
   @slots[slot].link.set_crowd(none)
   @crowds.remove(crowd, key)

@@ -23,7 +23,7 @@ pub fn in_order(take tickets: List<Ticket>) -> List<Ticket> {
     every b in tickets { a.arrival != b.arrival or a == b }
   }
 
-  claim are_in_order(result)
+  claim are_sorted(result)
   claim every ticket: Ticket { result.has(ticket) == tickets.has(ticket) }
 
   tickets.sort_with(is_before)
@@ -31,7 +31,7 @@ pub fn in_order(take tickets: List<Ticket>) -> List<Ticket> {
   tickets
 }
 
-pub spec fn are_in_order(tickets: [Ticket]) -> Bool {
+pub spec fn are_sorted(tickets: [Ticket]) -> Bool {
   every j in 0..tickets.size {
     every i in 0..j { is_before(tickets[i], tickets[j]) }
   }

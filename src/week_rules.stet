@@ -90,6 +90,28 @@ pub proof fn Week.stays_sound<T: Owned>(self, before: Store<T>, store: Store<T>)
   prove has_tickets(@agenda, @end, store.chains, store.events)
 }
 
+// Nor does it mind losing the head of a minute's list.
+proof fn Week.stays_sound_without<T: Owned>(
+  self,
+  was: Week,
+  before: Store<T>,
+  store: Store<T>,
+  slot: Slot,
+) {
+  require was.is_sound(before), head_minutes(@minutes, store.chains)
+  require identical(self, Week { ..was, minutes: @minutes, busy: @busy })
+  require identical(store.events, before.events)
+  require before.place(slot) is :minute(_), store.place(slot) == :loose
+  require every other: Slot {
+    other == slot or store.chains.spot(other) == before.chains.spot(other)
+  }
+
+  claim @is_sound(store)
+
+  prove are_sorted(store.chains, store.events)
+  prove has_tickets(@agenda, @end, store.chains, store.events)
+}
+
 // A week that has no slots is blank.
 pub proof fn Week.is_blank_when_unused<T: Owned>(self, store: Store<T>) {
   require @is_sound(store), every slot: Slot { not is_in_week(store.place(slot)) }

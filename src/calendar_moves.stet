@@ -1,0 +1,170 @@
+// How the calendar gives a tag's events new times. In each call, `group` is those events in order.
+
+part of calendar
+
+// Moves a tag's only event to a time, and returns true, if that's known to be simple without
+// reading the event.
+//
+// In a large queue, that read would have to wait for memory. So it's put off until the next move.
+pub inline fn Calendar.move_unread(
+  edit self,
+  request: Request,
+  time: Int,
+  group: ProofOnly<List<Event<T>>>,
+) -> Bool {
+  proved require @can_start(request, group) and request.change == :to(time)
+  claim @has_moved_alone(result, request, group, old self)
+
+  @ring.finish_move(edit @store)
+  prove @is_sound() and @has_same_events(old self)
+  home = @store.sole_home(request.tag) else return false
+  if not @ring.can_delay(home, time) { return false }
+
+  spec before = self
+  proof @store_is_earlier(request.arrival)
+  @ring.delay(edit @store, Move { home, time, arrival: request.arrival })
+  proof @has_put_off(before, request, group, home, time)
+  true
+}
+
+// Moves a tag's only event, and returns true, if it can stay in the list that it's in.
+pub inline fn Calendar.postpone(
+  edit self,
+  request: Request,
+  group: ProofOnly<List<Event<T>>>,
+) -> Bool {
+  proved require @can_start(request, group)
+  claim @has_moved_alone(result, request, group, old self)
+  claim result or identical(self, old self)
+
+  home = @store.home_of(request.tag)
+  event = @store.get(home) else return false
+  if event.tag != request.tag or not @store.is_alone(home, request.tag) { return false }
+  if home == @store.delayed.home { return false }
+
+  time = request.change.applied_to(event.time) else return false
+  if not @ring.can_postpone(event.time, time) { return false }
+
+  proof @store_is_earlier(request.arrival)
+  @ring.postpone(edit @store, home, time, request.arrival)
+  proof @has_put_off(old self, request, group, home, time)
+  true
+}
+
+// Moves all of a tag's events, whose tickets these are.
+pub fn Calendar.reschedule(
+  edit self,
+  request: Request,
+  tickets: [Ticket],
+  group: ProofOnly<List<Event<T>>>,
+) {
+  proved require @can_start(request, group) and @are_tickets(tickets, group)
+  proved require @store.is_group(request.tag, tickets)
+  proved require every event in group {
+    request.change.new_time(event.time) >= request.present.time
+  }
+
+  claim @has_moved(request, group, old self)
+
+  // A delayed move may have to put its event in another slot, so that one is taken out and added.
+  is_delayed = tickets.size == 1 and tickets[0].slot == @store.delayed.home
+  leaving = if is_delayed {
+    @take_out(request, group)
+  } else {
+    @move_or_take_out(request, tickets, group)
+  }
+
+  @add_all(request, leaving, group)
+}
+
+// Takes out a tag's only event, and returns what becomes of it.
+fn Calendar.take_out(
+  edit self,
+  request: Request,
+  group: ProofOnly<List<Event<T>>>,
+) -> List<Event<T>> {
+  proved require @can_start(request, group) and group.size == 1
+  claim @has_moved_but(result, request, group, old self)
+
+  var removed = @remove_tagged(request.tag)
+  proof events.order_is_unique(removed, group)
+  event = removed.pop() else panic("the tag has an event")
+  removed.push(request.applied_to(event, 0))
+  removed
+}
+
+// Moves the events that can stay in their slots. It takes out the rest, and returns what becomes of
+// those.
+fn Calendar.move_or_take_out(
+  edit self,
+  request: Request,
+  tickets: [Ticket],
+  group: ProofOnly<List<Event<T>>>,
+) -> List<Event<T>> {
+  proved require @can_start(request, group) and @are_tickets(tickets, group)
+  proved require @store.is_group(request.tag, tickets)
+  proved require not (tickets.size == 1 and tickets[0].slot == @store.delayed.home)
+  claim @has_moved_but(result, request, group, old self)
+
+  proof @ring.leads(@store)
+  proof @store.delays_only_sole(request.tag, tickets)
+  @store.start_regrouping(request.tag)
+  var staying = List<Member>(), leaving = List<Event<T>>()
+  staying.reserve(tickets.size)
+  for index, ticket in tickets {
+    invariant @ring.is_steady(@store) and @ring.week_end() == (old @ring).week_end()
+    invariant @store.size() + leaving.size == (old @store).size()
+    invariant are_leaving(leaving, request, group, index)
+    invariant has_got_to(index, @store, old @store, leaving, request, group)
+    invariant are_staying(staying, @store, request)
+    invariant every event: Event<T> {
+      if @store.holds(event) and event.arrival >= request.arrival { event.time > @ring.week_end() }
+    }
+
+    invariant every later in index..tickets.size {
+      identical(@store.events.get(tickets[later].slot), some(group[later]))
+    }
+
+    time = request.change.applied_to(ticket.time) else panic("a change is checked before it's made")
+    arrival = request.arrival + index
+    if @ring.can_postpone(ticket.time, time) {
+      prove @store.is_latest(arrival)
+      @ring.postpone(edit @store, ticket.slot, time, arrival)
+      if not @store.is_home(ticket.slot) { staying.push(Member { slot: ticket.slot, arrival }) }
+    } else {
+      leaving.push(request.applied_to(@ring.remove(edit @store, ticket.slot), index))
+    }
+  }
+
+  prove @store.are_members(request.tag, staying)
+  @store.set_members(request.tag, staying)
+  @ring.settle(edit @store)
+  leaving
+}
+
+// Adds the events of a group that had to be taken out.
+fn Calendar.add_all(
+  edit self,
+  request: Request,
+  take leaving: List<Event<T>>,
+  group: ProofOnly<List<Event<T>>>,
+) {
+  proved require @is_sound() and are_leaving(leaving, request, group, group.size)
+  proved require every event in leaving { event.tag == request.tag and @can_add(event) }
+  claim @is_sound() and @count() == (old self).count() + leaving.size
+  claim identical(@crowd_in_front(), (old self).crowd_in_front())
+  claim every event: Event<T> {
+    @holds(event) == ((old self).holds(event) or includes(leaving, event))
+  }
+
+  spec all = leaving
+  for index, event in take leaving {
+    invariant @is_sound() and @count() == (old self).count() + index
+    invariant identical(@crowd_in_front(), (old self).crowd_in_front())
+    invariant every each: Event<T> {
+      @holds(each) == ((old self).holds(each) or includes(all[..index], each))
+    }
+
+    @add_tagged(request.tag, event)
+  }
+}

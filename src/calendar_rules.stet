@@ -1,0 +1,366 @@
+// The terms of the claims about a calendar.
+
+part of calendar
+
+// What a calendar holds.
+
+pub spec fn Calendar.holds(self, event: Event<T>) -> Bool {
+  @store.holds(event) or includes(@front.line, event)
+}
+
+pub spec fn Calendar.count(self) -> Int { @front.line.size + @store.size() }
+
+pub spec fn Calendar.earliest(self) -> Event<T>? {
+  if @front.next is some(next) { next } else { @store.events.get(@ring.first) }
+}
+
+// The first event, if it's in front and has followers there.
+pub spec fn Calendar.crowd_in_front(self) -> Event<T>? {
+  if @front.line.size > 1 { @front.line[0] } else { none }
+}
+
+// Whether these are all of a tag's events, in order.
+pub spec fn Calendar.is_group(self, tag: Tag, group: [Event<T>]) -> Bool {
+  are_in_order(group)
+    and (every event in group { @holds(event) and event.tag == tag })
+    and every event: Event<T> {
+      if @holds(event) and event.tag == tag { includes(group, event) }
+    }
+}
+
+pub spec fn Calendar.are_tickets(self, tickets: [Ticket], group: [Event<T>]) -> Bool {
+  tickets.size == group.size and every index in 0..group.size {
+    identical(@store.current(tickets[index].slot), some(group[index]))
+      and tickets[index] == ticket_for(group[index], tickets[index].slot)
+  }
+}
+
+// What holds between calls.
+
+pub spec fn Calendar.is_sound(self) -> Bool {
+  @ring.is_sound(@store) and every event: Event<T> {
+    if @store.holds(event) { @is_behind_front(event) }
+  }
+}
+
+spec fn Calendar.is_behind_front(self, event: Event<T>) -> Bool {
+  every ahead in @front.line { rank(ahead) < rank(event) and ahead.arrival != event.arrival }
+}
+
+// What its calls need.
+
+pub spec fn Calendar.is_latest(self, arrival: Int) -> Bool {
+  every event: Event<T> {
+    if @holds(event) { event.arrival < arrival }
+  }
+}
+
+// Whether no event is before a time.
+pub spec fn Calendar.starts_at(self, time: Int) -> Bool {
+  every event: Event<T> {
+    if @holds(event) { time <= event.time }
+  }
+}
+
+// Whether an event has an arrival of its own, after any that could be in a crowd, and isn't ahead
+// of a crowd that has started to leave.
+pub spec fn Calendar.can_add(self, event: Event<T>) -> Bool {
+  @is_sound()
+    and (every other: Event<T> {
+      if @holds(other) {
+        other.arrival < event.arrival or (other.arrival > event.arrival and other.tag is not none)
+      }
+    })
+    and not (@crowd_in_front() is some(first) and rank(event) < rank(first))
+}
+
+pub spec fn Calendar.can_start(self, request: Request, group: [Event<T>]) -> Bool {
+  @is_sound()
+    and @is_group(request.tag, group)
+    and @is_latest(request.arrival)
+    and @starts_at(request.present.time)
+    and (if @crowd_in_front() is some(first) { request.present.is_at(first) } else { true })
+}
+
+// Whether the front comes before all that's stored, except perhaps for one that has just arrived.
+spec fn Calendar.leads_all_but(self, added: Event<T>) -> Bool {
+  @store.holds(added)
+    and (every ahead in @front.line { ahead.arrival < added.arrival })
+    and not (@crowd_in_front() is some(first) and rank(added) < rank(first))
+    and every event: Event<T> {
+      if @store.holds(event) { identical(event, added) or @is_behind_front(event) }
+    }
+}
+
+// What its calls change.
+
+pub spec fn Calendar.has_same_events(self, before: Calendar<T>) -> Bool {
+  @count() == before.count()
+    and identical(@crowd_in_front(), before.crowd_in_front())
+    and every event: Event<T> { @holds(event) == before.holds(event) }
+}
+
+pub spec fn Calendar.has_gained(self, added: Event<T>, before: Calendar<T>) -> Bool {
+  @is_sound()
+    and @count() == before.count() + 1
+    and identical(@crowd_in_front(), before.crowd_in_front())
+    and every event: Event<T> {
+      @holds(event) == (before.holds(event) or identical(event, added))
+    }
+}
+
+pub spec fn Calendar.has_lost_first(self, first: Event<T>, before: Calendar<T>) -> Bool {
+  @is_sound()
+    and identical(before.earliest(), some(first))
+    and @count() == before.count() - 1
+    and (if @crowd_in_front() is some(next) { ties(next, first) } else { true })
+    and every event: Event<T> {
+      @holds(event) == (before.holds(event) and not identical(event, first))
+    }
+}
+
+pub spec fn Calendar.has_popped(
+  self,
+  popped: Event<T>?,
+  round_limit: Int,
+  before: Calendar<T>,
+) -> Bool {
+  if before.earliest() is some(first) and first.round < round_limit {
+    identical(popped, some(first)) and @has_lost_first(first, before)
+  } else {
+    popped is none and identical(self, before)
+  }
+}
+
+pub spec fn Calendar.has_lost_group(
+  self,
+  tag: Tag,
+  group: [Event<T>],
+  before: Calendar<T>,
+) -> Bool {
+  @is_sound()
+    and before.is_group(tag, group)
+    and @count() == before.count() - group.size
+    and identical(@crowd_in_front(), before.crowd_in_front())
+    and every event: Event<T> { @holds(event) == (before.holds(event) and event.tag != tag) }
+}
+
+pub spec fn Calendar.has_moved(
+  self,
+  request: Request,
+  group: [Event<T>],
+  before: Calendar<T>,
+) -> Bool {
+  @is_sound()
+    and @count() == before.count()
+    and identical(@crowd_in_front(), before.crowd_in_front())
+    and every event: Event<T> {
+      @holds(event)
+        == ((before.holds(event) and event.tag != request.tag) or request.makes(event, group))
+    }
+}
+
+pub spec fn Calendar.has_moved_alone(
+  self,
+  did: Bool,
+  request: Request,
+  group: [Event<T>],
+  before: Calendar<T>,
+) -> Bool {
+  if not did { return @is_sound() and @has_same_events(before) }
+  group.size == 1
+    and request.present.time <= request.change.new_time(group[0].time) <= Int.max_value()
+    and @has_moved(request, group, before)
+}
+
+// Whether a move is complete but for adding these events.
+spec fn Calendar.has_moved_but(
+  self,
+  leaving: [Event<T>],
+  request: Request,
+  group: [Event<T>],
+  before: Calendar<T>,
+) -> Bool {
+  @is_sound()
+    and are_leaving(leaving, request, group, group.size)
+    and @count() + leaving.size == before.count()
+    and identical(@crowd_in_front(), before.crowd_in_front())
+    and every event: Event<T> {
+      @holds(event)
+        == ((before.holds(event) and event.tag != request.tag)
+          or (request.makes(event, group) and not includes(leaving, event)))
+    }
+}
+
+// Whether these are what becomes of some of a group's first events, in order of arrival.
+spec fn are_leaving<T: Owned>(
+  leaving: [Event<T>],
+  request: Request,
+  group: [Event<T>],
+  count: Int,
+) -> Bool {
+  (every event in leaving {
+    request.makes(event, group) and event.arrival < request.arrival + count
+  })
+    and every j in 0..leaving.size {
+      every i in 0..j { leaving[i].arrival < leaving[j].arrival }
+    }
+}
+
+// Whether this many of a group have been moved or taken out.
+spec fn has_got_to<T: Owned>(
+  count: Size,
+  store: Store<T>,
+  before: Store<T>,
+  leaving: [Event<T>],
+  request: Request,
+  group: [Event<T>],
+) -> Bool {
+  count <= group.size and every event: Event<T> {
+    store.holds(event)
+      == if event.arrival < request.arrival {
+        before.holds(event) and not includes(group[..count], event)
+      } else {
+        event.arrival < request.arrival + count
+          and request.makes(event, group)
+          and not includes(leaving, event)
+      }
+  }
+}
+
+// Whether these are the events that have been moved in ordinary slots.
+spec fn are_staying<T: Owned>(staying: [Member], store: Store<T>, request: Request) -> Bool {
+  (every member in staying {
+    not store.is_home(member.slot)
+      and store.events.get(member.slot) is some(event)
+      and event.tag == request.tag
+      and event.arrival >= request.arrival
+  })
+    and every slot: Slot {
+      if not store.is_home(slot) and store.events.get(slot) is some(event) {
+        event.arrival < request.arrival or staying.has(Member { slot, arrival: event.arrival })
+      }
+    }
+}
+
+// What follows from those.
+
+pub proof fn Calendar.earliest_is_first(self) {
+  require @is_sound()
+  claim if @earliest() is some(first) { @holds(first) }
+  claim every event: Event<T> {
+    if @holds(event) {
+      @earliest() is some(first) and (identical(first, event) or rank(first) < rank(event))
+    }
+  }
+
+  @ring.leads(@store)
+}
+
+pub proof fn Calendar.has_distinct_arrivals(self) {
+  require @is_sound()
+  claim every a: Event<T> {
+    every b: Event<T> {
+      if @holds(a) and @holds(b) and a.arrival == b.arrival { identical(a, b) }
+    }
+  }
+}
+
+proof fn Calendar.store_is_earlier(self, arrival: Int) {
+  require @is_latest(arrival)
+  claim @store.is_latest(arrival) by {
+    prove every other: Int {
+      if @store.held.get(other) is some(event) { @store.holds(event) and event.arrival == other }
+    }
+  }
+}
+
+// A new follower is behind its leader, and so behind the front.
+proof fn Calendar.has_taken_follower(self, before: Calendar<T>, added: Event<T>) {
+  require before.is_sound(), before.is_latest(added.arrival), @ring.is_sound(@store)
+  require identical(@front, before.front), @store.has_gained(added, before.store)
+  require @store.has_leader_for(added)
+  claim @has_gained(added, before)
+
+  if @store.current(@store.slot_for(added.arrival)) is some(leader) {
+    prove before.store.holds(leader)
+  }
+
+  prove @is_behind_front(added)
+}
+
+// An event that has a tag is in a slot of its own.
+proof fn Calendar.finds_tagged(self, tag: Tag) {
+  claim every event: Event<T> {
+    if @holds(event) and event.tag == tag {
+      identical(@store.current(@store.slot_for(event.arrival)), some(event))
+    }
+  } by {
+    @store.can_find(event)
+  }
+
+  claim every slot: Slot {
+    if @store.current(slot) is some(event) { @store.holds(event) }
+  }
+}
+
+spec fn Calendar.events_with(self, tickets: [Ticket]) -> [Event<T>] {
+  opaque
+
+  require every ticket in tickets { @store.events.has(ticket.slot) }
+  claim result.size == tickets.size
+  claim every index in 0..tickets.size {
+    identical(@store.current(tickets[index].slot), some(result[index]))
+  }
+
+  tickets.map(ticket => @store.current(ticket.slot) else never)
+}
+
+proof fn Calendar.tickets_have_group(self, tag: Tag, tickets: [Ticket]) {
+  require @store.is_group(tag, tickets)
+  claim @is_group(tag, @events_with(tickets)) and @are_tickets(tickets, @events_with(tickets))
+
+  @finds_tagged(tag)
+  prove @are_tickets(tickets, @events_with(tickets))
+}
+
+proof fn Calendar.group_has_tickets(self, tag: Tag, tickets: [Ticket], group: [Event<T>]) {
+  require @store.is_group(tag, tickets), @is_group(tag, group)
+  claim @are_tickets(tickets, group)
+
+  @tickets_have_group(tag, tickets)
+  events.order_is_unique(@events_with(tickets), group)
+}
+
+// Putting off a tag's only event until after this week is all that a request asks for.
+proof fn Calendar.has_put_off(
+  self,
+  before: Calendar<T>,
+  request: Request,
+  group: [Event<T>],
+  home: Slot,
+  time: Int,
+) {
+  require before.can_start(request, group), @ring.is_sound(@store), identical(@front, before.front)
+  require home == before.store.home_of(request.tag), home != before.store.delayed.home
+  require before.store.is_only_at_home(request.tag),
+    before.ring.week_end() < time <= Int.max_value()
+  require request.arrival <= Int.max_value()
+  require before.store.events.get(home) is some(event)
+    and event.tag == request.tag
+    and time == request.change.new_time(event.time)
+    and @store.has_postponed(event, time, request.arrival, before.store)
+  claim @has_moved_alone(true, request, group, before)
+
+  event = before.store.events[home]
+  moved = store.postponed(event, time, request.arrival)
+  before.finds_tagged(request.tag)
+  before.ring.leads(before.store)
+  events.order_is_unique(group, [event])
+  prove request.present.time < time
+  prove every each: Event<T> { request.makes(each, group) == identical(each, moved) }
+  prove every each: Event<T> {
+    @store.holds(each)
+      == (identical(each, moved) or (before.store.holds(each) and each.tag != request.tag))
+  }
+}

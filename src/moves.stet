@@ -1,0 +1,80 @@
+// What a call of `move` or `shift` asks for.
+import ./events { Event, Tag, includes }
+import ./present { Present }
+import ./tickets { Round }
+
+pub type Change = to(Int) | by(Int)
+
+// A tag's events arrive anew, in order and starting at `arrival`.
+pub data Request { tag: Tag, change: Change, present: Present, arrival: Int }
+
+// Returns the new time for an event, if it fits in an Int.
+pub inline fn Change.applied_to(self, time: Int) -> Int? {
+  claim result == Int.of(@new_time(time))
+
+  match self {
+    :to(fixed) => fixed
+    :by(ticks) => time.checked_add(ticks)
+  }
+}
+
+// Returns what becomes of the event that has this position among the tag's.
+pub fn Request.applied_to<T: Owned>(self, take event: Event<T>, index: Size) -> Event<T> {
+  claim @gives(result, event, index)
+
+  time = @change.applied_to(event.time) else panic("a change is checked before it's made")
+  round = @present.round_for(time, event.phase)
+  (event.time, event.round, event.arrival) = (time, round, @arrival + index)
+  event
+}
+
+// The claims are written in these terms.
+
+pub spec fn Change.new_time(self, time: Int) -> Int {
+  match self {
+    :to(fixed) => fixed
+    :by(ticks) => time + ticks
+  }
+}
+
+// Whether `moved` is what becomes of the event that has this position among the tag's.
+pub spec fn Request.gives<T: Owned>(self, moved: Event<T>, event: Event<T>, index: Int) -> Bool {
+  moved.time == @change.new_time(event.time)
+    and moved.round == @present.round_at(moved.time, event.phase)
+    and moved.phase == event.phase
+    and moved.arrival == @arrival + index
+    and moved.tag == event.tag
+    and identical(moved.value, event.value)
+}
+
+// Whether an event is what becomes of any of the tag's, which are these.
+pub spec fn Request.makes<T: Owned>(self, moved: Event<T>, group: [Event<T>]) -> Bool {
+  index = moved.arrival - @arrival
+  0 <= index < group.size and @gives(moved, group[index], index)
+}
+
+// Whether the numbers of a group's events still fit once they're moved.
+pub spec fn Request.fits<T: Owned>(self, group: [Event<T>]) -> Bool {
+  group.size <= Size.max_items()
+    and @arrival + group.size <= Int.max_value()
+    and @present.round < Round.max_value()
+    and every event in group {
+      @present.time <= @change.new_time(event.time) <= Int.max_value()
+    }
+}
+
+// What becomes of a whole group, in its old order.
+pub spec fn Request.results<T: Owned>(self, group: [Event<T>]) -> [Event<T>] {
+  opaque
+
+  require @fits(group)
+  claim result.size == group.size
+  claim every index in 0..group.size { @gives(result[index], group[index], index) }
+  claim every event: Event<T> { includes(result, event) == @makes(event, group) }
+
+  range_list(0, group.size).map(index => {
+    time = @change.new_time(group[index].time)
+    round = Round(@present.round_at(time, group[index].phase))
+    Event { ..group[index], time, round, arrival: @arrival + index }
+  })
+}
