@@ -6,12 +6,16 @@
 
 pub module
 
+// Every index, sum and conversion is proved safe, unless a count runs out of room (src/room.stet).
+must only panic explicitly
+
 import ./src/calendar { Calendar }
 import ./src/events {
   are_in_order, at_other_times, at_time, includes, with_event, with_events, with_tag, without_tag,
 }
 import ./src/moves { Change, Request }
 import ./src/present { Present }
+import ./src/room { counted }
 import ./src/tickets { Ticket }
 
 pub type Event<T: Owned> = events.Event<T>
@@ -82,7 +86,7 @@ pub type CalendarQueue<T: Owned> {
   // The calendar holds just the pending events, once each, and their order is by rank.
   claim @events.is_sound() and @events.count() == @order.size and are_in_order(@order)
   claim every event: Event<T> { @events.holds(event) == includes(@order, event) }
-  claim @events.is_latest(@arrivals)
+  claim @events.is_latest(@arrivals) and @order.size <= @arrivals
   claim if @events.crowd_in_front() is some(first) { @present.is_at(first) }
   claim @present.round < @round_limit
   // Nothing is pending in the past, or ahead of the last event that left.
@@ -243,7 +247,7 @@ pub fn CalendarQueue.move(edit self, tag: Tag, time: Int) -> ignorable Int fails
     tickets.size
   }
 
-  @arrivals += count
+  @arrivals = counted(@arrivals, count)
   @order = proof_only(with_events(without_tag(@order, tag), request.results(group)))
   count
 }
@@ -286,7 +290,7 @@ pub fn CalendarQueue.shift(edit self, tag: Tag, ticks: Int) -> ignorable Int fai
     tickets.size
   }
 
-  @arrivals += count
+  @arrivals = counted(@arrivals, count)
   @order = proof_only(with_events(without_tag(@order, tag), request.results(group)))
   count
 }

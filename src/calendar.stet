@@ -11,6 +11,7 @@ import ./groups { Member }
 import ./links { Slot, no_slot }
 import ./moves { Request }
 import ./ring { Ring }
+import ./room { counted }
 import ./store { Move, Store }
 import ./tickets { Phase, Round, Ticket, in_order }
 
@@ -28,13 +29,15 @@ pub fn Calendar.new(start: Int) -> Calendar<T> {
 }
 
 pub fn Calendar.size(self) -> Int {
-  proved require @is_sound()
+  proved require @is_sound() and @count() <= Int.max_value()
   claim result == @count()
 
+  proof @store.has_few_events()
   @front.size() + @ring.size() + @store.follower_count()
 }
 
 pub inline fn Calendar.first(self) -> read Event<T>? {
+  proved require @is_sound()
   claim identical(result, @earliest())
 
   if @front.next is some(next) { next } else { @store.get(@ring.first) }
@@ -66,13 +69,16 @@ pub fn Calendar.events_at<T: Owned + Copy>(self, time: Int) -> List<Event<T>> {
 }
 
 pub fn Calendar.count_by_bucket(self) -> List<Int> {
+  proved require @is_sound()
+
   layout = @ring.layout
   var counts = List.filled(layout.bucket_count(), 0)
   if @front.next is some(next) { counts[layout.bucket_for(next.time)] = @front.size() }
   for slot in 0..@store.end() {
     if @store.get(slot) is some(event) {
       time = if slot == @store.delayed.home { @store.delayed.time } else { event.time }
-      counts[layout.bucket_for(time)] += 1 + @store.followers(slot).size
+      edit count = counts[layout.bucket_for(time)]
+      count = counted(count, 1 + @store.followers(slot).size)
     }
   }
 
@@ -148,7 +154,7 @@ pub fn Calendar.remove_at(edit self, time: Int) -> List<Event<T>> {
 
     proof @earliest_is_first()
     event = @remove_follower() else @remove_first(Int.max_value())
-    removed.push(event else panic("the first event can be removed"))
+    removed.push(event else never)
   }
 
   proof @earliest_is_first()
@@ -164,7 +170,7 @@ inline fn Calendar.follow_quickly(
 ) -> T? {
   proved require key == entries.key_of(event) and arrival == event.arrival
   proved require identical(value, event.value) and event.tag is none
-  proved require @is_sound() and @is_latest(arrival)
+  proved require @is_sound() and @is_latest(arrival) and @store.is_watching()
   claim if result is some(refused) { identical(refused, value) and identical(self, old self) }
   claim if result is none { @has_gained(event, old self) }
 

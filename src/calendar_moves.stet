@@ -60,9 +60,7 @@ pub fn Calendar.reschedule(
 ) {
   proved require @can_start(request, group) and @are_tickets(tickets, group)
   proved require @store.is_group(request.tag, tickets)
-  proved require every event in group {
-    request.change.new_time(event.time) >= request.present.time
-  }
+  proved require every event in group { request.can_move(event) }
 
   claim @has_moved(request, group, old self)
 
@@ -83,12 +81,12 @@ fn Calendar.take_out(
   request: Request,
   group: ProofOnly<List<Event<T>>>,
 ) -> List<Event<T>> {
-  proved require @can_start(request, group) and group.size == 1
+  proved require @can_start(request, group) and group.size == 1 and request.can_move(group[0])
   claim @has_moved_but(result, request, group, old self)
 
   var removed = @remove_tagged(request.tag)
   proof events.order_is_unique(removed, group)
-  event = removed.pop() else panic("the tag has an event")
+  event = removed.pop() else never
   removed.push(request.applied_to(event, 0))
   removed
 }
@@ -103,6 +101,7 @@ fn Calendar.move_or_take_out(
 ) -> List<Event<T>> {
   proved require @can_start(request, group) and @are_tickets(tickets, group)
   proved require @store.is_group(request.tag, tickets)
+  proved require every event in group { request.can_move(event) }
   proved require not (tickets.size == 1 and tickets[0].slot == @store.delayed.home)
   claim @has_moved_but(result, request, group, old self)
 
@@ -125,8 +124,8 @@ fn Calendar.move_or_take_out(
       identical(@store.events.get(tickets[later].slot), some(group[later]))
     }
 
-    time = request.change.applied_to(ticket.time) else panic("a change is checked before it's made")
-    arrival = request.arrival + index
+    time = request.change.applied_to(ticket.time) else never
+    arrival = counted(request.arrival, index)
     if @ring.can_postpone(ticket.time, time) {
       prove @store.is_latest(arrival)
       @ring.postpone(edit @store, ticket.slot, time, arrival)

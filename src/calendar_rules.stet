@@ -50,7 +50,7 @@ spec fn Calendar.is_behind_front(self, event: Event<T>) -> Bool {
 // What its calls need.
 
 pub spec fn Calendar.is_latest(self, arrival: Int) -> Bool {
-  every event: Event<T> {
+  arrival >= 0 and every event: Event<T> {
     if @holds(event) { event.arrival < arrival }
   }
 }

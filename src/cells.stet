@@ -2,6 +2,7 @@
 import ./events { Event }
 import ./groups { HomeCount, home_for }
 import ./links { Link, Slot, blank_link, no_slot }
+import ./room { slot_number }
 
 pub data Cell<T: Owned> { event: Event<T>?, link: Link }
 
@@ -73,12 +74,13 @@ pub fn Shuffle.rearrange(edit self, home_count: HomeCount) {
   }
 
   while @slots.size <= home_count { _ = @add_slot() }
-  for slot in 1..@slots.size {
-    invariant home_count < @slots.size
+  size = @slots.size
+  for slot in 1..size {
+    invariant @slots.size == size
 
     while @slots[slot].event?.tag is some(tag)
         and not @is_at_home(home_for(tag, home_count), home_count) {
-      invariant home_count < @slots.size
+      invariant @slots.size == size
 
       @swap(slot, home_for(tag, home_count))
     }
@@ -102,20 +104,22 @@ pub fn Shuffle.rearrange(edit self, home_count: HomeCount) {
 pub fn Shuffle.into_slots(take self) -> List<Cell<T>> { take @slots }
 
 fn Shuffle.is_at_home(self, slot: Slot, home_count: HomeCount) -> Bool {
+  proved require slot < @slots.size
+
   @slots[slot].event?.tag is some(tag) and home_for(tag, home_count) == slot
 }
 
 fn Shuffle.add_slot(edit self) -> Slot {
   claim result == old @slots.size and identical(@slots, old @slots + [empty_cell<T>()])
 
-  slot: Slot = @slots.size
+  slot = slot_number(@slots.size)
   @slots.push(empty_cell<T>())
   slot
 }
 
 fn Shuffle.swap(edit self, a: Slot, b: Slot) {
-  proved require a != no_slot and b != no_slot
-  claim a < @slots.size and b < @slots.size and @slots.size == old @slots.size
+  proved require 1 <= a < @slots.size and 1 <= b < @slots.size
+  claim @slots.size == old @slots.size
   claim identical(
     @slots,
     (old @slots).with_item_at(a, (old @slots)[b]).with_item_at(b, (old @slots)[a]),

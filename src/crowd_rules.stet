@@ -43,6 +43,11 @@ pub spec fn Crowds.is_open_at(self, at: Size, key: Key) -> Bool {
   at < @entries.list.size and @entries.list[at].key == key and @entries.list[at].is_crowd()
 }
 
+// Whether the gap between an entry's last arrival and another fits in a follower.
+pub spec fn Crowds.is_near(self, at: Size, arrival: Int) -> Bool {
+  at < @entries.list.size and arrival - @entries.list[at].last_arrival <= u16.max_value()
+}
+
 pub spec fn Crowds.can_gather_at(self, at: Size, key: Key) -> Bool {
   at < @entries.list.size
     and @entries.list[at].key == key

@@ -3,9 +3,10 @@
 // Only that leader has a slot and a place in the ring. Its followers need just their values and
 // arrivals, and nothing has to sort them. For that to be right, no other event with the same key
 // may arrive between two of a crowd, so any that doesn't join it has to close it.
-import ./entries { Entries, Entry, Follower, Key, key_of, no_key }
+import ./entries { Arrival, Entries, Entry, Follower, Key, key_of, no_key }
 import ./events { Event, is_line }
 import ./links { max_crowds }
+import ./room { counted }
 
 part crowd_rules
 
@@ -28,7 +29,7 @@ pub type Crowds<T: Owned> {
   pub readonly is_watching: Bool = false,
   last_time: Int = 0,
   entries: Entries<T>,
-  open_count: Size = 0,
+  open_count: Int = 0,
   closed: List<List<Follower<T>>> = [],  // This is indexed by a crowd's number.
   spare_numbers: List<Size> = [],
   spare_lists: List<List<Follower<T>>> = [],
@@ -43,7 +44,9 @@ pub type Crowds<T: Owned> {
   claim every number: Size { is_line(line_at(@lines, number)) }
   claim every number in 0..@closed.size { is_kept(@lines, number, @closed[number], @entries) }
   claim every key: Key { is_open_line(@entries.get(key), @lines, @closed) }
+  claim @is_watching == (@entries.list.size > 0)
   claim every key: Key { @is_watching or @entries.get(key) is none }
+  claim @joined >= 0 and @left >= 0 and @joined_before_trial >= 0
   claim are_spare(@spare_numbers, @lines)
   claim every list in @spare_lists { list.is_empty() }
 
@@ -102,8 +105,8 @@ pub fn Crowds.stop_watching(edit self) {
 
 // Adds a follower if its crowd is open and where it's looked for first, and otherwise gives the
 // value back.
-pub inline fn Crowds.join_quickly(edit self, key: Key, arrival: Int, take value: T) -> T? {
-  proved require @is_after_all(arrival)
+pub inline fn Crowds.join_quickly(edit self, key: Key, arrival: Arrival, take value: T) -> T? {
+  proved require @is_watching and @is_after_all(arrival)
   claim if result is some(refused) { identical(refused, value) and identical(self, old self) }
   claim if result is none { @has_joined(key, arrival, value, old self) }
 
@@ -119,14 +122,16 @@ pub inline fn Crowds.join_quickly(edit self, key: Key, arrival: Int, take value:
 
 // Returns the position of a key's entry, or of the one that it would replace.
 pub fn Crowds.find(self, key: Key) -> Size {
+  proved require @is_watching
   claim @is_place_for(result, key)
 
   @entries.find(key)
 }
 
 // Whether an event can join the crowd of an entry.
-pub fn Crowds.has_room(self, at: Size, key: Key, arrival: Int) -> Bool {
-  claim if result { @is_open_at(at, key) }
+pub fn Crowds.has_room(self, at: Size, key: Key, arrival: Arrival) -> Bool {
+  proved require @is_place_for(at, key)
+  claim if result { @is_open_at(at, key) and @is_near(at, arrival) }
 
   entry = @entries.list[at]
   entry.key == key
@@ -135,8 +140,8 @@ pub fn Crowds.has_room(self, at: Size, key: Key, arrival: Int) -> Bool {
 }
 
 // Adds a follower to a crowd that has room.
-pub inline fn Crowds.join(edit self, at: Size, key: Key, arrival: Int, take value: T) {
-  proved require @is_open_at(at, key) and @is_after_all(arrival)
+pub inline fn Crowds.join(edit self, at: Size, key: Key, arrival: Arrival, take value: T) {
+  proved require @is_open_at(at, key) and @is_near(at, arrival) and @is_after_all(arrival)
   claim @has_joined(key, arrival, value, old self)
 
   spec number = @entries.list[at].number
@@ -148,10 +153,10 @@ pub inline fn Crowds.join(edit self, at: Size, key: Key, arrival: Int, take valu
 
 // If an entry is a loner that an event could follow, this returns its slot and its arrival. The
 // loner may have left since.
-pub fn Crowds.loner(self, at: Size, key: Key, arrival: Int) -> (Size, Int)? {
-  proved require key != no_key
+pub fn Crowds.loner(self, at: Size, key: Key, arrival: Arrival) -> (Size, Int)? {
+  proved require @is_place_for(at, key) and key != no_key
   claim if result is some((_, its_arrival)) {
-    @can_gather_at(at, key) and @latest(key) == its_arrival
+    @can_gather_at(at, key) and @is_near(at, arrival) and @latest(key) == its_arrival
   }
 
   entry = @entries.list[at]
@@ -166,12 +171,12 @@ pub fn Crowds.gather(
   edit self,
   at: Size,
   leader: ProofOnly<Event<T>>,
-  arrival: Int,
+  arrival: Arrival,
   take value: T,
 ) -> Size {
   proved require @can_gather_at(at, key_of(leader)) and @is_place_for(at, key_of(leader))
   proved require leader.tag is none and @latest(key_of(leader)) == leader.arrival
-  proved require leader.arrival < arrival
+  proved require leader.arrival < arrival and @is_near(at, arrival)
   claim result < max_crowds and (old self).line(result).is_empty()
   claim @has_changed_line(result, followed([leader], arrival, value), old self)
   claim @has_noted(key_of(leader), arrival, old self)
@@ -189,12 +194,12 @@ pub fn Crowds.gather(
   @entries.put(at, Entry { key: @entries.list[at].key, last_arrival: arrival, number, followers })
   @joined += 1
   @open_count += 1
-  if @open_count * entries_per_crowd > @entries.list.size { @entries.grow() }
+  if @open_count > @entries.list.size / entries_per_crowd { @entries.grow() }
   number
 }
 
 // Notes the slot of an event that couldn't follow those of its key's entry.
-pub fn Crowds.remember(edit self, found: Size, key: Key, arrival: Int, slot: Size) {
+pub fn Crowds.remember(edit self, found: Size, key: Key, arrival: Arrival, slot: Size) {
   proved require @is_place_for(found, key) and key != no_key and @is_watching
   claim @has_noted(key, arrival, old self)
   claim identical(@lines, old @lines) and @headcount() == (old self).headcount()
@@ -240,18 +245,19 @@ pub fn Crowds.remove(edit self, number: Size, key: Key) -> List<Follower<T>> {
 
   @lines = proof_only(@lines.with_item_at(number, []))
   @spare_numbers.push(number)
-  @left += followers.size
+  @left = counted(@left, followers.size)
   followers
 }
 
 pub fn Crowds.recycle(edit self, take list: List<Follower<T>>) {
-  require list.is_empty()
+  proved require list.is_empty()
   claim @has_only_forgotten(old self)
 
   if @spare_lists.size < max_spare_lists { @spare_lists.push(list) }
 }
 
 fn Crowds.pass_watched(edit self, key: Key) {
+  proved require @is_watching
   claim @has_only_forgotten(old self) and @latest(key) is none
 
   @close(key)
@@ -268,6 +274,7 @@ fn Crowds.count_loner(edit self) {
 }
 
 fn Crowds.close(edit self, key: Key) {
+  proved require @is_watching
   claim @has_only_forgotten(old self) and @latest(key) is none
 
   at = @entries.find(key)

@@ -17,6 +17,8 @@ pub fn key_of<T: Owned>(event: Event<T>) -> Key { Key(event.time, event.round, e
 
 pub const no_key = Key { time: 0, step: -1 }
 
+pub type Arrival = Int where it >= 0
+
 // The gap is how much later it arrived than the event in front of it.
 pub data Follower<T: Owned> { gap: u16, value: T }
 
@@ -24,7 +26,7 @@ pub data Follower<T: Owned> { gap: u16, value: T }
 // the crowd's. Otherwise it's the slot of a loner, which may come to lead one.
 pub data Entry<T: Owned> {
   key: Key = no_key,
-  last_arrival: Int = 0,
+  last_arrival: Arrival = 0,
   number: Size = 0,
   followers: List<Follower<T>> = [],
 }
@@ -50,6 +52,7 @@ pub inline fn Entries.first_place(self, key: Key) -> Size { first_place(key, @li
 
 // Returns the position of a key's entry, or of the one that it would replace.
 pub fn Entries.find(self, key: Key) -> Size {
+  proved require @list.size > 0
   claim @is_place_for(result, key)
   claim result < @list.size
   claim if @list[result].key != key { @get(key) is none and not @list[result].is_crowd() }
@@ -58,7 +61,7 @@ pub fn Entries.find(self, key: Key) -> Size {
 }
 
 // Adds a follower to an entry.
-pub inline fn Entries.push(edit self, at: Size, arrival: Int, take follower: Follower<T>) {
+pub inline fn Entries.push(edit self, at: Size, arrival: Arrival, take follower: Follower<T>) {
   spec entry = (old @list)[at]
 
   proved require at < @list.size and @list[at].key != no_key
@@ -78,6 +81,7 @@ pub inline fn Entries.push(edit self, at: Size, arrival: Int, take follower: Fol
 pub inline fn Entries.put(edit self, at: Size, take entry: Entry<T>) {
   proved require at < @list.size and not @list[at].is_crowd()
   proved require entry.key != no_key and @is_place_for(at, entry.key)
+  claim @list.size == old @list.size
   claim identical(@get(entry.key), some(entry)) and @has_kept_crowds(old self, entry.key)
 
   @positions = proof_only(@positions.with_entry(entry.key, at))
@@ -87,6 +91,7 @@ pub inline fn Entries.put(edit self, at: Size, take entry: Entry<T>) {
 // Forgets a loner.
 pub fn Entries.forget(edit self, at: Size) {
   proved require at < @list.size and not @list[at].is_crowd()
+  claim @list.size == old @list.size
   claim @get((old @list)[at].key) is none and @has_kept_crowds(old self, no_key)
 
   @list[at].key = no_key
@@ -100,14 +105,14 @@ pub fn Entries.remove(edit self, removed: Size) -> List<Follower<T>> {
   spec key = (old @list)[removed].key
 
   proved require removed < @list.size
-  claim identical(result, (old @list)[removed].followers)
+  claim identical(result, (old @list)[removed].followers) and @list.size == old @list.size
   claim @get(key) is none and @has_kept_crowds(old self, key)
 
   followers = @list[removed].followers.take()
   @list[removed].key = no_key
   var at = after(removed, @list.size)
   while @list[at].is_crowd() {
-    invariant at < @list.size and are_placed(@list, @positions)
+    invariant @list.size == old @list.size and at < @list.size and are_placed(@list, @positions)
     invariant every later in 0..@list.size { is_reached_or_due(@list, later, at) }
     invariant look_up(@list, @positions, (old @list)[removed].key) is none
     invariant every other: Key {
@@ -128,11 +133,12 @@ pub fn Entries.remove(edit self, removed: Size) -> List<Follower<T>> {
 
 // Doubles the table, and forgets its loners.
 pub fn Entries.grow(edit self) {
-  claim @has_kept_crowds(old self, no_key)
+  claim @has_kept_crowds(old self, no_key) and @list.size == 2 * old @list.size
 
   size = 2 * @list.size
   spec before = self
   for at, entry in take replace(edit self, Entries<T>(size)).into_list() {
+    invariant @list.size == size
     invariant every key: Key { @get(key) is none or identical(@get(key), before.get(key)) }
     invariant every key: Key { @get(key) is none or before.position(key) < at }
     invariant every key: Key {
@@ -148,11 +154,12 @@ pub fn Entries.grow(edit self) {
 pub fn Entries.into_list(take self) -> List<Entry<T>> { take @list }
 
 fn find<T: Owned>(list: [Entry<T>], key: Key) -> Size {
+  proved require list.size > 0
   claim result < list.size and ends_search(list, result, key)
 
   var at = first_place(key, list.size)
   while list[at].is_crowd() and list[at].key != key {
-    invariant every passed in 0..list.size {
+    invariant at < list.size and every passed in 0..list.size {
       if is_between(first_place(key, list.size), passed, at) {
         list[passed].is_crowd() and list[passed].key != key
       }

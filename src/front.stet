@@ -53,8 +53,9 @@ pub fn Front.line_up(
   proved require identical(leader, crowd[0])
   claim identical(@line, crowd[1..]) and result.is_empty()
 
+  prove crowd[1].arrival == leader.arrival + followers[0].gap
   followers.reverse()
-  @next = follow(leader, followers.pop() else panic("a crowd has a follower"))
+  @next = follow(leader, followers.pop() else never)
   (@is_empty, @line) = (false, proof_only(crowd[1..]))
   replace(edit @followers, followers)
 }
@@ -69,7 +70,7 @@ pub inline fn Front.advance(edit self) -> Event<T>? {
 
   follower = try @followers.pop()
   @line = proof_only(@line[1..])
-  edit next = @next else panic("followers have an event to follow")
+  edit next = @next else never
   Event {
     time: next.time,
     round: next.round,
@@ -102,6 +103,8 @@ pub inline fn Front.take_within(edit self, round_limit: Int) -> Event<T>? {
 }
 
 fn follow<T: Owned>(leader: Event<T>, take follower: Follower<T>) -> Event<T> {
+  proved require leader.arrival + follower.gap <= Int.max_value()
+
   Event {
     time: leader.time,
     round: leader.round,

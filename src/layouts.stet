@@ -112,6 +112,16 @@ pub proof fn others_keep_their_opening(layout: Layout, bucket: Int, week_end: In
   next_like_stays(bucket >> layout.days_bits(), layout.week_of(week_end), layout.year())
 }
 
+// A week's buckets don't run past the end of the ring.
+pub proof fn weeks_fill_the_year(layout: Layout, monday: Int, week_end: Int) {
+  spec days = layout.days_per_week()
+
+  require Int.min_value() <= week_end < Int.max_value(), layout.is_week_end(week_end)
+  require monday == layout.bucket_for(week_end + 1)
+
+  claim monday + days <= layout.bucket_count() by bits
+}
+
 // The first week after `now` that has this place in the year.
 spec fn next_like(place: Int, now: Int, year: Int) -> Int {
   opaque

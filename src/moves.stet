@@ -1,6 +1,7 @@
 // What a call of `move` or `shift` asks for.
 import ./events { Event, Tag, includes }
 import ./present { Present }
+import ./room { counted }
 import ./tickets { Round }
 
 pub type Change = to(Int) | by(Int)
@@ -20,11 +21,12 @@ pub inline fn Change.applied_to(self, time: Int) -> Int? {
 
 // Returns what becomes of the event that has this position among the tag's.
 pub fn Request.applied_to<T: Owned>(self, take event: Event<T>, index: Size) -> Event<T> {
+  proved require @can_move(event)
   claim @gives(result, event, index)
 
-  time = @change.applied_to(event.time) else panic("a change is checked before it's made")
+  time = @change.applied_to(event.time) else never
   round = @present.round_for(time, event.phase)
-  (event.time, event.round, event.arrival) = (time, round, @arrival + index)
+  (event.time, event.round, event.arrival) = (time, round, counted(@arrival, index))
   event
 }
 
@@ -53,14 +55,16 @@ pub spec fn Request.makes<T: Owned>(self, moved: Event<T>, group: [Event<T>]) ->
   0 <= index < group.size and @gives(moved, group[index], index)
 }
 
+pub spec fn Request.can_move<T: Owned>(self, event: Event<T>) -> Bool {
+  @present.round < Round.max_value()
+    and @present.time <= @change.new_time(event.time) <= Int.max_value()
+}
+
 // Whether the numbers of a group's events still fit once they're moved.
 pub spec fn Request.fits<T: Owned>(self, group: [Event<T>]) -> Bool {
   group.size <= Size.max_items()
     and @arrival + group.size <= Int.max_value()
-    and @present.round < Round.max_value()
-    and every event in group {
-      @present.time <= @change.new_time(event.time) <= Int.max_value()
-    }
+    and every event in group { @can_move(event) }
 }
 
 // What becomes of a whole group, in its old order.

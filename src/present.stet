@@ -11,6 +11,7 @@ pub type RunningPhase = Int where -1 <= it <= 65_535
 // for the running phase waits for the next round too, or a loop within one phase would go
 // uncounted.
 pub fn Present.round_for(self, time: Int, phase: Phase) -> Round {
+  proved require @round < Round.max_value()
   claim result == @round_at(time, phase)
   claim if time >= @time {
     @is_followed_by(time, result, phase)

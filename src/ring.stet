@@ -10,6 +10,7 @@ import ./chains { Chains, Place }
 import ./events { Event, Tag, rank }
 import ./layouts { Layout, max_days_per_week }
 import ./links { Slot, no_slot }
+import ./room { counted }
 import ./store { Move, Store, postponed }
 import ./tickets { Ticket, is_before }
 import ./tuning { Spacing }
@@ -59,9 +60,11 @@ pub type Ring {
   pub readonly retunes: Int = 0,
 }
   claim @visits == Visits(@layout) and @week.layout == @layout
-  claim @buckets.size == @layout.bucket_count()
+  claim @buckets.size == @layout.bucket_count() and tuning.is_usable(@layout)
+  claim @departed >= 0 and @departed_at_review >= 0
 
 pub fn Ring.new(start: Int, layout: Layout = tuning.smallest_layout) -> Ring {
+  proved require tuning.is_usable(layout)
   claim result.is_cleared() and result.count() == 0
   claim result.first == no_slot and result.first_time == Int.max_value()
 
@@ -80,6 +83,7 @@ pub fn Ring.new(start: Int, layout: Layout = tuning.smallest_layout) -> Ring {
 
 // The number of slots that have events.
 pub fn Ring.size(self) -> Int {
+  proved require @count() >= 0
   claim result == @count()
 
   @added - @departed
@@ -88,12 +92,7 @@ pub fn Ring.size(self) -> Int {
 // Returns the tickets for a time that no event is before, in no particular order.
 pub fn Ring.tickets_at<T: Owned>(self, store: Store<T>, time: Int) -> List<Ticket> {
   proved require @is_sound(store) and time <= @first_time
-  claim every ticket: Ticket {
-    result.has(ticket)
-      == (store.ticket(ticket.slot) == ticket
-        and ticket.time == time
-        and ticket.slot != store.delayed.home)
-  }
+  claim every ticket: Ticket { result.has(ticket) == is_due(ticket, time, store) }
 
   if time != @first_time { return [] }
 
@@ -102,8 +101,17 @@ pub fn Ring.tickets_at<T: Owned>(self, store: Store<T>, time: Int) -> List<Ticke
     if store.events.get(slot)?.time == time { slots.has(slot) }
   }
 
-  tickets = slots.filter_map(slot => store.ticket_in(slot))
-  tickets.filter(ticket => ticket.time == time and ticket.slot != store.delayed.home)
+  var tickets = List<Ticket>()
+  for index, slot in slots {
+    invariant every ticket: Ticket {
+      tickets.has(ticket) == (slots[..index].has(ticket.slot) and is_due(ticket, time, store))
+    }
+
+    ticket = store.ticket_in(slot) else continue
+    if ticket.time == time and slot != store.delayed.home { tickets.push(ticket) }
+  }
+
+  tickets
 }
 
 // Files a slot that has just been given an event for this time.
@@ -197,10 +205,11 @@ pub inline fn Ring.settle<T: Owned>(edit self, edit store: Store<T>) {
   claim @is_sound(store) and store.has_same_events(old store)
 
   if @first == no_slot { @search_past(edit store, no_slot) }
-  if @stale > @size() + 32 { @rebuild(edit store) }
+  if @is_cluttered() { @rebuild(edit store) }
 }
 
 inline fn Ring.pop_week<T: Owned>(edit self, edit store: Store<T>) -> Slot {
+  proved require not @week.is_blank()
   proved require @is_filed(store)
     and @first == no_slot
     and holds_only(@first, no_slot, store.chains)
@@ -257,6 +266,13 @@ inline fn Ring.depart<T: Owned>(
   event
 }
 
+// Whether there are enough stale slots to pay for a sweep.
+fn Ring.is_cluttered(self) -> Bool {
+  proved require @count() >= 0 and @stale >= 0
+
+  @stale - 32 > @size()
+}
+
 fn Ring.goes_first<T: Owned>(self, store: Store<T>, slot: Slot, time: Int) -> Bool {
   proved require store.events.get(slot)?.time == time and time <= @first_time
   proved require @first == no_slot or store.events.get(@first)?.time == @first_time
@@ -305,12 +321,27 @@ inline fn Ring.file_in_bucket<T: Owned>(edit self, edit store: Store<T>, slot: S
 
   bucket = @layout.day_of(time) & (@buckets.size - 1)
   proof layouts.own_bucket_is_in_time(@layout, @week.end, time)
+  prove bucket == @layout.bucket_for(time)
+  @post(edit store, slot, bucket)
+}
+
+inline fn Ring.post<T: Owned>(edit self, edit store: Store<T>, slot: Slot, bucket: Int) {
+  proved require store.events.get(slot)?.time is some(time)
+    and @can_file(store, slot, time)
+    and @layout.is_in_time(bucket, @week.end, time)
+  proved require 0 <= bucket < @buckets.size
+  claim @is_filed(store) and has_filed_only(slot, store.chains, old store.chains)
+  claim store.place(slot) is :letter(_, _)
+
   @buckets.prefetch(bucket)
   at = @next_letter
   @next_letter = (at + 1) & (mail_delay - 1)
   @deliver(edit store, at)
+  spec delivered = store
   @mail[at] = Letter { slot, bucket }
   store.note_place(slot, :letter(at, bucket))
+  proof @week.stays_sound(delivered, store)
+  prove are_posted(@mail, @buckets.size, store.chains)
 }
 
 inline fn Ring.deliver<T: Owned>(edit self, edit store: Store<T>, at: MailIndex) {
@@ -325,6 +356,7 @@ inline fn Ring.deliver<T: Owned>(edit self, edit store: Store<T>, at: MailIndex)
 
   store.note_place(slot, :loose)
   store.push(slot, edit @buckets[bucket], :bucket(bucket))
+  proof @week.stays_sound(old store, store)
 }
 
 fn Ring.deliver_all<T: Owned>(edit self, edit store: Store<T>) {
@@ -365,7 +397,7 @@ fn Ring.file_in_shared_minute<T: Owned>(
   claim if result { store.place(slot) is :minute(_) } else { store.place(slot) == :loose }
 
   steps = @week.file_in_order(edit store, slot, time)
-  @patience -= steps else agenda_cost
+  @patience = counted(@patience, -(steps else agenda_cost))
   steps is not none
 }
 
@@ -397,7 +429,7 @@ fn Ring.search_past<T: Owned>(edit self, edit store: Store<T>, popped: Slot) {
   prove @is_steady(store)
   @finish_move(edit store)
   @find_first(edit store)
-  if @size() < tuning.min_size(@layout) or @stale > @size() + 32 {
+  if @size() < tuning.min_size(@layout) or @is_cluttered() {
     @rebuild(edit store)
   } else if @patience < 0 {
     @review(edit store)
@@ -448,12 +480,15 @@ inline fn Ring.find_first<T: Owned>(edit self, edit store: Store<T>) {
 }
 
 fn Ring.open_next_busy_week<T: Owned>(edit self, edit store: Store<T>) {
-  proved require @is_searching(store) and @week.is_blank()
+  proved require @is_searching(store) and @week.is_blank() and @count() > 0
   claim @is_steady(store) and store.has_same_events(old store) and store.delayed.home == no_slot
+  claim @first != no_slot or not @week.is_blank()
 
   for _ in 0..@layout.weeks_per_year() {
+    invariant @count() > 0
     invariant @is_searching(store) and @week.is_blank() and store.has_same_events(old store)
 
+    proof @has_later_week(store)
     @open_next_week(edit store)
     if not @week.is_empty() { return }
   }
@@ -464,14 +499,14 @@ fn Ring.open_next_busy_week<T: Owned>(edit self, edit store: Store<T>) {
 
 // Starts the next week, and moves the slots that are due in it out of their buckets.
 inline fn Ring.open_next_week<T: Owned>(edit self, edit store: Store<T>) {
-  proved require @is_searching(store) and @week.is_blank()
+  proved require @is_searching(store) and @week.is_blank() and @week.end < Int.max_value()
   claim @is_searching(store) and store.has_same_events(old store)
 
   proof @week.is_unused_when_blank(store)
   @deliver_all(edit store)
   days = @layout.days_per_week()
   monday = @layout.bucket_for(@week.end + 1)
-  @patience -= days / 4 + 1
+  @patience = counted(@patience, -(days / 4 + 1))
   var walk = @take_buckets(edit store, monday, days), crowded_out = List<Ticket>()
   while walk.list_count() > 0 {
     invariant @is_filling(store, crowded_out) and @has_counted(store, 0)
@@ -495,9 +530,16 @@ inline fn Ring.open_next_week<T: Owned>(edit self, edit store: Store<T>) {
 
   prove @is_searching(store)
   @scout.clear()
-  if store.end() > cached_slots {
-    next_monday = (monday + days) & (@buckets.size - 1)
-    for bucket in @buckets[next_monday..next_monday + days] { @scout.add(store, bucket) }
+  if store.end() > cached_slots { @send_scout(store, monday) }
+}
+
+// Starts the scout on next week's buckets, given the first of this week's.
+inline fn Ring.send_scout<T: Owned>(edit self, store: Store<T>, monday: Int) {
+  proved require 0 <= monday < @buckets.size
+
+  days = @layout.days_per_week()
+  for day in days..2 * days {
+    @scout.add(store, @buckets[(monday + day) & (@buckets.size - 1)])
   }
 }
 
@@ -528,6 +570,7 @@ inline fn Ring.take_buckets<T: Owned>(
     not store.place(slot).is_in_use() or store.place(slot) is :bucket(_) | :lane(_)
   }
 
+  proof layouts.weeks_fill_the_year(@layout, monday, @week.end)
   var walk = Walk()
   for bucket in monday..monday + days {
     invariant @is_filed(store) and walk.has_lanes(store.chains)
@@ -544,29 +587,10 @@ inline fn Ring.take_buckets<T: Owned>(
   }
 
   spec old_end = @week.end
+  proof @week.is_unused_when_blank(store)
   @week.move_to(@layout, @week.end + 1)
-  prove every slot: Slot {
-    if store.place(slot) is :bucket(bucket) {
-      @layout.next_opening(bucket, @week.end) == @layout.next_opening(bucket, old_end)
-    }
-  } by {
-    if store.place(slot) is :bucket(bucket) {
-      layouts.others_keep_their_opening(@layout, bucket, old_end, @week.end)
-    }
-  }
-
-  prove every slot: Slot {
-    if store.place(slot) is :bucket(bucket)
-        and store.stale.get(slot) is some(visit)
-        and is_known(visit) {
-      is_kept(visit, @layout, bucket, @week.end)
-    }
-  } by {
-    if store.place(slot) is :bucket(bucket) and store.stale.get(slot) is some(visit) {
-      visits.visit_stays_kept(visit, @layout, bucket, old_end, @week.end)
-    }
-  }
-
+  proof @week.is_sound_when_blank(store)
+  proof stay_in_time(@layout, old_end, @week.end, store.chains, store.events, store.stale)
   walk
 }
 
@@ -585,11 +609,28 @@ inline fn Ring.refile<T: Owned>(
     @file_in_bucket(edit store, slot, time)
     @patience -= 1
   } else if not @file_in_week(edit store, slot, time) {
-    crowded_out.push(ticket_of(store, slot))
-    store.note_place(slot, :crowded_out)
+    @crowd_out(edit store, slot, edit crowded_out)
   }
 }
 
+inline fn Ring.crowd_out<T: Owned>(
+  self,
+  edit store: Store<T>,
+  slot: Slot,
+  edit crowded_out: List<Ticket>,
+) {
+  proved require @is_filling(store, crowded_out) and store.place(slot) == :loose
+  proved require store.events.get(slot) is some(event) and event.time <= @week.end
+  claim @is_filling(store, crowded_out) and has_filed_only(slot, store.chains, old store.chains)
+  claim store.place(slot) == :crowded_out
+
+  crowded_out.push(ticket_of(store, slot))
+  store.note_place(slot, :crowded_out)
+  proof @stays_filed(old store, store, slot)
+}
+
 fn ticket_of<T: Owned>(store: Store<T>, slot: Slot) -> Ticket {
-  store.ticket_in(slot) else panic("a stale slot is never filed")
+  proved require store.events.has(slot)
+
+  store.ticket_in(slot) else never
 }

@@ -25,6 +25,7 @@ fn Rig.pop(edit self) -> Ticket {
 type Step = add_near(i8) | add_anywhere(Int) | remove_first
 type SmallExponent = Int where 0 <= it <= 4
 
+// This includes rings that are smaller than any that the queue chooses, or that the proofs cover.
 test "tickets leave in order, whatever the layout" (
   width_bits: layouts.Exponent,
   count_bits: SmallExponent,

@@ -6,7 +6,7 @@ fn Ring.make_room<T: Owned>(edit self, edit store: Store<T>) {
   proved require @is_sound(store)
   claim @is_sound(store) and store.has_same_events(old store)
 
-  @full_at = @departed + tuning.max_size(@layout)
+  @full_at = counted(@departed, tuning.max_size(@layout))
   if @added > @full_at { @rebuild(edit store) }
 }
 
@@ -25,6 +25,8 @@ fn Ring.review<T: Owned>(edit self, edit store: Store<T>) {
 }
 
 fn Ring.is_well_tuned<T: Owned>(self, store: Store<T>) -> Bool {
+  proved require @is_sound(store) and @count() >= 0
+
   // This spares a steady load from having all of its events visited.
   if @pace(@first_time) is some(bits) and tuning.is_close(@layout.width_bits, bits) { return true }
   tuning.is_close(@layout.width_bits, @best_layout(store, @first_time).width_bits)
@@ -34,10 +36,14 @@ fn Ring.is_well_tuned<T: Owned>(self, store: Store<T>) -> Bool {
 fn Ring.rebuild<T: Owned>(edit self, edit store: Store<T>) {
   proved require @is_steady(store) and store.regrouping is none
   claim @is_sound(store) and store.has_same_events(old store) and store.delayed.home == no_slot
+  claim (@first == no_slot) == ((old self).count() == 0)
 
   @finish_move(edit store)
+  proof store.has_few_events()
+  spec unswept = store
   store.sweep(@size())
   earliest = if @first != no_slot { @first_time } else { earliest_time(store) }
+  proof if @first != no_slot { @keeps_earliest(unswept, store) }
   layout = if @size() > 0 { @best_layout(store, earliest) } else { tuning.empty_layout(@layout) }
   if layout.count_bits != @layout.count_bits { @resizes += 1 }
   if layout.width_bits != @layout.width_bits { @retunes += 1 }
@@ -45,14 +51,19 @@ fn Ring.rebuild<T: Owned>(edit self, edit store: Store<T>) {
   @reset(layout, if @size() > 0 { earliest } else { @week.start })
   @refile_all(edit store)
   @first = no_slot
-  if @size() > 0 { @first = @pop_week(edit store) }
+  if @size() > 0 {
+    proof @has_event_this_week(store, earliest)
+    @first = @pop_week(edit store)
+  }
+
   @first_time = store.get(@first)?.time else Int.max_value()
   @start_period(store.end())
 }
 
 // Empties the ring, and gives it a layout and the week that includes a time.
 fn Ring.reset(edit self, layout: Layout, time: Int) {
-  claim @is_cleared() and @week.end == time | layout.week_mask()
+  proved require tuning.is_usable(layout)
+  claim @is_cleared() and time <= @week.end
 
   week = Week(layout, time)
   @buckets.clear()
@@ -67,6 +78,7 @@ fn Ring.reset(edit self, layout: Layout, time: Int) {
 fn Ring.refile_all<T: Owned>(edit self, edit store: Store<T>) {
   proved require @is_cleared() and store.is_unfiled() and store.stale.is_empty()
   claim @is_filed(store) and holds_only(no_slot, no_slot, store.chains)
+  claim @week.end == old @week.end
 
   var crowded_out = List<Ticket>()
   for slot in 0..store.end() {
@@ -83,17 +95,24 @@ fn Ring.refile_all<T: Owned>(edit self, edit store: Store<T>) {
 }
 
 fn Ring.start_period(edit self, slots: Size) {
-  @full_at = @departed + tuning.max_size(@layout)
+  proved require @count() >= 0
+
+  @full_at = counted(@departed, tuning.max_size(@layout))
   @patience = tuning.patience(@layout, slots)
   if @size() > 0 { @reviewed_at = @first_time }
   @departed_at_review = @departed
 }
 
 fn Ring.best_layout<T: Owned>(self, store: Store<T>, earliest: Int) -> Layout {
+  proved require @count() >= 0 and none_is_before(earliest, store)
+  claim tuning.is_usable(result)
+
   // A few events say little about their spacing, so the empty stretch before them counts too.
   var spacing =
     Spacing(if @size() < tuning.events_per_day { min(@week.end, earliest) } else { earliest })
   for slot in 0..store.end() {
+    invariant spacing.size <= slot and spacing.earliest <= earliest
+
     if store.get(slot) is some(event) { spacing.add(event.time) }
   }
 
@@ -107,10 +126,20 @@ fn Ring.pace(self, earliest: Int) -> layouts.Exponent? {
 }
 
 fn earliest_time<T: Owned>(store: Store<T>) -> Int {
+  claim store.events.is_empty() or is_earliest(result, store)
+
   var earliest = Int.max_value()
   for slot in 0..store.end() {
+    invariant every done: Slot {
+      if done < slot and store.events.get(done) is some(event) { earliest <= event.time }
+    }
+
+    invariant earliest == Int.max_value() or has_event_at(earliest, store)
+
     if store.get(slot) is some(event) { earliest = min(earliest, event.time) }
   }
+
+  prove store.events.is_empty() or store.events[store.some_slot()].time >= earliest
 
   earliest
 }

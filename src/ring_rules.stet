@@ -197,7 +197,106 @@ spec fn has_filed_only(slot: Slot, chains: Chains, before: Chains) -> Bool {
   }) and every lane: Int { chains.head(:lane(lane)) == before.head(:lane(lane)) }
 }
 
+// Whether a ticket is that of a slot's event, which is at this time and isn't about to move.
+pub spec fn is_due<T: Owned>(ticket: Ticket, time: Int, store: Store<T>) -> Bool {
+  store.ticket(ticket.slot) == ticket and ticket.time == time and ticket.slot != store.delayed.home
+}
+
+spec fn none_is_before<T: Owned>(time: Int, store: Store<T>) -> Bool {
+  every slot: Slot { time <= (store.events.get(slot)?.time else time) }
+}
+
+spec fn has_event_at<T: Owned>(time: Int, store: Store<T>) -> Bool {
+  any slot: Slot { store.events.get(slot)?.time == time }
+}
+
+spec fn is_earliest<T: Owned>(time: Int, store: Store<T>) -> Bool {
+  none_is_before(time, store) and has_event_at(time, store)
+}
+
 // What follows from those.
+
+// A sweep may move the first event, but its time is still the earliest.
+proof fn Ring.keeps_earliest<T: Owned>(self, before: Store<T>, store: Store<T>) {
+  require @is_steady(before), @first != no_slot, identical(store.held, before.held)
+  require before.delayed.home == no_slot, store.delayed.home == no_slot
+  claim is_earliest(@first_time, store)
+
+  first = before.events[@first]
+  store.can_find(first)
+  prove store.events.get(store.slot_for(first.arrival))?.time == @first_time
+  prove every slot: Slot {
+    @first_time <= (store.events.get(slot)?.time else @first_time)
+  } by {
+    if store.current(slot) is some(event) {
+      before.can_find(event)
+      prove is_no_later(before.events, @first, before.slot_for(event.arrival))
+    }
+  }
+}
+
+// Once the next week's buckets have been emptied, the others are as much in time as they were.
+proof fn stay_in_time<T: Owned>(
+  layout: Layout,
+  end: Int,
+  next_end: Int,
+  chains: Chains,
+  events: SpecMap<Slot, Event<T>>,
+  stale: SpecMap<Slot, Visit>,
+) {
+  spec monday = layout.bucket_for(end + 1)
+
+  require Int.min_value() <= end < Int.max_value(), layout.is_week_end(end)
+  require next_end == (end + 1) | layout.week_mask(), end < next_end
+  require are_in_time(layout, end, chains, events, stale)
+  require every slot: Slot {
+    if bucket_in(chains.place(slot)) is some(bucket) {
+      0 <= bucket < layout.bucket_count()
+        and not (monday <= bucket < monday + layout.days_per_week())
+    }
+  }
+
+  claim are_in_time(layout, next_end, chains, events, stale)
+
+  prove every slot: Slot {
+    if bucket_in(chains.place(slot)) is some(bucket) {
+      layout.next_opening(bucket, next_end) == layout.next_opening(bucket, end)
+    }
+  } by {
+    layouts.others_keep_their_opening(layout, bucket_in(chains.place(slot)) else 0, end, next_end)
+  }
+
+  prove every slot: Slot {
+    if bucket_in(chains.place(slot)) is some(bucket) and stale.get(slot) is some(visit) {
+      not is_kept(visit, layout, bucket, end) or is_kept(visit, layout, bucket, next_end)
+    }
+  } by {
+    visits.visit_stays_kept(
+      stale[slot],
+      layout,
+      bucket_in(chains.place(slot)) else 0,
+      end,
+      next_end,
+    )
+  }
+}
+
+// If no event is in this week, then one is after it.
+proof fn Ring.has_later_week<T: Owned>(self, store: Store<T>) {
+  require @is_searching(store), @week.is_blank(), @count() > 0
+  claim @week.end < Int.max_value()
+
+  @week.is_unused_when_blank(store)
+  prove store.events[store.some_slot()].time > @week.end
+}
+
+proof fn Ring.has_event_this_week<T: Owned>(self, store: Store<T>, time: Int) {
+  require @is_filed(store), holds_only(no_slot, no_slot, store.chains)
+  require has_event_at(time, store), time <= @week.end
+  claim not @week.is_blank()
+
+  if @week.is_blank() { @week.is_unused_when_blank(store) }
+}
 
 // Filing doesn't depend on a slot that's in hand or unused, and a filed slot may lose its event. In
 // a bucket, it may also get any event for which that's in time.

@@ -40,7 +40,7 @@ pub inline fn Ring.finish_move<T: Owned>(edit self, edit store: Store<T>) {
 
   move = store.delayed
   prove store.events.has(move.home)
-  time = store.get(move.home)?.time else panic("only an event is moved")
+  time = store.get(move.home)?.time else never
   if @can_postpone(time, move.time) {
     proof @bucket_will_do(store, move.home, move.time)
     store.finish_move()
@@ -114,7 +114,8 @@ inline fn Ring.reuse<T: Owned>(
   proof visits.reuse_is_in_time(store.stale[home], @layout, bucket, @week.end, event.time)
   store.insert_at_home(home, tag, event)
   proof @stays_filed(old store, store, home)
-  (@added, @stale) = (@added + 1, @stale - 1)
+  @added += 1
+  @stale -= 1
 }
 
 fn Ring.add_to_group<T: Owned>(edit self, edit store: Store<T>, tag: Tag, take event: Event<T>) {
@@ -139,7 +140,7 @@ fn Ring.move_to_another_list<T: Owned>(edit self, edit store: Store<T>, move: Mo
   event = store.remove(move.home)
   proof @stays_filed(old store, store, move.home)
   @unfile(edit store, move.home, old_time)
-  tag = event.tag else panic("a home's event has a tag")
+  tag = event.tag else never
   @add_after_week(edit store, move.home, tag, event)
 }
 

@@ -11,6 +11,7 @@ import ./entries { Follower, Key, key_of }
 import ./events { Event, Tag, are_in_order, includes, is_line, rank, ticket_for, ties }
 import ./groups { Groups, HomeCount, Member, home_for }
 import ./links { Slot, link_to, many_groups, no_slot }
+import ./room { slot_number }
 import ./sole_tags { SoleTags }
 import ./tickets { Ticket, are_sorted, in_order }
 import ./visits { Visit, not_stale, unknown_visit }
@@ -40,7 +41,8 @@ pub type Store<T: Owned> {
   pub readonly chains: ProofOnly<Chains>,
   // A tag whose group isn't told of changes until they're all made.
   pub readonly regrouping: ProofOnly<Tag?>,
-  slot_of: ProofOnly<SpecMap<Int, Slot>>,        // By arrival.
+  slot_of: ProofOnly<SpecMap<Int, Slot>>,  // By arrival.
+  taken_homes: ProofOnly<SpecSet<Slot>>,
   crowd_numbers: ProofOnly<SpecMap<Int, Size>>,  // By a follower's arrival.
 }
   claim @home_count < @slots.size and @slots.size <= 1 << 44 and mirrors(@events, @slots)
@@ -48,7 +50,8 @@ pub type Store<T: Owned> {
   claim are_linked(@slots, @chains)
   claim are_in_use(@chains, @events, @stale, @home_count)
   claim have_visits(@slots, @stale, @home_count)
-  claim are_at_home(@events, @home_count)
+  claim are_at_home(@events, @home_count) and @sole_tags.covers(@home_count)
+  claim @homes_taken == @taken_homes.size() and are_taken(@taken_homes, @events, @home_count)
   claim are_grouped(@events, @groups, @home_count, @regrouping)
   claim count_groups(@slots, @groups, @home_count)
   claim are_sole(@sole_tags, @events, @groups, @home_count)
@@ -65,7 +68,7 @@ pub fn Store.new() -> Store<T> {
   claim result.size() == 0 and result.delayed.home == no_slot and result.regrouping is none
   claim result.is_unfiled()
 
-  home_count = HomeCount(home_count_for(0))
+  home_count = home_count_for(0)
   Store {
     slots: List.filled_by(home_count + 1, _ => empty_cell<T>()),
     home_count,
@@ -77,24 +80,27 @@ pub fn Store.new() -> Store<T> {
     chains: proof_only(Chains(home_count + 1)),
     regrouping: proof_only(none),
     slot_of: proof_only(SpecMap()),
+    taken_homes: proof_only(SpecSet()),
     crowd_numbers: proof_only(SpecMap()),
   }
 }
 
 // Every slot's number is below this.
 pub fn Store.end(self) -> Size {
-  claim result == @chains.size()
+  claim result == @chains.size() and 1 < result <= 1 << 44
 
   @slots.size
 }
 
 pub fn Store.get(self, slot: Slot) -> read Event<T>? {
+  proved require slot < @end()
   claim identical(result, @events.get(slot))
 
   try @slots[slot].event
 }
 
 pub fn Store.ticket_in(self, slot: Slot) -> Ticket? {
+  proved require slot < @end()
   claim result == @ticket(slot)
 
   ticket_for(try @get(slot), slot)
@@ -109,17 +115,23 @@ pub inline fn Store.remove(edit self, slot: Slot) -> Event<T> {
   claim identical(some(result), (old @events).get(slot))
   claim @has_emptied(slot, old self) and identical(@held, (old @held).without(result.arrival))
 
-  if @is_home(slot) { @leave_home(slot) }
+  if slot <= @home_count {
+    @sole_tags.unmark(slot - 1)
+    @homes_taken -= 1
+    @taken_homes = proof_only(@taken_homes.without(slot))
+  }
+
   @held = proof_only(@held.without(@events.get(slot)?.arrival else 0))
   @events = proof_only(@events.without(slot))
   @stale = proof_only(@stale.with_entry(slot, unknown_visit))
   edit cell = @slots[slot]
   cell.link.set_visit(unknown_visit)
-  cell.event.take() else panic("only a slot that holds an event is emptied")
+  cell.event.take() else never
 }
 
 // Whether a slot has an event that's within the limit of rounds, and leads no crowd.
 pub inline fn Store.is_ready(self, slot: Slot, round_limit: Int) -> Bool {
+  proved require slot < @end()
   claim result
     == (@events.get(slot) is some(event) and event.round < round_limit and not @is_leader(slot))
 
@@ -135,7 +147,12 @@ pub inline fn Store.depart(edit self, slot: Slot) -> Event<T>? {
   claim identical(@events, (old @events).without(slot)) and @size() == (old self).size() - 1
   claim @has_released(slot, old self)
 
-  if slot <= @home_count { @leave_home(slot) }
+  if slot <= @home_count {
+    @sole_tags.unmark(slot - 1)
+    @homes_taken -= 1
+    @taken_homes = proof_only(@taken_homes.without(slot))
+  }
+
   @held = proof_only(@held.without(@events.get(slot)?.arrival else 0))
   @events = proof_only(@events.without(slot))
   edit cell = @slots[slot]
@@ -205,7 +222,7 @@ fn Store.add_slot(edit self) {
   proved require @vacant == no_slot
   claim @vacant != no_slot and @has_same_lists(old self)
 
-  @vacant = @slots.size
+  @vacant = slot_number(@slots.size)
   @slots.push(empty_cell<T>())
   @chains = proof_only(@chains.grown().pushed(@vacant, :vacant))
 }

@@ -3,10 +3,14 @@
 part of store
 
 pub fn Store.next(self, slot: Slot) -> Slot {
+  proved require slot < @end()
   claim if @place(slot).is_list() { result == @chains.next(slot) and @chains.is_linked(slot) }
 
   @slots[slot].link.next()
 }
+
+// Like `next`, for a slot that may no longer be in a list, or even exist.
+pub fn Store.guess_next(self, slot: Slot) -> Slot { @slots.get(slot)?.link.next() else no_slot }
 
 // Puts a loose slot at the head of a list.
 pub inline fn Store.push(edit self, slot: Slot, edit head: Slot, list: Place) {

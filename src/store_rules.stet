@@ -88,7 +88,7 @@ pub spec fn Store.is_unfiled(self) -> Bool {
 // What its calls need.
 
 pub spec fn Store.is_latest(self, arrival: Int) -> Bool {
-  every other: Int {
+  arrival >= 0 and every other: Int {
     if @held.has(other) { other < arrival }
   }
 }
@@ -232,6 +232,16 @@ spec fn are_at_home<T: Owned>(events: SpecMap<Slot, Event<T>>, home_count: HomeC
       event.tag is some(tag) and home_for(tag, home_count) == home
     }
   }
+}
+
+spec fn are_taken<T: Owned>(
+  taken: SpecSet<Slot>,
+  events: SpecMap<Slot, Event<T>>,
+  home_count: HomeCount,
+) -> Bool {
+  opaque
+
+  every home: Slot { taken.has(home) == (home <= home_count and events.has(home)) }
 }
 
 spec fn are_grouped<T: Owned>(
@@ -438,6 +448,26 @@ pub proof fn Store.has_line(self, slot: Slot) {
   }
 }
 
+// Two crowds never overlap.
+proof fn Store.spans_no_other_crowd(self, slot: Slot) {
+  spec own = link_at(@slots, slot).crowd()
+
+  require @is_leader(slot)
+
+  claim every number: Size {
+    every event in @crowds.line(number) { number == own or not spans(@line_in(slot), event) }
+  } by {
+    (line, other) = (@line_in(slot), @crowds.line(number))
+    other_slot = @slot_of.get(other[0].arrival) else no_slot
+    prove other_slot != slot and identical(@line_in(other_slot), other)
+    @has_line(slot)
+    @has_line(other_slot)
+    prove identical(@current(slot), some(line[0]))
+      and identical(@current(other_slot), some(other[0]))
+    prove line[0].arrival != other[0].arrival
+  }
+}
+
 // The events that a line spans are just its followers.
 pub proof fn Store.spans_only_followers(self, slot: Slot, event: Event<T>) {
   require @is_leader(slot), @holds(event), spans(@line_in(slot), event)
@@ -475,4 +505,19 @@ pub proof fn Store.delays_only_sole(self, tag: Tag, group: [Ticket]) {
     prove @is_only_at_home(tag)
     prove group[0].slot == group[1].slot
   }
+}
+
+pub proof fn Store.has_few_events(self) {
+  claim @events.size() <= 1 << 44
+
+  pigeonhole_in_range(@events.keys(), slot => slot, 0, 1 << 44)
+}
+
+// Any slot that has an event, if there is one.
+pub spec fn Store.some_slot(self) -> Slot {
+  opaque
+
+  claim @events.is_empty() or @events.has(result)
+
+  @events.keys().first() else no_slot
 }

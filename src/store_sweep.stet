@@ -13,13 +13,16 @@ pub fn Store.sweep(edit self, in_use: Size) {
   claim @is_unfiled() and @stale.is_empty()
   claim @events.size() == old @events.size() and @size() == (old self).size()
 
-  home_count = HomeCount(home_count_for(@tag_count()))
+  home_count = home_count_for(@tag_count())
   is_sparse = home_count < @home_count / 4 or @end() - @home_count > 4 * in_use + 64
   if is_sparse or @is_short_of_homes() { @rearrange(home_count) } else { @release_all() }
 }
 
 // A tag that has both a home and a group counts twice, which is near enough.
-fn Store.tag_count(self) -> Size { @homes_taken + @groups.count() }
+fn Store.tag_count(self) -> Size {
+  proof pigeonhole_in_range(@taken_homes.keys(), slot => slot, 0, 1 << 44)
+  @homes_taken + @groups.count()
+}
 
 fn Store.release_all(edit self) {
   claim @is_unfiled() and @stale.is_empty()
@@ -48,7 +51,8 @@ fn Store.rearrange(edit self, home_count: HomeCount) {
   (@slots, @home_count) = (shuffle.into_slots(), home_count)
 
   @groups = regroup(edit @slots, home_count, @events)
-  (@sole_tags, @homes_taken) = survey_homes(@slots, home_count, @events, proof_only(@groups))
+  (@sole_tags, @homes_taken, @taken_homes) =
+    survey_homes(@slots, home_count, @events, proof_only(@groups))
   @vacant = release_empty(edit @slots, home_count, @events, edit @chains)
   @stale = proof_only(SpecMap())
 }
@@ -100,20 +104,26 @@ fn survey_homes<T: Owned>(
   home_count: HomeCount,
   events: ProofOnly<SpecMap<Slot, Event<T>>>,
   groups: ProofOnly<Groups>,
-) -> (SoleTags, Int) {
+) -> (SoleTags, Int, ProofOnly<SpecSet<Slot>>) {
+  proved require home_count < slots.size
   proved require mirrors(events, slots) and count_groups(slots, groups, home_count)
-  claim are_sole(result.0, events, groups, home_count)
+  claim are_sole(result.0, events, groups, home_count) and result.0.covers(home_count)
+  claim result.1 == result.2.size() and are_taken(result.2, events, home_count)
 
   var sole_tags = SoleTags(home_count), taken = 0
+  spec var homes = SpecSet<Slot>()
   for home in 1..home_count + 1 {
-    invariant are_sole(sole_tags, events, groups, home_count)
+    invariant are_sole(sole_tags, events, groups, home_count) and sole_tags.covers(home_count)
+    invariant taken == homes.size()
+    invariant every each: Slot { homes.has(each) == (each < home and events.has(each)) }
 
     event = slots[home].event else continue
     taken += 1
+    spec homes = homes.with_key(home)
     if event.tag == home - 1 and slots[home].link.groups() == 0 { sole_tags.mark(home - 1) }
   }
 
-  (sole_tags, taken)
+  (sole_tags, taken, proof_only(homes))
 }
 
 // Marks the empty homes as free, and returns a list of the other empty slots.
@@ -132,7 +142,7 @@ fn release_empty<T: Owned>(
 
   claim every slot: Slot { is_swept(slot, slots, old slots, home_count, chains) }
 
-  var vacant = no_slot
+  var vacant: Slot = no_slot
   chains = proof_only(Chains(slots.size))
   for slot in reverse 1..slots.size {
     invariant slots.size == old slots.size and mirrors(events, slots)
@@ -163,9 +173,9 @@ fn release_empty<T: Owned>(
 }
 
 // Returns the last prime before a power of two, with at least this many tags below that power.
-fn home_count_for(tags: Size) -> Size {
-  var count = (1 << max(tags, 4).bit_width()) - 1
-  while (count.isqrt() - 1).any_below(i => count % (i + 2) == 0) { count -= 2 }
+fn home_count_for(tags: Size) -> HomeCount {
+  var count = (1 << max(slot_number(tags), 4).bit_width()) - 1
+  while count > 3 and (count.isqrt() - 1).any_below(i => count % (i + 2) == 0) { count -= 2 }
   count
 }
 

@@ -81,6 +81,7 @@ pub inline fn Store.insert_at_home(edit self, home: Slot, tag: Tag, take event: 
   cell.event = event
   cell.link.set_visit(not_stale)
   @homes_taken += 1
+  @taken_homes = proof_only(@taken_homes.with_key(home))
   if cell.link.groups() == 0 and tag == home - 1 { @sole_tags.mark(tag) }
 }
 
@@ -103,7 +104,7 @@ pub inline fn Store.postpone(edit self, slot: Slot, time: Int, arrival: Int) {
     and identical(@events, (old @events).with_entry(slot, postponed(event, time, arrival)))
     and @has_postponed(event, time, arrival, old self)
 
-  edit event = @slots[slot].event else panic("only an event is postponed")
+  edit event = @slots[slot].event else never
   @held =
     proof_only(@held.without(event.arrival).with_entry(arrival, postponed(event, time, arrival)))
   (event.time, event.round, event.arrival) = (time, 0, arrival)
@@ -148,7 +149,7 @@ pub inline fn Store.finish_move(edit self) {
     and identical(@events, (old @events).with_entry(home, moved))
 
   move = replace(edit @delayed, Move {})
-  edit event = @slots[move.home].event else panic("only an event is moved")
+  edit event = @slots[move.home].event else never
   (event.time, event.round, event.arrival) = (move.time, 0, move.arrival)
   @events = proof_only(@events.with_entry(move.home, event))
 }
@@ -208,12 +209,4 @@ fn remains<T: Owned>(slots: [Cell<T>], tag: Tag, member: Member) -> Bool {
     and cell.event is some(event)
     and event.arrival == member.arrival
     and event.tag == tag
-}
-
-inline fn Store.leave_home(edit self, home: Slot) {
-  proved require home >= 1
-  claim not @sole_tags.has(home - 1)
-
-  @homes_taken -= 1
-  @sole_tags.unmark(home - 1)
 }

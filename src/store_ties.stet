@@ -26,7 +26,7 @@ pub inline fn Store.follow_quickly(
   event: ProofOnly<Event<T>>,
 ) -> T? {
   proved require key == key_of(event) and arrival == event.arrival and identical(value, event.value)
-  proved require event.tag is none and @is_latest(arrival)
+  proved require event.tag is none and @is_latest(arrival) and @is_watching()
   claim if result is some(refused) { identical(refused, value) and identical(self, old self) }
   claim if result is none { @has_gained(event, old self) and @has_leader_for(event) }
 
@@ -73,10 +73,11 @@ pub fn Store.follower_count(self) -> Int {
 
 // The events behind a slot's own.
 pub fn Store.followers(self, slot: Slot) -> [Follower<T>] {
+  proved require slot < @end()
   claim if @is_leader(slot) { spells(@line_in(slot), result) } else { result.is_empty() }
 
   crowd = @crowd_of(slot) else return []
-  @crowds.followers(crowd, key_of(@get(slot) else panic("a crowd has a leader")))
+  @crowds.followers(crowd, key_of(@get(slot) else never))
 }
 
 // Returns copies of the events that have these tickets, each with its followers.
@@ -118,6 +119,7 @@ pub fn Store.events_of<T: Owned + Copy>(self, tickets: [Ticket]) -> List<Event<T
 }
 
 fn Store.events_in<T: Owned + Copy>(self, slot: Slot) -> List<Event<T>> {
+  proved require slot < @end()
   claim identical(result, @line_in(slot))
 
   leader = @get(slot) else return []
@@ -148,33 +150,30 @@ pub fn Store.take_followers(edit self, slot: Slot) -> List<Follower<T>> {
   }
 
   crowd = @crowd_of(slot) else return []
-  key = key_of(@get(slot) else panic("a crowd has a leader"))
+  key = key_of(@get(slot) else never)
   spec events = @crowds.line(crowd)
-  prove every number: Size {
-    every event in @crowds.line(number) { number == crowd or not spans(events, event) }
-  } by {
-    if @crowds.line(number).first() is some(other) {
-      @has_line(slot)
-      @has_line(@slot_of.get(other.arrival) else no_slot)
-    }
-  }
-
+  proof @spans_no_other_crowd(slot)
   @held = proof_only(@held.filter((_, event) => not spans(events, event)))
   @slots[slot].link.set_crowd(none)
   @crowds.remove(crowd, key)
 }
 
 pub fn Store.recycle(edit self, take list: List<Follower<T>>) {
+  proved require list.is_empty()
   claim @has_same_crowds(old self)
 
   @crowds.recycle(list)
 }
 
-fn Store.crowd_of(self, slot: Slot) -> Size? { @slots[slot].link.crowd() }
+fn Store.crowd_of(self, slot: Slot) -> Size? {
+  proved require slot < @end()
+
+  @slots[slot].link.crowd()
+}
 
 inline fn Store.join_crowd(edit self, at: Size, take event: Event<T>) {
   proved require event.tag is none and @is_latest(event.arrival)
-  proved require @crowds.is_open_at(at, key_of(event))
+  proved require @crowds.is_open_at(at, key_of(event)) and @crowds.is_near(at, event.arrival)
   claim @has_gained(event, old self) and @has_leader_for(event)
 
   (key, arrival) = (key_of(event), event.arrival)
@@ -196,6 +195,7 @@ inline fn Store.start_crowd(edit self, at: Size, loner: Slot, take event: Event<
 
   proved require event.tag is none and @is_latest(event.arrival)
   proved require @crowds.can_gather_at(at, key) and @crowds.is_place_for(at, key)
+  proved require @crowds.is_near(at, event.arrival)
   proved require @crowds.latest(key) is some(arrival) and @can_lead(loner, key, arrival)
   claim @has_gained(event, old self) and @has_leader_for(event)
 

@@ -8,15 +8,29 @@ pub const events_per_day = 1 << events_per_day_bits
 
 pub const smallest_layout = Layout { width_bits: 0, count_bits: 3 }
 
+// Whether a layout is one that could be chosen.
+pub spec fn is_usable(layout: Layout) -> Bool {
+  smallest_layout.count_bits <= layout.count_bits <= 44
+}
+
 // The fewest events that a ring may have before it gives up some buckets.
 pub fn min_size(layout: Layout) -> Int {
   if layout.count_bits > smallest_layout.count_bits { layout.bucket_count() / 2 } else { 0 }
 }
 
-pub fn max_size(layout: Layout) -> Int { layout.bucket_count() * 8 }
+pub fn max_size(layout: Layout) -> Int {
+  proved require is_usable(layout)
+  claim result >= 0
+
+  layout.bucket_count() * 8
+}
 
 // A review may visit every slot, so it waits until several times that many visits have been wasted.
-pub fn patience(layout: Layout, slots: Size) -> Int { 2 * (slots + layout.bucket_count()) + 256 }
+pub fn patience(layout: Layout, slots: Size) -> Int {
+  proved require is_usable(layout)
+
+  2 * (slots + layout.bucket_count()) + 256
+}
 
 // Whether a width is near enough to the best one that refiling every event wouldn't pay.
 pub fn is_close(width_bits: Exponent, best: Exponent) -> Bool { (width_bits - best).abs() <= 1 }
@@ -27,7 +41,7 @@ pub fn empty_layout(layout: Layout) -> Layout {
 }
 
 // The width that suits the rate at which events have been leaving, if there were enough to tell.
-pub fn width_for_pace(departures: Size, start: Int, end: Int) -> Exponent? {
+pub fn width_for_pace(departures: Int, start: Int, end: Int) -> Exponent? {
   if departures < 4 * events_per_day or end < start { return none }
 
   span = (i128(end) - i128(start)) * events_per_day / departures
@@ -36,20 +50,31 @@ pub fn width_for_pace(departures: Size, start: Int, end: Int) -> Exponent? {
 
 // A histogram of how far events are from a time that none is before.
 pub type Spacing {
-  earliest: Int,
-  size: Size = 0,
+  pub readonly earliest: Int,
+  pub readonly size: Size = 0,
   counts: [Int; 65] = [0; 65],  // This is indexed by the number of bits in a distance.
 }
+  claim @size == @counts.sum() and @size <= 1 << 44
+  claim every count in @counts { 0 <= count <= @size }
 
-pub fn Spacing.new(earliest: Int) -> Spacing { Spacing { earliest } }
+pub fn Spacing.new(earliest: Int) -> Spacing {
+  claim result.earliest == earliest and result.size == 0
+
+  Spacing { earliest }
+}
 
 pub fn Spacing.add(edit self, time: Int) {
+  proved require @earliest <= time and @size < 1 << 44
+  claim @size == old @size + 1
+
   @counts[u64(i128(time) - i128(@earliest)).bit_width()] += 1
   @size += 1
 }
 
 // Returns a layout with 2 to 4 events for each bucket, well away from both limits on resizing.
 pub fn Spacing.best_layout(self) -> Layout {
+  claim is_usable(result)
+
   count_bits = max((@size / 4).bit_width(), smallest_layout.count_bits)
   Layout { width_bits: @best_width_bits(), count_bits }
 }
@@ -60,6 +85,9 @@ fn Spacing.best_width_bits(self) -> Exponent {
   wanted = max(@size / 4, min(@size, events_per_day))
   var span_bits = 0, near = @counts[0]
   while near < wanted {
+    invariant 0 <= span_bits < 65 and near == @counts[..span_bits + 1].sum()
+    invariant 0 <= near <= 2 * @size
+
     span_bits += 1
     near += @counts[span_bits]
   }

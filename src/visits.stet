@@ -13,7 +13,7 @@ pub const not_stale: Visit = 0
 pub const unknown_visit: Visit = 1
 
 pub type Visits { week_bits: Exponent, unit_bits: Exponent, weeks_per_year: Int }
-  claim @week_bits <= @unit_bits
+  claim @week_bits <= @unit_bits and @weeks_per_year >= 1
 
 pub fn Visits.new(layout: Layout) -> Visits {
   week_bits = layout.week_bits()
@@ -24,6 +24,7 @@ pub fn Visits.new(layout: Layout) -> Visits {
 // The latest visit to the slot of an event that's after the present week. It's by the event's own
 // week, and also within a year.
 pub inline fn Visits.latest(self, week_end: Int, time: Int) -> Visit {
+  proved require @has_long_weeks() and week_end <= time
   claim result == cycle + @latest_unit(week_end, time).floor_mod(cycle)
 
   week = week_end >> @week_bits
@@ -34,11 +35,16 @@ pub inline fn Visits.latest(self, week_end: Int, time: Int) -> Visit {
 
 // Whether a visit that's still to come is no later than a time's week.
 pub inline fn Visits.is_in_time(self, visit: Visit, week_end: Int, time: Int) -> Bool {
+  proved require @has_long_weeks()
+
   unit = week_end >> @unit_bits
   visit >= cycle and time >> @unit_bits >= unit + ((visit - (unit & (cycle - 1))) & (cycle - 1))
 }
 
 // The claims are written in these terms.
+
+// With a week of one tick, the distance between two weeks might not fit in an Int.
+pub spec fn Visits.has_long_weeks(self) -> Bool { @week_bits >= 1 }
 
 pub spec fn Visits.latest_unit(self, week_end: Int, time: Int) -> Int {
   week = week_end >> @week_bits
@@ -60,7 +66,7 @@ pub spec fn is_kept(visit: Visit, layout: Layout, bucket: Int, week_end: Int) ->
 
 pub proof fn latest_is_kept(layout: Layout, bucket: Int, week_end: Int, time: Int) {
   require Int.min_value() <= week_end, time <= Int.max_value()
-  require layout.is_in_time(bucket, week_end, time)
+  require layout.is_in_time(bucket, week_end, time), Visits(layout).has_long_weeks()
   claim if Visits(layout).latest(week_end, time) returns visit {
     is_kept(visit, layout, bucket, week_end)
   }
@@ -88,6 +94,7 @@ pub proof fn latest_is_kept(layout: Layout, bucket: Int, week_end: Int, time: In
 
 // However often the cycle has come round, a stale slot is never reused for a time before its visit.
 pub proof fn reuse_is_in_time(visit: Visit, layout: Layout, bucket: Int, week_end: Int, time: Int) {
+  require Visits(layout).has_long_weeks()
   require is_kept(visit, layout, bucket, week_end), Visits(layout).is_in_time(visit, week_end, time)
   claim layout.is_in_time(bucket, week_end, time)
 }

@@ -31,7 +31,7 @@ pub inline fn Walk.add<T: Owned>(edit self, store: Store<T>, first: Slot) {
 pub inline fn Walk.step<T: Owned>(edit self, store: Store<T>) -> Slot {
   slot = @line[@front]
   @front = (@front + 1) & (room - 1)
-  @add(store, store.next(slot))
+  @add(store, store.guess_next(slot))
   slot
 }
 

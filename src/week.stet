@@ -33,7 +33,7 @@ pub type Week {
   claim every minute: Minute { @busy.has(minute) == (head_at(@minutes, minute) != no_slot) }
 
 pub fn Week.new(layout: Layout, time: Int) -> Week {
-  claim result.layout == layout and result.is_blank() and result.end == time | layout.week_mask()
+  claim result.layout == layout and result.is_blank() and time <= result.end
 
   proof week_fits(layout, time)
   minutes = List.filled(layout.minutes_per_week(), no_slot)
@@ -53,7 +53,7 @@ pub fn Week.new(layout: Layout, time: Int) -> Week {
 // Turns an empty week into the one that includes a time.
 pub fn Week.move_to(edit self, layout: Layout, time: Int) {
   proved require layout == @layout and @is_blank()
-  claim @is_blank() and @end == time | layout.week_mask()
+  claim @is_blank() and @end == time | layout.week_mask() and time <= @end
 
   proof week_fits(layout, time)
   @start = time & ~layout.week_mask()
@@ -69,6 +69,7 @@ pub fn Week.is_empty(self) -> Bool {
 // Returns some slots, which include all that have this time.
 pub fn Week.slots_near<T: Owned>(self, store: Store<T>, time: Int) -> List<Slot> {
   proved require @is_sound(store)
+  claim every slot in result { slot < store.end() }
   claim every slot: Slot {
     if is_in_week(store.place(slot)) and store.events.get(slot)?.time == time { result.has(slot) }
   }
@@ -174,11 +175,11 @@ pub fn Week.set_agenda<T: Owned>(edit self, edit store: Store<T>, take tickets: 
 
 // Removes the slot that has the first event, or else a stale one. The week mustn't be empty.
 pub fn Week.pop<T: Owned>(edit self, edit store: Store<T>) -> Slot {
-  proved require @is_sound(store)
+  proved require @is_sound(store) and not @is_blank()
   claim @has_popped(result, store, old store.chains)
 
   if @has_agenda and @pop_agenda(edit store) is some(slot) { return slot }
-  @pop_minutes(edit store) else panic("a week that isn't empty has a busy minute")
+  @pop_minutes(edit store) else never
 }
 
 // The same, but returns none unless that's simply the first slot of the first busy minute.
@@ -254,12 +255,12 @@ fn Week.minute_of(self, time: Int) -> Minute {
 
 // Whether a slot's event, which has this time, comes before another slot's. A stale one is passed.
 inline fn goes_before<T: Owned>(store: Store<T>, slot: Slot, time: Int, other: Slot) -> Bool {
-  proved require store.events.get(slot)?.time == time
+  proved require store.events.get(slot)?.time == time and other < store.end()
   claim result == not is_no_later(store.events, other, slot)
 
   rival = store.get(other) else return false
   if time != rival.time { return time < rival.time }
-  event = store.get(slot) else panic("a stale slot is never filed")
+  event = store.get(slot) else never
   (event.round, event.phase, event.arrival) < (rival.round, rival.phase, rival.arrival)
 }
 
