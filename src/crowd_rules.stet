@@ -125,8 +125,10 @@ spec fn is_open_line<T: Owned>(
       and line[line.size - 1].arrival == entry.last_arrival)
 }
 
+// Whether these are just the numbers that no crowd has, once each.
 spec fn are_spare<T: Owned>(numbers: [Size], lines: [List<Event<T>>]) -> Bool {
   (every number in numbers { number < lines.size and line_at(lines, number).is_empty() })
+    and (every number in 0..lines.size { not lines[number].is_empty() or numbers.has(number) })
     and every j in 0..numbers.size {
       every i in 0..j { numbers[i] != numbers[j] }
     }

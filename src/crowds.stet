@@ -44,9 +44,16 @@ pub type Crowds<T: Owned> {
   claim every number: Size { is_line(line_at(@lines, number)) }
   claim every number in 0..@closed.size { is_kept(@lines, number, @closed[number], @entries) }
   claim every key: Key { is_open_line(@entries.get(key), @lines, @closed) }
-  claim @is_watching == (@entries.list.size > 0)
+  claim if @is_watching {
+    @entries.list.size >= entries_per_crowd
+  } else {
+    @entries.list.is_empty()
+  }
   claim every key: Key { @is_watching or @entries.get(key) is none }
   claim @joined >= 0 and @left >= 0 and @joined_before_trial >= 0
+  // The table stays nearly empty, so a search is short.
+  claim @open_count == @entries.crowd_count()
+    and @open_count * entries_per_crowd <= @entries.list.size
   claim are_spare(@spare_numbers, @lines)
   claim every list in @spare_lists { list.is_empty() }
 

@@ -41,7 +41,7 @@ pub type Entries<T: Owned> {
   claim every at in 0..@list.size { is_reached(@list, at) }
 
 pub fn Entries.new(size: Size) -> Entries<T> {
-  claim result.list.size == size
+  claim result.list.size == size and result.crowd_count() == 0
   claim every key: Key { result.get(key) is none }
 
   Entries { list: List.filled_by(size, _ => Entry<T> {}), positions: proof_only(SpecMap()) }
@@ -65,6 +65,7 @@ pub inline fn Entries.push(edit self, at: Size, arrival: Arrival, take follower:
   spec entry = (old @list)[at]
 
   proved require at < @list.size and @list[at].key != no_key
+  claim @crowd_count() == (old self).crowd_count() + Int(not entry.is_crowd())
   claim @get(entry.key) is some(now)
     and (now.last_arrival, now.number) == (arrival, entry.number)
     and identical(now.followers, entry.followers + [follower])
@@ -82,6 +83,7 @@ pub inline fn Entries.put(edit self, at: Size, take entry: Entry<T>) {
   proved require at < @list.size and not @list[at].is_crowd()
   proved require entry.key != no_key and @is_place_for(at, entry.key)
   claim @list.size == old @list.size
+  claim @crowd_count() == (old self).crowd_count() + Int(entry.is_crowd())
   claim identical(@get(entry.key), some(entry)) and @has_kept_crowds(old self, entry.key)
 
   @positions = proof_only(@positions.with_entry(entry.key, at))
@@ -92,6 +94,7 @@ pub inline fn Entries.put(edit self, at: Size, take entry: Entry<T>) {
 pub fn Entries.forget(edit self, at: Size) {
   proved require at < @list.size and not @list[at].is_crowd()
   claim @list.size == old @list.size
+  claim @crowd_count() == (old self).crowd_count()
   claim @get((old @list)[at].key) is none and @has_kept_crowds(old self, no_key)
 
   @list[at].key = no_key
@@ -104,7 +107,8 @@ pub fn Entries.forget(edit self, at: Size) {
 pub fn Entries.remove(edit self, removed: Size) -> List<Follower<T>> {
   spec key = (old @list)[removed].key
 
-  proved require removed < @list.size
+  proved require removed < @list.size and @list[removed].is_crowd()
+  claim @crowd_count() == (old self).crowd_count() - 1
   claim identical(result, (old @list)[removed].followers) and @list.size == old @list.size
   claim @get(key) is none and @has_kept_crowds(old self, key)
 
@@ -113,6 +117,7 @@ pub fn Entries.remove(edit self, removed: Size) -> List<Follower<T>> {
   var at = after(removed, @list.size)
   while @list[at].is_crowd() {
     invariant @list.size == old @list.size and at < @list.size and are_placed(@list, @positions)
+    invariant crowds_in(@list) == (old self).crowd_count() - 1
     invariant every later in 0..@list.size { is_reached_or_due(@list, later, at) }
     invariant look_up(@list, @positions, (old @list)[removed].key) is none
     invariant every other: Key {
@@ -134,11 +139,12 @@ pub fn Entries.remove(edit self, removed: Size) -> List<Follower<T>> {
 // Doubles the table, and forgets its loners.
 pub fn Entries.grow(edit self) {
   claim @has_kept_crowds(old self, no_key) and @list.size == 2 * old @list.size
+  claim @crowd_count() == (old self).crowd_count()
 
   size = 2 * @list.size
   spec before = self
   for at, entry in take replace(edit self, Entries<T>(size)).into_list() {
-    invariant @list.size == size
+    invariant @list.size == size and @crowd_count() == crowds_in(before.list[..at])
     invariant every key: Key { @get(key) is none or identical(@get(key), before.get(key)) }
     invariant every key: Key { @get(key) is none or before.position(key) < at }
     invariant every key: Key {
@@ -185,6 +191,12 @@ fn after(at: Size, size: Size) -> Size {
 // The claims are written in these terms.
 
 pub spec fn Entries.get(self, key: Key) -> Entry<T>? { look_up(@list, @positions, key) }
+
+pub spec fn Entries.crowd_count(self) -> Int { crowds_in(@list) }
+
+spec fn crowds_in<T: Owned>(list: [Entry<T>]) -> Int {
+  list.count(entry => entry.followers.size > 0)
+}
 
 pub spec fn Entries.position(self, key: Key) -> Size { @positions.get(key) else 0 }
 

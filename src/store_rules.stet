@@ -204,6 +204,7 @@ spec fn are_in_use<T: Owned>(
     chains.place(slot).is_in_use() == (events.has(slot) or stale.has(slot))
       and not (events.has(slot) and stale.has(slot))
       and (chains.place(slot) != :vacant or slot > home_count)
+      and (chains.place(slot) != :free or slot <= home_count or slot >= chains.size())
       and stale.get(slot) != not_stale
   }
 }
