@@ -15,7 +15,7 @@ import ./room { counted }
 import ./store { Move, Store }
 import ./tickets { Phase, Round, Ticket, in_order }
 
-part calendar_tags, calendar_moves, calendar_rules
+part calendar_tags, calendar_moves, calendar_rules, calendar_lemmas
 
 pub type Calendar<T: Owned> { front: Front<T>, store: Store<T>, pub readonly ring: Ring }
 

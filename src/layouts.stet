@@ -176,6 +176,7 @@ proof fn week_has_its_days(layout: Layout, bucket: Int, week_end: Int) {
   }
 }
 
+// Two shifts to the right are the same as one by their sum.
 pub proof fn shifts_add(n: Int, a: Exponent, b: Exponent) {
   require Int.min_value() <= n <= Int.max_value(), a + b <= 62
   claim (n >> a) >> b == n >> (a + b) by bits

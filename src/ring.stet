@@ -18,7 +18,7 @@ import ./visits { Visit, Visits, is_kept, is_known, unknown_visit }
 import ./walks { Walk }
 import ./week { Week, are_crowded_out, is_in_week, is_no_later, leads_week }
 
-part ring_tags, ring_layout, ring_rules
+part ring_filing, ring_search, ring_tags, ring_layout, ring_rules, ring_lemmas
 
 // What it costs to use the agenda, as a number of wasted visits to a slot.
 const agenda_cost = 8
@@ -152,16 +152,16 @@ pub inline fn Ring.pop<T: Owned>(edit self, edit store: Store<T>, round_limit: I
   slot = @pop_week_quickly(edit store)
   if store.get(slot)?.time is some(time) and slot != store.delayed.home {
     (@first, @first_time) = (slot, time)
-    return @depart(edit store, leaving, slot)
+    return @depart(edit store, leaving, proof_only(slot))
   }
 
-  event = @depart(edit store, leaving, slot)
+  event = @depart(edit store, leaving, proof_only(slot))
   @first = no_slot
   @search_past(edit store, slot)
   event
 }
 
-// Removes any event. Call `settle` afterward.
+// Removes an event that has a tag. Call `settle` afterward.
 pub inline fn Ring.remove<T: Owned>(edit self, edit store: Store<T>, slot: Slot) -> Event<T> {
   proved require @is_steady(store)
   proved require store.events.get(slot)?.tag is not none and slot != store.delayed.home
@@ -208,58 +208,27 @@ pub inline fn Ring.settle<T: Owned>(edit self, edit store: Store<T>) {
   if @is_cluttered() { @rebuild(edit store) }
 }
 
-inline fn Ring.pop_week<T: Owned>(edit self, edit store: Store<T>) -> Slot {
-  proved require not @week.is_blank()
-  proved require @is_filed(store)
-    and @first == no_slot
-    and holds_only(@first, no_slot, store.chains)
-  claim @is_up_next(result, store)
-
-  slot = @week.pop(edit store)
-  proof @buckets_stay_sound(old store, store, slot)
-  proof @week_comes_first(store, slot)
-  slot
-}
-
-inline fn Ring.pop_week_quickly<T: Owned>(edit self, edit store: Store<T>) -> Slot {
-  proved require @is_filed(store) and holds_only(@first, no_slot, store.chains)
-  proved require store.place(@first) == :loose
-  claim store.place(@first) == :loose
-  claim if result == no_slot {
-    @is_filed(store) and holds_only(@first, no_slot, store.chains)
-  } else {
-    @is_up_next(result, store)
-  }
-
-  claim store.is_leader(@first) == (old store).is_leader(@first)
-
-  slot = @week.pop_quickly(edit store) else return no_slot
-  proof @buckets_stay_sound(old store, store, slot)
-  proof @week_comes_first(store, slot)
-  slot
-}
-
 // Takes the event that was first. The next slot, if that has been found, is the only other in hand.
 inline fn Ring.depart<T: Owned>(
   self,
   edit store: Store<T>,
   leaving: Slot,
-  _next: Slot,
+  next: ProofOnly<Slot>,
 ) -> Event<T>? {
-  proved require @is_filed(store) and holds_only(leaving, _next, store.chains) and leaving != _next
+  proved require @is_filed(store) and holds_only(leaving, next, store.chains) and leaving != next
   proved require store.events.has(leaving) and store.place(leaving) == :loose
   proved require not store.is_leader(leaving) and leaving != store.delayed.home
   proved require store.regrouping is none
-  proved require _next == no_slot
-    or (store.place(_next) == :loose and is_first_but(leaving, _next, store.events))
+  proved require next == no_slot
+    or (store.place(next) == :loose and is_first_but(leaving, next, store.events))
   claim identical(result, (old store).events.get(leaving))
   claim result is some(event) and store.has_lost(event, old store)
   claim identical(store.events, (old store.events).without(leaving))
   claim @is_filed(store)
-    and holds_only(no_slot, _next, store.chains)
-    and holds_only(_next, no_slot, store.chains)
-  claim _next == no_slot
-    or (store.place(_next) == :loose and is_first_but(no_slot, _next, store.events))
+    and holds_only(no_slot, next, store.chains)
+    and holds_only(next, no_slot, store.chains)
+  claim next == no_slot
+    or (store.place(next) == :loose and is_first_but(no_slot, next, store.events))
 
   event = store.depart(leaving)
   proof @stays_filed(old store, store, leaving)
@@ -271,366 +240,4 @@ fn Ring.is_cluttered(self) -> Bool {
   proved require @count() >= 0 and @stale >= 0
 
   @stale - 32 > @size()
-}
-
-fn Ring.goes_first<T: Owned>(self, store: Store<T>, slot: Slot, time: Int) -> Bool {
-  proved require store.events.get(slot)?.time == time and time <= @first_time
-  proved require @first == no_slot or store.events.get(@first)?.time == @first_time
-  claim result == (@first == no_slot or not is_no_later(store.events, @first, slot))
-
-  if time < @first_time { return true }
-  first = store.ticket_in(@first) else return true
-  store.ticket_in(slot) is some(ticket) and is_before(ticket, first)
-}
-
-inline fn Ring.put_first<T: Owned>(edit self, edit store: Store<T>, slot: Slot, time: Int) {
-  proved require @can_add(store, slot, time)
-  proved require @first == no_slot or not is_no_later(store.events, @first, slot)
-  claim @first == slot and @is_steady_but(no_slot, store)
-
-  if @first != no_slot {
-    @week.file_first(edit store, @first, @first_time)
-    prove @is_filed(store)
-  } else {
-    prove every other: Slot { other == slot or not store.place(other).is_in_use() }
-    proof @week.is_blank_when_unused(store)
-    @week.move_to(@layout, time)
-    proof @week.is_sound_when_blank(store)
-    prove @is_filed(store)
-  }
-
-  (@first, @first_time) = (slot, time)
-}
-
-inline fn Ring.file<T: Owned>(edit self, edit store: Store<T>, slot: Slot, time: Int) {
-  proved require @can_file(store, slot, time)
-  claim @is_filed(store) and has_filed_only(slot, store.chains, old store.chains)
-  claim is_filed_in(store.place(slot)) and store.has_same_crowds(old store)
-
-  if time > @week.end {
-    @file_in_bucket(edit store, slot, time)
-  } else if not @file_in_week(edit store, slot, time) {
-    @add_to_agenda(edit store, slot)
-  }
-}
-
-inline fn Ring.file_in_bucket<T: Owned>(edit self, edit store: Store<T>, slot: Slot, time: Int) {
-  proved require @can_file(store, slot, time) and time > @week.end
-  claim @is_filed(store) and has_filed_only(slot, store.chains, old store.chains)
-  claim store.place(slot) is :letter(_, _)
-
-  bucket = @layout.day_of(time) & (@buckets.size - 1)
-  proof layouts.own_bucket_is_in_time(@layout, @week.end, time)
-  prove bucket == @layout.bucket_for(time)
-  @post(edit store, slot, bucket)
-}
-
-inline fn Ring.post<T: Owned>(edit self, edit store: Store<T>, slot: Slot, bucket: Int) {
-  proved require store.events.get(slot)?.time is some(time)
-    and @can_file(store, slot, time)
-    and @layout.is_in_time(bucket, @week.end, time)
-  proved require 0 <= bucket < @buckets.size
-  claim @is_filed(store) and has_filed_only(slot, store.chains, old store.chains)
-  claim store.place(slot) is :letter(_, _)
-
-  @buckets.prefetch(bucket)
-  at = @next_letter
-  @next_letter = (at + 1) & (mail_delay - 1)
-  @deliver(edit store, at)
-  spec delivered = store
-  @mail[at] = Letter { slot, bucket }
-  store.note_place(slot, :letter(at, bucket))
-  proof @week.stays_sound(delivered, store)
-  prove are_posted(@mail, @buckets.size, store.chains)
-}
-
-inline fn Ring.deliver<T: Owned>(edit self, edit store: Store<T>, at: MailIndex) {
-  proved require @is_filed(store)
-  claim @is_filed(store) and has_filed_only(no_slot, store.chains, old store.chains)
-  claim every each in 0..mail_delay {
-    @mail[each].slot == if each == at { no_slot } else { (old @mail)[each].slot }
-  }
-
-  Letter { slot, bucket } = replace(edit @mail[at], Letter {})
-  if slot == no_slot { return }
-
-  store.note_place(slot, :loose)
-  store.push(slot, edit @buckets[bucket], :bucket(bucket))
-  proof @week.stays_sound(old store, store)
-}
-
-fn Ring.deliver_all<T: Owned>(edit self, edit store: Store<T>) {
-  proved require @is_filed(store)
-  claim @is_filed(store) and has_filed_only(no_slot, store.chains, old store.chains)
-  claim every slot: Slot { store.place(slot) is not :letter(_, _) }
-
-  for at in 0..mail_delay {
-    invariant @is_filed(store) and has_filed_only(no_slot, store.chains, old store.chains)
-    invariant every done in 0..at { @mail[done].slot == no_slot }
-
-    @deliver(edit store, at)
-  }
-}
-
-// Returns false if the slot needs to go in the agenda instead.
-inline fn Ring.file_in_week<T: Owned>(
-  edit self,
-  edit store: Store<T>,
-  slot: Slot,
-  time: Int,
-) -> Bool {
-  proved require @can_file(store, slot, time) and time <= @week.end
-  claim @is_filed(store) and has_filed_only(slot, store.chains, old store.chains)
-  claim if result { store.place(slot) is :minute(_) } else { store.place(slot) == :loose }
-
-  @week.file_alone(edit store, slot, time) or @file_in_shared_minute(edit store, slot, time)
-}
-
-fn Ring.file_in_shared_minute<T: Owned>(
-  edit self,
-  edit store: Store<T>,
-  slot: Slot,
-  time: Int,
-) -> Bool {
-  proved require @week.can_file(store, slot, time) and @week.is_busy_at(time)
-  claim @week.is_sound(store) and week.has_moved_only(slot, store.chains, old store.chains)
-  claim if result { store.place(slot) is :minute(_) } else { store.place(slot) == :loose }
-
-  steps = @week.file_in_order(edit store, slot, time)
-  @patience = counted(@patience, -(steps else agenda_cost))
-  steps is not none
-}
-
-fn Ring.add_to_agenda<T: Owned>(edit self, edit store: Store<T>, slot: Slot) {
-  proved require store.events.get(slot) is some(event)
-    and @can_file(store, slot, event.time)
-    and event.time <= @week.end
-  claim @is_filed(store) and has_filed_only(slot, store.chains, old store.chains)
-  claim store.place(slot) == :agenda and store.has_same_crowds(old store)
-
-  store.watch_for_ties()
-  @week.add_to_agenda(edit store, ticket_of(store, slot))
-}
-
-// Finds the first event, when the slot that was just popped, if any, is stale or due to be moved.
-// This happens at least once a week, so it's also when the layout is reviewed.
-fn Ring.search_past<T: Owned>(edit self, edit store: Store<T>, popped: Slot) {
-  proved require @first == no_slot and @is_steady_but(popped, store) and @has_counted(store, 0)
-  proved require popped == no_slot or @is_up_next(popped, store)
-  proved require store.regrouping is none
-  claim @is_sound(store) and store.has_same_events(old store)
-
-  if store.get(popped)?.time is some(time) {
-    @week.file_first(edit store, popped, time)
-  } else if popped != no_slot {
-    @release_stale(edit store, popped)
-  }
-
-  prove @is_steady(store)
-  @finish_move(edit store)
-  @find_first(edit store)
-  if @size() < tuning.min_size(@layout) or @is_cluttered() {
-    @rebuild(edit store)
-  } else if @patience < 0 {
-    @review(edit store)
-  }
-}
-
-inline fn Ring.release_stale<T: Owned>(edit self, edit store: Store<T>, slot: Slot) {
-  proved require @is_filed(store) and store.stale.has(slot) and store.place(slot) == :loose
-  claim @is_filed(store) and store.has_released(slot, old store)
-  claim @stale - store.stale.size() == old @stale - old store.stale.size()
-
-  @release(edit store, slot)
-  @stale -= 1
-}
-
-inline fn Ring.release<T: Owned>(self, edit store: Store<T>, slot: Slot) {
-  proved require @is_filed(store) and store.stale.has(slot) and store.place(slot) == :loose
-  claim @is_filed(store) and store.has_released(slot, old store)
-  claim identical(store.stale, (old store.stale).without(slot))
-
-  store.release(slot)
-  proof @stays_filed(old store, store, slot)
-}
-
-inline fn Ring.find_first<T: Owned>(edit self, edit store: Store<T>) {
-  proved require @is_searching(store)
-  claim @is_sound(store) and store.has_same_events(old store)
-
-  while @size() > 0 {
-    invariant @is_searching(store) and store.has_same_events(old store)
-
-    if @week.is_empty() {
-      @open_next_busy_week(edit store)
-      if @first != no_slot { return }
-    }
-
-    slot = @pop_week(edit store)
-    if store.get(slot) is some(event) {
-      (@first, @first_time) = (slot, event.time)
-      return
-    }
-
-    @release_stale(edit store, slot)
-  }
-
-  @first_time = Int.max_value()
-  if @stale > 0 { @rebuild(edit store) }
-}
-
-fn Ring.open_next_busy_week<T: Owned>(edit self, edit store: Store<T>) {
-  proved require @is_searching(store) and @week.is_blank() and @count() > 0
-  claim @is_steady(store) and store.has_same_events(old store) and store.delayed.home == no_slot
-  claim @first != no_slot or not @week.is_blank()
-
-  for _ in 0..@layout.weeks_per_year() {
-    invariant @count() > 0
-    invariant @is_searching(store) and @week.is_blank() and store.has_same_events(old store)
-
-    proof @has_later_week(store)
-    @open_next_week(edit store)
-    if not @week.is_empty() { return }
-  }
-
-  // A whole year was empty, and there may be billions more like it.
-  @rebuild(edit store)
-}
-
-// Starts the next week, and moves the slots that are due in it out of their buckets.
-inline fn Ring.open_next_week<T: Owned>(edit self, edit store: Store<T>) {
-  proved require @is_searching(store) and @week.is_blank() and @week.end < Int.max_value()
-  claim @is_searching(store) and store.has_same_events(old store)
-
-  proof @week.is_unused_when_blank(store)
-  @deliver_all(edit store)
-  days = @layout.days_per_week()
-  monday = @layout.bucket_for(@week.end + 1)
-  @patience = counted(@patience, -(days / 4 + 1))
-  var walk = @take_buckets(edit store, monday, days), crowded_out = List<Ticket>()
-  while walk.list_count() > 0 {
-    invariant @is_filling(store, crowded_out) and @has_counted(store, 0)
-    invariant walk.has_lanes(store.chains) and walk.list_count() <= max_days_per_week
-    invariant every slot: Slot { store.place(slot) != :loose }
-
-    slot = walk.take_slot(edit store)
-    prove @is_filling(store, crowded_out)
-    if store.get(slot)?.time is some(time) {
-      @refile(edit store, slot, time, edit crowded_out)
-    } else {
-      @release_stale(edit store, slot)
-    }
-  }
-
-  proof walk.has_ended(store.chains)
-  if not crowded_out.is_empty() {
-    store.watch_for_ties()
-    @set_agenda(edit store, crowded_out)
-  }
-
-  prove @is_searching(store)
-  @scout.clear()
-  if store.end() > cached_slots { @send_scout(store, monday) }
-}
-
-// Starts the scout on next week's buckets, given the first of this week's.
-inline fn Ring.send_scout<T: Owned>(edit self, store: Store<T>, monday: Int) {
-  proved require 0 <= monday < @buckets.size
-
-  days = @layout.days_per_week()
-  for day in days..2 * days {
-    @scout.add(store, @buckets[(monday + day) & (@buckets.size - 1)])
-  }
-}
-
-fn Ring.set_agenda<T: Owned>(edit self, edit store: Store<T>, take crowded_out: List<Ticket>) {
-  proved require @is_filling(store, crowded_out)
-  proved require every slot: Slot { store.place(slot) is not :loose | :lane(_) }
-  claim @is_filed(store) and holds_only(no_slot, no_slot, store.chains)
-
-  @week.set_agenda(edit store, crowded_out)
-}
-
-// Moves on to the next week, whose buckets these are, and returns a walk of their lists.
-inline fn Ring.take_buckets<T: Owned>(
-  edit self,
-  edit store: Store<T>,
-  monday: Int,
-  days: Size,
-) -> Walk {
-  proved require @is_filed(store) and @week.is_blank() and @week.end < Int.max_value()
-  proved require monday == @layout.bucket_for(@week.end + 1) and days == @layout.days_per_week()
-  proved require every slot: Slot {
-    not store.place(slot).is_in_use() or store.place(slot) is :bucket(_)
-  }
-
-  claim @is_filed(store) and result.has_lanes(store.chains)
-  claim result.list_count() <= max_days_per_week
-  claim every slot: Slot {
-    not store.place(slot).is_in_use() or store.place(slot) is :bucket(_) | :lane(_)
-  }
-
-  proof layouts.weeks_fill_the_year(@layout, monday, @week.end)
-  var walk = Walk()
-  for bucket in monday..monday + days {
-    invariant @is_filed(store) and walk.has_lanes(store.chains)
-    invariant walk.list_count() <= bucket - monday
-    invariant every slot: Slot {
-      match store.place(slot) {
-        :bucket(other) => not (monday <= other < bucket)
-        :lane(_) | :free | :vacant => true
-        else => false
-      }
-    }
-
-    walk.take_over(edit store, replace(edit @buckets[bucket], no_slot), bucket)
-  }
-
-  spec old_end = @week.end
-  proof @week.is_unused_when_blank(store)
-  @week.move_to(@layout, @week.end + 1)
-  proof @week.is_sound_when_blank(store)
-  proof stay_in_time(@layout, old_end, @week.end, store.chains, store.events, store.stale)
-  walk
-}
-
-inline fn Ring.refile<T: Owned>(
-  edit self,
-  edit store: Store<T>,
-  slot: Slot,
-  time: Int,
-  edit crowded_out: List<Ticket>,
-) {
-  proved require @is_filling(store, crowded_out) and @can_file(store, slot, time)
-  claim @is_filling(store, crowded_out) and has_filed_only(slot, store.chains, old store.chains)
-  claim store.place(slot) is :letter(_, _) | :minute(_) | :crowded_out
-
-  if time > @week.end {
-    @file_in_bucket(edit store, slot, time)
-    @patience -= 1
-  } else if not @file_in_week(edit store, slot, time) {
-    @crowd_out(edit store, slot, edit crowded_out)
-  }
-}
-
-inline fn Ring.crowd_out<T: Owned>(
-  self,
-  edit store: Store<T>,
-  slot: Slot,
-  edit crowded_out: List<Ticket>,
-) {
-  proved require @is_filling(store, crowded_out) and store.place(slot) == :loose
-  proved require store.events.get(slot) is some(event) and event.time <= @week.end
-  claim @is_filling(store, crowded_out) and has_filed_only(slot, store.chains, old store.chains)
-  claim store.place(slot) == :crowded_out
-
-  crowded_out.push(ticket_of(store, slot))
-  store.note_place(slot, :crowded_out)
-  proof @stays_filed(old store, store, slot)
-}
-
-fn ticket_of<T: Owned>(store: Store<T>, slot: Slot) -> Ticket {
-  proved require store.events.has(slot)
-
-  store.ticket_in(slot) else never
 }

@@ -174,14 +174,3 @@ inline fn Ring.add_after_week<T: Owned>(
   @file_in_bucket(edit store, slot, time)
   @added += 1
 }
-
-// An event that's after this week is in a bucket, which is also in time for any later one.
-proof fn Ring.bucket_will_do<T: Owned>(self, store: Store<T>, slot: Slot, later: Int) {
-  require @is_steady(store)
-  require store.events.get(slot) is some(event) and @week.end < event.time <= later
-  claim bucket_in(store.place(slot)) is some(bucket)
-    and @layout.is_in_time(bucket, @week.end, later)
-
-  bucket = bucket_in(store.place(slot)) else 0
-  layouts.later_is_in_time(@layout, bucket, @week.end, store.events[slot].time, later)
-}

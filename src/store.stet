@@ -16,7 +16,7 @@ import ./sole_tags { SoleTags }
 import ./tickets { Ticket, are_sorted, in_order }
 import ./visits { Visit, not_stale, unknown_visit }
 
-part store_lists, store_ties, store_tags, store_sweep, store_rules
+part store_lists, store_ties, store_tags, store_sweep, store_rules, store_lemmas
 
 // A new time and arrival for the event in a home, which hasn't been given them yet.
 pub data Move { home: Slot = no_slot, time: Int = 0, arrival: Int = 0 }
@@ -41,8 +41,8 @@ pub type Store<T: Owned> {
   pub readonly chains: ProofOnly<Chains>,
   // A tag whose group isn't told of changes until they're all made.
   pub readonly regrouping: ProofOnly<Tag?>,
-  slot_of: ProofOnly<SpecMap<Int, Slot>>,  // By arrival.
   taken_homes: ProofOnly<SpecSet<Slot>>,
+  slot_of: ProofOnly<SpecMap<Int, Slot>>,        // By arrival.
   crowd_numbers: ProofOnly<SpecMap<Int, Size>>,  // By a follower's arrival.
 }
   claim @home_count < @slots.size and @slots.size <= 1 << 44 and mirrors(@events, @slots)
