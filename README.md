@@ -84,33 +84,48 @@ by hashing. The *ring* links slots into one bucket for each day. The days that c
 *week*, which is cut into minutes so short that most have one event or none. Untagged events that tie
 line up in a *crowd* behind the first of them, which alone needs a slot.
 
+Claims and `ProofOnly` values cost nothing at run time. The terms that they use are in the files that
+end in _rules, and src/chains.stet describes the linked lists.
+
 ## What's proved
-The proofs are about calls that return, and are checked for the types of value that this project
-uses, such as Int.
-- Scheduling or moving is refused exactly when the time would be in the past or overflow.
-- A call that schedules, moves or shifts changes nothing if it's refused.
-- A new queue's clock reads its starting time, and scheduling, canceling, moving and shifting leave
-  the clock alone.
-- The rule for a new event's round gives the first in which it follows the last event popped. That
-  events are given that round is only tested.
+These hold for any run of calls, at any size and through any resizing. The claims are in
+calendar_queue.stet.
+- **Order.** `pop` and `peek` give the pending event that's first by time, round, phase and arrival,
+  and give none only if the queue is empty. Each event that leaves comes after the one before, so the
+  clock never runs backward. Only `pop` moves it.
+- **Nothing is lost or repeated.** Scheduling adds just that event, as the latest to arrive, and
+  popping removes just that one. `size` is the number of pending events.
+- **Rounds.** A new or moved event gets the first round in which it follows the last event popped.
+- **Stalls.** `pop` stalls exactly when the next event is beyond the limit of rounds. It then lists
+  that instant's pending events, in order.
+- **Canceling.** `cancel` and `cancel_instant` remove the events that they should and no others, and
+  return them in order.
+- **Moving.** `move` and `shift` put each of a tag's events at its new time, leave no others with
+  that tag, touch nothing else, and return how many there are. The events keep their values and
+  phases. They arrive anew in their old order, so they go behind any that they now tie with.
+- **Refusals.** Scheduling, moving or shifting is refused exactly when a time would be in the past or
+  overflow. A call that fails changes nothing, and nor does a shift of 0.
+- **No panics.** Every index, sum and conversion in the package is safe, unless one of its counts
+  passes 2^63 or it needs more than 2^44 slots.
+
+Where the proofs stop:
+- They're about calls that end. They say nothing of time or memory.
+- They assume the claims of Stet's standard library, and don't rule out a panic inside it, as when
+  a Map would have 2^32 entries.
+- They're checked for the types of value that this project uses, such as Int and Text.
+
+Your own claims can use `queue.pending()`, which lists the pending events in order, along with
+`is_pending(event)`, `last_rank()` and `rank(event)`. Stet proves the package again for your type of
+value when you prove your program, which takes some minutes the first time.
 
 ## What's only tested
-**The order of events isn't proved,** since the package was tuned for speed. These rules are `tested`
-claims, which are checked on a sample of the tests' calls, along with the queue's inner structure:
-- `pop` and `peek` give the pending event that's first by time, round, phase and arrival, and the
-  clock never runs backward.
-- Scheduling adds just that event, and popping removes just that one.
-- `pop` stalls exactly when the next event is beyond the limit of rounds. It then changes nothing, and
-  lists the events that are pending at that instant.
-- `cancel`, `cancel_instant`, `move` and `shift` affect all the events that they should and no
-  others, and `shift` is refused exactly when a time would be in the past or overflow.
+- that calls end
+- the details in a `BadTime`, and the wording of failures
+- the numbers in `stats`, apart from `size`
+- the choice of bucket count and width, and so the speed and the use of memory
 
-Tests also compare every call with a plain list, over runs that resize the ring. Scripts run each
-benchmark load with a million events, and compare the simulations and long mixtures of calls with
-checksums from the package before it was tuned, when its order was proved. They alone cover:
-- what `cancel`, `cancel_instant`, `move` and `shift` return, the details in a failure, and the order
-  of a stall's list
-- that moved events keep their order, behind those that were already there
-- `size`, `is_empty` and `stats`
-- the choice of bucket count and width, and so the speed
-- that calls end and don't panic. Indexes and sums that aren't proved are checked at run time.
+Tests compare every call with a plain list, over runs that resize the ring. Scripts in test/ compare
+long mixtures of calls with the plain queue in test/plain, and go past the limits on crowds, groups
+and visits, with up to 1.6 million events. They also run each benchmark load with a million events,
+and compare the simulations with checksums, which slow/simulations_on_plain.sh makes from the plain
+queue.
