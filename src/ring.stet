@@ -123,9 +123,12 @@ pub inline fn Ring.add<T: Owned>(edit self, edit store: Store<T>, slot: Slot, ti
     @put_first(edit store, slot, time)
   } else {
     @file(edit store, slot, time)
+    prove holds_only(@first, no_slot, store.chains) and is_first_but(no_slot, @first, store.events)
+    prove @is_steady_but(no_slot, store)
   }
 
   @added += 1
+  prove @is_steady(store)
   if @added > @full_at { @make_room(edit store) }
 }
 
@@ -186,6 +189,7 @@ inline fn Ring.unfile<T: Owned>(edit self, edit store: Store<T>, slot: Slot, tim
     @first = no_slot
     @release(edit store, slot)
   } else if time <= @week.end and @week.remove(edit store, slot, time) {
+    proof @buckets_stay_sound(old store, store, slot)
     @release(edit store, slot)
   } else {
     // Finding it in a bucket would be slow. It stays until its day comes up, or until there are
@@ -195,6 +199,7 @@ inline fn Ring.unfile<T: Owned>(edit self, edit store: Store<T>, slot: Slot, tim
       visit = @visits.latest(@week.end, time)
       proof visits.latest_is_kept(@layout, bucket_in(store.place(slot)) else 0, @week.end, time)
       store.mark_stale(slot, visit)
+      prove @has_sound_buckets(store)
     }
   }
 }

@@ -7,6 +7,7 @@ fn Ring.make_room<T: Owned>(edit self, edit store: Store<T>) {
   claim @is_sound(store) and store.has_same_events(old store)
 
   @full_at = counted(@departed, tuning.max_size(@layout))
+  prove @is_sound(store)
   if @added > @full_at { @rebuild(edit store) }
 }
 

@@ -170,6 +170,7 @@ pub fn Store.set_members(edit self, tag: Tag, take members: List<Member>) {
 
   @regrouping = proof_only(none)
   if not members.is_empty() {
+    prove @events.has(members[0].slot) and @groups.has(tag)
     @groups.replace(tag, members)
   } else if @groups.disband(tag) {
     @slots[home_for(tag, @home_count)].link.remove_group()
