@@ -471,5 +471,4 @@ proof fn CalendarQueue.knows_first(self) {
   claim identical(@events.earliest(), @order.first())
 
   @events.earliest_is_first()
-  if @order.first() is some(first) { prove @events.holds(first) }
 }

@@ -122,7 +122,6 @@ pub inline fn Calendar.remove_first(edit self, round_limit: Int) -> Event<T>? {
 
   if not @front.is_empty { return @front.take_within(round_limit) }
 
-  proof @ring.leads(@store)
   @ring.pop(edit @store, round_limit) else @remove_leader(round_limit)
 }
 
@@ -174,7 +173,6 @@ inline fn Calendar.follow_quickly(
   claim if result is some(refused) { identical(refused, value) and identical(self, old self) }
   claim if result is none { @has_gained(event, old self) }
 
-  proof @store_is_earlier(arrival)
   if @store.follow_quickly(key, arrival, value, event) is some(refused) { return refused }
   proof @has_taken_follower(old self, event)
   none
@@ -200,7 +198,6 @@ simd fn Calendar.add_untagged(
   if time < @ring.first_time and @front.is_empty {
     @front.hold(event)
   } else {
-    proof @store.has_room_for(event)
     spec (before, whole) = (@store, event)
     slot = @store.insert(event)
     proof @ring.admits(before, @store, slot, whole)
@@ -222,7 +219,6 @@ simd fn Calendar.add_possible_tie(
   claim @has_gained(added, old self)
 
   proof @ring.leads(@store)
-  proof @store_is_earlier(arrival)
   event = Event { time, round, phase, arrival, tag: none, value }
   spec whole = event
   if @store.insert_or_follow(event) is some(slot) {
@@ -255,7 +251,6 @@ fn Calendar.demote_front_if_passed(edit self, added: ProofOnly<Event<T>>) {
   first = @store.get(@ring.first) else return
   if (first.time, first.round, first.phase) >= (next.time, next.round, next.phase) { return }
 
-  prove identical(first, added)
   proof @store.has_room_for(next)
   event = @front.take_last() else return
   spec (before, demoted) = (@store, event)

@@ -16,11 +16,7 @@ pub proof fn Calendar.earliest_is_first(self) {
 
 proof fn Calendar.store_is_earlier(self, arrival: Int) {
   require @is_latest(arrival)
-  claim @store.is_latest(arrival) by {
-    prove every other: Int {
-      if @store.held.get(other) is some(event) { @store.holds(event) and event.arrival == other }
-    }
-  }
+  claim @store.is_latest(arrival)
 }
 
 // A new follower is behind its leader, and so behind the front.
@@ -43,8 +39,6 @@ proof fn Calendar.finds_tagged(self, tag: Tag) {
     if @holds(event) and event.tag == tag {
       identical(@store.current(@store.slot_for(event.arrival)), some(event))
     }
-  } by {
-    @store.can_find(event)
   }
 
   claim every slot: Slot {
@@ -69,7 +63,6 @@ proof fn Calendar.tickets_have_group(self, tag: Tag, tickets: [Ticket]) {
   claim @is_group(tag, @events_with(tickets)) and @are_tickets(tickets, @events_with(tickets))
 
   @finds_tagged(tag)
-  prove @are_tickets(tickets, @events_with(tickets))
 }
 
 proof fn Calendar.group_has_tickets(self, tag: Tag, tickets: [Ticket], group: [Event<T>]) {

@@ -76,19 +76,14 @@ pub fn Shuffle.rearrange(edit self, home_count: HomeCount) {
   while @slots.size <= home_count { _ = @add_slot() }
   size = @slots.size
   for slot in 1..size {
-    invariant @slots.size == size
-
     while @slots[slot].event?.tag is some(tag)
         and not @is_at_home(home_for(tag, home_count), home_count) {
-      invariant @slots.size == size
-
       @swap(slot, home_for(tag, home_count))
     }
   }
 
   @pack(home_count + 1)
   for home in 1..home_count + 1 {
-    invariant home_count < @slots.size
     invariant every done: Slot {
       if 1 <= done < home { @is_tidy_home(done, home_count) }
     }

@@ -116,7 +116,6 @@ pub fn Entries.remove(edit self, removed: Size) -> List<Follower<T>> {
   @list[removed].key = no_key
   var at = after(removed, @list.size)
   while @list[at].is_crowd() {
-    invariant @list.size == old @list.size and at < @list.size and are_placed(@list, @positions)
     invariant crowds_in(@list) == (old self).crowd_count() - 1
     invariant every later in 0..@list.size { is_reached_or_due(@list, later, at) }
     invariant look_up(@list, @positions, (old @list)[removed].key) is none
@@ -144,7 +143,6 @@ pub fn Entries.grow(edit self) {
   size = 2 * @list.size
   spec before = self
   for at, entry in take replace(edit self, Entries<T>(size)).into_list() {
-    invariant @list.size == size and @crowd_count() == crowds_in(before.list[..at])
     invariant every key: Key { @get(key) is none or identical(@get(key), before.get(key)) }
     invariant every key: Key { @get(key) is none or before.position(key) < at }
     invariant every key: Key {
@@ -165,6 +163,7 @@ fn find<T: Owned>(list: [Entry<T>], key: Key) -> Size {
 
   var at = first_place(key, list.size)
   while list[at].is_crowd() and list[at].key != key {
+    // Every place that the search has passed has another crowd.
     invariant at < list.size and every passed in 0..list.size {
       if is_between(first_place(key, list.size), passed, at) {
         list[passed].is_crowd() and list[passed].key != key

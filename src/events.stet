@@ -54,6 +54,7 @@ pub proof fn order_is_unique<T: Owned>(a: [Event<T>], b: [Event<T>]) {
   decreases a.size
   claim identical(a, b)
 
+  // Each list has the other's first event, so they start alike, and so on for the rest.
   if a.size > 0 {
     prove includes(b, a[0])
     prove includes(a, b[0])

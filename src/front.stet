@@ -53,7 +53,6 @@ pub fn Front.line_up(
   proved require identical(leader, crowd[0])
   claim identical(@line, crowd[1..]) and result.is_empty()
 
-  prove crowd[1].arrival == leader.arrival + followers[0].gap
   followers.reverse()
   @next = follow(leader, followers.pop() else never)
   (@is_empty, @line) = (false, proof_only(crowd[1..]))

@@ -135,15 +135,11 @@ spec fn next_like(place: Int, now: Int, year: Int) -> Int {
 proof fn next_like_is_first(week: Int, now: Int, year: Int) {
   require year >= 1, now < week
   claim next_like(week.floor_mod(year), now, year) <= week
-
-  prove (week.floor_mod(year) - now - 1).floor_mod(year) == (week - now - 1).floor_mod(year)
 }
 
 proof fn next_like_stays(place: Int, now: Int, year: Int) {
   require 0 <= place < year, place != (now + 1).floor_mod(year)
   claim next_like(place, now + 1, year) == next_like(place, now, year)
-
-  prove (place - now - 1).floor_mod(year) != 0
 }
 
 proof fn week_follows(bits: Exponent, end: Int) {
@@ -172,7 +168,6 @@ proof fn week_has_its_days(layout: Layout, bucket: Int, week_end: Int) {
     monday <= bucket < monday + layout.days_per_week()
   } by {
     prove monday & (layout.days_per_week() - 1) == 0 by bits
-    cases layout.days_bits()
   }
 }
 

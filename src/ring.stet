@@ -128,7 +128,6 @@ pub inline fn Ring.add<T: Owned>(edit self, edit store: Store<T>, slot: Slot, ti
   }
 
   @added += 1
-  prove @is_steady(store)
   if @added > @full_at { @make_room(edit store) }
 }
 
@@ -189,7 +188,6 @@ inline fn Ring.unfile<T: Owned>(edit self, edit store: Store<T>, slot: Slot, tim
     @first = no_slot
     @release(edit store, slot)
   } else if time <= @week.end and @week.remove(edit store, slot, time) {
-    proof @buckets_stay_sound(old store, store, slot)
     @release(edit store, slot)
   } else {
     // Finding it in a bucket would be slow. It stays until its day comes up, or until there are
@@ -199,7 +197,6 @@ inline fn Ring.unfile<T: Owned>(edit self, edit store: Store<T>, slot: Slot, tim
       visit = @visits.latest(@week.end, time)
       proof visits.latest_is_kept(@layout, bucket_in(store.place(slot)) else 0, @week.end, time)
       store.mark_stale(slot, visit)
-      prove @has_sound_buckets(store)
     }
   }
 }

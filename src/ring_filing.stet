@@ -24,8 +24,6 @@ inline fn Ring.put_first<T: Owned>(edit self, edit store: Store<T>, slot: Slot, 
     prove every other: Slot { other == slot or not store.place(other).is_in_use() }
     proof @week.is_blank_when_unused(store)
     @week.move_to(@layout, time)
-    proof @week.is_sound_when_blank(store)
-    prove @is_filed(store)
   }
 
   (@first, @first_time) = (slot, time)
@@ -50,7 +48,6 @@ inline fn Ring.file_in_bucket<T: Owned>(edit self, edit store: Store<T>, slot: S
 
   bucket = @layout.day_of(time) & (@buckets.size - 1)
   proof layouts.own_bucket_is_in_time(@layout, @week.end, time)
-  prove bucket == @layout.bucket_for(time)
   @post(edit store, slot, bucket)
 }
 
@@ -94,7 +91,6 @@ fn Ring.deliver_all<T: Owned>(edit self, edit store: Store<T>) {
   claim every slot: Slot { store.place(slot) is not :letter(_, _) }
 
   for at in 0..mail_delay {
-    invariant @is_filed(store) and has_filed_only(no_slot, store.chains, old store.chains)
     invariant every done in 0..at { @mail[done].slot == no_slot }
 
     @deliver(edit store, at)

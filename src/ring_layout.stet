@@ -7,7 +7,6 @@ fn Ring.make_room<T: Owned>(edit self, edit store: Store<T>) {
   claim @is_sound(store) and store.has_same_events(old store)
 
   @full_at = counted(@departed, tuning.max_size(@layout))
-  prove @is_sound(store)
   if @added > @full_at { @rebuild(edit store) }
 }
 
@@ -112,8 +111,6 @@ fn Ring.best_layout<T: Owned>(self, store: Store<T>, earliest: Int) -> Layout {
   var spacing =
     Spacing(if @size() < tuning.events_per_day { min(@week.end, earliest) } else { earliest })
   for slot in 0..store.end() {
-    invariant spacing.size <= slot and spacing.earliest <= earliest
-
     if store.get(slot) is some(event) { spacing.add(event.time) }
   }
 

@@ -10,7 +10,6 @@ proof fn Ring.keeps_earliest<T: Owned>(self, before: Store<T>, store: Store<T>) 
 
   first = before.events[@first]
   store.can_find(first)
-  prove store.events.get(store.slot_for(first.arrival))?.time == @first_time
   prove every slot: Slot {
     @first_time <= (store.events.get(slot)?.time else @first_time)
   } by {
@@ -57,6 +56,7 @@ proof fn stay_in_time<T: Owned>(
       not is_kept(visit, layout, bucket, end) or is_kept(visit, layout, bucket, next_end)
     }
   } by {
+    // A bucket that wasn't opened keeps its next opening, and so its slots keep their visits.
     visits.visit_stays_kept(
       stale[slot],
       layout,
@@ -121,6 +121,7 @@ proof fn Ring.week_comes_first<T: Owned>(self, store: Store<T>, slot: Slot) {
   require @has_sound_buckets(store), holds_only(@first, slot, store.chains), leads_week(store, slot)
   require (store.events.get(slot)?.time else @week.end) <= @week.end
   claim is_first_but(@first, slot, store.events) by {
+    // Any other event is either in the week, which the slot leads, or after it.
     prove every other: Slot {
       if store.events.get(other) is some(event) and other != @first and other != slot {
         is_in_week(store.place(other)) or event.time > @week.end

@@ -16,7 +16,6 @@ fn Ring.search_past<T: Owned>(edit self, edit store: Store<T>, popped: Slot) {
     @release_stale(edit store, popped)
   }
 
-  prove @is_steady(store)
   @finish_move(edit store)
   @find_first(edit store)
   if @size() < tuning.min_size(@layout) or @is_cluttered() {
@@ -107,9 +106,6 @@ fn Ring.open_next_busy_week<T: Owned>(edit self, edit store: Store<T>) {
   claim @first != no_slot or not @week.is_blank()
 
   for _ in 0..@layout.weeks_per_year() {
-    invariant @count() > 0
-    invariant @is_searching(store) and @week.is_blank() and store.has_same_events(old store)
-
     proof @has_later_week(store)
     @open_next_week(edit store)
     if not @week.is_empty() { return }

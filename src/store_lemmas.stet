@@ -58,7 +58,6 @@ pub proof fn Store.spans_only_followers(self, slot: Slot, event: Event<T>) {
 
   @can_find(event)
   @has_line(slot)
-  @has_line(@slot_for(event.arrival))
 }
 
 // A crowd's events have no tags, and it can only be split by one that falls between two of them.
@@ -72,11 +71,6 @@ pub proof fn Store.has_room_for(self, event: Event<T>) {
     }
 
   claim @can_take(event)
-
-  prove every number: Size { not spans(@crowds.line(number), event) } by {
-    line = @crowds.line(number)
-    if not line.is_empty() { prove @holds(line[0]) and @holds(line[line.size - 1]) }
-  }
 }
 
 // A move is only delayed for a tag's only event.

@@ -76,12 +76,6 @@ fn regroup<T: Owned>(
 
   var groups = Groups()
   for slot in home_count + 1..slots.size {
-    invariant slots.size == old slots.size and mirrors(events, slots)
-    invariant count_groups(slots, groups, home_count)
-    invariant every each: Slot {
-      has_same_notes(link_at(slots, each), link_at(old slots, each))
-    }
-
     invariant every done: Slot {
       if home_count < done < slot and events.get(done) is some(event) {
         is_grouped(event, done, groups, none)
@@ -113,8 +107,6 @@ fn survey_homes<T: Owned>(
   var sole_tags = SoleTags(home_count), taken = 0
   spec var homes = SpecSet<Slot>()
   for home in 1..home_count + 1 {
-    invariant are_sole(sole_tags, events, groups, home_count) and sole_tags.covers(home_count)
-    invariant taken == homes.size()
     invariant every each: Slot { homes.has(each) == (each < home and events.has(each)) }
 
     event = slots[home].event else continue
@@ -145,8 +137,6 @@ fn release_empty<T: Owned>(
   var vacant: Slot = no_slot
   chains = proof_only(Chains(slots.size))
   for slot in reverse 1..slots.size {
-    invariant slots.size == old slots.size and mirrors(events, slots)
-    invariant chains.is_sound() and chains.size() == slots.size and are_linked(slots, chains)
     invariant every list: Place {
       chains.head(list) == if list == :vacant { vacant } else { no_slot }
     }

@@ -86,7 +86,6 @@ fn Spacing.best_width_bits(self) -> Exponent {
   var span_bits = 0, near = @counts[0]
   while near < wanted {
     invariant 0 <= span_bits < 65 and near == @counts[..span_bits + 1].sum()
-    invariant 0 <= near <= 2 * @size
 
     span_bits += 1
     near += @counts[span_bits]

@@ -71,6 +71,8 @@ pub proof fn latest_is_kept(layout: Layout, bucket: Int, week_end: Int, time: In
     is_kept(visit, layout, bucket, week_end)
   }
 
+  // The noted unit starts no sooner than the bucket is opened. It's less than a cycle ahead, so it
+  // can be read back from its remainder.
   visits = Visits(layout)
   finer_bits = visits.unit_bits - visits.week_bits
   week = layout.week_of(week_end)

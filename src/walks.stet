@@ -97,7 +97,5 @@ pub spec fn Walk.has_lanes(self, chains: Chains) -> Bool {
 
 pub proof fn Walk.has_ended(self, chains: Chains) {
   require @has_lanes(chains), @list_count() == 0, chains.is_sound()
-  claim every slot: Slot { chains.place(slot) is not :lane(_) } by {
-    if chains.place(slot) is :lane(lane) { prove chains.head(:lane(lane)) == no_slot }
-  }
+  claim every slot: Slot { chains.place(slot) is not :lane(_) }
 }

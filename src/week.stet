@@ -209,7 +209,6 @@ inline fn Week.pop_minutes<T: Owned>(edit self, edit store: Store<T>) -> Slot? {
   edit first = @minutes[minute]
   slot = store.pop(edit first, :minute(minute))
   @busy.remove_first_if(first == no_slot)
-  prove has_moved_only(slot, store.chains, old store.chains)
   proof @stays_sound_without(old self, old store, store, slot)
   prove leads_week(store, slot)
   slot

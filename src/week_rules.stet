@@ -118,9 +118,6 @@ pub proof fn Week.is_blank_when_unused<T: Owned>(self, store: Store<T>) {
   claim @is_blank()
 
   if @agenda.first() is some(ticket) { prove @agenda.count(ticket.slot) == 0 }
-  prove every minute in 0..@minutes.size {
-    head_at(@minutes, minute) == store.chains.head(:minute(minute))
-  }
 }
 
 // And the other way round.
@@ -260,7 +257,6 @@ proof fn week_fits(layout: Layout, time: Int) {
 
   (start, end) = (time & ~layout.week_mask(), time | layout.week_mask())
   (bits, last) = (layout.minute_bits(), layout.minutes_per_week() - 1)
-  prove 0 <= layout.week_bits() - bits <= 12
   prove layout.is_week_end(end) by bits
   prove start <= end by bits
   prove (start >> bits) & last == 0 by bits
@@ -270,7 +266,6 @@ proof fn week_fits(layout: Layout, time: Int) {
       minute_for(a, start, bits, last) == (max(a, start) >> bits) - (start >> bits)
     }
   } by {
-    prove start >> bits <= max(a, start) >> bits <= end >> bits
     prove (max(a, start) >> bits) & last == (max(a, start) >> bits) - (start >> bits) by {
       low_bits_count_up(start >> bits, max(a, start) >> bits, layout.week_bits() - bits)
     }
