@@ -89,7 +89,7 @@ end in _rules, and src/chains.stet describes the linked lists.
 
 ## What's proved
 These hold for any run of calls, at any size and through any resizing. The claims are in
-calendar_queue.stet.
+calendar_queue.stet and proved.stet.
 - **Order.** `pop` and `peek` give the pending event that's first by time, round, phase and arrival,
   and give none only if the queue is empty. Each event that leaves comes after the one before, so the
   clock never runs backward. Only `pop` moves it.

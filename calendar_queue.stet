@@ -6,9 +6,6 @@
 
 pub module
 
-// Every index, sum and conversion is proved safe, unless a count runs out of room (src/room.stet).
-must only panic explicitly
-
 import ./src/calendar { Calendar }
 import ./src/events {
   are_in_order, at_other_times, at_time, includes, with_event, with_events, with_tag, without_tag,
