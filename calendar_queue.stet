@@ -8,7 +8,7 @@ pub module
 
 import ./src/calendar { Calendar }
 import ./src/events {
-  are_in_order, at_other_times, at_time, includes, with_event, with_events, with_tag, without_tag,
+  are_in_order, at_other_times, at_time, includes, with_event, with_tag, without_tag,
 }
 import ./src/moves { Change, Request }
 import ./src/present { Present }
@@ -245,7 +245,7 @@ pub fn CalendarQueue.move(edit self, tag: Tag, time: Int) -> ignorable Int fails
   }
 
   @arrivals = counted(@arrivals, count)
-  @order = proof_only(with_events(without_tag(@order, tag), request.results(group)))
+  @order = proof_only(request.reordered(@order))
   count
 }
 
@@ -288,7 +288,7 @@ pub fn CalendarQueue.shift(edit self, tag: Tag, ticks: Int) -> ignorable Int fai
   }
 
   @arrivals = counted(@arrivals, count)
-  @order = proof_only(with_events(without_tag(@order, tag), request.results(group)))
+  @order = proof_only(request.reordered(@order))
   count
 }
 
@@ -427,12 +427,9 @@ spec fn CalendarQueue.has_popped(self, event: Event<T>, before: CalendarQueue<T>
 
 // Whether a tag's events have been taken out, and then scheduled again in order.
 spec fn CalendarQueue.has_moved(self, tag: Tag, change: Change, before: CalendarQueue<T>) -> Bool {
-  (request, group) = (before.request(tag, change), with_tag(before.pending(), tag))
-  request.fits(group)
-    and identical(
-      @pending(),
-      with_events(without_tag(before.pending(), tag), request.results(group)),
-    )
+  request = before.request(tag, change)
+  request.fits(with_tag(before.pending(), tag))
+    and identical(@pending(), request.reordered(before.pending()))
 }
 
 spec fn CalendarQueue.has_kept_others(self, tag: Tag, before: CalendarQueue<T>) -> Bool {

@@ -1,5 +1,7 @@
 // What a call of `move` or `shift` asks for.
-import ./events { Event, Tag, includes }
+import ./events {
+  Event, Tag, are_in_order, arrive_in_turn, includes, with_events, with_tag, without_tag,
+}
 import ./present { Present }
 import ./room { counted }
 import ./tickets { Round }
@@ -68,7 +70,7 @@ pub spec fn Request.fits<T: Owned>(self, group: [Event<T>]) -> Bool {
 }
 
 // What becomes of a whole group, in its old order.
-pub spec fn Request.results<T: Owned>(self, group: [Event<T>]) -> [Event<T>] {
+spec fn Request.results<T: Owned>(self, group: [Event<T>]) -> [Event<T>] {
   opaque
 
   require @fits(group)
@@ -81,4 +83,51 @@ pub spec fn Request.results<T: Owned>(self, group: [Event<T>]) -> [Event<T>] {
     round = Round(@present.round_at(time, group[index].phase))
     Event { ..group[index], time, round, arrival: @arrival + index }
   })
+}
+
+// What becomes of all the pending events. The tag's are taken out, and then put back one by one.
+pub spec fn Request.reordered<T: Owned>(self, pending: [Event<T>]) -> [Event<T>] {
+  opaque
+  spec group = with_tag(pending, @tag)
+
+  require @fits(group)
+
+  claim result.size == pending.size
+  claim every event: Event<T> {
+    includes(result, event)
+      == ((includes(pending, event) and event.tag != @tag) or @makes(event, group))
+  }
+
+  claim every event: Event<T> {
+    event.tag == @tag or includes(result, event) == includes(pending, event)
+  }
+
+  claim every event in result {
+    if event.tag == @tag {
+      any original in pending {
+        original.tag == @tag and event.time == @change.new_time(original.time)
+      }
+    }
+  }
+
+  claim every turn in 0..group.size {
+    any event in result { @gives(event, group[turn], turn) }
+  }
+
+  claim if are_in_order(pending) and every event in pending { event.arrival < @arrival } {
+    are_in_order(result)
+  }
+
+  // The moved events keep the tag, and arrive after all the others.
+  (tagged, others) = (with_tag(pending, @tag), without_tag(pending, @tag))
+  moved = @results(tagged)
+  prove every original in tagged { original.tag == @tag and includes(pending, original) }
+  prove every event in moved { event.tag == @tag }
+  prove if every event in pending { event.arrival < @arrival } {
+    arrive_in_turn(others, moved)
+  } by {
+    prove every event in others { includes(pending, event) }
+  }
+
+  with_events(others, moved)
 }

@@ -136,6 +136,9 @@ fn Ring.move_to_another_list<T: Owned>(edit self, edit store: Store<T>, move: Mo
   claim @is_steady(store) and store.has_same_events(old store) and store.delayed.home == no_slot
   claim @first == old @first and @week.end == old @week.end
 
+  // A move is only delayed for an event that's in its tag's home.
+  prove store.events.get(move.home)?.tag is some(own) and move.home == store.home_of(own)
+
   store.finish_move()
   event = store.remove(move.home)
   proof @stays_filed(old store, store, move.home)

@@ -99,6 +99,15 @@ pub proof fn reuse_is_in_time(visit: Visit, layout: Layout, bucket: Int, week_en
   require Visits(layout).has_long_weeks()
   require is_kept(visit, layout, bucket, week_end), Visits(layout).is_in_time(visit, week_end, time)
   claim layout.is_in_time(bucket, week_end, time)
+
+  // The visit's unit is no later than the time's, so it starts no later than the time's week.
+  visits = Visits(layout)
+  finer_bits = visits.unit_bits - visits.week_bits
+  now = week_end >> visits.unit_bits
+  unit = now + ((visit - now) & (cycle - 1))
+  layouts.shifts_add(time, visits.week_bits, finer_bits)
+  prove unit <= layout.week_of(time) >> finer_bits
+  prove unit << finer_bits <= layout.week_of(time)
 }
 
 pub proof fn visit_stays_kept(
