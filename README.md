@@ -115,8 +115,9 @@ Where the proofs stop:
 - They're checked for the types of value that this project uses, such as Int and Text.
 
 Your own claims can use `queue.pending()`, which lists the pending events in order, along with
-`is_pending(event)`, `last_rank()` and `rank(event)`. Stet proves the package again for your type of
-value when you prove your program, which takes some minutes the first time.
+`is_pending(event)`, `last_rank()` and `rank(event)`. Even if you have none, Stet proves the package
+again for your type of value when you prove or release your program. That takes a minute or two the
+first time. Running, testing and building don't wait for it.
 
 ## What's only tested
 - that calls end
