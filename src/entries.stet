@@ -179,9 +179,17 @@ fn find<T: Owned>(list: [Entry<T>], key: Key) -> Size {
 inline fn first_place(key: Key, size: Size) -> Size {
   claim result < size or size == 0
 
-  hash = u64.wrap(key.time) *% 0x9e37_79b9_7f4a_7c15 +% u64.wrap(key.step) *% 0x2545_f491_4f6c_dd1d
-  Size(hash.mul_high(u64(size)))
+  Size(hash_of(key).mul_high(u64(size)))
 }
+
+// Multiplying alone would give evenly spaced times evenly spaced hashes, which for some periods are
+// all close together. Stirring breaks that up, though once isn't enough for every period.
+inline fn hash_of(key: Key) -> u64 {
+  sum = u64.wrap(key.time) *% 0x9e37_79b9_7f4a_7c15 +% u64.wrap(key.step) *% 0x2545_f491_4f6c_dd1d
+  stirred(stirred(sum))
+}
+
+inline fn stirred(bits: u64) -> u64 { (bits ^ (bits >> 32)) *% 0xd6e8_feb8_6659_fd93 }
 
 fn after(at: Size, size: Size) -> Size {
   if at + 1 < size { at + 1 } else { 0 }

@@ -34,8 +34,9 @@ test "times are scattered if their period is a round number" {
   expect longest_run(i => Key(i * period, 0, 0)) <= short_run
 }
 
-test "times are scattered if their period is a power of two" {
-  period = 1 << each(0..53)
+test "times are scattered if their period is a round number in binary" {
+  set_time_limit(120s)
+  period = (1 + 2 * each(0..50)) << each(0..47)
   expect longest_run(i => Key(i * period, 0, 0)) <= short_run
 }
 
