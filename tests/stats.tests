@@ -1,4 +1,5 @@
 import calendar_queue { CalendarQueue }
+import random
 
 test "statistics count pending events, and stale entries apart from them" {
   var queue = CalendarQueue<Int>()
@@ -30,4 +31,18 @@ test "the width follows the spacing both ways, while the size stays the same" {
 
   expect 80 <= queue.stats().bucket_width <= 1280
   expect queue.stats().fullest_bucket() <= 128
+}
+
+test "bursts of timers don't keep retuning a queue that has many later events" {
+  set_time_limit(120s)
+  var queue = CalendarQueue<Int>(), rng = random.new(1)
+  for _ in 0..10_000 { queue.schedule(1_000_000_000_000 + rng.below(100_000), 0) }
+
+  before = queue.stats().retunes
+  for _ in 0..30 {
+    for timer in 0..50 { queue.schedule_after(1 + timer, 0, tag: timer) }
+    for timer in 0..50 { expect queue.pop()?.tag == timer }
+  }
+
+  expect queue.stats().retunes - before <= 4
 }
