@@ -2,6 +2,10 @@
 
 part of store
 
+// Getting more homes takes a visit to every slot. So a large store gets and keeps a share of them,
+// even if it has few tags, and only runs short after enough new tags to pay for that.
+const max_slots_per_home = 32
+
 // Whether there are so many tags that the next sweep would give them more homes. The margin reaches
 // past the next power of two, or a sweep could choose the same number again.
 pub fn Store.is_short_of_homes(self) -> Bool { @tag_count() > @home_count + @home_count / 8 + 2 }
@@ -13,7 +17,7 @@ pub fn Store.sweep(edit self, in_use: Size) {
   claim @is_unfiled() and @stale.is_empty()
   claim @events.size() == old @events.size() and @size() == (old self).size()
 
-  home_count = home_count_for(@tag_count())
+  home_count = home_count_for(max(@tag_count(), in_use / max_slots_per_home))
   is_sparse = home_count < @home_count / 4 or @end() - @home_count > 4 * in_use + 64
   if is_sparse or @is_short_of_homes() { @rearrange(home_count) } else { @release_all() }
 }
