@@ -6,8 +6,12 @@ import unix { Process }
 const backlog_size = 50_000
 const calls_in_a_load = 50_000
 
+// The value of an event that schedules itself again for the same instant.
+const looping = -1
+
 fn main() {
   expect_alike("a period of 800 ms", cost_of_period(800_000_000), cost_of_period(1_000_000_000))
+  expect_alike("a stall before many deadlines", cost_of_stalls(100_000), cost_of_stalls(10))
   for seed in 0..200 { try_with_backlog(seed) }
 }
 
@@ -23,6 +27,26 @@ fn cost_of_period(period: Int) -> Int {
   }
 
   cpu_time() - start
+}
+
+// Many jobs have the same distant deadline. Meanwhile one loop after another has to be stopped.
+fn cost_of_stalls(deadlines: Int) -> Int {
+  var queue = CalendarQueue<Int>(round_limit: 10)
+  for job in 0..deadlines { queue.schedule(1_000_000_000, job, tag: job) }
+
+  start = cpu_time()
+  for _ in 0..10_000 { stall(edit queue, 1, deadlines) }
+  cpu_time() - start
+}
+
+// Starts a loop, runs the queue until that stalls, and cancels it.
+fn stall(edit queue: CalendarQueue<Int>, delay: Int, tag: Tag?) {
+  queue.schedule_after(delay, looping, tag: tag)
+  while (queue.pop() catch _ { none }) is some(event) {
+    if event.value == looping { queue.schedule_after(0, looping, tag: tag) }
+  }
+
+  queue.cancel_instant()
 }
 
 // Draws a load, and a backlog of later events that it never touches. The two together should cost
