@@ -12,13 +12,13 @@ const looping = -1
 fn main() {
   expect_alike("a period of 800 ms", cost_of_period(800_000_000), cost_of_period(1_000_000_000))
   expect_alike("a stall before many deadlines", cost_of_stalls(100_000), cost_of_stalls(10))
-  for seed in 0..200 { try_with_backlog(seed) }
+  for seed in 0..300 { try_with_backlog(seed) }
 }
 
 // Two jobs are due at each of the next thousand beats of a clock.
 fn cost_of_period(period: Int) -> Int {
   var queue = CalendarQueue<Int>()
-  for job in 0..2000 { queue.schedule(job / 2 * period, job) }
+  for job in 0..3000 { queue.schedule(job / 2 * period, job) }
 
   start = cpu_time()
   for job in 0..100_000 {
@@ -64,7 +64,7 @@ data Booking { time: Int, tag: Tag? }
 // Many calls of one kind, for evenly spaced times and tags.
 data Burst { call: Call, size: Int, delay: Int, gap: Int, tag_step: Int }
 
-type Call = schedule | schedule_tagged | cancel | move | shift | pop
+type Call = schedule | schedule_tagged | cancel | move | shift | pop | stall | stall_tagged
 
 // No load gets as far as 2^42.
 fn draw_backlog(edit rng: random.Rng) -> List<Booking> {
@@ -89,7 +89,7 @@ fn draw_burst(edit rng: random.Rng) -> Burst {
 // The load's bursts come round again and again, and each time their events all leave.
 fn cost_of(backlog: [Booking], load: [Burst]) -> Int {
   start = cpu_time()
-  var queue = CalendarQueue<Int>()
+  var queue = CalendarQueue<Int>(round_limit: 2)
   for booking in backlog { queue.schedule(booking.time, 0, tag: booking.tag) }
 
   for _ in 0..calls_in_a_load / max(load.sum(burst => burst.size), 1) {
@@ -114,6 +114,8 @@ fn Burst.run(self, edit queue: CalendarQueue<Int>, waiting: Int) {
       :move => if is_new_tag { _ = queue.move(tag, queue.now() + delay) }
       :shift => if is_new_tag { _ = queue.shift(tag, delay) }
       :pop => if queue.size() > waiting { _ = queue.pop() }
+      :stall => stall(edit queue, @delay, none)
+      :stall_tagged => stall(edit queue, @delay, tag)
     }
   }
 }
