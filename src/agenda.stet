@@ -94,16 +94,69 @@ pub fn Agenda.remove_first(edit self) {
   if @is_latecomer_first() { @latecomers.pop(is_before) } else { @batch.pop() }
 }
 
-// Returns all the tickets, in no particular order.
-pub fn Agenda.tickets(self) -> List<Ticket> {
-  claim every ticket: Ticket { result.has(ticket) == @holds(ticket) }
-  claim result.size == @size()
+// Returns the tickets up to a time, in no particular order. The later ones cost nothing.
+pub fn Agenda.tickets_until(self, time: Int) -> List<Ticket> {
+  claim every ticket: Ticket {
+    result.has(ticket) == (@holds(ticket) and ticket.time <= time)
+  }
 
-  @batch.reversed() + @latecomers.unordered()
+  var tickets = top_of_heap(@latecomers.unordered(), time)
+  tickets.extend(@batch[@batch.partition_point(ticket => ticket.time > time)..])
+  tickets
 }
 
 fn Agenda.is_latecomer_first(self) -> Bool {
   latecomer = @latecomers.peek() else return false
   sorted = @batch.last() else return true
   is_before(latecomer, sorted)
+}
+
+// Returns a heap's tickets up to a time. None is before its parent, so it stops at any that's
+// later.
+fn top_of_heap(heap: [Ticket], time: Int) -> List<Ticket> {
+  proved require is_heap(heap, is_before)
+  claim every ticket: Ticket {
+    result.has(ticket) == (heap.has(ticket) and ticket.time <= time)
+  }
+
+  var tickets = List<Ticket>(), places: List<Int> = [0], done = 0
+  while done < places.size {
+    invariant 0 <= done <= places.size and places.has(0)
+    invariant every ticket in tickets { heap.has(ticket) and ticket.time <= time }
+    invariant every at in places[..done] {
+      if heap.get(at) is some(ticket) and ticket.time <= time {
+        tickets.has(ticket) and places.has(2 * at + 1) and places.has(2 * at + 2)
+      }
+    }
+
+    at = places[done]
+    if heap.get(at) is some(ticket) and ticket.time <= time {
+      tickets.push(ticket)
+      places.extend([2 * at + 1, 2 * at + 2])
+    }
+
+    done += 1
+  }
+
+  prove every at in 0..heap.size {
+    if heap[at].time <= time { places.has(at) }
+  } by {
+    is_reached_from_top(heap, time, places, at)
+  }
+
+  tickets
+}
+
+proof fn is_reached_from_top(heap: [Ticket], time: Int, places: [Int], at: Int) {
+  require is_heap(heap, is_before), places.has(0), 0 <= at < heap.size
+  require every parent in places {
+    if heap.get(parent) is some(ticket) and ticket.time <= time {
+      places.has(2 * parent + 1) and places.has(2 * parent + 2)
+    }
+  }
+
+  decreases at
+  claim if heap[at].time <= time { places.has(at) }
+
+  if at > 0 { is_reached_from_top(heap, time, places, (at - 1) / 2) }
 }

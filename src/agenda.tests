@@ -6,7 +6,10 @@ test "the batch and the latecomers leave in one order" (batch: List<u8>, latecom
   var agenda = Agenda.new(copy all[..batch.size])
   for ticket in all[batch.size..] { agenda.add(ticket) }
   expect agenda.size() == all.size
-  expect agenda.tickets().sorted_by(ticket => ticket.arrival) == all
+  for time in times + [0, 255] {
+    expect agenda.tickets_until(time).sorted_by(ticket => ticket.arrival)
+      == all.filter(ticket => ticket.time <= time)
+  }
 
   for expected in all.sorted_by(ticket => ticket.time) {
     expect agenda.first() == expected

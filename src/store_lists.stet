@@ -69,23 +69,3 @@ pub inline fn Store.note_handover(edit self, from: Place, to: Place) {
 
   @chains = proof_only(@chains.renamed(from, to))
 }
-
-// Returns the slots of a list.
-pub fn Store.list_from(self, head: Slot, list: Place) -> List<Slot> {
-  proved require list.is_list() and head == @chains.head(list)
-  claim every slot: Slot { result.has(slot) == (@place(slot) == list) }
-
-  var slots = List<Slot>(), next = head
-  while next != no_slot {
-    invariant next == no_slot or @place(next) == list
-    invariant every slot: Slot {
-      slots.has(slot)
-        == (@place(slot) == list and (next == no_slot or @chains.depth(slot) > @chains.depth(next)))
-    }
-
-    slots.push(next)
-    next = @next(next)
-  }
-
-  slots
-}

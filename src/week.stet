@@ -66,7 +66,8 @@ pub fn Week.is_empty(self) -> Bool {
   @busy.is_empty() and not @has_agenda
 }
 
-// Returns some slots, which include all that have this time.
+// Returns some slots, which include all that have this time. It skips the later events, since any
+// number of those may share its minute or the agenda.
 pub fn Week.slots_near<T: Owned>(self, store: Store<T>, time: Int) -> List<Slot> {
   proved require @is_sound(store)
   claim every slot in result { slot < store.end() }
@@ -75,7 +76,33 @@ pub fn Week.slots_near<T: Owned>(self, store: Store<T>, time: Int) -> List<Slot>
   }
 
   minute = @minute_of(time)
-  store.list_from(@minutes[minute], :minute(minute)) + @agenda.tickets().map(ticket => ticket.slot)
+  @list_until(store, minute, time) + @agenda.tickets_until(time).map(ticket => ticket.slot)
+}
+
+// Returns the slots of a minute that come before its first event after a time.
+fn Week.list_until<T: Owned>(self, store: Store<T>, minute: Minute, time: Int) -> List<Slot> {
+  spec list = Place.minute(minute)
+
+  proved require @is_sound(store) and minute < @minutes.size
+  claim every slot in result { slot < store.end() }
+  claim every slot: Slot {
+    if store.place(slot) == list and store.events.get(slot)?.time == time { result.has(slot) }
+  }
+
+  var slots = List<Slot>(), next = @minutes[minute]
+  while next != no_slot and (store.get(next)?.time else time) <= time {
+    invariant next == no_slot or store.place(next) == list
+    invariant every slot: Slot {
+      slots.has(slot)
+        == (store.place(slot) == list
+          and (next == no_slot or store.chains.depth(slot) > store.chains.depth(next)))
+    }
+
+    slots.push(next)
+    next = store.next(next)
+  }
+
+  slots
 }
 
 // Files a slot in its minute, and returns true, if that's empty.
