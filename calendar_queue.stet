@@ -95,6 +95,9 @@ pub fn CalendarQueue.new(start: Int = 0, round_limit: RoundLimit = 1000) -> Cale
   claim result.now() == start and result.round_limit == round_limit
   claim result.pending().is_empty()
 
+  // No phase has run yet, so every event for the starting time goes in round 0.
+  claim result.last_rank() == (start, 0, -1, -1)
+
   CalendarQueue {
     round_limit,
     present: Present { time: start },
