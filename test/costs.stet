@@ -18,7 +18,7 @@ fn main() {
 // Two jobs are due at each of the next thousand beats of a clock.
 fn cost_of_period(period: Int) -> Int {
   var queue = CalendarQueue<Int>()
-  for job in 0..3000 { queue.schedule(job / 2 * period, job) }
+  for job in 0..2000 { queue.schedule(job / 2 * period, job) }
 
   start = cpu_time()
   for job in 0..100_000 {
