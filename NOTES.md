@@ -5,6 +5,11 @@
   then by round", and also that they leave "in exactly the order of time, round, phase and arrival".
   As sort keys, those disagree. The package follows the second, which is the exact one, and reads the
   first as "go through the phases, and then start the next round".
+- **Should an instant also have a limit of events?** SPEC.md only limits its rounds. A loop in which
+  each event causes two more runs out of memory after some 30 rounds, long before the default limit
+  of 1,000. If each causes two in the next phase, even a limit of 1 doesn't stop it. A limit of events
+  would turn both into a `Stalled`, but could stop a large instant that would have settled, which
+  rule 5 forbids. So there's none.
 
 ## Rules that always hold
 1. My events leave in exactly the order of time, round, phase and arrival, whatever resizing has

@@ -33,8 +33,11 @@ the running round if its phase is higher than that of the last event popped, and
 the next round. So a reaction always follows its cause.
 
 An instant may run `round_limit` rounds. If it needs more, `pop` fails with `Stalled`, whose
-`circulating` lists the instant's pending events. It keeps failing until you cancel or move them. If
-a loop could multiply its events in each round, choose a low limit, or memory will run out first.
+`circulating` lists the instant's pending events. It keeps failing until you cancel or move them.
+
+The limit counts rounds, and not events. If a loop could multiply its events in each round, choose a
+low limit, or memory will run out first. No limit stops one that multiplies them through ever higher
+phases of a single round, so watch `size()` if that could happen.
 
 ## Calls
 | Call | What it does |
@@ -59,11 +62,13 @@ fails changes nothing. `T` has to be copyable, but values are only copied to rep
 `schedule` and `pop` typically take constant time, averaged over the resizes. When many events fall
 very close together without tying, or tie and have tags, they take logarithmic time. Canceling,
 moving or shifting costs about as much as sorting the group. It's quickest for a tag with one event,
-such as a timer, that's put off to a later time, and above all if tags count up from 0.
+such as a timer, that's put off to a later time, and above all if tags count up from 0. Reporting a
+stall costs about as much as sorting its list.
 
-An event takes about 32 bytes beside its value, and a tag's only event takes no more, though room is
-kept for up to twice as many tags as there are. An untagged event that ties with many others on time,
-round and phase takes about 2. The queue gives most of its memory back once it's much smaller.
+An event takes about 32 bytes beside its value. A timer takes no more if tags count up from 0, though
+room is kept for up to twice as many tags as there are. With tags that are shared, or scattered like
+hashes, expect 100 to 130 bytes. An untagged event that ties with many others on time, round and phase
+takes about 2. The queue gives most of its memory back once it's much smaller.
 
 bench/simulate.stet runs two whole simulations for 20 million pops, as in
 `stet build bench/simulate.stet -o tmp/simulate && tmp/simulate network 1000000`. These times are
@@ -95,7 +100,8 @@ calendar_queue.stet and proved.stet.
   clock never runs backward. Only `pop` moves it.
 - **Nothing is lost or repeated.** Scheduling adds just that event, as the latest to arrive, and
   popping removes just that one. `size` is the number of pending events.
-- **Rounds.** A new or moved event gets the first round in which it follows the last event popped.
+- **Rounds.** A new or moved event gets the first round in which it follows the last event popped,
+  or round 0 if none has been.
 - **Stalls.** `pop` stalls exactly when the next event is beyond the limit of rounds. It then lists
   that instant's pending events, in order.
 - **Canceling.** `cancel` and `cancel_instant` remove the events that they should and no others, and
@@ -116,8 +122,8 @@ Where the proofs stop:
 
 Your own claims can use `queue.pending()`, which lists the pending events in order, along with
 `is_pending(event)`, `last_rank()` and `rank(event)`. Even if you have none, Stet proves the package
-again for your type of value when you prove or release your program. That takes a minute or two the
-first time. Running, testing and building don't wait for it.
+again for your type of value when you prove or release your program. That takes a minute or two for
+each type, the first time. Running, testing and building don't wait for it.
 
 ## What's only tested
 - that calls end
@@ -129,4 +135,5 @@ Tests compare every call with a plain list, over runs that resize the ring. Scri
 long mixtures of calls with the plain queue in test/plain, and go past the limits on crowds, groups
 and visits, with up to 1.6 million events. They also run each benchmark load with a million events,
 and compare the simulations with checksums, which slow/simulations_on_plain.sh makes from the plain
-queue.
+queue. test/costs.stet checks that neither a clock's period nor a backlog of later events makes calls
+much slower.
