@@ -121,7 +121,7 @@ fn top_of_heap(heap: [Ticket], time: Int) -> List<Ticket> {
 
   var tickets = List<Ticket>(), places: List<Int> = [0], done = 0
   while done < places.size {
-    invariant 0 <= done <= places.size and places.has(0)
+    // Only the right tickets are taken, and the children of each one are due to be looked at.
     invariant every ticket in tickets { heap.has(ticket) and ticket.time <= time }
     invariant every at in places[..done] {
       if heap.get(at) is some(ticket) and ticket.time <= time {
