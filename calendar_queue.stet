@@ -20,6 +20,7 @@ pub type Tag = events.Tag
 pub type Phase = tickets.Phase
 pub type Round = tickets.Round
 pub type RoundLimit = Round where it >= 1
+pub type ReactionLimit = Int where it >= 1
 
 // Why a time was refused. A call that's refused changes nothing.
 pub type BadTime = in_past(time: Int, now: Int) | out_of_range
@@ -33,17 +34,25 @@ BadTime is Shown {
   }
 }
 
-// An instant has used all of its rounds, and still has events.
+// One of an instant's two limits, with its value.
+pub type Limit = rounds(RoundLimit) | reactions(ReactionLimit)
+
+// An instant needs more rounds than it may run, or has more reactions than may wait.
 pub data Stalled<T: Owned> {
   time: Int,
-  round_limit: RoundLimit,
+  passed: Limit,                // If both were passed, this is the limit of rounds.
+  round_limit: RoundLimit,      // The queue's, whichever was passed.
   circulating: List<Event<T>>,  // Copies of the instant's pending events, in order.
 }
 
 Stalled<T: Owned> is Shown {
   fn text(self) -> Text {
-    rounds = Int(@round_limit).with_noun("round")
-    "time {@time} didn't settle in {rounds}, with {@circulating.size.with_noun("event")} circulating"
+    problem = match @passed {
+      :rounds(limit) => "didn't settle in {Int(limit).with_noun("round")}"
+      :reactions(limit) => "has more than {limit.with_noun("reaction")} waiting"
+    }
+
+    "time {@time} {problem}, with {@circulating.size.with_noun("event")} circulating"
   }
 }
 
@@ -74,6 +83,7 @@ Stats is Shown {
 
 pub type CalendarQueue<T: Owned> {
   pub readonly round_limit: RoundLimit,
+  pub readonly reaction_limit: ReactionLimit,
   present: Present,
   arrivals: Int,
   events: Calendar<T>,
@@ -90,16 +100,21 @@ pub type CalendarQueue<T: Owned> {
   claim every event in @order { is_to_come(event, @present, @last_arrival) }
 
 // Returns an empty queue whose clock reads `start`. Each instant may run `round_limit` rounds,
-// which are numbered from 0.
-pub fn CalendarQueue.new(start: Int = 0, round_limit: RoundLimit = 1000) -> CalendarQueue<T> {
-  claim result.now() == start and result.round_limit == round_limit
-  claim result.pending().is_empty()
+// which are numbered from 0, and may have `reaction_limit` reactions waiting at once.
+pub fn CalendarQueue.new(
+  start: Int = 0,
+  round_limit: RoundLimit = 1000,
+  reaction_limit: ReactionLimit = 10_000_000,
+) -> CalendarQueue<T> {
+  claim result.round_limit == round_limit and result.reaction_limit == reaction_limit
+  claim result.now() == start and result.pending().is_empty()
 
   // No phase has run yet, so every event for the starting time goes in round 0.
   claim result.last_rank() == (start, 0, -1, -1)
 
   CalendarQueue {
     round_limit,
+    reaction_limit,
     present: Present { time: start },
     arrivals: 0,
     events: Calendar<T>(start),
@@ -180,7 +195,7 @@ pub fn CalendarQueue.peek(self) -> read Event<T>? {
 pub inline fn CalendarQueue.pop<T: Owned + Copy>(edit self) -> Event<T>? fails Stalled<T> {
   claim fails == ((old self).pending().first() is some(next) and next.round >= @round_limit)
   claim if fails { identical(self, old self) }
-  claim if fails Stalled { time, round_limit, circulating } {
+  claim if fails Stalled { time, round_limit, circulating, .. } {
     time == @now()
       and round_limit == @round_limit
       and identical(circulating, at_time(@pending(), time))
@@ -327,7 +342,7 @@ simd fn CalendarQueue.pop_and_advance<T: Owned + Copy>(edit self) -> Event<T>? f
   proved require @events.crowd_in_front() is none
   claim fails == ((old self).pending().first() is some(next) and next.round >= @round_limit)
   claim if fails or result is none { identical(self, old self) }
-  claim if fails Stalled { time, round_limit, circulating } {
+  claim if fails Stalled { time, round_limit, circulating, .. } {
     time == @now()
       and round_limit == @round_limit
       and identical(circulating, at_time(@pending(), time))
@@ -354,7 +369,7 @@ fn CalendarQueue.stall<T: Owned + Copy>(self) -> Stalled<T> {
 
   circulating = @events.events_at(@now())
   proof events.order_is_unique(circulating, at_time(@order, @now()))
-  Stalled { time: @now(), round_limit: @round_limit, circulating }
+  Stalled { time: @now(), passed: :rounds(@round_limit), round_limit: @round_limit, circulating }
 }
 
 inline fn CalendarQueue.add(edit self, time: Int, take value: T, phase: Phase, tag: Tag?) {

@@ -17,7 +17,7 @@ test "a loop stops at the limit, with the events that are still circulating" {
   queue.schedule(8, "later")
 
   stall = run_echoes(edit queue)
-  expect stall.time == 7 and stall.round_limit == 3
+  expect stall.time == 7 and stall.passed == :rounds(3) and stall.round_limit == 3
   expect stall.circulating.map(event => (event.round, event.phase)) == [(3, 1), (3, 2)]
   expect "{stall}" == "time 7 didn't settle in 3 rounds, with 2 events circulating"
 

@@ -84,7 +84,13 @@ fn Pair.pop(edit self) {
   popped = @queue.pop() catch stall {
     circulating = @model.pending.filter(event => event.time == @model.now)
     expect is_stalled
-    expect stall == Stalled { time: @model.now, round_limit: @queue.round_limit, circulating }
+    expect stall == Stalled {
+      time: @model.now,
+      passed: :rounds(@queue.round_limit),
+      round_limit: @queue.round_limit,
+      circulating,
+    }
+
     return
   }
 

@@ -42,7 +42,12 @@ pub fn PlainQueue.schedule_after(
 pub fn PlainQueue.pop(edit self) -> Event<T>? fails Stalled<T> {
   next = rank(try @peek())
   if next.1 >= @round_limit {
-    fail Stalled { time: @clock, round_limit: @round_limit, circulating: @instant() }
+    fail Stalled {
+      time: @clock,
+      passed: :rounds(@round_limit),
+      round_limit: @round_limit,
+      circulating: @instant(),
+    }
   }
 
   (@clock, @last) = (next.0, next)
