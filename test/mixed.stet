@@ -1,11 +1,12 @@
 // Runs long mixtures of every call beside the plain queue, at sizes that are too large for the list
 // in tests/model.tests.
-import calendar_queue { Phase }
+import calendar_queue { Phase, ReactionLimit }
 import random
 import ./plain/pair { Pair }
 
 fn main() {
-  for seed in 0..12 { run(seed) }
+  for seed in 0..12 { run(seed, 10_000_000) }
+  for seed, reaction_limit in [1, 10, 100, 3000] { run(seed, reaction_limit) }
 }
 
 type Run { pair: Pair, rng: random.Rng }
@@ -13,9 +14,9 @@ type Run { pair: Pair, rng: random.Rng }
 // What the calls are like for a while.
 data Season { size: Int, spread: Int, grain: Int, phases: Int, tags: Int, stride: Int, tagged: Int }
 
-fn run(seed: Int) {
+fn run(seed: Int, reaction_limit: ReactionLimit) {
   start = [0, -5000, Int.min_value(), Int.max_value() - (1 << 40)][seed % 4]
-  var run = Run { pair: Pair(start), rng: random.new(seed) }
+  var run = Run { pair: Pair(start, reaction_limit: reaction_limit), rng: random.new(seed) }
   for _ in 0..8 {
     season = run.choose_season()
     for _ in 0..2000 + 5 * season.size { run.step(season) }

@@ -1,4 +1,4 @@
-import calendar_queue { CalendarQueue, Phase, RoundLimit, Stalled }
+import calendar_queue { CalendarQueue, Event, Phase, RoundLimit, Stalled, Tag }
 import ./helpers { drain }
 
 // Runs a queue in which every "echo" schedules another at once, and returns the stall that ends it.
@@ -57,4 +57,61 @@ test "a stall lists a crowd in full, across resizes" {
   for i in 0..2000 { queue.schedule(1 + i % 2, "echo") }
   stall = run_echoes(edit queue)
   expect stall.circulating.map(event => event.arrival) == List.filled_by(1000, i => 3000 + i)
+}
+
+// A way to get one more event into the present instant, this many phases after its cause.
+data Reply { route: Route, phase_step: Phase }
+type Route = scheduled(Tag?) | moved(Tag) | shifted(Tag)
+type Replies = List<Reply> where it.size >= 1
+
+fn Reply.send(self, edit queue: CalendarQueue<Text>, cause: Event<Text>) {
+  phase = cause.phase +% @phase_step
+  match @route {
+    :scheduled(tag) => queue.schedule_after(0, "reply", phase, tag)
+    :moved(tag) => {
+      queue.schedule_after(1, "reply", phase, tag)
+      queue.move(tag, queue.now())
+    }
+    :shifted(tag) => {
+      queue.shift(tag, 1)  // Or its other events would be shifted into the past.
+      queue.schedule_after(1, "reply", phase, tag)
+      queue.shift(tag, -1)
+    }
+  }
+}
+
+test "any loop is stopped before it outgrows the limit" (replies: Replies, extra: u8) {
+  var queue = CalendarQueue<Text>(round_limit: 3, reaction_limit: 1 + Int(extra))
+  queue.schedule(5, "cause", phase: 65_000)  // A lone reply soon runs out of phases.
+  queue.schedule(6, "later")
+
+  loop {
+    cause = queue.pop() catch stall {
+      expect stall.time == 5 and stall.circulating == queue.cancel_instant()
+      break
+    }
+
+    for reply in replies {
+      reply.send(edit queue, cause else panic("the replies never end"))
+    }
+
+    expect queue.size() - 1 <= queue.reaction_limit + replies.size
+  }
+
+  expect drain(edit queue) == "later@6.0"
+}
+
+test "no number of events that were booked in advance stops an instant" (booked: u8, extra: u8) {
+  var queue = CalendarQueue<Text>(reaction_limit: 1 + Int(extra))
+  for time in 0..3 {
+    for _ in 0..=Int(booked) { queue.schedule(time, "booked") }
+  }
+
+  for time in 0..3 {
+    expect queue.pop()?.time == time
+    for _ in 0..queue.reaction_limit { queue.schedule(time, "reply") }
+    for _ in 0..booked + queue.reaction_limit { expect queue.pop()?.time == time }
+  }
+
+  expect queue.is_empty()
 }

@@ -1,5 +1,7 @@
 // Runs the queue beside a plain list, and expects the same answer to every call.
-import calendar_queue { BadTime, CalendarQueue, Event, Phase, RoundLimit, Stalled, Tag }
+import calendar_queue {
+  BadTime, CalendarQueue, Event, Limit, Phase, ReactionLimit, RoundLimit, Stalled, Tag,
+}
 import random
 
 type Model {
@@ -7,6 +9,7 @@ type Model {
   last: Event<Int>? = none,
   arrivals: Int = 0,
   pending: List<Event<Int>> = [],  // This is always in order.
+  reactions: Set<Int> = Set(),     // The arrivals of those that are reactions.
 }
 
 fn rank(event: Event<Int>) -> (Int, Int, Int, Int) {
@@ -21,12 +24,14 @@ fn Model.schedule(edit self, time: Int, value: Int, phase: Phase, tag: Tag?) {
   }
 
   @pending.insert(@pending.partition_point(other => rank(other) < rank(event)), event)
+  if @last?.time == time { @reactions.add(event.arrival) }
   @arrivals += 1
 }
 
 fn Model.remove_where(edit self, matches: fn(Event<Int>) -> Bool) -> List<Event<Int>> {
   removed = @pending.filter(matches)
   @pending.retain(event => not matches(event))
+  for event in removed { @reactions.swap_remove(event.arrival) }
   removed
 }
 
@@ -46,8 +51,15 @@ type Step =
 
 type Pair { queue: CalendarQueue<Int>, model: Model }
 
-fn Pair.new(start: Int, round_limit: RoundLimit) -> Pair {
-  Pair { queue: CalendarQueue<Int>(start, round_limit), model: Model { now: start } }
+fn Pair.new(
+  start: Int,
+  round_limit: RoundLimit,
+  reaction_limit: ReactionLimit = 10_000_000,
+) -> Pair {
+  Pair {
+    queue: CalendarQueue<Int>(start, round_limit, reaction_limit),
+    model: Model { now: start },
+  }
 }
 
 fn Pair.run(edit self, step: Step) {
@@ -79,25 +91,26 @@ fn Pair.schedule(edit self, delay: Int, phase: Phase, tag: Tag?) {
   @model.schedule(@model.now + delay, value, phase, tag)
 }
 
-fn Pair.pop(edit self) {
-  is_stalled = @model.pending.first() is some(first) and first.round >= @queue.round_limit
-  popped = @queue.pop() catch stall {
-    circulating = @model.pending.filter(event => event.time == @model.now)
-    expect is_stalled
-    expect stall == Stalled {
-      time: @model.now,
-      passed: :rounds(@queue.round_limit),
-      round_limit: @queue.round_limit,
-      circulating,
-    }
+fn Pair.limit_passed(self) -> Limit? {
+  if (try @model.pending.first()).round >= @queue.round_limit { return :rounds(@queue.round_limit) }
+  if @model.reactions.size > @queue.reaction_limit { return :reactions(@queue.reaction_limit) }
+  none
+}
 
+fn Pair.pop(edit self) {
+  passed = @limit_passed()
+  popped = @queue.pop() catch stall {
+    expect stall.passed == passed
+    expect stall.time == @model.now and stall.round_limit == @queue.round_limit
+    expect stall.circulating == @model.pending.filter(event => event.time == @model.now)
     return
   }
 
-  expect not is_stalled and popped == @model.pending.first()
+  expect passed is none and popped == @model.pending.first()
   event = popped else return
   if @model.last is some(last) { expect rank(last) < rank(event) }
   @model.pending.remove(0)
+  @model.reactions.swap_remove(event.arrival)
   @model.now = event.time
   @model.last = event
 }
@@ -152,7 +165,7 @@ fn Pair.drain(edit self) {
 }
 
 test "any calls, with any numbers, agree with the model" (start: Int, steps: List<Step>) {
-  var pair = Pair(start, 2)
+  var pair = Pair(start, 2, each(1, 10_000_000))
   for step in steps { pair.run(step) }
   pair.drain()
 }
@@ -193,6 +206,31 @@ fn random_step(edit rng: random.Rng, is_schedule: Bool, now: Int, spread: Int, t
     8..=9 => :shift(tag, -ticks / 8)
     else => :pop
   }
+}
+
+// Most calls here are for the present instant or near it, and they go on through any stall.
+test "busy instants agree with the model, around the limit of reactions" (seed: u32) {
+  set_time_limit(120s)
+  var rng = random.new(seed), pair = Pair(0, 3, rng.between(1, 12))
+  (tags, tagged_percent) = (1 << rng.below(5), each(10, 100))
+  for _ in 0..1000 {
+    tag = rng.below(tags)
+    ticks = rng.choice([0, 0, 0, 1, 2, 1 << rng.below(20)]) else 0
+    pair.run(match rng.below(100) {
+      0 => :cancel_instant
+      1..=5 => :cancel(tag)
+      6..=15 => :move(tag, pair.model.now + ticks)
+      16..=20 => :shift(tag, ticks)
+      21..=25 => :shift(tag, -ticks)
+      26..=65 => :pop
+      else => {
+        is_tagged = rng.below(100) < tagged_percent
+        :schedule(ticks, Phase(rng.below(2)), if is_tagged { tag } else { none })
+      }
+    })
+  }
+
+  pair.drain()
 }
 
 // The ways that a simulation might use the queue, each of which leans on a different part of it.

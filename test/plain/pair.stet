@@ -1,5 +1,7 @@
 // Makes each call of both the real queue and the plain one, and panics if they answer differently.
-import calendar_queue { BadTime, CalendarQueue, Event, Phase, RoundLimit, Stalled, Tag }
+import calendar_queue {
+  BadTime, CalendarQueue, Event, Phase, ReactionLimit, RoundLimit, Stalled, Tag,
+}
 import ./queue { PlainQueue }
 
 // The values own memory, so that one which was lost or freed twice would show.
@@ -21,10 +23,14 @@ type Answer =
   | refused(BadTime)
   | stalled(Stalled<Text>)
 
-pub fn Pair.new(start: Int = 0, round_limit: RoundLimit = 5) -> Pair {
+pub fn Pair.new(
+  start: Int = 0,
+  round_limit: RoundLimit = 5,
+  reaction_limit: ReactionLimit = 10_000_000,
+) -> Pair {
   Pair {
-    real: CalendarQueue<Text>(start, round_limit),
-    plain: PlainQueue<Text>(start, round_limit),
+    real: CalendarQueue<Text>(start, round_limit, reaction_limit),
+    plain: PlainQueue<Text>(start, round_limit, reaction_limit),
   }
 }
 

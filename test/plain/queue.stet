@@ -1,21 +1,27 @@
 // The package's rules, written plainly on a sorted map. It has the same calls as the real queue and
 // none of its code, and is quick enough for millions of events.
-import calendar_queue { BadTime, Event, Phase, RoundLimit, Stalled, Tag }
+import calendar_queue { BadTime, Event, Limit, Phase, ReactionLimit, RoundLimit, Stalled, Tag }
 import sorted { SortedMap }
 
 type Rank = (Int, Int, Int, Int)
 
 pub type PlainQueue<T: Owned + Copy> {
   round_limit: RoundLimit,
+  reaction_limit: ReactionLimit,
   clock: Int,
   last: Rank? = none,
   arrivals: Int = 0,
   pending: SortedMap<Rank, Event<T>>,
   tagged: Map<Tag, Set<Rank>> = Map(),
+  reactions: Set<Rank> = Set(),
 }
 
-pub fn PlainQueue.new(start: Int = 0, round_limit: RoundLimit = 1000) -> PlainQueue<T> {
-  PlainQueue { round_limit, clock: start, pending: SortedMap.new() }
+pub fn PlainQueue.new(
+  start: Int = 0,
+  round_limit: RoundLimit = 1000,
+  reaction_limit: ReactionLimit = 10_000_000,
+) -> PlainQueue<T> {
+  PlainQueue { round_limit, reaction_limit, clock: start, pending: SortedMap.new() }
 }
 
 pub fn PlainQueue.now(self) -> Int { @clock }
@@ -41,14 +47,8 @@ pub fn PlainQueue.schedule_after(
 
 pub fn PlainQueue.pop(edit self) -> Event<T>? fails Stalled<T> {
   next = rank(try @peek())
-  if next.1 >= @round_limit {
-    fail Stalled {
-      time: @clock,
-      passed: :rounds(@round_limit),
-      round_limit: @round_limit,
-      circulating: @instant(),
-    }
-  }
+  if next.1 >= @round_limit { fail @stall(:rounds(@round_limit)) }
+  if @reactions.size > @reaction_limit { fail @stall(:reactions(@reaction_limit)) }
 
   (@clock, @last) = (next.0, next)
   @remove(next)
@@ -99,6 +99,7 @@ fn PlainQueue.add(edit self, time: Int, take value: T, phase: Phase, tag: Tag?) 
   }
 
   if tag is some(number) { @tagged.get_or_insert(number, Set()).add(rank(event)) }
+  if @last is some(cause) and cause.0 == time { @reactions.add(rank(event)) }
   _ = @pending.put(rank(event), event)
   @arrivals += 1
 }
@@ -106,11 +107,16 @@ fn PlainQueue.add(edit self, time: Int, take value: T, phase: Phase, tag: Tag?) 
 fn PlainQueue.remove(edit self, place: Rank) -> Event<T> {
   event = @pending.remove(place) else panic("only a pending event is removed")
   if event.tag is some(tag) { @tagged[tag].swap_remove(place) }
+  @reactions.swap_remove(place)
   event
 }
 
 fn PlainQueue.group(self, tag: Tag) -> List<Rank> {
   if @tagged.get(tag) is some(ranks) { ranks.keys().sorted() } else { [] }
+}
+
+fn PlainQueue.stall(self, passed: Limit) -> Stalled<T> {
+  Stalled { time: @clock, passed, round_limit: @round_limit, circulating: @instant() }
 }
 
 fn PlainQueue.instant(self) -> List<Event<T>> {
