@@ -363,7 +363,7 @@ simd fn CalendarQueue.pop_and_advance<T: Owned + Copy>(edit self) -> Event<T>? f
 }
 
 fn CalendarQueue.stall<T: Owned + Copy>(self) -> Stalled<T> {
-  proved require @events.crowd_in_front() is none and @events.earliest()?.time == @now()
+  proved require @events.earliest()?.time == @now()
   claim result.time == @now() and result.round_limit == @round_limit
   claim identical(result.circulating, at_time(@pending(), @now()))
 

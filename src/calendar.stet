@@ -45,7 +45,7 @@ pub inline fn Calendar.first(self) -> read Event<T>? {
 
 // Returns copies of the events at the first event's time, in order.
 pub fn Calendar.events_at<T: Owned + Copy>(self, time: Int) -> List<Event<T>> {
-  proved require @is_sound() and @earliest()?.time == time and @crowd_in_front() is none
+  proved require @is_sound() and @earliest()?.time == time
   claim are_in_order(result)
   claim every event: Event<T> {
     includes(result, event) == (@holds(event) and event.time == time)
@@ -64,7 +64,7 @@ pub fn Calendar.events_at<T: Owned + Copy>(self, time: Int) -> List<Event<T>> {
     }
   }
 
-  if @front.next is some(next) { events.insert(0, next) }
+  events.replace_range(0, 0, @front.events())
   events
 }
 

@@ -33,6 +33,23 @@ pub fn Front.size(self) -> Int {
   Int(@next is not none) + @followers.size
 }
 
+// Returns copies of its events, in order.
+pub fn Front.events<T: Owned + Copy>(self) -> List<Event<T>> {
+  claim identical(result, @line)
+
+  next = @next else return []
+  var events: List<Event<T>> = [next], arrival = next.arrival
+  for index in 1..@size() {
+    invariant identical(events, @line[..index]) and arrival == @line[index - 1].arrival
+
+    follower = @followers[@followers.size - index]
+    arrival += follower.gap
+    events.push(Event { ..next, arrival, value: follower.value })
+  }
+
+  events
+}
+
 // Puts one event in an empty front.
 pub inline fn Front.hold(edit self, take event: Event<T>) {
   proved require @is_empty and event.tag is none
