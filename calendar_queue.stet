@@ -86,6 +86,7 @@ pub type CalendarQueue<T: Owned> {
   pub readonly reaction_limit: ReactionLimit,
   present: Present,
   arrivals: Int,
+  reactions: Int,  // How many of the pending events are reactions.
   events: Calendar<T>,
   order: ProofOnly<List<Event<T>>>,  // The pending events, as they will leave.
   last_arrival: ProofOnly<Int>,      // That of the last event that left.
@@ -117,6 +118,7 @@ pub fn CalendarQueue.new(
     reaction_limit,
     present: Present { time: start },
     arrivals: 0,
+    reactions: 0,
     events: Calendar<T>(start),
     order: proof_only([]),
     last_arrival: proof_only(-1),
@@ -190,8 +192,8 @@ pub fn CalendarQueue.peek(self) -> read Event<T>? {
 
 // Removes the next event and advances the clock to it, or returns none if the queue is empty.
 //
-// If that event would exceed the limit of rounds, this fails and changes nothing. It goes on
-// failing until the circulating events are canceled or moved.
+// If that event would exceed the limit of rounds, or too many reactions are waiting, this fails and
+// changes nothing. It goes on failing until enough of the circulating events are canceled or moved.
 pub inline fn CalendarQueue.pop<T: Owned + Copy>(edit self) -> Event<T>? fails Stalled<T> {
   claim fails == ((old self).pending().first() is some(next) and next.round >= @round_limit)
   claim if fails { identical(self, old self) }
@@ -211,9 +213,11 @@ pub inline fn CalendarQueue.pop<T: Owned + Copy>(edit self) -> Event<T>? fails S
   }
 
   proof @knows_first()
+  if @reactions > @reaction_limit { fail @stall() }
 
   // A follower has the time, round and phase of the event that left before it.
   if @events.remove_follower() is some(event) {
+    @reactions -= Int(@present.is_reaction(@now(), event.arrival))
     (@order, @last_arrival) = (proof_only(@order[1..]), proof_only(event.arrival))
     return event
   }
@@ -229,6 +233,7 @@ pub fn CalendarQueue.cancel(edit self, tag: Tag) -> ignorable List<Event<T>> {
 
   canceled = @events.remove_tagged(tag)
   proof events.order_is_unique(canceled, with_tag(@order, tag))
+  @reactions -= canceled.count(event => @present.is_reaction(event.time, event.arrival))
   @order = proof_only(without_tag(@order, tag))
   canceled
 }
@@ -253,12 +258,13 @@ pub fn CalendarQueue.move(edit self, tag: Tag, time: Int) -> ignorable Int fails
   @refuse_past(time)
   request = @request(tag, :to(time))
   spec group = with_tag(@order, tag)
-  count = if @events.move_unread(request, time, proof_only(group))
+  count = if @events.move_unread(request, time, @reactions > 0, proof_only(group))
       or @events.postpone(request, proof_only(group)) {
     1
   } else {
     tickets = @events.tickets_of(tag, proof_only(group))
     @events.reschedule(request, tickets, proof_only(group))
+    @reactions += request.reactions_gained(tickets)
     tickets.size
   }
 
@@ -302,6 +308,7 @@ pub fn CalendarQueue.shift(edit self, tag: Tag, ticks: Int) -> ignorable Int fai
 
     for ticket in tickets { @refuse_past(offset(ticket.time, ticks)) }
     @events.reschedule(request, tickets, proof_only(group))
+    @reactions += request.reactions_gained(tickets)
     tickets.size
   }
 
@@ -320,6 +327,7 @@ pub fn CalendarQueue.cancel_instant(edit self) -> ignorable List<Event<T>> {
   now = @now()
   canceled = @events.remove_at(now)
   proof events.order_is_unique(canceled, at_time(@order, now))
+  @reactions = 0
   @order = proof_only(at_other_times(@order, now))
   canceled
 }
@@ -357,7 +365,8 @@ simd fn CalendarQueue.pop_and_advance<T: Owned + Copy>(edit self) -> Event<T>? f
     fail @stall()
   }
 
-  @present = present_at(event)
+  @reactions -= Int(@present.is_reaction(event.time, event.arrival))
+  @present = @present.after(event, @arrivals)
   (@order, @last_arrival) = (proof_only(@order[1..]), proof_only(event.arrival))
   event
 }
@@ -369,7 +378,13 @@ fn CalendarQueue.stall<T: Owned + Copy>(self) -> Stalled<T> {
 
   circulating = @events.events_at(@now())
   proof events.order_is_unique(circulating, at_time(@order, @now()))
-  Stalled { time: @now(), passed: :rounds(@round_limit), round_limit: @round_limit, circulating }
+  passed: Limit = if circulating[0].round >= @round_limit {
+    :rounds(@round_limit)
+  } else {
+    :reactions(@reaction_limit)
+  }
+
+  Stalled { time: @now(), passed, round_limit: @round_limit, circulating }
 }
 
 inline fn CalendarQueue.add(edit self, time: Int, take value: T, phase: Phase, tag: Tag?) {
@@ -380,6 +395,7 @@ inline fn CalendarQueue.add(edit self, time: Int, take value: T, phase: Phase, t
   event = Event { time, round, phase, arrival: @arrivals, tag, value }
   @order = proof_only(with_event(@order, event))
   @events.add(event)
+  @reactions += Int(@present.is_reaction(time, @arrivals))
   @arrivals += 1
 }
 
@@ -389,10 +405,6 @@ fn CalendarQueue.request(self, tag: Tag, change: Change) -> Request {
 
 fn CalendarQueue.refuse_past(self, time: Int) fails BadTime {
   if time < @now() { fail :in_past(time, @now()) }
-}
-
-fn present_at<T: Owned>(event: Event<T>) -> Present {
-  Present { time: event.time, round: event.round, phase: event.phase }
 }
 
 fn offset(time: Int, ticks: Int) -> Int fails BadTime {

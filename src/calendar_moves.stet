@@ -6,10 +6,12 @@ part of calendar
 // reading the event.
 //
 // In a large queue, that read would have to wait for memory. So it's put off until the next move.
+// But an event that might be a reaction is read at once, since the caller has to count those.
 pub inline fn Calendar.move_unread(
   edit self,
   request: Request,
   time: Int,
+  has_reactions: Bool,
   group: ProofOnly<List<Event<T>>>,
 ) -> Bool {
   proved require @can_start(request, group) and request.change == :to(time)
@@ -19,6 +21,9 @@ pub inline fn Calendar.move_unread(
   prove @is_sound() and @has_same_events(old self)
   home = @store.sole_home(request.tag) else return false
   if not @ring.can_delay(home, time) { return false }
+
+  now = request.present.time
+  if has_reactions and @ring.first_time == now and @store.get(home)?.time == now { return false }
 
   spec before = self
   proof @store_is_earlier(request.arrival)

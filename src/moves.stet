@@ -4,7 +4,7 @@ import ./events {
 }
 import ./present { Present }
 import ./room { counted }
-import ./tickets { Round }
+import ./tickets { Round, Ticket }
 
 pub type Change = to(Int) | by(Int)
 
@@ -30,6 +30,16 @@ pub fn Request.applied_to<T: Owned>(self, take event: Event<T>, index: Size) -> 
   round = @present.round_for(time, event.phase)
   (event.time, event.round, event.arrival) = (time, round, counted(@arrival, index))
   event
+}
+
+// Returns how many more reactions there are once the events that have these tickets are moved.
+pub fn Request.reactions_gained(self, tickets: [Ticket]) -> Int {
+  before = tickets.count(ticket => @present.is_reaction(ticket.time, ticket.arrival))
+  after = tickets.count(ticket => {
+    @change.applied_to(ticket.time) is some(time) and @present.is_reaction(time, @arrival)
+  })
+
+  after - before
 }
 
 // The claims are written in these terms.

@@ -3,7 +3,13 @@ import ./events { Event }
 import ./tickets { Phase, Round }
 
 // The time, round and phase of the last event that left. Before any has, the phase is -1.
-pub data Present { time: Int, round: Round = 0, phase: RunningPhase = -1 }
+pub data Present {
+  time: Int,
+  round: Round = 0,
+  phase: RunningPhase = -1,
+  // The next arrival after this instant's first event left. Until one has, no arrival is so late.
+  reactions_from: Int = Int.max_value(),
+}
 
 pub type RunningPhase = Int where -1 <= it <= 65_535
 
@@ -20,6 +26,18 @@ pub fn Present.round_for(self, time: Int, phase: Phase) -> Round {
 
   if time != @time { return 0 }
   @round + Round(phase <= @phase)
+}
+
+// Whether a pending event came to this instant after it had begun.
+pub fn Present.is_reaction(self, time: Int, arrival: Int) -> Bool {
+  time == @time and arrival >= @reactions_from
+}
+
+// Returns how far the simulation has got once an event leaves.
+pub fn Present.after<T: Owned>(self, event: Event<T>, next_arrival: Int) -> Present {
+  begins_instant = event.time != @time or @phase < 0
+  reactions_from = if begins_instant { next_arrival } else { @reactions_from }
+  Present { time: event.time, round: event.round, phase: event.phase, reactions_from }
 }
 
 // Arrival is left out on purpose. A chain of reactions has to use up phases and rounds, so it ends.
