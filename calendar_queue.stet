@@ -217,7 +217,7 @@ pub inline fn CalendarQueue.pop<T: Owned + Copy>(edit self) -> Event<T>? fails S
 
   // A follower has the time, round and phase of the event that left before it.
   if @events.remove_follower() is some(event) {
-    @reactions -= Int(@present.is_reaction(@now(), event.arrival))
+    if @present.is_reaction(@now(), event.arrival) { @reactions -= 1 }
     (@order, @last_arrival) = (proof_only(@order[1..]), proof_only(event.arrival))
     return event
   }
@@ -392,10 +392,10 @@ inline fn CalendarQueue.add(edit self, time: Int, take value: T, phase: Phase, t
   claim @has_gained_only(time, value, phase, tag, old self)
 
   round = @present.round_for(time, phase)
+  if @present.is_reaction(time, @arrivals) { @reactions += 1 }
   event = Event { time, round, phase, arrival: @arrivals, tag, value }
   @order = proof_only(with_event(@order, event))
   @events.add(event)
-  @reactions += Int(@present.is_reaction(time, @arrivals))
   @arrivals += 1
 }
 
