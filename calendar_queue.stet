@@ -99,6 +99,11 @@ pub type CalendarQueue<T: Owned> {
   claim @present.round < @round_limit
   // Nothing is pending in the past, or ahead of the last event that left.
   claim every event in @order { is_to_come(event, @present, @last_arrival) }
+  claim @present.is_sound(@arrivals) and @reactions == @present.reactions_in(@order)
+  claim every pub method { @has_right_reactions(old self) }
+  claim every pub method {
+    @round_limit == old @round_limit and @reaction_limit == old @reaction_limit
+  }
 
 // Returns an empty queue whose clock reads `start`. Each instant may run `round_limit` rounds,
 // which are numbered from 0, and may have `reaction_limit` reactions waiting at once.
@@ -195,13 +200,9 @@ pub fn CalendarQueue.peek(self) -> read Event<T>? {
 // If that event would exceed the limit of rounds, or too many reactions are waiting, this fails and
 // changes nothing. It goes on failing until enough of the circulating events are canceled or moved.
 pub inline fn CalendarQueue.pop<T: Owned + Copy>(edit self) -> Event<T>? fails Stalled<T> {
-  claim fails == ((old self).pending().first() is some(next) and next.round >= @round_limit)
+  claim fails == ((old self).is_out_of_rounds() or (old self).reaction_count() > @reaction_limit)
   claim if fails { identical(self, old self) }
-  claim if fails Stalled { time, round_limit, circulating, .. } {
-    time == @now()
-      and round_limit == @round_limit
-      and identical(circulating, at_time(@pending(), time))
-  }
+  claim if fails Stalled(stall) { @is_described_by(stall) }
 
   claim if succeeds { identical(result, (old self).pending().first()) }
   claim if succeeds and result is none { identical(self, old self) }
@@ -212,12 +213,16 @@ pub inline fn CalendarQueue.pop<T: Owned + Copy>(edit self) -> Event<T>? fails S
     rank(event) > (old self).last_rank() and @now() >= (old self).now()
   }
 
+  // Nothing that was booked in advance counts against an instant.
+  claim if @now() != (old self).now() or (old self).present.phase < 0 { @reaction_count() == 0 }
+
   proof @knows_first()
+  proof @present.counts_popped(@order, @arrivals)
   if @reactions > @reaction_limit { fail @stall() }
 
   // A follower has the time, round and phase of the event that left before it.
   if @events.remove_follower() is some(event) {
-    if @present.is_reaction(@now(), event.arrival) { @reactions -= 1 }
+    if @present.is_reaction(@present.time, event.arrival) { @reactions -= 1 }
     (@order, @last_arrival) = (proof_only(@order[1..]), proof_only(event.arrival))
     return event
   }
@@ -233,6 +238,7 @@ pub fn CalendarQueue.cancel(edit self, tag: Tag) -> ignorable List<Event<T>> {
 
   canceled = @events.remove_tagged(tag)
   proof events.order_is_unique(canceled, with_tag(@order, tag))
+  proof @present.counts_canceled(@order, tag)
   @reactions -= canceled.count(event => @present.is_reaction(event.time, event.arrival))
   @order = proof_only(without_tag(@order, tag))
   canceled
@@ -264,11 +270,12 @@ pub fn CalendarQueue.move(edit self, tag: Tag, time: Int) -> ignorable Int fails
   } else {
     tickets = @events.tickets_of(tag, proof_only(group))
     @events.reschedule(request, tickets, proof_only(group))
-    @reactions += request.reactions_gained(tickets)
+    @reactions += request.reactions_gained<T>(tickets, proof_only(group))
     tickets.size
   }
 
   @arrivals = counted(@arrivals, count)
+  proof request.counts_moved(@order)
   @order = proof_only(request.reordered(@order))
   count
 }
@@ -308,11 +315,12 @@ pub fn CalendarQueue.shift(edit self, tag: Tag, ticks: Int) -> ignorable Int fai
 
     for ticket in tickets { @refuse_past(offset(ticket.time, ticks)) }
     @events.reschedule(request, tickets, proof_only(group))
-    @reactions += request.reactions_gained(tickets)
+    @reactions += request.reactions_gained<T>(tickets, proof_only(group))
     tickets.size
   }
 
   @arrivals = counted(@arrivals, count)
+  proof request.counts_moved(@order)
   @order = proof_only(request.reordered(@order))
   count
 }
@@ -323,6 +331,9 @@ pub fn CalendarQueue.cancel_instant(edit self) -> ignorable List<Event<T>> {
   claim @last_rank() == (old self).last_rank()
   claim identical(result, at_time((old self).pending(), @now()))
   claim identical(@pending(), at_other_times((old self).pending(), @now()))
+
+  // No stall outlasts this.
+  claim @reaction_count() == 0 and not @is_out_of_rounds()
 
   now = @now()
   canceled = @events.remove_at(now)
@@ -348,18 +359,16 @@ pub fn CalendarQueue.stats(self) -> Stats {
 // This is `simd` for the reasons that src/calendar.stet gives.
 simd fn CalendarQueue.pop_and_advance<T: Owned + Copy>(edit self) -> Event<T>? fails Stalled<T> {
   proved require @events.crowd_in_front() is none
-  claim fails == ((old self).pending().first() is some(next) and next.round >= @round_limit)
+  claim fails == (old self).is_out_of_rounds()
   claim if fails or result is none { identical(self, old self) }
-  claim if fails Stalled { time, round_limit, circulating, .. } {
-    time == @now()
-      and round_limit == @round_limit
-      and identical(circulating, at_time(@pending(), time))
-  }
+  claim if fails Stalled(stall) { @is_described_by(stall) }
 
   claim if succeeds { identical(result, (old self).pending().first()) }
   claim if succeeds and result is some(event) { @has_popped(event, old self) }
+  claim @has_right_reactions(old self)
 
   proof @knows_first()
+  proof @present.counts_popped(@order, @arrivals)
   event = @events.remove_first(@round_limit) else {
     if @is_empty() { return none }
     fail @stall()
@@ -373,8 +382,7 @@ simd fn CalendarQueue.pop_and_advance<T: Owned + Copy>(edit self) -> Event<T>? f
 
 fn CalendarQueue.stall<T: Owned + Copy>(self) -> Stalled<T> {
   proved require @events.earliest()?.time == @now()
-  claim result.time == @now() and result.round_limit == @round_limit
-  claim identical(result.circulating, at_time(@pending(), @now()))
+  claim @is_described_by(result)
 
   circulating = @events.events_at(@now())
   proof events.order_is_unique(circulating, at_time(@order, @now()))
@@ -394,6 +402,7 @@ inline fn CalendarQueue.add(edit self, time: Int, take value: T, phase: Phase, t
   round = @present.round_for(time, phase)
   if @present.is_reaction(time, @arrivals) { @reactions += 1 }
   event = Event { time, round, phase, arrival: @arrivals, tag, value }
+  proof @present.counts_added(@order, event)
   @order = proof_only(with_event(@order, event))
   @events.add(event)
   @arrivals += 1
@@ -432,6 +441,45 @@ pub spec fn rank<T: Owned>(event: Event<T>) -> (Int, Int, Int, Int) {
 // The rank of the last event that left. Before any has, it's below all ranks at the starting time.
 pub spec fn CalendarQueue.last_rank(self) -> (Int, Int, Int, Int) {
   (@present.time, Int(@present.round), Int(@present.phase), @last_arrival)
+}
+
+// Whether a pending event is a reaction. `has_right_reactions` says which those are.
+pub spec fn CalendarQueue.is_reaction(self, event: Event<T>) -> Bool {
+  event.time == @present.time and event.arrival >= @present.reactions_from
+}
+
+pub spec fn CalendarQueue.reaction_count(self) -> Int {
+  claim result == @pending().count(event => @is_reaction(event))
+
+  @present.reactions_in(@order)
+}
+
+// An event that's new, moved or shifted is a reaction if it's for now and an event has left. Any
+// other stays what it was.
+spec fn CalendarQueue.has_right_reactions(self, before: CalendarQueue<T>) -> Bool {
+  every event in @pending() {
+    @is_reaction(event)
+      == if before.is_pending(event) {
+        before.is_reaction(event)
+      } else {
+        event.time == @now() and before.present.phase >= 0
+      }
+  }
+}
+
+spec fn CalendarQueue.is_out_of_rounds(self) -> Bool {
+  @pending().first() is some(next) and next.round >= @round_limit
+}
+
+spec fn CalendarQueue.is_described_by(self, stall: Stalled<T>) -> Bool {
+  passed: Limit = if @is_out_of_rounds() {
+    :rounds(@round_limit)
+  } else {
+    :reactions(@reaction_limit)
+  }
+
+  (stall.time, stall.passed, stall.round_limit) == (@now(), passed, @round_limit)
+    and identical(stall.circulating, at_time(@pending(), @now()))
 }
 
 // Whether just one event has been added. It's the latest to arrive, and has the first round in

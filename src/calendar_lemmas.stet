@@ -92,6 +92,8 @@ proof fn Calendar.has_put_off(
     and time == request.change.new_time(event.time)
     and @store.has_postponed(event, time, request.arrival, before.store)
   claim @has_moved_alone(true, request, group, before)
+  claim before.store.events.get(home)?.time == group[0].time
+  claim request.present.time <= before.ring.first_time <= min(group[0].time, before.ring.week_end())
 
   event = before.store.events[home]
   moved = store.postponed(event, time, request.arrival)

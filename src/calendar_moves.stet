@@ -16,6 +16,7 @@ pub inline fn Calendar.move_unread(
 ) -> Bool {
   proved require @can_start(request, group) and request.change == :to(time)
   claim @has_moved_alone(result, request, group, old self)
+  claim if result and has_reactions { group[0].time != request.present.time }
 
   @ring.finish_move(edit @store)
   prove @is_sound() and @has_same_events(old self)
@@ -41,6 +42,7 @@ pub inline fn Calendar.postpone(
   proved require @can_start(request, group)
   claim @has_moved_alone(result, request, group, old self)
   claim result or identical(self, old self)
+  claim if result { group[0].time != request.present.time }
 
   home = @store.home_of(request.tag)
   event = @store.get(home) else return false

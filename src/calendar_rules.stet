@@ -169,7 +169,7 @@ pub spec fn Calendar.has_moved_alone(
 ) -> Bool {
   if not did { return @is_sound() and @has_same_events(before) }
   group.size == 1
-    and request.present.time <= request.change.new_time(group[0].time) <= Int.max_value()
+    and request.present.time < request.change.new_time(group[0].time) <= Int.max_value()
     and @has_moved(request, group, before)
 }
 

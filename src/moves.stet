@@ -32,14 +32,29 @@ pub fn Request.applied_to<T: Owned>(self, take event: Event<T>, index: Size) -> 
   event
 }
 
-// Returns how many more reactions there are once the events that have these tickets are moved.
-pub fn Request.reactions_gained(self, tickets: [Ticket]) -> Int {
-  before = tickets.count(ticket => @present.is_reaction(ticket.time, ticket.arrival))
-  after = tickets.count(ticket => {
-    @change.applied_to(ticket.time) is some(time) and @present.is_reaction(time, @arrival)
-  })
+// Returns how many more reactions there are once a group is moved, given its events' tickets.
+pub fn Request.reactions_gained<T: Owned>(
+  self,
+  tickets: [Ticket],
+  group: ProofOnly<List<Event<T>>>,
+) -> Int {
+  proved require tickets.size == group.size and every index in 0..group.size {
+    tickets[index].time == group[index].time and tickets[index].arrival == group[index].arrival
+  }
 
-  after - before
+  proved require every event in group { @can_move(event) }
+  claim result == @reactions_made(group) - @present.reactions_in(group)
+
+  var gained = 0
+  for index, ticket in tickets {
+    invariant gained == @reactions_made(group[..index]) - @present.reactions_in(group[..index])
+
+    time = @change.applied_to(ticket.time) else never
+    if @present.is_reaction(ticket.time, ticket.arrival) { gained -= 1 }
+    if @present.is_reaction(time, @arrival) { gained += 1 }
+  }
+
+  gained
 }
 
 // The claims are written in these terms.
@@ -140,4 +155,33 @@ pub spec fn Request.reordered<T: Owned>(self, pending: [Event<T>]) -> [Event<T>]
   }
 
   with_events(others, moved)
+}
+
+// How many of a group's events are reactions once they're moved.
+pub spec fn Request.reactions_made<T: Owned>(self, group: [Event<T>]) -> Int {
+  group.count(event => {
+    @change.new_time(event.time) == @present.time and @arrival >= @present.reactions_from
+  })
+}
+
+pub proof fn Request.counts_moved<T: Owned>(self, pending: [Event<T>]) {
+  spec group = with_tag(pending, @tag)
+
+  require @fits(group), @present.is_sound(@arrival)
+
+  claim @present.reactions_in(@reordered(pending))
+    == @present.reactions_in(pending) - @present.reactions_in(group) + @reactions_made(group)
+
+  unfold @reordered(pending)
+  @present.counts_canceled(pending, @tag)
+  @present.counts_all_added(without_tag(pending, @tag), @results(group))
+  @counts_results(group, group.size)
+}
+
+proof fn Request.counts_results<T: Owned>(self, group: [Event<T>], count: Int) {
+  require @fits(group), @present.is_sound(@arrival), 0 <= count <= group.size
+  decreases count
+  claim @present.reactions_in(@results(group)[..count]) == @reactions_made(group[..count])
+
+  if count > 0 { @counts_results(group, count - 1) }
 }

@@ -1,5 +1,5 @@
 // How far the simulation has got, which decides where a new event may go.
-import ./events { Event }
+import ./events { Event, Tag, are_in_order, with_event, with_events, with_tag, without_tag }
 import ./tickets { Phase, Round }
 
 // The time, round and phase of the last event that left. Before any has, the phase is -1.
@@ -52,4 +52,60 @@ pub spec fn Present.round_at(self, time: Int, phase: Int) -> Int {
 // Whether an event has the present time, round and phase.
 pub spec fn Present.is_at<T: Owned>(self, event: Event<T>) -> Bool {
   event.time == @time and event.round == @round and event.phase == @phase
+}
+
+// Whether the arrivals to come are reactions just if they're for now, and an event has left.
+pub spec fn Present.is_sound(self, next_arrival: Int) -> Bool {
+  if @phase < 0 { @reactions_from == Int.max_value() } else { @reactions_from <= next_arrival }
+}
+
+pub spec fn Present.reactions_in<T: Owned>(self, events: [Event<T>]) -> Int {
+  opaque
+
+  claim 0 <= result <= events.size
+  claim (result == 0)
+    == every event in events { event.time != @time or event.arrival < @reactions_from }
+
+  events.count(event => event.time == @time and event.arrival >= @reactions_from)
+}
+
+// How that count changes with the pending events.
+
+pub proof fn Present.counts_added<T: Owned>(self, events: [Event<T>], added: Event<T>) {
+  claim @reactions_in(with_event(events, added)) == @reactions_in(events) + @reactions_in([added])
+
+  unfold with_event(events, added)
+}
+
+pub proof fn Present.counts_all_added<T: Owned>(self, events: [Event<T>], added: [Event<T>]) {
+  claim @reactions_in(with_events(events, added)) == @reactions_in(events) + @reactions_in(added)
+
+  unfold with_events(events, added)
+  if added.last() is some(last) {
+    @counts_all_added(events, added[..added.size - 1])
+    @counts_added(with_events(events, added[..added.size - 1]), last)
+  }
+}
+
+pub proof fn Present.counts_canceled<T: Owned>(self, events: [Event<T>], tag: Tag) {
+  claim @reactions_in(without_tag(events, tag))
+    == @reactions_in(events) - @reactions_in(with_tag(events, tag))
+
+  unfold with_tag(events, tag)
+  unfold without_tag(events, tag)
+}
+
+// An instant has no reactions left when it ends, and the next has none when it begins.
+pub proof fn Present.counts_popped<T: Owned>(self, events: [Event<T>], next_arrival: Int) {
+  require are_in_order(events), @is_sound(next_arrival), 0 <= next_arrival <= Int.max_value()
+  require every event in events { event.time >= @time and event.arrival < next_arrival }
+  claim if events.first() is some(first) {
+    @after(first, next_arrival).reactions_in(events[1..])
+      == @reactions_in(events) - Int(@is_reaction(first.time, first.arrival))
+  }
+
+  if events.first() is some(first) and (first.time != @time or @phase < 0) {
+    prove @reactions_in(events) == 0
+    prove @after(first, next_arrival).reactions_in(events[1..]) == 0
+  }
 }
