@@ -32,17 +32,35 @@ that's one round. An event for a later time starts in round 0. An event for the 
 the running round if its phase is higher than that of the last event popped, and otherwise waits for
 the next round. So a reaction always follows its cause.
 
-An instant may run `round_limit` rounds. If it needs more, `pop` fails with `Stalled`, whose
-`circulating` lists the instant's pending events. It keeps failing until you cancel or move them.
+## Stalls
+An instant has two limits, which stop a loop however it multiplies its events.
+- It may run `round_limit` rounds, 1,000 by default.
+- It may have `reaction_limit` reactions waiting at once, 10,000,000 by default. A *reaction* is a
+  pending event that was scheduled, moved or shifted to the present instant, even from that instant,
+  after its first event left. Events that were booked before then don't count.
 
-The limit counts rounds, and not events. If a loop could multiply its events in each round, choose a
-low limit, or memory will run out first. No limit stops one that multiplies them through ever higher
-phases of a single round, so watch `size()` if that could happen.
+If the next event needs another round, or more reactions are waiting, `pop` fails with `Stalled`. Its
+`circulating` lists all of the instant's pending events, and its `passed` is `:rounds(limit)` or
+`:reactions(limit)`, the former if both apply. `pop` keeps failing until you cancel or put off enough
+events, and no other call is stopped. If an instant really needs more, raise the limit.
+
+A stall at the default limit of reactions takes 0.5 to 2.4 GB of memory. These are the peaks with Int
+values, including the 400 MB list. Larger values take more, and the list has a copy of each.
+
+| The 10,000,001 reactions | Peak memory |
+|-|-|
+| Untagged, in one phase | 0.5 GB |
+| Untagged, scattered over all phases | 1.6 GB |
+| With one tag, or tags that count up | 2.0 GB |
+| With tags that are scattered like hashes | 2.4 GB |
+
+`cancel_instant` then returns another such list. Neither limit counts the events that a loop books
+for later times.
 
 ## Calls
 | Call | What it does |
 |-|-|
-| `CalendarQueue<T>(start: 0, round_limit: 1000)` | Makes an empty queue. Both arguments are optional. |
+| `CalendarQueue<T>(start: 0, round_limit: 1000, reaction_limit: 10_000_000)` | Makes an empty queue. The arguments are optional. Each limit is at least 1, and can be read as a field. |
 | `schedule(time, value, phase: 0, tag: none)` | Adds an event. A tag is any Int, and events may share it. |
 | `schedule_after(delay, value, phase: 0, tag: none)` | The same, counting from now. |
 | `pop()` | Removes the next event and advances the clock, or returns none. |
@@ -102,8 +120,12 @@ calendar_queue.stet and proved.stet.
   popping removes just that one. `size` is the number of pending events.
 - **Rounds.** A new or moved event gets the first round in which it follows the last event popped,
   or round 0 if none has been.
-- **Stalls.** `pop` stalls exactly when the next event is beyond the limit of rounds. It then lists
-  that instant's pending events, in order.
+- **Reactions.** A new, moved or shifted event is a reaction exactly if it's for the present instant
+  and an event of that instant has left. No call changes whether any other pending event is one, and
+  an instant begins with none, however many events were booked for it.
+- **Stalls.** `pop` stalls exactly when the next event is beyond the limit of rounds, or more reactions
+  are pending than their limit. It then names that limit, or the one of rounds if both were passed,
+  and lists that instant's pending events, in order. `cancel_instant` ends any stall.
 - **Canceling.** `cancel` and `cancel_instant` remove the events that they should and no others, and
   return them in order.
 - **Moving.** `move` and `shift` put each of a tag's events at its new time, leave no others with
@@ -121,13 +143,14 @@ Where the proofs stop:
 - They're checked for the types of value that this project uses, such as Int and Text.
 
 Your own claims can use `queue.pending()`, which lists the pending events in order, along with
-`is_pending(event)`, `last_rank()` and `rank(event)`. Even if you have none, Stet proves the package
-again for your type of value when you prove or release your program. That takes a minute or two for
-each type, the first time. Running, testing and building don't wait for it.
+`is_pending(event)`, `is_reaction(event)`, `reaction_count()`, `last_rank()` and `rank(event)`. Even if
+you have none, Stet proves the package again for your type of value when you prove or release your
+program. That takes a minute or two for each type, the first time. Running, testing and building don't
+wait for it.
 
 ## What's only tested
 - that calls end
-- the details in a `BadTime`, and the wording of failures
+- the default limits, the details in a `BadTime`, and the wording of failures
 - the numbers in `stats`, apart from `size`
 - the choice of bucket count and width, and so the speed and the use of memory
 
@@ -136,4 +159,4 @@ long mixtures of calls with the plain queue in test/plain, and go past the limit
 and visits, with up to 1.6 million events. They also run each benchmark load with a million events,
 and compare the simulations with checksums, which slow/simulations_on_plain.sh makes from the plain
 queue. test/costs.stet checks that neither a clock's period nor a backlog of later events makes calls
-much slower.
+much slower, and test/storms.stet runs multiplying loops up to the default limit of reactions.
