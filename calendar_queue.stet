@@ -13,6 +13,7 @@ import ./src/events {
 import ./src/moves { Change, Request }
 import ./src/present { Present }
 import ./src/room { counted }
+import ./src/tag_filter { TagFilter }
 import ./src/tickets { Ticket }
 
 pub type Event<T: Owned> = events.Event<T>
@@ -86,7 +87,8 @@ pub type CalendarQueue<T: Owned> {
   pub readonly reaction_limit: ReactionLimit,
   present: Present,
   arrivals: Int,
-  reactions: Int,  // How many of the pending events are reactions.
+  reactions: Int,            // How many of the pending events are reactions.
+  reaction_tags: TagFilter,  // Their tags, so that `move` needn't read any other timer.
   events: Calendar<T>,
   order: ProofOnly<List<Event<T>>>,  // The pending events, as they will leave.
   last_arrival: ProofOnly<Int>,      // That of the last event that left.
@@ -100,6 +102,11 @@ pub type CalendarQueue<T: Owned> {
   // Nothing is pending in the past, or ahead of the last event that left.
   claim every event in @order { is_to_come(event, @present, @last_arrival) }
   claim @present.is_sound(@arrivals) and @reactions == @present.reactions_in(@order)
+  claim every event in @order {
+    if @present.is_reaction(event.time, event.arrival) and event.tag is some(tag) {
+      @reaction_tags.has(event.time, tag)
+    }
+  }
   claim every pub method { @has_right_reactions(old self) }
   claim every pub method {
     @round_limit == old @round_limit and @reaction_limit == old @reaction_limit
@@ -124,6 +131,7 @@ pub fn CalendarQueue.new(
     present: Present { time: start },
     arrivals: 0,
     reactions: 0,
+    reaction_tags: TagFilter(),
     events: Calendar<T>(start),
     order: proof_only([]),
     last_arrival: proof_only(-1),
@@ -264,13 +272,15 @@ pub fn CalendarQueue.move(edit self, tag: Tag, time: Int) -> ignorable Int fails
   @refuse_past(time)
   request = @request(tag, :to(time))
   spec group = with_tag(@order, tag)
-  count = if @events.move_unread(request, time, @reactions > 0, proof_only(group))
+  may_be_reaction = @reactions > 0 and @reaction_tags.may_have(@now(), tag)
+  count = if @events.move_unread(request, time, may_be_reaction, proof_only(group))
       or @events.postpone(request, proof_only(group)) {
     1
   } else {
     tickets = @events.tickets_of(tag, proof_only(group))
     @events.reschedule(request, tickets, proof_only(group))
-    @reactions += request.reactions_gained<T>(tickets, proof_only(group))
+    @reactions = counted(@reactions, request.reactions_gained<T>(tickets, proof_only(group)))
+    @reaction_tags.add(@present.time, tag)
     tickets.size
   }
 
@@ -315,7 +325,8 @@ pub fn CalendarQueue.shift(edit self, tag: Tag, ticks: Int) -> ignorable Int fai
 
     for ticket in tickets { @refuse_past(offset(ticket.time, ticks)) }
     @events.reschedule(request, tickets, proof_only(group))
-    @reactions += request.reactions_gained<T>(tickets, proof_only(group))
+    @reactions = counted(@reactions, request.reactions_gained<T>(tickets, proof_only(group)))
+    @reaction_tags.add(@present.time, tag)
     tickets.size
   }
 
@@ -400,7 +411,11 @@ inline fn CalendarQueue.add(edit self, time: Int, take value: T, phase: Phase, t
   claim @has_gained_only(time, value, phase, tag, old self)
 
   round = @present.round_for(time, phase)
-  if @present.is_reaction(time, @arrivals) { @reactions += 1 }
+  if @present.is_reaction(time, @arrivals) {
+    @reactions += 1
+    if tag is some(number) { @reaction_tags.add(time, number) }
+  }
+
   event = Event { time, round, phase, arrival: @arrivals, tag, value }
   proof @present.counts_added(@order, event)
   @order = proof_only(with_event(@order, event))

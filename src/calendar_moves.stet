@@ -11,12 +11,12 @@ pub inline fn Calendar.move_unread(
   edit self,
   request: Request,
   time: Int,
-  has_reactions: Bool,
+  may_be_reaction: Bool,
   group: ProofOnly<List<Event<T>>>,
 ) -> Bool {
   proved require @can_start(request, group) and request.change == :to(time)
   claim @has_moved_alone(result, request, group, old self)
-  claim if result and has_reactions { group[0].time != request.present.time }
+  claim if result and may_be_reaction { group[0].time != request.present.time }
 
   @ring.finish_move(edit @store)
   prove @is_sound() and @has_same_events(old self)
@@ -24,7 +24,7 @@ pub inline fn Calendar.move_unread(
   if not @ring.can_delay(home, time) { return false }
 
   now = request.present.time
-  if has_reactions and @ring.first_time == now and @store.get(home)?.time == now { return false }
+  if may_be_reaction and @ring.first_time == now and @store.get(home)?.time == now { return false }
 
   spec before = self
   proof @store_is_earlier(request.arrival)

@@ -159,6 +159,8 @@ pub spec fn Request.reordered<T: Owned>(self, pending: [Event<T>]) -> [Event<T>]
 
 // How many of a group's events are reactions once they're moved.
 pub spec fn Request.reactions_made<T: Owned>(self, group: [Event<T>]) -> Int {
+  opaque
+
   group.count(event => {
     @change.new_time(event.time) == @present.time and @arrival >= @present.reactions_from
   })
