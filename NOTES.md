@@ -20,8 +20,8 @@
 - If a shift would put any of a tag's events in the past or out of range, none is shifted.
 - Moving to a past time is refused even if the tag has no events. Otherwise a tag with no events is
   no error.
-- Only `pop` advances the clock. The queue can't tell a reaction from any other event for the present
-  instant, so both count toward its limits.
+- Only `pop` advances the clock. The queue can't tell what caused an event, so any that comes to a
+  running instant counts toward both limits.
 - The limit of rounds is only passed once the next event is beyond it. Until then, an instant with too
   many reactions stalls for those, even if some of them are in a round that will never run.
 - Before the first `pop`, every event for the starting time goes in round 0.
