@@ -47,6 +47,7 @@ pub fn Request.reactions_gained<T: Owned>(
 
   var gained = 0
   for index, ticket in tickets {
+    // An event that's moved from now to now may be in both counts.
     invariant gained == @reactions_made(group[..index]) - @present.reactions_in(group[..index])
 
     time = @change.applied_to(ticket.time) else never
@@ -174,7 +175,6 @@ pub proof fn Request.counts_moved<T: Owned>(self, pending: [Event<T>]) {
   claim @present.reactions_in(@reordered(pending))
     == @present.reactions_in(pending) - @present.reactions_in(group) + @reactions_made(group)
 
-  unfold @reordered(pending)
   @present.counts_canceled(pending, @tag)
   @present.counts_all_added(without_tag(pending, @tag), @results(group))
   @counts_results(group, group.size)

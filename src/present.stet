@@ -73,18 +73,12 @@ pub spec fn Present.reactions_in<T: Owned>(self, events: [Event<T>]) -> Int {
 
 pub proof fn Present.counts_added<T: Owned>(self, events: [Event<T>], added: Event<T>) {
   claim @reactions_in(with_event(events, added)) == @reactions_in(events) + @reactions_in([added])
-
-  unfold with_event(events, added)
 }
 
 pub proof fn Present.counts_all_added<T: Owned>(self, events: [Event<T>], added: [Event<T>]) {
   claim @reactions_in(with_events(events, added)) == @reactions_in(events) + @reactions_in(added)
 
-  unfold with_events(events, added)
-  if added.last() is some(last) {
-    @counts_all_added(events, added[..added.size - 1])
-    @counts_added(with_events(events, added[..added.size - 1]), last)
-  }
+  if added.last() is some(last) { @counts_all_added(events, added[..added.size - 1]) }
 }
 
 pub proof fn Present.counts_canceled<T: Owned>(self, events: [Event<T>], tag: Tag) {
@@ -102,10 +96,5 @@ pub proof fn Present.counts_popped<T: Owned>(self, events: [Event<T>], next_arri
   claim if events.first() is some(first) {
     @after(first, next_arrival).reactions_in(events[1..])
       == @reactions_in(events) - Int(@is_reaction(first.time, first.arrival))
-  }
-
-  if events.first() is some(first) and (first.time != @time or @phase < 0) {
-    prove @reactions_in(events) == 0
-    prove @after(first, next_arrival).reactions_in(events[1..]) == 0
   }
 }
