@@ -354,6 +354,13 @@ pub fn CalendarQueue.cancel_instant(edit self) -> ignorable List<Event<T>> {
   canceled
 }
 
+// Returns copies of a tag's events, in order.
+pub fn CalendarQueue.events_of<T: Owned + Copy>(self, tag: Tag) -> List<Event<T>> {
+  claim identical(result, with_tag(@pending(), tag))
+
+  @events.events_of(tag, proof_only(with_tag(@order, tag)))
+}
+
 // Counts the events in each bucket, which takes time in proportion to the queue's size.
 pub fn CalendarQueue.stats(self) -> Stats {
   ring = @events.ring

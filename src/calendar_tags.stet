@@ -12,6 +12,22 @@ pub fn Calendar.tickets_of(self, tag: Tag, group: ProofOnly<List<Event<T>>>) -> 
   tickets
 }
 
+// Returns copies of a tag's events, which are those of the group.
+pub fn Calendar.events_of<T: Owned + Copy>(
+  self,
+  tag: Tag,
+  group: ProofOnly<List<Event<T>>>,
+) -> List<Event<T>> {
+  proved require @is_sound() and @is_group(tag, group)
+  claim identical(result, group)
+
+  // A ticket knows of a delayed move, and the event in the slot doesn't.
+  @tickets_of(tag, group).map(ticket => {
+    event = @store.get(ticket.slot) else never
+    Event { ..event, time: ticket.time, round: ticket.round, arrival: ticket.arrival }
+  })
+}
+
 // Removes a tag's events, and returns them in order.
 pub fn Calendar.remove_tagged(edit self, tag: Tag) -> List<Event<T>> {
   proved require @is_sound()

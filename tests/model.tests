@@ -49,6 +49,14 @@ type Step =
   | move(Tag, time: Int)
   | shift(Tag, ticks: Int)
 
+fn Step.tag(self) -> Tag? {
+  match self {
+    :schedule(_, _, tag) => tag
+    :cancel(tag) | :move(tag, _) | :shift(tag, _) => tag
+    :pop | :cancel_instant => none
+  }
+}
+
 type Pair { queue: CalendarQueue<Int>, model: Model }
 
 fn Pair.new(
@@ -77,6 +85,11 @@ fn Pair.run(edit self, step: Step) {
 
   expect @queue.now() == @model.now and @queue.size() == @model.pending.size
   expect @queue.peek() == @model.pending.first()
+  if step.tag() is some(tag) { @compare_tag(tag) }
+}
+
+fn Pair.compare_tag(self, tag: Tag) {
+  expect @queue.events_of(tag) == @model.pending.filter(event => event.tag == tag)
 }
 
 fn Pair.schedule(edit self, delay: Int, phase: Phase, tag: Tag?) {

@@ -14,6 +14,27 @@ test "canceling a tag returns its events in order, and leaves the rest" {
   expect drain(edit queue) == "other@2.0 untagged@3.0"
 }
 
+test "listing a tag gives its events in order, and leaves them pending" {
+  var queue = CalendarQueue<Text>()
+  queue.schedule(9, "b", tag: 1)
+  queue.schedule(1, "a", tag: 1)
+  queue.schedule(2, "other", tag: 2)
+  queue.schedule(3, "untagged")
+  expect queue.events_of(1).map(event => event.value) == ["a", "b"]
+  expect queue.events_of(0).is_empty()
+  expect drain(edit queue) == "a@1.0 other@2.0 untagged@3.0 b@9.0"
+}
+
+test "a timer that was just moved is listed at its new time" {
+  var queue = CalendarQueue<Text>()
+  for timer in 0..100 { queue.schedule(1000 * timer, "{timer}", tag: timer) }
+  for timer in 0..100 {
+    queue.move(timer, 1_000_000 + timer)
+    listed = queue.events_of(timer).map(event => (event.time, event.arrival))
+    expect listed == [(1_000_000 + timer, 100 + timer)]
+  }
+}
+
 test "an event that has left is no longer in its group" {
   var queue = CalendarQueue<Text>()
   for time in 1..=3 { queue.schedule(time, "{time}", tag: 1) }
