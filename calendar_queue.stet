@@ -3,6 +3,8 @@
 // Time is a whole number of ticks, in any unit. An instant runs its phases from lowest to highest,
 // and that's one round. An event that's scheduled for the present instant joins this round if its
 // phase is still to come, and otherwise the next, so a reaction always follows its cause.
+//
+// A tag can be paused, which stops its clock. Its events are then held, and aren't pending.
 
 pub module
 
@@ -11,6 +13,7 @@ import ./src/events {
   are_in_order, at_other_times, at_time, includes, with_event, with_tag, without_tag,
 }
 import ./src/moves { Change, Request }
+import ./src/pauses { Pauses, translated }
 import ./src/present { Present }
 import ./src/room { counted }
 import ./src/tag_filter { TagFilter }
@@ -90,6 +93,7 @@ pub type CalendarQueue<T: Owned> {
   reactions: Int,            // How many of the pending events are reactions.
   reaction_tags: TagFilter,  // Their tags, so that `move` needn't read any other timer.
   events: Calendar<T>,
+  pauses: Pauses<T>,
   order: ProofOnly<List<Event<T>>>,  // The pending events, as they will leave.
   last_arrival: ProofOnly<Int>,      // That of the last event that left.
 }
@@ -133,6 +137,7 @@ pub fn CalendarQueue.new(
     reactions: 0,
     reaction_tags: TagFilter(),
     events: Calendar<T>(start),
+    pauses: Pauses<T>(),
     order: proof_only([]),
     last_arrival: proof_only(-1),
   }
@@ -155,7 +160,8 @@ pub fn CalendarQueue.is_empty(self) -> Bool {
 }
 
 // Adds an event for the given time, which may be now but no earlier. Any number of events may share
-// a tag, and are then canceled, moved or shifted together.
+// a tag, and are then canceled, moved, shifted or paused together. If the tag is paused, the event
+// is held, with as many ticks left as its time is from now.
 pub inline fn CalendarQueue.schedule(
   edit self,
   time: Int,
@@ -238,11 +244,13 @@ pub inline fn CalendarQueue.pop<T: Owned + Copy>(edit self) -> Event<T>? fails S
   @pop_and_advance()
 }
 
-// Cancels the pending events that have a tag, and returns them in order.
+// Cancels a tag's events, whether pending or held, and returns them in order.
 pub fn CalendarQueue.cancel(edit self, tag: Tag) -> ignorable List<Event<T>> {
   claim @last_rank() == (old self).last_rank()
   claim identical(result, with_tag((old self).pending(), tag))
   claim identical(@pending(), without_tag((old self).pending(), tag))
+
+  if @pauses.has(tag) { return @pauses.remove_events(tag) }
 
   canceled = @events.remove_tagged(tag)
   proof events.order_is_unique(canceled, with_tag(@order, tag))
@@ -354,10 +362,53 @@ pub fn CalendarQueue.cancel_instant(edit self) -> ignorable List<Event<T>> {
   canceled
 }
 
-// Returns copies of a tag's events, in order.
+// Stops a tag's clock and holds its events, and returns how many there are. Pauses nest, and the
+// clock stays where the first one stopped it.
+pub fn CalendarQueue.pause(edit self, tag: Tag) -> ignorable Int {
+  if @pauses.has(tag) {
+    @pauses.nest(tag, 1)
+  } else {
+    group = @cancel(tag)
+    @pauses.begin(tag, @now(), group)
+  }
+
+  (@pauses.get(tag) else never).events.size
+}
+
+// Ends one of a tag's pauses, if it has any, and returns how many events that releases. The last
+// one schedules the held events again in their order, each for now plus the ticks that it has left.
+pub fn CalendarQueue.resume(edit self, tag: Tag) -> ignorable Int fails BadTime {
+  pause = @pauses.get(tag) else return 0
+  if pause.depth > 1 {
+    @pauses.nest(tag, -1)
+    return 0
+  }
+
+  if not pause.can_end(@now()) { fail :out_of_range }
+
+  (since, count) = (pause.since, pause.events.size)
+  for event in take @pauses.end(tag) {
+    @add_pending(translated(event.time, since, @now()) else never, event.value, event.phase, tag)
+  }
+
+  count
+}
+
+// The time at which a tag's clock was stopped, if it's paused.
+pub fn CalendarQueue.paused_since(self, tag: Tag) -> Int? { @pauses.get(tag)?.since }
+
+// The tags that are paused, lowest first.
+pub fn CalendarQueue.paused_tags(self) -> List<Tag> { @pauses.tags() }
+
+// The number of events that are held, under all tags.
+pub fn CalendarQueue.held(self) -> Int { @pauses.event_count }
+
+// Returns copies of a tag's events, whether pending or held, in order. A held event has round 0,
+// and its time is on the stopped clock.
 pub fn CalendarQueue.events_of<T: Owned + Copy>(self, tag: Tag) -> List<Event<T>> {
   claim identical(result, with_tag(@pending(), tag))
 
+  if @pauses.get(tag) is some(pause) { return pause.listed() }
   @events.events_of(tag, proof_only(with_tag(@order, tag)))
 }
 
@@ -414,6 +465,17 @@ fn CalendarQueue.stall<T: Owned + Copy>(self) -> Stalled<T> {
 }
 
 inline fn CalendarQueue.add(edit self, time: Int, take value: T, phase: Phase, tag: Tag?) {
+  proved require time >= @now()
+
+  if tag is some(number) and @pauses.has(number) {
+    @pauses.hold(number, Event { time, round: 0, phase, arrival: @arrivals, tag, value }, @now())
+    @arrivals += 1
+  } else {
+    @add_pending(time, value, phase, tag)
+  }
+}
+
+inline fn CalendarQueue.add_pending(edit self, time: Int, take value: T, phase: Phase, tag: Tag?) {
   proved require time >= @now()
   claim @has_gained_only(time, value, phase, tag, old self)
 

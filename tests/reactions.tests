@@ -1,15 +1,5 @@
 import calendar_queue { CalendarQueue, Phase, Stalled }
-import ./helpers { drain }
-
-fn next_stall(edit queue: CalendarQueue<Text>) -> Stalled<Text> {
-  _ = queue.pop() catch stall { return stall }
-  panic("the queue didn't stall")
-}
-
-// Describes each circulating event as "value.round".
-fn listing(stall: Stalled<Text>) -> Text {
-  stall.circulating.map(event => "{event.value}.{event.round}").join(" ")
-}
+import ./helpers { drain, listing, next_stall }
 
 fn answer(edit queue: CalendarQueue<Text>, cause: Str, replies: Str, phase: Phase = 0) {
   expect queue.pop()?.value == cause
