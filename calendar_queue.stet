@@ -174,7 +174,7 @@ pub inline fn CalendarQueue.schedule(
   claim @last_rank() == (old self).last_rank()
   claim if succeeds { @has_gained_only(time, old value, phase, tag, old self) }
 
-  @refuse_past(time)
+  refuse_past(time, @now())
   @add(time, value, phase, tag)
 }
 
@@ -194,7 +194,7 @@ pub inline fn CalendarQueue.schedule_after(
   }
 
   time = offset(@now(), delay)
-  @refuse_past(time)
+  refuse_past(time, @now())
   @add(time, value, phase, tag)
 }
 
@@ -261,7 +261,8 @@ pub fn CalendarQueue.cancel(edit self, tag: Tag) -> ignorable List<Event<T>> {
 }
 
 // Moves all of a tag's events to one time, and returns how many there are. It's as if they were
-// canceled, and then scheduled again in the order in which they would have left.
+// canceled, and then scheduled again in the order in which they would have left. So held events
+// stay held, with as many ticks left as the time is from now.
 pub fn CalendarQueue.move(edit self, tag: Tag, time: Int) -> ignorable Int fails BadTime {
   claim fails == (time < (old self).now())
   claim if fails { identical(self, old self) }
@@ -277,7 +278,11 @@ pub fn CalendarQueue.move(edit self, tag: Tag, time: Int) -> ignorable Int fails
     if succeeds and event.tag == tag { event.time == time }
   }
 
-  @refuse_past(time)
+  refuse_past(time, @now())
+  if @pauses.get(tag) is some(pause) {
+    return @move_held(tag, :to(translated(time, @now(), pause.since) else never))
+  }
+
   request = @request(tag, :to(time))
   spec group = with_tag(@order, tag)
   may_be_reaction = @reactions > 0 and @reaction_tags.may_have(@now(), tag)
@@ -299,7 +304,7 @@ pub fn CalendarQueue.move(edit self, tag: Tag, time: Int) -> ignorable Int fails
 }
 
 // Like `move`, but adds `ticks` to each event's own time. If any would land in the past, none is
-// shifted. A shift of 0 changes nothing.
+// shifted. A shift of 0 changes nothing. A paused tag's times and past are on its stopped clock.
 pub fn CalendarQueue.shift(edit self, tag: Tag, ticks: Int) -> ignorable Int fails BadTime {
   claim fails == any event in (old self).pending() {
     event.tag == tag and not (@now() <= event.time + ticks <= Int.max_value())
@@ -323,6 +328,8 @@ pub fn CalendarQueue.shift(edit self, tag: Tag, ticks: Int) -> ignorable Int fai
     }
   }
 
+  if @pauses.has(tag) { return @shift_held(tag, ticks) }
+
   request = @request(tag, :by(ticks))
   spec group = with_tag(@order, tag)
   count = if ticks > 0 and @events.postpone(request, proof_only(group)) {
@@ -331,7 +338,7 @@ pub fn CalendarQueue.shift(edit self, tag: Tag, ticks: Int) -> ignorable Int fai
     tickets = @events.tickets_of(tag, proof_only(group))
     if ticks == 0 { return tickets.size }
 
-    for ticket in tickets { @refuse_past(offset(ticket.time, ticks)) }
+    for ticket in tickets { refuse_past(offset(ticket.time, ticks), @now()) }
     @events.reschedule(request, tickets, proof_only(group))
     @reactions = counted(@reactions, request.reactions_gained<T>(tickets, proof_only(group)))
     @reaction_tags.add(@present.time, tag)
@@ -492,12 +499,31 @@ inline fn CalendarQueue.add_pending(edit self, time: Int, take value: T, phase: 
   @arrivals += 1
 }
 
+fn CalendarQueue.shift_held(edit self, tag: Tag, ticks: Int) -> Int fails BadTime {
+  pause = @pauses.get(tag) else never
+  if ticks == 0 { return pause.events.size }
+
+  if pause.span() is some((earliest, latest)) {
+    for time in [earliest, latest] { refuse_past(offset(time, ticks), pause.since) }
+  }
+
+  @move_held(tag, :by(ticks))
+}
+
+// The change is in terms of the tag's stopped clock.
+fn CalendarQueue.move_held(edit self, tag: Tag, change: Change) -> Int {
+  count = (@pauses.get(tag) else never).events.size
+  @pauses.reschedule(tag, change, @arrivals)
+  @arrivals = counted(@arrivals, count)
+  count
+}
+
 fn CalendarQueue.request(self, tag: Tag, change: Change) -> Request {
   Request { tag, change, present: @present, arrival: @arrivals }
 }
 
-fn CalendarQueue.refuse_past(self, time: Int) fails BadTime {
-  if time < @now() { fail :in_past(time, @now()) }
+fn refuse_past(time: Int, now: Int) fails BadTime {
+  if time < now { fail :in_past(time, now) }
 }
 
 fn offset(time: Int, ticks: Int) -> Int fails BadTime {

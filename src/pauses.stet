@@ -1,6 +1,8 @@
 // The tags whose clocks are stopped, and the events that they hold. Those are kept out of the
 // calendar, so that they cost the pending events nothing.
 import ./events { Event, Tag }
+import ./moves { Change, Request }
+import ./present { Present }
 import ./room { counted }
 
 // One tag's stopped clock. A held event has round 0, and its time is on that clock.
@@ -50,15 +52,35 @@ pub fn Pauses.hold(edit self, tag: Tag, take event: Event<T>, now: Int) {
   @event_count = counted(@event_count, 1)
 }
 
+// Gives a paused tag's events new times on its stopped clock, and new arrivals from `arrival` on.
+pub fn Pauses.reschedule(edit self, tag: Tag, change: Change, arrival: Int) {
+  edit pause = @by_tag[tag]
+  request = Request { tag, change, present: Present { time: pause.since }, arrival }
+  var moved = List<Event<T>>()
+  moved.reserve(pause.events.size)
+  for index, event in take in_order(pause.events.take()) {
+    moved.push(request.applied_to(event, index))
+  }
+
+  pause.events = moved
+}
+
 // Removes a paused tag's events, and returns them in order.
 pub fn Pauses.remove_events(edit self, tag: Tag) -> List<Event<T>> {
-  events = in_order(replace(edit @by_tag[tag].events, []))
+  events = in_order(@by_tag[tag].events.take())
   @event_count -= events.size
   events
 }
 
 // Returns copies of the held events, in order.
 pub fn Pause.listed<T: Owned + Copy>(self) -> List<Event<T>> { in_order(@events) }
+
+// Returns the earliest and the latest of the held events' times, if there are any.
+pub fn Pause.span(self) -> (Int, Int)? {
+  first = try @events.min_by(event => event.time)
+  last = try @events.max_by(event => event.time)
+  (first.time, last.time)
+}
 
 // Whether every held event's time would fit, if the clock started again now.
 pub fn Pause.can_end(self, now: Int) -> Bool {

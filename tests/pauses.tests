@@ -76,6 +76,54 @@ test "pausing can end a stall, and resuming can begin one" {
   expect second.passed == :reactions(1) and described(second.circulating) == "b@9.1 c@9.1"
 }
 
+test "held events are shifted by the stopped clock, and moved by the running one" {
+  var queue = CalendarQueue<Text>()
+  queue.schedule(10, "a")
+  queue.schedule(100, "z")
+  queue.schedule(14, "b", tag: 1)
+  queue.schedule(20, "c", tag: 1)
+  expect queue.pop()?.value == "a"
+  queue.pause(1)
+  expect queue.pop()?.value == "z"
+
+  expect ("{queue.shift(1, -5)}" catch e { "{e}" }) == "time 9 is in the past, since it's now 10"
+  expect queue.shift(1, -4) == 2 and described(queue.events_of(1)) == "b@10.0 c@16.0"
+  expect ("{queue.move(1, 99)}" catch e { "{e}" }) == "time 99 is in the past, since it's now 100"
+  expect queue.move(1, 103) == 2 and described(queue.events_of(1)) == "b@13.0 c@13.0"
+  expect queue.resume(1) == 2
+  expect drain(edit queue) == "b@103.0 c@103.0"
+}
+
+test "held events arrive anew in their order when they're moved, but not for a shift of 0" {
+  var queue = CalendarQueue<Text>()
+  queue.pause(1)
+  queue.schedule(9, "b", tag: 1)
+  queue.schedule(3, "a", tag: 1)
+  expect queue.shift(1, 0) == 2 and queue.events_of(1).map(event => event.arrival) == [1, 0]
+  expect queue.move(1, 5) == 2 and queue.events_of(1).map(event => event.arrival) == [2, 3]
+  expect described(queue.cancel(1)) == "a@5.0 b@5.0"
+}
+
+test "a resume that's out of range changes nothing" {
+  var queue = CalendarQueue<Text>(Int.min_value())
+  queue.schedule(Int.max_value(), "a", tag: 1)
+  expect queue.pause(1) == 1
+  expect queue.resume(1) == 1
+  queue.pause(1)
+  queue.schedule_after(1, "z")
+  expect queue.pop()?.value == "z"
+  expect queue.resume(1) fails :out_of_range
+  expect queue.paused_since(1) == Int.min_value()
+
+  // A pause inside that one can still end, since it releases nothing.
+  queue.pause(1)
+  expect queue.resume(1) == 0
+
+  expect queue.shift(1, -1) == 1
+  expect queue.resume(1) == 1
+  expect drain(edit queue) == "a@{Int.max_value()}.0"
+}
+
 test "a tag with no events can be paused, and canceling doesn't end that" {
   var queue = CalendarQueue<Text>()
   expect queue.pause(3) == 0 and queue.pause(-7) == 0
