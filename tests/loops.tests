@@ -61,7 +61,7 @@ test "a stall lists a crowd in full, across resizes" {
 
 // A way to get one more event into the present instant, this many phases after its cause.
 data Reply { route: Route, phase_step: Phase }
-type Route = scheduled(Tag?) | moved(Tag) | shifted(Tag)
+type Route = scheduled(Tag?) | moved(Tag) | shifted(Tag) | resumed(Tag)
 type Replies = List<Reply> where it.size >= 1
 
 fn Reply.send(self, edit queue: CalendarQueue<Text>, cause: Event<Text>) {
@@ -76,6 +76,11 @@ fn Reply.send(self, edit queue: CalendarQueue<Text>, cause: Event<Text>) {
       queue.shift(tag, 1)  // Or its other events would be shifted into the past.
       queue.schedule_after(1, "reply", phase, tag)
       queue.shift(tag, -1)
+    }
+    :resumed(tag) => {
+      queue.pause(tag)
+      queue.schedule_after(0, "reply", phase, tag)
+      queue.resume(tag)
     }
   }
 }

@@ -10,13 +10,49 @@ type Model {
   arrivals: Int = 0,
   pending: List<Event<Int>> = [],  // This is always in order.
   reactions: Set<Int> = Set(),     // The arrivals of those that are reactions.
+  pauses: List<Pause> = [],        // One for each call that's still to be resumed, oldest first.
+  held: List<Held> = [],
 }
+
+data Pause { tag: Tag, time: Int }
+data Held { tag: Tag, ticks_left: i128, phase: Phase, arrival: Int, value: Int }
 
 fn rank(event: Event<Int>) -> (Int, Int, Int, Int) {
   (event.time, Int(event.round), Int(event.phase), event.arrival)
 }
 
+fn Model.paused_since(self, tag: Tag) -> Int? {
+  @pauses.first_where(pause => pause.tag == tag)?.time
+}
+
+// The time on a tag's clock, whether it's stopped or running.
+fn Model.clock(self, tag: Tag) -> Int { @paused_since(tag) else @now }
+
+fn Model.events_of(self, tag: Tag) -> List<Event<Int>> {
+  shown = @held.filter(held => held.tag == tag).map(held => Event {
+    time: Int(@clock(tag) + held.ticks_left),
+    round: 0,
+    phase: held.phase,
+    arrival: held.arrival,
+    tag,
+    value: held.value,
+  })
+
+  @pending.filter(event => event.tag == tag) + shown.sorted_by(rank)
+}
+
 fn Model.schedule(edit self, time: Int, value: Int, phase: Phase, tag: Tag?) {
+  @schedule_after(i128(time) - @now, value, phase, tag)
+}
+
+fn Model.schedule_after(edit self, ticks: i128, value: Int, phase: Phase, tag: Tag?) {
+  if tag is some(number) and @paused_since(number) is not none {
+    @held.push(Held { tag: number, ticks_left: ticks, phase, arrival: @arrivals, value })
+    @arrivals += 1
+    return
+  }
+
+  time = Int(@now + ticks)
   var event = Event { time, round: 0, phase, arrival: @arrivals, tag, value }
   while @last is some(cause)
       and (time, event.round, phase) <= (cause.time, cause.round, cause.phase) {
@@ -35,10 +71,17 @@ fn Model.remove_where(edit self, matches: fn(Event<Int>) -> Bool) -> List<Event<
   removed
 }
 
-// Says why an event can't go at `time + ticks`, if it can't.
-fn Model.refusal(self, time: Int, ticks: Int) -> BadTime? {
-  sum = Int.of(i128(time) + i128(ticks)) else return :out_of_range
-  if sum < @now { :in_past(sum, @now) } else { none }
+fn Model.cancel(edit self, tag: Tag) -> ignorable List<Event<Int>> {
+  group = @events_of(tag)
+  _ = @remove_where(event => event.tag == tag)
+  @held.retain(held => held.tag != tag)
+  group
+}
+
+// Says why an event can't go at `time + ticks` on a clock that reads `now`, if it can't.
+fn refusal_at(now: Int, time: Int, ticks: i128) -> BadTime? {
+  sum = Int.of(time + ticks) else return :out_of_range
+  if sum < now { :in_past(sum, now) } else { none }
 }
 
 type Step =
@@ -48,11 +91,13 @@ type Step =
   | cancel_instant
   | move(Tag, time: Int)
   | shift(Tag, ticks: Int)
+  | pause(Tag)
+  | resume(Tag)
 
 fn Step.tag(self) -> Tag? {
   match self {
     :schedule(_, _, tag) => tag
-    :cancel(tag) | :move(tag, _) | :shift(tag, _) => tag
+    :cancel(tag) | :move(tag, _) | :shift(tag, _) | :pause(tag) | :resume(tag) => tag
     :pop | :cancel_instant => none
   }
 }
@@ -74,27 +119,31 @@ fn Pair.run(edit self, step: Step) {
   match step {
     :schedule(delay, phase, tag) => @schedule(delay, phase, tag)
     :pop => @pop()
-    :cancel(tag) => expect @queue.cancel(tag) == @model.remove_where(event => event.tag == tag)
+    :cancel(tag) => expect @queue.cancel(tag) == @model.cancel(tag)
     :cancel_instant => {
       now = @model.now
       expect @queue.cancel_instant() == @model.remove_where(event => event.time == now)
     }
     :move(tag, time) => @move(tag, time)
     :shift(tag, ticks) => @shift(tag, ticks)
+    :pause(tag) => @pause(tag)
+    :resume(tag) => @resume(tag)
   }
 
   expect @queue.now() == @model.now and @queue.size() == @model.pending.size
-  expect @queue.peek() == @model.pending.first()
+  expect @queue.peek() == @model.pending.first() and @queue.held() == @model.held.size
+  expect @queue.paused_tags() == Set.of(@model.pauses.map(pause => pause.tag)).keys().sorted()
   if step.tag() is some(tag) { @compare_tag(tag) }
 }
 
 fn Pair.compare_tag(self, tag: Tag) {
-  expect @queue.events_of(tag) == @model.pending.filter(event => event.tag == tag)
+  expect @queue.events_of(tag) == @model.events_of(tag)
+  expect @queue.paused_since(tag) == @model.paused_since(tag)
 }
 
 fn Pair.schedule(edit self, delay: Int, phase: Phase, tag: Tag?) {
   value = @model.arrivals * 7
-  expected = @model.refusal(@model.now, delay)
+  expected = refusal_at(@model.now, @model.now, delay)
   @queue.schedule_after(delay, value, phase, tag) catch refusal {
     expect refusal == expected
     return
@@ -129,20 +178,20 @@ fn Pair.pop(edit self) {
 }
 
 fn Pair.move(edit self, tag: Tag, time: Int) {
-  expected = @model.refusal(time, 0)
+  expected = refusal_at(@model.now, time, 0)
   count = @queue.move(tag, time) catch refusal {
     expect refusal == expected
     return
   }
 
-  group = @model.remove_where(event => event.tag == tag)
+  group = @model.cancel(tag)
   expect expected is none and count == group.size
   for event in group { @model.schedule(time, event.value, event.phase, tag) }
 }
 
 fn Pair.shift(edit self, tag: Tag, ticks: Int) {
-  group = @model.pending.filter(event => event.tag == tag)
-  refusals = group.filter_map(event => @model.refusal(event.time, ticks))
+  (group, clock) = (@model.events_of(tag), @model.clock(tag))
+  refusals = group.filter_map(event => refusal_at(clock, event.time, ticks))
   count = @queue.shift(tag, ticks) catch refusal {
     expect refusal == refusals.first()
     return
@@ -150,9 +199,37 @@ fn Pair.shift(edit self, tag: Tag, ticks: Int) {
 
   expect refusals.is_empty() and count == group.size
   if ticks == 0 { return }
-  _ = @model.remove_where(event => event.tag == tag)
-  for event in group {
-    @model.schedule(event.time + ticks, event.value, event.phase, tag)
+  for event in @model.cancel(tag) {
+    @model.schedule_after(i128(event.time) - clock + ticks, event.value, event.phase, tag)
+  }
+}
+
+fn Pair.pause(edit self, tag: Tag) {
+  expect @queue.pause(tag) == @model.events_of(tag).size
+  @model.pauses.push(Pause { tag, time: @model.now })
+  for event in @model.remove_where(event => event.tag == tag) {
+    (ticks_left, phase, arrival) = (i128(event.time) - @model.now, event.phase, event.arrival)
+    @model.held.push(Held { tag, ticks_left, phase, arrival, value: event.value })
+  }
+}
+
+fn Pair.resume(edit self, tag: Tag) {
+  is_last = @model.pauses.count(pause => pause.tag == tag) == 1
+  released = @model.held
+    .filter(held => is_last and held.tag == tag)
+    .sorted_by(held => (held.ticks_left, held.phase, held.arrival))
+  refusals = released.filter_map(held => refusal_at(@model.now, @model.now, held.ticks_left))
+  count = @queue.resume(tag) catch refusal {
+    expect refusal == refusals.first()
+    return
+  }
+
+  expect refusals.is_empty() and count == released.size
+  latest = @model.pauses.find_last_where(pause => pause.tag == tag) else return
+  @model.pauses.remove(latest)
+  if is_last { @model.cancel(tag) }
+  for held in released {
+    @model.schedule_after(held.ticks_left, held.value, held.phase, tag)
   }
 }
 
@@ -168,6 +245,7 @@ fn Pair.compare_stats(self) {
 
 fn Pair.drain(edit self) {
   @compare_stats()
+  for pause in copy @model.pauses { @run(:resume(pause.tag)) }
   while not @model.pending.is_empty() {
     size = @model.pending.size
     @run(:pop)
@@ -240,6 +318,33 @@ test "busy instants agree with the model, around the limit of reactions" (seed: 
         is_tagged = rng.below(100) < tagged_percent
         :schedule(ticks, Phase(rng.below(2)), if is_tagged { tag } else { none })
       }
+    })
+  }
+
+  pair.drain()
+}
+
+// A few tags are paused and resumed again and again, among every other call. The ticks are small,
+// so that events tie and instants stall, or so large that times and ticks left overflow.
+test "tags that are often paused agree with the model" (seed: u32) {
+  set_time_limit(120s)
+  var rng = random.new(seed)
+  (start, unit) = each((0, 1), (0, 1 << 20), (Int.min_value(), 1 << 60))
+  var pair = Pair(start, 3, rng.between(1, 12))
+  tags = 1 << rng.below(4)
+  for _ in 0..400 {
+    tag = rng.below(tags) - 1
+    ticks = unit * rng.below(2) * rng.below(8)
+    pair.run(match rng.below(100) {
+      0 => :cancel_instant
+      1..=2 => :cancel(tag)
+      3..=8 => :move(tag, pair.model.now.checked_add(ticks - 1) else Int.max_value())
+      9..=14 => :shift(tag, ticks)
+      15..=20 => :shift(tag, -ticks / 4)
+      21..=30 => :pause(tag)
+      31..=45 => :resume(tag)
+      46..=70 => :pop
+      else => :schedule(ticks, Phase(rng.below(3)), if rng.below(4) > 0 { tag } else { none })
     })
   }
 
