@@ -7,6 +7,9 @@ import ./plain/pair { Pair }
 fn main() {
   for seed in 0..12 { run(seed, 10_000_000) }
   for seed, reaction_limit in [1, 10, 100, 3000] { run(seed, reaction_limit) }
+  for seed in 12..20 {
+    run(seed, if seed < 16 { 10_000_000 } else { 100 }, is_pausing: true)
+  }
 }
 
 type Run { pair: Pair, rng: random.Rng }
@@ -14,12 +17,16 @@ type Run { pair: Pair, rng: random.Rng }
 // What the calls are like for a while.
 data Season { size: Int, spread: Int, grain: Int, phases: Int, tags: Int, stride: Int, tagged: Int }
 
-fn run(seed: Int, reaction_limit: ReactionLimit) {
+fn run(seed: Int, reaction_limit: ReactionLimit, is_pausing: Bool = false) {
   start = [0, -5000, Int.min_value(), Int.max_value() - (1 << 40)][seed % 4]
   var run = Run { pair: Pair(start, reaction_limit: reaction_limit), rng: random.new(seed) }
   for _ in 0..8 {
     season = run.choose_season()
-    for _ in 0..2000 + 5 * season.size { run.step(season) }
+    for _ in 0..2000 + 5 * season.size {
+      run.step(season)
+      if is_pausing { run.interrupt(season) }
+    }
+
     run.pair.compare_stats()
   }
 
@@ -60,5 +67,16 @@ fn Run.step(edit self, season: Season) {
     121..=300 => @pair.run(:move(tag, @pair.real.now().checked_add(delay) else Int.min_value()))
     301..=350 => @pair.run(:shift(tag, delay - season.spread / 4))
     else => @pair.run(:pop)
+  }
+}
+
+// A tag is resumed more often than it's paused, so about a third of them are paused at a time.
+fn Run.interrupt(edit self, season: Season) {
+  tag = season.stride * @rng.below(season.tags)
+  match @rng.below(10) {
+    0 => @pair.run(:pause(tag))
+    1..=3 => @pair.run(:resume(tag))
+    4 => @pair.run(:look(tag))
+    else => {}
   }
 }

@@ -14,12 +14,16 @@ pub type Call =
   | cancel_instant
   | move(Tag, time: Int)
   | shift(Tag, ticks: Int)
+  | pause(Tag)
+  | resume(Tag)
+  | look(Tag)
 
 type Answer =
   | done
   | popped(Event<Text>?)
   | events(List<Event<Text>>)
   | count(Int)
+  | seen(List<Event<Text>>, paused_since: Int?)
   | refused(BadTime)
   | stalled(Stalled<Text>)
 
@@ -53,12 +57,22 @@ pub fn Pair.compare_stats(self) {
   stats = @real.stats()
   expected = @plain.bucket_sizes(stats.bucket_width, stats.bucket_sizes.size)
   @expect_that(stats.size == @plain.size() and stats.bucket_sizes == expected, "a bucket's size")
+  @expect_that(@real.held() == @plain.held(), "the number held")
+  @expect_that(@real.paused_tags() == @plain.paused_tags(), "the list of paused tags")
 }
 
 pub fn Pair.drain(edit self) {
   @compare_stats()
+  for tag in @plain.paused_tags() { @release(tag) }
   while not @real.is_empty() { @run(:pop) }
   @run(:pop)
+}
+
+// Ends all of a tag's pauses. If its events no longer fit, it cancels them.
+fn Pair.release(edit self, tag: Tag) {
+  while @plain.paused_since(tag) is not none {
+    if @compare(:resume(tag)) is :refused(_) { _ = @compare(:cancel(tag)) }
+  }
 }
 
 fn Pair.ask_real(edit self, call: Call) -> Answer {
@@ -72,6 +86,9 @@ fn Pair.ask_real(edit self, call: Call) -> Answer {
     :cancel_instant => :events(@real.cancel_instant())
     :move(tag, time) => :count(@real.move(tag, time))
     :shift(tag, ticks) => :count(@real.shift(tag, ticks))
+    :pause(tag) => :count(@real.pause(tag))
+    :resume(tag) => :count(@real.resume(tag))
+    :look(tag) => :seen(@real.events_of(tag), @real.paused_since(tag))
   } catch e {
     match e {
       BadTime(refusal) => :refused(refusal)
@@ -91,6 +108,9 @@ fn Pair.ask_plain(edit self, call: Call) -> Answer {
     :cancel_instant => :events(@plain.cancel_instant())
     :move(tag, time) => :count(@plain.move(tag, time))
     :shift(tag, ticks) => :count(@plain.shift(tag, ticks))
+    :pause(tag) => :count(@plain.pause(tag))
+    :resume(tag) => :count(@plain.resume(tag))
+    :look(tag) => :seen(@plain.events_of(tag), @plain.paused_since(tag))
   } catch e {
     match e {
       BadTime(refusal) => :refused(refusal)

@@ -5,6 +5,9 @@ import sorted { SortedMap }
 
 type Rank = (Int, Int, Int, Int)
 
+data Held<T: Owned> { ticks_left: i128, phase: Phase, arrival: Int, value: T }
+data Pause<T: Owned> { since: Int, depth: Int, held: List<Held<T>> }
+
 pub type PlainQueue<T: Owned + Copy> {
   round_limit: RoundLimit,
   reaction_limit: ReactionLimit,
@@ -14,6 +17,7 @@ pub type PlainQueue<T: Owned + Copy> {
   pending: SortedMap<Rank, Event<T>>,
   tagged: Map<Tag, Set<Rank>> = Map(),
   reactions: Set<Rank> = Set(),
+  pauses: Map<Tag, Pause<T>> = Map(),
 }
 
 pub fn PlainQueue.new(
@@ -32,7 +36,7 @@ pub fn PlainQueue.peek(self) -> read Event<T>? { (try @pending.first()).value }
 
 pub fn PlainQueue.schedule(edit self, time: Int, take value: T, phase: Phase = 0, tag: Tag? = none)
     fails BadTime {
-  @add(@allowed(time, 0), value, phase, tag)
+  @add_after(i128(allowed(@clock, time, 0)) - @clock, value, phase, tag)
 }
 
 pub fn PlainQueue.schedule_after(
@@ -42,7 +46,8 @@ pub fn PlainQueue.schedule_after(
   phase: Phase = 0,
   tag: Tag? = none,
 ) fails BadTime {
-  @add(@allowed(@clock, delay), value, phase, tag)
+  _ = allowed(@clock, @clock, delay)
+  @add_after(delay, value, phase, tag)
 }
 
 pub fn PlainQueue.pop(edit self) -> Event<T>? fails Stalled<T> {
@@ -55,7 +60,10 @@ pub fn PlainQueue.pop(edit self) -> Event<T>? fails Stalled<T> {
 }
 
 pub fn PlainQueue.cancel(edit self, tag: Tag) -> ignorable List<Event<T>> {
-  @group(tag).map(each => @remove(each))
+  events = @events_of(tag)
+  for each in @group(tag) { _ = @remove(each) }
+  if edit @pauses.get(tag) is some(pause) { pause.held.clear() }
+  events
 }
 
 pub fn PlainQueue.cancel_instant(edit self) -> ignorable List<Event<T>> {
@@ -64,19 +72,76 @@ pub fn PlainQueue.cancel_instant(edit self) -> ignorable List<Event<T>> {
 }
 
 pub fn PlainQueue.move(edit self, tag: Tag, time: Int) -> ignorable Int fails BadTime {
-  _ = @allowed(time, 0)
+  _ = allowed(@clock, time, 0)
   events = @cancel(tag)
-  for event in events { @add(time, event.value, event.phase, tag) }
+  for event in events { @schedule(time, event.value, event.phase, tag) }
   events.size
 }
 
 pub fn PlainQueue.shift(edit self, tag: Tag, ticks: Int) -> ignorable Int fails BadTime {
-  times = @group(tag).map(each => @allowed(each.0, ticks))
+  clock = @paused_since(tag) else @clock
+  times = @events_of(tag).map(event => allowed(clock, event.time, ticks))
   if ticks == 0 { return times.size }
 
-  for index, event in @cancel(tag) { @add(times[index], event.value, event.phase, tag) }
+  for index, event in @cancel(tag) {
+    @add_after(i128(times[index]) - clock, event.value, event.phase, tag)
+  }
+
   times.size
 }
+
+pub fn PlainQueue.pause(edit self, tag: Tag) -> ignorable Int {
+  edit pause = @pauses.get(tag) else {
+    held = @cancel(tag).map(event => Held {
+      ticks_left: i128(event.time) - @clock,
+      phase: event.phase,
+      arrival: event.arrival,
+      value: event.value,
+    })
+
+    @pauses[tag] = Pause { since: @clock, depth: 1, held }
+    return held.size
+  }
+
+  pause.depth += 1
+  pause.held.size
+}
+
+pub fn PlainQueue.resume(edit self, tag: Tag) -> ignorable Int fails BadTime {
+  pause = @pauses.get(tag) else return 0
+  if pause.depth > 1 {
+    @pauses[tag].depth -= 1
+    return 0
+  }
+
+  released = pause.held.sorted_by(held => (held.ticks_left, held.phase, held.arrival))
+  times = released.map(held => allowed(@clock, @clock, held.ticks_left))
+  _ = @pauses.swap_remove(tag)
+  for index, held in released { @add(times[index], held.value, held.phase, tag) }
+  released.size
+}
+
+pub fn PlainQueue.events_of(self, tag: Tag) -> List<Event<T>> {
+  pause = @pauses.get(tag) else return @group(tag)
+    .map(each => @pending.get(each) else panic("a group's events are pending"))
+
+  events = pause.held.map(held => Event {
+    time: Int(pause.since + held.ticks_left),
+    round: 0,
+    phase: held.phase,
+    arrival: held.arrival,
+    tag,
+    value: held.value,
+  })
+
+  events.sorted_by(event => rank(event))
+}
+
+pub fn PlainQueue.paused_since(self, tag: Tag) -> Int? { @pauses.get(tag)?.since }
+
+pub fn PlainQueue.paused_tags(self) -> List<Tag> { @pauses.keys().sorted() }
+
+pub fn PlainQueue.held(self) -> Int { @pauses.map((_, pause) => pause.held.size).sum() }
 
 // Counts the events that would be in each bucket of a ring.
 pub fn PlainQueue.bucket_sizes(self, width: Int, count: Size) -> List<Int> {
@@ -85,10 +150,19 @@ pub fn PlainQueue.bucket_sizes(self, width: Int, count: Size) -> List<Int> {
   sizes
 }
 
-fn PlainQueue.allowed(self, time: Int, ticks: Int) -> Int fails BadTime {
-  sum = Int.of(i128(time) + i128(ticks)) else fail :out_of_range
-  if sum < @clock { fail :in_past(sum, @clock) }
+fn allowed(clock: Int, time: Int, ticks: i128) -> Int fails BadTime {
+  sum = Int.of(time + ticks) else fail :out_of_range
+  if sum < clock { fail :in_past(sum, clock) }
   sum
+}
+
+fn PlainQueue.add_after(edit self, ticks: i128, take value: T, phase: Phase, tag: Tag?) {
+  if tag is some(number) and @pauses.has(number) {
+    @pauses[number].held.push(Held { ticks_left: ticks, phase, arrival: @arrivals, value })
+    @arrivals += 1
+  } else {
+    @add(Int(@clock + ticks), value, phase, tag)
+  }
 }
 
 fn PlainQueue.add(edit self, time: Int, take value: T, phase: Phase, tag: Tag?) {
