@@ -5,6 +5,7 @@ import unix { Process }
 
 const backlog_size = 50_000
 const calls_in_a_load = 50_000
+const million = 1_000_000
 
 // The value of an event that schedules itself again for the same instant.
 const looping = -1
@@ -12,7 +13,71 @@ const looping = -1
 fn main() {
   expect_alike("a period of 800 ms", cost_of_period(800_000_000), cost_of_period(1_000_000_000))
   expect_alike("a stall before many deadlines", cost_of_stalls(100_000), cost_of_stalls(10))
-  for seed in 0..300 { try_with_backlog(seed) }
+  for seed in 0..300 {
+    try_with_backlog(seed, Call.all.filter(call => call is not :interrupt))
+  }
+
+  for seed in 300..350 { try_with_backlog(seed, [:schedule_tagged, :interrupt, :pop]) }
+  for tags in [1, 100_000] {
+    expect_alike(
+      "a million held by {tags}",
+      cost_beside_held(million, tags),
+      cost_beside_held(1, 1),
+    )
+    compare_with_shifting(tags)
+  }
+}
+
+// Makes every call that needn't touch all of a paused group, while these events are held.
+fn cost_beside_held(held: Int, tags: Int) -> Int {
+  var rng = random.new(1), queue = CalendarQueue<Int>(round_limit: 2)
+  for i in 0..held { queue.schedule(rng.below(million), i, tag: i % tags) }
+  for tag in 0..tags { queue.pause(tag) }
+
+  start = cpu_time()
+  for step in 0..calls_in_a_load {
+    (paused, running) = (rng.below(tags), -1 - step % 100)
+    queue.schedule_after(rng.below(million), 0, tag: paused)
+    queue.pause(paused)
+    queue.resume(paused)
+    queue.shift(paused, 0)
+    if queue.paused_since(paused) != 0 or queue.held() != held + step + 1 {
+      panic("a pause was lost")
+    }
+
+    queue.schedule_after(5, 0, tag: running)
+    queue.move(running, queue.now() + 10)
+    queue.pause(running)
+    queue.shift(running, 1)
+    queue.resume(running)
+    if queue.events_of(running).size != queue.stats().size { panic("a held event was counted") }
+    stall(edit queue, 1, none)
+    queue.cancel(running)
+  }
+
+  cpu_time() - start
+}
+
+// A million events are shared among the tags, and each call is made for every tag in turn.
+fn compare_with_shifting(tags: Int) {
+  var rng = random.new(1), queue = CalendarQueue<Int>()
+  for i in 0..million { queue.schedule(rng.below(1000 * million), i, tag: i % tags) }
+
+  usual = cost_for_each(tags, tag => queue.shift(tag, 1))
+  expect_alike("listing", cost_for_each(tags, tag => queue.events_of(tag).size), usual)
+  expect_alike("pausing", cost_for_each(tags, tag => queue.pause(tag)), usual)
+  expect_alike("listing if held", cost_for_each(tags, tag => queue.events_of(tag).size), usual)
+  expect_alike("shifting if held", cost_for_each(tags, tag => queue.shift(tag, 1)), usual)
+  expect_alike("resuming", cost_for_each(tags, tag => queue.resume(tag)), usual)
+}
+
+fn cost_for_each<E>(tags: Int, count_of: fn(Tag) -> Int fails E) -> Int fails E {
+  start = cpu_time()
+  for tag in 0..tags {
+    if count_of(tag) != million / tags { panic("a call missed some of a tag's events") }
+  }
+
+  cpu_time() - start
 }
 
 // Two jobs are due at each of the next thousand beats of a clock.
@@ -51,10 +116,10 @@ fn stall(edit queue: CalendarQueue<Int>, delay: Int, tag: Tag?) {
 
 // Draws a load, and a backlog of later events that it never touches. The two together should cost
 // about as much as they do apart.
-fn try_with_backlog(seed: Int) {
+fn try_with_backlog(seed: Int, calls: [Call]) {
   var rng = random.new(seed)
   backlog = draw_backlog(edit rng)
-  load = List.filled_by(1 + rng.below(5), _ => draw_burst(edit rng))
+  load = List.filled_by(1 + rng.below(5), _ => draw_burst(edit rng, calls))
   apart = cost_of(backlog, []) + cost_of([], load)
   expect_alike("load {seed} with its backlog", cost_of(backlog, load), apart)
 }
@@ -64,7 +129,16 @@ data Booking { time: Int, tag: Tag? }
 // Many calls of one kind, for evenly spaced times and tags.
 data Burst { call: Call, size: Int, delay: Int, gap: Int, tag_step: Int }
 
-type Call = schedule | schedule_tagged | cancel | move | shift | pop | stall | stall_tagged
+type Call =
+  | schedule
+  | schedule_tagged
+  | cancel
+  | move
+  | shift
+  | pop
+  | stall
+  | stall_tagged
+  | interrupt
 
 // No load gets as far as 2^42.
 fn draw_backlog(edit rng: random.Rng) -> List<Booking> {
@@ -76,9 +150,9 @@ fn draw_backlog(edit rng: random.Rng) -> List<Booking> {
   })
 }
 
-fn draw_burst(edit rng: random.Rng) -> Burst {
+fn draw_burst(edit rng: random.Rng, calls: [Call]) -> Burst {
   Burst {
-    call: Call.all[rng.below(Call.all.size)],
+    call: calls[rng.below(calls.size)],
     size: 1 + rng.below(1 << rng.below(11)),
     delay: 1 + rng.below(1 << rng.below(20)),
     gap: rng.below(1 << rng.below(14)),
@@ -116,6 +190,11 @@ fn Burst.run(self, edit queue: CalendarQueue<Int>, waiting: Int) {
       :pop => if queue.size() > waiting { _ = queue.pop() }
       :stall => stall(edit queue, @delay, none)
       :stall_tagged => stall(edit queue, @delay, tag)
+      :interrupt => if is_new_tag {
+        queue.pause(tag)
+        queue.schedule_after(delay, 0, tag: tag)
+        queue.resume(tag)
+      }
     }
   }
 }
