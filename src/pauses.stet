@@ -13,7 +13,11 @@ pub type Pause<T: Owned> {
   pub readonly events: List<Event<T>>,
 }
 
-pub type Pauses<T: Owned> { by_tag: Map<Tag, Pause<T>>, pub readonly event_count: Int }
+pub type Pauses<T: Owned> {
+  by_tag: Map<Tag, Pause<T>>,
+  pub readonly event_count: Int,
+  room: Size = 0,  // The most tags that the map has had since it was last shrunk.
+}
 
 pub fn Pauses.new() -> Pauses<T> { Pauses { by_tag: Map(), event_count: 0 } }
 
@@ -39,7 +43,13 @@ pub fn Pauses.nest(edit self, tag: Tag, change: Int) {
 
 // Ends a tag's only pause, and returns its events in order.
 pub fn Pauses.end(edit self, tag: Tag) -> List<Event<T>> {
+  @room = max(@room, @by_tag.size)
   pause = @by_tag.swap_remove(tag) else never
+  if @room > 4 * @by_tag.size + 64 {
+    @by_tag.shrink_to_fit()
+    @room = @by_tag.size
+  }
+
   @event_count -= pause.events.size
   in_order(pause.events)
 }

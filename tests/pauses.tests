@@ -179,3 +179,18 @@ test "a clock can be stopped for more ticks than an Int can hold" {
   expect queue.resume(1) == 1
   expect queue.pop()?.time == Int.max_value()
 }
+
+test "the last of many pauses keep their events as the others end" {
+  var queue = CalendarQueue<Text>()
+  for tag in 0..1000 {
+    queue.pause(tag)
+    queue.schedule(tag, "{tag}", tag: tag)
+  }
+
+  for tag in 0..998 {
+    expect queue.resume(tag) == 1 and queue.pop()?.value == "{tag}"
+  }
+
+  expect queue.paused_tags() == [998, 999] and queue.held() == 2
+  expect described(queue.events_of(999)) == "999@999.0"
+}
