@@ -13,7 +13,7 @@ import ./src/events {
   are_in_order, at_other_times, at_time, includes, with_event, with_tag, without_tag,
 }
 import ./src/moves { Change, Request }
-import ./src/pauses { Pauses, translated }
+import ./src/pauses { Pauses, are_moved, translated }
 import ./src/present { Present }
 import ./src/room { counted }
 import ./src/tag_filter { TagFilter }
@@ -111,6 +111,9 @@ pub type CalendarQueue<T: Owned> {
       @reaction_tags.has(event.time, tag)
     }
   }
+  // No event is pending while its tag is paused.
+  claim every event in @order { not @is_paused(event.tag) }
+  claim @pauses.are_before(@present.time, @arrivals)
   claim every pub method { @has_right_reactions(old self) }
   claim every pub method {
     @round_limit == old @round_limit and @reaction_limit == old @reaction_limit
@@ -125,6 +128,7 @@ pub fn CalendarQueue.new(
 ) -> CalendarQueue<T> {
   claim result.round_limit == round_limit and result.reaction_limit == reaction_limit
   claim result.now() == start and result.pending().is_empty()
+  claim every tag: Tag { not result.is_paused(tag) }
 
   // No phase has run yet, so every event for the starting time goes in round 0.
   claim result.last_rank() == (start, 0, -1, -1)
@@ -172,7 +176,7 @@ pub inline fn CalendarQueue.schedule(
   claim fails == (time < (old self).now())
   claim if fails { identical(self, old self) }
   claim @last_rank() == (old self).last_rank()
-  claim if succeeds { @has_gained_only(time, old value, phase, tag, old self) }
+  claim if succeeds { @has_added(time, old value, phase, tag, old self) }
 
   refuse_past(time, @now())
   @add(time, value, phase, tag)
@@ -189,9 +193,7 @@ pub inline fn CalendarQueue.schedule_after(
   claim succeeds == (0 <= delay <= Int.max_value() - (old self).now())
   claim if fails { identical(self, old self) }
   claim @last_rank() == (old self).last_rank()
-  claim if succeeds {
-    @has_gained_only(@now() + delay, old value, phase, tag, old self)
-  }
+  claim if succeeds { @has_added(@now() + delay, old value, phase, tag, old self) }
 
   time = offset(@now(), delay)
   refuse_past(time, @now())
@@ -227,6 +229,10 @@ pub inline fn CalendarQueue.pop<T: Owned + Copy>(edit self) -> Event<T>? fails S
     rank(event) > (old self).last_rank() and @now() >= (old self).now()
   }
 
+  // No event leaves while its tag is paused, and no stopped clock moves.
+  claim if succeeds and result is some(event) { not @is_paused(event.tag) }
+  claim identical(@pauses, old @pauses)
+
   // Nothing that was booked in advance counts against an instant.
   claim if @now() != (old self).now() or (old self).present.phase < 0 { @reaction_count() == 0 }
 
@@ -247,10 +253,14 @@ pub inline fn CalendarQueue.pop<T: Owned + Copy>(edit self) -> Event<T>? fails S
 // Cancels a tag's events, whether pending or held, and returns them in order.
 pub fn CalendarQueue.cancel(edit self, tag: Tag) -> ignorable List<Event<T>> {
   claim @last_rank() == (old self).last_rank()
-  claim identical(result, with_tag((old self).pending(), tag))
+  claim identical(result, (old self).group(tag))
   claim identical(@pending(), without_tag((old self).pending(), tag))
+  claim @held_events(tag).is_empty() and @pauses.has_changed_only_events(tag, old @pauses)
 
-  if @pauses.has(tag) { return @pauses.remove_events(tag) }
+  if @pauses.has(tag) {
+    proof events.order_is_unique(@order, without_tag(@order, tag))
+    return @pauses.remove_events(tag)
+  }
 
   canceled = @events.remove_tagged(tag)
   proof events.order_is_unique(canceled, with_tag(@order, tag))
@@ -267,9 +277,16 @@ pub fn CalendarQueue.move(edit self, tag: Tag, time: Int) -> ignorable Int fails
   claim fails == (time < (old self).now())
   claim if fails { identical(self, old self) }
   claim @last_rank() == (old self).last_rank()
-  claim if succeeds { result == with_tag((old self).pending(), tag).size }
-  claim if succeeds { @has_moved(tag, :to(time), old self) }
-  claim if succeeds {
+  claim if succeeds { result == (old self).group(tag).size }
+  claim if succeeds and @is_paused(tag) {
+    Int.of(@clock(tag) + (time - @now())) is some(stopped)
+      and @has_moved_held(tag, :to(stopped), old self)
+  }
+
+  claim (old self).is_paused(tag) == @is_paused(tag)
+  claim @is_paused(tag) or identical(@pauses, old @pauses)
+  claim if succeeds and not @is_paused(tag) { @has_moved(tag, :to(time), old self) }
+  claim if succeeds and not @is_paused(tag) {
     @has_kept_others(tag, old self) and @has_kept_turns(tag, :to(time), old self)
   }
 
@@ -283,6 +300,7 @@ pub fn CalendarQueue.move(edit self, tag: Tag, time: Int) -> ignorable Int fails
     return @move_held(tag, :to(translated(time, @now(), pause.since) else never))
   }
 
+  prove every event in @order { event.arrival < @arrivals }
   request = @request(tag, :to(time))
   spec group = with_tag(@order, tag)
   may_be_reaction = @reactions > 0 and @reaction_tags.may_have(@now(), tag)
@@ -306,16 +324,19 @@ pub fn CalendarQueue.move(edit self, tag: Tag, time: Int) -> ignorable Int fails
 // Like `move`, but adds `ticks` to each event's own time. If any would land in the past, none is
 // shifted. A shift of 0 changes nothing. A paused tag's times and past are on its stopped clock.
 pub fn CalendarQueue.shift(edit self, tag: Tag, ticks: Int) -> ignorable Int fails BadTime {
-  claim fails == any event in (old self).pending() {
-    event.tag == tag and not (@now() <= event.time + ticks <= Int.max_value())
-  }
-
+  claim fails == not (old self).can_shift(tag, ticks)
   claim if fails { identical(self, old self) }
   claim @last_rank() == (old self).last_rank()
-  claim if succeeds { result == with_tag((old self).pending(), tag).size }
+  claim if succeeds { result == (old self).group(tag).size }
   claim if ticks == 0 { identical(self, old self) }
-  claim if succeeds and ticks != 0 { @has_moved(tag, :by(ticks), old self) }
-  claim if succeeds and ticks != 0 {
+  claim if succeeds and ticks != 0 and @is_paused(tag) {
+    @has_moved_held(tag, :by(ticks), old self)
+  }
+
+  claim (old self).is_paused(tag) == @is_paused(tag)
+  claim @is_paused(tag) or identical(@pauses, old @pauses)
+  claim if succeeds and ticks != 0 and not @is_paused(tag) { @has_moved(tag, :by(ticks), old self) }
+  claim if succeeds and ticks != 0 and not @is_paused(tag) {
     @has_kept_others(tag, old self) and @has_kept_turns(tag, :by(ticks), old self)
   }
 
@@ -330,6 +351,7 @@ pub fn CalendarQueue.shift(edit self, tag: Tag, ticks: Int) -> ignorable Int fai
 
   if @pauses.has(tag) { return @shift_held(tag, ticks) }
 
+  prove every event in @order { event.arrival < @arrivals }
   request = @request(tag, :by(ticks))
   spec group = with_tag(@order, tag)
   count = if ticks > 0 and @events.postpone(request, proof_only(group)) {
@@ -357,6 +379,7 @@ pub fn CalendarQueue.cancel_instant(edit self) -> ignorable List<Event<T>> {
   claim @last_rank() == (old self).last_rank()
   claim identical(result, at_time((old self).pending(), @now()))
   claim identical(@pending(), at_other_times((old self).pending(), @now()))
+  claim identical(@pauses, old @pauses)
 
   // No stall outlasts this.
   claim @reaction_count() == 0 and not @is_out_of_rounds()
@@ -372,9 +395,20 @@ pub fn CalendarQueue.cancel_instant(edit self) -> ignorable List<Event<T>> {
 // Stops a tag's clock and holds its events, and returns how many there are. Pauses nest, and the
 // clock stays where the first one stopped it.
 pub fn CalendarQueue.pause(edit self, tag: Tag) -> ignorable Int {
+  claim @last_rank() == (old self).last_rank() and @pauses.has_changed_only(tag, old @pauses)
+  claim @pause_count(tag) == (old self).pause_count(tag) + 1
+  claim @clock(tag) == (old self).clock(tag)
+  claim identical(@pending(), without_tag((old self).pending(), tag))
+  claim result == (old self).group(tag).size and result == @held_events(tag).size
+  claim every event in (old self).group(tag) {
+    includes(@held_events(tag), Event { ..event, round: 0 })
+  }
+
   if @pauses.has(tag) {
+    proof events.order_is_unique(@order, without_tag(@order, tag))
     @pauses.nest(tag, 1)
   } else {
+    proof @events.group_has_own_arrivals(tag, with_tag(@order, tag))
     group = @cancel(tag)
     @pauses.begin(tag, @now(), group)
   }
@@ -385,6 +419,27 @@ pub fn CalendarQueue.pause(edit self, tag: Tag) -> ignorable Int {
 // Ends one of a tag's pauses, if it has any, and returns how many events that releases. The last
 // one schedules the held events again in their order, each for now plus the ticks that it has left.
 pub fn CalendarQueue.resume(edit self, tag: Tag) -> ignorable Int fails BadTime {
+  spec pauses_before = (old self).pause_count(tag)
+
+  claim fails
+    == (pauses_before == 1 and any event in (old self).held_events(tag) {
+      @now() + (event.time - (old self).clock(tag)) > Int.max_value()
+    })
+
+  claim if fails or pauses_before == 0 { identical(self, old self) }
+  claim @last_rank() == (old self).last_rank() and @pauses.has_changed_only(tag, old @pauses)
+  claim if succeeds { @pause_count(tag) == max(pauses_before - 1, 0) }
+  claim if succeeds {
+    result == if pauses_before == 1 { (old self).group(tag).size } else { 0 }
+  }
+
+  claim if succeeds and pauses_before == 1 { @has_released(tag, result, old self) }
+  claim if pauses_before > 1 {
+    identical(@pending(), (old self).pending())
+      and identical(@held_events(tag), (old self).held_events(tag))
+      and @clock(tag) == (old self).clock(tag)
+  }
+
   pause = @pauses.get(tag) else return 0
   if pause.depth > 1 {
     @pauses.nest(tag, -1)
@@ -394,7 +449,14 @@ pub fn CalendarQueue.resume(edit self, tag: Tag) -> ignorable Int fails BadTime 
   if not pause.can_end(@now()) { fail :out_of_range }
 
   (since, count) = (pause.since, pause.events.size)
-  for event in take @pauses.end(tag) {
+  group = @pauses.end(tag)
+  spec (all, ended) = (group, @pauses)
+  for turn, event in take group {
+    invariant identical(@pauses, ended) and @present == old @present
+    invariant @last_rank() == (old self).last_rank() and @arrivals == old @arrivals + turn
+    invariant @round_limit == old @round_limit and @reaction_limit == old @reaction_limit
+    invariant @has_released(tag, turn, old self) and @has_right_reactions(old self)
+
     @add_pending(translated(event.time, since, @now()) else never, event.value, event.phase, tag)
   }
 
@@ -402,18 +464,33 @@ pub fn CalendarQueue.resume(edit self, tag: Tag) -> ignorable Int fails BadTime 
 }
 
 // The time at which a tag's clock was stopped, if it's paused.
-pub fn CalendarQueue.paused_since(self, tag: Tag) -> Int? { @pauses.get(tag)?.since }
+pub fn CalendarQueue.paused_since(self, tag: Tag) -> Int? {
+  claim result == if @is_paused(tag) { some(@clock(tag)) } else { none }
+
+  @pauses.get(tag)?.since
+}
 
 // The tags that are paused, lowest first.
-pub fn CalendarQueue.paused_tags(self) -> List<Tag> { @pauses.tags() }
+pub fn CalendarQueue.paused_tags(self) -> List<Tag> {
+  claim every tag: Tag { result.has(tag) == @is_paused(tag) }
+  claim every j in 0..result.size {
+    every i in 0..j { result[i] < result[j] }
+  }
+
+  @pauses.tags()
+}
 
 // The number of events that are held, under all tags.
-pub fn CalendarQueue.held(self) -> Int { @pauses.event_count }
+pub fn CalendarQueue.held(self) -> Int {
+  claim result == @paused_tags().sum(tag => @held_events(tag).size)
+
+  @pauses.event_count
+}
 
 // Returns copies of a tag's events, whether pending or held, in order. A held event has round 0,
 // and its time is on the stopped clock.
 pub fn CalendarQueue.events_of<T: Owned + Copy>(self, tag: Tag) -> List<Event<T>> {
-  claim identical(result, with_tag(@pending(), tag))
+  claim identical(result, @group(tag))
 
   if @pauses.get(tag) is some(pause) { return pause.listed() }
   @events.events_of(tag, proof_only(with_tag(@order, tag)))
@@ -441,7 +518,7 @@ simd fn CalendarQueue.pop_and_advance<T: Owned + Copy>(edit self) -> Event<T>? f
 
   claim if succeeds { identical(result, (old self).pending().first()) }
   claim if succeeds and result is some(event) { @has_popped(event, old self) }
-  claim @has_right_reactions(old self)
+  claim @has_right_reactions(old self) and identical(@pauses, old @pauses)
 
   proof @knows_first()
   proof @present.counts_popped(@order, @arrivals)
@@ -473,6 +550,7 @@ fn CalendarQueue.stall<T: Owned + Copy>(self) -> Stalled<T> {
 
 inline fn CalendarQueue.add(edit self, time: Int, take value: T, phase: Phase, tag: Tag?) {
   proved require time >= @now()
+  claim @has_added(time, value, phase, tag, old self)
 
   if tag is some(number) and @pauses.has(number) {
     @pauses.hold(number, Event { time, round: 0, phase, arrival: @arrivals, tag, value }, @now())
@@ -483,8 +561,8 @@ inline fn CalendarQueue.add(edit self, time: Int, take value: T, phase: Phase, t
 }
 
 inline fn CalendarQueue.add_pending(edit self, time: Int, take value: T, phase: Phase, tag: Tag?) {
-  proved require time >= @now()
-  claim @has_gained_only(time, value, phase, tag, old self)
+  proved require time >= @now() and not @is_paused(tag)
+  claim @has_gained_only(time, value, phase, tag, old self) and identical(@pauses, old @pauses)
 
   round = @present.round_for(time, phase)
   if @present.is_reaction(time, @arrivals) {
@@ -500,6 +578,12 @@ inline fn CalendarQueue.add_pending(edit self, time: Int, take value: T, phase: 
 }
 
 fn CalendarQueue.shift_held(edit self, tag: Tag, ticks: Int) -> Int fails BadTime {
+  proved require @is_paused(tag)
+  claim fails == not (old self).can_shift(tag, ticks)
+  claim if fails or ticks == 0 { identical(self, old self) }
+  claim if succeeds { result == (old self).held_events(tag).size }
+  claim if succeeds and ticks != 0 { @has_moved_held(tag, :by(ticks), old self) }
+
   pause = @pauses.get(tag) else never
   if ticks == 0 { return pause.events.size }
 
@@ -512,6 +596,12 @@ fn CalendarQueue.shift_held(edit self, tag: Tag, ticks: Int) -> Int fails BadTim
 
 // The change is in terms of the tag's stopped clock.
 fn CalendarQueue.move_held(edit self, tag: Tag, change: Change) -> Int {
+  proved require @is_paused(tag) and every event in @held_events(tag) {
+    @clock(tag) <= change.new_time(event.time) <= Int.max_value()
+  }
+
+  claim result == (old self).held_events(tag).size and @has_moved_held(tag, change, old self)
+
   count = (@pauses.get(tag) else never).events.size
   @pauses.reschedule(tag, change, @arrivals)
   @arrivals = counted(@arrivals, count)
@@ -542,6 +632,29 @@ pub spec fn CalendarQueue.pending(self) -> [Event<T>] {
 }
 
 pub spec fn CalendarQueue.is_pending(self, event: Event<T>) -> Bool { includes(@pending(), event) }
+
+// How many of a tag's pauses are still to be resumed.
+pub spec fn CalendarQueue.pause_count(self, tag: Tag) -> Int { @pauses.depth(tag) }
+
+pub spec fn CalendarQueue.is_paused(self, tag: Tag?) -> Bool {
+  tag is some(number) and @pause_count(number) > 0
+}
+
+// A tag's held events, in order of rank. It has none unless it's paused.
+pub spec fn CalendarQueue.held_events(self, tag: Tag) -> [Event<T>] {
+  claim every event in result { event.tag == tag and event.round == 0 }
+  claim are_in_order(result)
+
+  @pauses.held(tag)
+}
+
+// All of a tag's events, in order of rank.
+pub spec fn CalendarQueue.group(self, tag: Tag) -> [Event<T>] {
+  if @is_paused(tag) { @held_events(tag) } else { with_tag(@pending(), tag) }
+}
+
+// The time on a tag's clock, which is now unless it's stopped.
+pub spec fn CalendarQueue.clock(self, tag: Tag) -> Int { @pauses.since(tag) else @present.time }
 
 // Events leave in order of rank.
 pub spec fn rank<T: Owned>(event: Event<T>) -> (Int, Int, Int, Int) {
@@ -592,7 +705,76 @@ spec fn CalendarQueue.is_described_by(self, stall: Stalled<T>) -> Bool {
     and identical(stall.circulating, at_time(@pending(), @now()))
 }
 
-// Whether just one event has been added. It's the latest to arrive, and has the first round in
+// Whether just one event has been added, which is held if its tag is paused.
+spec fn CalendarQueue.has_added(
+  self,
+  time: Int,
+  value: T,
+  phase: Phase,
+  tag: Tag?,
+  before: CalendarQueue<T>,
+) -> Bool {
+  if tag is some(number) and before.is_paused(number) {
+    @has_held_only(time - before.now(), value, phase, number, before)
+  } else {
+    @has_gained_only(time, value, phase, tag, before) and identical(@pauses, before.pauses)
+  }
+}
+
+// Whether just one more event is held. It's the latest to arrive.
+spec fn CalendarQueue.has_held_only(
+  self,
+  ticks_left: Int,
+  value: T,
+  phase: Phase,
+  tag: Tag,
+  before: CalendarQueue<T>,
+) -> Bool {
+  time = Int.of(before.clock(tag) + ticks_left) else return false
+  event = Event { time, round: 0, phase, arrival: before.arrivals, tag, value }
+  identical(@held_events(tag), with_event(before.held_events(tag), event))
+    and @has_changed_only_held(tag, before)
+    and every other in before.held_events(tag) { other.arrival < event.arrival }
+}
+
+spec fn CalendarQueue.has_moved_held(
+  self,
+  tag: Tag,
+  change: Change,
+  before: CalendarQueue<T>,
+) -> Bool {
+  are_moved(@held_events(tag), before.held_events(tag), change, before.arrivals)
+    and @has_changed_only_held(tag, before)
+}
+
+spec fn CalendarQueue.has_changed_only_held(self, tag: Tag, before: CalendarQueue<T>) -> Bool {
+  identical(@pending(), before.pending()) and @pauses.has_changed_only_events(tag, before.pauses)
+}
+
+// Whether the first `count` of a tag's held events are all that has become pending. Each has the
+// ticks that it had left, and has arrived in turn after all others.
+spec fn CalendarQueue.has_released(self, tag: Tag, count: Int, before: CalendarQueue<T>) -> Bool {
+  held = before.held_events(tag)
+  0 <= count <= held.size
+    and @pending().size == before.pending().size + count
+    and (every event in before.pending() { @is_pending(event) and event.arrival < before.arrivals })
+    and every turn in 0..count {
+      any event in @pending() {
+        event.time - before.now() == held[turn].time - before.clock(tag)
+          and event.round == before.present.round_at(event.time, event.phase)
+          and event.arrival == before.arrivals + turn
+          and (event.phase, event.tag) == (held[turn].phase, held[turn].tag)
+          and identical(event.value, held[turn].value)
+      }
+    }
+}
+
+// Whether each of a tag's events would still fit, and not be in the past by the tag's clock.
+spec fn CalendarQueue.can_shift(self, tag: Tag, ticks: Int) -> Bool {
+  every event in @group(tag) { @clock(tag) <= event.time + ticks <= Int.max_value() }
+}
+
+// Whether just one event has become pending. It's the latest to arrive, and has the first round in
 // which it follows the last event that left.
 spec fn CalendarQueue.has_gained_only(
   self,

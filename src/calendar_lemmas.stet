@@ -14,6 +14,11 @@ pub proof fn Calendar.earliest_is_first(self) {
   @ring.leads(@store)
 }
 
+pub proof fn Calendar.group_has_own_arrivals(self, tag: Tag, group: [Event<T>]) {
+  require @is_group(tag, group)
+  claim events.have_own_arrivals(group)
+}
+
 proof fn Calendar.store_is_earlier(self, arrival: Int) {
   require @is_latest(arrival)
   claim @store.is_latest(arrival)

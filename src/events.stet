@@ -105,6 +105,24 @@ pub spec fn arrive_in_turn<T: Owned>(events: [Event<T>], added: [Event<T>]) -> B
   }
 }
 
+pub spec fn have_own_arrivals<T: Owned>(events: [Event<T>]) -> Bool {
+  every j in 0..events.size {
+    every i in 0..j { events[i].arrival != events[j].arrival }
+  }
+}
+
+// Puts some events in order.
+pub spec fn arranged<T: Owned>(events: [Event<T>]) -> [Event<T>] {
+  opaque
+
+  claim result.size == events.size
+  claim every event: Event<T> { includes(result, event) == includes(events, event) }
+  claim if have_own_arrivals(events) { are_in_order(result) }
+
+  last = events.last() else return []
+  with_event(arranged(events[..events.size - 1]), last)
+}
+
 pub spec fn with_tag<T: Owned>(events: [Event<T>], tag: Tag) -> [Event<T>] {
   opaque
 
