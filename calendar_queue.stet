@@ -433,7 +433,10 @@ pub fn CalendarQueue.resume(edit self, tag: Tag) -> ignorable Int fails BadTime 
     result == if pauses_before == 1 { (old self).group(tag).size } else { 0 }
   }
 
-  claim if succeeds and pauses_before == 1 { @has_released(tag, result, old self) }
+  claim if succeeds and pauses_before == 1 {
+    are_released(@pending(), (old self).held_events(tag), (old self).clock(tag), old self)
+  }
+
   claim if pauses_before > 1 {
     identical(@pending(), (old self).pending())
       and identical(@held_events(tag), (old self).held_events(tag))
@@ -450,16 +453,7 @@ pub fn CalendarQueue.resume(edit self, tag: Tag) -> ignorable Int fails BadTime 
 
   (since, count) = (pause.since, pause.events.size)
   group = @pauses.end(tag)
-  spec (all, ended) = (group, @pauses)
-  for turn, event in take group {
-    invariant identical(@pauses, ended) and @present == old @present
-    invariant @last_rank() == (old self).last_rank() and @arrivals == old @arrivals + turn
-    invariant @round_limit == old @round_limit and @reaction_limit == old @reaction_limit
-    invariant @has_released(tag, turn, old self) and @has_right_reactions(old self)
-
-    @add_pending(translated(event.time, since, @now()) else never, event.value, event.phase, tag)
-  }
-
+  @release(group, since)
   count
 }
 
@@ -563,6 +557,7 @@ inline fn CalendarQueue.add(edit self, time: Int, take value: T, phase: Phase, t
 inline fn CalendarQueue.add_pending(edit self, time: Int, take value: T, phase: Phase, tag: Tag?) {
   proved require time >= @now() and not @is_paused(tag)
   claim @has_gained_only(time, value, phase, tag, old self) and identical(@pauses, old @pauses)
+  claim @arrivals == old @arrivals + 1
 
   round = @present.round_for(time, phase)
   if @present.is_reaction(time, @arrivals) {
@@ -575,6 +570,27 @@ inline fn CalendarQueue.add_pending(edit self, time: Int, take value: T, phase: 
   @order = proof_only(with_event(@order, event))
   @events.add(event)
   @arrivals += 1
+}
+
+// Schedules the events that were held by a clock which was stopped at `since`.
+fn CalendarQueue.release(edit self, take group: List<Event<T>>, since: Int) {
+  proved require every event in group {
+    not @is_paused(event.tag) and 0 <= event.time - since <= Int.max_value() - @now()
+  }
+
+  claim are_released(@pending(), old group, since, old self) and @has_right_reactions(old self)
+  claim @last_rank() == (old self).last_rank() and identical(@pauses, old @pauses)
+
+  spec all = group
+  for turn, event in take group {
+    invariant identical(@pauses, old @pauses) and @arrivals == old @arrivals + turn
+    invariant @present == old @present and @last_rank() == (old self).last_rank()
+    invariant are_released(@order, all[..turn], since, old self)
+    invariant every each in @order { includes(old @order, each) or each.arrival >= old @arrivals }
+
+    time = translated(event.time, since, @now()) else never
+    @add_pending(time, event.value, event.phase, event.tag)
+  }
 }
 
 fn CalendarQueue.shift_held(edit self, tag: Tag, ticks: Int) -> Int fails BadTime {
@@ -751,20 +767,25 @@ spec fn CalendarQueue.has_changed_only_held(self, tag: Tag, before: CalendarQueu
   identical(@pending(), before.pending()) and @pauses.has_changed_only_events(tag, before.pauses)
 }
 
-// Whether the first `count` of a tag's held events are all that has become pending. Each has the
-// ticks that it had left, and has arrived in turn after all others.
-spec fn CalendarQueue.has_released(self, tag: Tag, count: Int, before: CalendarQueue<T>) -> Bool {
-  held = before.held_events(tag)
-  0 <= count <= held.size
-    and @pending().size == before.pending().size + count
-    and (every event in before.pending() { @is_pending(event) and event.arrival < before.arrivals })
-    and every turn in 0..count {
-      any event in @pending() {
-        event.time - before.now() == held[turn].time - before.clock(tag)
+// Whether the pending events have gained just these, from a clock that was stopped at `since`. Each
+// has the ticks that it had left, and has arrived in turn after all others.
+spec fn are_released<T: Owned>(
+  pending: [Event<T>],
+  held: [Event<T>],
+  since: Int,
+  before: CalendarQueue<T>,
+) -> Bool {
+  pending.size == before.order.size + held.size
+    and (every event in before.order {
+      includes(pending, event) and event.arrival < before.arrivals
+    })
+    and every turn, original in held {
+      any event in pending {
+        event.time - before.present.time == original.time - since
           and event.round == before.present.round_at(event.time, event.phase)
           and event.arrival == before.arrivals + turn
-          and (event.phase, event.tag) == (held[turn].phase, held[turn].tag)
-          and identical(event.value, held[turn].value)
+          and (event.phase, event.tag) == (original.phase, original.tag)
+          and identical(event.value, original.value)
       }
     }
 }

@@ -26,7 +26,7 @@ pub fn waits_out_a_pause(edit queue: CalendarQueue<Int>, tag: Tag, pops: Size) {
     invariant identical(queue.held_events(tag), held)
 
     event = queue.pop()
-    prove event?.tag != tag
+    prove event?.tag != tag  // This is the first half of the rule, though no claim needs it.
   }
 
   queue.resume(tag)
