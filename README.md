@@ -55,7 +55,49 @@ values, including the 400 MB list. Larger values take more, and the list has a c
 | With tags that are scattered like hashes | 2.4 GB |
 
 `cancel_instant` then returns another such list. Neither limit counts the events that a loop books
-for later times.
+for later times, or for a paused tag.
+
+## Pausing
+`pause(tag)` stops one tag's clock while the rest of the simulation goes on. Here a machine breaks
+down, and its work waits for the repair.
+
+```stet
+import sim/calendar_queue { CalendarQueue }
+
+const machine = 1
+
+fn main() {
+  var queue = CalendarQueue<Text>()
+  queue.schedule(30, "finish", tag: machine)
+  queue.schedule(10, "down")
+  queue.schedule(12, "order")
+
+  while queue.pop() is some(event) {
+    Console.print("{event.time}: {event.value}")
+    if event.value == "down" {
+      queue.pause(machine)
+      queue.schedule_after(40, "repaired")  // This has no tag, or it would be held too.
+    }
+
+    if event.value == "order" { queue.schedule_after(5, "setup", tag: machine) }
+    if event.value == "repaired" { queue.resume(machine) }
+  }
+}
+```
+
+This prints `10: down`, `12: order`, `50: repaired`, `55: setup` and `70: finish`.
+- A paused tag's events are *held*, and each keeps its *ticks left*. They aren't pending, so `pop`,
+  `peek`, `size`, `is_empty`, `stats`, `cancel_instant` and stalls leave them out. If the queue runs
+  dry, `paused_tags()` and `held()` say what's stuck.
+- A held event shows round 0, and its time on the stopped clock, which is the time of the pause plus
+  its ticks left. Held events are in order of time, phase and arrival.
+- `schedule` and `move` still take a time on the running clock, and leave the events held with that
+  time minus now as their ticks left. `shift` adds to the ticks left, and is refused by the stopped
+  clock. `cancel` removes held events too.
+- Pauses nest, and each needs its own `resume`. Nothing else ends one, even if the tag has no events.
+- The last `resume` schedules the held events again in order, each for now plus its ticks left. Like
+  moved events, they get new arrivals and rounds, and can be reactions. It fails with
+  `BadTime.out_of_range` if a time wouldn't fit.
 
 ## Calls
 | Call | What it does |
@@ -70,11 +112,17 @@ for later times.
 | `cancel_instant()` | The same, for all the events that are pending now. This ends a stall. |
 | `move(tag, time)` | Puts a tag's events at one time, and returns how many there are. |
 | `shift(tag, ticks)` | Makes each of them later, or earlier if `ticks` is negative. |
+| `pause(tag)` | Stops a tag's clock, and returns how many events it has. |
+| `resume(tag)` | Ends one pause, if there is one, and returns how many events that released. |
+| `events_of(tag)` | Gives copies of a tag's events in order, whether pending or held. |
+| `paused_since(tag)` | Gives the time on a tag's stopped clock, or none. |
+| `paused_tags()`, `held()` | Give the paused tags, lowest first, and the number of held events. |
 | `stats()` | Gives `bucket_width`, `bucket_sizes`, `stale_entries`, `resizes` and `retunes`. It can be printed, and has `bucket_count()`, `empty_buckets()` and `fullest_bucket()`. |
 
 An `Event<T>` has `time`, `round`, `phase`, `arrival`, `tag` and `value`. A time in the past fails
 with `BadTime.in_past`, and one that doesn't fit in an Int with `BadTime.out_of_range`. A call that
-fails changes nothing. `T` has to be copyable, but values are only copied to report a stall.
+fails changes nothing. `T` has to be copyable, but values are only copied to report a stall
+and by `events_of`.
 
 ## Speed
 `schedule` and `pop` typically take constant time, averaged over the resizes. When many events fall
@@ -83,10 +131,15 @@ moving or shifting costs about as much as sorting the group. It's quickest for a
 such as a timer, that's put off to a later time, and above all if tags count up from 0. Reporting a
 stall costs about as much as sorting its list.
 
+Pausing, resuming or listing a group also costs about as much as sorting it, though a timer has no
+shortcut there. Scheduling for a paused tag takes constant time on average, and so does a pause inside
+another. Other calls never read the held events.
+
 An event takes about 32 bytes beside its value. A timer takes no more if tags count up from 0, though
 room is kept for up to twice as many tags as there are. With tags that are shared, or scattered like
 hashes, expect 100 to 130 bytes. An untagged event that ties with many others on time, round and phase
-takes about 2. The queue gives most of its memory back once it's much smaller.
+takes about 2. A held event takes about 32 to 70, and a paused tag about 70. The queue gives most of
+its memory back once it's much smaller.
 
 bench/simulate.stet runs two whole simulations for 20 million pops, as in
 `stet build bench/simulate.stet -o tmp/simulate && tmp/simulate network 1000000`. These times are
@@ -105,7 +158,8 @@ bench/main.stet times seven other loads, including those that defeat a classic c
 Start with src/calendar.stet. Each event has a slot in the *store*, where a tag's *home* slot is found
 by hashing. The *ring* links slots into one bucket for each day. The days that come next make a
 *week*, which is cut into minutes so short that most have one event or none. Untagged events that tie
-line up in a *crowd* behind the first of them, which alone needs a slot.
+line up in a *crowd* behind the first of them, which alone needs a slot. Held events are kept
+apart, in a list for each paused tag (src/pauses.stet).
 
 Claims and `ProofOnly` values cost nothing at run time. The terms that they use are in the files that
 end in _rules, and src/chains.stet describes the linked lists.
@@ -117,12 +171,12 @@ calendar_queue.stet and proved.stet.
   and give none only if the queue is empty. Each event that leaves comes after the one before, so the
   clock never runs backward. Only `pop` moves it.
 - **Nothing is lost or repeated.** Scheduling adds just that event, as the latest to arrive, and
-  popping removes just that one. `size` is the number of pending events.
-- **Rounds.** A new or moved event gets the first round in which it follows the last event popped,
-  or round 0 if none has been.
-- **Reactions.** A new, moved or shifted event is a reaction exactly if it's for the present instant
-  and an event of that instant has left. No call changes whether any other pending event is one, and
-  an instant begins with none, however many events were booked for it.
+  popping removes just that one. `size` is the number of pending events, and `held` of held ones.
+- **Rounds.** A pending event that's new, moved or resumed gets the first round in which it follows
+  the last event popped, or round 0 if none has been.
+- **Reactions.** A pending event that's new, moved, shifted or resumed is a reaction exactly if it's
+  for the present instant and an event of that instant has left. No call changes whether any other
+  pending event is one, and an instant begins with none, however many events were booked for it.
 - **Stalls.** `pop` stalls exactly when the next event is beyond the limit of rounds, or more reactions
   are pending than their limit. It then names that limit, or the one of rounds if both were passed,
   and lists that instant's pending events, in order. `cancel_instant` ends any stall.
@@ -131,8 +185,17 @@ calendar_queue.stet and proved.stet.
 - **Moving.** `move` and `shift` put each of a tag's events at its new time, leave no others with
   that tag, touch nothing else, and return how many there are. The events keep their values and
   phases. They arrive anew in their old order, so they go behind any that they now tie with.
-- **Refusals.** Scheduling, moving or shifting is refused exactly when a time would be in the past or
-  overflow. A call that fails changes nothing, and nor does a shift of 0.
+- **Pausing.** `pause` holds all of a tag's events and no others, each with its ticks left and its
+  arrival. No event is pending, or leaves, while its tag is paused. A stopped clock doesn't move, and
+  each pause takes one `resume`. Only a call that names the tag changes its held events, and
+  scheduling, moving or shifting gives them just the ticks left that were asked for.
+- **Resuming.** The last `resume` makes each held event pending once, with its value, phase and tag
+  and exactly the ticks that it had left. They arrive anew in their order, and no other event changes.
+- **Looking.** `events_of` gives just a tag's events, in order. `paused_since` gives its stopped
+  clock, and `paused_tags` just the paused tags, lowest first.
+- **Refusals.** Scheduling, moving, shifting or resuming is refused exactly when a time would be in
+  the past or overflow. A call that fails changes nothing, and nor does a shift of 0, or resuming a
+  tag that isn't paused.
 - **No panics.** Every index, sum and conversion in the package is safe, unless one of its counts
   passes 2^63 or it needs more than 2^44 slots.
 
@@ -143,10 +206,12 @@ Where the proofs stop:
 - They're checked for the types of value that this project uses, such as Int and Text.
 
 Your own claims can use `queue.pending()`, which lists the pending events in order, along with
-`is_pending(event)`, `is_reaction(event)`, `reaction_count()`, `last_rank()` and `rank(event)`. Even if
-you have none, Stet proves the package again for your type of value when you prove or release your
-program. That takes a minute or two for each type, the first time. Running, testing and building don't
-wait for it.
+`is_pending(event)`, `is_reaction(event)`, `reaction_count()`, `last_rank()` and `rank(event)`. For a
+tag, there are `is_paused`, `pause_count`, `clock`, `held_events` and `group`, which lists its events
+of either kind. A claim that a tagged event becomes pending needs to know that its tag isn't paused.
+Even if you have no claims, Stet proves the package again for your type of value when you prove or
+release your program. That takes a minute or two for each type, the first time. Running, testing and
+building don't wait for it.
 
 ## What's only tested
 - that calls end
@@ -158,5 +223,6 @@ Tests compare every call with a plain list, over runs that resize the ring. Scri
 long mixtures of calls with the plain queue in test/plain, and go past the limits on crowds, groups
 and visits, with up to 1.6 million events. They also run each benchmark load with a million events,
 and compare the simulations with checksums, which slow/simulations_on_plain.sh makes from the plain
-queue. test/costs.stet checks that neither a clock's period nor a backlog of later events makes calls
-much slower, and test/storms.stet runs multiplying loops up to the default limit of reactions.
+queue. test/costs.stet checks that no clock's period, backlog of later events or million held events
+makes calls much slower, and compares pausing, resuming and listing with shifting. test/storms.stet
+runs multiplying loops up to the default limit of reactions.
