@@ -1,18 +1,31 @@
 # Notes
 
+## Open questions
+- **What if an event is pending before the time that I advance to?** The ticket doesn't say. The event
+  would have to be lost, be made later or leave in the past, against rules 2, 8 or 3. So `advance_to`
+  is refused with a new failure, `EventDue`, and changes nothing. That includes an instant that's
+  unfinished or stalled. Held events never stand in the way.
+- **Should advancing to now start the instant afresh?** The ticket says that the instant starts fresh,
+  and makes no exception. But once an event of it has left, a new one could then leave out of order,
+  and a loop that advanced to now would never be stopped, against rules 1 and 5. So advancing to now
+  succeeds and changes nothing. If I pop an event at the very end of a step, what I then schedule for
+  that time is still a reaction.
+
 ## Rules that always hold
 1. My events leave in exactly the order of time, round, phase and arrival, whatever resizing has
    happened.
 2. No event is lost or repeated: each is pending, held, canceled, or has left once. One that I cancel
    never leaves.
-3. Time never runs backward. Scheduling, moving or shifting into the past is refused, and a refusal
-   changes nothing. For a shift of a paused tag, the past is that of its stopped clock.
+3. Time never runs backward. Scheduling, moving, shifting or advancing into the past is refused, and a
+   refusal changes nothing. For a shift of a paused tag, the past is that of its stopped clock.
 4. A reaction never runs before its cause.
 5. A loop that never advances time is stopped, however it multiplies, and I'm told which events are
    still circulating. An instant that stays within both my limit of rounds and my limit of reactions
    is never stopped, however many events I booked for it in advance.
 6. Canceling, moving, shifting, pausing or resuming a tag affects all of its events, and no others.
 7. No event leaves while its tag is paused, and each comes back with exactly the ticks it had left.
+8. Setting the clock changes no event's time.
+9. A held event keeps its ticks left, however far I set the clock.
 
 ## Other rules
 - Moving or shifting is like canceling a tag's events and scheduling them again, in the order in which
@@ -26,10 +39,11 @@
   arrival, even if they were waiting for different rounds.
 - An event's ticks left may be more than an Int can hold. Only the times have to fit.
 - Only the `resume` that ends a tag's last pause can be out of range.
-- Only `pop` advances the clock. The queue can't tell what caused an event, so any that comes to a
-  running instant counts toward both limits.
+- Only `pop` and `advance_to` move the clock. The queue can't tell what caused an event, so any that
+  comes to an instant after one of its events has left counts toward both limits.
 - The limit of rounds is only passed once the next event is beyond it. Until then, an instant with too
   many reactions stalls for those, even if some of them are in a round that will never run.
-- Before the first `pop`, every event for the starting time goes in round 0.
+- The starting time, and a later one that I advance to, are fresh. Until an event leaves, whatever
+  comes to such an instant goes in round 0 and is no reaction.
 - The bucket count and width, and the counts of stale entries, resizes and retunes, are the queue's
   own choice, and may differ between versions. A timer that's moved later may leave no stale entry.
