@@ -38,6 +38,15 @@ BadTime is Shown {
   }
 }
 
+// The clock can't be set to `time`, since the next event is `due` before then.
+//
+// This isn't a case of BadTime, so that a program which never sets the clock needn't match it.
+pub data EventDue { time: Int, due: Int }
+
+EventDue is Shown {
+  fn text(self) -> Text { "can't advance to {@time}, since an event is due at {@due}" }
+}
+
 // One of an instant's two limits, with its value.
 pub type Limit = rounds(RoundLimit) | reactions(ReactionLimit)
 
@@ -95,7 +104,7 @@ pub type CalendarQueue<T: Owned> {
   events: Calendar<T>,
   pauses: Pauses<T>,
   order: ProofOnly<List<Event<T>>>,  // The pending events, as they will leave.
-  last_arrival: ProofOnly<Int>,      // That of the last event that left.
+  last_arrival: ProofOnly<Int>,      // That of the last event that left, or -1 if none has now.
 }
   // The calendar holds just the pending events, once each, and their order is by rank.
   claim @events.is_sound() and @events.count() == @order.size and are_in_order(@order)
@@ -147,7 +156,7 @@ pub fn CalendarQueue.new(
   }
 }
 
-// The time of the last event that left, or else the time that the queue started at.
+// The time on the clock, which only `pop` and `advance_to` move.
 pub fn CalendarQueue.now(self) -> Int { @present.time }
 
 // The number of events that are pending.
@@ -248,6 +257,20 @@ pub inline fn CalendarQueue.pop<T: Owned + Copy>(edit self) -> Event<T>? fails S
   }
 
   @pop_and_advance()
+}
+
+// Sets the clock forward without popping anything. The new instant starts fresh, so until an event
+// leaves, whatever comes to it goes in round 0 and is no reaction.
+//
+// Events may be pending at that time, but not before it. Advancing to now changes nothing, so an
+// instant that has begun keeps its rounds and reactions.
+pub fn CalendarQueue.advance_to(edit self, time: Int) fails BadTime | EventDue {
+  refuse_past(time, @now())
+  if time == @now() { return }
+  if @peek() is some(next) and next.time < time { fail EventDue { time, due: next.time } }
+
+  // No reaction is waiting, since the instant that ends has no events left.
+  (@present, @last_arrival) = (Present { time }, proof_only(-1))
 }
 
 // Cancels a tag's events, whether pending or held, and returns them in order.
@@ -677,7 +700,7 @@ pub spec fn rank<T: Owned>(event: Event<T>) -> (Int, Int, Int, Int) {
   (event.time, Int(event.round), Int(event.phase), event.arrival)
 }
 
-// The rank of the last event that left. Before any has, it's below all ranks at the starting time.
+// The rank of the last event that left. If none has at this instant, it's just below all its ranks.
 pub spec fn CalendarQueue.last_rank(self) -> (Int, Int, Int, Int) {
   (@present.time, Int(@present.round), Int(@present.phase), @last_arrival)
 }

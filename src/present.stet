@@ -2,7 +2,8 @@
 import ./events { Event, Tag, are_in_order, with_event, with_events, with_tag, without_tag }
 import ./tickets { Phase, Round }
 
-// The time, round and phase of the last event that left. Before any has, the phase is -1.
+// The time on the clock, with the round and phase of the last event that left. Until one has left
+// at this time, the phase is -1.
 pub data Present {
   time: Int,
   round: Round = 0,
