@@ -1,6 +1,6 @@
 // Runs the queue beside a plain list, and expects the same answer to every call.
 import calendar_queue {
-  BadTime, CalendarQueue, Event, Limit, Phase, ReactionLimit, RoundLimit, Stalled, Tag,
+  BadTime, CalendarQueue, Event, EventDue, Limit, Phase, ReactionLimit, RoundLimit, Stalled, Tag,
 }
 import random
 
@@ -87,6 +87,7 @@ fn refusal_at(now: Int, time: Int, ticks: i128) -> BadTime? {
 type Step =
   | schedule(delay: Int, phase: Phase, tag: Tag?)
   | pop
+  | advance_to(time: Int)
   | cancel(Tag)
   | cancel_instant
   | move(Tag, time: Int)
@@ -98,7 +99,7 @@ fn Step.tag(self) -> Tag? {
   match self {
     :schedule(_, _, tag) => tag
     :cancel(tag) | :move(tag, _) | :shift(tag, _) | :pause(tag) | :resume(tag) => tag
-    :pop | :cancel_instant => none
+    :pop | :advance_to(_) | :cancel_instant => none
   }
 }
 
@@ -119,6 +120,7 @@ fn Pair.run(edit self, step: Step) {
   match step {
     :schedule(delay, phase, tag) => @schedule(delay, phase, tag)
     :pop => @pop()
+    :advance_to(time) => @advance_to(time)
     :cancel(tag) => expect @queue.cancel(tag) == @model.cancel(tag)
     :cancel_instant => {
       now = @model.now
@@ -175,6 +177,24 @@ fn Pair.pop(edit self) {
   @model.reactions.swap_remove(event.arrival)
   @model.now = event.time
   @model.last = event
+}
+
+// The model only sets its clock. Its rounds and reactions go by the last event that really left.
+fn Pair.advance_to(edit self, time: Int) {
+  expected = refusal_at(@model.now, time, 0)
+  due = @model.pending.map(event => event.time).filter(each => each < time).min()
+  @queue.advance_to(time) catch e {
+    match e {
+      BadTime(refusal) => expect refusal == expected
+      EventDue(refusal) => expect refusal.time == time and refusal.due == due
+    }
+
+    return
+  }
+
+  expect expected is none and due is none
+  @model.now = time
+  for pause in @model.pauses { @compare_tag(pause.tag) }
 }
 
 fn Pair.move(edit self, tag: Tag, time: Int) {
@@ -345,6 +365,34 @@ test "tags that are often paused agree with the model" (seed: u32) {
       31..=45 => :resume(tag)
       46..=70 => :pop
       else => :schedule(ticks, Phase(rng.below(3)), if rng.below(4) > 0 { tag } else { none })
+    })
+  }
+
+  pair.drain()
+}
+
+// The clock is set to now, to the next event's time, or to just either side of those, among every
+// other call. As above, the ticks are either small or huge.
+test "a clock that's often set agrees with the model" (seed: u32) {
+  set_time_limit(120s)
+  var rng = random.new(seed)
+  (start, unit) = each((0, 1), (0, 1 << 20), (Int.min_value(), 1 << 58))
+  var pair = Pair(start, 3, rng.between(1, 6))
+  for _ in 0..400 {
+    (now, tag, ticks) = (pair.model.now, rng.below(3), unit * rng.below(2) * rng.below(8))
+    (later, nudge) = (now.checked_add(ticks) else Int.max_value(), rng.between(-1, 1))
+    next = pair.model.pending.first()?.time else later
+    pair.run(match rng.below(100) {
+      0 => :cancel_instant
+      1..=2 => :cancel(tag)
+      3..=6 => :move(tag, later)
+      7..=10 => :shift(tag, nudge * ticks)
+      11..=14 => :pause(tag)
+      15..=22 => :resume(tag)
+      23..=32 => :advance_to(later.checked_add(nudge) else later)
+      33..=42 => :advance_to(next.checked_add(nudge) else next)
+      43..=72 => :pop
+      else => :schedule(ticks, Phase(rng.below(3)), if rng.below(2) == 0 { tag } else { none })
     })
   }
 
