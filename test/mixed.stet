@@ -10,6 +10,10 @@ fn main() {
   for seed in 12..20 {
     run(seed, if seed < 16 { 10_000_000 } else { 100 }, is_pausing: true)
   }
+
+  for seed in 20..28 {
+    run(seed, if seed < 24 { 10_000_000 } else { 10 }, is_pausing: true, is_advancing: true)
+  }
 }
 
 type Run { pair: Pair, rng: random.Rng }
@@ -17,7 +21,12 @@ type Run { pair: Pair, rng: random.Rng }
 // What the calls are like for a while.
 data Season { size: Int, spread: Int, grain: Int, phases: Int, tags: Int, stride: Int, tagged: Int }
 
-fn run(seed: Int, reaction_limit: ReactionLimit, is_pausing: Bool = false) {
+fn run(
+  seed: Int,
+  reaction_limit: ReactionLimit,
+  is_pausing: Bool = false,
+  is_advancing: Bool = false,
+) {
   start = [0, -5000, Int.min_value(), Int.max_value() - (1 << 40)][seed % 4]
   var run = Run { pair: Pair(start, reaction_limit: reaction_limit), rng: random.new(seed) }
   for _ in 0..8 {
@@ -25,6 +34,7 @@ fn run(seed: Int, reaction_limit: ReactionLimit, is_pausing: Bool = false) {
     for _ in 0..2000 + 5 * season.size {
       run.step(season)
       if is_pausing { run.interrupt(season) }
+      if is_advancing { run.advance() }
     }
 
     run.pair.compare_stats()
@@ -77,6 +87,19 @@ fn Run.interrupt(edit self, season: Season) {
     0 => @pair.run(:pause(tag))
     1..=3 => @pair.run(:resume(tag))
     4 => @pair.run(:look(tag))
+    else => {}
+  }
+}
+
+// Sets the clock to the next event's time or part of the way there, or tries to go too far or back.
+fn Run.advance(edit self) {
+  now = @pair.real.now()
+  next = @pair.real.peek()?.time else now
+  match @rng.below(16) {
+    0 => @pair.run(:advance_to(next))
+    1..=2 => @pair.run(:advance_to(now + ((next - now) >> @rng.between(1, 8))))
+    3 => @pair.run(:advance_to(next.checked_add(1) else next))
+    4 => @pair.run(:advance_to(now.checked_sub(1) else now))
     else => {}
   }
 }

@@ -1,6 +1,6 @@
 // Makes each call of both the real queue and the plain one, and panics if they answer differently.
 import calendar_queue {
-  BadTime, CalendarQueue, Event, Phase, ReactionLimit, RoundLimit, Stalled, Tag,
+  BadTime, CalendarQueue, Event, EventDue, Phase, ReactionLimit, RoundLimit, Stalled, Tag,
 }
 import ./queue { PlainQueue }
 
@@ -10,6 +10,7 @@ pub type Pair { pub readonly real: CalendarQueue<Text>, plain: PlainQueue<Text>,
 pub type Call =
   | schedule(delay: Int, phase: Phase, tag: Tag?)
   | pop
+  | advance_to(time: Int)
   | cancel(Tag)
   | cancel_instant
   | move(Tag, time: Int)
@@ -25,6 +26,7 @@ type Answer =
   | count(Int)
   | seen(List<Event<Text>>, paused_since: Int?)
   | refused(BadTime)
+  | blocked(EventDue)
   | stalled(Stalled<Text>)
 
 pub fn Pair.new(
@@ -82,6 +84,10 @@ fn Pair.ask_real(edit self, call: Call) -> Answer {
       :done
     }
     :pop => :popped(@real.pop())
+    :advance_to(time) => {
+      @real.advance_to(time)
+      :done
+    }
     :cancel(tag) => :events(@real.cancel(tag))
     :cancel_instant => :events(@real.cancel_instant())
     :move(tag, time) => :count(@real.move(tag, time))
@@ -92,6 +98,7 @@ fn Pair.ask_real(edit self, call: Call) -> Answer {
   } catch e {
     match e {
       BadTime(refusal) => :refused(refusal)
+      EventDue(refusal) => :blocked(refusal)
       Stalled(stall) => :stalled(stall)
     }
   }
@@ -104,6 +111,10 @@ fn Pair.ask_plain(edit self, call: Call) -> Answer {
       :done
     }
     :pop => :popped(@plain.pop())
+    :advance_to(time) => {
+      @plain.advance_to(time)
+      :done
+    }
     :cancel(tag) => :events(@plain.cancel(tag))
     :cancel_instant => :events(@plain.cancel_instant())
     :move(tag, time) => :count(@plain.move(tag, time))
@@ -114,6 +125,7 @@ fn Pair.ask_plain(edit self, call: Call) -> Answer {
   } catch e {
     match e {
       BadTime(refusal) => :refused(refusal)
+      EventDue(refusal) => :blocked(refusal)
       Stalled(stall) => :stalled(stall)
     }
   }

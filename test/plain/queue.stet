@@ -1,6 +1,8 @@
 // The package's rules, written plainly on a sorted map. It has the same calls as the real queue and
 // none of its code, and is quick enough for millions of events.
-import calendar_queue { BadTime, Event, Limit, Phase, ReactionLimit, RoundLimit, Stalled, Tag }
+import calendar_queue {
+  BadTime, Event, EventDue, Limit, Phase, ReactionLimit, RoundLimit, Stalled, Tag,
+}
 import sorted { SortedMap }
 
 type Rank = (Int, Int, Int, Int)
@@ -57,6 +59,13 @@ pub fn PlainQueue.pop(edit self) -> Event<T>? fails Stalled<T> {
 
   (@clock, @last) = (next.0, next)
   @remove(next)
+}
+
+pub fn PlainQueue.advance_to(edit self, time: Int) fails BadTime | EventDue {
+  _ = allowed(@clock, time, 0)
+  due = @peek()?.time else time
+  if due < time { fail EventDue { time, due } }
+  @clock = time
 }
 
 pub fn PlainQueue.cancel(edit self, tag: Tag) -> ignorable List<Event<T>> {
