@@ -26,6 +26,35 @@ fn main() {
     )
     compare_with_shifting(tags)
   }
+
+  for stride in [1, 1 << 40] { compare_with_popping(stride) }
+}
+
+// A million events are pending, and as many are held. This makes a million calls that set the
+// clock, then as many in steps with commands, and then as many pops.
+fn compare_with_popping(stride: Int) {
+  var queue = CalendarQueue<Int>()
+  for i in 0..million {
+    queue.schedule(3 * million * stride + i, i)
+    queue.schedule(i, i, tag: i % 100_000)
+  }
+
+  for tag in 0..100_000 { queue.pause(tag) }
+
+  start = cpu_time()
+  for step in 0..million { queue.advance_to(step * stride) }
+  advanced = cpu_time()
+  for step in 0..million / 5 {
+    queue.advance_to((million + step) * stride)
+    for tag in [-1, -2] { queue.schedule_after(0, 0, tag: tag) }
+    while queue.size() > million { _ = queue.pop() }
+  }
+
+  stepped = cpu_time()
+  while queue.pop() is not none {}
+  usual = cpu_time() - stepped
+  expect_alike("advancing by {stride}", advanced - start, usual)
+  expect_alike("a step of {stride} with commands", stepped - advanced, usual)
 }
 
 // Makes every call that needn't touch all of a paused group, while these events are held.
