@@ -265,6 +265,30 @@ pub inline fn CalendarQueue.pop<T: Owned + Copy>(edit self) -> Event<T>? fails S
 // Events may be pending at that time, but not before it. Advancing to now changes nothing, so an
 // instant that has begun keeps its rounds and reactions.
 pub fn CalendarQueue.advance_to(edit self, time: Int) fails BadTime | EventDue {
+  claim fails
+    == (time < (old self).now() or any event in (old self).pending() { event.time < time })
+  claim (fails BadTime(_)) == (time < (old self).now())
+  claim if fails EventDue(refusal) {
+    refusal.time == time and @pending().first()?.time == refusal.due
+  }
+
+  claim if fails or time == (old self).now() { identical(self, old self) }
+  claim if succeeds { @now() == time }
+
+  // A later instant starts as a new queue's does.
+  claim if succeeds and time > (old self).now() {
+    @last_rank() == (time, 0, -1, -1)
+      and @reaction_count() == 0
+      and every event in @pending() { event.round == 0 }
+  }
+
+  // No event changes, and no stopped clock moves.
+  claim identical(@pending(), (old self).pending()) and identical(@pauses, old @pauses)
+
+  // No event is left in the past, and none can come to leave ahead of one that has left.
+  claim every event in @pending() { event.time >= @now() }
+  claim @last_rank() >= (old self).last_rank()
+
   refuse_past(time, @now())
   if time == @now() { return }
   if @peek() is some(next) and next.time < time { fail EventDue { time, due: next.time } }
