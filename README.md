@@ -30,7 +30,8 @@ trains are delayed and withdrawn, and the simulation recovers from a loop.
 Time is any Int, in a unit that you choose. An instant runs its phases, from 0 up to 65,535, and
 that's one round. An event for a later time starts in round 0. An event for the present instant joins
 the running round if its phase is higher than that of the last event popped, and otherwise waits for
-the next round. So a reaction always follows its cause.
+the next round. So a reaction always follows its cause. Until an instant's first event leaves, all
+that come to it go in round 0.
 
 ## Stalls
 An instant has two limits, which stop a loop however it multiplies its events.
@@ -42,7 +43,8 @@ An instant has two limits, which stop a loop however it multiplies its events.
 If the next event needs another round, or more reactions are waiting, `pop` fails with `Stalled`. Its
 `circulating` lists all of the instant's pending events, and its `passed` is `:rounds(limit)` or
 `:reactions(limit)`, the former if both apply. `pop` keeps failing until you cancel or put off enough
-events, and no other call is stopped. If an instant really needs more, raise the limit.
+events. Other calls still work, though `advance_to` can't pass those events. If an instant really
+needs more, raise the limit.
 
 A stall at the default limit of reactions takes 0.5 to 2.4 GB of memory. These are the peaks with Int
 values, including the 400 MB list. Larger values take more, and the list has a copy of each.
@@ -99,6 +101,47 @@ This prints `10: down`, `12: order`, `50: repaired`, `55: setup` and `70: finish
   moved events, they get new arrivals and rounds, and can be reactions. It fails with
   `BadTime.out_of_range` if a time wouldn't fit.
 
+## Running in steps
+`advance_to(time)` sets the clock without popping anything. Here each step pops what's due before its
+end, sets the clock to that end, and then applies its commands.
+
+```stet
+import sim/calendar_queue { CalendarQueue }
+
+const machine = 1
+
+fn main() {
+  var queue = CalendarQueue<Text>()
+  queue.schedule(10, "start")
+  queue.schedule(100, "finish", tag: machine)
+
+  for end in 60..=360 by 60 {
+    while queue.peek() is some(next) and next.time < end {
+      if queue.pop() is some(event) { Console.print("{event.time}: {event.value}") }
+    }
+
+    queue.advance_to(end)
+    if end == 60 {
+      queue.pause(machine)  // "finish" is held with 40 ticks left.
+      queue.schedule_after(5, "inspect")
+    }
+
+    if end == 300 { queue.resume(machine) }
+  }
+}
+```
+
+This prints `10: start`, `65: inspect` and `340: finish`.
+- Every call that counts from now counts from the new time, and earlier times are in the past. No
+  event's time changes, and stopped clocks stay where they are.
+- The new instant starts fresh. Until an event leaves, whatever comes to it goes in round 0 and is no
+  reaction.
+- The clock can reach the next event's time, but can't pass it. That fails with `EventDue`, which has
+  the `time` that you asked for and the time that the event is `due`. Held events don't count.
+- Advancing to now changes nothing, so it can't hide a loop. That's why the example has `<`, and
+  leaves the events at `end` for the next step. With `<=` they would run first, and once one has,
+  whatever the commands schedule for `end` is a reaction.
+
 ## Calls
 | Call | What it does |
 |-|-|
@@ -107,6 +150,7 @@ This prints `10: down`, `12: order`, `50: repaired`, `55: setup` and `70: finish
 | `schedule_after(delay, value, phase: 0, tag: none)` | The same, counting from now. |
 | `pop()` | Removes the next event and advances the clock, or returns none. |
 | `peek()` | Returns the next event, and leaves the clock alone. |
+| `advance_to(time)` | Sets the clock forward, as far as the next event's time. |
 | `now()`, `size()`, `is_empty()` | Give the clock and the number of pending events. |
 | `cancel(tag)` | Removes a tag's events, and returns them in order. |
 | `cancel_instant()` | The same, for all the events that are pending now. This ends a stall. |
@@ -129,7 +173,7 @@ and by `events_of`.
 very close together without tying, or tie and have tags, they take logarithmic time. Canceling,
 moving or shifting costs about as much as sorting the group. It's quickest for a tag with one event,
 such as a timer, that's put off to a later time, and above all if tags count up from 0. Reporting a
-stall costs about as much as sorting its list.
+stall costs about as much as sorting its list. `advance_to` takes constant time, however far it goes.
 
 Pausing, resuming or listing a group also costs about as much as sorting it, though a timer has no
 shortcut there. Scheduling for a paused tag takes constant time on average, and so does a pause inside
@@ -169,7 +213,7 @@ These hold for any run of calls, at any size and through any resizing. The claim
 calendar_queue.stet and proved.stet.
 - **Order.** `pop` and `peek` give the pending event that's first by time, round, phase and arrival,
   and give none only if the queue is empty. Each event that leaves comes after the one before, so the
-  clock never runs backward. Only `pop` moves it.
+  clock never runs backward. Only `pop` and `advance_to` move it.
 - **Nothing is lost or repeated.** Scheduling adds just that event, as the latest to arrive, and
   popping removes just that one. `size` is the number of pending events, and `held` of held ones.
 - **Rounds.** A pending event that's new, moved or resumed gets the first round in which it follows
@@ -191,6 +235,10 @@ calendar_queue.stet and proved.stet.
   scheduling, moving or shifting gives them just the ticks left that were asked for.
 - **Resuming.** The last `resume` makes each held event pending once, with its value, phase and tag
   and exactly the ticks that it had left. They arrive anew in their order, and no other event changes.
+- **Setting the clock.** `advance_to` makes `now` that time, and changes no event and no stopped clock.
+  So a held event keeps its ticks left. A later instant starts like a new queue's, with all its events
+  in round 0 and no reactions. Advancing to now changes nothing. The call is refused exactly when the
+  time is in the past or an event is pending before it, and an `EventDue` gives the next event's time.
 - **Looking.** `events_of` gives just a tag's events, in order. `paused_since` gives its stopped
   clock, and `paused_tags` just the paused tags, lowest first.
 - **Refusals.** Scheduling, moving, shifting or resuming is refused exactly when a time would be in
@@ -224,5 +272,6 @@ long mixtures of calls with the plain queue in test/plain, and go past the limit
 and visits, with up to 1.6 million events. They also run each benchmark load with a million events,
 and compare the simulations with checksums, which slow/simulations_on_plain.sh makes from the plain
 queue. test/costs.stet checks that no clock's period, backlog of later events or million held events
-makes calls much slower, and compares pausing, resuming and listing with shifting. test/storms.stet
-runs multiplying loops up to the default limit of reactions.
+makes calls much slower. It compares pausing, resuming and listing with shifting, and setting the
+clock with popping. test/steps.stet takes a million steps while a million events wait, and
+test/storms.stet runs multiplying loops up to the default limit of reactions.
