@@ -46,6 +46,7 @@ pub fn waits_out_any_advance(edit queue: CalendarQueue<Int>, tag: Tag, times: [I
   }
 
   for time in times {
+    // Ticks left are a held event's time less its stopped clock, and neither of those moves.
     invariant queue.pause_count(tag) == 1 and queue.clock(tag) == (old queue).clock(tag)
     invariant identical(queue.held_events(tag), (old queue).held_events(tag))
 
