@@ -215,20 +215,21 @@ calendar_queue.stet and proved.stet.
   and give none only if the queue is empty. Each event that leaves comes after the one before, so the
   clock never runs backward. Only `pop` and `advance_to` move it.
 - **Nothing is lost or repeated.** Scheduling adds just that event, as the latest to arrive, and
-  popping removes just that one. `size` is the number of pending events, and `held` of held ones.
-- **Rounds.** A pending event that's new, moved or resumed gets the first round in which it follows
-  the last event popped, or round 0 if none has been.
+  popping removes just that one. `size()` counts the pending events, and `held()` the held ones.
 - **Reactions.** A pending event that's new, moved, shifted or resumed is a reaction exactly if it's
   for the present instant and an event of that instant has left. No call changes whether any other
   pending event is one, and an instant begins with none, however many events were booked for it.
+- **Rounds.** A reaction joins the running round if its phase is higher than that of the last event
+  popped, and otherwise the next round. Any other event goes in round 0.
 - **Stalls.** `pop` stalls exactly when the next event is beyond the limit of rounds, or more reactions
   are pending than their limit. It then names that limit, or the one of rounds if both were passed,
-  and lists that instant's pending events, in order. `cancel_instant` ends any stall.
+  and lists that instant's pending events, in order. `cancel_instant` ends any stall, but doesn't
+  give the instant its rounds back.
 - **Canceling.** `cancel` and `cancel_instant` remove the events that they should and no others, and
   return them in order.
-- **Moving.** `move` and `shift` put each of a tag's events at its new time, leave no others with
-  that tag, touch nothing else, and return how many there are. The events keep their values and
-  phases. They arrive anew in their old order, so they go behind any that they now tie with.
+- **Moving.** `move` and `shift` put each of a tag's events at its new time, touch no other event,
+  and return how many the tag has. The events keep their values and phases. They arrive anew in their
+  old order, so they go behind any that they now tie with.
 - **Pausing.** `pause` holds all of a tag's events and no others, each with its ticks left and its
   arrival. No event is pending, or leaves, while its tag is paused. A stopped clock doesn't move, and
   each pause takes one `resume`. Only a call that names the tag changes its held events, and
@@ -248,7 +249,8 @@ calendar_queue.stet and proved.stet.
   passes 2^63 or it needs more than 2^44 slots.
 
 Where the proofs stop:
-- They're about calls that end. They say nothing of time or memory.
+- They're about calls that end. They say nothing of speed or memory, so a loop could use up the memory
+  before it reaches a limit.
 - They assume the claims of Stet's standard library, and don't rule out a panic inside it, as when
   a Map would have 2^32 entries.
 - They're checked for the types of value that this project uses, such as Int and Text.
@@ -258,13 +260,14 @@ Your own claims can use `queue.pending()`, which lists the pending events in ord
 tag, there are `is_paused`, `pause_count`, `clock`, `held_events` and `group`, which lists its events
 of either kind. A claim that a tagged event becomes pending needs to know that its tag isn't paused.
 Even if you have no claims, Stet proves the package again for your type of value when you prove or
-release your program. That takes a minute or two for each type, the first time. Running, testing and
-building don't wait for it.
+release your program. That can take several minutes for each type, the first time. Running, testing
+and building don't wait for it.
 
 ## What's only tested
 - that calls end
-- the default limits, the details in a `BadTime`, and the wording of failures
-- the numbers in `stats`, apart from `size`
+- the default limits, and the wording of failures
+- whether a `BadTime` is `in_past` or `out_of_range`, and the times that it gives
+- all the numbers in `stats`
 - the choice of bucket count and width, and so the speed and the use of memory
 
 Tests compare every call with a plain list, over runs that resize the ring. Scripts in test/ compare
