@@ -1,11 +1,16 @@
 // Runs loads that should need little memory, and checks their peaks. A peak never falls, so each
 // load gets a process of its own, whose argument is its number.
-import calendar_queue { CalendarQueue }
+import calendar_queue { CalendarQueue, Phase, Tag }
 import exec
+import random
 import unix { Process }
 
 const megabyte = 1_000_000
-const load_count = 2
+const load_count = 100
+
+// A drawn load has this many turns, each of this many ticks.
+const turns = 1000
+const turn_ticks = 10_000
 
 fn main() {
   if Env.args() is [number] {
@@ -19,7 +24,8 @@ fn main() {
 fn run(number: Int) {
   match number {
     0 => machines_take_turns(1000)
-    else => machines_take_turns(10_000)
+    1 => machines_take_turns(10_000)
+    else => try_drawn_load(number, 0, 8)
   }
 }
 
@@ -43,6 +49,71 @@ fn machines_take_turns(batch: Int) {
   }
 
   expect_peak("batches of {batch}", 20 * megabyte)
+}
+
+// Some events that are booked at the start of each turn, and how they end.
+data Batch { size: Int, turns_ahead: Int, gap: Int, phase: Phase, tags: Tags, fate: Fate }
+
+// The whole turn shares a tag, or every turn does, or each event has its own.
+type Tags = by_turn | fixed | by_event
+
+type Fate = popped | canceled | shifted | interrupted | canceled_while_held
+
+// Draws a load in which a few events stay for many turns, while many come and go. Its memory has to
+// follow the most events that it has had at once, and not the number that have left.
+fn try_drawn_load<T: Owned + Copy>(seed: Int, value: T, value_bytes: Int) {
+  var rng = random.new(seed), queue = CalendarQueue<T>(), most = 0
+  standing = Batch { ..draw_batch(edit rng, 4), turns_ahead: turns, fate: :popped }
+  batches = List.filled_by(1 + rng.below(2), _ => draw_batch(edit rng, 2000)) + [standing]
+  dwindles = rng.below(3) == 0
+
+  for turn in 0..turns {
+    for batch in batches {
+      size = if dwindles { (10 * batch.size).ceil_div(10 + turn) } else { batch.size }
+      for i in 0..size {
+        delay = batch.turns_ahead * turn_ticks + 1 + i * batch.gap
+        queue.schedule_after(delay, value, batch.phase, batch.tag(turn, i))
+      }
+
+      most = max(most, queue.size())
+      for i in 0..if batch.tags is :by_event { size } else { 1 } {
+        meet_fate(edit queue, batch.fate, batch.tag(turn, i))
+      }
+    }
+
+    end = (turn + 1) * turn_ticks
+    while queue.peek() is some(next) and next.time < end { _ = queue.pop() }
+    queue.advance_to(end)
+  }
+
+  // This is three times the most that an event should take, and a little for the program itself.
+  expect_peak("load {seed}", 4 * megabyte + most * 3 * (value_bytes + 250))
+}
+
+fn draw_batch(edit rng: random.Rng, most: Int) -> Batch {
+  Batch {
+    size: 1 + rng.below(most),
+    turns_ahead: 0,
+    gap: rng.choice([0, 0, 1]) else 0,
+    phase: Phase(rng.below(2)),
+    tags: rng.choice([Tags.by_turn, :by_turn, :by_turn, :fixed, :by_event]) else :by_turn,
+    fate: if rng.below(2) == 0 { :popped } else { rng.choice(Fate.all) else :popped },
+  }
+}
+
+fn Batch.tag(self, turn: Int, index: Int) -> Tag {
+  match @tags {
+    :by_turn => turn
+    :fixed => -1 - Int(@turns_ahead > 0)
+    :by_event => (turn + 1) * 10_000 + index
+  }
+}
+
+fn meet_fate<T: Owned>(edit queue: CalendarQueue<T>, fate: Fate, tag: Tag) {
+  if fate is :interrupted | :canceled_while_held { queue.pause(tag) }
+  if fate is :canceled | :canceled_while_held { _ = queue.cancel(tag) }
+  if fate is :shifted { queue.shift(tag, 1) }
+  queue.resume(tag)
 }
 
 fn expect_peak(what: Str, limit: Int) {
