@@ -16,7 +16,11 @@ pub data Member { slot: Slot, arrival: Int }
 
 // Finding one member in a large group would be slow. So those that have left stay in the list until
 // they outnumber the rest.
-type Group { size: Size = 0, members: List<Member> = [] }
+type Group {
+  size: Size = 0,
+  members: List<Member> = [],
+  room: Size = 0,  // The longest that the list has been pruned from, since it was last shrunk.
+}
 
 pub type Groups {
   by_tag: Map<Tag, Group>,
@@ -84,7 +88,7 @@ pub fn Groups.leave(edit self, tag: Tag, slot: Slot, remains: fn(Member) -> Bool
   @counted = proof_only(@counted.without(@counted.find((tag, slot)) else 0))
   edit group = @by_tag[tag]
   group.size -= 1
-  if group.members.size > 2 * group.size + 8 { group.members.retain(remains) }
+  if group.members.size > 2 * group.size + 8 { group.prune(remains) }
   false
 }
 
@@ -105,6 +109,16 @@ pub fn Groups.disband(edit self, tag: Tag) -> Bool {
 
   @counted = proof_only(@counted.filter(each => each.0 != tag))
   @by_tag.swap_remove(tag) is not none
+}
+
+// Drops the members that have left, and gives back their room if the group is now much smaller.
+fn Group.prune(edit self, remains: fn(Member) -> Bool) {
+  @room = max(@room, @members.size)
+  @members.retain(remains)
+  if @room > 8 * @size + 16 {
+    @members.shrink_to_fit()
+    @room = @members.size
+  }
 }
 
 // The claims are written in these terms.
