@@ -6,7 +6,7 @@ import random
 import unix { Process }
 
 const megabyte = 1_000_000
-const load_count = 100
+const load_count = 102
 
 // A drawn load has this many turns, each of this many ticks.
 const turns = 1000
@@ -25,7 +25,9 @@ fn run(number: Int) {
   match number {
     0 => machines_take_turns(1000)
     1 => machines_take_turns(10_000)
-    else => try_drawn_load(number, 0, 8)
+    2..=99 => try_drawn_load(number, 0, 8)
+    100 => pairs_wait_among_crowds(1000)
+    else => pairs_wait_among_crowds(2000)
   }
 }
 
@@ -49,6 +51,19 @@ fn machines_take_turns(batch: Int) {
   }
 
   expect_peak("batches of {batch}", 20 * megabyte)
+}
+
+// Each step books two large values for much later, and many for the next tick.
+fn pairs_wait_among_crowds(crowd: Int) {
+  var queue = CalendarQueue<[Int; 32]>()
+  for step in 1..=20_000 {
+    for _ in 0..2 { queue.schedule_after(1000, [step; 32], phase: 1) }
+    for _ in 0..crowd { queue.schedule_after(1, [step; 32]) }
+    pop_before(edit queue, step + 1)
+  }
+
+  if queue.now() != 20_000 or queue.size() != 1998 { panic("the steps ended wrongly") }
+  expect_peak("pairs among crowds of {crowd}", 20 * megabyte)
 }
 
 // Some events that are booked at the start of each turn, and how they end.
@@ -82,7 +97,7 @@ fn try_drawn_load<T: Owned + Copy>(seed: Int, value: T, value_bytes: Int) {
     }
 
     end = (turn + 1) * turn_ticks
-    while queue.peek() is some(next) and next.time < end { _ = queue.pop() }
+    pop_before(edit queue, end)
     queue.advance_to(end)
   }
 
@@ -114,6 +129,12 @@ fn meet_fate<T: Owned>(edit queue: CalendarQueue<T>, fate: Fate, tag: Tag) {
   if fate is :canceled | :canceled_while_held { _ = queue.cancel(tag) }
   if fate is :shifted { queue.shift(tag, 1) }
   queue.resume(tag)
+}
+
+fn pop_before<T: Owned + Copy>(edit queue: CalendarQueue<T>, end: Int) {
+  while queue.peek() is some(next) and next.time < end {
+    _ = queue.pop() catch _ { panic("a load stalled") }
+  }
 }
 
 fn expect_peak(what: Str, limit: Int) {
