@@ -6,7 +6,7 @@ import random
 import unix { Process }
 
 const megabyte = 1_000_000
-const load_count = 102
+const load_count = 180
 
 // A drawn load has this many turns, each of this many ticks.
 const turns = 1000
@@ -25,9 +25,10 @@ fn run(number: Int) {
   match number {
     0 => machines_take_turns(1000)
     1 => machines_take_turns(10_000)
-    2..=99 => try_drawn_load(number, 0, 8)
+    2..=99 => try_drawn_load(number, 0, 8, [:by_turn, :by_turn, :by_turn, :fixed, :by_event])
     100 => pairs_wait_among_crowds(1000)
-    else => pairs_wait_among_crowds(2000)
+    101 => pairs_wait_among_crowds(2000)
+    else => try_drawn_load(number, [0; 32], 256, List.filled(7, Tags.untagged) + [:by_turn])
   }
 }
 
@@ -69,18 +70,19 @@ fn pairs_wait_among_crowds(crowd: Int) {
 // Some events that are booked at the start of each turn, and how they end.
 data Batch { size: Int, turns_ahead: Int, gap: Int, phase: Phase, tags: Tags, fate: Fate }
 
-// The whole turn shares a tag, or every turn does, or each event has its own.
-type Tags = by_turn | fixed | by_event
+// The whole turn may share a tag, or every turn may, or each event may have its own.
+type Tags = untagged | by_turn | fixed | by_event
 
 type Fate = popped | canceled | shifted | interrupted | canceled_while_held
 
 // Draws a load in which a few events stay for many turns, while many come and go. Its memory has to
 // follow the most events that it has had at once, and not the number that have left.
-fn try_drawn_load<T: Owned + Copy>(seed: Int, value: T, value_bytes: Int) {
+fn try_drawn_load<T: Owned + Copy>(seed: Int, value: T, value_bytes: Int, tags: [Tags]) {
   var rng = random.new(seed), queue = CalendarQueue<T>(), most = 0
-  standing = Batch { ..draw_batch(edit rng, 4), turns_ahead: turns, fate: :popped }
-  batches = List.filled_by(1 + rng.below(2), _ => draw_batch(edit rng, 2000)) + [standing]
+  standing = Batch { ..draw_batch(edit rng, 4, tags), turns_ahead: turns, fate: :popped }
+  var batches = List.filled_by(1 + rng.below(2), _ => draw_batch(edit rng, 2000, tags)) + [standing]
   dwindles = rng.below(3) == 0
+  rng.shuffle(edit batches)
 
   for turn in 0..turns {
     for batch in batches {
@@ -92,7 +94,7 @@ fn try_drawn_load<T: Owned + Copy>(seed: Int, value: T, value_bytes: Int) {
 
       most = max(most, queue.size())
       for i in 0..if batch.tags is :by_event { size } else { 1 } {
-        meet_fate(edit queue, batch.fate, batch.tag(turn, i))
+        if batch.tag(turn, i) is some(tag) { meet_fate(edit queue, batch.fate, tag) }
       }
     }
 
@@ -105,19 +107,20 @@ fn try_drawn_load<T: Owned + Copy>(seed: Int, value: T, value_bytes: Int) {
   expect_peak("load {seed}", 4 * megabyte + most * 3 * (value_bytes + 250))
 }
 
-fn draw_batch(edit rng: random.Rng, most: Int) -> Batch {
+fn draw_batch(edit rng: random.Rng, most: Int, tags: [Tags]) -> Batch {
   Batch {
-    size: 1 + rng.below(most),
+    size: 2 + rng.below(most),
     turns_ahead: 0,
     gap: rng.choice([0, 0, 1]) else 0,
     phase: Phase(rng.below(2)),
-    tags: rng.choice([Tags.by_turn, :by_turn, :by_turn, :fixed, :by_event]) else :by_turn,
+    tags: rng.choice(tags) else :untagged,
     fate: if rng.below(2) == 0 { :popped } else { rng.choice(Fate.all) else :popped },
   }
 }
 
-fn Batch.tag(self, turn: Int, index: Int) -> Tag {
+fn Batch.tag(self, turn: Int, index: Int) -> Tag? {
   match @tags {
+    :untagged => none
     :by_turn => turn
     :fixed => -1 - Int(@turns_ahead > 0)
     :by_event => (turn + 1) * 10_000 + index
