@@ -270,6 +270,7 @@ fn Calendar.remove_leader(edit self, round_limit: Int) -> Event<T>? {
   proof @ring.leads(@store)
   if (try @store.get(@ring.first)).round >= round_limit { return none }
 
+  @store.recycle(@front.take_list())
   spec crowd = @store.line_in(@ring.first)
   proof @store.has_line(@ring.first)
   prove every event: Event<T> {
@@ -284,6 +285,6 @@ fn Calendar.remove_leader(edit self, round_limit: Int) -> Event<T>? {
     @store.holds(event) == ((old @store).holds(event) and not includes(crowd, event))
   }
 
-  @store.recycle(@front.line_up(leader, followers, proof_only(crowd)))
+  @front.line_up(leader, followers, proof_only(crowd))
   leader
 }

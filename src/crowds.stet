@@ -7,6 +7,7 @@ import ./entries { Arrival, Entries, Entry, Follower, Key, key_of, no_key }
 import ./events { Event, is_line }
 import ./links { max_crowds }
 import ./room { counted }
+import ./spare_lists { Spare, SpareLists }
 
 part crowd_rules
 
@@ -16,9 +17,6 @@ const max_followers = 1024
 // These limit only the speed. An event that can't join a crowd gets a slot of its own.
 const max_open = 1024
 const entries_per_crowd = 8
-
-// How many emptied lists are kept for the crowds to come.
-const max_spare_lists = 32
 
 // Watching for ties stops if this many events pass them by while only a few follow.
 const trial_loners = 1024
@@ -32,7 +30,8 @@ pub type Crowds<T: Owned> {
   open_count: Int = 0,
   closed: List<List<Follower<T>>> = [],  // This is indexed by a crowd's number.
   spare_numbers: List<Size> = [],
-  spare_lists: List<List<Follower<T>>> = [],
+  spare_lists: SpareLists<T>,
+  last_room: Size = 0,  // That of the list which `remove` gave out last.
   joined: Int = 0,
   left: Int = 0,
   trial_left: Int = 0,
@@ -55,13 +54,12 @@ pub type Crowds<T: Owned> {
   claim @open_count == @entries.crowd_count()
     and @open_count * entries_per_crowd <= @entries.list.size
   claim are_spare(@spare_numbers, @lines)
-  claim every list in @spare_lists { list.is_empty() }
 
 pub fn Crowds.new() -> Crowds<T> {
   claim result.lines.is_empty() and result.headcount() == 0
   claim not result.is_watching
 
-  Crowds { entries: Entries<T>(0), lines: proof_only([]) }
+  Crowds { entries: Entries<T>(0), spare_lists: SpareLists<T>(), lines: proof_only([]) }
 }
 
 pub fn Crowds.follower_count(self) -> Int {
@@ -196,9 +194,11 @@ pub fn Crowds.gather(
   }
 
   @lines = proof_only(@lines.with_item_at(number, followed([leader], arrival, value)))
-  var followers = @spare_lists.pop() else []
+  Spare { list, room } = @spare_lists.lend(@open_count)
+  var followers = list
   followers.push(Follower { gap: u16(arrival - @entries.list[at].last_arrival), value })
-  @entries.put(at, Entry { key: @entries.list[at].key, last_arrival: arrival, number, followers })
+  key = @entries.list[at].key
+  @entries.put(at, Entry { key, last_arrival: arrival, number, followers, room })
   @joined += 1
   @open_count += 1
   if @open_count > @entries.list.size / entries_per_crowd { @entries.grow() }
@@ -243,24 +243,30 @@ pub fn Crowds.remove(edit self, number: Size, key: Key) -> List<Follower<T>> {
   claim @has_changed_line(number, [], old self) and @has_no_news(old self)
   claim @headcount() == (old self).headcount() - result.size
 
+  var lent_room: Size = 0
   followers = if @closed[number].is_empty() {
+    at = @entries.find(key)
+    lent_room = @entries.list[at].room
     @open_count -= 1
-    @entries.remove(@entries.find(key))
+    @entries.remove(at)
   } else {
     @closed[number].take()
   }
 
+  @last_room = max(lent_room, followers.size)
+  @spare_lists.note_followers(@joined - @left)
   @lines = proof_only(@lines.with_item_at(number, []))
   @spare_numbers.push(number)
   @left = counted(@left, followers.size)
   followers
 }
 
+// Takes back the list that `remove` gave out last.
 pub fn Crowds.recycle(edit self, take list: List<Follower<T>>) {
   proved require list.is_empty()
   claim @has_only_forgotten(old self)
 
-  if @spare_lists.size < max_spare_lists { @spare_lists.push(list) }
+  @spare_lists.keep(Spare { list, room: @last_room })
 }
 
 fn Crowds.pass_watched(edit self, key: Key) {

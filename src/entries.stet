@@ -29,6 +29,7 @@ pub data Entry<T: Owned> {
   last_arrival: Arrival = 0,
   number: Size = 0,
   followers: List<Follower<T>> = [],
+  room: Size = 0,  // What that list had when it was lent to the crowd.
 }
 
 pub fn Entry.is_crowd(self) -> Bool { not @followers.is_empty() }

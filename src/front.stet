@@ -59,21 +59,29 @@ pub inline fn Front.hold(edit self, take event: Event<T>) {
   (@next, @is_empty) = (event, false)
 }
 
-// Puts a crowd's followers in an empty front. Returns the last crowd's list, for another to use.
+// Returns the last crowd's list from an empty front, for another to use.
+pub fn Front.take_list(edit self) -> List<Follower<T>> {
+  proved require @is_empty
+  claim result.is_empty()
+
+  @followers.take()
+}
+
+// Puts a crowd's followers in an empty front.
 pub fn Front.line_up(
   edit self,
   leader: Event<T>,
   take followers: List<Follower<T>>,
   crowd: ProofOnly<List<Event<T>>>,
-) -> List<Follower<T>> {
+) {
   proved require @is_empty and is_line(crowd) and spells(crowd, followers)
   proved require identical(leader, crowd[0])
-  claim identical(@line, crowd[1..]) and result.is_empty()
+  claim identical(@line, crowd[1..])
 
   followers.reverse()
   @next = follow(leader, followers.pop() else never)
   (@is_empty, @line) = (false, proof_only(crowd[1..]))
-  replace(edit @followers, followers)
+  @followers = followers
 }
 
 // Takes the next event if it has followers.
