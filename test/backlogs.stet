@@ -1,10 +1,17 @@
 // Runs short jobs in front of later events that they never touch, and compares what that costs.
-import calendar_queue { CalendarQueue }
+import calendar_queue { CalendarQueue, Phase, Tag }
+import random
 import unix { Process }
+
+// A drawn load runs many more jobs than its backlog has events, so that what it costs to deal with
+// that backlog once or twice doesn't count.
+const cluster_size = 30_000
+const jobs_in_a_load = 400_000
 
 fn main() {
   compare_splits(1_000_000, 300_000, [500_000, 520_000, 526_000, 640_000])
   compare_splits(2_000_000, 600_000, [1_052_000])
+  for seed in 0..150 { try_drawn_backlog(seed) }
 }
 
 fn compare_splits(orders: Int, usual_split: Int, splits: [Int]) {
@@ -32,6 +39,78 @@ fn cost_of_split(orders: Int, split: Int) -> Int {
 
   if queue.size() != orders { panic("an order was lost") }
   cpu_time() - start
+}
+
+// Some of a backlog. It starts this many sixteenths of the load's length after that load has ended.
+data Cluster { size: Int, lateness: Int, spread: Int, phases: Int, tags: Int }
+
+// Some jobs that are booked together. This many of them book another as they leave.
+data Burst { size: Int, span: Int, repeats: Int, tags: Int }
+
+fn try_drawn_backlog(seed: Int) {
+  var rng = random.new(seed)
+  backlog = List.filled_by(1 + rng.below(3), _ => Cluster {
+    size: 1 + rng.below(cluster_size),
+    lateness: rng.below(1 << rng.below(16)),
+    spread: if rng.below(2) == 0 { 1 } else { 1 << rng.below(50) },
+    phases: rng.choice([1, 2, 100, 65_536]) else 1,
+    tags: rng.choice([0, 1, 1000, cluster_size]) else 0,
+  })
+
+  load = List.filled_by(1 + rng.below(2), _ => Burst {
+    size: 1 + rng.below(1 << rng.below(15)),
+    span: 1 << rng.below(24),
+    repeats: if rng.below(2) == 0 { 0 } else { rng.below(1 << rng.below(17)) },
+    tags: rng.choice([0, 0, 1, cluster_size]) else 0,
+  })
+
+  expect_no_slowing("load {seed} with its backlog", backlog, load)
+}
+
+// Behind a backlog, a load may take a few times as long as it does alone. These runs are so short
+// that other programs can upset one, so a load that seems slower than that is timed again.
+fn expect_no_slowing(what: Str, backlog: [Cluster], load: [Burst]) {
+  usual = cost_of([], load)
+  var cost = cost_of(backlog, load)
+  for _ in 0..3 {
+    if cost > 7 * usual { cost = min(cost, cost_of(backlog, load)) }
+  }
+
+  expect_within(7, what, cost, usual)
+}
+
+// The load's bursts come round again and again, and each time their jobs all leave.
+fn cost_of(backlog: [Cluster], load: [Burst]) -> Int {
+  var rng = random.new(1), queue = CalendarQueue<Int>()
+  cycles = jobs_in_a_load / load.sum(burst => burst.size + burst.repeats)
+  end = cycles * load.sum(burst => burst.span * (1 + burst.repeats.ceil_div(burst.size)))
+  for number, cluster in backlog {
+    for i in 0..cluster.size {
+      time = end + 1 + end / 16 * cluster.lateness + rng.below(cluster.spread)
+      tag = tag_among(cluster.tags, i).map(tag => number * cluster_size + tag)
+      queue.schedule(time, 0, Phase(i % cluster.phases), tag)
+    }
+  }
+
+  (start, waiting) = (cpu_time(), queue.size())
+  for _ in 0..cycles {
+    for burst in load {
+      for i in 0..burst.size + burst.repeats {
+        if i >= burst.size { _ = next_time(edit queue) }
+        tag = tag_among(burst.tags, i).map(tag => -1 - tag)
+        queue.schedule_after(1 + rng.below(burst.span), 0, tag: tag)
+      }
+
+      while queue.size() > waiting { _ = next_time(edit queue) }
+    }
+  }
+
+  if queue.now() > end { panic("a load ran into its backlog") }
+  cpu_time() - start
+}
+
+fn tag_among(tags: Int, index: Int) -> Tag? {
+  if tags > 0 { index % tags } else { none }
 }
 
 fn next_time(edit queue: CalendarQueue<Int>) -> Int {
