@@ -49,6 +49,8 @@ pub fn Agenda.new(take batch: List<Ticket>) -> Agenda {
 
 pub fn Agenda.size(self) -> Int { @batch.size + @latecomers.size }
 
+pub fn Agenda.batch_size(self) -> Size { @batch.size }
+
 pub fn Agenda.is_empty(self) -> Bool { @batch.is_empty() and @latecomers.is_empty() }
 
 pub fn Agenda.add(edit self, ticket: Ticket) {

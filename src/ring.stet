@@ -56,6 +56,8 @@ pub type Ring {
   patience: Int = 0,  // How many more visits may be wasted before the layout is reviewed.
   reviewed_at: Int,   // The first event's time when it last was.
   departed_at_review: Int = 0,
+  built_for: Int = Int.min_value(),  // The first event's time when the ring was last rebuilt.
+  turns_back_at: Int = 0,            // No review may turn back until this many have departed.
   pub readonly resizes: Int = 0,
   pub readonly retunes: Int = 0,
 }

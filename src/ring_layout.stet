@@ -17,11 +17,22 @@ fn Ring.review<T: Owned>(edit self, edit store: Store<T>) {
 
   // If the week jumped ahead to a distant event, all that were added since are in its first minute.
   has_run_ahead = @first_time < @week.start
-  if has_run_ahead or not @is_well_tuned(store) {
+
+  // Turning back from a backlog only helps until the events in front of it run out, which may be at
+  // once. The ring then has to find the backlog and sort it again. So each turn has to be paid for
+  // before the next, and meanwhile the agenda keeps those events in order.
+  would_turn_back = has_run_ahead or @first_time < @built_for
+  is_allowed = not would_turn_back or @departed >= @turns_back_at
+  if is_allowed and (has_run_ahead or not @is_well_tuned(store)) {
+    if would_turn_back { @turns_back_at = @paid_at(store.end(), @week.batch_size()) }
     @rebuild(edit store)
   } else {
     @start_period(store.end())
   }
+}
+
+fn Ring.paid_at(self, slots: Size, sorted: Size) -> Int {
+  counted(@departed, tuning.price_of_turning_back(slots, sorted))
 }
 
 fn Ring.is_well_tuned<T: Owned>(self, store: Store<T>) -> Bool {
@@ -57,6 +68,10 @@ fn Ring.rebuild<T: Owned>(edit self, edit store: Store<T>) {
   }
 
   @first_time = store.get(@first)?.time else Int.max_value()
+  @built_for = earliest
+
+  // A backlog that has gone leaves no more to pay than the events that remain could cost.
+  @turns_back_at = min(@turns_back_at, @paid_at(store.end(), @size()))
   @start_period(store.end())
 }
 

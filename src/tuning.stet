@@ -32,6 +32,11 @@ pub fn patience(layout: Layout, slots: Size) -> Int {
   2 * (slots + layout.bucket_count()) + 256
 }
 
+// What it costs to rebuild a ring for the events in front of a backlog, and then to return to that
+// backlog and sort some of it again. It's the number of events that would lose as much time by
+// going through the agenda, as measured with 30,000 and a million waiting.
+pub fn price_of_turning_back(slots: Size, sorted: Size) -> Int { slots + 3 * sorted }
+
 // Whether a width is near enough to the best one that refiling every event wouldn't pay.
 pub fn is_close(width_bits: Exponent, best: Exponent) -> Bool { (width_bits - best).abs() <= 1 }
 

@@ -66,6 +66,9 @@ pub fn Week.is_empty(self) -> Bool {
   @busy.is_empty() and not @has_agenda
 }
 
+// How many of the tickets that were sorted when the week was opened are still waiting.
+pub fn Week.batch_size(self) -> Size { @agenda.batch_size() }
+
 // Returns some slots, which include all that have this time. It skips the later events, since any
 // number of those may share its minute or the agenda.
 pub fn Week.slots_near<T: Owned>(self, store: Store<T>, time: Int) -> List<Slot> {
