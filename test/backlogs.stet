@@ -12,6 +12,7 @@ fn main() {
   compare_splits(1_000_000, 300_000, [500_000, 520_000, 526_000, 640_000])
   compare_splits(2_000_000, 600_000, [1_052_000])
   for seed in 0..150 { try_drawn_backlog(seed) }
+  for size in 1000..=cluster_size by 1000 { try_bursts_of_timers(size) }
 }
 
 fn compare_splits(orders: Int, usual_split: Int, splits: [Int]) {
@@ -65,6 +66,13 @@ fn try_drawn_backlog(seed: Int) {
   })
 
   expect_no_slowing("load {seed} with its backlog", backlog, load)
+}
+
+// Each burst needs more homes for its tags than the backlog does.
+fn try_bursts_of_timers(size: Int) {
+  backlog = [Cluster { size: 2 * cluster_size, lateness: 0, spread: 1, phases: 2, tags: 1000 }]
+  load = [Burst { size, span: 100_000, repeats: 0, tags: size }]
+  expect_no_slowing("bursts of {size} timers", backlog, load)
 }
 
 // Behind a backlog, a load may take a few times as long as it does alone. These runs are so short
