@@ -18,7 +18,10 @@ pub fn Store.sweep(edit self, in_use: Size) {
   claim @events.size() == old @events.size() and @size() == (old self).size()
 
   home_count = home_count_for(max(@tag_count(), in_use / max_slots_per_home))
-  is_sparse = home_count < @home_count / 4 or @end() - @home_count > 4 * in_use + 64
+
+  // The next burst of tags may need the homes again, so they stay unless they outnumber the events.
+  has_spare_homes = home_count < @home_count / 4 and in_use < @home_count
+  is_sparse = has_spare_homes or @end() - @home_count > 4 * in_use + 64
   if is_sparse or @is_short_of_homes() { @rearrange(home_count) } else { @release_all() }
 }
 
