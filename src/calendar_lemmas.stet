@@ -112,3 +112,33 @@ proof fn Calendar.has_put_off(
       == (identical(each, moved) or (before.store.holds(each) and each.tag != request.tag))
   }
 }
+
+// Once each of a group has been moved in its slot or taken out, only the latter are left to add.
+proof fn Calendar.has_got_through(
+  self,
+  before: Calendar<T>,
+  leaving: [Event<T>],
+  request: Request,
+  group: [Event<T>],
+) {
+  require before.can_start(request, group), @ring.is_sound(@store), identical(@front, before.front)
+  require has_got_to(group.size, @store, before.store, leaving, request, group)
+  require are_leaving(leaving, request, group, group.size)
+  require are_after(before.ring.week_end(), @store, request)
+  require @store.size() + leaving.size == before.store.size()
+  claim @has_moved_but(leaving, request, group, before)
+
+  before.ring.leads(before.store)
+  prove every event: Event<T> {
+    if @store.holds(event) { @is_behind_front(event) }
+  } by {
+    if event.arrival < request.arrival {
+      prove before.store.holds(event) and before.is_behind_front(event)
+    } else {
+      prove before.store.holds(group[event.arrival - request.arrival])
+      prove before.store.events.get(before.ring.first) is some(first)
+        and before.is_behind_front(first)
+      prove every ahead in @front.line { before.holds(ahead) }
+    }
+  }
+}

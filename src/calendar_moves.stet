@@ -120,32 +120,57 @@ fn Calendar.move_or_take_out(
   for index, ticket in tickets {
     invariant @ring.is_steady(@store) and @ring.week_end() == (old @ring).week_end()
     invariant @store.size() + leaving.size == (old @store).size()
-    invariant are_leaving(leaving, request, group, index)
-    invariant has_got_to(index, @store, old @store, leaving, request, group)
-    invariant are_staying(staying, @store, request)
-    invariant every event: Event<T> {
-      if @store.holds(event) and event.arrival >= request.arrival { event.time > @ring.week_end() }
-    }
-
+    invariant @is_moving(index, staying, leaving, request, group, old @store)
     invariant every later in index..tickets.size {
       identical(@store.events.get(tickets[later].slot), some(group[later]))
     }
 
-    time = request.change.applied_to(ticket.time) else never
-    arrival = counted(request.arrival, index)
-    if @ring.can_postpone(ticket.time, time) {
-      prove @store.is_latest(arrival)
-      @ring.postpone(edit @store, ticket.slot, time, arrival)
-      if not @store.is_home(ticket.slot) { staying.push(Member { slot: ticket.slot, arrival }) }
-    } else {
-      leaving.push(request.applied_to(@ring.remove(edit @store, ticket.slot), index))
-    }
+    @move_member(request, ticket, index, edit staying, edit leaving, group, proof_only(old @store))
   }
 
   prove @store.are_members(request.tag, staying)
   @store.set_members(request.tag, staying)
   @ring.settle(edit @store)
+  proof @has_got_through(old self, leaving, request, group)
   leaving
+}
+
+// Moves the next of a group in its slot, or else takes it out.
+//
+// This is apart from its loop so that each proof is short, whatever an importer's type of value.
+fn Calendar.move_member(
+  edit self,
+  request: Request,
+  ticket: Ticket,
+  index: Size,
+  edit staying: List<Member>,
+  edit leaving: List<Event<T>>,
+  group: ProofOnly<List<Event<T>>>,
+  start: ProofOnly<Store<T>>,
+) {
+  proved require @ring.is_steady(@store) and @store.regrouping == request.tag
+  proved require index < group.size and are_in_order(group) and request.can_move(group[index])
+  proved require identical(@store.events.get(ticket.slot), some(group[index]))
+  proved require ticket.time == group[index].time and ticket.slot != @store.delayed.home
+  proved require group[index].tag == request.tag and group[index].arrival < request.arrival
+  proved require request.arrival >= 0 and request.present.time <= @ring.week_end()
+  proved require @is_moving(index, staying, leaving, request, group, start)
+  claim @ring.is_steady(@store) and @ring.week_end() == (old @ring).week_end()
+  claim @store.size() + leaving.size == (old @store).size() + old leaving.size
+  claim @is_moving(index + 1, staying, leaving, request, group, start)
+  claim every other: Slot {
+    other == ticket.slot or identical(@store.events.get(other), (old @store).events.get(other))
+  }
+
+  time = request.change.applied_to(ticket.time) else never
+  arrival = counted(request.arrival, index)
+  if @ring.can_postpone(ticket.time, time) {
+    prove @store.is_latest(arrival)
+    @ring.postpone(edit @store, ticket.slot, time, arrival)
+    if not @store.is_home(ticket.slot) { staying.push(Member { slot: ticket.slot, arrival }) }
+  } else {
+    leaving.push(request.applied_to(@ring.remove(edit @store, ticket.slot), index))
+  }
 }
 
 // Adds the events of a group that had to be taken out.

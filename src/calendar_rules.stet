@@ -192,6 +192,22 @@ spec fn Calendar.has_moved_but(
     }
 }
 
+// Whether a move has dealt with this many of a group, in a store that was `start` before it.
+spec fn Calendar.is_moving(
+  self,
+  count: Int,
+  staying: [Member],
+  leaving: [Event<T>],
+  request: Request,
+  group: [Event<T>],
+  start: Store<T>,
+) -> Bool {
+  are_leaving(leaving, request, group, count)
+    and has_got_to(count, @store, start, leaving, request, group)
+    and are_staying(staying, @store, request)
+    and are_after(@ring.week_end(), @store, request)
+}
+
 // Whether these are what becomes of some of a group's first events, in order of arrival.
 spec fn are_leaving<T: Owned>(
   leaving: [Event<T>],
@@ -209,14 +225,14 @@ spec fn are_leaving<T: Owned>(
 
 // Whether this many of a group have been moved or taken out.
 spec fn has_got_to<T: Owned>(
-  count: Size,
+  count: Int,
   store: Store<T>,
   before: Store<T>,
   leaving: [Event<T>],
   request: Request,
   group: [Event<T>],
 ) -> Bool {
-  count <= group.size and every event: Event<T> {
+  0 <= count <= group.size and every event: Event<T> {
     store.holds(event)
       == if event.arrival < request.arrival {
         before.holds(event) and not includes(group[..count], event)
@@ -241,4 +257,11 @@ spec fn are_staying<T: Owned>(staying: [Member], store: Store<T>, request: Reque
         event.arrival < request.arrival or staying.has(Member { slot, arrival: event.arrival })
       }
     }
+}
+
+// Whether the events that have been moved in their slots are all after a time.
+spec fn are_after<T: Owned>(time: Int, store: Store<T>, request: Request) -> Bool {
+  every event: Event<T> {
+    if store.holds(event) and event.arrival >= request.arrival { event.time > time }
+  }
 }

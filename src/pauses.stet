@@ -136,8 +136,7 @@ pub fn Pauses.reschedule(edit self, tag: Tag, change: Change, arrival: Int) {
     moved.push(request.applied_to(event, index))
   }
 
-  prove every turn in 0..all.size { includes(arranged(moved), moved[turn]) }
-  prove are_moved(arranged(moved), all, change, arrival)
+  proof stay_moved_in_order(request, moved, all)
   pause.events = moved
 }
 
@@ -249,6 +248,16 @@ pub spec fn are_moved<T: Owned>(
           and identical(event.value, original.value)
       }
     }
+}
+
+// A group's moved events are the same ones once they're put in order.
+proof fn stay_moved_in_order<T: Owned>(request: Request, moved: [Event<T>], group: [Event<T>]) {
+  require moved.size == group.size
+  require every turn in 0..group.size { request.gives(moved[turn], group[turn], turn) }
+  claim are_moved(arranged(moved), group, request.change, request.arrival)
+
+  prove every event in arranged(moved) { includes(moved, event) }
+  prove every event in moved { includes(arranged(moved), event) }
 }
 
 proof fn Pauses.counts_first(self, count: Int) {
