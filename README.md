@@ -46,15 +46,16 @@ If the next event needs another round, or more reactions are waiting, `pop` fail
 events. Other calls still work, though `advance_to` can't pass those events. If an instant really
 needs more, raise the limit.
 
-A stall at the default limit of reactions takes 0.5 to 2.4 GB of memory. These are the peaks with Int
+A stall at the default limit of reactions takes 0.5 to 3 GB of memory. These are the peaks with Int
 values, including the 400 MB list. Larger values take more, and the list has a copy of each.
 
 | The 10,000,001 reactions | Peak memory |
 |-|-|
 | Untagged, in one phase | 0.5 GB |
 | Untagged, scattered over all phases | 1.6 GB |
-| With one tag, or tags that count up | 2.0 GB |
-| With tags that are scattered like hashes | 2.4 GB |
+| All with one tag, or each with its own that counts up | 2.0 GB |
+| Each with its own tag, scattered like hashes | 2.5 GB |
+| With a few to each tag, which is worst at two | 3.0 GB |
 
 `cancel_instant` then returns another such list. Neither limit counts the events that a loop books
 for later times, or for a paused tag.
@@ -165,8 +166,8 @@ This prints `10: start`, `65: inspect` and `340: finish`.
 
 An `Event<T>` has `time`, `round`, `phase`, `arrival`, `tag` and `value`. A time in the past fails
 with `BadTime.in_past`, and one that doesn't fit in an Int with `BadTime.out_of_range`. A call that
-fails changes nothing. `T` has to be copyable, but values are only copied to report a stall
-and by `events_of`.
+fails changes nothing. `T` has to be copyable, as a function is, but values are only copied to
+report a stall and by `events_of`.
 
 ## Speed
 `schedule` and `pop` typically take constant time, averaged over the resizes. When many events fall
@@ -179,11 +180,9 @@ Pausing, resuming or listing a group also costs about as much as sorting it, tho
 shortcut there. Scheduling for a paused tag takes constant time on average, and so does a pause inside
 another. Other calls never read the held events.
 
-An event takes about 32 bytes beside its value. A timer takes no more if tags count up from 0, though
-room is kept for up to twice as many tags as there are. With tags that are shared, or scattered like
-hashes, expect 100 to 130 bytes. An untagged event that ties with many others on time, round and phase
-takes about 2. A held event takes about 32 to 70, and a paused tag about 70. The queue gives most of
-its memory back once it's much smaller.
+Later events that you don't touch can make `schedule` and `pop` several times slower, but no worse,
+however they're spread over times, phases and tags. That's over a long run, since a single call may
+refile every event.
 
 bench/simulate.stet runs two whole simulations for 20 million pops, as in
 `stet build bench/simulate.stet -o tmp/simulate && tmp/simulate network 1000000`. These times are
@@ -197,6 +196,28 @@ from a shared machine, where they vary by half, and include the simulation's own
 | | 1,000 | 32 ns | 0.4 MB |
 
 bench/main.stet times seven other loads, including those that defeat a classic calendar queue.
+
+## Memory
+The queue's memory is bounded by the most events and paused tags that it has had at once, however
+many have left. It gives most of that back once it's much smaller. These are its peaks with Int
+values. The ranges are mostly from tables that grow by doubling, so plan for the top of each.
+
+| The events | Bytes for each, beside its value |
+|-|-|
+| Untagged | 40 to 50 |
+| Untagged, in long ties that fill up to 1,000 at a time | about 3 |
+| Each with its own tag, such as timers, if tags count up from 0 | 55 to 110 |
+| Five or more to a tag | 55 to 200 |
+| Two to four to a tag, or each with its own that's scattered like a hash | 110 to 270 |
+| Held | 32 to 80, and about 70 for each paused tag |
+
+A *tie* is the events with one time, round and phase. Its events are only that small if there are
+hundreds, none has a tag, and each arrives within 65,535 arrivals of the one before. The queue can
+also be filling only 1,024 ties at once. So 10 million events at random times below 1,000 take 3
+bytes each, but at times below 10,000 they take 40.
+
+Spare room is kept for whole events. So allow for twice the size of a large value, or three times if
+events have tags.
 
 ## How it works
 Start with src/calendar.stet. Each event has a slot in the *store*, where a tag's *home* slot is found
@@ -253,7 +274,8 @@ Where the proofs stop:
   before it reaches a limit.
 - They assume the claims of Stet's standard library, and don't rule out a panic inside it, as when
   a Map would have 2^32 entries.
-- They're checked for the types of value that this project uses, such as Int and Text.
+- They're checked for the types of value that this project uses, which include Int, Text, a record,
+  an array and a function.
 
 Your own claims can use `queue.pending()`, which lists the pending events in order, along with
 `is_pending(event)`, `is_reaction(event)`, `reaction_count()`, `last_rank()` and `rank(event)`. For a
@@ -268,7 +290,7 @@ and building don't wait for it.
 - the default limits, and the wording of failures
 - whether a `BadTime` is `in_past` or `out_of_range`, and the times that it gives
 - all the numbers in `stats`
-- the choice of bucket count and width, and so the speed and the use of memory
+- the speed and the use of memory, including the bound on memory and the cost of later events
 
 Tests compare every call with a plain list, over runs that resize the ring. Scripts in test/ compare
 long mixtures of calls with the plain queue in test/plain, and go past the limits on crowds, groups
@@ -278,3 +300,8 @@ queue. test/costs.stet checks that no clock's period, backlog of later events or
 makes calls much slower. It compares pausing, resuming and listing with shifting, and setting the
 clock with popping. test/steps.stet takes a million steps while a million events wait, and
 test/storms.stet runs multiplying loops up to the default limit of reactions.
+
+test/backlogs.stet times long loads with and without backlogs of many shapes. test/memory.stet
+checks the peaks of drawn loads against the most events that they've had, and three of the figures
+above. slow/releases.sh releases two programs that import the package, and whose values are
+functions.

@@ -6,7 +6,7 @@ import random
 import unix { Process }
 
 const megabyte = 1_000_000
-const load_count = 180
+const load_count = 183
 
 // A drawn load has this many turns, each of this many ticks.
 const turns = 1000
@@ -28,7 +28,10 @@ fn run(number: Int) {
     2..=99 => try_drawn_load(number, 0, 8, [:by_turn, :by_turn, :by_turn, :fixed, :by_event])
     100 => pairs_wait_among_crowds(1000)
     101 => pairs_wait_among_crowds(2000)
-    else => try_drawn_load(number, [0; 32], 256, List.filled(7, Tags.untagged) + [:by_turn])
+    102..=179 => try_drawn_load(number, [0; 32], 256, List.filled(7, Tags.untagged) + [:by_turn])
+    180 => two_to_a_tag()
+    181 => too_many_ties_at_once()
+    else => stall_with_two_to_a_tag()
   }
 }
 
@@ -65,6 +68,31 @@ fn pairs_wait_among_crowds(crowd: Int) {
 
   if queue.now() != 20_000 or queue.size() != 1998 { panic("the steps ended wrongly") }
   expect_peak("pairs among crowds of {crowd}", 20 * megabyte)
+}
+
+// The limits of these three loads are README.md's figures.
+fn two_to_a_tag() {
+  var rng = random.new(1), queue = CalendarQueue<Int>()
+  for i in 0..1_200_000 { queue.schedule(rng.below(1_000_000_000), i, tag: i / 2) }
+  expect_peak("two events to a tag", queue.size() * (8 + 270))
+}
+
+fn too_many_ties_at_once() {
+  var rng = random.new(1), queue = CalendarQueue<Int>()
+  for i in 0..10_000_000 { queue.schedule(rng.below(10_000), i) }
+  expect_peak("10,000 ties", queue.size() * (8 + 50))
+}
+
+fn stall_with_two_to_a_tag() {
+  var queue = CalendarQueue<Int>(), tag = 0
+  queue.schedule(5, 0)
+  while (queue.pop() catch _ { none }) is not none {
+    for _ in 0..2 { queue.schedule_after(0, 0, tag: tag) }
+    tag += 1
+  }
+
+  if queue.size() != 10_000_001 { panic("a loop stalled at the wrong size") }
+  expect_peak("a stall with two reactions to a tag", 3000 * megabyte)
 }
 
 // Some events that are booked at the start of each turn, and how they end.
