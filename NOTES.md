@@ -1,15 +1,7 @@
 # Notes
 
 ## Open questions
-- **What if an event is pending before the time that I advance to?** The ticket doesn't say. The event
-  would have to be lost, be made later or leave in the past, against rules 2, 8 or 3. So `advance_to`
-  is refused with a new failure, `EventDue`, and changes nothing. That includes an instant that's
-  unfinished or stalled. Held events never stand in the way.
-- **Should advancing to now start the instant afresh?** The ticket says that the instant starts fresh,
-  and makes no exception. But once an event of it has left, a new one could then leave out of order,
-  and a loop that advanced to now would never be stopped, against rules 1 and 5. So advancing to now
-  succeeds and changes nothing. If I pop an event at the very end of a step, what I then schedule for
-  that time is still a reaction.
+None.
 
 ## Rules that always hold
 1. My events leave in exactly the order of time, round, phase and arrival, whatever resizing has
@@ -26,6 +18,10 @@
 7. No event leaves while its tag is paused, and each comes back with exactly the ticks it had left.
 8. Setting the clock changes no event's time.
 9. A held event keeps its ticks left, however far I set the clock.
+10. The queue's memory is bounded by the most events and paused tags that I've had at once. It
+    doesn't grow with the events that have left.
+11. Later events that I don't touch never make scheduling and popping much slower, however they're
+    spread over times, phases and tags.
 
 ## Other rules
 - Moving or shifting is like canceling a tag's events and scheduling them again, in the order in which
@@ -45,5 +41,6 @@
   many reactions stalls for those, even if some of them are in a round that will never run.
 - The starting time, and a later one that I advance to, are fresh. Until an event leaves, whatever
   comes to such an instant goes in round 0 and is no reaction.
+- An instant that's unfinished or stalled stands in the way of `advance_to`, like any pending event.
 - The bucket count and width, and the counts of stale entries, resizes and retunes, are the queue's
   own choice, and may differ between versions. A timer that's moved later may leave no stale entry.
