@@ -200,7 +200,8 @@ bench/main.stet times seven other loads, including those that defeat a classic c
 ## Memory
 The queue's memory is bounded by the most events and paused tags that it has had at once, however
 many have left. It gives most of that back once it's much smaller. These are its peaks with Int
-values. The ranges are mostly from tables that grow by doubling, so plan for the top of each.
+values, in an optimized build. The ranges are mostly from tables that grow by doubling, so plan for
+the top of each.
 
 | The events | Bytes for each, beside its value |
 |-|-|
@@ -301,7 +302,7 @@ makes calls much slower. It compares pausing, resuming and listing with shifting
 clock with popping. test/steps.stet takes a million steps while a million events wait, and
 test/storms.stet runs multiplying loops up to the default limit of reactions.
 
-test/backlogs.stet times long loads with and without backlogs of many shapes. test/memory.stet
-checks the peaks of drawn loads against the most events that they've had, and three of the figures
-above. slow/releases.sh releases two programs that import the package, and whose values are
-functions.
+test/backlogs.sh times long loads with and without backlogs of many shapes. test/memory.sh and
+slow/memory.sh check the peaks of drawn loads against the most events that they've had, and three of
+the figures above. slow/releases.sh releases two programs that import the package, and whose values
+are functions.

@@ -7,18 +7,24 @@ import unix { Process }
 
 const megabyte = 1_000_000
 const load_count = 183
+const slow_loads = [1, 182]
 
 // A drawn load has this many turns, each of this many ticks.
 const turns = 1000
 const turn_ticks = 10_000
 
 fn main() {
-  if Env.args() is [number] {
-    return run(number.to_int() else panic("a load has a number"))
+  match Env.args() {
+    [] => run_apart(List.filled_by(load_count, number => number).filter(n => not slow_loads.has(n)))
+    ["slow"] => run_apart(slow_loads)
+    [text] if text.to_int() is some(number) => run(number)
+    else => panic("usage: memory [slow | NUMBER]")
   }
+}
 
+fn run_apart(numbers: [Int]) {
   :ok(path) = Process.program_path() else panic("the script can't find itself")
-  for number in 0..load_count { _ = exec.output("{exec.any_program(path)} {number}") }
+  for number in numbers { _ = exec.output("{exec.any_program(path)} {number}") }
 }
 
 fn run(number: Int) {

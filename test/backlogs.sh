@@ -1,0 +1,6 @@
+#!/bin/sh
+# A .stet script would get a development build, whose costs aren't those that a user sees.
+set -e
+mkdir -p tmp
+stet build test/optimized/backlogs.stet -o tmp/backlogs
+tmp/backlogs
