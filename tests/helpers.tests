@@ -1,11 +1,18 @@
-import calendar_queue { CalendarQueue, Stalled }
+import calendar_queue { CalendarQueue, Event, Stalled }
 
-// Pops every event, and describes each as "value@time.round".
-pub fn drain(edit queue: CalendarQueue<Text>) -> Text {
-  var seen = List<Text>()
-  while queue.pop() is some(event) { seen.push("{event.value}@{event.time}.{event.round}") }
-  seen.join(" ")
+// Describes each event as "value@time.round".
+pub fn described(events: [Event<Text>]) -> Text {
+  events.map(event => "{event.value}@{event.time}.{event.round}").join(" ")
 }
+
+pub fn pop_all(edit queue: CalendarQueue<Text>) -> List<Event<Text>> {
+  var events = List<Event<Text>>()
+  while queue.pop() is some(event) { events.push(event) }
+  events
+}
+
+// Pops every event, and describes them.
+pub fn drain(edit queue: CalendarQueue<Text>) -> Text { described(pop_all(edit queue)) }
 
 pub fn next_stall(edit queue: CalendarQueue<Text>) -> Stalled<Text> {
   _ = queue.pop() catch stall { return stall }

@@ -1,10 +1,5 @@
-import calendar_queue { CalendarQueue, Event }
-import ./helpers { drain, listing, next_stall }
-
-// Describes each event as "value@time.round".
-fn described(events: [Event<Text>]) -> Text {
-  events.map(event => "{event.value}@{event.time}.{event.round}").join(" ")
-}
+import calendar_queue { CalendarQueue }
+import ./helpers { described, drain, listing, next_stall }
 
 test "a broken machine's work waits for its repair, with what was booked meanwhile" {
   var queue = CalendarQueue<Text>()
