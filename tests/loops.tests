@@ -1,5 +1,5 @@
 import calendar_queue { CalendarQueue, Event, Phase, RoundLimit, Stalled, Tag }
-import ./helpers { drain }
+import ./helpers { described, drain, listing, next_stall }
 
 // Runs a queue in which every "echo" schedules another at once, and returns the stall that ends it.
 fn run_echoes(edit queue: CalendarQueue<Text>) -> Stalled<Text> {
@@ -39,6 +39,24 @@ test "every instant may use all of its rounds" {
 
   queue.schedule(2, "one too many")
   expect queue.pop() fails Stalled { time: 2, .. }
+}
+
+test "canceling an instant doesn't give it its rounds back" {
+  var queue = CalendarQueue<Text>(round_limit: 2)
+  for value in ["a", "b"] {
+    queue.schedule(5, value)
+    expect queue.pop()?.value == value
+  }
+
+  for value in ["c", "d"] {
+    queue.schedule(5, value)
+    stall = next_stall(edit queue)
+    expect stall.passed == :rounds(2) and listing(stall) == "{value}.2"
+    expect described(queue.cancel_instant()) == "{value}@5.2"
+  }
+
+  queue.schedule(5, "e", phase: 1)
+  expect drain(edit queue) == "e@5.1"
 }
 
 test "a loop can't escape by climbing through the phases" {

@@ -1,5 +1,5 @@
 import calendar_queue { CalendarQueue }
-import ./helpers { described, drain, listing, next_stall }
+import ./helpers { described, drain, listing, next_stall, pop_all }
 
 test "a broken machine's work waits for its repair, with what was booked meanwhile" {
   var queue = CalendarQueue<Text>()
@@ -188,4 +188,35 @@ test "the last of many pauses keep their events as the others end" {
 
   expect queue.paused_tags() == [998, 999] and queue.held() == 2
   expect described(queue.events_of(999)) == "999@999.0"
+}
+
+test "canceling an instant spares the held events, even of the highest tag" {
+  var queue = CalendarQueue<Text>()
+  (lowest, highest) = (Int.min_value(), Int.max_value())
+  queue.schedule(0, "a", tag: lowest)
+  queue.schedule(0, "b", tag: highest)
+  queue.schedule(0, "c")
+  queue.schedule(1, "d", tag: lowest)
+  expect queue.pause(highest) == 1
+  expect described(queue.cancel_instant()) == "a@0.0 c@0.0" and queue.held() == 1
+  expect queue.resume(highest) == 1
+
+  events = pop_all(edit queue)
+  expect described(events) == "b@0.0 d@1.0" and events[0].arrival == 4
+}
+
+test "a shift that's refused for one held event changes none" {
+  var queue = CalendarQueue<Text>()
+  queue.schedule(12, "a", tag: 1)
+  queue.schedule(14, "b", tag: 1)
+  queue.advance_to(10)
+  queue.pause(1)
+  queue.advance_to(50)
+  expect queue.shift(1, -5) fails :in_past(7, 10)
+  expect queue.shift(1, Int.max_value() - 13) fails :out_of_range
+
+  held = queue.events_of(1)
+  expect described(held) == "a@12.0 b@14.0" and held.map(event => event.arrival) == [0, 1]
+  expect queue.resume(1) == 2
+  expect drain(edit queue) == "a@52.0 b@54.0"
 }

@@ -79,6 +79,20 @@ test "a stall names the limit of rounds if both were passed" {
   expect "{stall}" == "time 5 didn't settle in 5 rounds, with 2 events circulating"
 }
 
+test "a stall names the limit of rounds only once the next event is beyond it" {
+  var queue = CalendarQueue<Text>(round_limit: 1, reaction_limit: 1)
+  queue.schedule(5, "a", phase: 1)
+  expect queue.pop()?.value == "a"
+  queue.schedule(5, "b", phase: 2, tag: 1)
+  queue.schedule(5, "c")
+  first = next_stall(edit queue)
+  expect first.passed == :reactions(1) and listing(first) == "b.0 c.1"
+
+  queue.cancel(1)
+  second = next_stall(edit queue)
+  expect second.passed == :rounds(1) and listing(second) == "c.1"
+}
+
 test "moving or shifting an event to now makes it a reaction, until it's put off" {
   var queue = CalendarQueue<Text>(reaction_limit: 2)
   queue.schedule(5, "a")

@@ -1,5 +1,5 @@
 import calendar_queue { CalendarQueue, Stalled }
-import ./helpers { drain }
+import ./helpers { described, drain, pop_all }
 
 test "canceling a tag returns its events in order, and leaves the rest" {
   var queue = CalendarQueue<Text>()
@@ -94,6 +94,29 @@ test "a shift of nothing, or a move or shift that's refused, changes nothing" {
   expect queue.shift(1, -11) fails :in_past(9, 10)
   expect queue.shift(1, Int.max_value() - 25) fails :out_of_range
   expect drain(edit queue) == "a@20.0 b@30.0 other@30.0"
+}
+
+test "a call that's refused, or finds no events, uses up no arrival" {
+  var queue = CalendarQueue<Text>(start: 10)
+  queue.schedule(20, "a")
+  expect queue.move(7, 9) fails :in_past(9, 10)
+  expect queue.move(7, 10) == 0 and queue.shift(7, -100) == 0
+  expect queue.schedule(9, "x") fails :in_past(9, 10)
+  queue.schedule(20, "b")
+  expect pop_all(edit queue).map(event => (event.value, event.arrival)) == [("a", 0), ("b", 1)]
+}
+
+test "moved events arrive in their old order, and leave by phase" {
+  var queue = CalendarQueue<Text>()
+  queue.schedule(10, "a", phase: 2, tag: 1)
+  queue.schedule(20, "b", tag: 1)
+  queue.schedule(30, "c", phase: 2, tag: 1)
+  queue.schedule(40, "d", phase: 2)
+  expect queue.move(1, 40) == 3
+
+  events = pop_all(edit queue)
+  expect described(events) == "b@40.0 d@40.0 a@40.0 c@40.0"
+  expect events.map(event => event.arrival) == [5, 3, 4, 6]
 }
 
 test "an event that's moved to the present follows the one that's running" {
