@@ -106,9 +106,9 @@ pub type CalendarQueue<T: Owned> {
   order: ProofOnly<List<Event<T>>>,  // The pending events, as they will leave.
   last_arrival: ProofOnly<Int>,      // That of the last event that left, or -1 if none has now.
 }
-  // The calendar holds just the pending events, once each, and their order is by rank.
+  // The calendar contains just the pending events, once each, and their order is by rank.
   claim @events.is_sound() and @events.count() == @order.size and are_in_order(@order)
-  claim every event: Event<T> { @events.holds(event) == includes(@order, event) }
+  claim every event: Event<T> { @events.contains(event) == includes(@order, event) }
   claim @events.is_latest(@arrivals) and @order.size <= @arrivals
   claim if @events.crowd_in_front() is some(first) { @present.is_at(first) }
   claim @present.round < @round_limit

@@ -14,7 +14,7 @@ pub type Agenda {
   }
   claim is_heap(@latecomers.items(), is_before)
 
-pub spec fn Agenda.holds(self, ticket: Ticket) -> Bool {
+pub spec fn Agenda.contains(self, ticket: Ticket) -> Bool {
   @batch.has(ticket) or @latecomers.items().has(ticket)
 }
 
@@ -24,7 +24,7 @@ pub spec fn Agenda.count(self, slot: Slot) -> Int {
 
   claim result >= 0
   claim every ticket: Ticket {
-    if @holds(ticket) and ticket.slot == slot { result >= 1 }
+    if @contains(ticket) and ticket.slot == slot { result >= 1 }
   }
 
   claim if @is_empty() { result == 0 }
@@ -37,7 +37,7 @@ pub spec fn count_for(tickets: [Ticket], slot: Slot) -> Int {
 }
 
 pub fn Agenda.new(take batch: List<Ticket>) -> Agenda {
-  claim every ticket: Ticket { result.holds(ticket) == (old batch).has(ticket) }
+  claim every ticket: Ticket { result.contains(ticket) == (old batch).has(ticket) }
   claim result.size() == old batch.size
   claim every slot: Slot { result.count(slot) == count_for(old batch, slot) }
 
@@ -55,7 +55,7 @@ pub fn Agenda.is_empty(self) -> Bool { @batch.is_empty() and @latecomers.is_empt
 
 pub fn Agenda.add(edit self, ticket: Ticket) {
   claim every other: Ticket {
-    @holds(other) == (other == ticket or (old self).holds(other))
+    @contains(other) == (other == ticket or (old self).contains(other))
   }
 
   claim @size() == (old self).size() + 1
@@ -68,9 +68,9 @@ pub fn Agenda.add(edit self, ticket: Ticket) {
 
 pub fn Agenda.first(self) -> Ticket? {
   claim (result is none) == @is_empty()
-  claim if result is some(first) { @holds(first) }
+  claim if result is some(first) { @contains(first) }
   claim every other: Ticket {
-    if @holds(other) { result is some(first) and not is_before(other, first) }
+    if @contains(other) { result is some(first) and not is_before(other, first) }
   }
 
   if @is_latecomer_first() { @latecomers.peek() } else { @batch.last() }
@@ -81,11 +81,11 @@ pub fn Agenda.upcoming(self, count: Size) -> Ticket? { @batch.get(@batch.size - 
 
 pub fn Agenda.remove_first(edit self) {
   claim every other: Ticket {
-    if @holds(other) { (old self).holds(other) }
+    if @contains(other) { (old self).contains(other) }
   }
 
   claim every other: Ticket {
-    if (old self).holds(other) { @holds(other) or (old self).first() == other }
+    if (old self).contains(other) { @contains(other) or (old self).first() == other }
   }
 
   claim @size() == max((old self).size() - 1, 0)
@@ -99,7 +99,7 @@ pub fn Agenda.remove_first(edit self) {
 // Returns the tickets up to a time, in no particular order. The later ones cost nothing.
 pub fn Agenda.tickets_until(self, time: Int) -> List<Ticket> {
   claim every ticket: Ticket {
-    result.has(ticket) == (@holds(ticket) and ticket.time <= time)
+    result.has(ticket) == (@contains(ticket) and ticket.time <= time)
   }
 
   var tickets = top_of_heap(@latecomers.unordered(), time)

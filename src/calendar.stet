@@ -21,7 +21,7 @@ pub type Calendar<T: Owned> { front: Front<T>, store: Store<T>, pub readonly rin
 
 pub fn Calendar.new(start: Int) -> Calendar<T> {
   claim result.is_sound() and result.count() == 0 and result.crowd_in_front() is none
-  claim every event: Event<T> { not result.holds(event) }
+  claim every event: Event<T> { not result.contains(event) }
 
   (store, ring) = (Store<T>(), Ring(start))
   proof ring.starts_sound(store)
@@ -48,16 +48,16 @@ pub fn Calendar.events_at<T: Owned + Copy>(self, time: Int) -> List<Event<T>> {
   proved require @is_sound() and @earliest()?.time == time
   claim are_in_order(result)
   claim every event: Event<T> {
-    includes(result, event) == (@holds(event) and event.time == time)
+    includes(result, event) == (@contains(event) and event.time == time)
   }
 
   proof @ring.leads(@store)
   tickets = in_order(@ring.tickets_at(@store, time))
   var events = @store.events_of(tickets)
   prove every event: Event<T> {
-    includes(events, event) == (@store.holds(event) and event.time == time)
+    includes(events, event) == (@store.contains(event) and event.time == time)
   } by {
-    if @store.holds(event) {
+    if @store.contains(event) {
       @store.can_find(event)
       slot = @store.slot_for(event.arrival)
       if event.time == time and @store.ticket(slot) is some(ticket) { prove tickets.has(ticket) }
@@ -131,24 +131,24 @@ pub fn Calendar.remove_at(edit self, time: Int) -> List<Event<T>> {
   claim @is_sound() and @crowd_in_front() is none and @count() == (old self).count() - result.size
   claim are_in_order(result)
   claim every event: Event<T> {
-    includes(result, event) == ((old self).holds(event) and event.time == time)
+    includes(result, event) == ((old self).contains(event) and event.time == time)
   }
 
   claim every event: Event<T> {
-    @holds(event) == ((old self).holds(event) and event.time != time)
+    @contains(event) == ((old self).contains(event) and event.time != time)
   }
 
   var removed = List<Event<T>>()
   while @first()?.time == time {
     invariant @is_sound() and (@crowd_in_front()?.time else time) == time
     invariant are_in_order(removed) and @count() == (old self).count() - removed.size
-    invariant every event in removed { event.time == time and (old self).holds(event) }
+    invariant every event in removed { event.time == time and (old self).contains(event) }
     invariant every event: Event<T> {
-      @holds(event) == ((old self).holds(event) and not includes(removed, event))
+      @contains(event) == ((old self).contains(event) and not includes(removed, event))
     }
 
     invariant every event: Event<T> {
-      if @holds(event) and removed.last() is some(last) { rank(last) < rank(event) }
+      if @contains(event) and removed.last() is some(last) { rank(last) < rank(event) }
     }
 
     proof @earliest_is_first()
@@ -196,7 +196,7 @@ simd fn Calendar.add_untagged(
   proof @ring.leads(@store)
   event = Event { time, round, phase, arrival, tag: none, value }
   if time < @ring.first_time and @front.is_empty {
-    @front.hold(event)
+    @front.put(event)
   } else {
     spec (before, whole) = (@store, event)
     slot = @store.insert(event)
@@ -274,7 +274,7 @@ fn Calendar.remove_leader(edit self, round_limit: Int) -> Event<T>? {
   spec crowd = @store.line_in(@ring.first)
   proof @store.has_line(@ring.first)
   prove every event: Event<T> {
-    if @store.holds(event) and store.spans(crowd, event) { includes(crowd[1..], event) }
+    if @store.contains(event) and store.spans(crowd, event) { includes(crowd[1..], event) }
   } by {
     @store.spans_only_followers(@ring.first, event)
   }
@@ -282,7 +282,7 @@ fn Calendar.remove_leader(edit self, round_limit: Int) -> Event<T>? {
   followers = @store.take_followers(@ring.first)
   leader = try @ring.pop(edit @store, round_limit)
   prove every event: Event<T> {
-    @store.holds(event) == ((old @store).holds(event) and not includes(crowd, event))
+    @store.contains(event) == ((old @store).contains(event) and not includes(crowd, event))
   }
 
   @front.line_up(leader, followers, proof_only(crowd))

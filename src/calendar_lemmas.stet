@@ -4,9 +4,9 @@ part of calendar
 
 pub proof fn Calendar.earliest_is_first(self) {
   require @is_sound()
-  claim if @earliest() is some(first) { @holds(first) }
+  claim if @earliest() is some(first) { @contains(first) }
   claim every event: Event<T> {
-    if @holds(event) {
+    if @contains(event) {
       @earliest() is some(first) and (identical(first, event) or rank(first) < rank(event))
     }
   }
@@ -32,7 +32,7 @@ proof fn Calendar.has_taken_follower(self, before: Calendar<T>, added: Event<T>)
   claim @has_gained(added, before)
 
   if @store.current(@store.slot_for(added.arrival)) is some(leader) {
-    prove before.store.holds(leader)
+    prove before.store.contains(leader)
   }
 
   prove @is_behind_front(added)
@@ -41,13 +41,13 @@ proof fn Calendar.has_taken_follower(self, before: Calendar<T>, added: Event<T>)
 // An event that has a tag is in a slot of its own.
 proof fn Calendar.finds_tagged(self, tag: Tag) {
   claim every event: Event<T> {
-    if @holds(event) and event.tag == tag {
+    if @contains(event) and event.tag == tag {
       identical(@store.current(@store.slot_for(event.arrival)), some(event))
     }
   }
 
   claim every slot: Slot {
-    if @store.current(slot) is some(event) { @store.holds(event) }
+    if @store.current(slot) is some(event) { @store.contains(event) }
   }
 }
 
@@ -108,8 +108,8 @@ proof fn Calendar.has_put_off(
   prove request.present.time < time
   prove every each: Event<T> { request.makes(each, group) == identical(each, moved) }
   prove every each: Event<T> {
-    @store.holds(each)
-      == (identical(each, moved) or (before.store.holds(each) and each.tag != request.tag))
+    @store.contains(each)
+      == (identical(each, moved) or (before.store.contains(each) and each.tag != request.tag))
   }
 }
 
@@ -130,15 +130,15 @@ proof fn Calendar.has_got_through(
 
   before.ring.leads(before.store)
   prove every event: Event<T> {
-    if @store.holds(event) { @is_behind_front(event) }
+    if @store.contains(event) { @is_behind_front(event) }
   } by {
     if event.arrival < request.arrival {
-      prove before.store.holds(event) and before.is_behind_front(event)
+      prove before.store.contains(event) and before.is_behind_front(event)
     } else {
-      prove before.store.holds(group[event.arrival - request.arrival])
+      prove before.store.contains(group[event.arrival - request.arrival])
       prove before.store.events.get(before.ring.first) is some(first)
         and before.is_behind_front(first)
-      prove every ahead in @front.line { before.holds(ahead) }
+      prove every ahead in @front.line { before.contains(ahead) }
     }
   }
 }

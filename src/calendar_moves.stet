@@ -185,7 +185,7 @@ fn Calendar.add_all(
   claim @is_sound() and @count() == (old self).count() + leaving.size
   claim identical(@crowd_in_front(), (old self).crowd_in_front())
   claim every event: Event<T> {
-    @holds(event) == ((old self).holds(event) or includes(leaving, event))
+    @contains(event) == ((old self).contains(event) or includes(leaving, event))
   }
 
   spec all = leaving
@@ -193,7 +193,7 @@ fn Calendar.add_all(
     invariant @is_sound() and @count() == (old self).count() + index
     invariant identical(@crowd_in_front(), (old self).crowd_in_front())
     invariant every each: Event<T> {
-      @holds(each) == ((old self).holds(each) or includes(all[..index], each))
+      @contains(each) == ((old self).contains(each) or includes(all[..index], each))
     }
 
     @add_tagged(request.tag, event)

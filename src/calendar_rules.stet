@@ -2,10 +2,10 @@
 
 part of calendar
 
-// What a calendar holds.
+// What a calendar contains.
 
-pub spec fn Calendar.holds(self, event: Event<T>) -> Bool {
-  @store.holds(event) or includes(@front.line, event)
+pub spec fn Calendar.contains(self, event: Event<T>) -> Bool {
+  @store.contains(event) or includes(@front.line, event)
 }
 
 pub spec fn Calendar.count(self) -> Int { @front.line.size + @store.size() }
@@ -22,9 +22,9 @@ pub spec fn Calendar.crowd_in_front(self) -> Event<T>? {
 // Whether these are all of a tag's events, in order.
 pub spec fn Calendar.is_group(self, tag: Tag, group: [Event<T>]) -> Bool {
   are_in_order(group)
-    and (every event in group { @holds(event) and event.tag == tag })
+    and (every event in group { @contains(event) and event.tag == tag })
     and every event: Event<T> {
-      if @holds(event) and event.tag == tag { includes(group, event) }
+      if @contains(event) and event.tag == tag { includes(group, event) }
     }
 }
 
@@ -39,7 +39,7 @@ pub spec fn Calendar.are_tickets(self, tickets: [Ticket], group: [Event<T>]) -> 
 
 pub spec fn Calendar.is_sound(self) -> Bool {
   @ring.is_sound(@store) and every event: Event<T> {
-    if @store.holds(event) { @is_behind_front(event) }
+    if @store.contains(event) { @is_behind_front(event) }
   }
 }
 
@@ -51,14 +51,14 @@ spec fn Calendar.is_behind_front(self, event: Event<T>) -> Bool {
 
 pub spec fn Calendar.is_latest(self, arrival: Int) -> Bool {
   arrival >= 0 and every event: Event<T> {
-    if @holds(event) { event.arrival < arrival }
+    if @contains(event) { event.arrival < arrival }
   }
 }
 
 // Whether no event is before a time.
 pub spec fn Calendar.starts_at(self, time: Int) -> Bool {
   every event: Event<T> {
-    if @holds(event) { time <= event.time }
+    if @contains(event) { time <= event.time }
   }
 }
 
@@ -67,7 +67,7 @@ pub spec fn Calendar.starts_at(self, time: Int) -> Bool {
 pub spec fn Calendar.can_add(self, event: Event<T>) -> Bool {
   @is_sound()
     and (every other: Event<T> {
-      if @holds(other) {
+      if @contains(other) {
         other.arrival < event.arrival or (other.arrival > event.arrival and other.tag is not none)
       }
     })
@@ -84,11 +84,11 @@ pub spec fn Calendar.can_start(self, request: Request, group: [Event<T>]) -> Boo
 
 // Whether the front comes before all that's stored, except perhaps for one that has just arrived.
 spec fn Calendar.leads_all_but(self, added: Event<T>) -> Bool {
-  @store.holds(added)
+  @store.contains(added)
     and (every ahead in @front.line { ahead.arrival < added.arrival })
     and not (@crowd_in_front() is some(first) and rank(added) < rank(first))
     and every event: Event<T> {
-      if @store.holds(event) { identical(event, added) or @is_behind_front(event) }
+      if @store.contains(event) { identical(event, added) or @is_behind_front(event) }
     }
 }
 
@@ -97,7 +97,7 @@ spec fn Calendar.leads_all_but(self, added: Event<T>) -> Bool {
 pub spec fn Calendar.has_same_events(self, before: Calendar<T>) -> Bool {
   @count() == before.count()
     and identical(@crowd_in_front(), before.crowd_in_front())
-    and every event: Event<T> { @holds(event) == before.holds(event) }
+    and every event: Event<T> { @contains(event) == before.contains(event) }
 }
 
 pub spec fn Calendar.has_gained(self, added: Event<T>, before: Calendar<T>) -> Bool {
@@ -105,7 +105,7 @@ pub spec fn Calendar.has_gained(self, added: Event<T>, before: Calendar<T>) -> B
     and @count() == before.count() + 1
     and identical(@crowd_in_front(), before.crowd_in_front())
     and every event: Event<T> {
-      @holds(event) == (before.holds(event) or identical(event, added))
+      @contains(event) == (before.contains(event) or identical(event, added))
     }
 }
 
@@ -115,7 +115,7 @@ pub spec fn Calendar.has_lost_first(self, first: Event<T>, before: Calendar<T>) 
     and @count() == before.count() - 1
     and (if @crowd_in_front() is some(next) { ties(next, first) } else { true })
     and every event: Event<T> {
-      @holds(event) == (before.holds(event) and not identical(event, first))
+      @contains(event) == (before.contains(event) and not identical(event, first))
     }
 }
 
@@ -142,7 +142,9 @@ pub spec fn Calendar.has_lost_group(
     and before.is_group(tag, group)
     and @count() == before.count() - group.size
     and identical(@crowd_in_front(), before.crowd_in_front())
-    and every event: Event<T> { @holds(event) == (before.holds(event) and event.tag != tag) }
+    and every event: Event<T> {
+      @contains(event) == (before.contains(event) and event.tag != tag)
+    }
 }
 
 pub spec fn Calendar.has_moved(
@@ -155,8 +157,8 @@ pub spec fn Calendar.has_moved(
     and @count() == before.count()
     and identical(@crowd_in_front(), before.crowd_in_front())
     and every event: Event<T> {
-      @holds(event)
-        == ((before.holds(event) and event.tag != request.tag) or request.makes(event, group))
+      @contains(event)
+        == ((before.contains(event) and event.tag != request.tag) or request.makes(event, group))
     }
 }
 
@@ -186,8 +188,8 @@ spec fn Calendar.has_moved_but(
     and @count() + leaving.size == before.count()
     and identical(@crowd_in_front(), before.crowd_in_front())
     and every event: Event<T> {
-      @holds(event)
-        == ((before.holds(event) and event.tag != request.tag)
+      @contains(event)
+        == ((before.contains(event) and event.tag != request.tag)
           or (request.makes(event, group) and not includes(leaving, event)))
     }
 }
@@ -233,9 +235,9 @@ spec fn has_got_to<T: Owned>(
   group: [Event<T>],
 ) -> Bool {
   0 <= count <= group.size and every event: Event<T> {
-    store.holds(event)
+    store.contains(event)
       == if event.arrival < request.arrival {
-        before.holds(event) and not includes(group[..count], event)
+        before.contains(event) and not includes(group[..count], event)
       } else {
         event.arrival < request.arrival + count
           and request.makes(event, group)
@@ -262,6 +264,6 @@ spec fn are_staying<T: Owned>(staying: [Member], store: Store<T>, request: Reque
 // Whether the events that have been moved in their slots are all after a time.
 spec fn are_after<T: Owned>(time: Int, store: Store<T>, request: Request) -> Bool {
   every event: Event<T> {
-    if store.holds(event) and event.arrival >= request.arrival { event.time > time }
+    if store.contains(event) and event.arrival >= request.arrival { event.time > time }
   }
 }

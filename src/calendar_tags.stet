@@ -57,7 +57,8 @@ fn Calendar.remove_group(edit self, tag: Tag) -> List<Event<T>> {
     invariant @ring.is_steady(@store) and @store.size() == (old @store).size() - index
     invariant identical(removed, group[..index])
     invariant every event: Event<T> {
-      @store.holds(event) == ((old @store).holds(event) and not includes(group[..index], event))
+      @store.contains(event)
+        == ((old @store).contains(event) and not includes(group[..index], event))
     }
 
     invariant every later in index..tickets.size {
@@ -68,7 +69,7 @@ fn Calendar.remove_group(edit self, tag: Tag) -> List<Event<T>> {
   }
 
   prove every slot: Slot { @store.events.get(slot)?.tag != tag } by {
-    if @store.current(slot) is some(event) { prove @store.holds(event) }
+    if @store.current(slot) is some(event) { prove @store.contains(event) }
   }
 
   @store.set_members(tag, [])

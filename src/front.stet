@@ -51,7 +51,7 @@ pub fn Front.events<T: Owned + Copy>(self) -> List<Event<T>> {
 }
 
 // Puts one event in an empty front.
-pub inline fn Front.hold(edit self, take event: Event<T>) {
+pub inline fn Front.put(edit self, take event: Event<T>) {
   proved require @is_empty and event.tag is none
   claim identical(@line, [event])
 

@@ -10,7 +10,7 @@ import ./visits { Visit, not_stale }
 
 pub type Slot = Int where 0 <= it < 1 << 44
 
-// This ends a list. The slot of that number exists, but never holds an event.
+// This ends a list. The slot of that number exists, but never has an event.
 pub const no_slot: Slot = 0
 
 pub type Link { bits: u64 }

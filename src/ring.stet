@@ -1,7 +1,7 @@
 // Keeps a store's slots in the order of their events, in a ring of buckets like days on a calendar.
 //
-// A bucket is an unsorted list, and holds its day of every future year. When a week comes up, the
-// slots that are due move from its buckets to its minutes. The layout affects only the speed.
+// A bucket is an unsorted list, and stands for its day in every future year. When a week comes up,
+// the slots that are due move from its buckets to its minutes. The layout affects only the speed.
 //
 // A slot may be in the bucket of another day than its event's, so long as that day's week is no
 // later, and is filed again when it comes up. So a timer can be put off any number of times without
@@ -125,7 +125,8 @@ pub inline fn Ring.add<T: Owned>(edit self, edit store: Store<T>, slot: Slot, ti
     @put_first(edit store, slot, time)
   } else {
     @file(edit store, slot, time)
-    prove holds_only(@first, no_slot, store.chains) and is_first_but(no_slot, @first, store.events)
+    prove only_in_hand(@first, no_slot, store.chains)
+      and is_first_but(no_slot, @first, store.events)
     prove @is_steady_but(no_slot, store)
   }
 
@@ -219,7 +220,7 @@ inline fn Ring.depart<T: Owned>(
   leaving: Slot,
   next: ProofOnly<Slot>,
 ) -> Event<T>? {
-  proved require @is_filed(store) and holds_only(leaving, next, store.chains) and leaving != next
+  proved require @is_filed(store) and only_in_hand(leaving, next, store.chains) and leaving != next
   proved require store.events.has(leaving) and store.place(leaving) == :loose
   proved require not store.is_leader(leaving) and leaving != store.delayed.home
   proved require store.regrouping is none
@@ -229,8 +230,8 @@ inline fn Ring.depart<T: Owned>(
   claim result is some(event) and store.has_lost(event, old store)
   claim identical(store.events, (old store.events).without(leaving))
   claim @is_filed(store)
-    and holds_only(no_slot, next, store.chains)
-    and holds_only(next, no_slot, store.chains)
+    and only_in_hand(no_slot, next, store.chains)
+    and only_in_hand(next, no_slot, store.chains)
   claim next == no_slot
     or (store.place(next) == :loose and is_first_but(no_slot, next, store.events))
 

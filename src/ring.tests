@@ -74,7 +74,7 @@ test "the ring grows and shrinks with its tickets, which stay in order" {
 }
 
 // Moves the first ticket to a later time, again and again. The tickets end up about `gap` apart.
-fn hold(edit rig: Rig, gap: Int, steps: Int) {
+fn churn(edit rig: Rig, gap: Int, steps: Int) {
   var rng = random.new(2)
   for _ in 0..steps {
     first = rig.pop()
@@ -90,38 +90,38 @@ fn rig_of(size: Size, gap: Int) -> Rig {
 
 test "days that are too short are lengthened" {
   var rig = rig_of(1000, 1)
-  hold(edit rig, 1_000_000, 10_000)
+  churn(edit rig, 1_000_000, 10_000)
   expect 8_000_000 <= rig.ring.layout.width() <= 128_000_000
 }
 
 test "days that are too long are shortened" {
   var rig = Rig(Layout { width_bits: 40, count_bits: 7 })
   for arrival in 0..1000 { rig.add(ticket_at(arrival * 10, arrival)) }
-  hold(edit rig, 10, 10_000)
+  churn(edit rig, 10, 10_000)
   expect 80 <= rig.ring.layout.width() <= 1280 and rig.ring.retunes == 1
 }
 
 test "a steady load leaves the layout alone" {
   var rig = rig_of(1000, 100)
-  hold(edit rig, 100, 10_000)
+  churn(edit rig, 100, 10_000)
   settled = (rig.ring.resizes, rig.ring.retunes)
-  hold(edit rig, 100, 30_000)
+  churn(edit rig, 100, 30_000)
   expect (rig.ring.resizes, rig.ring.retunes) == settled
 }
 
 test "tickets return to the buckets after today has jumped ahead of them" {
   var rig = rig_of(1000, 100)
-  hold(edit rig, 100, 10_000)
+  churn(edit rig, 100, 10_000)
   var ahead = Rig(rig.ring.layout)
   ahead.add(ticket_at(1 << 50))
   for arrival in 0..1000 { ahead.add(ticket_at(arrival * 100, arrival)) }
   expect ahead.ring.week.start == 1 << 50
-  hold(edit ahead, 100, 10_000)
+  churn(edit ahead, 100, 10_000)
   expect ahead.ring.week.start < 1 << 30
 }
 
 test "a ring with two events far apart isn't rebuilt for each" {
   var rig = rig_of(2, 1_000_000)
-  hold(edit rig, 1_000_000, 100)
+  churn(edit rig, 1_000_000, 100)
   expect rig.ring.layout.width() >= 1_000_000 and rig.ring.departed_at_review < 10
 }

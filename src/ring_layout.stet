@@ -92,7 +92,7 @@ fn Ring.reset(edit self, layout: Layout, time: Int) {
 
 fn Ring.refile_all<T: Owned>(edit self, edit store: Store<T>) {
   proved require @is_cleared() and store.is_unfiled() and store.stale.is_empty()
-  claim @is_filed(store) and holds_only(no_slot, no_slot, store.chains)
+  claim @is_filed(store) and only_in_hand(no_slot, no_slot, store.chains)
   claim @week.end == old @week.end
 
   var crowded_out = List<Ticket>()

@@ -4,7 +4,7 @@ part of ring
 
 // A sweep may move the first event, but its time is still the earliest.
 proof fn Ring.keeps_earliest<T: Owned>(self, before: Store<T>, store: Store<T>) {
-  require @is_steady(before), @first != no_slot, identical(store.held, before.held)
+  require @is_steady(before), @first != no_slot, identical(store.stored, before.stored)
   require before.delayed.home == no_slot, store.delayed.home == no_slot
   claim is_earliest(@first_time, store)
 
@@ -77,7 +77,7 @@ proof fn Ring.has_later_week<T: Owned>(self, store: Store<T>) {
 }
 
 proof fn Ring.has_event_this_week<T: Owned>(self, store: Store<T>, time: Int) {
-  require @is_filed(store), holds_only(no_slot, no_slot, store.chains)
+  require @is_filed(store), only_in_hand(no_slot, no_slot, store.chains)
   require has_event_at(time, store), time <= @week.end
   claim not @week.is_blank()
 
@@ -118,7 +118,9 @@ proof fn Ring.buckets_stay_sound<T: Owned>(self, before: Store<T>, store: Store<
 
 // What comes first in the week comes before all that's in the buckets.
 proof fn Ring.week_comes_first<T: Owned>(self, store: Store<T>, slot: Slot) {
-  require @has_sound_buckets(store), holds_only(@first, slot, store.chains), leads_week(store, slot)
+  require @has_sound_buckets(store),
+    only_in_hand(@first, slot, store.chains),
+    leads_week(store, slot)
   require (store.events.get(slot)?.time else @week.end) <= @week.end
   claim is_first_but(@first, slot, store.events) by {
     // Any other event is either in the week, which the slot leads, or after it.
@@ -154,21 +156,21 @@ pub proof fn Ring.admits<T: Owned>(
   @stays_filed(before, store, slot)
 }
 
-// No event that's held comes before the first, which is in this week.
+// No stored event comes before the first, which is in this week.
 pub proof fn Ring.leads<T: Owned>(self, store: Store<T>) {
   require @is_sound(store)
   claim if @first == no_slot {
     @first_time == Int.max_value()
   } else {
     store.events.get(@first) is some(first)
-      and store.holds(first)
+      and store.contains(first)
       and first.time == @first_time
       and first.time <= @week_end()
       and @first != store.delayed.home
   }
 
   claim every event: Event<T> {
-    if store.holds(event) {
+    if store.contains(event) {
       store.events.get(@first) is some(first)
         and (identical(first, event) or rank(first) < rank(event))
     }

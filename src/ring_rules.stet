@@ -52,7 +52,7 @@ spec fn Ring.has_counted<T: Owned>(self, store: Store<T>, uncounted: Int) -> Boo
 
 spec fn Ring.is_steady_but<T: Owned>(self, slot: Slot, store: Store<T>) -> Bool {
   @is_filed(store)
-    and holds_only(@first, slot, store.chains)
+    and only_in_hand(@first, slot, store.chains)
     and (@first == no_slot or @is_led_but(slot, store))
     and (store.delayed.home == no_slot or @can_delay(store.delayed.home, store.delayed.time))
 }
@@ -97,7 +97,7 @@ spec fn Ring.is_searching<T: Owned>(self, store: Store<T>) -> Bool {
 // Whether this slot has just been taken from the week. It's stale, or else has the next event.
 spec fn Ring.is_up_next<T: Owned>(self, slot: Slot, store: Store<T>) -> Bool {
   @is_filed(store)
-    and holds_only(@first, slot, store.chains)
+    and only_in_hand(@first, slot, store.chains)
     and slot != @first
     and store.place(slot) == :loose
     and (store.events.get(slot)?.time else @week.end) <= @week.end
@@ -107,7 +107,7 @@ spec fn Ring.is_up_next<T: Owned>(self, slot: Slot, store: Store<T>) -> Bool {
 // A slot that has just lost its event is stale, and still where it was filed for that event's time.
 spec fn Ring.can_unfile<T: Owned>(self, store: Store<T>, slot: Slot, time: Int) -> Bool {
   @is_filed(store)
-    and holds_only(@first, no_slot, store.chains)
+    and only_in_hand(@first, no_slot, store.chains)
     and (@first == no_slot or @first == slot or @is_led_but(no_slot, store))
     and (store.delayed.home == no_slot or @can_delay(store.delayed.home, store.delayed.time))
     and @count() - 1 == store.events.size()
@@ -132,7 +132,7 @@ spec fn bucket_in(place: Place) -> Int? {
 }
 
 // Whether no other slots than these two are in hand.
-spec fn holds_only(first: Slot, second: Slot, chains: Chains) -> Bool {
+spec fn only_in_hand(first: Slot, second: Slot, chains: Chains) -> Bool {
   opaque
 
   every slot: Slot {

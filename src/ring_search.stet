@@ -29,7 +29,7 @@ inline fn Ring.pop_week<T: Owned>(edit self, edit store: Store<T>) -> Slot {
   proved require not @week.is_blank()
   proved require @is_filed(store)
     and @first == no_slot
-    and holds_only(@first, no_slot, store.chains)
+    and only_in_hand(@first, no_slot, store.chains)
   claim @is_up_next(result, store)
 
   slot = @week.pop(edit store)
@@ -40,11 +40,11 @@ inline fn Ring.pop_week<T: Owned>(edit self, edit store: Store<T>) -> Slot {
 
 // Returns no slot unless the week's first is simply at the head of a minute.
 inline fn Ring.pop_week_quickly<T: Owned>(edit self, edit store: Store<T>) -> Slot {
-  proved require @is_filed(store) and holds_only(@first, no_slot, store.chains)
+  proved require @is_filed(store) and only_in_hand(@first, no_slot, store.chains)
   proved require store.place(@first) == :loose
   claim store.place(@first) == :loose
   claim if result == no_slot {
-    @is_filed(store) and holds_only(@first, no_slot, store.chains)
+    @is_filed(store) and only_in_hand(@first, no_slot, store.chains)
   } else {
     @is_up_next(result, store)
   }
@@ -164,7 +164,7 @@ inline fn Ring.send_scout<T: Owned>(edit self, store: Store<T>, monday: Int) {
 fn Ring.set_agenda<T: Owned>(edit self, edit store: Store<T>, take crowded_out: List<Ticket>) {
   proved require @is_filling(store, crowded_out)
   proved require every slot: Slot { store.place(slot) is not :loose | :lane(_) }
-  claim @is_filed(store) and holds_only(no_slot, no_slot, store.chains)
+  claim @is_filed(store) and only_in_hand(no_slot, no_slot, store.chains)
 
   @week.set_agenda(edit store, crowded_out)
 }

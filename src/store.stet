@@ -1,4 +1,4 @@
-// Holds the pending events, each in a numbered slot. A slot also has a link, by which the ring
+// Keeps the pending events, each in a numbered slot. A slot also has a link, by which the ring
 // makes lists of them without any memory of its own.
 //
 // The first slots are a hash table, in which each tag has a home. So a tag with one event, such as
@@ -33,7 +33,7 @@ pub type Store<T: Owned> {
   groups: Groups = Groups(),
 
   // Every event by its arrival, with the crowds' followers, and as if no move were delayed.
-  pub readonly held: ProofOnly<SpecMap<Int, Event<T>>>,
+  pub readonly stored: ProofOnly<SpecMap<Int, Event<T>>>,
   pub readonly events: ProofOnly<SpecMap<Slot, Event<T>>>,  // What each slot really has.
   // A slot that's in use but has no event is stale. Its event was canceled or moved, and it's
   // released when the ring comes to it.
@@ -56,15 +56,15 @@ pub type Store<T: Owned> {
   claim count_groups(@slots, @groups, @home_count)
   claim are_sole(@sole_tags, @events, @groups, @home_count)
   claim @delayed.home == no_slot or is_sole(@delayed.home, @events, @groups, @home_count)
-  claim are_held(@events, @delayed, @slot_of, @held)
-  claim are_lined_up(@crowds.lines, @crowd_numbers, @held)
-  claim are_all_found(@held, @events, @delayed, @slot_of, @crowds.lines, @crowd_numbers)
+  claim are_stored(@events, @delayed, @slot_of, @stored)
+  claim are_lined_up(@crowds.lines, @crowd_numbers, @stored)
+  claim are_all_found(@stored, @events, @delayed, @slot_of, @crowds.lines, @crowd_numbers)
   claim are_led(@slots, @events, @slot_of, @crowds.lines)
   claim split_no_crowd(@events, @delayed, @crowds.lines)
   claim are_noted(@events, @delayed, @crowds)
 
 pub fn Store.new() -> Store<T> {
-  claim result.held.is_empty() and result.events.is_empty() and result.stale.is_empty()
+  claim result.stored.is_empty() and result.events.is_empty() and result.stale.is_empty()
   claim result.size() == 0 and result.delayed.home == no_slot and result.regrouping is none
   claim result.is_unfiled()
 
@@ -74,7 +74,7 @@ pub fn Store.new() -> Store<T> {
     home_count,
     sole_tags: SoleTags(home_count),
     crowds: Crowds<T>(),
-    held: proof_only(SpecMap()),
+    stored: proof_only(SpecMap()),
     events: proof_only(SpecMap()),
     stale: proof_only(SpecMap()),
     chains: proof_only(Chains(home_count + 1)),
@@ -113,7 +113,7 @@ pub fn Store.prefetch(self, slot: Slot) { @slots.prefetch(slot) }
 pub inline fn Store.remove(edit self, slot: Slot) -> Event<T> {
   proved require @events.get(slot)?.tag is not none and slot != @delayed.home
   claim identical(some(result), (old @events).get(slot))
-  claim @has_emptied(slot, old self) and identical(@held, (old @held).without(result.arrival))
+  claim @has_emptied(slot, old self) and identical(@stored, (old @stored).without(result.arrival))
 
   if slot <= @home_count {
     @sole_tags.unmark(slot - 1)
@@ -121,7 +121,7 @@ pub inline fn Store.remove(edit self, slot: Slot) -> Event<T> {
     @taken_homes = proof_only(@taken_homes.without(slot))
   }
 
-  @held = proof_only(@held.without(@events.get(slot)?.arrival else 0))
+  @stored = proof_only(@stored.without(@events.get(slot)?.arrival else 0))
   @events = proof_only(@events.without(slot))
   @stale = proof_only(@stale.with_entry(slot, unknown_visit))
   edit cell = @slots[slot]
@@ -143,7 +143,7 @@ pub inline fn Store.depart(edit self, slot: Slot) -> Event<T>? {
   proved require @events.has(slot) and @place(slot) == :loose and not @is_leader(slot)
   proved require slot != @delayed.home and @regrouping is none
   claim identical(result, (old @events).get(slot))
-  claim result is some(event) and identical(@held, (old @held).without(event.arrival))
+  claim result is some(event) and identical(@stored, (old @stored).without(event.arrival))
   claim identical(@events, (old @events).without(slot)) and @size() == (old self).size() - 1
   claim @has_released(slot, old self)
 
@@ -153,7 +153,7 @@ pub inline fn Store.depart(edit self, slot: Slot) -> Event<T>? {
     @taken_homes = proof_only(@taken_homes.without(slot))
   }
 
-  @held = proof_only(@held.without(@events.get(slot)?.arrival else 0))
+  @stored = proof_only(@stored.without(@events.get(slot)?.arrival else 0))
   @events = proof_only(@events.without(slot))
   edit cell = @slots[slot]
   event = cell.event.take()
@@ -208,7 +208,7 @@ inline fn Store.fill_vacant(edit self, take event: Event<T>) -> Slot {
   claim @has_filled(result, event, old self) and @has_gained(event, old self)
 
   slot = @vacant
-  @held = proof_only(@held.with_entry(event.arrival, event))
+  @stored = proof_only(@stored.with_entry(event.arrival, event))
   @events = proof_only(@events.with_entry(slot, event))
   @slot_of = proof_only(@slot_of.with_entry(event.arrival, slot))
   @chains = proof_only(@chains.popped(:vacant))

@@ -6,7 +6,7 @@ part of store
 pub proof fn Store.can_find(self, event: Event<T>) {
   spec slot = @slot_for(event.arrival)
 
-  require @holds(event)
+  require @contains(event)
 
   claim identical(@current(slot), some(event))
     or (@is_leader(slot)
@@ -17,13 +17,13 @@ pub proof fn Store.can_find(self, event: Event<T>) {
       and @line_in(slot).any(each => identical(each, event)))
 }
 
-// A slot's line is held and in order, and no other slot's event falls inside it.
+// A slot's line is stored and in order, and no other slot's event falls inside it.
 pub proof fn Store.has_line(self, slot: Slot) {
   spec line = @line_in(slot)
 
   require @events.has(slot), slot != @delayed.home
 
-  claim identical(@events.get(slot), line.first()) and every event in line { @holds(event) }
+  claim identical(@events.get(slot), line.first()) and every event in line { @contains(event) }
   claim every event in line { ties(event, line[0]) }
   claim line.size == 1 or is_line(line)
   claim every other: Slot {
@@ -53,7 +53,7 @@ proof fn Store.spans_no_other_crowd(self, slot: Slot) {
 
 // The events that a line spans are just its followers.
 pub proof fn Store.spans_only_followers(self, slot: Slot, event: Event<T>) {
-  require @is_leader(slot), @holds(event), spans(@line_in(slot), event)
+  require @is_leader(slot), @contains(event), spans(@line_in(slot), event)
   claim @line_in(slot).any(each => identical(each, event))
 
   @can_find(event)
@@ -62,12 +62,12 @@ pub proof fn Store.spans_only_followers(self, slot: Slot, event: Event<T>) {
 
 // A crowd's events have no tags, and it can only be split by one that falls between two of them.
 pub proof fn Store.has_room_for(self, event: Event<T>) {
-  require not @held.has(event.arrival)
+  require not @stored.has(event.arrival)
   require (every other: Event<T> {
-    if @holds(other) and other.tag is none { other.arrival < event.arrival }
+    if @contains(other) and other.tag is none { other.arrival < event.arrival }
   })
     or every other: Event<T> {
-      if @holds(other) and ties(other, event) { event.arrival < other.arrival }
+      if @contains(other) and ties(other, event) { event.arrival < other.arrival }
     }
 
   claim @can_take(event)

@@ -2,13 +2,13 @@
 
 part of store
 
-// What a store holds.
+// What a store contains.
 
 // The number of events, with the crowds' followers.
 pub spec fn Store.size(self) -> Int { @events.size() + @crowds.headcount() }
 
-pub spec fn Store.holds(self, event: Event<T>) -> Bool {
-  identical(@held.get(event.arrival), some(event))
+pub spec fn Store.contains(self, event: Event<T>) -> Bool {
+  identical(@stored.get(event.arrival), some(event))
 }
 
 pub spec fn Store.place(self, slot: Slot) -> Place { @chains.place(slot) }
@@ -28,7 +28,7 @@ pub spec fn Store.line_in(self, slot: Slot) -> [Event<T>] {
   if link_at(@slots, slot).crowd() is some(number) { @crowds.line(number) } else { [event] }
 }
 
-// The slot of an event that's held, or else of its leader.
+// The slot of an event that's stored, or else of its leader.
 pub spec fn Store.slot_for(self, arrival: Int) -> Slot {
   own = @slot_of.get(arrival) else no_slot
   if @current(own)?.arrival == arrival { return own }
@@ -89,13 +89,13 @@ pub spec fn Store.is_unfiled(self) -> Bool {
 
 pub spec fn Store.is_latest(self, arrival: Int) -> Bool {
   arrival >= 0 and every other: Int {
-    if @held.has(other) { other < arrival }
+    if @stored.has(other) { other < arrival }
   }
 }
 
 // Whether an event has an arrival of its own, which isn't in the middle of a crowd.
 pub spec fn Store.can_take(self, event: Event<T>) -> Bool {
-  not @held.has(event.arrival) and every number: Size { not spans(@crowds.line(number), event) }
+  not @stored.has(event.arrival) and every number: Size { not spans(@crowds.line(number), event) }
 }
 
 pub spec fn Store.can_delay(self, home: Slot) -> Bool {
@@ -109,20 +109,20 @@ pub spec fn is_rings(place: Place) -> Bool { place.is_list() and place != :vacan
 
 pub spec fn Store.has_same_events(self, before: Store<T>) -> Bool {
   @size() == before.size()
-    and every arrival: Int { identical(@held.get(arrival), before.held.get(arrival)) }
+    and every arrival: Int { identical(@stored.get(arrival), before.stored.get(arrival)) }
 }
 
 pub spec fn Store.has_gained(self, event: Event<T>, before: Store<T>) -> Bool {
   @size() == before.size() + 1 and every arrival: Int {
     identical(
-      @held.get(arrival),
-      if arrival == event.arrival { event } else { before.held.get(arrival) },
+      @stored.get(arrival),
+      if arrival == event.arrival { event } else { before.stored.get(arrival) },
     )
   }
 }
 
 pub spec fn Store.has_lost(self, event: Event<T>, before: Store<T>) -> Bool {
-  before.has_gained(event, self) and not @held.has(event.arrival)
+  before.has_gained(event, self) and not @stored.has(event.arrival)
 }
 
 pub spec fn Store.has_postponed(
@@ -134,8 +134,8 @@ pub spec fn Store.has_postponed(
 ) -> Bool {
   @size() == before.size()
     and identical(
-      @held,
-      before.held.without(event.arrival).with_entry(arrival, postponed(event, time, arrival)),
+      @stored,
+      before.stored.without(event.arrival).with_entry(arrival, postponed(event, time, arrival)),
     )
 }
 
@@ -312,41 +312,41 @@ spec fn current<T: Owned>(events: SpecMap<Slot, Event<T>>, delayed: Move, slot: 
   if slot == delayed.home { postponed(event, delayed.time, delayed.arrival) } else { event }
 }
 
-// Whether each slot's event is held, and no two share an arrival.
-spec fn are_held<T: Owned>(
+// Whether each slot's event is stored, and no two share an arrival.
+spec fn are_stored<T: Owned>(
   events: SpecMap<Slot, Event<T>>,
   delayed: Move,
   slot_of: SpecMap<Int, Slot>,
-  held: SpecMap<Int, Event<T>>,
+  stored: SpecMap<Int, Event<T>>,
 ) -> Bool {
   opaque
 
   every slot: Slot {
     if current(events, delayed, slot) is some(event) {
-      identical(held.get(event.arrival), some(event)) and slot_of.get(event.arrival) == slot
+      identical(stored.get(event.arrival), some(event)) and slot_of.get(event.arrival) == slot
     }
   }
 }
 
-// Whether each crowd's events are held.
+// Whether each crowd's events are stored.
 spec fn are_lined_up<T: Owned>(
   lines: [List<Event<T>>],
   crowd_numbers: SpecMap<Int, Size>,
-  held: SpecMap<Int, Event<T>>,
+  stored: SpecMap<Int, Event<T>>,
 ) -> Bool {
   opaque
 
   every number: Size {
     every at, event in line_at(lines, number) {
-      identical(held.get(event.arrival), some(event))
+      identical(stored.get(event.arrival), some(event))
         and (at == 0 or crowd_numbers.get(event.arrival) == number)
     }
   }
 }
 
-// Whether each event that's held is in a slot or follows one that is.
+// Whether each event that's stored is in a slot or follows one that is.
 spec fn are_all_found<T: Owned>(
-  held: SpecMap<Int, Event<T>>,
+  stored: SpecMap<Int, Event<T>>,
   events: SpecMap<Slot, Event<T>>,
   delayed: Move,
   slot_of: SpecMap<Int, Slot>,
@@ -356,7 +356,7 @@ spec fn are_all_found<T: Owned>(
   opaque
 
   every arrival: Int {
-    if held.get(arrival) is some(event) {
+    if stored.get(arrival) is some(event) {
       line = line_at(lines, crowd_numbers.get(arrival) else 0)
       event.arrival == arrival
         and (identical(current(events, delayed, slot_of.get(arrival) else no_slot), some(event))

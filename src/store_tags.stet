@@ -72,7 +72,7 @@ pub inline fn Store.insert_at_home(edit self, home: Slot, tag: Tag, take event: 
   }
 
   @pass_by(key_of(event))
-  @held = proof_only(@held.with_entry(event.arrival, event))
+  @stored = proof_only(@stored.with_entry(event.arrival, event))
   @events = proof_only(@events.with_entry(home, event))
   @slot_of = proof_only(@slot_of.with_entry(event.arrival, home))
   @chains = proof_only(if @stale.has(home) { @chains } else { @chains.moved(home, :loose) })
@@ -105,8 +105,8 @@ pub inline fn Store.postpone(edit self, slot: Slot, time: Int, arrival: Int) {
     and @has_postponed(event, time, arrival, old self)
 
   edit event = @slots[slot].event else never
-  @held =
-    proof_only(@held.without(event.arrival).with_entry(arrival, postponed(event, time, arrival)))
+  @stored =
+    proof_only(@stored.without(event.arrival).with_entry(arrival, postponed(event, time, arrival)))
   (event.time, event.round, event.arrival) = (time, 0, arrival)
   @events = proof_only(@events.with_entry(slot, event))
   @slot_of = proof_only(@slot_of.with_entry(arrival, slot))
@@ -131,8 +131,8 @@ pub inline fn Store.delay(edit self, move: Move) {
 
   @prefetch(move.home)
   spec event = @events[move.home]
-  @held = proof_only(
-    @held.without(event.arrival)
+  @stored = proof_only(
+    @stored.without(event.arrival)
       .with_entry(move.arrival, postponed(event, move.time, move.arrival)),
   )
   @slot_of = proof_only(@slot_of.with_entry(move.arrival, move.home))

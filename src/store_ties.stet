@@ -32,7 +32,7 @@ pub inline fn Store.follow_quickly(
 
   spec number = @crowds.number_for(key)
   if @crowds.join_quickly(key, arrival, value) is some(refused) { return refused }
-  @held = proof_only(@held.with_entry(arrival, event))
+  @stored = proof_only(@stored.with_entry(arrival, event))
   @crowd_numbers = proof_only(@crowd_numbers.with_entry(arrival, number))
   none
 }
@@ -89,7 +89,7 @@ pub fn Store.events_of<T: Owned + Copy>(self, tickets: [Ticket]) -> List<Event<T
 
   claim are_in_order(result)
   claim every event in result {
-    @holds(event) and any ticket in tickets { ticket.time == event.time }
+    @contains(event) and any ticket in tickets { ticket.time == event.time }
   }
 
   claim every ticket in tickets {
@@ -101,7 +101,7 @@ pub fn Store.events_of<T: Owned + Copy>(self, tickets: [Ticket]) -> List<Event<T
     // So far the list is in order, and has only pending events at the tickets' times.
     invariant are_in_order(events)
     invariant every event in events {
-      @holds(event) and any each in tickets { each.time == event.time }
+      @contains(event) and any each in tickets { each.time == event.time }
     }
 
     invariant every done in 0..index {
@@ -145,8 +145,12 @@ pub fn Store.take_followers(edit self, slot: Slot) -> List<Follower<T>> {
   claim not @is_leader(slot) and @size() == (old self).size() - result.size
   claim every arrival: Int {
     identical(
-      @held.get(arrival),
-      if (old @held).get(arrival) is some(event) and not spans(line, event) { event } else { none },
+      @stored.get(arrival),
+      if (old @stored).get(arrival) is some(event) and not spans(line, event) {
+        event
+      } else {
+        none
+      },
     )
   }
 
@@ -154,7 +158,7 @@ pub fn Store.take_followers(edit self, slot: Slot) -> List<Follower<T>> {
   key = key_of(@get(slot) else never)
   spec events = @crowds.line(crowd)
   proof @spans_no_other_crowd(slot)
-  @held = proof_only(@held.filter((_, event) => not spans(events, event)))
+  @stored = proof_only(@stored.filter((_, event) => not spans(events, event)))
   @slots[slot].link.set_crowd(none)
   @crowds.remove(crowd, key)
 }
@@ -178,7 +182,7 @@ inline fn Store.join_crowd(edit self, at: Size, take event: Event<T>) {
   claim @has_gained(event, old self) and @has_leader_for(event)
 
   (key, arrival) = (key_of(event), event.arrival)
-  @held = proof_only(@held.with_entry(arrival, event))
+  @stored = proof_only(@stored.with_entry(arrival, event))
   @crowd_numbers = proof_only(@crowd_numbers.with_entry(arrival, @crowds.number_for(key)))
   @crowds.join(at, key, arrival, take event.value)
 }
@@ -201,7 +205,7 @@ inline fn Store.start_crowd(edit self, at: Size, loner: Slot, take event: Event<
   claim @has_gained(event, old self) and @has_leader_for(event)
 
   arrival = event.arrival
-  @held = proof_only(@held.with_entry(arrival, event))
+  @stored = proof_only(@stored.with_entry(arrival, event))
   crowd = @crowds.gather(at, proof_only(@events[loner]), arrival, take event.value)
   @crowd_numbers = proof_only(@crowd_numbers.with_entry(arrival, crowd))
   @slots[loner].link.set_crowd(crowd)

@@ -184,11 +184,11 @@ spec fn has_tickets<T: Owned>(
 
   (every slot: Slot {
     if chains.place(slot) == :agenda and events.get(slot) is some(event) {
-      event.time <= end and agenda.holds(ticket_for(event, slot))
+      event.time <= end and agenda.contains(ticket_for(event, slot))
     }
   })
     and every ticket: Ticket {
-      if agenda.holds(ticket) and events.get(ticket.slot) is some(event) {
+      if agenda.contains(ticket) and events.get(ticket.slot) is some(event) {
         ticket == ticket_for(event, ticket.slot)
       }
     }
