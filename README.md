@@ -158,7 +158,7 @@ This prints `10: start`, `65: inspect` and `340: finish`.
 | `move(tag, time)` | Puts a tag's events at one time, and returns how many there are. |
 | `shift(tag, ticks)` | Makes each of them later, or earlier if `ticks` is negative. |
 | `pause(tag)` | Stops a tag's clock, and returns how many events it has. |
-| `resume(tag)` | Ends one pause, if there is one, and returns how many events that released. |
+| `resume(tag)` | Ends one pause, if there is one, and returns how many events came back. |
 | `events_of(tag)` | Gives copies of a tag's events in order, whether pending or held. |
 | `paused_since(tag)` | Gives the time on a tag's stopped clock, or none. |
 | `paused_tags()`, `held()` | Give the paused tags, lowest first, and the number of held events. |

@@ -463,7 +463,7 @@ pub fn CalendarQueue.pause(edit self, tag: Tag) -> ignorable Int {
   (@pauses.get(tag) else never).events.size
 }
 
-// Ends one of a tag's pauses, if it has any, and returns how many events that releases. The last
+// Ends one of a tag's pauses, if it has any, and returns how many events come back. The last
 // one schedules the held events again in their order, each for now plus the ticks that it has left.
 pub fn CalendarQueue.resume(edit self, tag: Tag) -> ignorable Int fails BadTime {
   spec pauses_before = (old self).pause_count(tag)
@@ -481,7 +481,7 @@ pub fn CalendarQueue.resume(edit self, tag: Tag) -> ignorable Int fails BadTime 
   }
 
   claim if succeeds and pauses_before == 1 {
-    are_released(@pending(), (old self).held_events(tag), (old self).clock(tag), old self)
+    are_resumed(@pending(), (old self).held_events(tag), (old self).clock(tag), old self)
   }
 
   claim if pauses_before > 1 {
@@ -500,7 +500,7 @@ pub fn CalendarQueue.resume(edit self, tag: Tag) -> ignorable Int fails BadTime 
 
   (since, count) = (pause.since, pause.events.size)
   group = @pauses.end(tag)
-  @release(group, since)
+  @schedule_held(group, since)
   count
 }
 
@@ -620,19 +620,19 @@ inline fn CalendarQueue.add_pending(edit self, time: Int, take value: T, phase: 
 }
 
 // Schedules the events that were held by a clock which was stopped at `since`.
-fn CalendarQueue.release(edit self, take group: List<Event<T>>, since: Int) {
+fn CalendarQueue.schedule_held(edit self, take group: List<Event<T>>, since: Int) {
   proved require every event in group {
     not @is_paused(event.tag) and 0 <= event.time - since <= Int.max_value() - @now()
   }
 
-  claim are_released(@pending(), old group, since, old self) and @has_right_reactions(old self)
+  claim are_resumed(@pending(), old group, since, old self) and @has_right_reactions(old self)
   claim @last_rank() == (old self).last_rank() and identical(@pauses, old @pauses)
 
   spec all = group
   for turn, event in take group {
     invariant identical(@pauses, old @pauses) and @arrivals == old @arrivals + turn
     invariant @present == old @present and @last_rank() == (old self).last_rank()
-    invariant are_released(@order, all[..turn], since, old self)
+    invariant are_resumed(@order, all[..turn], since, old self)
     invariant every each in @order { includes(old @order, each) or each.arrival >= old @arrivals }
 
     time = translated(event.time, since, @now()) else never
@@ -816,7 +816,7 @@ spec fn CalendarQueue.has_changed_only_held(self, tag: Tag, before: CalendarQueu
 
 // Whether the pending events have gained just these, from a clock that was stopped at `since`. Each
 // has the ticks that it had left, and has arrived in turn after all others.
-spec fn are_released<T: Owned>(
+spec fn are_resumed<T: Owned>(
   pending: [Event<T>],
   held: [Event<T>],
   since: Int,

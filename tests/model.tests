@@ -235,20 +235,20 @@ fn Pair.pause(edit self, tag: Tag) {
 
 fn Pair.resume(edit self, tag: Tag) {
   is_last = @model.pauses.count(pause => pause.tag == tag) == 1
-  released = @model.held
+  resumed = @model.held
     .filter(held => is_last and held.tag == tag)
     .sorted_by(held => (held.ticks_left, held.phase, held.arrival))
-  refusals = released.filter_map(held => refusal_at(@model.now, @model.now, held.ticks_left))
+  refusals = resumed.filter_map(held => refusal_at(@model.now, @model.now, held.ticks_left))
   count = @queue.resume(tag) catch refusal {
     expect refusal == refusals.first()
     return
   }
 
-  expect refusals.is_empty() and count == released.size
+  expect refusals.is_empty() and count == resumed.size
   latest = @model.pauses.find_last_where(pause => pause.tag == tag) else return
   @model.pauses.remove(latest)
   if is_last { @model.cancel(tag) }
-  for held in released {
+  for held in resumed {
     @model.schedule_after(held.ticks_left, held.value, held.phase, tag)
   }
 }

@@ -110,7 +110,7 @@ test "a resume that's out of range changes nothing" {
   expect queue.resume(1) fails :out_of_range
   expect queue.paused_since(1) == Int.min_value()
 
-  // A pause inside that one can still end, since it releases nothing.
+  // A pause inside that one can still end, since no event comes back.
   queue.pause(1)
   expect queue.resume(1) == 0
 

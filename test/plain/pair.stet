@@ -65,13 +65,13 @@ pub fn Pair.compare_stats(self) {
 
 pub fn Pair.drain(edit self) {
   @compare_stats()
-  for tag in @plain.paused_tags() { @release(tag) }
+  for tag in @plain.paused_tags() { @end_pauses(tag) }
   while not @real.is_empty() { @run(:pop) }
   @run(:pop)
 }
 
 // Ends all of a tag's pauses. If its events no longer fit, it cancels them.
-fn Pair.release(edit self, tag: Tag) {
+fn Pair.end_pauses(edit self, tag: Tag) {
   while @plain.paused_since(tag) is not none {
     if @compare(:resume(tag)) is :refused(_) { _ = @compare(:cancel(tag)) }
   }

@@ -123,11 +123,11 @@ pub fn PlainQueue.resume(edit self, tag: Tag) -> ignorable Int fails BadTime {
     return 0
   }
 
-  released = pause.held.sorted_by(held => (held.ticks_left, held.phase, held.arrival))
-  times = released.map(held => allowed(@clock, @clock, held.ticks_left))
+  resumed = pause.held.sorted_by(held => (held.ticks_left, held.phase, held.arrival))
+  times = resumed.map(held => allowed(@clock, @clock, held.ticks_left))
   _ = @pauses.swap_remove(tag)
-  for index, held in released { @add(times[index], held.value, held.phase, tag) }
-  released.size
+  for index, held in resumed { @add(times[index], held.value, held.phase, tag) }
+  resumed.size
 }
 
 pub fn PlainQueue.events_of(self, tag: Tag) -> List<Event<T>> {
