@@ -15,7 +15,7 @@ import ./src/events {
 import ./src/moves { Change, Request }
 import ./src/pauses { Pauses, are_moved, translated }
 import ./src/present { Present }
-import ./src/room { counted }
+import ./src/overflow { counted }
 import ./src/tag_filter { TagFilter }
 import ./src/tickets { Ticket }
 

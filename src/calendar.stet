@@ -11,7 +11,7 @@ import ./groups { Member }
 import ./links { Slot, no_slot }
 import ./moves { Request }
 import ./ring { Ring }
-import ./room { counted }
+import ./overflow { counted }
 import ./store { Move, Store }
 import ./tickets { Phase, Round, Ticket, in_order }
 
@@ -251,7 +251,7 @@ fn Calendar.demote_front_if_passed(edit self, added: ProofOnly<Event<T>>) {
   first = @store.get(@ring.first) else return
   if (first.time, first.round, first.phase) >= (next.time, next.round, next.phase) { return }
 
-  proof @store.has_room_for(next)
+  proof @store.can_take_new(next)
   event = @front.take_last() else return
   spec (before, demoted) = (@store, event)
   time = event.time

@@ -83,7 +83,7 @@ simd fn Calendar.add_tagged(edit self, tag: Tag, take event: Event<T>) {
 
   home = @settled_home(tag)
   proof @ring.leads(@store)
-  proof @store.has_room_for(event)
+  proof @store.can_take_new(event)
   spec added = event
   may_pass_front = event.time <= @ring.first_time
   @ring.add_tagged(edit @store, home, tag, event)

@@ -2,7 +2,7 @@
 import ./events { Event }
 import ./groups { HomeCount, home_for }
 import ./links { Link, Slot, blank_link, no_slot }
-import ./room { slot_number }
+import ./overflow { slot_number }
 
 pub data Cell<T: Owned> { event: Event<T>?, link: Link }
 

@@ -6,7 +6,7 @@
 import ./entries { Arrival, Entries, Entry, Follower, Key, key_of, no_key }
 import ./events { Event, is_line }
 import ./links { max_crowds }
-import ./room { counted }
+import ./overflow { counted }
 import ./spare_lists { Spare, SpareLists }
 
 part crowd_rules
@@ -134,7 +134,7 @@ pub fn Crowds.find(self, key: Key) -> Size {
 }
 
 // Whether an event can join the crowd of an entry.
-pub fn Crowds.has_room(self, at: Size, key: Key, arrival: Arrival) -> Bool {
+pub fn Crowds.can_join(self, at: Size, key: Key, arrival: Arrival) -> Bool {
   proved require @is_place_for(at, key)
   claim if result { @is_open_at(at, key) and @is_near(at, arrival) }
 
@@ -144,7 +144,7 @@ pub fn Crowds.has_room(self, at: Size, key: Key, arrival: Arrival) -> Bool {
     and 0 < entry.followers.size < max_followers
 }
 
-// Adds a follower to a crowd that has room.
+// Adds a follower to a crowd that it can join.
 pub inline fn Crowds.join(edit self, at: Size, key: Key, arrival: Arrival, take value: T) {
   proved require @is_open_at(at, key) and @is_near(at, arrival) and @is_after_all(arrival)
   claim @has_joined(key, arrival, value, old self)

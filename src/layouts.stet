@@ -1,6 +1,6 @@
 // The shape of the calendar: how long a day is, and which bucket each day falls in.
 
-// Both measures are powers of two, so that filing a ticket takes a shift and a mask and no
+// Both measures are powers of two, so that filing a slot takes a shift and a mask and no
 // division. They're kept as exponents, up to the largest power that an Int holds.
 pub type Exponent = Int where 0 <= it <= 62
 

@@ -3,7 +3,7 @@ import ./events {
   Event, Tag, are_in_order, arrive_in_turn, includes, with_events, with_tag, without_tag,
 }
 import ./present { Present }
-import ./room { counted }
+import ./overflow { counted }
 import ./tickets { Round, Ticket }
 
 pub type Change = to(Int) | by(Int)

@@ -3,7 +3,7 @@
 import ./events { Event, Tag, are_in_order, arranged, have_own_arrivals, includes, with_event }
 import ./moves { Change, Request }
 import ./present { Present }
-import ./room { counted }
+import ./overflow { counted }
 
 // One tag's stopped clock. A held event has round 0, and its time is on that clock.
 pub type Pause<T: Owned> {

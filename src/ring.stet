@@ -10,7 +10,7 @@ import ./chains { Chains, Place }
 import ./events { Event, Tag, rank }
 import ./layouts { Layout, max_days_per_week }
 import ./links { Slot, no_slot }
-import ./room { counted }
+import ./overflow { counted }
 import ./store { Move, Store, postponed }
 import ./tickets { Ticket, is_before }
 import ./tuning { Spacing }
@@ -131,7 +131,7 @@ pub inline fn Ring.add<T: Owned>(edit self, edit store: Store<T>, slot: Slot, ti
   }
 
   @added += 1
-  if @added > @full_at { @make_room(edit store) }
+  if @added > @full_at { @grow_if_full(edit store) }
 }
 
 // Removes the first event, unless there's none, it leads a crowd or it's beyond the limit of

@@ -2,7 +2,7 @@ import random
 import ./layouts
 import ./tickets { ticket_at }
 
-// A ring with its store, which takes and gives tickets so that they can be compared.
+// A ring with its store. The ring files slots, and a ticket is just how a test writes an event.
 type Rig { ring: Ring, store: Store<Int> }
 
 fn Rig.new(layout: Layout = tuning.smallest_layout) -> Rig {
@@ -26,7 +26,7 @@ type Step = add_near(i8) | add_anywhere(Int) | remove_first
 type SmallExponent = Int where 0 <= it <= 4
 
 // This includes rings that are smaller than any that the queue chooses, or that the proofs cover.
-test "tickets leave in order, whatever the layout" (
+test "events leave in order, whatever the layout" (
   width_bits: layouts.Exponent,
   count_bits: SmallExponent,
   steps: List<Step>,
@@ -61,7 +61,7 @@ test "the search crosses all of time without visiting each year" {
   for time in times { expect rig.pop() == ticket_at(time) }
 }
 
-test "the ring grows and shrinks with its tickets, which stay in order" {
+test "the ring grows and shrinks with its events, which stay in order" {
   var rng = random.new(1), rig = Rig()
   spread = each(1, 50, 1 << 20, 1 << 60)
   all = List.filled_by(5000, arrival => ticket_at(rng.below(spread) - spread / 2, arrival))
@@ -73,7 +73,7 @@ test "the ring grows and shrinks with its tickets, which stay in order" {
   expect rig.ring.size() == 0 and rig.ring.buckets.size == 8
 }
 
-// Moves the first ticket to a later time, again and again. The tickets end up about `gap` apart.
+// Moves the first event to a later time, again and again. The events end up about `gap` apart.
 fn churn(edit rig: Rig, gap: Int, steps: Int) {
   var rng = random.new(2)
   for _ in 0..steps {
@@ -109,7 +109,7 @@ test "a steady load leaves the layout alone" {
   expect (rig.ring.resizes, rig.ring.retunes) == settled
 }
 
-test "tickets return to the buckets after today has jumped ahead of them" {
+test "slots return to the buckets after today has jumped ahead of them" {
   var rig = rig_of(1000, 100)
   churn(edit rig, 100, 10_000)
   var ahead = Rig(rig.ring.layout)

@@ -2,7 +2,7 @@
 
 part of ring
 
-fn Ring.make_room<T: Owned>(edit self, edit store: Store<T>) {
+fn Ring.grow_if_full<T: Owned>(edit self, edit store: Store<T>) {
   proved require @is_sound(store)
   claim @is_sound(store) and store.has_same_events(old store)
 

@@ -11,7 +11,7 @@ import ./entries { Follower, Key, key_of }
 import ./events { Event, Tag, are_in_order, includes, is_line, rank, ticket_for, ties }
 import ./groups { Groups, HomeCount, Member, home_for }
 import ./links { Slot, link_to, many_groups, no_slot }
-import ./room { slot_number }
+import ./overflow { slot_number }
 import ./sole_tags { SoleTags }
 import ./tickets { Ticket, are_sorted, in_order }
 import ./visits { Visit, not_stale, unknown_visit }

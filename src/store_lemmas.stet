@@ -61,7 +61,7 @@ pub proof fn Store.spans_only_followers(self, slot: Slot, event: Event<T>) {
 }
 
 // A crowd's events have no tags, and it can only be split by one that falls between two of them.
-pub proof fn Store.has_room_for(self, event: Event<T>) {
+pub proof fn Store.can_take_new(self, event: Event<T>) {
   require not @stored.has(event.arrival)
   require (every other: Event<T> {
     if @contains(other) and other.tag is none { other.arrival < event.arrival }

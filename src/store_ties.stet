@@ -49,7 +49,7 @@ pub fn Store.insert_or_follow(edit self, take event: Event<T>) -> Slot? {
 
   (key, arrival) = (key_of(event), event.arrival)
   at = @crowds.find(key)
-  if @crowds.has_room(at, key, arrival) {
+  if @crowds.can_join(at, key, arrival) {
     @join_crowd(at, event)
     return none
   }

@@ -1,7 +1,7 @@
 // Chooses a layout that suits the number of events and their spacing.
 import ./layouts { Exponent, Layout }
 
-// A day should hold about 16 to 32 events. The classic calendar queue aims for about three, since
+// A day should have about 16 to 32 events. The classic calendar queue aims for about three, since
 // it keeps each bucket sorted. Here a week's minutes do the sorting, so the ring can be smaller.
 const events_per_day_bits = 4
 pub const events_per_day = 1 << events_per_day_bits

@@ -7,16 +7,16 @@ import ./layouts { max_days_per_week }
 import ./links { Slot, no_slot }
 import ./store { Store }
 
-const room = 2 * max_days_per_week
+const lane_count = 2 * max_days_per_week
 
-type Lane = Int where 0 <= it < room
+type Lane = Int where 0 <= it < lane_count
 
-pub type Walk { line: [Slot; room] = [no_slot; room], front: Lane = 0, back: Lane = 0 }
+pub type Walk { line: [Slot; lane_count] = [no_slot; lane_count], front: Lane = 0, back: Lane = 0 }
 
 pub fn Walk.new() -> Walk { Walk {} }
 
 // The number of lists that haven't ended.
-pub fn Walk.list_count(self) -> Int { (@back - @front) & (room - 1) }
+pub fn Walk.list_count(self) -> Int { (@back - @front) & (lane_count - 1) }
 
 pub fn Walk.clear(edit self) { @front = @back }
 
@@ -24,13 +24,13 @@ pub fn Walk.clear(edit self) { @front = @back }
 pub inline fn Walk.add<T: Owned>(edit self, store: Store<T>, first: Slot) {
   store.prefetch(first)
   @line[@back] = first
-  @back = (@back + Int(first != no_slot)) & (room - 1)
+  @back = (@back + Int(first != no_slot)) & (lane_count - 1)
 }
 
 // Returns the next slot, and leaves it in its list. There has to be a list that hasn't ended.
 pub inline fn Walk.step<T: Owned>(edit self, store: Store<T>) -> Slot {
   slot = @line[@front]
-  @front = (@front + 1) & (room - 1)
+  @front = (@front + 1) & (lane_count - 1)
   @add(store, store.guess_next(slot))
   slot
 }
@@ -78,7 +78,7 @@ pub inline fn Walk.take_slot<T: Owned>(edit self, edit store: Store<T>) -> Slot 
   lane = @front
   var rest: Slot = @line[lane]
   slot = store.pop(edit rest, :lane(lane))
-  @front = (lane + 1) & (room - 1)
+  @front = (lane + 1) & (lane_count - 1)
   store.note_handover(:lane(lane), :lane(@back))
   @add(store, rest)
   slot
@@ -87,7 +87,7 @@ pub inline fn Walk.take_slot<T: Owned>(edit self, edit store: Store<T>) -> Slot 
 // Whether the lists that have been taken over are just those in the line.
 pub spec fn Walk.has_lanes(self, chains: Chains) -> Bool {
   every lane: Int {
-    if 0 <= lane < room and (lane - @front) & (room - 1) < @list_count() {
+    if 0 <= lane < lane_count and (lane - @front) & (lane_count - 1) < @list_count() {
       @line[lane] != no_slot and chains.head(:lane(lane)) == @line[lane]
     } else {
       chains.head(:lane(lane)) == no_slot
