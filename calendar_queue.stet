@@ -349,25 +349,7 @@ pub fn CalendarQueue.move(edit self, tag: Tag, time: Int) -> ignorable Int fails
     return @move_held(tag, :to(translated(time, @now(), pause.since) else never))
   }
 
-  prove every event in @order { event.arrival < @arrivals }
-  request = @request(tag, :to(time))
-  spec group = with_tag(@order, tag)
-  may_be_reaction = @reactions > 0 and @reaction_tags.may_have(@now(), tag)
-  count = if @events.move_unread(request, time, may_be_reaction, proof_only(group))
-      or @events.postpone(request, proof_only(group)) {
-    1
-  } else {
-    tickets = @events.tickets_of(tag, proof_only(group))
-    @events.reschedule(request, tickets, proof_only(group))
-    @reactions = counted(@reactions, request.reactions_gained<T>(tickets, proof_only(group)))
-    @reaction_tags.add(@present.time, tag)
-    tickets.size
-  }
-
-  @arrivals = counted(@arrivals, count)
-  proof request.counts_moved(@order)
-  @order = proof_only(request.reordered(@order))
-  count
+  @move_pending(tag, :to(time))
 }
 
 // Like `move`, but adds `ticks` to each event's own time. If any would land in the past, none is
@@ -399,27 +381,11 @@ pub fn CalendarQueue.shift(edit self, tag: Tag, ticks: Int) -> ignorable Int fai
   }
 
   if @pauses.has(tag) { return @shift_held(tag, ticks) }
-
-  prove every event in @order { event.arrival < @arrivals }
-  request = @request(tag, :by(ticks))
-  spec group = with_tag(@order, tag)
-  count = if ticks > 0 and @events.postpone(request, proof_only(group)) {
-    1
-  } else {
-    tickets = @events.tickets_of(tag, proof_only(group))
-    if ticks == 0 { return tickets.size }
-
-    for ticket in tickets { refuse_past(offset(ticket.time, ticks), @now()) }
-    @events.reschedule(request, tickets, proof_only(group))
-    @reactions = counted(@reactions, request.reactions_gained<T>(tickets, proof_only(group)))
-    @reaction_tags.add(@present.time, tag)
-    tickets.size
+  if ticks == 0 {
+    return @events.tickets_of(tag, proof_only(with_tag(@order, tag))).size
   }
 
-  @arrivals = counted(@arrivals, count)
-  proof request.counts_moved(@order)
-  @order = proof_only(request.reordered(@order))
-  count
+  @move_pending(tag, :by(ticks))
 }
 
 // Cancels every event that's pending at the present instant, and returns them in order. After a
@@ -640,6 +606,55 @@ fn CalendarQueue.schedule_held(edit self, take group: List<Event<T>>, since: Int
     time = translated(event.time, since, @now()) else never
     @add_pending(time, event.value, event.phase, event.tag)
   }
+}
+
+// Moves or shifts the events of a tag that isn't paused. This is inlined, so that each caller keeps
+// only the code for its own kind of change.
+inline fn CalendarQueue.move_pending(edit self, tag: Tag, change: Change) -> Int fails BadTime {
+  proved require not @is_paused(tag)
+  proved require if change is :to(time) { time >= @now() }
+  claim fails == (change is :by(ticks) and not (old self).can_shift(tag, ticks))
+  claim if fails { identical(self, old self) }
+  claim if succeeds {
+    result == (old self).group(tag).size and @has_moved(tag, change, old self)
+  }
+
+  claim @last_rank() == (old self).last_rank() and @has_right_reactions(old self)
+  claim identical(@pauses, old @pauses)
+
+  prove every event in @order { event.arrival < @arrivals }
+  request = @request(tag, change)
+  spec group = with_tag(@order, tag)
+
+  // A timer that's only put off is no reaction before or after, and needs no ticket.
+  was_put_off = match change {
+    :to(time) => {
+      may_be_reaction = @reactions > 0 and @reaction_tags.may_have(@now(), tag)
+      @events.move_unread(request, time, may_be_reaction, proof_only(group))
+        or @events.postpone(request, proof_only(group))
+    }
+    :by(ticks) => ticks > 0 and @events.postpone(request, proof_only(group))
+  }
+
+  count = if was_put_off {
+    1
+  } else {
+    tickets = @events.tickets_of(tag, proof_only(group))
+    if change is :by(ticks) {
+      for ticket in tickets { refuse_past(offset(ticket.time, ticks), @now()) }
+    }
+
+    @events.reschedule(request, tickets, proof_only(group))
+    @reactions = counted(@reactions, request.reactions_gained<T>(tickets, proof_only(group)))
+    @reaction_tags.add(@present.time, tag)
+    tickets.size
+  }
+
+  @arrivals = counted(@arrivals, count)
+  proof request.counts_moved(@order)
+  @order = proof_only(request.reordered(@order))
+  prove every event in @order { event.tag == tag or includes(old @order, event) }
+  count
 }
 
 fn CalendarQueue.shift_held(edit self, tag: Tag, ticks: Int) -> Int fails BadTime {
