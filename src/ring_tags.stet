@@ -15,15 +15,10 @@ pub inline fn Ring.add_tagged<T: Owned>(
   claim @is_sound(store) and store.has_gained(event, old store)
 
   time = event.time
-  if @can_reuse(store.visit_to(home), time) {
-    @reuse(edit store, home, tag, event)
-  } else if store.is_vacant(home) {
-    store.insert_at_home(home, tag, event)
-    proof @admits(old store, store, home, old event)
-    @add(edit store, home, time)
-  } else {
-    @add_to_group(edit store, tag, event)
-  }
+  slot = @store_tagged(edit store, home, tag, event) else return
+  proof @admits(old store, store, slot, old event)
+  @add(edit store, slot, time)
+  if slot != home and store.is_short_of_homes() { @rebuild(edit store) }
 }
 
 // Carries out the store's delayed move, if it has one.
@@ -93,6 +88,35 @@ pub fn Ring.can_postpone(self, time: Int, new_time: Int) -> Bool { @week.end < t
 // Whether a move of this slot to this time can be delayed.
 pub fn Ring.can_delay(self, slot: Slot, time: Int) -> Bool { slot != @first and time > @week.end }
 
+// Stores a tagged event, and returns the slot that has to be filed. There's none if it reuses a
+// stale home, which is filed already.
+inline fn Ring.store_tagged<T: Owned>(
+  edit self,
+  edit store: Store<T>,
+  home: Slot,
+  tag: Tag,
+  take event: Event<T>,
+) -> Slot? {
+  proved require @is_steady(store) and store.can_take(event)
+  proved require event.tag == tag and home == store.home_of(tag) and home != store.delayed.home
+  claim store.has_gained(event, old store)
+  claim if result is some(slot) {
+    store.has_filled(slot, event, old store) and identical(self, old self)
+  } else {
+    @is_steady(store)
+  }
+
+  if @can_reuse(store.visit_to(home), event.time) {
+    @reuse(edit store, home, tag, event)
+    none
+  } else if store.is_vacant(home) {
+    store.insert_at_home(home, tag, event)
+    home
+  } else {
+    store.insert_in_group(tag, event)
+  }
+}
+
 // Whether a slot is stale, and will be visited in time for an event.
 inline fn Ring.can_reuse(self, visit: Visit, time: Int) -> Bool {
   @visits.is_in_time(visit, @week.end, time)
@@ -116,18 +140,6 @@ inline fn Ring.reuse<T: Owned>(
   proof @stays_filed(old store, store, home)
   @added += 1
   @stale -= 1
-}
-
-fn Ring.add_to_group<T: Owned>(edit self, edit store: Store<T>, tag: Tag, take event: Event<T>) {
-  proved require @is_sound(store) and store.can_take(event)
-  proved require event.tag == tag and store.home_of(tag) != store.delayed.home
-  claim @is_sound(store) and store.has_gained(event, old store)
-
-  time = event.time
-  slot = store.insert_in_group(tag, event)
-  proof @admits(old store, store, slot, old event)
-  @add(edit store, slot, time)
-  if store.is_short_of_homes() { @rebuild(edit store) }
 }
 
 fn Ring.move_to_another_list<T: Owned>(edit self, edit store: Store<T>, move: Move, old_time: Int) {
@@ -160,19 +172,7 @@ inline fn Ring.add_after_week<T: Owned>(
   claim @is_steady(store) and store.has_gained(event, old store)
 
   time = event.time
-  if @can_reuse(store.visit_to(home), time) {
-    @reuse(edit store, home, tag, event)
-    return
-  }
-
-  var slot = home
-  if store.is_vacant(slot) {
-    store.insert_at_home(slot, tag, event)
-  } else {
-    slot = store.insert_in_group(tag, event)
-  }
-
-  prove store.has_filled(slot, old event, old store)
+  slot = @store_tagged(edit store, home, tag, event) else return
   proof @stays_filed(old store, store, slot)
   @file_in_bucket(edit store, slot, time)
   @added += 1
