@@ -139,6 +139,10 @@ pub inline fn Store.is_ready(self, slot: Slot, round_limit: Int) -> Bool {
 }
 
 // Takes the event of a loose slot, releases the slot, and tells the event's group.
+//
+// This repeats parts of `remove` and `release` for speed. Calling them would mark the slot stale
+// and then undo that, which adds 1% to the instructions of a plain load. Nor can the three share
+// methods for those parts, since the store's claims would have to be true after each.
 pub inline fn Store.depart(edit self, slot: Slot) -> Event<T>? {
   proved require @events.has(slot) and @place(slot) == :loose and not @is_leader(slot)
   proved require slot != @delayed.home and @regrouping is none
