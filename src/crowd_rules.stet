@@ -120,7 +120,7 @@ spec fn is_open_line<T: Owned>(
   not entry.is_crowd()
     or (entry.number < closed.size
       and closed[entry.number].is_empty()
-      and spells(line, entry.followers)
+      and spells(line, entry.followers.list)
       and key_of(line[0]) == entry.key
       and line[line.size - 1].arrival == entry.last_arrival)
 }

@@ -3,11 +3,12 @@
 // Only that leader has a slot and a place in the ring. Its followers need just their values and
 // arrivals, and nothing has to sort them. For that to be right, no other event with the same key
 // may arrive between two of a crowd, so any that doesn't join it has to close it.
-import ./entries { Arrival, Entries, Entry, Follower, Key, key_of, no_key }
+import ./entries { Arrival, Entries, Entry, Key, key_of, no_key }
 import ./events { Event, is_line }
+import ./followers { Follower, Followers }
 import ./links { max_crowds }
 import ./overflow { counted }
-import ./spare_lists { Spare, SpareLists }
+import ./spare_lists { SpareLists }
 
 part crowd_rules
 
@@ -31,7 +32,6 @@ pub type Crowds<T: Owned> {
   closed: List<List<Follower<T>>> = [],  // This is indexed by a crowd's number.
   spare_numbers: List<Size> = [],
   spare_lists: SpareLists<T>,
-  last_room: Size = 0,  // That of the list which `remove` gave out last.
   joined: Int = 0,
   left: Int = 0,
   trial_left: Int = 0,
@@ -118,7 +118,7 @@ pub inline fn Crowds.join_quickly(edit self, key: Key, arrival: Arrival, take va
   at = @entries.first_place(key)
   entry = @entries.list[at]
   gap = arrival - entry.last_arrival
-  if entry.key != key or not (0 < entry.followers.size < max_followers) { return value }
+  if entry.key != key or not (0 < entry.followers.list.size < max_followers) { return value }
   if not (0 <= gap <= u16.max_value()) { return value }
 
   @join(at, key, arrival, value)
@@ -141,7 +141,7 @@ pub fn Crowds.can_join(self, at: Size, key: Key, arrival: Arrival) -> Bool {
   entry = @entries.list[at]
   entry.key == key
     and arrival - entry.last_arrival <= u16.max_value()
-    and 0 < entry.followers.size < max_followers
+    and 0 < entry.followers.list.size < max_followers
 }
 
 // Adds a follower to a crowd that it can join.
@@ -194,11 +194,10 @@ pub fn Crowds.gather(
   }
 
   @lines = proof_only(@lines.with_item_at(number, followed([leader], arrival, value)))
-  Spare { list, room } = @spare_lists.lend(@open_count)
-  var followers = list
-  followers.push(Follower { gap: u16(arrival - @entries.list[at].last_arrival), value })
+  var followers = @spare_lists.lend(@open_count)
+  followers.list.push(Follower { gap: u16(arrival - @entries.list[at].last_arrival), value })
   key = @entries.list[at].key
-  @entries.put(at, Entry { key, last_arrival: arrival, number, followers, room })
+  @entries.put(at, Entry { key, last_arrival: arrival, number, followers })
   @joined += 1
   @open_count += 1
   if @open_count > @entries.list.size / entries_per_crowd { @entries.grow() }
@@ -233,40 +232,38 @@ pub fn Crowds.followers(self, number: Size, key: Key) -> [Follower<T>] {
   claim spells(@line(number), result)
 
   if not @closed[number].is_empty() { return @closed[number] }
-  @entries.list[@entries.find(key)].followers
+  @entries.list[@entries.find(key)].followers.list
 }
 
 // Ends a crowd whose leader has left, and returns its followers.
-pub fn Crowds.remove(edit self, number: Size, key: Key) -> List<Follower<T>> {
+pub fn Crowds.remove(edit self, number: Size, key: Key) -> Followers<T> {
   proved require @is_led_by(number, key)
-  claim spells((old self).line(number), result)
+  claim spells((old self).line(number), result.list)
   claim @has_changed_line(number, [], old self) and @has_no_news(old self)
-  claim @headcount() == (old self).headcount() - result.size
+  claim @headcount() == (old self).headcount() - result.list.size
 
-  var lent_room: Size = 0
-  followers = if @closed[number].is_empty() {
+  var followers = if @closed[number].is_empty() {
     at = @entries.find(key)
-    lent_room = @entries.list[at].room
     @open_count -= 1
     @entries.remove(at)
   } else {
-    @closed[number].take()
+    Followers { list: @closed[number].take() }
   }
 
-  @last_room = max(lent_room, followers.size)
+  followers.room = max(followers.room, followers.list.size)
   @spare_lists.note_followers(@joined - @left)
   @lines = proof_only(@lines.with_item_at(number, []))
   @spare_numbers.push(number)
-  @left = counted(@left, followers.size)
+  @left = counted(@left, followers.list.size)
   followers
 }
 
-// Takes back the list that `remove` gave out last.
-pub fn Crowds.recycle(edit self, take list: List<Follower<T>>) {
-  proved require list.is_empty()
+// Takes back a list whose followers have all left.
+pub fn Crowds.recycle(edit self, take emptied: Followers<T>) {
+  proved require emptied.list.is_empty()
   claim @has_only_forgotten(old self)
 
-  @spare_lists.keep(Spare { list, room: @last_room })
+  @spare_lists.keep(emptied)
 }
 
 fn Crowds.pass_watched(edit self, key: Key) {
@@ -300,10 +297,15 @@ fn Crowds.close(edit self, key: Key) {
   }
 }
 
-// A short crowd may have been given a long one's list, and shouldn't keep all of that room.
-fn fitted<T: Owned>(take followers: List<Follower<T>>) -> List<Follower<T>> {
-  claim identical(result, followers)
+// Returns the list of a crowd that's being closed, with no room to spare unless it's full.
+//
+// A short crowd may have been lent a long one's list. SpareLists limits that room only among the
+// open crowds, and a closed one no longer counts there, though it may wait just as long. An open
+// crowd can't be fitted instead, since it's still growing.
+fn fitted<T: Owned>(take followers: Followers<T>) -> List<Follower<T>> {
+  claim identical(result, followers.list)
 
-  if followers.size < max_followers { followers.shrink_to_fit() }
-  followers
+  var list = take followers.list
+  if list.size < max_followers { list.shrink_to_fit() }
+  list
 }

@@ -3,6 +3,7 @@
 // A search passes over other keys' crowds, and ends at the first entry that isn't one. So that
 // entry has the key's latest event, unless another key's has replaced it.
 import ./events { Event }
+import ./followers { Follower, Followers }
 import ./tickets { Phase, Round }
 
 pub data Key { time: Int, step: Int }
@@ -19,20 +20,16 @@ pub const no_key = Key { time: 0, step: -1 }
 
 pub type Arrival = Int where it >= 0
 
-// The gap is how much later it arrived than the event in front of it.
-pub data Follower<T: Owned> { gap: u16, value: T }
-
 // The latest events with one key. If there are followers, this is an open crowd, and the number is
 // the crowd's. Otherwise it's the slot of a loner, which may come to lead one.
 pub data Entry<T: Owned> {
   key: Key = no_key,
   last_arrival: Arrival = 0,
   number: Size = 0,
-  followers: List<Follower<T>> = [],
-  room: Size = 0,  // What that list had when it was lent to the crowd.
+  followers: Followers<T> = Followers {},
 }
 
-pub fn Entry.is_crowd(self) -> Bool { not @followers.is_empty() }
+pub fn Entry.is_crowd(self) -> Bool { not @followers.list.is_empty() }
 
 pub type Entries<T: Owned> {
   pub readonly list: List<Entry<T>>,
@@ -69,14 +66,14 @@ pub inline fn Entries.push(edit self, at: Size, arrival: Arrival, take follower:
   claim @crowd_count() == (old self).crowd_count() + Int(not entry.is_crowd())
   claim @get(entry.key) is some(now)
     and (now.last_arrival, now.number) == (arrival, entry.number)
-    and identical(now.followers, entry.followers + [follower])
+    and identical(now.followers.list, entry.followers.list + [follower])
   claim every other: Key {
     other == entry.key or identical(@get(other), (old self).get(other))
   }
 
   edit found = @list[at]
   found.last_arrival = arrival
-  found.followers.push(follower)
+  found.followers.list.push(follower)
 }
 
 // Replaces an entry that isn't a crowd.
@@ -105,7 +102,7 @@ pub fn Entries.forget(edit self, at: Size) {
 //
 // Searches that passed over it will now end sooner. So the crowds after it are put back, and the
 // loner after those is forgotten, or it could be found again when it's out of date.
-pub fn Entries.remove(edit self, removed: Size) -> List<Follower<T>> {
+pub inline fn Entries.remove(edit self, removed: Size) -> Followers<T> {
   spec key = (old @list)[removed].key
 
   proved require removed < @list.size and @list[removed].is_crowd()
@@ -113,7 +110,7 @@ pub fn Entries.remove(edit self, removed: Size) -> List<Follower<T>> {
   claim identical(result, (old @list)[removed].followers) and @list.size == old @list.size
   claim @get(key) is none and @has_kept_crowds(old self, key)
 
-  followers = @list[removed].followers.take()
+  followers = replace(edit @list[removed].followers, Followers {})
   @list[removed].key = no_key
   var at = after(removed, @list.size)
   while @list[at].is_crowd() {
@@ -203,7 +200,7 @@ pub spec fn Entries.get(self, key: Key) -> Entry<T>? { look_up(@list, @positions
 pub spec fn Entries.crowd_count(self) -> Int { crowds_in(@list) }
 
 spec fn crowds_in<T: Owned>(list: [Entry<T>]) -> Int {
-  list.count(entry => entry.followers.size > 0)
+  list.count(entry => entry.followers.list.size > 0)
 }
 
 pub spec fn Entries.position(self, key: Key) -> Size { @positions.get(key) else 0 }

@@ -8,7 +8,8 @@ fn longest_run(key_for: fn(Int) -> Key) -> Int {
   var entries = Entries<Int>(8 * crowds)
   for i in 0..crowds {
     key = key_for(i)
-    entries.put(entries.find(key), Entry { key, followers: [Follower { gap: 1, value: 0 }] })
+    followers = Followers { list: [Follower { gap: 1, value: 0 }] }
+    entries.put(entries.find(key), Entry { key, followers })
   }
 
   var longest = 0, run = 0

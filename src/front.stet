@@ -3,20 +3,20 @@
 // They're either the rest of a crowd whose leader has left, or one untagged event that was earlier
 // than all the others when it was scheduled, as a reaction usually is.
 import ./crowds { spells }
-import ./entries { Follower }
 import ./events { Event, is_line }
+import ./followers { Follower, Followers }
 
 pub type Front<T: Owned> {
   pub readonly next: Event<T>? = none,
   // Testing this, and not `next`, keeps the compiler from copying that at every pop.
   pub readonly is_empty: Bool = true,
-  followers: List<Follower<T>> = [],             // The one that follows `next` is at the end.
+  followers: Followers<T> = Followers {},        // The one that follows `next` is at the end.
   pub readonly line: ProofOnly<List<Event<T>>>,  // All the events that those stand for.
 }
   claim is_line(@line) and identical(@next, @line.first()) and @is_empty == @line.is_empty()
-  claim @followers.size == max(@line.size - 1, 0)
+  claim @followers.list.size == max(@line.size - 1, 0)
   claim every i in 1..@line.size {
-    follower = @followers[@followers.size - i]
+    follower = @followers.list[@followers.list.size - i]
     @line[i].arrival == @line[i - 1].arrival + follower.gap
       and identical(@line[i].value, follower.value)
   }
@@ -30,7 +30,7 @@ pub fn Front.new() -> Front<T> {
 pub fn Front.size(self) -> Int {
   claim result == @line.size
 
-  Int(@next is not none) + @followers.size
+  Int(@next is not none) + @followers.list.size
 }
 
 // Returns copies of its events, in order.
@@ -42,7 +42,7 @@ pub fn Front.events<T: Owned + Copy>(self) -> List<Event<T>> {
   for index in 1..@size() {
     invariant identical(events, @line[..index]) and arrival == @line[index - 1].arrival
 
-    follower = @followers[@followers.size - index]
+    follower = @followers.list[@followers.list.size - index]
     arrival += follower.gap
     events.push(Event { ..next, arrival, value: follower.value })
   }
@@ -60,26 +60,26 @@ pub inline fn Front.put(edit self, take event: Event<T>) {
 }
 
 // Returns the last crowd's list from an empty front, for another to use.
-pub fn Front.take_list(edit self) -> List<Follower<T>> {
+pub fn Front.take_list(edit self) -> Followers<T> {
   proved require @is_empty
-  claim result.is_empty()
+  claim result.list.is_empty()
 
-  @followers.take()
+  replace(edit @followers, Followers {})
 }
 
 // Puts a crowd's followers in an empty front.
 pub fn Front.line_up(
   edit self,
   leader: Event<T>,
-  take followers: List<Follower<T>>,
+  take followers: Followers<T>,
   crowd: ProofOnly<List<Event<T>>>,
 ) {
-  proved require @is_empty and is_line(crowd) and spells(crowd, followers)
+  proved require @is_empty and is_line(crowd) and spells(crowd, followers.list)
   proved require identical(leader, crowd[0])
   claim identical(@line, crowd[1..])
 
-  followers.reverse()
-  @next = follow(leader, followers.pop() else never)
+  followers.list.reverse()
+  @next = follow(leader, followers.list.pop() else never)
   (@is_empty, @line) = (false, proof_only(crowd[1..]))
   @followers = followers
 }
@@ -92,7 +92,7 @@ pub inline fn Front.advance(edit self) -> Event<T>? {
     result is none and identical(self, old self)
   }
 
-  follower = try @followers.pop()
+  follower = try @followers.list.pop()
   @line = proof_only(@line[1..])
   edit next = @next else never
   Event {

@@ -7,8 +7,9 @@
 import ./cells { Cell, Shuffle, empty_cell, link_at, mirrors }
 import ./chains { Chains, Place }
 import ./crowds { Crowds, followed, line_at, spells }
-import ./entries { Follower, Key, key_of }
+import ./entries { Key, key_of }
 import ./events { Event, Tag, are_in_order, includes, is_line, rank, ticket_for, ties }
+import ./followers { Follower, Followers }
 import ./groups { Groups, HomeCount, Member, home_for }
 import ./links { Slot, link_to, many_groups, no_slot }
 import ./overflow { slot_number }

@@ -137,12 +137,12 @@ fn Store.events_in<T: Owned + Copy>(self, slot: Slot) -> List<Event<T>> {
 }
 
 // Takes the followers of a leader that's about to leave.
-pub fn Store.take_followers(edit self, slot: Slot) -> List<Follower<T>> {
+pub fn Store.take_followers(edit self, slot: Slot) -> Followers<T> {
   spec line = (old self).line_in(slot)
 
   proved require @is_leader(slot)
-  claim spells(line, result) and is_line(line) and identical(@events.get(slot), some(line[0]))
-  claim not @is_leader(slot) and @size() == (old self).size() - result.size
+  claim spells(line, result.list) and is_line(line) and identical(@events.get(slot), some(line[0]))
+  claim not @is_leader(slot) and @size() == (old self).size() - result.list.size
   claim every arrival: Int {
     identical(
       @stored.get(arrival),
@@ -154,7 +154,7 @@ pub fn Store.take_followers(edit self, slot: Slot) -> List<Follower<T>> {
     )
   }
 
-  crowd = @crowd_of(slot) else return []
+  crowd = @crowd_of(slot) else return Followers {}
   key = key_of(@get(slot) else never)
   spec events = @crowds.line(crowd)
   proof @spans_no_other_crowd(slot)
@@ -163,11 +163,11 @@ pub fn Store.take_followers(edit self, slot: Slot) -> List<Follower<T>> {
   @crowds.remove(crowd, key)
 }
 
-pub fn Store.recycle(edit self, take list: List<Follower<T>>) {
-  proved require list.is_empty()
+pub fn Store.recycle(edit self, take emptied: Followers<T>) {
+  proved require emptied.list.is_empty()
   claim @has_same_crowds(old self)
 
-  @crowds.recycle(list)
+  @crowds.recycle(emptied)
 }
 
 fn Store.crowd_of(self, slot: Slot) -> Size? {
