@@ -14,8 +14,8 @@ import ./src/events {
 }
 import ./src/moves { Change, Request }
 import ./src/pauses { Pauses, are_moved, translated }
-import ./src/present { Present }
 import ./src/overflow { counted }
+import ./src/present { Present }
 import ./src/tag_filter { TagFilter }
 import ./src/tickets { Ticket }
 

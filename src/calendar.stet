@@ -10,8 +10,8 @@ import ./front { Front }
 import ./groups { Member }
 import ./links { Slot, no_slot }
 import ./moves { Request }
-import ./ring { Ring }
 import ./overflow { counted }
+import ./ring { Ring }
 import ./store { Move, Store }
 import ./tickets { Phase, Round, Ticket, in_order }
 

@@ -1,6 +1,10 @@
 // Knows which slots a tag's events are in, apart from the one that's in its home.
 import ./events { Tag }
 import ./links { Slot }
+import ./spare_room { is_too_much_room }
+
+// The spare room that a list may always keep. It's small, since every tag may have a list.
+const room_allowance = 16
 
 pub type HomeCount = Slot where it >= 1
 
@@ -115,7 +119,9 @@ pub fn Groups.disband(edit self, tag: Tag) -> Bool {
 fn Group.prune(edit self, remains: fn(Member) -> Bool) {
   @room = max(@room, @members.size)
   @members.retain(remains)
-  if @room > 8 * @size + 16 {
+
+  // The list needs twice the group's size, since it gets that long before it's pruned again.
+  if is_too_much_room(@room, 2 * @size, room_allowance) {
     @members.shrink_to_fit()
     @room = @members.size
   }

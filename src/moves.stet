@@ -2,8 +2,8 @@
 import ./events {
   Event, Tag, are_in_order, arrive_in_turn, includes, with_events, with_tag, without_tag,
 }
-import ./present { Present }
 import ./overflow { counted }
+import ./present { Present }
 import ./tickets { Round, Ticket }
 
 pub type Change = to(Int) | by(Int)

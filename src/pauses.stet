@@ -2,8 +2,13 @@
 // calendar, so that they cost the pending events nothing.
 import ./events { Event, Tag, are_in_order, arranged, have_own_arrivals, includes, with_event }
 import ./moves { Change, Request }
-import ./present { Present }
 import ./overflow { counted }
+import ./present { Present }
+import ./spare_room { is_too_much_room }
+
+// The spare room that the map may always keep. A queue has only one, so it can afford enough that a
+// few dozen pauses come and go without resizing it.
+const room_allowance = 64
 
 // One tag's stopped clock. A held event has round 0, and its time is on that clock.
 pub type Pause<T: Owned> {
@@ -90,7 +95,7 @@ pub fn Pauses.end(edit self, tag: Tag) -> List<Event<T>> {
 
   @room = max(@room, @by_tag.size)
   pause = @by_tag.swap_remove(tag) else never
-  if @room > 4 * @by_tag.size + 64 {
+  if is_too_much_room(@room, @by_tag.size, room_allowance) {
     @by_tag.shrink_to_fit()
     @room = @by_tag.size
   }
