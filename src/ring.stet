@@ -11,6 +11,7 @@ import ./events { Event, Tag, rank }
 import ./layouts { Layout, max_days_per_week }
 import ./links { Slot, no_slot }
 import ./overflow { counted }
+import ./reviews { Reviews }
 import ./store { Move, Store, postponed }
 import ./tickets { Ticket, is_before }
 import ./tuning { Spacing }
@@ -52,18 +53,14 @@ pub type Ring {
   next_letter: MailIndex = 0,
   // This walks next week's lists, a step at each pop, only to bring them into the cache.
   scout: Walk = Walk(),
-  full_at: Int = 0,   // The ring has room until more than this many have been added.
-  patience: Int = 0,  // How many more visits may be wasted before the layout is reviewed.
-  reviewed_at: Int,   // The first event's time when it last was.
-  departed_at_review: Int = 0,
-  built_for: Int = Int.min_value(),  // The first event's time when the ring was last rebuilt.
-  turns_back_at: Int = 0,            // No review may turn back until this many have departed.
+  added_when_full: Int = 0,  // Its size isn't looked at again until more than this many are added.
+  reviews: Reviews,
   pub readonly resizes: Int = 0,
   pub readonly retunes: Int = 0,
 }
   claim @visits == Visits(@layout) and @week.layout == @layout
   claim @buckets.size == @layout.bucket_count() and tuning.is_usable(@layout)
-  claim @departed >= 0 and @departed_at_review >= 0
+  claim @departed >= 0
 
 pub fn Ring.new(start: Int, layout: Layout = tuning.smallest_layout) -> Ring {
   proved require tuning.is_usable(layout)
@@ -76,7 +73,7 @@ pub fn Ring.new(start: Int, layout: Layout = tuning.smallest_layout) -> Ring {
     visits: Visits(layout),
     week: Week(layout, start),
     buckets,
-    reviewed_at: start,
+    reviews: Reviews(start),
   }
 
   ring.start_period(0)
@@ -131,7 +128,7 @@ pub inline fn Ring.add<T: Owned>(edit self, edit store: Store<T>, slot: Slot, ti
   }
 
   @added += 1
-  if @added > @full_at { @grow_if_full(edit store) }
+  if @added > @added_when_full { @grow_if_full(edit store) }
 }
 
 // Removes the first event, unless there's none, it leads a crowd or it's beyond the limit of

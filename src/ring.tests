@@ -123,5 +123,5 @@ test "slots return to the buckets after today has jumped ahead of them" {
 test "a ring with two events far apart isn't rebuilt for each" {
   var rig = rig_of(2, 1_000_000)
   churn(edit rig, 1_000_000, 100)
-  expect rig.ring.layout.width() >= 1_000_000 and rig.ring.departed_at_review < 10
+  expect rig.ring.layout.width() >= 1_000_000 and rig.ring.reviews.departed_at_start < 10
 }

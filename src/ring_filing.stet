@@ -122,7 +122,7 @@ fn Ring.file_in_shared_minute<T: Owned>(
   claim if result { store.place(slot) is :minute(_) } else { store.place(slot) == :loose }
 
   steps = @week.file_in_order(edit store, slot, time)
-  @patience = counted(@patience, -(steps else agenda_cost))
+  @reviews.waste(steps else agenda_cost)
   steps is not none
 }
 

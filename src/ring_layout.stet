@@ -6,40 +6,47 @@ fn Ring.grow_if_full<T: Owned>(edit self, edit store: Store<T>) {
   proved require @is_sound(store)
   claim @is_sound(store) and store.has_same_events(old store)
 
-  @full_at = counted(@departed, tuning.max_size(@layout))
-  if @added > @full_at { @rebuild(edit store) }
+  @added_when_full = counted(@departed, tuning.max_size(@layout))
+  if @added > @added_when_full { @rebuild(edit store) }
 }
 
-// Rebuilds the ring if the spacing of its events has changed.
+// Rebuilds the ring if it no longer suits its events, and that would pay.
 fn Ring.review<T: Owned>(edit self, edit store: Store<T>) {
   proved require @is_sound(store)
   claim @is_sound(store) and store.has_same_events(old store)
 
-  // If the week jumped ahead to a distant event, all that were added since are in its first minute.
-  has_run_ahead = @first_time < @week.start
-
-  // Turning back from a backlog only helps until the events in front of it run out, which may be at
-  // once. The ring then has to find the backlog and sort it again. So each turn has to be paid for
-  // before the next, and meanwhile the agenda keeps those events in order.
-  would_turn_back = has_run_ahead or @first_time < @built_for
-  is_allowed = not would_turn_back or @departed >= @turns_back_at
-  if is_allowed and (has_run_ahead or not @is_well_tuned(store)) {
-    if would_turn_back { @turns_back_at = @paid_at(store.end(), @week.batch_size()) }
-    @rebuild(edit store)
-  } else {
-    @start_period(store.end())
+  match @verdict(store) {
+    :keep => @start_period(store.end())
+    :retune => @rebuild(edit store)
+    :turn_back => {
+      price = tuning.price_of_turning_back(store.end(), @week.batch_size())
+      @reviews.charge_for_turn(price, @departed)
+      @rebuild(edit store)
+    }
   }
 }
 
-fn Ring.paid_at(self, slots: Size, sorted: Size) -> Int {
-  counted(@departed, tuning.price_of_turning_back(slots, sorted))
-}
+// Turning back is rebuilding for events that have come in front of a backlog.
+type Verdict = keep | retune | turn_back
 
-fn Ring.is_well_tuned<T: Owned>(self, store: Store<T>) -> Bool {
+fn Ring.verdict<T: Owned>(self, store: Store<T>) -> Verdict {
   proved require @is_sound(store) and @count() >= 0
 
+  is_in_front_of_backlog = @first_time < max(@week.start, @reviews.built_for_time)
+  if is_in_front_of_backlog and not @reviews.may_turn_back(@departed) { return :keep }
+  if @suits_its_events(store) { return :keep }
+  if is_in_front_of_backlog { :turn_back } else { :retune }
+}
+
+fn Ring.suits_its_events<T: Owned>(self, store: Store<T>) -> Bool {
+  proved require @is_sound(store) and @count() >= 0
+
+  // If the week jumped ahead to a distant event, all that were added since are in its first minute.
+  if @first_time < @week.start { return false }
+
   // This spares a steady load from having all of its events visited.
-  if @pace(@first_time) is some(bits) and tuning.is_close(@layout.width_bits, bits) { return true }
+  pace = @reviews.pace(@first_time, @departed)
+  if pace is some(bits) and tuning.is_close(@layout.width_bits, bits) { return true }
   tuning.is_close(@layout.width_bits, @best_layout(store, @first_time).width_bits)
 }
 
@@ -68,10 +75,7 @@ fn Ring.rebuild<T: Owned>(edit self, edit store: Store<T>) {
   }
 
   @first_time = store.get(@first)?.time else Int.max_value()
-  @built_for = earliest
-
-  // A backlog that has gone leaves no more to pay than the events that remain could cost.
-  @turns_back_at = min(@turns_back_at, @paid_at(store.end(), @size()))
+  @reviews.note_rebuild(earliest, tuning.price_of_turning_back(store.end(), @size()), @departed)
   @start_period(store.end())
 }
 
@@ -112,10 +116,9 @@ fn Ring.refile_all<T: Owned>(edit self, edit store: Store<T>) {
 fn Ring.start_period(edit self, slots: Size) {
   proved require @count() >= 0
 
-  @full_at = counted(@departed, tuning.max_size(@layout))
-  @patience = tuning.patience(@layout, slots)
-  if @size() > 0 { @reviewed_at = @first_time }
-  @departed_at_review = @departed
+  @added_when_full = counted(@departed, tuning.max_size(@layout))
+  first_time: Int? = if @size() > 0 { @first_time } else { none }
+  @reviews.start_period(tuning.patience(@layout, slots), first_time, @departed)
 }
 
 fn Ring.best_layout<T: Owned>(self, store: Store<T>, earliest: Int) -> Layout {
@@ -131,11 +134,8 @@ fn Ring.best_layout<T: Owned>(self, store: Store<T>, earliest: Int) -> Layout {
 
   // Events that are short-lived are a small part of those pending, but most of those that leave.
   layout = spacing.best_layout()
-  Layout { ..layout, width_bits: min(layout.width_bits, @pace(earliest) else layout.width_bits) }
-}
-
-fn Ring.pace(self, earliest: Int) -> layouts.Exponent? {
-  tuning.width_for_pace(@departed - @departed_at_review, @reviewed_at, earliest)
+  pace = @reviews.pace(earliest, @departed)
+  Layout { ..layout, width_bits: min(layout.width_bits, pace else layout.width_bits) }
 }
 
 fn earliest_time<T: Owned>(store: Store<T>) -> Int {

@@ -20,7 +20,7 @@ fn Ring.search_past<T: Owned>(edit self, edit store: Store<T>, popped: Slot) {
   @find_first(edit store)
   if @size() < tuning.min_size(@layout) or @is_cluttered() {
     @rebuild(edit store)
-  } else if @patience < 0 {
+  } else if @reviews.is_due() {
     @review(edit store)
   }
 }
@@ -124,7 +124,7 @@ inline fn Ring.open_next_week<T: Owned>(edit self, edit store: Store<T>) {
   @deliver_all(edit store)
   days = @layout.days_per_week()
   monday = @layout.bucket_for(@week.end + 1)
-  @patience = counted(@patience, -(days / 4 + 1))
+  @reviews.waste(days / 4 + 1)
   var walk = @take_buckets(edit store, monday, days), crowded_out = List<Ticket>()
   while walk.list_count() > 0 {
     invariant @is_filling(store, crowded_out) and @has_counted(store, 0)
@@ -225,7 +225,7 @@ inline fn Ring.refile<T: Owned>(
 
   if time > @week.end {
     @file_in_bucket(edit store, slot, time)
-    @patience -= 1
+    @reviews.waste(1)
   } else if not @file_in_week(edit store, slot, time) {
     @crowd_out(edit store, slot, edit crowded_out)
   }
