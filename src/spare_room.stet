@@ -5,9 +5,10 @@
 // that a size which only wavers never pays for shrinking and growing back.
 const max_room_per_item = 4
 
-// The allowance is the room that's too little to be worth giving back.
-pub inline fn is_too_much_room(room: Size, needed: Int, allowance: Size) -> Bool {
-  proved require 0 <= needed <= 2 * Size.max_items()
+// A number of items, which may be up to twice a Size.
+pub type Need = Int where 0 <= it <= 1 << 57
 
+// The allowance is the room that's too little to be worth giving back.
+pub fn is_too_much_room(room: Size, needed: Need, allowance: Size) -> Bool {
   room > max_room_per_item * needed + allowance
 }
