@@ -1,7 +1,11 @@
 // Runs loads in pairs that differ in something which shouldn't matter, and compares their costs.
+//
+// This covers every kind of call, and catches one that visits events which it has no need to, as
+// when each stall reads a whole backlog. Its loads are short and its margin is wide, so it misses a
+// ring that's rebuilt a few times too often. test/optimized/backlogs.stet catches that.
 import calendar_queue { CalendarQueue, Tag }
 import random
-import unix { Process }
+import ./support/timing { cpu_time, expect_within }
 
 const backlog_size = 50_000
 const calls_in_a_load = 50_000
@@ -149,14 +153,14 @@ fn try_with_backlog(seed: Int, calls: [Call]) {
   var rng = random.new(seed)
   backlog = draw_backlog(edit rng)
   load = List.filled_by(1 + rng.below(5), _ => draw_burst(edit rng, calls))
-  apart = cost_of(backlog, []) + cost_of([], load)
-  expect_alike("load {seed} with its backlog", cost_of(backlog, load), apart)
+  apart = cost_of_calls(backlog, []) + cost_of_calls([], load)
+  expect_alike("load {seed} with its backlog", cost_of_calls(backlog, load), apart)
 }
 
 data Booking { time: Int, tag: Tag? }
 
 // Many calls of one kind, for evenly spaced times and tags.
-data Burst { call: Call, size: Int, delay: Int, gap: Int, tag_step: Int }
+data CallBurst { call: Call, size: Int, delay: Int, gap: Int, tag_step: Int }
 
 type Call =
   | schedule
@@ -179,8 +183,8 @@ fn draw_backlog(edit rng: random.Rng) -> List<Booking> {
   })
 }
 
-fn draw_burst(edit rng: random.Rng, calls: [Call]) -> Burst {
-  Burst {
+fn draw_burst(edit rng: random.Rng, calls: [Call]) -> CallBurst {
+  CallBurst {
     call: calls[rng.below(calls.size)],
     size: 1 + rng.below(1 << rng.below(11)),
     delay: 1 + rng.below(1 << rng.below(20)),
@@ -189,8 +193,9 @@ fn draw_burst(edit rng: random.Rng, calls: [Call]) -> Burst {
   }
 }
 
-// The load's bursts come round again and again, and each time their events all leave.
-fn cost_of(backlog: [Booking], load: [Burst]) -> Int {
+// The load's bursts come round again and again, and each time their events all leave. The cost
+// includes booking the backlog and popping it.
+fn cost_of_calls(backlog: [Booking], load: [CallBurst]) -> Int {
   start = cpu_time()
   var queue = CalendarQueue<Int>(round_limit: 2)
   for booking in backlog { queue.schedule(booking.time, 0, tag: booking.tag) }
@@ -204,7 +209,7 @@ fn cost_of(backlog: [Booking], load: [Burst]) -> Int {
   cpu_time() - start
 }
 
-fn Burst.run(self, edit queue: CalendarQueue<Int>, waiting: Int) {
+fn CallBurst.run(self, edit queue: CalendarQueue<Int>, waiting: Int) {
   for i in 0..@size {
     (delay, tag) = (@delay + i * @gap, i * @tag_step)
 
@@ -230,12 +235,4 @@ fn Burst.run(self, edit queue: CalendarQueue<Int>, waiting: Int) {
 
 // The margin is wide, since caches and other programs affect the times. A slip that this is meant
 // to catch costs hundreds of times as much.
-fn expect_alike(what: Str, cost: Int, usual: Int) {
-  if cost > 30 * usual {
-    Log.line("{what} costs {cost / usual} times as much as usual")
-    panic("a load is far too slow")
-  }
-}
-
-// Unlike the clock, this doesn't run while other scripts have the processor.
-fn cpu_time() -> Int { Process.read_clock(:thread) }
+fn expect_alike(what: Str, cost: Int, usual: Int) { expect_within(30, what, cost, usual) }

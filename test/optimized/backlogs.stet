@@ -1,7 +1,11 @@
 // Runs short jobs in front of later events that they never touch, and compares what that costs.
+//
+// This catches a backlog that has the ring rebuilt again and again. That only shows in a long load,
+// and may cost under ten times as much, so the margins are narrow and need an optimized build. The
+// jobs are only scheduled and popped. test/costs.stet makes the other calls in front of backlogs.
 import calendar_queue { CalendarQueue, Phase, Tag }
 import random
-import unix { Process }
+import ../support/timing { cpu_time, expect_within }
 
 // A drawn load runs many more jobs than its backlog has events, so that what it costs to deal with
 // that backlog once or twice doesn't count.
@@ -46,7 +50,7 @@ fn cost_of_split(orders: Int, split: Int) -> Int {
 data Cluster { size: Int, lateness: Int, spread: Int, phases: Int, tags: Int }
 
 // Some jobs that are booked together. This many of them book another as they leave.
-data Burst { size: Int, span: Int, repeats: Int, tags: Int }
+data JobBurst { size: Int, span: Int, repeats: Int, tags: Int }
 
 fn try_drawn_backlog(seed: Int) {
   var rng = random.new(seed)
@@ -58,7 +62,7 @@ fn try_drawn_backlog(seed: Int) {
     tags: rng.choice([0, 1, 1000, cluster_size]) else 0,
   })
 
-  load = List.filled_by(1 + rng.below(2), _ => Burst {
+  load = List.filled_by(1 + rng.below(2), _ => JobBurst {
     size: 1 + rng.below(1 << rng.below(15)),
     span: 1 << rng.below(24),
     repeats: if rng.below(2) == 0 { 0 } else { rng.below(1 << rng.below(17)) },
@@ -71,24 +75,25 @@ fn try_drawn_backlog(seed: Int) {
 // Each burst needs more homes for its tags than the backlog does.
 fn try_bursts_of_timers(size: Int) {
   backlog = [Cluster { size: 2 * cluster_size, lateness: 0, spread: 1, phases: 2, tags: 1000 }]
-  load = [Burst { size, span: 100_000, repeats: 0, tags: size }]
+  load = [JobBurst { size, span: 100_000, repeats: 0, tags: size }]
   expect_no_slowing("bursts of {size} timers", backlog, load)
 }
 
 // Behind a backlog, a load may take a few times as long as it does alone. These runs are so short
 // that other programs can upset one, so a load that seems slower than that is timed again.
-fn expect_no_slowing(what: Str, backlog: [Cluster], load: [Burst]) {
-  usual = cost_of([], load)
-  var cost = cost_of(backlog, load)
+fn expect_no_slowing(what: Str, backlog: [Cluster], load: [JobBurst]) {
+  usual = cost_of_jobs([], load)
+  var cost = cost_of_jobs(backlog, load)
   for _ in 0..3 {
-    if cost > 7 * usual { cost = min(cost, cost_of(backlog, load)) }
+    if cost > 7 * usual { cost = min(cost, cost_of_jobs(backlog, load)) }
   }
 
   expect_within(7, what, cost, usual)
 }
 
-// The load's bursts come round again and again, and each time their jobs all leave.
-fn cost_of(backlog: [Cluster], load: [Burst]) -> Int {
+// The load's bursts come round again and again, and each time their jobs all leave. The cost leaves
+// out booking the backlog, which is never popped.
+fn cost_of_jobs(backlog: [Cluster], load: [JobBurst]) -> Int {
   var rng = random.new(1), queue = CalendarQueue<Int>()
   cycles = jobs_in_a_load / load.sum(burst => burst.size + burst.repeats)
   end = cycles * load.sum(burst => burst.span * (1 + burst.repeats.ceil_div(burst.size)))
@@ -124,13 +129,3 @@ fn tag_among(tags: Int, index: Int) -> Tag? {
 fn next_time(edit queue: CalendarQueue<Int>) -> Int {
   (queue.pop() catch _ { panic("a load stalled") })?.time else panic("a job was lost")
 }
-
-fn expect_within(factor: Int, what: Str, cost: Int, usual: Int) {
-  if cost > factor * usual {
-    Log.line("{what} costs {cost / usual} times as much as usual")
-    panic("a backlog makes its load far too slow")
-  }
-}
-
-// Unlike the clock, this doesn't run while other scripts have the processor.
-fn cpu_time() -> Int { Process.read_clock(:thread) }
