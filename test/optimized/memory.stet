@@ -1,13 +1,25 @@
 // Runs loads that should need little memory, and checks their peaks. A peak never falls, so each
-// load gets a process of its own, whose argument is its number.
+// load gets a process of its own, whose arguments are its name and any seed.
+//
+// These are the peaks of a program that uses `unix` and `exec`, and some limits depend on that. One
+// that imports only the package can take tens of megabytes more for the same load.
 import calendar_queue { CalendarQueue, Phase, Tag }
 import exec
 import random
 import unix { Process }
 
 const megabyte = 1_000_000
-const load_count = 183
-const slow_loads = [1, 182]
+
+// The loads that aren't drawn. Only slow/memory.sh runs the slow ones.
+table Load                 | is_slow: Bool {
+  small_batches            | false
+  large_batches            | true
+  pairs_among_small_crowds | false
+  pairs_among_large_crowds | false
+  two_to_a_tag             | false
+  too_many_ties_at_once    | false
+  stall_with_two_to_a_tag  | true
+}
 
 // A drawn load has this many turns, each of this many ticks.
 const turns = 1000
@@ -15,29 +27,36 @@ const turn_ticks = 10_000
 
 fn main() {
   match Env.args() {
-    [] => run_apart(List.filled_by(load_count, number => number).filter(n => not slow_loads.has(n)))
-    ["slow"] => run_apart(slow_loads)
-    [text] if text.to_int() is some(number) => run(number)
-    else => panic("usage: memory [slow | NUMBER]")
+    [] => {
+      for load in Load.all.filter(load => not load.is_slow) { run_apart([load.name]) }
+      for seed in 2..=99 { run_apart(["drawn_with_tags", "{seed}"]) }
+      for seed in 102..=179 { run_apart(["drawn_with_large_values", "{seed}"]) }
+    }
+    ["slow"] => for load in Load.all.filter(load => load.is_slow) { run_apart([load.name]) }
+    [name] if Load.from_name("{name}") is some(load) => run(load)
+    ["drawn_with_tags", text] if text.to_int() is some(seed) =>
+      try_drawn_load(seed, 0, 8, [:by_turn, :by_turn, :by_turn, :fixed, :by_event])
+    ["drawn_with_large_values", text] if text.to_int() is some(seed) =>
+      try_drawn_load(seed, [0; 32], 256, List.filled(7, Tags.untagged) + [:by_turn])
+    else =>
+      panic("usage: memory [slow | LOAD | drawn_with_tags SEED | drawn_with_large_values SEED]")
   }
 }
 
-fn run_apart(numbers: [Int]) {
+fn run_apart(arguments: List<Text>) {
   :ok(path) = Process.program_path() else panic("the script can't find itself")
-  for number in numbers { _ = exec.output("{exec.any_program(path)} {number}") }
+  _ = exec.output(exec.any_program(path, arguments))
 }
 
-fn run(number: Int) {
-  match number {
-    0 => machines_take_turns(1000)
-    1 => machines_take_turns(10_000)
-    2..=99 => try_drawn_load(number, 0, 8, [:by_turn, :by_turn, :by_turn, :fixed, :by_event])
-    100 => pairs_wait_among_crowds(1000)
-    101 => pairs_wait_among_crowds(2000)
-    102..=179 => try_drawn_load(number, [0; 32], 256, List.filled(7, Tags.untagged) + [:by_turn])
-    180 => two_to_a_tag()
-    181 => too_many_ties_at_once()
-    else => stall_with_two_to_a_tag()
+fn run(load: Load) {
+  match load {
+    :small_batches => machines_take_turns(1000)
+    :large_batches => machines_take_turns(10_000)
+    :pairs_among_small_crowds => pairs_wait_among_crowds(1000)
+    :pairs_among_large_crowds => pairs_wait_among_crowds(2000)
+    :two_to_a_tag => two_to_a_tag()
+    :too_many_ties_at_once => too_many_ties_at_once()
+    :stall_with_two_to_a_tag => stall_with_two_to_a_tag()
   }
 }
 
