@@ -206,7 +206,7 @@ the top of each.
 | The events | Bytes for each, beside its value |
 |-|-|
 | Untagged | 40 to 50 |
-| Untagged, in long ties that fill up to 1,000 at a time | about 3 |
+| Untagged, in long ties that fill up to 1,000 at a time | 3 to 4 |
 | Each with its own tag, such as timers, if tags count up from 0 | 55 to 110 |
 | Five or more to a tag | 55 to 200 |
 | Two to four to a tag, or each with its own that's scattered like a hash | 110 to 270 |
@@ -214,11 +214,14 @@ the top of each.
 
 A *tie* is the events with one time, round and phase. Its events are only that small if there are
 hundreds, none has a tag, and each arrives within 65,535 arrivals of the one before. The queue can
-also be filling only 1,024 ties at once. So 10 million events at random times below 1,000 take 3
-bytes each, but at times below 10,000 they take 40.
+also be filling only 1,024 ties at once. So 10 million events at random times below 1,000 take under
+4 bytes each, but at times below 10,000 they take 40.
 
-Spare room is kept for whole events. So allow for twice the size of a large value, or three times if
-events have tags.
+Spare room is kept for whole events, so large values take more. Allow six times the size of the most
+values that you have pending at once, and 40 MB on top. For example, 4,000 untagged values took 37 MB
+when each was 256 bytes, and 87 MB when each was 4,096 bytes. Those peaks don't grow as the run goes
+on. They're for a program that imports only this package, and one that also uses `unix` and `exec`
+may not need the 40 MB.
 
 ## How it works
 Start with src/calendar.stet. Each event has a slot in the *store*, where a tag's *home* slot is found

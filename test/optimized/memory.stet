@@ -2,7 +2,8 @@
 // load gets a process of its own, whose arguments are its name and any seed.
 //
 // These are the peaks of a program that uses `unix` and `exec`, and some limits depend on that. One
-// that imports only the package can take tens of megabytes more for the same load.
+// that imports only the package can take tens of megabytes more for the same load, and
+// test/large_values.sh measures that kind.
 import calendar_queue { CalendarQueue, Phase, Tag }
 import exec
 import random
