@@ -1,10 +1,23 @@
 # calendar_queue
 
-An event queue for simulations. It files events in a ring of buckets, like days on a calendar, and
-adjusts the number and width of the buckets by itself. Events leave in exactly the order of **time,
-round, phase and arrival**, and a loop that never advances time is stopped and reported.
+This package is an event queue for simulations that are written in Stet. You schedule events for
+future times, and it always gives you the earliest and moves its clock there. You can also cancel,
+move or pause the events that share a tag.
 
-Add it to a project with `stet add PATH_TO_THIS_FOLDER sim/calendar_queue`.
+Events leave in exactly the order of **time, round, phase and arrival**, and a loop that never
+advances time is stopped and reported. To stay quick with millions of events, the queue files them in
+a ring of buckets, like days on a calendar, and adjusts the number and width of the buckets by itself.
+
+## A first simulation
+Make a project, and add the package to it.
+
+```sh
+stet new my_simulation tool empty
+cd my_simulation
+stet add PATH_TO_THIS_FOLDER sim/calendar_queue
+```
+
+Put this in src/main.stet, and run it with `stet run src/main.stet`.
 
 ```stet
 import sim/calendar_queue { CalendarQueue }
@@ -23,7 +36,16 @@ fn main() {
 }
 ```
 
-This prints `10: request`, `10: reply` and `10: report`. demo/main.stet is a longer example, in which
+It prints three lines.
+
+```text
+10: request
+10: reply
+10: report
+```
+
+The request, the reply and the report all happen at time 10, in the order of their phases. The reply
+cancels tag 7, so the timeout never leaves the queue. demo/main.stet is a longer example, in which
 trains are delayed and withdrawn, and the simulation recovers from a loop.
 
 ## Time, phases and rounds
@@ -231,7 +253,8 @@ line up in a *crowd* behind the first of them, which alone needs a slot. Held ev
 apart, in a list for each paused tag (src/pauses.stet).
 
 Claims and `ProofOnly` values cost nothing at run time. The terms that they use are in the files that
-end in _rules, and src/chains.stet describes the linked lists.
+end in _rules, and src/chains.stet describes the linked lists. test/README.md says where each kind of
+test belongs, and how to run it.
 
 ## What's proved
 These hold for any run of calls, at any size and through any resizing. The claims are in
@@ -273,7 +296,7 @@ calendar_queue.stet and proved.stet.
 - **No panics.** Every index, sum and conversion in the package is safe, unless one of its counts
   passes 2^63 or it needs more than 2^44 slots.
 
-Where the proofs stop:
+The proofs have three limits.
 - They're about calls that end. They say nothing of speed or memory, so a loop could use up the memory
   before it reaches a limit.
 - They assume the claims of Stet's standard library, and don't rule out a panic inside it, as when
@@ -290,22 +313,19 @@ release your program. That can take several minutes for each type, the first tim
 and building don't wait for it.
 
 ## What's only tested
-- that calls end
-- the default limits, and the wording of failures
-- whether a `BadTime` is `in_past` or `out_of_range`, and the times that it gives
-- all the numbers in `stats`
-- the speed and the use of memory, including the bound on memory and the cost of later events
-
-Tests compare every call with a plain list, over runs that resize the ring. Scripts in test/ compare
-long mixtures of calls with the plain queue in test/plain, and go past the limits on crowds, groups
-and visits, with up to 1.6 million events. They also run each benchmark load with a million events,
-and compare the simulations with checksums, which slow/simulations_on_plain.sh makes from the plain
-queue. test/costs.stet checks that no clock's period, backlog of later events or million held events
-makes calls much slower. It compares pausing, resuming and listing with shifting, and setting the
-clock with popping. test/steps.stet takes a million steps while a million events wait, and
-test/storms.stet runs multiplying loops up to the default limit of reactions.
-
-test/backlogs.sh times long loads with and without backlogs of many shapes. test/memory.sh and
-slow/memory.sh check the peaks of drawn loads against the most events that they've had, and three of
-the figures above. slow/releases.sh releases two programs that import the package, and whose values
-are functions.
+No proof covers the following, so each is known only for the runs that were tried.
+- **Every call ends.** Tests compare long mixtures of calls with a slow, plain queue, at sizes up to
+  1.6 million events.
+- **The defaults and the messages are as given here.** That covers both default limits and the wording
+  of each failure. Loops that multiply are run all the way to the default limit of reactions.
+- **A refusal gives the right reason.** It's proved when a call fails with a `BadTime`. Whether that's
+  `in_past` or `out_of_range`, and the times that it gives, are only tested.
+- **The numbers in `stats` are right.** Tests count the events in each bucket another way, and check
+  the other numbers on a few loads.
+- **The queue is as quick as described.** Tests time the same calls with and without later events,
+  held events or an awkward spacing, and fail if that makes them many times slower. The times in the
+  table above were measured by hand.
+- **Memory follows the most events at once.** Tests check the peaks of many random loads. They also
+  check the figures for two events to a tag, for too many ties at once, for the largest stall and for
+  large values. The other figures were measured by hand.
+- **Your program can be released.** That's tested for two programs whose values are functions.
