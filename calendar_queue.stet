@@ -349,7 +349,9 @@ pub fn CalendarQueue.move(edit self, tag: Tag, time: Int) -> ignorable Int fails
     return @move_held(tag, :to(translated(time, @now(), pause.since) else never))
   }
 
-  @move_pending(tag, :to(time))
+  count = @move_pending(tag, :to(time))
+  proof @keeps_turns(tag, :to(time), old self)
+  count
 }
 
 // Like `move`, but adds `ticks` to each event's own time. If any would land in the past, none is
@@ -385,7 +387,9 @@ pub fn CalendarQueue.shift(edit self, tag: Tag, ticks: Int) -> ignorable Int fai
     return @events.tickets_of(tag, proof_only(with_tag(@order, tag))).size
   }
 
-  @move_pending(tag, :by(ticks))
+  count = @move_pending(tag, :by(ticks))
+  proof @keeps_turns(tag, :by(ticks), old self)
+  count
 }
 
 // Cancels every event that's pending at the present instant, and returns them in order. After a
