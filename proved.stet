@@ -48,6 +48,8 @@ pub fn waits_out_any_advance(edit queue: CalendarQueue<Int>, tag: Tag, times: [I
   for time in times {
     // Ticks left are a held event's time less its stopped clock, and neither of those moves.
     invariant queue.pause_count(tag) == 1 and queue.clock(tag) == (old queue).clock(tag)
+
+    // Nor does anything else about the events change.
     invariant identical(queue.held_events(tag), (old queue).held_events(tag))
 
     queue.advance_to(time)

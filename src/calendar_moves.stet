@@ -165,7 +165,7 @@ fn Calendar.move_member(
   time = request.change.applied_to(ticket.time) else never
   arrival = counted(request.arrival, index)
   if @ring.can_postpone(ticket.time, time) {
-    prove @store.is_latest(arrival)
+    prove @store.is_latest(arrival)  // This keeps the search short for an importer's type.
     @ring.postpone(edit @store, ticket.slot, time, arrival)
     if not @store.is_home(ticket.slot) { staying.push(Member { slot: ticket.slot, arrival }) }
   } else {

@@ -226,10 +226,4 @@ proof fn CalendarQueue.knows_first(self) {
 proof fn CalendarQueue.keeps_turns(self, tag: Tag, change: Change, before: CalendarQueue<T>) {
   require @has_moved(tag, change, before)
   claim @has_kept_turns(tag, change, before)
-
-  (request, group) = (before.request(tag, change), with_tag(before.order, tag))
-  prove every event in before.order { event.arrival < before.arrivals }
-  prove every turn in 0..group.size {
-    any event in @order { request.gives(event, group[turn], turn) }
-  }
 }

@@ -114,8 +114,6 @@ fn survey_homes<T: Owned>(
   var sole_tags = SoleTags(home_count), taken = 0
   spec var homes = SpecSet<Slot>()
   for home in 1..home_count + 1 {
-    invariant every each: Slot { homes.has(each) == (each < home and events.has(each)) }
-
     event = slots[home].event else continue
     taken += 1
     spec homes = homes.with_key(home)

@@ -98,8 +98,9 @@ pub fn Store.events_of<T: Owned + Copy>(self, tickets: [Ticket]) -> List<Event<T
 
   var events = List<Event<T>>()
   for index, ticket in tickets {
-    // So far the list is in order, and has only pending events at the tickets' times.
     invariant are_in_order(events)
+
+    // So far the list has only pending events at the tickets' times.
     invariant every event in events {
       @contains(event) and any each in tickets { each.time == event.time }
     }

@@ -240,7 +240,6 @@ inline fn Week.pop_minutes<T: Owned>(edit self, edit store: Store<T>) -> Slot? {
   slot = store.pop(edit first, :minute(minute))
   @busy.remove_first_if(first == no_slot)
   proof @stays_sound_without(old self, old store, store, slot)
-  prove leads_week(store, slot)
   slot
 }
 

@@ -259,7 +259,6 @@ proof fn week_fits(layout: Layout, time: Int) {
   (bits, last) = (layout.minute_bits(), layout.minutes_per_week() - 1)
   prove layout.is_week_end(end) by bits
   prove start <= end by bits
-  prove (start >> bits) & last == 0 by bits
   prove end >> bits == (start >> bits) | last by bits
   prove every a: Int {
     if a <= end {
